@@ -1,0 +1,16 @@
+// The tables.
+import server/db
+import server/idempotency_sql
+
+pub type Migrations {}
+
+// At startup the server runs any of these that it hasn't run before. To change a table, add a step
+// at the end, and never edit one that has run.
+pub Migrations is db.Schema {
+  steps = [
+    // Another app has another id, so neither starts on the other's database.
+    db.app_id("7aa2cb1a94935b0a"),
+    idempotency_sql.create_table,
+    db.step("create_tour", "create table tour (id bigserial primary key, name text not null)"),
+  ]
+}
