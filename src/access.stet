@@ -1,25 +1,68 @@
 // Who is calling, and which rows they may reach. A statement takes each table from one of these
 // functions, and the library adds the tour's condition, so a handler can't forget it.
 
+import error
+import json { Json }
 import keys
-import sql
+import sql { Row }
 import server/auth
-import server/http { Staff }
+import server/db { Tx }
+import server/http { SignedIn, Staff }
+import server/owned
 import server/tables
+import server/verbs
 
 // ## Signing in
 
 // The admin runs the service, and is the library's only staff.
 pub const admin_rank = 1
-const admin_id: Str = "0"
+const admin_id: Str = "0"  // Parties are numbered from 1.
 
+data TokenOwner is Row { id: Int }
+
+// The admin's token is a setting. A party's is stored, as its hash.
 pub fn sign_in(request: http.SignInRequest, admin_token: keys.Key) -> auth.SignIn<Text> {
   proof = auth.verify_key("ADMIN_TOKEN", request.bearer(), admin_token) catch e {
     return auth.key_unavailable(e)
   }
 
-  auth.by_proof_lookup(proof, _ => :found(copy admin_id, admin_rank))
+  if proof is not none {
+    return auth.by_proof_lookup(proof, _ => :found(copy admin_id, admin_rank))
+  }
+
+  auth.by_hash(request.bearer(), hash => {
+    owner = Parties.whole().find_by_token<TokenOwner>("token_hash", hash) else return :unknown
+    :found("{owner.id}", 0)
+  })
 }
+
+// ## Callers
+
+pub type Role = engineer | manager | venue | firm
+pub Role is Json
+pub Role is Row
+
+// A party to the tour that the path names. Anyone else gets 404, as if there were no such tour.
+pub check Member { tour: owned.TenantOf<Tour>, id: Int, role: Role }
+
+pub data InTour { tour: Int }
+data Membership is Row { id: Int, role: Role }
+
+pub Member is verbs.Caller<Text> {
+  checks = ["party to the tour"]
+
+  fn admit(take by: SignedIn<Text>, given: InTour, edit tx: Tx) -> Member {
+    (tour, found) = Parties.admit_in(edit tx, by.owner(), "{given.tour}")
+    Member { tour, id: found.id, role: found.role }
+  }
+}
+
+fn Member.must_be(self, allowed: [Role]) {
+  if not allowed.has(@role) { fail error.forbidden() }
+}
+
+// The band's own people, who see all of their tour.
+const crew: [Role] = [:engineer, :manager]
 
 // ## Tours
 
@@ -36,4 +79,35 @@ Tours is tables.OfTenant {
 
 pub fn all_tours(admin: Staff<Text>) -> sql.Writable<Tours, sql.Everyone> {
   Tours.whole().for_staff(admin)
+}
+
+// ## Parties
+
+pub type Parties {}
+
+Parties is tables.OfTenant {
+  Tenant = Tour
+  name = "party"
+  tenant_column = "tour_id"
+  fixed = ["role"]
+}
+
+Parties is tables.Admits {
+  Row = Membership
+  member_column = "id"
+  admits_if = "token_hash is not null"
+}
+
+pub fn all_parties(admin: Staff<Text>) -> sql.Writable<Parties, sql.Everyone> {
+  Parties.whole().for_staff(admin)
+}
+
+pub fn Member.parties(self) -> sql.Rows<Parties> {
+  @must_be(crew)
+  Parties.readable(@tour)
+}
+
+pub fn Member.editable_parties(self) -> sql.Writable<Parties> {
+  @must_be([:engineer])
+  Parties.writable(@tour)
 }

@@ -12,5 +12,17 @@ pub Migrations is db.Schema {
     db.app_id("7aa2cb1a94935b0a"),
     idempotency_sql.create_table,
     db.step("create_tour", "create table tour (id bigserial primary key, name text not null)"),
+    db.step(
+      "create_party",
+      """
+        create table party (
+          id bigserial primary key,
+          tour_id bigint not null references tour,
+          role text not null check (role in ('engineer', 'manager', 'venue', 'firm')),
+          name text not null,
+          token_hash bytea unique,
+          unique (tour_id, id))
+        """,
+    ),
   ]
 }

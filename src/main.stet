@@ -10,15 +10,17 @@ import server/db { Db }
 import server/http
 import ./access
 import ./database
+import ./parties
 import ./tours
 
 fn add_routes(edit router: http.Router<Text>) {
   tours.add_routes(edit router)
+  parties.add_routes(edit router)
   router.health("/healthz", () => true)
 }
 
 // HOSTS lists the names that the server answers to, and DATABASE_URL names the database.
-fn main() {
+pub fn main() {
   system.private_file_modes()  // so that this machine's other users can't read what it saves
   host = settings.host("HOST") else "127.0.0.1"
   port = settings.port("PORT") else 8080

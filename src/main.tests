@@ -1,30 +1,49 @@
-// These tests run the real server beside an empty database, on a simulated network and clock.
-import keys { FakeKeys }
-import server/db { Schema }
-import server/scenarios { TestClient, anonymous, as_user }
+// Tests of the whole server: who may call it, and what they may reach.
+import server/access_test { Customer }
+import server/scenarios { anonymous }
 import server/test_db
+import ./scenes { admin, open_tour, with_server, with_token }
 
-with scenarios
-
-const admin_token: Str = "the admin's token for tests"
-
-// The test database accepts any client, so its password is empty.
-with Keys, KeyChecks =
-  FakeKeys.with_keys([("DATABASE_URL", "".bytes), ("ADMIN_TOKEN", admin_token.bytes)])
-
-fn with_server(scene: fn()) { test_db.run(main, database.Migrations.steps, scene) }
-
-fn with_token(name: Str, token: Str) -> TestClient {
-  as_user(name).with_header("authorization", "Bearer {token}")
-}
-
-fn admin() -> TestClient { with_token("admin", admin_token) }
+with scenarios, Keys, KeyChecks = scenes.test_keys()
 
 test "only the admin opens a tour, and it needs a name" {
   with_server(() => {
     expect admin().post("/tours", `{"name":"Spring"}`).int_at("id") == 1
+    expect admin().get("/tours").text_at("items.0.name") == "Spring"
     expect admin().post("/tours", `{"name":" "}`).status() == 400
     expect anonymous().post("/tours", `{"name":"Spring"}`).status() == 401
     expect with_token("guess", "a wrong token, but long").post("/tours", "\{}").status() == 401
+    expect open_tour().client.post("/tours", `{"name":"Spring"}`).status() == 403
   })
+}
+
+fn set_up_tour(name: Str) -> Customer {
+  engineer = open_tour(name)
+  manager = engineer.invite("manager", "{name} manager")
+  venue = engineer.invite("venue", "{name} hall")
+  firm = engineer.invite("firm", "{name} hire")
+  spare = engineer.invite("engineer", "{name} spare")
+
+  Customer {
+    people: [engineer.client, manager.client, venue.client, firm.client],
+    staff: [admin()],
+    staff_only: ["/tours", "/tours/:tour/engineers"],
+    refused: [
+      (manager.client, "POST PUT PATCH DELETE /tours/:tour/*"),
+      (venue.client, "/tours/:tour/parties/*"),
+      (firm.client, "/tours/:tour/parties/*"),
+    ],
+    leavers: [
+      (
+        spare.client,
+        engineer.client.new_request("DELETE", "{spare.tour}/parties/{spare.id}/token", ""),
+      ),
+    ],
+  }
+}
+
+// This finds each route by itself, and fails if one tour can see or change another's data.
+test "each route keeps tours apart, and roles to their jobs" {
+  set_time_limit(10m)
+  access_test.run(with_server, set_up_tour, read_rows: test_db.rows)
 }

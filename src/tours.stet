@@ -1,13 +1,18 @@
 // The admin opens a tour.
 import json { Json }
-import server/db { Tx }
+import sql { Row }
+import server/db { Page, Tx }
 import server/http { Created, Staff }
+import server/owned
 import server/row
 import server/verbs { Verbs }
 import ./access
 import ./fields { Added, Name }
 
-pub fn add_routes(edit router: http.Router<Text>) { router.change("POST /tours", add_tour) }
+pub fn add_routes(edit router: http.Router<Text>) {
+  router.change("POST /tours", add_tour)
+  router.read("GET /tours", list_tours)
+}
 
 data NewTour is Json { name: Name }
 
@@ -19,4 +24,10 @@ fn add_tour(admin: Staff<Text>, edit tx: Tx, new: NewTour) -> Created<Added> {
       )
     )
   )
+}
+
+data Tour is Json, Row { id: Int, name: Text }
+
+fn list_tours(admin: Staff<Text>, paging: owned.Wanted<100>) -> Page<Tour> {
+  db.page<Tour>(access.all_tours(admin), "id", paging.page())
 }

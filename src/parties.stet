@@ -1,0 +1,78 @@
+// The people and businesses on a tour. Each has a token, which works for that tour alone.
+import error
+import json { Json }
+import sql { Row }
+import server/auth
+import server/db { Tx }
+import server/http { Staff }
+import server/row
+import server/verbs { Verbs }
+import ./access { Member, Role }
+import ./fields { Added, Name }
+
+// A token is never stored, so a retry can't be sent the same one, and these ignore its key.
+pub fn add_routes(edit router: http.Router<Text>) {
+  router.change("POST /tours/:tour/engineers", appoint_engineer, key: :ignored)
+  router.change("POST /tours/:tour/parties", add_party, key: :ignored)
+  router.query("GET /tours/:tour/parties", list_parties)
+  router.change("POST /tours/:tour/parties/:id/token", replace_token, key: :ignored)
+  router.change("DELETE /tours/:tour/parties/:id/token", revoke_token)
+}
+
+data NewEngineer is Json { name: Name }
+
+// This gives a tour its first engineer, or another if every engineer's token has been lost.
+fn appoint_engineer(admin: Staff<Text>, edit tx: Tx, tour: Int, new: NewEngineer) -> http.Response {
+  _ = error.found(tx.one<Int>("select id from {access.all_tours(admin)} where id = {tour}"))
+
+  token = auth.new_token()
+  added = row.required(tx.execute_one<Added>("""
+    insert into {access.all_parties(admin)} (tour_id, role, name, token_hash)
+    values ({tour}, 'engineer', {new.name}, {token.hash}) returning id
+    """))
+  http.json(201, json.encode(added)).with_token("token", token)
+}
+
+table most_parties(role: Role) -> Int {
+  :venue                         => 500
+  :engineer or :manager or :firm => 25
+}
+
+data NewParty is Json { name: Name, role: Role }
+
+fn add_party(member: Member, edit tx: Tx, new: NewParty) -> http.Response {
+  parties = member.editable_parties()
+  count = row.required(tx.one<Int>("select count(*) from {parties} where role = {new.role}"))
+  if count >= most_parties(new.role) {
+    fail error.conflict("The tour has no room for another in that role.", code: "too_many_parties")
+  }
+
+  token = auth.new_token()
+  added = row.required(tx.execute_one<Added>("""
+    insert into {parties} (role, name, token_hash)
+    values ({new.role}, {new.name}, {token.hash}) returning id
+    """))
+  http.json(201, json.encode(added)).with_token("token", token)
+}
+
+data Party is Json, Row { id: Int, name: Text, role: Role, has_token: Bool }
+data PartyList is Json { parties: List<Party> }
+
+fn list_parties(member: Member, edit tx: Tx) -> PartyList {
+  parties = tx.all<Party>(
+    "select id, name, role, token_hash is not null as has_token from {member.parties()} order by id"
+  )
+  PartyList { parties }
+}
+
+// The party's last token stops working.
+fn replace_token(member: Member, edit tx: Tx, id: Int) -> http.Response {
+  token = auth.new_token()
+  tx.must_change("update {member.editable_parties()} set token_hash = {token.hash} where id = {id}")
+  http.json_with_token(201, "token", token)
+}
+
+// The party is shut out, but what it has promised still stands.
+fn revoke_token(member: Member, edit tx: Tx, id: Int) {
+  tx.must_change("update {member.editable_parties()} set token_hash = null where id = {id}")
+}

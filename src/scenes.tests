@@ -1,0 +1,49 @@
+// Helpers for tests that run the real server beside an empty database, on a simulated network. Its
+// clock starts on 2027-03-01.
+import json
+import keys { FakeKeys }
+import server/db { Schema }
+import server/scenarios { Reply, TestClient, as_user }
+import server/test_db
+import ./database
+import ./main
+
+const admin_token: Str = "the admin's token for tests"
+
+// The test database accepts any client, so its password is empty.
+pub fn test_keys() -> FakeKeys {
+  FakeKeys.with_keys([("DATABASE_URL", "".bytes), ("ADMIN_TOKEN", admin_token.bytes)])
+}
+
+pub fn with_server(scene: fn()) { test_db.run(main.main, database.Migrations.steps, scene) }
+
+pub fn with_token(name: Str, token: Str) -> TestClient {
+  as_user(name).with_header("authorization", "Bearer {token}")
+}
+
+pub fn admin() -> TestClient { with_token("admin", admin_token) }
+
+// A party to a tour. Its methods take a path under that tour's.
+pub data Party { id: Int, tour: Text, client: TestClient }
+
+pub fn Party.get(self, path: Str) -> Reply { @client.get(@tour + path) }
+pub fn Party.post(self, path: Str, body: Str) -> Reply { @client.post(@tour + path, body) }
+pub fn Party.put(self, path: Str, body: Str) -> Reply { @client.put(@tour + path, body) }
+pub fn Party.patch(self, path: Str, body: Str) -> Reply { @client.patch(@tour + path, body) }
+pub fn Party.delete(self, path: Str) -> Reply { @client.delete(@tour + path) }
+
+fn party_from(added: Reply, tour: Str, name: Str) -> Party {
+  Party { id: added.int_at("id"), tour, client: with_token(name, added.text_at("token")) }
+}
+
+// Opens a tour, and returns its engineer.
+pub fn open_tour(name: Str = "ann") -> Party {
+  body = json.object().put("name", name).finish()
+  tour = "/tours/{admin().post("/tours", body).int_at("id")}"
+  party_from(admin().post("{tour}/engineers", body), tour, name)
+}
+
+pub fn Party.invite(self, role: Str, name: Str) -> Party {
+  body = json.object().put("name", name).put("role", role).finish()
+  party_from(@post("/parties", body), @tour, name)
+}
