@@ -111,3 +111,21 @@ pub fn Member.editable_parties(self) -> sql.Writable<Parties> {
   @must_be([:engineer])
   Parties.writable(@tour)
 }
+
+// ## The equipment list
+
+pub type Needs {}
+
+Needs is tables.OfTenant {
+  Tenant = Tour
+  name = "need"
+  tenant_column = "tour_id"
+}
+
+// Venues read the list to reply to it, and firms to price it.
+pub fn Member.needs(self) -> sql.Rows<Needs> { Needs.readable(@tour) }
+
+pub fn Member.editable_needs(self) -> sql.Writable<Needs> {
+  @must_be([:engineer])
+  Needs.writable(@tour)
+}

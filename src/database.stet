@@ -24,5 +24,19 @@ pub Migrations is db.Schema {
           unique (tour_id, id))
         """,
     ),
+    db.step(
+      "create_need",
+      """
+        create table need (
+          tour_id bigint not null references tour,
+          position int not null,
+          label text not null,
+          kind text not null check (kind in ('microphone', 'monitor', 'channel')),
+          quantity int not null check (quantity between 1 and 999),
+          model text not null,
+          alternatives text[] not null,
+          primary key (tour_id, position))
+        """,
+    ),
   ]
 }

@@ -11,5 +11,15 @@ fn is_name(text: Str) -> Bool {
     and not text.chars.any(char => char.is_unsafe_to_print())
 }
 
+// A make and model of equipment, such as "Shure SM58".
+pub type Model = Name
+
+// Two spellings name the same model if they have the same key.
+pub fn model_key(model: Str) -> Text { unicode.name_key(model) }
+
+pub fn has_repeats(names: [Text]) -> Bool {
+  Set.of(names.map(name => unicode.name_key(name))).size < names.size
+}
+
 // The reply to a request that adds a row.
 pub data Added is Json, Row { id: Int }

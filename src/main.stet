@@ -10,12 +10,14 @@ import server/db { Db }
 import server/http
 import ./access
 import ./database
+import ./needs
 import ./parties
 import ./tours
 
 fn add_routes(edit router: http.Router<Text>) {
   tours.add_routes(edit router)
   parties.add_routes(edit router)
+  needs.add_routes(edit router)
   router.health("/healthz", () => true)
 }
 
@@ -29,7 +31,7 @@ pub fn main() {
     fail config.invalid("ADMIN_TOKEN", "it's under 16 bytes, so it could be guessed")
   }
 
-  http_config = http.Config { max_body: 65_536, staff_role: access.admin_rank }
+  http_config = http.Config { max_body: 512 << 10, staff_role: access.admin_rank }
 
   // Check the settings first, since a migration can't be undone.
   http_config.validate(host)

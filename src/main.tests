@@ -2,7 +2,7 @@
 import server/access_test { Customer }
 import server/scenarios { anonymous }
 import server/test_db
-import ./scenes { admin, open_tour, with_server, with_token }
+import ./scenes { admin, need, open_tour, with_server, with_token }
 
 with scenarios, Keys, KeyChecks = scenes.test_keys()
 
@@ -24,6 +24,8 @@ fn set_up_tour(name: Str) -> Customer {
   firm = engineer.invite("firm", "{name} hire")
   spare = engineer.invite("engineer", "{name} spare")
 
+  _ = engineer.send_list([need("{name} vocal", 3, ["{name} mic", "{name} other mic"])])
+
   Customer {
     people: [engineer.client, manager.client, venue.client, firm.client],
     staff: [admin()],
@@ -31,7 +33,9 @@ fn set_up_tour(name: Str) -> Customer {
     refused: [
       (manager.client, "POST PUT PATCH DELETE /tours/:tour/*"),
       (venue.client, "/tours/:tour/parties/*"),
+      (venue.client, "PUT /tours/:tour/list"),
       (firm.client, "/tours/:tour/parties/*"),
+      (firm.client, "PUT /tours/:tour/list"),
     ],
     leavers: [
       (

@@ -1,6 +1,6 @@
 // Helpers for tests that run the real server beside an empty database, on a simulated network. Its
 // clock starts on 2027-03-01.
-import json
+import json { Json }
 import keys { FakeKeys }
 import server/db { Schema }
 import server/scenarios { Reply, TestClient, as_user }
@@ -46,4 +46,27 @@ pub fn open_tour(name: Str = "ann") -> Party {
 pub fn Party.invite(self, role: Str, name: Str) -> Party {
   body = json.object().put("name", name).put("role", role).finish()
   party_from(@post("/parties", body), @tour, name)
+}
+
+pub data Need is Json {
+  label: Text,
+  kind: Text,
+  quantity: Int,
+  model: Text,
+  alternatives: List<Text>,
+}
+
+// The first of `models` is the one that's wanted, and the rest are its alternatives.
+pub fn need(label: Str, quantity: Int, models: [Str], kind: Str = "microphone") -> Need {
+  Need {
+    label,
+    kind,
+    quantity,
+    model: models[0],
+    alternatives: models[1..].map(model => "{model}"),
+  }
+}
+
+pub fn Party.send_list(self, needs: [Need]) -> Reply {
+  @put("/list", json.object().put("needs", needs).finish())
 }
