@@ -129,3 +129,32 @@ pub fn Member.editable_needs(self) -> sql.Writable<Needs> {
   @must_be([:engineer])
   Needs.writable(@tour)
 }
+
+// ## Shows
+
+pub type Shows {}
+
+Shows is tables.OfTenant {
+  Tenant = Tour
+  name = "show"
+  tenant_column = "tour_id"
+  fixed = ["venue_id"]
+}
+
+// A venue sees only its own shows. A firm sees them all, since it has to deliver to them.
+pub fn Member.shows(self) -> sql.Rows<Shows> {
+  shows = Shows.readable(@tour)
+  if @role is :venue { shows.where("venue_id = {@id}") } else { shows }
+}
+
+pub fn Member.editable_shows(self) -> sql.Writable<Shows> {
+  @must_be([:engineer])
+  Shows.writable(@tour)
+}
+
+pub data PartyName is Row { id: Int, name: Text }
+
+// These are for joining to the shows that the member sees.
+pub fn Member.venue_names(self) -> sql.Rows<PartyName> {
+  "select id, name from {Parties.readable(@tour)} where role = 'venue'"
+}

@@ -38,5 +38,18 @@ pub Migrations is db.Schema {
           primary key (tour_id, position))
         """,
     ),
+    db.step(
+      "create_show",
+      """
+        create table show (
+          id bigserial primary key,
+          tour_id bigint not null references tour,
+          date date not null,
+          venue_id bigint not null,
+          unique (tour_id, date),
+          unique (tour_id, id),
+          foreign key (tour_id, venue_id) references party (tour_id, id))
+        """,
+    ),
   ]
 }

@@ -12,12 +12,14 @@ import ./access
 import ./database
 import ./needs
 import ./parties
+import ./shows
 import ./tours
 
 fn add_routes(edit router: http.Router<Text>) {
   tours.add_routes(edit router)
   parties.add_routes(edit router)
   needs.add_routes(edit router)
+  shows.add_routes(edit router)
   router.health("/healthz", () => true)
 }
 

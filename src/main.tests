@@ -25,6 +25,7 @@ fn set_up_tour(name: Str) -> Customer {
   spare = engineer.invite("engineer", "{name} spare")
 
   _ = engineer.send_list([need("{name} vocal", 3, ["{name} mic", "{name} other mic"])])
+  for date in ["2027-04-01", "2027-04-02"] { _ = engineer.book(venue, date) }
 
   Customer {
     people: [engineer.client, manager.client, venue.client, firm.client],
@@ -33,9 +34,9 @@ fn set_up_tour(name: Str) -> Customer {
     refused: [
       (manager.client, "POST PUT PATCH DELETE /tours/:tour/*"),
       (venue.client, "/tours/:tour/parties/*"),
-      (venue.client, "PUT /tours/:tour/list"),
+      (venue.client, "POST PUT PATCH DELETE /tours/:tour/*"),
       (firm.client, "/tours/:tour/parties/*"),
-      (firm.client, "PUT /tours/:tour/list"),
+      (firm.client, "POST PUT PATCH DELETE /tours/:tour/*"),
     ],
     leavers: [
       (

@@ -70,3 +70,7 @@ pub fn need(label: Str, quantity: Int, models: [Str], kind: Str = "microphone") 
 pub fn Party.send_list(self, needs: [Need]) -> Reply {
   @put("/list", json.object().put("needs", needs).finish())
 }
+
+pub fn Party.book(self, venue: Party, date: Str) -> Reply {
+  @post("/shows", json.object().put("date", date).put("venue_id", venue.id).finish())
+}

@@ -1,0 +1,59 @@
+// The tour's dates. The band plays at most one venue a day.
+import error
+import json { Json }
+import sql { Row }
+import time { Date }
+import server/db { Tx }
+import server/http { Created }
+import server/row
+import server/verbs { Verbs }
+import ./access { Member }
+import ./fields { Added }
+
+pub fn add_routes(edit router: http.Router<Text>) {
+  router.change("POST /tours/:tour/shows", add_show)
+  router.query("GET /tours/:tour/shows", list_shows)
+  router.change("DELETE /tours/:tour/shows/:id", cancel_show)
+}
+
+const most_shows = 300
+
+type ShowDate = Date where it.year >= 1, "can't be in the year 0"  // Postgres has no such year.
+data NewShow is Json { date: ShowDate, venue_id: Int }
+
+fn add_show(member: Member, edit tx: Tx, new: NewShow) -> Created<Added> {
+  shows = member.editable_shows()
+  if tx.one<Int>("select id from {member.venue_names()} venue where id = {new.venue_id}") is none {
+    fail error.bad_request("That isn't one of this tour's venues.", code: "unknown_venue")
+  }
+
+  if row.required(tx.one<Int>("select count(*) from {shows}")) >= most_shows {
+    fail error.conflict("The tour has no room for another show.", code: "too_many_shows")
+  }
+
+  added = tx.execute_one<Added>("""
+    insert into {shows} (date, venue_id) values ({new.date}, {new.venue_id})
+    on conflict (tour_id, date) do nothing returning id
+    """)
+  Created(added else fail error.conflict("There's already a show that day.", code: "date_taken"))
+}
+
+pub data Show is Json, Row { id: Int, date: Date, venue_id: Int, venue: Text }
+data ShowList is Json { shows: List<Show> }
+
+// Returns the shows that the member may see, in order of date.
+pub fn read_shows(member: Member, edit tx: Tx) -> List<Show> {
+  tx.all<Show>("""
+    select show.id, show.date, show.venue_id, venue.name as venue
+    from {member.shows()} join {member.venue_names()} venue on venue.id = show.venue_id
+    order by show.date
+    """)
+}
+
+fn list_shows(member: Member, edit tx: Tx) -> ShowList {
+  ShowList { shows: read_shows(member, edit tx) }
+}
+
+fn cancel_show(member: Member, edit tx: Tx, id: Int) {
+  tx.must_change("delete from {member.editable_shows()} where id = {id}")
+}
