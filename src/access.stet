@@ -142,10 +142,12 @@ Shows is tables.OfTenant {
 }
 
 // A venue sees only its own shows. A firm sees them all, since it has to deliver to them.
-pub fn Member.shows(self) -> sql.Rows<Shows> {
-  shows = Shows.readable(@tour)
+fn Member.reached_shows(self) -> sql.Writable<Shows> {
+  shows = Shows.writable(@tour)
   if @role is :venue { shows.where("venue_id = {@id}") } else { shows }
 }
+
+pub fn Member.shows(self) -> sql.Rows<Shows> { @reached_shows().read_only() }
 
 pub fn Member.editable_shows(self) -> sql.Writable<Shows> {
   @must_be([:engineer])
@@ -157,4 +159,25 @@ pub data PartyName is Row { id: Int, name: Text }
 // These are for joining to the shows that the member sees.
 pub fn Member.venue_names(self) -> sql.Rows<PartyName> {
   "select id, name from {Parties.readable(@tour)} where role = 'venue'"
+}
+
+// ## Venues' offers
+
+pub type Offers {}
+
+Offers is tables.OfParent {
+  Parent = Shows
+  name = "offer"
+  parent_column = "show_id"
+}
+
+pub fn Member.offers(self) -> sql.Rows<Offers> {
+  @must_be([:engineer, :manager, :venue])
+  Offers.under(@reached_shows().as_parents()).readable()
+}
+
+// An offer closes gaps, so not even the engineer can make one for a venue.
+pub fn Member.own_offers(self) -> sql.Writable<Offers, sql.Children> {
+  @must_be([:venue])
+  Offers.under(@reached_shows().as_parents()).writable()
 }

@@ -51,5 +51,16 @@ pub Migrations is db.Schema {
           foreign key (tour_id, venue_id) references party (tour_id, id))
         """,
     ),
+    db.step(
+      "create_offer",
+      """
+        create table offer (
+          show_id bigint not null references show on delete cascade,
+          model_key text not null,
+          model text not null,
+          quantity int not null check (quantity between 1 and 9999),
+          primary key (show_id, model_key))
+        """,
+    ),
   ]
 }

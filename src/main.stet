@@ -11,6 +11,7 @@ import server/http
 import ./access
 import ./database
 import ./needs
+import ./offers
 import ./parties
 import ./shows
 import ./tours
@@ -20,6 +21,7 @@ fn add_routes(edit router: http.Router<Text>) {
   parties.add_routes(edit router)
   needs.add_routes(edit router)
   shows.add_routes(edit router)
+  offers.add_routes(edit router)
   router.health("/healthz", () => true)
 }
 

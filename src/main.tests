@@ -25,16 +25,19 @@ fn set_up_tour(name: Str) -> Customer {
   spare = engineer.invite("engineer", "{name} spare")
 
   _ = engineer.send_list([need("{name} vocal", 3, ["{name} mic", "{name} other mic"])])
-  for date in ["2027-04-01", "2027-04-02"] { _ = engineer.book(venue, date) }
+  for date in ["2027-04-01", "2027-04-02"] {
+    _ = venue.offer(engineer.book(venue, date).int_at("id"), [("{name} mic", 1)])
+  }
 
   Customer {
     people: [engineer.client, manager.client, venue.client, firm.client],
     staff: [admin()],
     staff_only: ["/tours", "/tours/:tour/engineers"],
     refused: [
+      (engineer.client, "PATCH /tours/:tour/shows/:id/offers"),
       (manager.client, "POST PUT PATCH DELETE /tours/:tour/*"),
       (venue.client, "/tours/:tour/parties/*"),
-      (venue.client, "POST PUT PATCH DELETE /tours/:tour/*"),
+      (venue.client, "POST PUT DELETE /tours/:tour/*"),
       (firm.client, "/tours/:tour/parties/*"),
       (firm.client, "POST PUT PATCH DELETE /tours/:tour/*"),
     ],

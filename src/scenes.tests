@@ -74,3 +74,10 @@ pub fn Party.send_list(self, needs: [Need]) -> Reply {
 pub fn Party.book(self, venue: Party, date: Str) -> Reply {
   @post("/shows", json.object().put("date", date).put("venue_id", venue.id).finish())
 }
+
+data Offer is Json { model: Text, quantity: Int }
+
+pub fn Party.offer(self, show: Int, items: [(Str, Int)]) -> Reply {
+  offers = items.map(((model, quantity)) => Offer { model, quantity })
+  @patch("/shows/{show}/offers", json.object().put("offers", offers).finish())
+}

@@ -41,13 +41,20 @@ fn add_show(member: Member, edit tx: Tx, new: NewShow) -> Created<Added> {
 pub data Show is Json, Row { id: Int, date: Date, venue_id: Int, venue: Text }
 data ShowList is Json { shows: List<Show> }
 
-// Returns the shows that the member may see, in order of date.
-pub fn read_shows(member: Member, edit tx: Tx) -> List<Show> {
-  tx.all<Show>("""
+fn visible_shows(member: Member) -> sql.Rows<Show> {
+  """
     select show.id, show.date, show.venue_id, venue.name as venue
     from {member.shows()} join {member.venue_names()} venue on venue.id = show.venue_id
-    order by show.date
-    """)
+    """
+}
+
+// Returns the shows that the member may see, in order of date.
+pub fn read_shows(member: Member, edit tx: Tx) -> List<Show> {
+  tx.all<Show>("select * from {visible_shows(member)} shown order by date")
+}
+
+pub fn find_show(member: Member, edit tx: Tx, id: Int) -> Show {
+  error.found(tx.find<Show>(visible_shows(member), id))
 }
 
 fn list_shows(member: Member, edit tx: Tx) -> ShowList {

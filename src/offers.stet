@@ -1,0 +1,52 @@
+// Venues' replies: how many of each model they'll have at a show.
+import error
+import json { Json }
+import sql { Row }
+import server/db { Tx }
+import server/http
+import server/row
+import server/verbs { Verbs }
+import ./access { Member }
+import ./fields { Model, has_repeats, model_key }
+import ./shows
+
+pub fn add_routes(edit router: http.Router<Text>) {
+  router.change("PATCH /tours/:tour/shows/:id/offers", reply)
+  router.query("GET /tours/:tour/shows/:id/offers", list_offers)
+}
+
+const most_offers = 500
+
+// A quantity of 0 withdraws the model.
+type Quantity = Int where 0 <= it <= 9999
+data Offer is Json, Row { model: Model, quantity: Quantity }
+data OfferList is Json { offers: List<Offer> }
+
+data KeyedOffer is Row { model_key: Text, offer: Offer }
+
+// A reply comes in parts. Each sets the numbers of the models that it names, and leaves the rest.
+fn reply(member: Member, edit tx: Tx, id: Int, part: OfferList) {
+  offers = member.own_offers()
+  show = shows.find_show(member, edit tx, id)
+  if has_repeats(part.offers.map(offer => offer.model)) {
+    fail error.bad_request("The reply names a model twice.", code: "repeated_model")
+  }
+
+  keyed = part.offers.map(offer => KeyedOffer { model_key: model_key(offer.model), offer })
+  named = keyed.map(each => each.model_key)
+  tx.execute("delete from {offers} where show_id = {show.id} and model_key = any({named})")
+  _ = tx.insert_all(offers.under_parent(show.id), keyed.filter(each => each.offer.quantity > 0))
+
+  count = row.required(tx.one<Int>("select count(*) from {offers} where show_id = {show.id}"))
+  if count > most_offers {
+    fail error.conflict("The show has no room for more models.", code: "too_many_offers")
+  }
+}
+
+fn list_offers(member: Member, edit tx: Tx, id: Int) -> OfferList {
+  rows = member.offers()
+  show = shows.find_show(member, edit tx, id)
+  OfferList {
+    offers: tx.all<Offer>("select * from {rows} where show_id = {show.id} order by model_key"),
+  }
+}
