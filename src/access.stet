@@ -64,6 +64,8 @@ fn Member.must_be(self, allowed: [Role]) {
 // The band's own people, who see all of their tour.
 const crew: [Role] = [:engineer, :manager]
 
+pub fn Member.must_be_crew(self) { @must_be(crew) }
+
 // ## Tours
 
 pub type Tour {}

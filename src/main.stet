@@ -10,6 +10,7 @@ import server/db { Db }
 import server/http
 import ./access
 import ./database
+import ./gaps
 import ./needs
 import ./offers
 import ./parties
@@ -22,6 +23,7 @@ fn add_routes(edit router: http.Router<Text>) {
   needs.add_routes(edit router)
   shows.add_routes(edit router)
   offers.add_routes(edit router)
+  gaps.add_routes(edit router)
   router.health("/healthz", () => true)
 }
 

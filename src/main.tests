@@ -17,6 +17,8 @@ test "only the admin opens a tour, and it needs a name" {
   })
 }
 
+const for_everyone: Str = "/tours/:tour/list /tours/:tour/shows"
+
 fn set_up_tour(name: Str) -> Customer {
   engineer = open_tour(name)
   manager = engineer.invite("manager", "{name} manager")
@@ -36,10 +38,10 @@ fn set_up_tour(name: Str) -> Customer {
     refused: [
       (engineer.client, "PATCH /tours/:tour/shows/:id/offers"),
       (manager.client, "POST PUT PATCH DELETE /tours/:tour/*"),
-      (venue.client, "/tours/:tour/parties/*"),
       (venue.client, "POST PUT DELETE /tours/:tour/*"),
-      (firm.client, "/tours/:tour/parties/*"),
+      (venue.client, "GET /tours/:tour/* except {for_everyone} /tours/:tour/shows/:id/offers"),
       (firm.client, "POST PUT PATCH DELETE /tours/:tour/*"),
+      (firm.client, "GET /tours/:tour/* except {for_everyone}"),
     ],
     leavers: [
       (

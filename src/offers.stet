@@ -7,8 +7,10 @@ import server/http
 import server/row
 import server/verbs { Verbs }
 import ./access { Member }
+import ./catalog { Catalog }
 import ./fields { Model, has_repeats, model_key }
-import ./shows
+import ./shows { Show }
+import ./stock { Night }
 
 pub fn add_routes(edit router: http.Router<Text>) {
   router.change("PATCH /tours/:tour/shows/:id/offers", reply)
@@ -49,4 +51,22 @@ fn list_offers(member: Member, edit tx: Tx, id: Int) -> OfferList {
   OfferList {
     offers: tx.all<Offer>("select * from {rows} where show_id = {show.id} order by model_key"),
   }
+}
+
+data StoredOffer is Row { show_id: Int, model_key: Text, quantity: Quantity }
+
+// Returns a night for each of these shows, with the offers of the catalog's models.
+pub fn read_nights(member: Member, edit tx: Tx, catalog: Catalog, wanted: [Show]) -> List<Night> {
+  var nights = Map.of(wanted, show => (show.id, Night { date: show.date }))
+  stored = tx.all<StoredOffer>(
+    "select show_id, model_key, quantity from {member.offers()} where show_id = any({nights.keys()})"
+  )
+
+  for offer in stored {
+    model = catalog.find(offer.model_key) else continue
+    edit night = nights.get(offer.show_id) else panic("only these shows' offers were read")
+    night.offers.push(stock.Offer { model, quantity: offer.quantity })
+  }
+
+  nights.values()
 }

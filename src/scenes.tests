@@ -81,3 +81,16 @@ pub fn Party.offer(self, show: Int, items: [(Str, Int)]) -> Reply {
   offers = items.map(((model, quantity)) => Offer { model, quantity })
   @patch("/shows/{show}/offers", json.object().put("offers", offers).finish())
 }
+
+// Returns a line for each date, such as "8 Desk, 2 Wedge".
+pub fn Party.missing(self) -> List<Text> {
+  report = @get("/gaps")
+  List.filled_by(report.int_at("shows.size"), show => {
+    List
+      .filled_by(report.int_at("shows.{show}.gaps.size"), at => {
+        gap = "shows.{show}.gaps.{at}"
+        "{report.int_at("{gap}.missing")} {report.text_at("{gap}.label")}"
+      })
+      .join(", ")
+  })
+}
