@@ -43,7 +43,7 @@ pub Role is Json
 pub Role is Row
 
 // A party to the tour that the path names. Anyone else gets 404, as if there were no such tour.
-pub check Member { tour: owned.TenantOf<Tour>, id: Int, role: Role }
+pub check Member { tour: owned.TenantOf<Tour>, pub readonly id: Int, role: Role }
 
 pub data InTour { tour: Int }
 data Membership is Row { id: Int, role: Role }
@@ -182,4 +182,26 @@ pub fn Member.offers(self) -> sql.Rows<Offers> {
 pub fn Member.own_offers(self) -> sql.Writable<Offers, sql.Children> {
   @must_be([:venue])
   Offers.under(@reached_shows().as_parents()).writable()
+}
+
+// ## Rental firms' rates
+
+pub type Rates {}
+
+Rates is tables.OfTenant {
+  Tenant = Tour
+  name = "rate"
+  tenant_column = "tour_id"
+}
+
+// A firm sees only its own.
+pub fn Member.rates(self) -> sql.Rows<Rates> {
+  if @role is :firm { return @own_rates().read_only() }
+  @must_be(crew)
+  Rates.readable(@tour)
+}
+
+pub fn Member.own_rates(self) -> sql.Writable<Rates> {
+  @must_be([:firm])
+  Rates.writable(@tour).restrict_to("firm_id = {@id}")
 }

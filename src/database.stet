@@ -62,5 +62,19 @@ pub Migrations is db.Schema {
           primary key (show_id, model_key))
         """,
     ),
+    db.step(
+      "create_rate",
+      """
+        create table rate (
+          tour_id bigint not null,
+          firm_id bigint not null,
+          model_key text not null,
+          model text not null,
+          handling_cents int not null check (handling_cents between 0 and 10000000),
+          day_cents int not null check (day_cents between 0 and 10000000),
+          primary key (tour_id, firm_id, model_key),
+          foreign key (tour_id, firm_id) references party (tour_id, id))
+        """,
+    ),
   ]
 }

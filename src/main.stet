@@ -14,6 +14,7 @@ import ./gaps
 import ./needs
 import ./offers
 import ./parties
+import ./rates
 import ./shows
 import ./tours
 
@@ -24,6 +25,7 @@ fn add_routes(edit router: http.Router<Text>) {
   shows.add_routes(edit router)
   offers.add_routes(edit router)
   gaps.add_routes(edit router)
+  rates.add_routes(edit router)
   router.health("/healthz", () => true)
 }
 

@@ -31,17 +31,20 @@ fn set_up_tour(name: Str) -> Customer {
     _ = venue.offer(engineer.book(venue, date).int_at("id"), [("{name} mic", 1)])
   }
 
+  _ = firm.quote([("{name} mic", 1000, 100)])
+
   Customer {
     people: [engineer.client, manager.client, venue.client, firm.client],
     staff: [admin()],
     staff_only: ["/tours", "/tours/:tour/engineers"],
     refused: [
+      (engineer.client, "PUT /tours/:tour/rates"),
       (engineer.client, "PATCH /tours/:tour/shows/:id/offers"),
       (manager.client, "POST PUT PATCH DELETE /tours/:tour/*"),
       (venue.client, "POST PUT DELETE /tours/:tour/*"),
       (venue.client, "GET /tours/:tour/* except {for_everyone} /tours/:tour/shows/:id/offers"),
-      (firm.client, "POST PUT PATCH DELETE /tours/:tour/*"),
-      (firm.client, "GET /tours/:tour/* except {for_everyone}"),
+      (firm.client, "POST PUT PATCH DELETE /tours/:tour/* except /tours/:tour/rates"),
+      (firm.client, "GET /tours/:tour/* except {for_everyone} /tours/:tour/rates"),
     ],
     leavers: [
       (

@@ -94,3 +94,11 @@ pub fn Party.missing(self) -> List<Text> {
       .join(", ")
   })
 }
+
+data Rate is Json { model: Text, handling_cents: Int, day_cents: Int }
+
+pub fn Party.quote(self, prices: [(Str, Int, Int)]) -> Reply {
+  rates =
+    prices.map(((model, handling_cents, day_cents)) => Rate { model, handling_cents, day_cents })
+  @put("/rates", json.object().put("rates", rates).finish())
+}

@@ -1,0 +1,44 @@
+// Rental firms' price lists.
+import error
+import json { Json }
+import sql { Row }
+import server/db { Tx }
+import server/http
+import server/verbs { Verbs }
+import ./access { Member }
+import ./fields { Model, has_repeats, model_key }
+
+pub fn add_routes(edit router: http.Router<Text>) {
+  router.change("PUT /tours/:tour/rates", send_rates)
+  router.query("GET /tours/:tour/rates", list_rates)
+}
+
+pub type Cents = Int where 0 <= it <= 10_000_000
+
+// The prices are for one unit. Handling is paid once each time that it goes out.
+data Rate is Json, Row { model: Model, handling_cents: Cents, day_cents: Cents }
+
+type Rates = List<Rate> where it.size <= 800, "can have at most 800 rates"
+data PriceList is Json { rates: Rates }
+
+data FirmRate is Json, Row { firm_id: Int, model: Text, handling_cents: Cents, day_cents: Cents }
+data FirmRates is Json { rates: List<FirmRate> }
+data KeyedRate is Row { firm_id: Int, model_key: Text, rate: Rate }
+
+fn send_rates(member: Member, edit tx: Tx, list: PriceList) {
+  rows = member.own_rates()
+  if has_repeats(list.rates.map(rate => rate.model)) {
+    fail error.bad_request("The price list names a model twice.", code: "repeated_model")
+  }
+
+  tx.execute("delete from {rows}")
+  keyed =
+    list.rates.map(rate => KeyedRate { firm_id: member.id, model_key: model_key(rate.model), rate })
+  _ = tx.insert_all(rows, keyed)
+}
+
+fn list_rates(member: Member, edit tx: Tx) -> FirmRates {
+  FirmRates {
+    rates: tx.all<FirmRate>("select * from {member.rates()} order by firm_id, model_key"),
+  }
+}
