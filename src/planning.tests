@@ -1,0 +1,111 @@
+import ./rates { Cents }
+
+fn want(quantity: Size, models: [Size]) -> Want { Want { quantity, models } }
+
+fn stop(day: Int, stock: [Size]) -> Stop {
+  Stop { date: Date.of(2027, 5, day) else panic("that's a date"), stock }
+}
+
+fn quoted(handling_cents: Cents, day_cents: Cents) -> List<Quote> {
+  [Quote { firm_id: 1, handling_cents, day_cents, is_available: [true, true, true] }]
+}
+
+// Returns (model, first day, last day, quantity) for each line.
+fn Plan.listed(self) -> List<(Int, Int, Int, Int)> {
+  @lines.map(
+    line => (Int(line.model), Int(line.first_day.day), Int(line.last_day.day), Int(line.quantity))
+  )
+}
+
+test "a gap is filled by the cheapest model that will do, or the preferred one in a tie" {
+  market = [quoted(0, 30), quoted(0, 20), quoted(0, 20)]
+  expect plan([want(2, [0, 2, 1])], [stop(1, [1, 0, 0])], market, :cheapest).listed()
+    == [(2, 1, 1, 1)]
+}
+
+test "renting a flexible need's alternative frees the venue's item for a need that has none" {
+  wants = [want(1, [0, 1]), want(1, [0])]
+  market = [each(quoted(0, 90), List<Quote>()), quoted(0, 20)]
+  planned = plan(wants, [stop(1, [1, 0])], market, :cheapest)
+  expect planned.listed() == [(1, 1, 1, 1)] and planned.unrentable.is_empty()
+}
+
+test "a unit that's kept through a show is used there, in place of another rental" {
+  wants = [want(1, [0]), want(1, [1, 0])]
+  stops = [stop(1, [0, 1]), stop(2, [1, 0]), stop(3, [0, 1])]
+  market = [quoted(100, 10), quoted(50, 10)]
+  expect plan(wants, stops, market, :cheapest).listed() == [(0, 1, 3, 1)]
+  expect plan(wants, stops, market, :single_nights).listed()
+    == [(0, 1, 1, 1), (1, 2, 2, 1), (0, 3, 3, 1)]
+}
+
+test "a gap that no firm can fill is reported" {
+  planned = plan([want(3, [0])], [stop(1, [1])], [List<Quote>()], :cheapest)
+  expect planned.lines.is_empty()
+  expect planned.unrentable == [Unrentable { date: stop(1, []).date, need: 0, missing: 2 }]
+}
+
+type Few = Size where it <= 3
+data SmallWant { quantity: Few, models: Set<Few> }
+data SmallQuote { model: Few, handling: Few, day: Few, is_refused: [Bool; 4] }
+data SmallTour { wants: [SmallWant; 4], stocks: [[Few; 4]; 4], quotes: [SmallQuote; 4] }
+
+fn SmallTour.parts(self) -> (List<Want>, List<Stop>, List<List<Quote>>) {
+  wants = @wants.map(each => want(each.quantity + 1, each.models.keys().map(model => Size(model))))
+  stops = List.filled_by(4, at => stop([1, 2, 4, 9][at], @stocks[at].map(units => Size(units))))
+
+  var market = List.filled(4, List<Quote>())
+  for firm_id, each in @quotes {
+    is_available = each.is_refused.map(is_refused => not is_refused)
+    market[each.model].push(Quote {
+      firm_id,
+      handling_cents: each.handling * 3,
+      day_cents: each.day,
+      is_available,
+    })
+  }
+
+  (wants, stops, market)
+}
+
+fn still_missing(wants: [Want], stock: [Size]) -> Int {
+  var matching = Matching(stock)
+  for each in wants { matching.add_need(each.quantity, each.models) }
+  matching.missing.sum()
+}
+
+test "once a plan is ordered, no gap is left that renting could fill" (
+  tour: SmallTour,
+  approach: Approach,
+) {
+  (wants, stops, market) = tour.parts()
+  planned = plan(wants, stops, market, approach)
+
+  var supplied = copy stops
+  for night, before in stops {
+    var with_everything = copy before.stock
+    for model, quotes in market {
+      if quotes.any(quote => quote.is_available[night]) { with_everything[model] += 100 }
+    }
+
+    for line in planned.lines {
+      if line.first_day <= before.date <= line.last_day {
+        supplied[night].stock[line.model] += line.quantity
+      }
+    }
+
+    left = still_missing(wants, supplied[night].stock)
+    expect left == still_missing(wants, with_everything)
+    expect left == planned.unrentable.filter(gap => gap.date == before.date).sum(gap => gap.missing)
+  }
+
+  expect plan(wants, supplied, market, approach).lines.is_empty()
+}
+
+test "single nights rent only what's missing, and never beat the cheapest plan" (tour: SmallTour) {
+  (wants, stops, market) = tour.parts()
+  single = plan(wants, stops, market, :single_nights)
+  expect single.lines.sum(line => line.quantity) + single.unrentable.sum(gap => gap.missing)
+    == stops.sum(each => still_missing(wants, each.stock))
+  expect plan(wants, stops, market, :cheapest).total_cents() <= single.total_cents()
+}
