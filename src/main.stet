@@ -14,6 +14,7 @@ import ./gaps
 import ./needs
 import ./offers
 import ./parties
+import ./proposal
 import ./rates
 import ./shows
 import ./tours
@@ -26,6 +27,7 @@ fn add_routes(edit router: http.Router<Text>) {
   offers.add_routes(edit router)
   gaps.add_routes(edit router)
   rates.add_routes(edit router)
+  proposal.add_routes(edit router)
   router.health("/healthz", () => true)
 }
 

@@ -42,3 +42,19 @@ fn list_rates(member: Member, edit tx: Tx) -> FirmRates {
     rates: tx.all<FirmRate>("select * from {member.rates()} order by firm_id, model_key"),
   }
 }
+
+pub data CurrentRate is Row {
+  firm_id: Int,
+  model_key: Text,
+  handling_cents: Cents,
+  day_cents: Cents,
+}
+
+// Leaves out a firm that has been shut out, since it couldn't confirm an order.
+pub fn read_current(member: Member, edit tx: Tx) -> List<CurrentRate> {
+  tx.all<CurrentRate>("""
+    select firm_id, model_key, handling_cents, day_cents from {member.rates()}
+    where firm_id in (select party.id from {member.parties()} where party.token_hash is not null)
+    order by firm_id
+    """)
+}

@@ -102,3 +102,29 @@ pub fn Party.quote(self, prices: [(Str, Int, Int)]) -> Reply {
     prices.map(((model, handling_cents, day_cents)) => Rate { model, handling_cents, day_cents })
   @put("/rates", json.object().put("rates", rates).finish())
 }
+
+pub data Tour { engineer: Party, venue: Party, firm: Party, shows: List<Int> }
+
+// Two vocal microphones are needed on April 1, 2 and 20, and the venue has one on the 2nd. The firm
+// charges $15 for handling, and $4 a day.
+pub fn short_tour() -> Tour {
+  engineer = open_tour()
+  (venue, firm) = (engineer.invite("venue", "Paradiso"), engineer.invite("firm", "North"))
+  shows =
+    ["2027-04-01", "2027-04-02", "2027-04-20"].map(date => engineer.book(venue, date).int_at("id"))
+  _ = engineer.send_list([need("Vocal", 2, ["SM58"])])
+  _ = venue.offer(shows[1], [("SM58", 1)])
+  _ = firm.quote([("sm58", 1500, 400)])
+  Tour { engineer, venue, firm, shows }
+}
+
+// Describes each of the rental lines at `path`, as in "2 SM58 04-01 to 04-02".
+pub fn lines_in(reply: Reply, path: Str) -> List<Text> {
+  List.filled_by(reply.int_at("{path}.size"), at => {
+    (model, quantity) = (reply.text_at("{path}.{at}.model"), reply.int_at("{path}.{at}.quantity"))
+    (first, last) = (reply.text_at("{path}.{at}.first_day"), reply.text_at("{path}.{at}.last_day"))
+    "{quantity} {model} {first.last_bytes(5)} to {last.last_bytes(5)}"
+  })
+}
+
+pub fn Party.planned(self) -> List<Text> { lines_in(@get("/plan"), "cheapest.lines") }

@@ -1,0 +1,43 @@
+import keys
+import server/scenarios { day, kill, start, wait }
+import ./scenes { lines_in, short_tour, with_server }
+
+with scenarios, Keys, keys.KeyChecks = scenes.test_keys()
+
+test "the plan compares keeping gear with renting it for single nights" {
+  with_server(() => {
+    plan = short_tour().engineer.get("/plan")
+    expect lines_in(plan, "cheapest.lines")
+      == ["1 SM58 04-01 to 04-01", "1 SM58 04-01 to 04-02", "2 SM58 04-20 to 04-20"]
+    expect lines_in(plan, "single_nights.lines")
+      == ["2 SM58 04-01 to 04-01", "1 SM58 04-02 to 04-02", "2 SM58 04-20 to 04-20"]
+
+    expect plan.int_at("cheapest.total_cents") == 1900 + 2300 + 2 * 1900
+    expect plan.int_at("single_nights.total_cents") == 5 * 1900
+    expect plan.int_at("saving_cents") == 1500 and plan.json_at("unrentable") == "[]"
+  })
+}
+
+test "a firm that has been shut out isn't planned with" {
+  with_server(() => {
+    tour = short_tour()
+    _ = tour.engineer.delete("/parties/{tour.firm.id}/token")
+
+    expect tour.engineer.planned().is_empty()
+    expect tour.engineer.get("/plan").json_at("unrentable.1")
+      == `{"date":"2027-04-02","label":"Vocal","missing":1}`
+  })
+}
+
+test "nothing is rented for a show whose date has ended everywhere" {
+  with_server(() => {
+    tour = short_tour()
+    kill()
+    wait(day * 32)  // It's 09:00 UTC on April 2, and still April 1 in Honolulu.
+    start([])
+    expect tour.engineer.planned()[0] == "1 SM58 04-01 to 04-01"
+
+    wait(3h)
+    expect tour.engineer.planned() == ["1 SM58 04-02 to 04-02", "2 SM58 04-20 to 04-20"]
+  })
+}
