@@ -205,3 +205,48 @@ pub fn Member.own_rates(self) -> sql.Writable<Rates> {
   @must_be([:firm])
   Rates.writable(@tour).restrict_to("firm_id = {@id}")
 }
+
+// ## Rental orders
+
+pub type Orders {}
+
+Orders is tables.OfTenant {
+  Tenant = Tour
+  name = "rental_order"
+  tenant_column = "tour_id"
+  fixed = ["firm_id"]
+}
+
+pub type Lines {}
+
+Lines is tables.OfParent {
+  Parent = Orders
+  name = "rental_line"
+  parent_column = "order_id"
+  fixed = ["model_key", "model", "first_day", "last_day", "quantity", "unit_cents"]
+}
+
+// A firm sees only the orders that it was sent.
+fn Member.reached_orders(self) -> sql.Writable<Orders> {
+  orders = Orders.writable(@tour)
+  if @role is :firm { return orders.where("firm_id = {@id}") }
+  @must_be(crew)
+  orders
+}
+
+fn Member.reached_lines(self) -> sql.Writable<Lines, sql.Children> {
+  Lines.under(@reached_orders().as_parents()).writable()
+}
+
+pub fn Member.orders(self) -> sql.Rows<Orders> { @reached_orders().read_only() }
+pub fn Member.lines(self) -> sql.Rows<Lines> { @reached_lines().read_only() }
+
+pub fn Member.editable_orders(self) -> sql.Writable<Orders> {
+  @must_be([:engineer])
+  @reached_orders()
+}
+
+pub fn Member.editable_lines(self) -> sql.Writable<Lines, sql.Children> {
+  @must_be([:engineer])
+  @reached_lines()
+}

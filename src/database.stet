@@ -76,5 +76,27 @@ pub Migrations is db.Schema {
           foreign key (tour_id, firm_id) references party (tour_id, id))
         """,
     ),
+    db.step(
+      "create_rental_order",
+      """
+        create table rental_order (
+          id bigserial primary key,
+          tour_id bigint not null,
+          firm_id bigint not null,
+          placed_at timestamptz not null default now(),
+          foreign key (tour_id, firm_id) references party (tour_id, id));
+        create index rental_order_by_tour on rental_order (tour_id, id);
+        create table rental_line (
+          id bigserial primary key,
+          order_id bigint not null references rental_order,
+          model_key text not null,
+          model text not null,
+          first_day date not null,
+          last_day date not null check (last_day >= first_day),
+          quantity int not null check (quantity >= 1),
+          unit_cents bigint not null check (unit_cents >= 0));
+        create index rental_line_by_order on rental_line (order_id, id)
+        """,
+    ),
   ]
 }

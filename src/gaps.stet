@@ -7,10 +7,11 @@ import server/http
 import server/verbs { Verbs }
 import ./access { Member }
 import ./catalog { Catalog }
+import ./lines
 import ./needs { Kind, Need }
 import ./offers
 import ./shows { Show }
-import ./stock { Night }
+import ./stock { Night, Rental }
 
 pub fn add_routes(edit router: http.Router<Text>) {
   router.query("GET /tours/:tour/gaps", list_gaps)
@@ -19,19 +20,28 @@ pub fn add_routes(edit router: http.Router<Text>) {
 
 data Units is Json { model: Text, quantity: Int }
 
+// `not_yet_ordered` is what would still be missing if the firms confirmed every unanswered line.
 data NeedStatus is Json {
   label: Text,
   kind: Kind,
   quantity: Int,
   assigned: List<Units>,
   missing: Int,
+  not_yet_ordered: Int,
 }
 
 // `spare` has the listed models that no need is using.
 data Assignment is Json { show: Show, needs: List<NeedStatus>, spare: List<Units> }
 
-fn assignment(list: [Need], catalog: Catalog, show: Show, night: Night) -> Assignment {
+fn assignment(
+  list: [Need],
+  catalog: Catalog,
+  show: Show,
+  night: Night,
+  rentals: [Rental],
+) -> Assignment {
   sure = catalog.assign(stock.confirmed(catalog.names.size, night))
+  expected = catalog.assign(stock.expected(catalog.names.size, night, rentals))
 
   var statuses = List.filled_by(list.size, at => NeedStatus {
     label: list[at].label,
@@ -39,6 +49,7 @@ fn assignment(list: [Need], catalog: Catalog, show: Show, night: Night) -> Assig
     quantity: list[at].quantity,
     assigned: [],
     missing: sure.missing[at],
+    not_yet_ordered: expected.missing[at],
   })
 
   for share in sure.shares {
@@ -62,7 +73,8 @@ fn assignments(member: Member, edit tx: Tx, wanted: [Show]) -> List<Assignment> 
   list = needs.read_list(member, edit tx)
   catalog = Catalog(list)
   nights = offers.read_nights(member, edit tx, catalog, wanted)
-  List.filled_by(wanted.size, at => assignment(list, catalog, wanted[at], nights[at]))
+  rentals = lines.read_rentals(member, edit tx, catalog)
+  List.filled_by(wanted.size, at => assignment(list, catalog, wanted[at], nights[at], rentals))
 }
 
 fn show_assignment(member: Member, edit tx: Tx, id: Int) -> Assignment {
@@ -70,14 +82,18 @@ fn show_assignment(member: Member, edit tx: Tx, id: Int) -> Assignment {
   assignments(member, edit tx, [shows.find_show(member, edit tx, id)])[0]
 }
 
-data Gap is Json { label: Text, kind: Kind, missing: Int }
+data Gap is Json { label: Text, kind: Kind, missing: Int, not_yet_ordered: Int }
 data ShowGaps is Json { show_id: Int, date: Date, venue: Text, gaps: List<Gap> }
 data GapList is Json { shows: List<ShowGaps> }
 
 fn Assignment.gaps(self) -> ShowGaps {
-  gaps = @needs
-    .filter(need => need.missing > 0)
-    .map(need => Gap { label: need.label, kind: need.kind, missing: need.missing })
+  gaps = @needs.filter(need => need.missing > 0).map(need => Gap {
+    label: need.label,
+    kind: need.kind,
+    missing: need.missing,
+    not_yet_ordered: need.not_yet_ordered,
+  })
+
   ShowGaps { show_id: @show.id, date: @show.date, venue: @show.venue, gaps }
 }
 

@@ -13,6 +13,7 @@ import ./database
 import ./gaps
 import ./needs
 import ./offers
+import ./orders
 import ./parties
 import ./proposal
 import ./rates
@@ -28,6 +29,7 @@ fn add_routes(edit router: http.Router<Text>) {
   gaps.add_routes(edit router)
   rates.add_routes(edit router)
   proposal.add_routes(edit router)
+  orders.add_routes(edit router)
   router.health("/healthz", () => true)
 }
 

@@ -32,6 +32,10 @@ fn set_up_tour(name: Str) -> Customer {
   }
 
   _ = firm.quote([("{name} mic", 1000, 100)])
+  _ = engineer.order_plan()
+  _ = engineer.book(venue, "2027-04-03")
+  _ = engineer.order(3 * 1100, "single_nights")
+  _ = engineer.get("/orders?after={engineer.get("/orders?limit=1").text_at("next")}")
 
   Customer {
     people: [engineer.client, manager.client, venue.client, firm.client],
@@ -44,7 +48,10 @@ fn set_up_tour(name: Str) -> Customer {
       (venue.client, "POST PUT DELETE /tours/:tour/*"),
       (venue.client, "GET /tours/:tour/* except {for_everyone} /tours/:tour/shows/:id/offers"),
       (firm.client, "POST PUT PATCH DELETE /tours/:tour/* except /tours/:tour/rates"),
-      (firm.client, "GET /tours/:tour/* except {for_everyone} /tours/:tour/rates"),
+      (
+        firm.client,
+        "GET /tours/:tour/* except {for_everyone} /tours/:tour/rates /tours/:tour/orders/*",
+      ),
     ],
     leavers: [
       (

@@ -7,6 +7,7 @@ import server/verbs { Verbs }
 import ./access { Member }
 import ./catalog { Catalog }
 import ./hiring { Quote }
+import ./lines
 import ./needs { Need }
 import ./offers
 import ./planning { Approach, Plan, Stop }
@@ -33,11 +34,14 @@ pub fn read_outlook(member: Member, edit tx: Tx) -> Outlook {
   member.must_be_crew()
   list = needs.read_list(member, edit tx)
   catalog = Catalog(list)
+  rentals = lines.read_rentals(member, edit tx, catalog)
   today = earliest_today(Clock.now())
   upcoming = shows.read_shows(member, edit tx).filter(show => show.date >= today)
 
-  stops = offers.read_nights(member, edit tx, catalog, upcoming)
-    .map(night => Stop { date: night.date, stock: stock.confirmed(catalog.names.size, night) })
+  stops = offers.read_nights(member, edit tx, catalog, upcoming).map(night => Stop {
+    date: night.date,
+    stock: stock.expected(catalog.names.size, night, rentals),
+  })
 
   var market = List.filled(catalog.names.size, List<Quote>())
   for rate in rates.read_current(member, edit tx) {

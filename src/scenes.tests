@@ -128,3 +128,12 @@ pub fn lines_in(reply: Reply, path: Str) -> List<Text> {
 }
 
 pub fn Party.planned(self) -> List<Text> { lines_in(@get("/plan"), "cheapest.lines") }
+
+pub fn Party.order(self, total_cents: Int, approach: Str = "cheapest") -> Reply {
+  @post("/orders", json.object().put("approach", approach).put("total_cents", total_cents).finish())
+}
+
+// Orders the cheapest plan, and returns the first order's id.
+pub fn Party.order_plan(self) -> Int {
+  @order(@get("/plan").int_at("cheapest.total_cents")).int_at("orders.0.id")
+}

@@ -1,0 +1,105 @@
+// Placing the plan, as one order for each firm in it.
+import error
+import json { Json }
+import sql { Row }
+import time { Date }
+import server/db { Page, Tx }
+import server/http { Created }
+import server/owned
+import server/row
+import server/verbs { Verbs }
+import ./access { Member }
+import ./fields { model_key }
+import ./lines { Line }
+import ./planning { Approach }
+import ./proposal
+
+pub fn add_routes(edit router: http.Router<Text>) {
+  router.change("POST /tours/:tour/orders", place_orders)
+  router.query("GET /tours/:tour/orders", list_orders)
+  router.query("GET /tours/:tour/orders/:id", show_order)
+}
+
+const most_lines = 50_000
+
+// The total is the one that the engineer saw in the plan, and agrees to.
+data Choice is Json { approach: Approach = :cheapest, total_cents: Int }
+
+data Order is Json, Row { id: Int, firm_id: Int, placed_at: Moment }
+data Placed is Json { orders: List<Order> }
+
+data NewLine is Row {
+  model_key: Text,
+  model: Text,
+  first_day: Date,
+  last_day: Date,
+  quantity: Int,
+  unit_cents: Int,
+}
+
+// The plan is worked out again in this transaction, and it counts what's already on order. That's
+// what stops two requests from ordering for the same gap.
+fn place_orders(member: Member, edit tx: Tx, choice: Choice) -> Created<Placed> {
+  order_rows = member.editable_orders()
+  outlook = proposal.read_outlook(member, edit tx)
+  plan = outlook.plan(choice.approach)
+  if plan.lines.is_empty() {
+    fail error.conflict("There's no gap left that a firm could fill.", code: "nothing_to_order")
+  }
+
+  if plan.total_cents() != choice.total_cents {
+    fail error.conflict("That isn't the plan's total any more.", code: "plan_changed")
+  }
+
+  line_count = row.required(tx.one<Int>("select count(*) from {member.lines()}"))
+  if line_count + plan.lines.size > most_lines {
+    fail error.conflict("The tour has no room for that many more lines.", code: "too_many_lines")
+  }
+
+  var orders = List<Order>()
+  for firm_id, planned in plan.lines.group_by(line => line.firm_id) {
+    order = row.required(
+      tx.execute_one<Order>("insert into {order_rows} (firm_id) values ({firm_id}) returning *")
+    )
+    new_lines = planned.map(line => new_line(line, outlook.catalog.names[line.model]))
+    _ = tx.insert_all(member.editable_lines().under_parent(order.id), new_lines)
+    orders.push(order)
+  }
+
+  Created(Placed { orders })
+}
+
+fn new_line(planned: planning.Line, model: Str) -> NewLine {
+  NewLine {
+    model_key: model_key(model),
+    model,
+    first_day: planned.first_day,
+    last_day: planned.last_day,
+    quantity: planned.quantity,
+    unit_cents: planned.unit_cents,
+  }
+}
+
+fn list_orders(member: Member, edit tx: Tx, paging: owned.Wanted<100>) -> Page<Order> {
+  tx.page<Order>(member.orders(), "id", paging.page())
+}
+
+data OrderInFull is Json {
+  id: Int,
+  firm_id: Int,
+  placed_at: Moment,
+  total_cents: Int,
+  lines: List<Line>,
+}
+
+fn show_order(member: Member, edit tx: Tx, id: Int) -> OrderInFull {
+  order = error.found(tx.find<Order>(member.orders(), id))
+  its_lines = lines.read_lines(member, edit tx, id)
+  OrderInFull {
+    id,
+    firm_id: order.firm_id,
+    placed_at: order.placed_at,
+    total_cents: its_lines.sum(line => line.quantity * line.unit_cents),
+    lines: its_lines,
+  }
+}

@@ -1,0 +1,77 @@
+import keys
+import tasks
+import server/scenarios
+import ./scenes { Party, lines_in, need, short_tour, with_server }
+
+with scenarios, Keys, keys.KeyChecks = scenes.test_keys()
+
+test "an order leaves its gaps open, but they aren't ordered again" {
+  with_server(() => {
+    tour = short_tour()
+    expect tour.engineer.get("/gaps").int_at("shows.0.gaps.0.not_yet_ordered") == 2
+    id = tour.engineer.order(9500, "single_nights").int_at("orders.0.id")
+    expect lines_in(tour.firm.get("/orders/{id}"), "lines")
+      == ["2 SM58 04-01 to 04-01", "1 SM58 04-02 to 04-02", "2 SM58 04-20 to 04-20"]
+
+    expect tour.engineer.missing() == ["2 Vocal", "1 Vocal", "2 Vocal"]
+    expect tour.engineer.get("/gaps").int_at("shows.0.gaps.0.not_yet_ordered") == 0
+    expect tour.engineer.order(0).text_at("code") == "nothing_to_order"
+
+    _ = tour.venue.offer(tour.shows[1], [("SM58", 0)])
+    expect tour.engineer.planned() == ["1 SM58 04-02 to 04-02"]
+  })
+}
+
+test "an order is placed only at the total that the engineer saw, and keeps its prices" {
+  with_server(() => {
+    tour = short_tour()
+    _ = tour.firm.quote([("SM58", 1600, 400)])
+    expect tour.engineer.order(8000).text_at("code") == "plan_changed"
+    expect tour.engineer.get("/orders").int_at("items.size") == 0
+
+    id = tour.engineer.order_plan()
+    _ = tour.firm.quote([("SM58", 9000, 9000)])
+    expect tour.engineer.get("/orders/{id}").int_at("total_cents") == 8400
+  })
+}
+
+test "each firm gets its own order, and can't see the other's" {
+  with_server(() => {
+    tour = short_tour()
+    south = tour.engineer.invite("firm", "South")
+    _ = south.quote([("M4", 5000, 0)])
+    _ = tour.engineer.send_list([need("Vocal", 2, ["SM58"]), need("Wedge", 3, ["M4"], "monitor")])
+    norths = tour.engineer.order_plan()
+
+    listed = south.get("/orders")
+    expect listed.int_at("items.size") == 1
+    expect lines_in(south.get("/orders/{listed.int_at("items.0.id")}"), "lines")
+      == ["3 M4 04-01 to 04-20"]
+    expect south.get("/orders/{norths}").status() == 404
+    expect tour.venue.get("/orders/{norths}").status() == 403
+  })
+}
+
+test "when two engineers order at once, only one order is placed" {
+  with_server(() => {
+    tour = short_tour()
+    engineers = [tour.engineer, tour.engineer.invite("engineer", "bo")]
+    statuses = tasks.map_index(2, at => engineers[at].order(8000).status())
+    expect statuses.sorted() == [201, 409]
+    expect tour.firm.get("/orders").int_at("items.size") == 1
+  })
+}
+
+test "a retry doesn't order twice, even if a reply is lost" {
+  with_server(() => {
+    tour = short_tour()
+    engineer = Party {
+      ..copy tour.engineer,
+      client: tour.engineer.client.with_header("idempotency-key", "k"),
+    }
+
+    _ = simulate(only: [:lost_reply], () => engineer.order(8000))
+    expect engineer.order(8000).status() == 201
+    expect tour.firm.get("/orders").int_at("items.size") == 1
+  })
+}
