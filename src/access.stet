@@ -250,3 +250,9 @@ pub fn Member.editable_lines(self) -> sql.Writable<Lines, sql.Children> {
   @must_be([:engineer])
   @reached_lines()
 }
+
+// An answer closes gaps, so not even the engineer can give one for a firm.
+pub fn Member.lines_to_answer(self) -> sql.Writable<Lines, sql.Children> {
+  @must_be([:firm])
+  @reached_lines()
+}

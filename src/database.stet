@@ -98,5 +98,11 @@ pub Migrations is db.Schema {
         create index rental_line_by_order on rental_line (order_id, id)
         """,
     ),
+    db.step(
+      "add_answers",
+      """
+        alter table rental_line add confirmed int check (confirmed between 0 and quantity)
+        """,
+    ),
   ]
 }

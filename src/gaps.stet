@@ -40,7 +40,7 @@ fn assignment(
   night: Night,
   rentals: [Rental],
 ) -> Assignment {
-  sure = catalog.assign(stock.confirmed(catalog.names.size, night))
+  sure = catalog.assign(stock.confirmed(catalog.names.size, night, rentals))
   expected = catalog.assign(stock.expected(catalog.names.size, night, rentals))
 
   var statuses = List.filled_by(list.size, at => NeedStatus {

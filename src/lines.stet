@@ -1,35 +1,78 @@
 // The lines of rental orders. Each is for some units of one model, between two dates.
+import error
 import json { Json }
 import sql { Row }
 import time { Date }
 import server/db { Tx }
+import server/http
+import server/verbs { Verbs }
 import ./access { Member }
 import ./catalog { Catalog }
 import ./stock { Rental }
 
-pub data Line is Json, Row {
+pub fn add_routes(edit router: http.Router<Text>) {
+  router.change("PUT /tours/:tour/lines/:id/answer", answer)
+}
+
+// `confirmed` is how many units the firm has promised, and is null until it answers.
+pub data Line is Row {
   id: Int,
   model: Text,
   first_day: Date,
   last_day: Date,
   quantity: Int,
   unit_cents: Int,
+  confirmed: Int?,
+}
+
+pub Line is Json { writes_null = true }
+
+pub fn Line.cents(self) -> Int { (@confirmed else @quantity) * @unit_cents }
+
+type Units = Int where it >= 0
+data Answer is Json { confirmed: Units }
+
+// A firm can lower its answer but not raise it, since the rest may have been ordered elsewhere.
+fn answer(member: Member, edit tx: Tx, id: Int, given: Answer) {
+  rows = member.lines_to_answer()
+  line = error.found(tx.find<Line>(rows, id))
+  if given.confirmed > line.quantity {
+    fail error.bad_request("That's more than was ordered.", code: "more_than_ordered")
+  }
+
+  if line.confirmed is some(earlier) and given.confirmed > earlier {
+    fail error.conflict("An answer can be lowered, but not raised.", code: "already_answered")
+  }
+
+  tx.must_change("update {rows} set confirmed = {given.confirmed} where id = {id}")
 }
 
 pub fn read_lines(member: Member, edit tx: Tx, order_id: Int) -> List<Line> {
   tx.all<Line>("select * from {member.lines()} where order_id = {order_id} order by id")
 }
 
-data StoredRental is Row { model_key: Text, first_day: Date, last_day: Date, quantity: Size }
+data StoredRental is Row {
+  firm_id: Int,
+  model_key: Text,
+  first_day: Date,
+  last_day: Date,
+  quantity: Size,
+  confirmed: Size?,
+}
 
 // Returns the tour's lines for the catalog's models.
 pub fn read_rentals(member: Member, edit tx: Tx, catalog: Catalog) -> List<Rental> {
-  stored =
-    tx.all<StoredRental>("select model_key, first_day, last_day, quantity from {member.lines()}")
+  stored = tx.all<StoredRental>("""
+    select firm_id, model_key, first_day, last_day, quantity, confirmed
+    from {member.lines()} join {member.orders()} on rental_order.id = rental_line.order_id
+    """)
+
   stored.filter_map(line => Rental {
+    firm_id: line.firm_id,
     model: try catalog.find(line.model_key),
     first_day: line.first_day,
     last_day: line.last_day,
     quantity: line.quantity,
+    confirmed: line.confirmed,
   })
 }

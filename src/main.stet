@@ -11,6 +11,7 @@ import server/http
 import ./access
 import ./database
 import ./gaps
+import ./lines
 import ./needs
 import ./offers
 import ./orders
@@ -30,6 +31,7 @@ fn add_routes(edit router: http.Router<Text>) {
   rates.add_routes(edit router)
   proposal.add_routes(edit router)
   orders.add_routes(edit router)
+  lines.add_routes(edit router)
   router.health("/healthz", () => true)
 }
 

@@ -32,7 +32,7 @@ fn set_up_tour(name: Str) -> Customer {
   }
 
   _ = firm.quote([("{name} mic", 1000, 100)])
-  _ = engineer.order_plan()
+  _ = firm.answer(firm.line_ids(engineer.order_plan())[0], 2)
   _ = engineer.book(venue, "2027-04-03")
   _ = engineer.order(3 * 1100, "single_nights")
   _ = engineer.get("/orders?after={engineer.get("/orders?limit=1").text_at("next")}")
@@ -43,11 +43,15 @@ fn set_up_tour(name: Str) -> Customer {
     staff_only: ["/tours", "/tours/:tour/engineers"],
     refused: [
       (engineer.client, "PUT /tours/:tour/rates"),
+      (engineer.client, "PUT /tours/:tour/lines/:id/answer"),
       (engineer.client, "PATCH /tours/:tour/shows/:id/offers"),
       (manager.client, "POST PUT PATCH DELETE /tours/:tour/*"),
       (venue.client, "POST PUT DELETE /tours/:tour/*"),
       (venue.client, "GET /tours/:tour/* except {for_everyone} /tours/:tour/shows/:id/offers"),
-      (firm.client, "POST PUT PATCH DELETE /tours/:tour/* except /tours/:tour/rates"),
+      (
+        firm.client,
+        "POST PUT PATCH DELETE /tours/:tour/* except /tours/:tour/rates /tours/:tour/lines/:id/answer",
+      ),
       (
         firm.client,
         "GET /tours/:tour/* except {for_everyone} /tours/:tour/rates /tours/:tour/orders/*",

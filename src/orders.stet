@@ -99,7 +99,7 @@ fn show_order(member: Member, edit tx: Tx, id: Int) -> OrderInFull {
     id,
     firm_id: order.firm_id,
     placed_at: order.placed_at,
-    total_cents: its_lines.sum(line => line.quantity * line.unit_cents),
+    total_cents: its_lines.sum(line => line.cents()),
     lines: its_lines,
   }
 }

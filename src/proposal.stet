@@ -13,7 +13,7 @@ import ./offers
 import ./planning { Approach, Plan, Stop }
 import ./rates
 import ./shows
-import ./stock
+import ./stock { Rental }
 
 pub fn add_routes(edit router: http.Router<Text>) {
   router.query("GET /tours/:tour/plan", show_plan)
@@ -43,6 +43,7 @@ pub fn read_outlook(member: Member, edit tx: Tx) -> Outlook {
     stock: stock.expected(catalog.names.size, night, rentals),
   })
 
+  available = nights_not_refused(rentals, stops)
   var market = List.filled(catalog.names.size, List<Quote>())
   for rate in rates.read_current(member, edit tx) {
     model = catalog.find(rate.model_key) else continue
@@ -50,11 +51,27 @@ pub fn read_outlook(member: Member, edit tx: Tx) -> Outlook {
       firm_id: rate.firm_id,
       handling_cents: rate.handling_cents,
       day_cents: rate.day_cents,
-      is_available: stops.map(_ => true),
+      is_available: available.get((rate.firm_id, model)) else stops.map(_ => true),
     })
   }
 
   Outlook { list, catalog, stops, market }
+}
+
+// A firm that couldn't supply all of a line isn't asked for that model on those dates again. This
+// has an entry for each firm and model with such a line.
+fn nights_not_refused(rentals: [Rental], stops: [Stop]) -> Map<(Int, Size), List<Bool>> {
+  var available = Map<(Int, Size), List<Bool>>()
+  for rental in rentals {
+    if not rental.is_refused() { continue }
+    edit nights =
+      available.get_or_insert_by((rental.firm_id, rental.model), () => stops.map(_ => true))
+    for night, stop in stops {
+      if rental.covers(stop.date) { nights[night] = false }
+    }
+  }
+
+  available
 }
 
 pub fn Outlook.plan(self, approach: Approach) -> Plan {

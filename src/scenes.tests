@@ -137,3 +137,12 @@ pub fn Party.order(self, total_cents: Int, approach: Str = "cheapest") -> Reply 
 pub fn Party.order_plan(self) -> Int {
   @order(@get("/plan").int_at("cheapest.total_cents")).int_at("orders.0.id")
 }
+
+pub fn Party.line_ids(self, order: Int) -> List<Int> {
+  reply = @get("/orders/{order}")
+  List.filled_by(reply.int_at("lines.size"), at => reply.int_at("lines.{at}.id"))
+}
+
+pub fn Party.answer(self, line: Int, confirmed: Int) -> Reply {
+  @put("/lines/{line}/answer", json.object().put("confirmed", confirmed).finish())
+}

@@ -1,0 +1,72 @@
+import keys
+import server/scenarios
+import ./scenes { need, short_tour, with_server }
+
+with scenarios, Keys, keys.KeyChecks = scenes.test_keys()
+
+// The plan's lines are 1 for April 1, 1 for April 1 to 2, and 2 for April 20.
+
+test "a gap closes only as far as the firm confirms, and opens again if it backs out" {
+  with_server(() => {
+    tour = short_tour()
+    order = tour.engineer.order_plan()
+    ids = tour.firm.line_ids(order)
+    expect tour.firm.get("/orders/{order}").json_at("lines.0.confirmed") == "null"
+
+    expect tour.firm.answer(ids[1], 1).status() == 204
+    expect tour.engineer.missing() == ["1 Vocal", "", "2 Vocal"]
+    _ = tour.firm.answer(ids[0], 1)
+    _ = tour.firm.answer(ids[2], 1)
+    expect tour.engineer.missing() == ["", "", "1 Vocal"]
+
+    _ = tour.firm.answer(ids[1], 0)
+    expect tour.engineer.missing() == ["1 Vocal", "1 Vocal", "1 Vocal"]
+    expect tour.engineer.get("/orders/{order}").int_at("total_cents") == 2 * 1900
+  })
+}
+
+test "what one firm can't supply is planned with another, on those dates alone" {
+  with_server(() => {
+    tour = short_tour()
+    _ = tour.firm.answer(tour.firm.line_ids(tour.engineer.order_plan())[2], 1)
+    expect tour.engineer.get("/plan").json_at("unrentable")
+      == `[{"date":"2027-04-20","label":"Vocal","missing":1}]`
+
+    south = tour.engineer.invite("firm", "South")
+    _ = south.quote([("SM58", 3000, 400)])
+    _ = tour.venue.offer(tour.shows[1], [("SM58", 0)])
+    expect tour.engineer.planned() == ["1 SM58 04-02 to 04-02", "1 SM58 04-20 to 04-20"]
+
+    plan = tour.engineer.get("/plan")
+    expect plan.int_at("cheapest.lines.0.firm_id") == tour.firm.id
+    expect plan.int_at("cheapest.lines.1.firm_id") == south.id
+  })
+}
+
+test "only the line's firm answers it, for no more than was ordered or than it said before" {
+  with_server(() => {
+    tour = short_tour()
+    line = tour.firm.line_ids(tour.engineer.order_plan())[2]
+    expect tour.engineer.answer(line, 2).status() == 403
+    expect tour.engineer.invite("firm", "South").answer(line, 2).status() == 404
+    expect tour.firm.answer(line, 3).text_at("code") == "more_than_ordered"
+    expect tour.firm.answer(line, -1).status() == 400
+
+    expect tour.firm.answer(line, 1).status() == 204 and tour.firm.answer(line, 1).status() == 204
+    expect tour.firm.answer(line, 2).text_at("code") == "already_answered"
+    expect tour.engineer.missing()[2] == "1 Vocal"
+  })
+}
+
+test "a rented alternative frees the venue's item, once it's confirmed" {
+  with_server(() => {
+    tour = short_tour()
+    _ = tour.engineer.send_list([need("Backing", 1, ["SM58", "e835"]), need("Lead", 1, ["SM58"])])
+    _ = tour.firm.quote([("e835", 10_000, 100)])
+    line = tour.firm.line_ids(tour.engineer.order_plan())[0]
+    expect tour.engineer.missing()[1] == "1 Lead"
+
+    _ = tour.firm.answer(line, 1)
+    expect tour.engineer.missing() == ["1 Lead", "", "1 Lead"]
+  })
+}
