@@ -104,5 +104,11 @@ pub Migrations is db.Schema {
         alter table rental_line add confirmed int check (confirmed between 0 and quantity)
         """,
     ),
+    db.step(
+      "add_cancellations",
+      """
+        alter table rental_line add is_canceled boolean not null default false
+        """,
+    ),
   ]
 }

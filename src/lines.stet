@@ -12,6 +12,7 @@ import ./stock { Rental }
 
 pub fn add_routes(edit router: http.Router<Text>) {
   router.change("PUT /tours/:tour/lines/:id/answer", answer)
+  router.change("DELETE /tours/:tour/lines/:id", cancel)
 }
 
 // `confirmed` is how many units the firm has promised, and is null until it answers.
@@ -23,11 +24,14 @@ pub data Line is Row {
   quantity: Int,
   unit_cents: Int,
   confirmed: Int?,
+  is_canceled: Bool,
 }
 
 pub Line is Json { writes_null = true }
 
-pub fn Line.cents(self) -> Int { (@confirmed else @quantity) * @unit_cents }
+pub fn Line.cents(self) -> Int {
+  if @is_canceled { 0 } else { (@confirmed else @quantity) * @unit_cents }
+}
 
 type Units = Int where it >= 0
 data Answer is Json { confirmed: Units }
@@ -36,6 +40,10 @@ data Answer is Json { confirmed: Units }
 fn answer(member: Member, edit tx: Tx, id: Int, given: Answer) {
   rows = member.lines_to_answer()
   line = error.found(tx.find<Line>(rows, id))
+  if line.is_canceled {
+    fail error.conflict("That line was canceled.", code: "line_canceled")
+  }
+
   if given.confirmed > line.quantity {
     fail error.bad_request("That's more than was ordered.", code: "more_than_ordered")
   }
@@ -45,6 +53,19 @@ fn answer(member: Member, edit tx: Tx, id: Int, given: Answer) {
   }
 
   tx.must_change("update {rows} set confirmed = {given.confirmed} where id = {id}")
+}
+
+// The line is kept, so that its firm can see what became of it.
+fn cancel(member: Member, edit tx: Tx, id: Int) {
+  tx.must_change("update {member.editable_lines()} set is_canceled = true where id = {id}")
+}
+
+pub fn cancel_unanswered(member: Member, edit tx: Tx, firm_id: Int) {
+  tx.execute("""
+    update {member.editable_lines()} set is_canceled = true
+    where confirmed is null
+      and order_id in (select rental_order.id from {member.orders()} where rental_order.firm_id = {firm_id})
+    """)
 }
 
 pub fn read_lines(member: Member, edit tx: Tx, order_id: Int) -> List<Line> {
@@ -60,11 +81,12 @@ data StoredRental is Row {
   confirmed: Size?,
 }
 
-// Returns the tour's lines for the catalog's models.
+// Returns the tour's lines for the catalog's models, apart from those that were canceled.
 pub fn read_rentals(member: Member, edit tx: Tx, catalog: Catalog) -> List<Rental> {
   stored = tx.all<StoredRental>("""
     select firm_id, model_key, first_day, last_day, quantity, confirmed
     from {member.lines()} join {member.orders()} on rental_order.id = rental_line.order_id
+    where not is_canceled
     """)
 
   stored.filter_map(line => Rental {

@@ -1,4 +1,5 @@
 import keys
+import tasks
 import server/scenarios
 import ./scenes { need, short_tour, with_server }
 
@@ -68,5 +69,57 @@ test "a rented alternative frees the venue's item, once it's confirmed" {
 
     _ = tour.firm.answer(line, 1)
     expect tour.engineer.missing() == ["1 Lead", "", "1 Lead"]
+  })
+}
+
+test "a canceled line covers nothing, costs nothing and can't be confirmed" {
+  with_server(() => {
+    tour = short_tour()
+    order = tour.engineer.order_plan()
+    line = tour.firm.line_ids(order)[2]
+    _ = tour.firm.answer(line, 1)
+    expect tour.firm.delete("/lines/{line}").status() == 403
+    expect tour.engineer.delete("/lines/{line}").status() == 204
+
+    expect tour.firm.answer(line, 1).text_at("code") == "line_canceled"
+    expect tour.engineer.missing()[2] == "2 Vocal"
+    shown = tour.firm.get("/orders/{order}")
+    expect shown.json_at("lines.2.is_canceled") == "true" and shown.int_at("total_cents") == 4200
+
+    // The firm's refusal went with the line, so it can be asked again.
+    expect tour.engineer.planned() == ["2 SM58 04-20 to 04-20"]
+  })
+}
+
+test "a line that's canceled and confirmed at once ends up canceled" {
+  with_server(() => {
+    tour = short_tour()
+    line = tour.firm.line_ids(tour.engineer.order_plan())[2]
+    statuses = tasks.map_index(2, at => {
+      (if at == 0 {
+        tour.engineer.delete("/lines/{line}")
+      } else {
+        tour.firm.answer(line, 2)
+      }).status()
+    })
+
+    expect statuses == [204, 204] or statuses == [204, 409]
+    expect tour.engineer.missing()[2] == "2 Vocal"
+  })
+}
+
+test "shutting a firm out cancels the lines that it hasn't answered, and no others" {
+  with_server(() => {
+    tour = short_tour()
+    _ = tour.firm.answer(tour.firm.line_ids(tour.engineer.order_plan())[1], 1)
+    south = tour.engineer.invite("firm", "South")
+    _ = south.quote([("SM58", 3000, 400)])
+    _ = tour.engineer.delete("/parties/{south.id}/token")
+    _ = tour.engineer.post("/parties/{south.id}/token", "")
+    expect tour.engineer.planned().is_empty()
+
+    _ = tour.engineer.delete("/parties/{tour.firm.id}/token")
+    expect tour.engineer.missing() == ["1 Vocal", "", "2 Vocal"]
+    expect tour.engineer.planned() == ["1 SM58 04-01 to 04-01", "2 SM58 04-20 to 04-20"]
   })
 }

@@ -9,6 +9,7 @@ import server/row
 import server/verbs { Verbs }
 import ./access { Member, Role }
 import ./fields { Added, Name }
+import ./lines
 
 // A token is never stored, so a retry can't be sent the same one, and these ignore its key.
 pub fn add_routes(edit router: http.Router<Text>) {
@@ -72,7 +73,10 @@ fn replace_token(member: Member, edit tx: Tx, id: Int) -> http.Response {
   http.json_with_token(201, "token", token)
 }
 
-// The party is shut out, but what it has promised still stands.
+// The party is shut out, but what it has promised still stands. A firm could never answer its open
+// lines, so they're canceled, and their gaps can be ordered elsewhere.
 fn revoke_token(member: Member, edit tx: Tx, id: Int) {
+  // This comes first, since engineers who shut themselves out can't write afterward.
+  lines.cancel_unanswered(member, edit tx, id)
   tx.must_change("update {member.editable_parties()} set token_hash = null where id = {id}")
 }
