@@ -61,10 +61,9 @@ fn Member.must_be(self, allowed: [Role]) {
   if not allowed.has(@role) { fail error.forbidden() }
 }
 
-// The band's own people, who see all of their tour.
-const crew: [Role] = [:engineer, :manager]
-
-pub fn Member.must_be_crew(self) { @must_be(crew) }
+// The crew are the band's own people, who see all of their tour.
+pub fn Member.must_be_crew(self) { @must_be([:engineer, :manager]) }
+pub fn Member.must_be_engineer(self) { @must_be([:engineer]) }
 
 // ## Tours
 
@@ -105,12 +104,12 @@ pub fn all_parties(admin: Staff<Text>) -> sql.Writable<Parties, sql.Everyone> {
 }
 
 pub fn Member.parties(self) -> sql.Rows<Parties> {
-  @must_be(crew)
+  @must_be_crew()
   Parties.readable(@tour)
 }
 
 pub fn Member.editable_parties(self) -> sql.Writable<Parties> {
-  @must_be([:engineer])
+  @must_be_engineer()
   Parties.writable(@tour)
 }
 
@@ -128,7 +127,7 @@ Needs is tables.OfTenant {
 pub fn Member.needs(self) -> sql.Rows<Needs> { Needs.readable(@tour) }
 
 pub fn Member.editable_needs(self) -> sql.Writable<Needs> {
-  @must_be([:engineer])
+  @must_be_engineer()
   Needs.writable(@tour)
 }
 
@@ -152,7 +151,7 @@ fn Member.reached_shows(self) -> sql.Writable<Shows> {
 pub fn Member.shows(self) -> sql.Rows<Shows> { @reached_shows().read_only() }
 
 pub fn Member.editable_shows(self) -> sql.Writable<Shows> {
-  @must_be([:engineer])
+  @must_be_engineer()
   Shows.writable(@tour)
 }
 
@@ -197,7 +196,7 @@ Rates is tables.OfTenant {
 // A firm sees only its own.
 pub fn Member.rates(self) -> sql.Rows<Rates> {
   if @role is :firm { return @own_rates().read_only() }
-  @must_be(crew)
+  @must_be_crew()
   Rates.readable(@tour)
 }
 
@@ -230,7 +229,7 @@ Lines is tables.OfParent {
 fn Member.reached_orders(self) -> sql.Writable<Orders> {
   orders = Orders.writable(@tour)
   if @role is :firm { return orders.where("firm_id = {@id}") }
-  @must_be(crew)
+  @must_be_crew()
   orders
 }
 
@@ -242,12 +241,12 @@ pub fn Member.orders(self) -> sql.Rows<Orders> { @reached_orders().read_only() }
 pub fn Member.lines(self) -> sql.Rows<Lines> { @reached_lines().read_only() }
 
 pub fn Member.editable_orders(self) -> sql.Writable<Orders> {
-  @must_be([:engineer])
+  @must_be_engineer()
   @reached_orders()
 }
 
 pub fn Member.editable_lines(self) -> sql.Writable<Lines, sql.Children> {
-  @must_be([:engineer])
+  @must_be_engineer()
   @reached_lines()
 }
 

@@ -6,15 +6,12 @@ import server/db { Tx }
 import server/http
 import server/verbs { Verbs }
 import ./access { Member }
-import ./catalog { Catalog }
-import ./lines
-import ./needs { Kind, Need }
-import ./offers
+import ./needs { Kind }
 import ./shows { Show }
-import ./stock { Night, Rental }
+import ./supplies { Supplies, read_supplies, whole_tour }
 
 pub fn add_routes(edit router: http.Router<Text>) {
-  router.query("GET /tours/:tour/gaps", list_gaps)
+  router.with(whole_tour, group => group.read("GET /tours/:tour/gaps", list_gaps))
   router.query("GET /tours/:tour/shows/:id/assignment", show_assignment)
 }
 
@@ -33,15 +30,11 @@ data NeedStatus is Json {
 // `spare` has the listed models that no need is using.
 data Assignment is Json { show: Show, needs: List<NeedStatus>, spare: List<Units> }
 
-fn assignment(
-  list: [Need],
-  catalog: Catalog,
-  show: Show,
-  night: Night,
-  rentals: [Rental],
-) -> Assignment {
-  sure = catalog.assign(stock.confirmed(catalog.names.size, night, rentals))
-  expected = catalog.assign(stock.expected(catalog.names.size, night, rentals))
+fn assignment(known: Supplies, show: Size) -> Assignment {
+  list = known.list
+  catalog = known.catalog
+  sure = catalog.assign(known.confirmed(show))
+  expected = catalog.assign(known.expected(show))
 
   var statuses = List.filled_by(list.size, at => NeedStatus {
     label: list[at].label,
@@ -66,20 +59,13 @@ fn assignment(
     if quantity > 0 { spare.push(Units { model: catalog.names[model], quantity }) }
   }
 
-  Assignment { show, needs: statuses, spare }
-}
-
-fn assignments(member: Member, edit tx: Tx, wanted: [Show]) -> List<Assignment> {
-  list = needs.read_list(member, edit tx)
-  catalog = Catalog(list)
-  nights = offers.read_nights(member, edit tx, catalog, wanted)
-  rentals = lines.read_rentals(member, edit tx, catalog)
-  List.filled_by(wanted.size, at => assignment(list, catalog, wanted[at], nights[at], rentals))
+  Assignment { show: known.shows[show], needs: statuses, spare }
 }
 
 fn show_assignment(member: Member, edit tx: Tx, id: Int) -> Assignment {
   member.must_be_crew()
-  assignments(member, edit tx, [shows.find_show(member, edit tx, id)])[0]
+  show = shows.find_show(member, edit tx, id)
+  assignment(read_supplies(member, edit tx, [show]), 0)
 }
 
 data Gap is Json { label: Text, kind: Kind, missing: Int, not_yet_ordered: Int }
@@ -97,8 +83,14 @@ fn Assignment.gaps(self) -> ShowGaps {
   ShowGaps { show_id: @show.id, date: @show.date, venue: @show.venue, gaps }
 }
 
-fn list_gaps(member: Member, edit tx: Tx) -> GapList {
+fn list_gaps(member: Member, request: http.Request) -> GapList {
   member.must_be_crew()
-  every_show = shows.read_shows(member, edit tx)
-  GapList { shows: assignments(member, edit tx, every_show).map(each => each.gaps()) }
+  known = db.snapshot(tx => {
+    every_show = shows.read_shows(member, edit tx)
+    read_supplies(member, edit tx, every_show)
+  })
+
+  request.compute(() => {
+    GapList { shows: List.filled_by(known.shows.size, show => assignment(known, show).gaps()) }
+  })
 }

@@ -86,7 +86,7 @@ pub fn read_rentals(member: Member, edit tx: Tx, catalog: Catalog) -> List<Renta
   stored = tx.all<StoredRental>("""
     select firm_id, model_key, first_day, last_day, quantity, confirmed
     from {member.lines()} join {member.orders()} on rental_order.id = rental_line.order_id
-    where not is_canceled
+    where not is_canceled order by rental_line.id
     """)
 
   stored.filter_map(line => Rental {

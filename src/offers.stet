@@ -58,9 +58,10 @@ data StoredOffer is Row { show_id: Int, model_key: Text, quantity: Quantity }
 // Returns a night for each of these shows, with the offers of the catalog's models.
 pub fn read_nights(member: Member, edit tx: Tx, catalog: Catalog, wanted: [Show]) -> List<Night> {
   var nights = Map.of(wanted, show => (show.id, Night { date: show.date }))
-  stored = tx.all<StoredOffer>(
-    "select show_id, model_key, quantity from {member.offers()} where show_id = any({nights.keys()})"
-  )
+  stored = tx.all<StoredOffer>("""
+    select show_id, model_key, quantity from {member.offers()}
+    where show_id = any({nights.keys()}) order by show_id, model_key
+    """)
 
   for offer in stored {
     model = catalog.find(offer.model_key) else continue

@@ -11,11 +11,14 @@ import server/verbs { Verbs }
 import ./access { Member }
 import ./fields { model_key }
 import ./lines { Line }
-import ./planning { Approach }
-import ./proposal
+import ./planning { Approach, Plan }
+import ./proposal { Outlook }
 
 pub fn add_routes(edit router: http.Router<Text>) {
-  router.change("POST /tours/:tour/orders", place_orders)
+  router.with(http.Options { cpu: 5s }, group => {
+    group.change_after("POST /tours/:tour/orders", draft_orders, place_orders)
+  })
+
   router.query("GET /tours/:tour/orders", list_orders)
   router.query("GET /tours/:tour/orders/:id", show_order)
 }
@@ -37,19 +40,38 @@ data NewLine is Row {
   unit_cents: Int,
 }
 
-// The plan is worked out again in this transaction, and it counts what's already on order. That's
-// what stops two requests from ordering for the same gap.
-fn place_orders(member: Member, edit tx: Tx, choice: Choice) -> Created<Placed> {
-  order_rows = member.editable_orders()
-  outlook = proposal.read_outlook(member, edit tx)
-  plan = outlook.plan(choice.approach)
+// A plan that the engineer has agreed to, and what it was worked out from.
+data Draft { plan: Plan, outlook: Outlook }
+
+fn plan_changed() -> error.Error {
+  error.conflict("The plan has changed. Look at it again.", code: "plan_changed")
+}
+
+// A long tour's plan takes a while, so it's worked out before the transaction.
+fn draft_orders(
+  member: Member,
+  take _: http.CallKey,
+  request: http.Request,
+  choice: Choice,
+) -> Draft {
+  member.must_be_engineer()
+  outlook = db.snapshot(tx => proposal.read_outlook(member, edit tx))
+  plan = request.compute(() => outlook.plan(choice.approach))
+  if plan.total_cents() != choice.total_cents { fail plan_changed() }
   if plan.lines.is_empty() {
     fail error.conflict("There's no gap left that a firm could fill.", code: "nothing_to_order")
   }
 
-  if plan.total_cents() != choice.total_cents {
-    fail error.conflict("That isn't the plan's total any more.", code: "plan_changed")
-  }
+  Draft { plan, outlook }
+}
+
+fn place_orders(member: Member, edit tx: Tx, draft: Draft) -> Created<Placed> {
+  order_rows = member.editable_orders()
+  plan = draft.plan
+
+  // An outlook has what's already on order, so this stops two requests ordering for the same gap.
+  outlook = proposal.read_outlook(member, edit tx)
+  if outlook != draft.outlook { fail plan_changed() }
 
   line_count = row.required(tx.one<Int>("select count(*) from {member.lines()}"))
   if line_count + plan.lines.size > most_lines {
@@ -61,7 +83,7 @@ fn place_orders(member: Member, edit tx: Tx, choice: Choice) -> Created<Placed> 
     order = row.required(
       tx.execute_one<Order>("insert into {order_rows} (firm_id) values ({firm_id}) returning *")
     )
-    new_lines = planned.map(line => new_line(line, outlook.catalog.names[line.model]))
+    new_lines = planned.map(line => new_line(line, outlook.supplies.catalog.names[line.model]))
     _ = tx.insert_all(member.editable_lines().under_parent(order.id), new_lines)
     orders.push(order)
   }

@@ -5,48 +5,48 @@ import server/db { Tx }
 import server/http
 import server/verbs { Verbs }
 import ./access { Member }
-import ./catalog { Catalog }
 import ./hiring { Quote }
-import ./lines
-import ./needs { Need }
-import ./offers
 import ./planning { Approach, Plan, Stop }
-import ./rates
+import ./rates { CurrentRate }
 import ./shows
 import ./stock { Rental }
+import ./supplies { Supplies, read_supplies, whole_tour }
 
 pub fn add_routes(edit router: http.Router<Text>) {
-  router.query("GET /tours/:tour/plan", show_plan)
+  router.with(whole_tour, group => group.read("GET /tours/:tour/plan", show_plan))
 }
 
-// Everything that a plan depends on.
-pub type Outlook {
-  list: List<Need>,
-  pub readonly catalog: Catalog,
-  stops: List<Stop>,
-  market: List<List<Quote>>,
-}
+// Everything that a plan depends on. It's read in a fixed order, so two can be compared.
+pub data Outlook { supplies: Supplies, rates: List<CurrentRate> }
 
 // Shows have no time zone, so one is past only when its date has ended everywhere.
 fn earliest_today(now: Moment) -> Date { time.date(now - 12h) }
 
 pub fn read_outlook(member: Member, edit tx: Tx) -> Outlook {
   member.must_be_crew()
-  list = needs.read_list(member, edit tx)
-  catalog = Catalog(list)
-  rentals = lines.read_rentals(member, edit tx, catalog)
   today = earliest_today(Clock.now())
   upcoming = shows.read_shows(member, edit tx).filter(show => show.date >= today)
+  Outlook {
+    supplies: read_supplies(member, edit tx, upcoming),
+    rates: rates.read_current(member, edit tx),
+  }
+}
 
-  stops = offers.read_nights(member, edit tx, catalog, upcoming).map(night => Stop {
-    date: night.date,
-    stock: stock.expected(catalog.names.size, night, rentals),
+pub fn Outlook.plan(self, approach: Approach) -> Plan {
+  stops = List.filled_by(@supplies.shows.size, show => Stop {
+    date: @supplies.shows[show].date,
+    stock: @supplies.expected(show),
   })
 
-  available = nights_not_refused(rentals, stops)
-  var market = List.filled(catalog.names.size, List<Quote>())
-  for rate in rates.read_current(member, edit tx) {
-    model = catalog.find(rate.model_key) else continue
+  planning.plan(@supplies.catalog.wants, stops, @market(stops), approach)
+}
+
+// Returns each model's quotes.
+fn Outlook.market(self, stops: [Stop]) -> List<List<Quote>> {
+  available = nights_not_refused(@supplies.rentals, stops)
+  var market = List.filled(@supplies.catalog.names.size, List<Quote>())
+  for rate in @rates {
+    model = @supplies.catalog.find(rate.model_key) else continue
     market[model].push(Quote {
       firm_id: rate.firm_id,
       handling_cents: rate.handling_cents,
@@ -55,7 +55,7 @@ pub fn read_outlook(member: Member, edit tx: Tx) -> Outlook {
     })
   }
 
-  Outlook { list, catalog, stops, market }
+  market
 }
 
 // A firm that couldn't supply all of a line isn't asked for that model on those dates again. This
@@ -72,10 +72,6 @@ fn nights_not_refused(rentals: [Rental], stops: [Stop]) -> Map<(Int, Size), List
   }
 
   available
-}
-
-pub fn Outlook.plan(self, approach: Approach) -> Plan {
-  planning.plan(@catalog.wants, @stops, @market, approach)
 }
 
 data ProposedLine is Json {
@@ -100,7 +96,7 @@ data Comparison is Json {
 fn Outlook.proposed(self, plan: Plan) -> Proposed {
   lines = plan.lines.map(line => ProposedLine {
     firm_id: line.firm_id,
-    model: @catalog.names[line.model],
+    model: @supplies.catalog.names[line.model],
     first_day: line.first_day,
     last_day: line.last_day,
     quantity: line.quantity,
@@ -118,12 +114,13 @@ fn Outlook.comparison(self) -> Comparison {
     saving_cents: single_nights.total_cents() - cheapest.total_cents(),
     unrentable: cheapest.unrentable.map(gap => Unrentable {
       date: gap.date,
-      label: @list[gap.need].label,
+      label: @supplies.list[gap.need].label,
       missing: gap.missing,
     }),
   }
 }
 
-fn show_plan(member: Member, edit tx: Tx) -> Comparison {
-  read_outlook(member, edit tx).comparison()
+fn show_plan(member: Member, request: http.Request) -> Comparison {
+  outlook = db.snapshot(tx => read_outlook(member, edit tx))
+  request.compute(() => outlook.comparison())
 }

@@ -55,6 +55,6 @@ pub fn read_current(member: Member, edit tx: Tx) -> List<CurrentRate> {
   tx.all<CurrentRate>("""
     select firm_id, model_key, handling_cents, day_cents from {member.rates()}
     where firm_id in (select party.id from {member.parties()} where party.token_hash is not null)
-    order by firm_id
+    order by firm_id, model_key
     """)
 }

@@ -1,0 +1,38 @@
+// What the band needs at some shows, and what venues and firms have said about it. It's read in one
+// go, so that the work on it can be done without holding a database connection.
+import server/db { Tx }
+import server/http
+import ./access { Member }
+import ./catalog { Catalog }
+import ./lines
+import ./needs { Need }
+import ./offers
+import ./shows { Show }
+import ./stock { Night, Rental }
+
+// For routes that work on every show. The largest tour takes about a second.
+pub const whole_tour = http.Options { cpu: 5s, slow: :cut }
+
+pub data Supplies {
+  list: List<Need>,
+  catalog: Catalog,
+  shows: List<Show>,
+  nights: List<Night>,  // for each show
+  rentals: List<Rental>,
+}
+
+pub fn read_supplies(member: Member, edit tx: Tx, take wanted: List<Show>) -> Supplies {
+  list = needs.read_list(member, edit tx)
+  catalog = Catalog(list)
+  nights = offers.read_nights(member, edit tx, catalog, wanted)
+  rentals = lines.read_rentals(member, edit tx, catalog)
+  Supplies { list, catalog, shows: wanted, nights, rentals }
+}
+
+pub fn Supplies.confirmed(self, show: Size) -> List<Size> {
+  stock.confirmed(@catalog.names.size, @nights[show], @rentals)
+}
+
+pub fn Supplies.expected(self, show: Size) -> List<Size> {
+  stock.expected(@catalog.names.size, @nights[show], @rentals)
+}

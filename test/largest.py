@@ -1,0 +1,151 @@
+#!/usr/bin/env python3
+"""Takes the largest tour that the limits allow through the built server, from list to orders."""
+import concurrent.futures
+import datetime
+import json
+import os
+import random
+import subprocess
+import time
+import urllib.error
+import urllib.request
+
+NEEDS, CHOICES, SHOWS, OFFERS, FIRMS = 100, 8, 300, 500, 25
+ADMIN = "an-admin-token-for-this-script"
+rng = random.Random(1)
+
+
+def call(token, method, path, body=None, status=(200, 201, 204)):
+    request = urllib.request.Request(
+        os.environ["URL"] + path,
+        method=method,
+        data=None if body is None else json.dumps(body).encode(),
+        headers={"authorization": f"Bearer {token}", "content-type": "application/json"},
+    )
+    try:
+        reply = urllib.request.urlopen(request, timeout=60)
+    except urllib.error.HTTPError as refusal:
+        reply = refusal
+    text = reply.read()
+    assert reply.status in status, f"{method} {path}: {reply.status} {text[:300]}"
+    return json.loads(text) if text else None
+
+
+def timed(token, method, path, body=None):
+    began = time.monotonic()
+    reply = call(token, method, path, body)
+    print(f"{time.monotonic() - began:5.2f} s  {method} {path}", flush=True)
+    return reply
+
+
+def model(number):
+    return f"model {number} ".ljust(100, "x")
+
+
+def open_tour():
+    tour = f"/tours/{call(ADMIN, 'POST', '/tours', {'name': 'Long'})['id']}"
+    engineer = call(ADMIN, "POST", f"{tour}/engineers", {"name": "Ann"})["token"]
+
+    def invite(role):
+        return call(engineer, "POST", f"{tour}/parties", {"name": role, "role": role})
+
+    return tour, engineer, invite
+
+
+def try_tour(model_count):
+    """With 800 models no two needs share one, and with fewer they compete."""
+    tour, engineer, invite = open_tour()
+    needs = []
+    for at in range(NEEDS):
+        first = at * model_count // NEEDS
+        models = [model((first + step) % model_count) for step in range(CHOICES)]
+        needs.append({"label": f"need {at}", "kind": "microphone", "quantity": 999,
+                      "model": models[0], "alternatives": models[1:]})
+    timed(engineer, "PUT", f"{tour}/list", {"needs": needs})
+
+    venue = invite("venue")
+    day = datetime.date.today()
+    for _ in range(SHOWS):
+        day += datetime.timedelta(days=rng.randint(1, 4))
+        show = call(engineer, "POST", f"{tour}/shows", {"date": str(day), "venue_id": venue["id"]})
+        most = 1500 * NEEDS // min(model_count, OFFERS)
+        offers = [{"model": model(number), "quantity": rng.randint(1, most)}
+                  for number in rng.sample(range(max(model_count, OFFERS)), OFFERS)]
+        call(venue["token"], "PATCH", f"{tour}/shows/{show['id']}/offers", {"offers": offers})
+
+    one_more = {"date": "9999-12-31", "venue_id": venue["id"]}
+    assert call(engineer, "POST", f"{tour}/shows", one_more, [409])["code"] == "too_many_shows"
+    path, one_more = f"{tour}/shows/{show['id']}/offers", {"offers": [{"model": "x", "quantity": 1}]}
+    assert call(venue["token"], "PATCH", path, one_more, [409])["code"] == "too_many_offers"
+
+    for _ in range(FIRMS):
+        rates = [{"model": model(number), "handling_cents": rng.randint(5_000_000, 10_000_000),
+                  "day_cents": rng.randint(500_000, 2_000_000)} for number in range(NEEDS * CHOICES)]
+        call(invite("firm")["token"], "PUT", f"{tour}/rates", {"rates": rates})
+    timed(engineer, "GET", f"{tour}/rates")
+
+    plan = timed(engineer, "GET", f"{tour}/plan")
+    print(f"         {len(plan['cheapest']['lines'])} lines", flush=True)
+    assert plan["saving_cents"] > 0 and plan["unrentable"] == []
+
+    # Two requests race for the same gaps.
+    choice = {"total_cents": plan["cheapest"]["total_cents"]}
+    began = time.monotonic()
+    with concurrent.futures.ThreadPoolExecutor() as pool:
+        replies = list(pool.map(lambda _: call(engineer, "POST", f"{tour}/orders", choice, [201, 409]), [1, 2]))
+    print(f"{time.monotonic() - began:5.2f} s  POST {tour}/orders, twice at once", flush=True)
+    assert sorted(reply.get("code", "placed") for reply in replies) == ["placed", "plan_changed"]
+
+    orders = call(engineer, "GET", f"{tour}/orders")["items"]
+    totals = [call(engineer, "GET", f"{tour}/orders/{order['id']}")["total_cents"] for order in orders]
+    assert sum(totals) == choice["total_cents"]
+
+    gaps = [gap for each in timed(engineer, "GET", f"{tour}/gaps")["shows"] for gap in each["gaps"]]
+    assert gaps and all(gap["not_yet_ordered"] == 0 for gap in gaps)
+    timed(engineer, "GET", f"{tour}/shows/{show['id']}/assignment")
+    assert timed(engineer, "GET", f"{tour}/plan")["cheapest"]["lines"] == []
+
+
+def try_most_lines():
+    """Every need is rented for every night, and then again after the list has changed."""
+    tour, engineer, invite = open_tour()
+    venue, firm = invite("venue"), invite("firm")["token"]
+    for at in range(SHOWS):
+        day = datetime.date.today() + datetime.timedelta(days=at)
+        call(engineer, "POST", f"{tour}/shows", {"date": str(day), "venue_id": venue["id"]})
+    rates = [{"model": model(number), "handling_cents": 1, "day_cents": 0} for number in range(2 * NEEDS)]
+    call(firm, "PUT", f"{tour}/rates", {"rates": rates})
+
+    def send_list(numbers):
+        needs = [{"label": f"need {at}", "kind": "monitor", "quantity": 1, "model": model(at)} for at in numbers]
+        call(engineer, "PUT", f"{tour}/list", {"needs": needs})
+
+    choice = {"approach": "single_nights", "total_cents": NEEDS * SHOWS}
+    send_list(range(NEEDS))
+    order = timed(engineer, "POST", f"{tour}/orders", choice)["orders"][0]["id"]
+    assert len(timed(firm, "GET", f"{tour}/orders/{order}")["lines"]) == NEEDS * SHOWS
+    timed(engineer, "GET", f"{tour}/gaps")
+
+    send_list(range(NEEDS, 2 * NEEDS))
+    assert call(engineer, "POST", f"{tour}/orders", choice, [409])["code"] == "too_many_lines"
+
+
+def wait_until_up():
+    for _ in range(300):
+        try:
+            return urllib.request.urlopen(os.environ["URL"] + "/healthz").read()
+        except OSError:
+            time.sleep(0.1)
+    raise SystemExit("the server didn't start")
+
+
+with open("server.log", "w") as log:
+    server = subprocess.Popen([os.environ["PROGRAM"]], env={**os.environ, "ADMIN_TOKEN": ADMIN}, stderr=log)
+try:
+    wait_until_up()
+    try_tour(model_count=NEEDS * CHOICES)
+    try_tour(model_count=NEEDS)
+    try_most_lines()
+finally:
+    server.terminate()
+    server.wait()
