@@ -1,10 +1,7 @@
 // Numbers the models that an equipment list names, so that the matching can work on positions.
 import ./fields { model_key }
-import ./matching { Matching }
+import ./matching { Want }
 import ./needs { Need }
-
-// A need, with the numbers of the models that it accepts, the most wanted first.
-pub data Want { quantity: Size, models: List<Size> }
 
 pub type Catalog {
   pub readonly names: List<Text> = [],  // for each model, as the list first spells it
@@ -33,10 +30,3 @@ fn Catalog.add(edit self, model: Str) -> Size {
 
 // Returns none for a model that no need accepts.
 pub fn Catalog.find(self, key: Str) -> Size? { @numbers.get(key) }
-
-// Shares out a show's stock, in the list's order.
-pub fn Catalog.assign(self, stock: [Size]) -> Matching {
-  var matching = Matching(stock)
-  for want in @wants { matching.add_need(want.quantity, want.models) }
-  matching
-}

@@ -6,6 +6,7 @@ import server/db { Tx }
 import server/http
 import server/verbs { Verbs }
 import ./access { Member }
+import ./matching
 import ./needs { Kind }
 import ./shows { Show }
 import ./supplies { Supplies, read_supplies, whole_tour }
@@ -33,8 +34,8 @@ data Assignment is Json { show: Show, needs: List<NeedStatus>, spare: List<Units
 fn assignment(known: Supplies, show: Size) -> Assignment {
   list = known.list
   catalog = known.catalog
-  sure = catalog.assign(known.confirmed(show))
-  expected = catalog.assign(known.expected(show))
+  sure = matching.assign(catalog.wants, known.confirmed(show))
+  expected = matching.assign(catalog.wants, known.expected(show))
 
   var statuses = List.filled_by(list.size, at => NeedStatus {
     label: list[at].label,

@@ -3,34 +3,88 @@
 // Needs are served in the order that they're added. A later one never leaves an earlier one short,
 // but it may move that one to an alternative, which may move another, and so on.
 
-// How many units of a model one need has been given. There's one for each model that it accepts.
+// A need, with the models that it accepts, the most wanted first.
+pub data Want { quantity: Size, models: List<Size> }
+
+// How many units of a model one need has been given.
 pub data Share { need: Size, model: Size, units: Size }
+
+pub spec fn units_used(shares: [Share], model: Int) -> Int {
+  shares.sum(share => if share.model == model { share.units } else { 0 })
+}
+
+pub spec fn units_given(shares: [Share], need: Int) -> Int {
+  shares.sum(share => if share.need == need { share.units } else { 0 })
+}
+
+// Each need has only models that it accepts and no more than it asked for, and no item is used
+// twice.
+pub spec fn is_valid(wants: [Want], stock: [Size], shares: [Share]) -> Bool {
+  (every share in shares {
+    share.need < wants.size
+      and share.model < stock.size
+      and wants[share.need].models.has(share.model)
+  })
+    and (every need in 0..wants.size { units_given(shares, need) <= wants[need].quantity })
+    and (every model in 0..stock.size { units_used(shares, model) <= stock[model] })
+}
 
 pub type Matching {
   pub readonly stock: List<Size>,         // for each model
   pub readonly spare: List<Size>,         // for each model
-  pub readonly wanted: List<Size> = [],   // for each need
+  pub readonly wants: List<Want> = [],    // for each need
   pub readonly missing: List<Size> = [],  // for each need
-  pub readonly shares: List<Share> = [],
+  pub readonly shares: List<Share> = [],  // one for each model that each need accepts
 
   // These are positions in `shares`. A need's are in its order of preference.
   shares_of_need: List<List<Size>> = [],
   shares_of_model: List<List<Size>>,
+}
+  claim @spare.size == @stock.size and @shares_of_model.size == @stock.size
+  claim @missing.size == @wants.size and @shares_of_need.size == @wants.size
+  claim every share in @shares {
+    share.need < @wants.size
+      and share.model < @stock.size
+      and @wants[share.need].models.has(share.model)
+  }
+
+  // Each item is either spare or with exactly one need, and whatever a need lacks is reported.
+  claim every model in 0..@stock.size {
+    units_used(@shares, model) + @spare[model] == @stock[model]
+  }
+  claim every need in 0..@wants.size {
+    units_given(@shares, need) + @missing[need] == @wants[need].quantity
+  }
+
+// Shares out the stock, with the needs in order of priority.
+pub fn assign(wants: [Want], stock: [Size]) -> Matching {
+  claim result.wants == wants and result.stock == stock
+  claim is_valid(wants, stock, result.shares)
+
+  var matching = Matching(stock)
+  for at, want in wants {
+    invariant matching.wants == wants[..at] and matching.stock == stock
+
+    matching.add_need(want)
+  }
+
+  matching
 }
 
 pub fn Matching.new(stock: [Size]) -> Matching {
   Matching { stock, spare: stock, shares_of_model: List.filled(stock.size, List<Size>()) }
 }
 
-// Adds a need that accepts any of `models`, the most wanted first, and fills as much as it can.
-pub fn Matching.add_need(edit self, quantity: Size, models: [Size]) {
-  require every model in models { model < @stock.size }
+// Adds a need, and fills as much of it as it can.
+pub fn Matching.add_need(edit self, want: Want) {
+  require every model in want.models { model < @stock.size }
+  claim @wants == old @wants + [want] and @stock == old @stock
 
-  need = @wanted.size
-  @wanted.push(quantity)
-  @missing.push(quantity)
+  need = @wants.size
+  @wants.push(want)
+  @missing.push(want.quantity)
   @shares_of_need.push([])
-  for model in models {
+  for model in want.models {
     @shares_of_need[need].push(@shares.size)
     @shares_of_model[model].push(@shares.size)
     @shares.push(Share { need, model, units: 0 })
@@ -71,8 +125,8 @@ fn Matching.find_chain(self) -> List<Move>? {
     if units > 0 { queue.push(need) }
   }
 
-  var asked_by = List<Size?>.filled(@stock.size, none)   // the share that would take each model
-  var gives_up = List<Size?>.filled(@wanted.size, none)  // the share that each need would give up
+  var asked_by = List<Size?>.filled(@stock.size, none)  // the share that would take each model
+  var gives_up = List<Size?>.filled(@wants.size, none)  // the share that each need would give up
   var done = 0
   while done < queue.size {
     for asking in @shares_of_need[queue[done]] {

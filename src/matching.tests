@@ -1,12 +1,4 @@
-data Want { quantity: Size, models: List<Size> }
-
 fn want(quantity: Size, models: [Size]) -> Want { Want { quantity, models } }
-
-fn matched(stock: [Size], wants: [Want]) -> Matching {
-  var matching = Matching(stock)
-  for each in wants { matching.add_need(each.quantity, each.models) }
-  matching
-}
 
 // Returns (need, model, units) for each share that isn't empty.
 fn Matching.given(self) -> List<(Size, Size, Size)> {
@@ -14,23 +6,23 @@ fn Matching.given(self) -> List<(Size, Size, Size)> {
 }
 
 test "one item fills one need, and the earlier need keeps it" {
-  expect matched([1], [want(1, [0]), want(1, [0])]).missing == [0, 1]
-  expect matched([1, 0], [want(1, [0, 1]), want(1, [0])]).missing == [0, 1]
+  expect assign([want(1, [0]), want(1, [0])], [1]).missing == [0, 1]
+  expect assign([want(1, [0, 1]), want(1, [0])], [1, 0]).missing == [0, 1]
 }
 
 test "a flexible need gives up just as many items as another needs" {
-  matching = matched([3, 5], [want(3, [0, 1]), want(2, [0])])
+  matching = assign([want(3, [0, 1]), want(2, [0])], [3, 5])
   expect matching.given() == [(0, 0, 1), (0, 1, 2), (1, 0, 2)]
   expect matching.missing == [0, 0] and matching.spare == [0, 3]
 }
 
 test "one need giving way can make another give way" {
-  matching = matched([1, 1, 1], [want(1, [1, 2]), want(1, [0, 1]), want(1, [0])])
+  matching = assign([want(1, [1, 2]), want(1, [0, 1]), want(1, [0])], [1, 1, 1])
   expect matching.given() == [(0, 2, 1), (1, 1, 1), (2, 0, 1)]
 }
 
 test "stock that comes later fills a gap, even by way of another need" {
-  var matching = matched([1, 0], [want(1, [0, 1]), want(1, [0])])
+  var matching = assign([want(1, [0, 1]), want(1, [0])], [1, 0])
   matching.add_stock(1, 1)
   expect matching.missing == [0, 0]
 }
@@ -64,7 +56,7 @@ test "each need gets all that it can without costing an earlier one, and its bes
 ) {
   stock = counts.map(count => Size(count))
   wants = list.map(each => want(each.quantity, each.models.keys().map(model => Size(model))))
-  matching = matched(stock, wants)
+  matching = assign(wants, stock)
 
   for at, each in wants {
     possible = most_filled(stock, wants[..=at]) - most_filled(stock, wants[..at])

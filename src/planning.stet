@@ -6,9 +6,8 @@
 // can stand in there for a cheaper one.
 import json { Json }
 import time { Date }
-import ./catalog { Want }
 import ./hiring { Quote }
-import ./matching { Matching }
+import ./matching { Matching, Want }
 
 pub type Approach = cheapest | single_nights
 pub Approach is Json
@@ -78,8 +77,8 @@ pub fn plan(wants: [Want], stops: [Stop], market: [List<Quote>], approach: Appro
 
 // Adds a need, and returns how many of its units are missing.
 fn serve(edit matching: Matching, want: Want) -> Size {
-  need = matching.wanted.size
-  matching.add_need(want.quantity, want.models)
+  need = matching.wants.size
+  matching.add_need(want)
   matching.missing[need]
 }
 

@@ -69,9 +69,7 @@ fn SmallTour.parts(self) -> (List<Want>, List<Stop>, List<List<Quote>>) {
 }
 
 fn still_missing(wants: [Want], stock: [Size]) -> Int {
-  var matching = Matching(stock)
-  for each in wants { matching.add_need(each.quantity, each.models) }
-  matching.missing.sum()
+  matching.assign(wants, stock).missing.sum()
 }
 
 test "once a plan is ordered, no gap is left that renting could fill" (
