@@ -2,6 +2,7 @@
 //
 // Needs are served in the order that they're added. A later one never leaves an earlier one short,
 // but it may move that one to an alternative, which may move another, and so on.
+part proofs/matching
 
 // A need, with the models that it accepts, the most wanted first.
 pub data Want { quantity: Size, models: List<Size> }
@@ -17,6 +18,8 @@ pub spec fn units_given(shares: [Share], need: Int) -> Int {
   shares.sum(share => if share.need == need { share.units } else { 0 })
 }
 
+pub spec fn units_filled(shares: [Share]) -> Int { shares.sum(share => share.units) }
+
 // Each need has only models that it accepts and no more than it asked for, and no item is used
 // twice.
 pub spec fn is_valid(wants: [Want], stock: [Size], shares: [Share]) -> Bool {
@@ -27,6 +30,14 @@ pub spec fn is_valid(wants: [Want], stock: [Size], shares: [Share]) -> Bool {
   })
     and (every need in 0..wants.size { units_given(shares, need) <= wants[need].quantity })
     and (every model in 0..stock.size { units_used(shares, model) <= stock[model] })
+}
+
+// No other way to share out the stock fills more. So if a flexible need could give way and leave
+// both it and another need met, it has.
+pub spec fn is_fullest(wants: [Want], stock: [Size], shares: [Share]) -> Bool {
+  every other: List<Share> {
+    if is_valid(wants, stock, other) { units_filled(other) <= units_filled(shares) }
+  }
 }
 
 pub type Matching {
@@ -48,6 +59,10 @@ pub type Matching {
       and @wants[share.need].models.has(share.model)
   }
 
+  // The two indexes leave nothing out.
+  claim every at, share in @shares { @shares_of_model[share.model].has(at) }
+  claim every need, want in @wants { lists_shares(@shares_of_need[need], @shares, want.models) }
+
   // Each item is either spare or with exactly one need, and whatever a need lacks is reported.
   claim every model in 0..@stock.size {
     units_used(@shares, model) + @spare[model] == @stock[model]
@@ -56,14 +71,21 @@ pub type Matching {
     units_given(@shares, need) + @missing[need] == @wants[need].quantity
   }
 
+// `positions` are those of one share of each of these models, in order.
+spec fn lists_shares(positions: [Size], shares: [Share], models: [Size]) -> Bool {
+  positions.size == models.size
+    and every rank, at in positions { at < shares.size and shares[at].model == models[rank] }
+}
+
 // Shares out the stock, with the needs in order of priority.
 pub fn assign(wants: [Want], stock: [Size]) -> Matching {
   claim result.wants == wants and result.stock == stock
-  claim is_valid(wants, stock, result.shares)
+  claim is_valid(wants, stock, result.shares) and is_fullest(wants, stock, result.shares)
 
   var matching = Matching(stock)
   for at, want in wants {
     invariant matching.wants == wants[..at] and matching.stock == stock
+    invariant is_fullest(matching.wants, stock, matching.shares)
 
     matching.add_need(want)
   }
@@ -79,12 +101,18 @@ pub fn Matching.new(stock: [Size]) -> Matching {
 pub fn Matching.add_need(edit self, want: Want) {
   require every model in want.models { model < @stock.size }
   claim @wants == old @wants + [want] and @stock == old @stock
+  claim is_fullest(@wants, @stock, @shares)
 
   need = @wants.size
   @wants.push(want)
   @missing.push(want.quantity)
   @shares_of_need.push([])
-  for model in want.models {
+  for rank, model in want.models {
+    invariant lists_shares(@shares_of_need[need], @shares, want.models[..rank])
+    invariant every earlier in 0..need {
+      lists_shares(@shares_of_need[earlier], @shares, @wants[earlier].models)
+    }
+
     @shares_of_need[need].push(@shares.size)
     @shares_of_model[model].push(@shares.size)
     @shares.push(Share { need, model, units: 0 })
@@ -96,6 +124,7 @@ pub fn Matching.add_need(edit self, want: Want) {
 // Adds units of a model, and fills what gaps it can with them.
 pub fn Matching.add_stock(edit self, model: Size, units: Size) {
   require model < @stock.size
+  claim is_fullest(@wants, @stock, @shares)
 
   @stock[model] += units
   @spare[model] += units
@@ -106,6 +135,8 @@ pub fn Matching.add_stock(edit self, model: Size, units: Size) {
 data Move { from: Size?, to: Size }
 
 fn Matching.fill_gaps(edit self) {
+  claim is_fullest(@wants, @stock, @shares)
+
   loop {
     chain = @find_chain() else return
     units = @most_units(chain)
@@ -120,8 +151,14 @@ fn Matching.fill_gaps(edit self) {
 // others takes what the one before gave up, and the last gives up nothing. The search is breadth
 // first, so it moves as few needs as it can.
 fn Matching.find_chain(self) -> List<Move>? {
+  claim if result is none { is_fullest(@wants, @stock, @shares) }
+
   var queue = List<Size>(), is_queued = @missing.map(units => units > 0)
   for need, units in @missing {
+    invariant every earlier in 0..need {
+      if is_queued[earlier] { queue.has(earlier) }
+    }
+
     if units > 0 { queue.push(need) }
   }
 
@@ -129,13 +166,32 @@ fn Matching.find_chain(self) -> List<Move>? {
   var gives_up = List<Size?>.filled(@wants.size, none)  // the share that each need would give up
   var done = 0
   while done < queue.size {
-    for asking in @shares_of_need[queue[done]] {
+    invariant @is_searching(queue, done, is_queued, asked_by)
+      and @has_queued_holders(is_queued, asked_by)
+
+    need = queue[done]
+    for rank, asking in @shares_of_need[need] {
+      invariant @is_searching(queue, done, is_queued, asked_by)
+        and @has_queued_holders(is_queued, asked_by)
+      invariant done < queue.size and queue[done] == need
+      invariant have_been_asked(@wants[need].models[..rank], asked_by)
+
       model = @shares[asking].model
       if asked_by[model] is not none { continue }
       asked_by[model] = asking
       if @spare[model] > 0 { return @trace_chain(model, asked_by, gives_up) }
 
-      for holding in @shares_of_model[model] {
+      for seen, holding in @shares_of_model[model] {
+        invariant @is_searching(queue, done, is_queued, asked_by)
+        invariant done < queue.size and queue[done] == need
+        invariant every at, share in @shares {
+          if share.units > 0
+              and asked_by[share.model] is not none
+              and (share.model != model or @shares_of_model[model][..seen].has(at)) {
+            is_queued[share.need]
+          }
+        }
+
         holder = @shares[holding].need
         if @shares[holding].units > 0 and not is_queued[holder] {
           is_queued[holder] = true
@@ -146,6 +202,12 @@ fn Matching.find_chain(self) -> List<Move>? {
     }
 
     done += 1
+  }
+
+  prove every other: List<Share> {
+    if is_valid(@wants, @stock, other) { units_filled(other) <= units_filled(@shares) }
+  } by {
+    dead_end_is_fullest(self, is_queued, asked_by.map(share => share is not none), other)
   }
 
   none
