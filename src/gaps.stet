@@ -9,6 +9,7 @@ import ./access { Member }
 import ./matching
 import ./needs { Kind }
 import ./shows { Show }
+import ./stock
 import ./supplies { Supplies, read_supplies, whole_tour }
 
 pub fn add_routes(edit router: http.Router<Text>) {
@@ -32,6 +33,16 @@ data NeedStatus is Json {
 data Assignment is Json { show: Show, needs: List<NeedStatus>, spare: List<Units> }
 
 fn assignment(known: Supplies, show: Size) -> Assignment {
+  // Only what's confirmed counts against a gap.
+  claim result.needs.size == known.list.size
+  claim every need, status in result.needs {
+    status.missing
+      == matching.assign(
+        known.catalog.wants,
+        stock.confirmed(known.catalog.names.size, known.nights[show], known.rentals),
+      ).missing[need]
+  }
+
   list = known.list
   catalog = known.catalog
   sure = matching.assign(catalog.wants, known.confirmed(show))
