@@ -3,6 +3,8 @@
 import time { DayNumber }
 import ./rates { Cents }
 
+part proofs/hiring
+
 // One firm's prices for a unit, and for each night, whether it can be asked for one.
 pub data Quote { firm_id: Int, handling_cents: Cents, day_cents: Cents, is_available: List<Bool> }
 
@@ -17,8 +19,61 @@ pub fn Quote.night_cents(self) -> Int { @handling_cents + @day_cents }
 pub data Span { quote: Size, first: Size, last: Size }
 pub data Hire { span: Span, units: Size }
 
+pub spec fn Quote.can_do(self, night: Int) -> Bool { @is_available.get(night) == true }
+
+pub spec fn is_on_offer(quotes: [Quote], span: Span) -> Bool {
+  span.quote < quotes.size
+    and span.first <= span.last
+    and every night in span.first..=span.last { quotes[span.quote].can_do(night) }
+}
+
+pub spec fn span_cents(days: [DayNumber], quotes: [Quote], span: Span) -> Int {
+  quote = quotes.get(span.quote) else return 0
+  quote.handling_cents
+    + quote.day_cents * ((days.get(span.last) else 0) - (days.get(span.first) else 0) + 1)
+}
+
+pub spec fn total_cents(days: [DayNumber], quotes: [Quote], hires: [Hire]) -> Int {
+  hires.sum(hire => hire.units * span_cents(days, quotes, hire.span))
+}
+
+pub spec fn units_on(hires: [Hire], night: Int) -> Int {
+  hires.sum(hire => if hire.span.first <= night <= hire.span.last { hire.units } else { 0 })
+}
+
+// The lowest price of a unit for this night alone, or 0 if no firm can do it.
+pub spec fn least_night_cents(quotes: [Quote], night: Int) -> Int {
+  claim every quote in quotes {
+    if quote.can_do(night) { result <= quote.handling_cents + quote.day_cents }
+  }
+
+  claim if quotes.any(quote => quote.can_do(night)) {
+    any quote in quotes {
+      quote.can_do(night) and result == quote.handling_cents + quote.day_cents
+    }
+  }
+
+  quotes
+      .filter(quote => quote.can_do(night))
+      .map(quote => quote.handling_cents + quote.day_cents)
+      .min()
+    else 0
+}
+
+pub spec fn single_nights_cents(short: [Size], quotes: [Quote]) -> Int {
+  range_list(0, short.size)
+    .sum(night => (short.get(night) else 0) * least_night_cents(quotes, night))
+}
+
 // Returns the position of the quote that's cheapest for this night alone.
 pub fn best_for_night(quotes: [Quote], night: Size) -> Size? {
+  claim (result is none) == not quotes.any(quote => quote.can_do(night))
+  claim if result is some(at) {
+    at < quotes.size
+      and quotes[at].can_do(night)
+      and quotes[at].night_cents() == least_night_cents(quotes, night)
+  }
+
   var best: Size? = none
   for at, quote in quotes {
     if not quote.is_available[night] { continue }
@@ -31,8 +86,21 @@ pub fn best_for_night(quotes: [Quote], night: Size) -> Size? {
 
 // Rents what each night is `short` of, and returns it the same night.
 pub fn single_nights(short: [Size], quotes: [Quote]) -> List<Hire> {
+  claim every night, units in short { units_on(result, night) == units }
+  claim every hire in result { is_on_offer(quotes, hire.span) }
+  claim every days: List<DayNumber> {
+    total_cents(days, quotes, result) == single_nights_cents(short, quotes)
+  }
+
   var hires = List<Hire>()
   for night, units in short {
+    invariant every earlier in 0..night { units_on(hires, earlier) == short[earlier] }
+    invariant every later in night..short.size { units_on(hires, later) == 0 }
+    invariant every days: List<DayNumber> {
+      total_cents(days, quotes, hires)
+        == range_list(0, night).sum(at => (short.get(at) else 0) * least_night_cents(quotes, at))
+    }
+
     if units == 0 { continue }
     quote = best_for_night(quotes, night) else panic("some firm can supply each night that's short")
     hires.push(Hire { span: Span { quote, first: night, last: night }, units })
@@ -46,11 +114,43 @@ pub fn single_nights(short: [Size], quotes: [Quote]) -> List<Hire> {
 // The first unit is planned for all the nights that are short, the second for those that are short
 // of two, and so on. No other arrangement is cheaper, as long as each firm is available throughout.
 pub fn cheapest(days: [DayNumber], short: [Size], quotes: [Quote]) -> List<Hire> {
-  var levels = short.sorted(), planned: Size = 0, units_of = Map<Span, Size>()
-  for level in levels {
+  require days.size == short.size
+  claim every night, units in short { units_on(result, night) >= units }
+  claim every hire in result { is_on_offer(quotes, hire.span) }
+  claim total_cents(days, quotes, result) <= single_nights_cents(short, quotes)
+
+  levels = short.sorted()
+  var planned: Size = 0, units_of = Map<Span, Size>()
+  for at, level in levels {
+    invariant every earlier in levels[..at] { earlier <= planned }
+    invariant every later in levels[at..] { later >= planned }
+    invariant every span, _ in units_of { is_on_offer(quotes, span) }
+    invariant every night, units in short { tally_on(units_of, night) >= min(units, planned) }
+    invariant tally_cents(days, quotes, units_of)
+      <= capped_cents(short, quotes, planned, short.size)
+
     if level == planned { continue }
-    for span in cheapest_for_one(days, short.map(units => units >= level), quotes) {
-      units_of.get_or_insert(span, 0) += level - planned
+    is_needed = short.map(units => units >= level)
+    proof one_more_level(short, is_needed, quotes, planned, level, short.size)
+    spans = cheapest_for_one(days, is_needed, quotes)
+    spec before = units_of
+    for done, span in spans {
+      invariant every other, _ in units_of { is_on_offer(quotes, other) }
+      invariant every night in 0..short.size {
+        tally_on(units_of, night)
+          >= tally_on(before, night)
+            + if spans[..done].any(each => each.first <= night <= each.last) {
+              level - planned
+            } else {
+              0
+            }
+      }
+
+      invariant tally_cents(days, quotes, units_of)
+        == tally_cents(days, quotes, before)
+          + (level - planned) * spans[..done].sum(each => span_cents(days, quotes, each))
+
+      add_units(edit units_of, span, level - planned)
     }
 
     planned = level
@@ -59,8 +159,33 @@ pub fn cheapest(days: [DayNumber], short: [Size], quotes: [Quote]) -> List<Hire>
   units_of.map((span, units) => Hire { span, units })
 }
 
+// Units that have the same span are one hire.
+fn add_units(edit units_of: Map<Span, Size>, span: Span, units: Size) {
+  claim every other, _ in units_of { (old units_of).has(other) or other == span }
+  claim every night: Int {
+    tally_on(units_of, night)
+      == tally_on(old units_of, night) + if span.first <= night <= span.last { units } else { 0 }
+  }
+
+  claim every days: List<DayNumber>, quotes: List<Quote> {
+    tally_cents(days, quotes, units_of)
+      == tally_cents(days, quotes, old units_of) + units * span_cents(days, quotes, span)
+  }
+
+  units_of[span] = (units_of.get(span) else 0) + units
+}
+
 // Returns the cheapest spans that give one unit to each night that needs it, the latest first.
 fn cheapest_for_one(days: [DayNumber], is_needed: [Bool], quotes: [Quote]) -> List<Span> {
+  require days.size == is_needed.size
+  claim every night, needed in is_needed {
+    if needed { result.any(span => span.first <= night <= span.last) }
+  }
+
+  claim every span in result { is_on_offer(quotes, span) }
+  claim result.sum(span => span_cents(days, quotes, span))
+    <= needed_cents(is_needed, quotes, days.size)
+
   var cost_before: List<Int> = [0]  // for each night, the least that the earlier ones can cost
   var endings = List<Span?>()       // for each needed night, the last span of its cheapest plan
 
@@ -68,8 +193,32 @@ fn cheapest_for_one(days: [DayNumber], is_needed: [Bool], quotes: [Quote]) -> Li
   var starts = List<Size?>.filled(quotes.size, none)
 
   for night, day in days {
+    invariant endings.size == night and has_plans(days, is_needed, quotes, endings, cost_before)
+    invariant cost_before[night] <= needed_cents(is_needed, quotes, night)
+    invariant starts.size == quotes.size
+    invariant every at, start in starts { can_keep(quotes[at], start, night) }
+
     var ending: Span? = none, least = cost_before[night]
     for at, quote in quotes {
+      invariant starts.size == quotes.size
+      invariant every firm, start in starts {
+        can_keep(quotes[firm], start, if firm < at { night + 1 } else { night })
+      }
+
+      invariant match ending {
+        some(span) => is_needed[night]
+          and span.last == night
+          and is_on_offer(quotes, span)
+          and least == cost_before[span.first] + span_cents(days, quotes, span)
+        none => least == cost_before[night]
+      }
+
+      invariant every seen in quotes[..at] {
+        if is_needed[night] and seen.can_do(night) {
+          ending is not none and least <= cost_before[night] + seen.handling_cents + seen.day_cents
+        }
+      }
+
       if not quote.is_available[night] {
         starts[at] = none
       } else if is_needed[night] {
@@ -97,6 +246,15 @@ fn cheapest_for_one(days: [DayNumber], is_needed: [Bool], quotes: [Quote]) -> Li
 
   var spans = List<Span>(), left = days.size
   while left > 0 {
+    invariant 0 <= left <= days.size
+    invariant every night in left..days.size {
+      if is_needed[night] { spans.any(span => span.first <= night <= span.last) }
+    }
+
+    invariant every span in spans { is_on_offer(quotes, span) }
+    invariant spans.sum(span => span_cents(days, quotes, span)) + cost_before[left]
+      == cost_before[days.size]
+
     if endings[left - 1] is some(span) {
       spans.push(span)
       left = span.first
