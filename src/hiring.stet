@@ -123,7 +123,6 @@ pub fn cheapest(days: [DayNumber], short: [Size], quotes: [Quote]) -> List<Hire>
   var planned: Size = 0, units_of = Map<Span, Size>()
   for at, level in levels {
     invariant every earlier in levels[..at] { earlier <= planned }
-    invariant every later in levels[at..] { later >= planned }
     invariant every span, _ in units_of { is_on_offer(quotes, span) }
     invariant every night, units in short { tally_on(units_of, night) >= min(units, planned) }
     invariant tally_cents(days, quotes, units_of)
@@ -135,7 +134,6 @@ pub fn cheapest(days: [DayNumber], short: [Size], quotes: [Quote]) -> List<Hire>
     spans = cheapest_for_one(days, is_needed, quotes)
     spec before = units_of
     for done, span in spans {
-      invariant every other, _ in units_of { is_on_offer(quotes, other) }
       invariant every night in 0..short.size {
         tally_on(units_of, night)
           >= tally_on(before, night)
@@ -195,12 +193,9 @@ fn cheapest_for_one(days: [DayNumber], is_needed: [Bool], quotes: [Quote]) -> Li
   for night, day in days {
     invariant endings.size == night and has_plans(days, is_needed, quotes, endings, cost_before)
     invariant cost_before[night] <= needed_cents(is_needed, quotes, night)
-    invariant starts.size == quotes.size
-    invariant every at, start in starts { can_keep(quotes[at], start, night) }
 
     var ending: Span? = none, least = cost_before[night]
     for at, quote in quotes {
-      invariant starts.size == quotes.size
       invariant every firm, start in starts {
         can_keep(quotes[firm], start, if firm < at { night + 1 } else { night })
       }
@@ -246,12 +241,6 @@ fn cheapest_for_one(days: [DayNumber], is_needed: [Bool], quotes: [Quote]) -> Li
 
   var spans = List<Span>(), left = days.size
   while left > 0 {
-    invariant 0 <= left <= days.size
-    invariant every night in left..days.size {
-      if is_needed[night] { spans.any(span => span.first <= night <= span.last) }
-    }
-
-    invariant every span in spans { is_on_offer(quotes, span) }
     invariant spans.sum(span => span_cents(days, quotes, span)) + cost_before[left]
       == cost_before[days.size]
 

@@ -85,7 +85,6 @@ pub fn assign(wants: [Want], stock: [Size]) -> Matching {
   var matching = Matching(stock)
   for at, want in wants {
     invariant matching.wants == wants[..at] and matching.stock == stock
-    invariant is_fullest(matching.wants, stock, matching.shares)
 
     matching.add_need(want)
   }
@@ -109,9 +108,6 @@ pub fn Matching.add_need(edit self, want: Want) {
   @shares_of_need.push([])
   for rank, model in want.models {
     invariant lists_shares(@shares_of_need[need], @shares, want.models[..rank])
-    invariant every earlier in 0..need {
-      lists_shares(@shares_of_need[earlier], @shares, @wants[earlier].models)
-    }
 
     @shares_of_need[need].push(@shares.size)
     @shares_of_model[model].push(@shares.size)
@@ -166,14 +162,10 @@ fn Matching.find_chain(self) -> List<Move>? {
   var gives_up = List<Size?>.filled(@wants.size, none)  // the share that each need would give up
   var done = 0
   while done < queue.size {
-    invariant @is_searching(queue, done, is_queued, asked_by)
-      and @has_queued_holders(is_queued, asked_by)
-
     need = queue[done]
     for rank, asking in @shares_of_need[need] {
       invariant @is_searching(queue, done, is_queued, asked_by)
         and @has_queued_holders(is_queued, asked_by)
-      invariant done < queue.size and queue[done] == need
       invariant have_been_asked(@wants[need].models[..rank], asked_by)
 
       model = @shares[asking].model
@@ -183,7 +175,6 @@ fn Matching.find_chain(self) -> List<Move>? {
 
       for seen, holding in @shares_of_model[model] {
         invariant @is_searching(queue, done, is_queued, asked_by)
-        invariant done < queue.size and queue[done] == need
         invariant every at, share in @shares {
           if share.units > 0
               and asked_by[share.model] is not none

@@ -33,8 +33,12 @@ proof fn dead_end_is_fullest(
   models = is_used_up.size
   unreached_get_no_more(other, matching.shares, is_reached, needs)
   used_up_give_no_more(other, matching.shares, is_used_up, models)
+
+  // Any assignment's units are in at least one of the two groups.
   prove units_filled(other)
     <= to_unreached(other, is_reached, needs) + from_used_up(other, is_used_up, models)
+
+  // None of this one's units are in both.
   prove units_filled(matching.shares)
     >= to_unreached(matching.shares, is_reached, needs)
       + from_used_up(matching.shares, is_used_up, models)
@@ -69,7 +73,7 @@ proof fn unreached_get_no_more(a: [Share], b: [Share], is_reached: [Bool], count
   if count > 0 {
     unreached_get_no_more(a, b, is_reached, count - 1)
     one_more_need(a, is_reached, count - 1)
-    one_more_need(b, is_reached, count - 1)
+    one_more_need(b, is_reached, count - 1)  // Both sides gain the last need's units.
   }
 }
 
@@ -91,7 +95,7 @@ proof fn used_up_give_no_more(a: [Share], b: [Share], is_used_up: [Bool], count:
   if count > 0 {
     used_up_give_no_more(a, b, is_used_up, count - 1)
     one_more_model(a, is_used_up, count - 1)
-    one_more_model(b, is_used_up, count - 1)
+    one_more_model(b, is_used_up, count - 1)  // Both sides gain the last model's units.
   }
 }
 
