@@ -1,5 +1,6 @@
 // Tests of the whole server: who may call it, and what they may reach.
 import server/access_test { Customer }
+import server/request_search
 import server/scenarios { anonymous }
 import server/test_db
 import ./scenes { admin, need, open_tour, with_server, with_token }
@@ -70,4 +71,9 @@ fn set_up_tour(name: Str) -> Customer {
 test "each route keeps tours apart, and roles to their jobs" {
   set_time_limit(10m)
   access_test.run(with_server, set_up_tour, read_rows: test_db.rows)
+}
+
+test "no sequence of requests gets a 500" (seed: request_search.Seed) {
+  set_time_limit(10m)
+  request_search.run(with_server, seed, set_up_tour)
 }
