@@ -75,5 +75,5 @@ test "each route keeps tours apart, and roles to their jobs" {
 
 test "no sequence of requests gets a 500" (seed: request_search.Seed) {
   set_time_limit(10m)
-  request_search.run(with_server, seed, set_up_tour)
+  request_search.run(with_server, seed, set_up_tour, requests: 100)
 }

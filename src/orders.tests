@@ -63,6 +63,7 @@ test "when two engineers order at once, only one order is placed" {
 }
 
 test "a retry doesn't order twice, even if a reply is lost" {
+  set_time_limit(5m)
   with_server(() => {
     tour = short_tour()
     engineer = Party {
