@@ -1,5 +1,6 @@
 // The tables.
 import server/db
+import server/db_rules
 import server/idempotency_sql
 
 pub type Migrations {}
@@ -110,5 +111,20 @@ pub Migrations is db.Schema {
         alter table rental_line add is_canceled boolean not null default false
         """,
     ),
+
+    // The database keeps these rules for every route, including any that's added later. What a firm
+    // refused, or the engineer canceled, may have been ordered elsewhere, so it can't come back.
+    db_rules.on_insert("line_starts_unanswered", "rental_line", "new.confirmed is null"),
+    db_rules.on_update(
+      "answer_never_rises",
+      "rental_line",
+      "old.confirmed is null or (new.confirmed is not null and new.confirmed <= old.confirmed)",
+    ),
+    db_rules.on_update(
+      "canceled_line_is_final",
+      "rental_line",
+      "not old.is_canceled or (new.is_canceled and new.confirmed is not distinct from old.confirmed)",
+    ),
+    db_rules.on_delete("line_is_kept", "rental_line", "false"),
   ]
 }

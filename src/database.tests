@@ -1,0 +1,63 @@
+// No route breaks these rules, so each test sends the statement that a faulty one might.
+import keys
+import sql
+import server/scenarios
+import server/test_db
+import ./scenes { short_tour, with_server }
+
+with scenarios, Keys, keys.KeyChecks = scenes.test_keys()
+
+// Line 1 is unanswered, line 2 is unanswered and canceled, and line 3 has 1 of 2 units confirmed.
+fn with_lines(scene: fn()) {
+  with_server(() => {
+    tour = short_tour()
+    expect tour.firm.line_ids(tour.engineer.order_plan()) == [1, 2, 3]
+    _ = tour.engineer.delete("/lines/2")
+    _ = tour.firm.answer(3, 1)
+    scene()
+  })
+}
+
+// Returns "saved", or the reason that the database gave for refusing.
+fn outcome(statement: sql.Statement) -> Text {
+  with db.Pool = db.new_pool(), db.Db = test_db.of_scene() {
+    count = db.execute(statement) catch refusal { return "{refusal}" }
+    if count == 1 { "saved" } else { "it matched {count} rows" }
+  }
+}
+
+test "an answer can fall, but can't rise or be taken back" {
+  with_lines(() => {
+    rule = "answer_never_rises"
+    expect outcome("update rental_line set confirmed = 2 where id = 3").contains(rule)
+    expect outcome("update rental_line set confirmed = null where id = 3").contains(rule)
+
+    expect outcome("update rental_line set confirmed = 1 where id = 3") == "saved"
+    expect outcome("update rental_line set confirmed = 0 where id = 3") == "saved"
+    expect outcome("update rental_line set confirmed = 1 where id = 1") == "saved"
+  })
+}
+
+test "a canceled line can't be confirmed or brought back" {
+  with_lines(() => {
+    rule = "canceled_line_is_final"
+    expect outcome("update rental_line set confirmed = 1 where id = 2").contains(rule)
+    expect outcome("update rental_line set is_canceled = false where id = 2").contains(rule)
+
+    expect outcome("update rental_line set is_canceled = true where id = 2") == "saved"
+    expect outcome("update rental_line set is_canceled = true where id = 3") == "saved"
+  })
+}
+
+test "a line can't be added already confirmed, or be deleted" {
+  with_lines(() => {
+    copied = outcome("""
+      insert into rental_line
+        (order_id, model_key, model, first_day, last_day, quantity, unit_cents, confirmed)
+      select order_id, model_key, model, first_day, last_day, quantity, unit_cents, confirmed
+      from rental_line where id = 3
+      """)
+    expect copied.contains("line_starts_unanswered")
+    expect outcome("delete from rental_line where id = 3").contains("line_is_kept")
+  })
+}
