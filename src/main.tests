@@ -3,7 +3,7 @@ import server/access_test { Customer }
 import server/request_search
 import server/scenarios { anonymous }
 import server/test_db
-import ./scenes { admin, need, open_tour, with_server, with_token }
+import ./scenes { Party, admin, need, open_tour, with_server, with_token }
 
 with scenarios, Keys, KeyChecks = scenes.test_keys()
 
@@ -20,8 +20,9 @@ test "only the admin opens a tour, and it needs a name" {
 
 const for_everyone: Str = "/tours/:tour/list /tours/:tour/shows"
 
-fn set_up_tour(name: Str) -> Customer {
-  engineer = open_tour(name)
+fn set_up_tour(name: Str) -> Customer { fill_tour(open_tour(name), name) }
+
+fn fill_tour(engineer: Party, name: Str) -> Customer {
   manager = engineer.invite("manager", "{name} manager")
   venue = engineer.invite("venue", "{name} hall")
   firm = engineer.invite("firm", "{name} hire")
@@ -35,7 +36,10 @@ fn set_up_tour(name: Str) -> Customer {
   _ = firm.quote([("{name} mic", 1000, 100)])
   _ = firm.answer(firm.line_ids(engineer.order_plan())[0], 2)
   _ = engineer.book(venue, "2027-04-03")
-  _ = engineer.order(3 * 1100, "single_nights")
+  second = engineer.order(3 * 1100, "single_nights").int_at("orders.0.id")
+
+  // This leaves a gap that the same order would fill again.
+  _ = engineer.delete("/lines/{engineer.line_ids(second)[0]}")
   _ = engineer.get("/orders?after={engineer.get("/orders?limit=1").text_at("next")}")
 
   Customer {
@@ -70,10 +74,24 @@ fn set_up_tour(name: Str) -> Customer {
 // This finds each route by itself, and fails if one tour can see or change another's data.
 test "each route keeps tours apart, and roles to their jobs" {
   set_time_limit(10m)
-  access_test.run(with_server, set_up_tour, read_rows: test_db.rows)
+  access_test.run(scenes.with_distinct_ids, set_up_tour, read_rows: test_db.rows)
+}
+
+// The search replays its set-up. If that opened a tour, a replay would open another, and send the
+// later requests there with tokens that get 404. So the tours are opened before it starts watching.
+fn with_open_tours(scene: fn()) {
+  scenes.with_distinct_ids(() => {
+    for _ in access_test.names { _ = admin().post("/tours", `{"name":"Spring"}`) }
+    scene()
+  })
+}
+
+fn set_up_open_tour(name: Str) -> Customer {
+  position = access_test.names.find(name) else panic("the search uses the access test's names")
+  fill_tour(scenes.appoint(10_000_001 + position, name), name)
 }
 
 test "no sequence of requests gets a 500" (seed: request_search.Seed) {
   set_time_limit(10m)
-  request_search.run(with_server, seed, set_up_tour, requests: 100)
+  request_search.run(with_open_tours, seed, set_up_open_tour)
 }

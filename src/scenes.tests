@@ -17,6 +17,23 @@ pub fn test_keys() -> FakeKeys {
 
 pub fn with_server(scene: fn()) { test_db.run(main.main, database.Migrations.steps, scene) }
 
+// Each table numbers its rows from a different start. A test that makes up its own requests knows
+// an id only by its value, and would otherwise take order 1 for tour 1.
+pub fn with_distinct_ids(scene: fn()) {
+  test_db.run(
+    main.main,
+    database.Migrations.steps,
+    inserts: [
+      "select setval('tour_id_seq', 10000000)",
+      "select setval('party_id_seq', 20000000)",
+      "select setval('show_id_seq', 30000000)",
+      "select setval('rental_order_id_seq', 40000000)",
+      "select setval('rental_line_id_seq', 50000000)",
+    ],
+    scene,
+  )
+}
+
 pub fn with_token(name: Str, token: Str) -> TestClient {
   as_user(name).with_header("authorization", "Bearer {token}")
 }
@@ -38,9 +55,12 @@ fn party_from(added: Reply, tour: Str, name: Str) -> Party {
 
 // Opens a tour, and returns its engineer.
 pub fn open_tour(name: Str = "ann") -> Party {
-  body = json.object().put("name", name).finish()
-  tour = "/tours/{admin().post("/tours", body).int_at("id")}"
-  party_from(admin().post("{tour}/engineers", body), tour, name)
+  appoint(admin().post("/tours", json.object().put("name", name).finish()).int_at("id"), name)
+}
+
+pub fn appoint(tour_id: Int, name: Str) -> Party {
+  tour = "/tours/{tour_id}"
+  party_from(admin().post("{tour}/engineers", json.object().put("name", name).finish()), tour, name)
 }
 
 pub fn Party.invite(self, role: Str, name: Str) -> Party {
