@@ -2,7 +2,7 @@
 //
 // Needs are served in the order that they're added. A later one never leaves an earlier one short,
 // but it may move that one to an alternative, which may move another, and so on.
-part proofs/matching
+part proofs/matching, proofs/unmet
 
 // A need, with the models that it accepts, the most wanted first.
 pub data Want { quantity: Size, models: List<Size> }
@@ -38,6 +38,33 @@ pub spec fn is_fullest(wants: [Want], stock: [Size], shares: [Share]) -> Bool {
   every other: List<Share> {
     if is_valid(wants, stock, other) { units_filled(other) <= units_filled(shares) }
   }
+}
+
+// A group of models is written as a Bool for each.
+pub spec fn Want.is_within(self, group: [Bool]) -> Bool {
+  every model in @models { group.get(model) == true }
+}
+
+// What's wanted by the needs that accept nothing outside the group.
+pub spec fn demand(wants: [Want], group: [Bool]) -> Int {
+  wants.sum(want => if want.is_within(group) { want.quantity } else { 0 })
+}
+
+// What there is of the group's models, among the first `count`.
+pub spec fn supply(stock: [Size], group: [Bool], count: Int) -> Int {
+  range_list(0, count)
+    .sum(model => if group.get(model) == true { stock.get(model) else 0 } else { 0 })
+}
+
+pub spec fn shortfall(wants: [Want], stock: [Size], group: [Bool]) -> Int {
+  demand(wants, group) - supply(stock, group, stock.size)
+}
+
+// The fewest units that any assignment leaves missing. By Hall's theorem that's the worst shortfall
+// of any group of models, which can be reasoned about without naming an assignment.
+pub spec fn unmet(wants: [Want], stock: [Size]) -> Int {
+  opaque
+  shortfall(wants, stock, worst_group(wants, stock, []))
 }
 
 pub type Matching {
@@ -81,10 +108,20 @@ spec fn lists_shares(positions: [Size], shares: [Share], models: [Size]) -> Bool
 pub fn assign(wants: [Want], stock: [Size]) -> Matching {
   claim result.wants == wants and result.stock == stock
   claim is_valid(wants, stock, result.shares) and is_fullest(wants, stock, result.shares)
+  claim result.missing.sum() == unmet(wants, stock)
+
+  // A need gets all that it can without costing an earlier one.
+  claim every need in 0..wants.size {
+    result.missing[need] == unmet(wants[..need + 1], stock) - unmet(wants[..need], stock)
+  }
 
   var matching = Matching(stock)
   for at, want in wants {
     invariant matching.wants == wants[..at] and matching.stock == stock
+    invariant matching.missing.sum() == unmet(wants[..at], stock)
+    invariant every need in 0..at {
+      matching.missing[need] == unmet(wants[..need + 1], stock) - unmet(wants[..need], stock)
+    }
 
     matching.add_need(want)
   }
@@ -93,6 +130,10 @@ pub fn assign(wants: [Want], stock: [Size]) -> Matching {
 }
 
 pub fn Matching.new(stock: [Size]) -> Matching {
+  claim result.wants.is_empty() and result.stock == stock
+  claim result.missing.sum() == unmet(result.wants, stock)
+
+  proof nothing_wanted(stock)
   Matching { stock, spare: stock, shares_of_model: List.filled(stock.size, List<Size>()) }
 }
 
@@ -101,7 +142,12 @@ pub fn Matching.add_need(edit self, want: Want) {
   require every model in want.models { model < @stock.size }
   claim @wants == old @wants + [want] and @stock == old @stock
   claim is_fullest(@wants, @stock, @shares)
+  claim @missing.sum() == unmet(@wants, @stock)
+  claim if (old @missing).sum() == unmet(old @wants, @stock) {
+    @missing[..(old @missing).size] == old @missing
+  }
 
+  spec earlier = @missing
   need = @wants.size
   @wants.push(want)
   @missing.push(want.quantity)
@@ -115,12 +161,20 @@ pub fn Matching.add_need(edit self, want: Want) {
   }
 
   @fill_gaps()
+  proof misses_at_least_unmet(self, need)
+  proof same_sum_same_items(@missing[..need], earlier)
 }
 
 // Adds units of a model, and fills what gaps it can with them.
 pub fn Matching.add_stock(edit self, model: Size, units: Size) {
   require model < @stock.size
+  claim @wants == old @wants and @stock.size == (old @stock).size
+  claim every at, count in @stock {
+    count == (old @stock)[at] + if at == model { units } else { 0 }
+  }
+
   claim is_fullest(@wants, @stock, @shares)
+  claim @missing.sum() == unmet(@wants, @stock)
 
   @stock[model] += units
   @spare[model] += units
@@ -132,11 +186,18 @@ data Move { from: Size?, to: Size }
 
 fn Matching.fill_gaps(edit self) {
   claim is_fullest(@wants, @stock, @shares)
+  claim @missing.sum() == unmet(@wants, @stock)
+  claim every need, units in @missing { units <= (old @missing)[need] }
 
   loop {
+    invariant every need, units in @missing { units <= (old @missing)[need] }
+
     chain = @find_chain() else return
     units = @most_units(chain)
     for move in chain {
+      invariant every need, left in @missing { left <= (old @missing)[need] }
+      invariant every each in chain { each.is_by_one_need(@shares) }
+
       if move.from is some(from) { @take_back(from, units) }
       @give(move.to, units)
     }
@@ -148,6 +209,10 @@ fn Matching.fill_gaps(edit self) {
 // first, so it moves as few needs as it can.
 fn Matching.find_chain(self) -> List<Move>? {
   claim if result is none { is_fullest(@wants, @stock, @shares) }
+  claim if result is none { @missing.sum() == unmet(@wants, @stock) }
+  claim if result is some(chain) {
+    every move in chain { move.is_by_one_need(@shares) }
+  }
 
   var queue = List<Size>(), is_queued = @missing.map(units => units > 0)
   for need, units in @missing {
@@ -162,11 +227,14 @@ fn Matching.find_chain(self) -> List<Move>? {
   var gives_up = List<Size?>.filled(@wants.size, none)  // the share that each need would give up
   var done = 0
   while done < queue.size {
+    invariant are_own_shares(gives_up, @shares)
+
     need = queue[done]
     for rank, asking in @shares_of_need[need] {
       invariant @is_searching(queue, done, is_queued, asked_by)
         and @has_queued_holders(is_queued, asked_by)
       invariant have_been_asked(@wants[need].models[..rank], asked_by)
+      invariant are_own_shares(gives_up, @shares)
 
       model = @shares[asking].model
       if asked_by[model] is not none { continue }
@@ -175,6 +243,7 @@ fn Matching.find_chain(self) -> List<Move>? {
 
       for seen, holding in @shares_of_model[model] {
         invariant @is_searching(queue, done, is_queued, asked_by)
+        invariant are_own_shares(gives_up, @shares)
         invariant every at, share in @shares {
           if share.units > 0
               and asked_by[share.model] is not none
@@ -201,6 +270,7 @@ fn Matching.find_chain(self) -> List<Move>? {
     dead_end_is_fullest(self, is_queued, asked_by.map(share => share is not none), other)
   }
 
+  proof dead_end_misses_unmet(self, asked_by.map(share => share is not none))
   none
 }
 
@@ -210,8 +280,16 @@ fn Matching.trace_chain(
   asked_by: [Size?],
   gives_up: [Size?],
 ) -> List<Move> {
+  claim if are_own_shares(gives_up, @shares) {
+    every move in result { move.is_by_one_need(@shares) }
+  }
+
   var chain = List<Move>(), model = spare_model
   loop {
+    invariant if are_own_shares(gives_up, @shares) {
+      every move in chain { move.is_by_one_need(@shares) }
+    }
+
     to = asked_by[model] else panic("the search reached this model")
     move = Move { from: gives_up[@shares[to].need], to }
     chain.push(move)

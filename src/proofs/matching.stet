@@ -142,3 +142,14 @@ spec fn Matching.has_queued_holders(self, is_queued: [Bool], asked_by: [Size?]) 
     if share.units > 0 and asked_by[share.model] is not none { is_queued[share.need] }
   }
 }
+
+spec fn are_own_shares(gives_up: [Size?], shares: [Share]) -> Bool {
+  every need, given in gives_up {
+    if given is some(at) { at < shares.size and shares[at].need == need }
+  }
+}
+
+spec fn Move.is_by_one_need(self, shares: [Share]) -> Bool {
+  @to < shares.size
+    and if @from is some(from) { from < shares.size and shares[from].need == shares[@to].need }
+}
