@@ -20,7 +20,7 @@ fn rivals() -> Rivals {
   show = engineer.book(paradiso, "2027-04-01").int_at("id")
   _ = paradiso.offer(show, [("SM58", 1)])
   _ = vega.offer(engineer.book(vega, "2027-04-02").int_at("id"), [("SM58", 1)])
-  _ = south.quote([("SM58", 3000, 800), ("M4", 5000, 500)])
+  _ = south.quote([("SM58", 3, 3), ("M4", 2, 2)])
   Rivals { engineer, paradiso, vega, north, south, show }
 }
 
@@ -29,16 +29,16 @@ fn Party.first_line(self) -> Int { @line_ids(@get("/orders").int_at("items.0.id"
 // Which lines a firm wins has to depend on its rival's bid. So in both worlds North wins the SM58s,
 // and South the M4s.
 fn Rivals.north_wins_easily(self) -> Reply {
-  _ = @north.quote([("SM58", 1500, 400), ("M4", 9000, 900)])
+  _ = @north.quote([("SM58", 1, 1), ("M4", 5, 5)])
   _ = @engineer.order_plan()
 
   expect @north.answer(@north.first_line(), 2).status() == 204
-  expect @north.quote([("SM58", 9000, 900), ("M4", 100, 10), ("D112", 1, 1)]).status() == 204
-  @paradiso.offer(@show, [("SM58", 9), ("M4", 2), ("D112", 1)])
+  expect @north.quote([("SM58", 5, 5), ("M4", 1, 1)]).status() == 204
+  @paradiso.offer(@show, [("SM58", 5), ("M4", 2)])
 }
 
 fn Rivals.north_wins_narrowly_and_backs_out(self) -> Reply {
-  _ = @north.quote([("SM58", 2900, 700), ("M4", 5100, 600)])
+  _ = @north.quote([("SM58", 2, 3), ("M4", 3, 2)])
   _ = @engineer.order_plan()
 
   expect @north.answer(@north.first_line(), 0).status() == 204
@@ -46,17 +46,7 @@ fn Rivals.north_wins_narrowly_and_backs_out(self) -> Reply {
   @paradiso.offer(@show, [("SM58", 0)])
 }
 
-// Trying a write takes a long run in each world. These read no replies or prices, and the access
-// test shows that venues and firms can't use them.
-const unrelated_writes: List<Str> = [
-  "POST /tours",
-  "POST /tours/:tour/engineers",
-  "POST /tours/:tour/parties",
-  "POST /tours/:tour/parties/:id/token",
-  "PUT /tours/:tour/list",
-  "POST /tours/:tour/shows",
-]
-
+// Every number in the scene is tried in every input, so it has only a few different ones.
 test "nothing that a venue or a firm is told depends on a rival's replies or prices" {
   set_time_limit(10m)
   two_worlds.run(with_server, worlds => {
@@ -70,13 +60,14 @@ test "nothing that a venue or a firm is told depends on a rival's replies or pri
 
     // North itself would be refused this in one world, and not in the other.
     expect tour.south.answer(tour.north.first_line(), 2).status() == 404
-    expect tour.vega.offer(tour.show, [("SM58", 9)]).status() == 404
+    expect tour.vega.offer(tour.show, [("SM58", 5)]).status() == 404
 
     // The plan's total is 0 in only one world, and a refusal mustn't say which.
     expect tour.south.order(0).status() == 403
 
     // They can still do their own jobs.
     expect tour.south.answer(tour.south.first_line(), 1).status() == 204
-    expect tour.south.quote([("SM58", 2000, 500), ("M4", 5000, 500)]).status() == 204
-  }, except: unrelated_writes)
+    expect tour.south.quote([]).status() == 204
+    expect tour.south.quote([("SM58", 2, 2), ("M4", 2, 2)]).status() == 204
+  })
 }
