@@ -5,9 +5,11 @@
 // rent. The models are planned in that same order, so that a unit that's being kept through a show
 // can stand in there for a cheaper one.
 import json { Json }
-import time { Date }
-import ./hiring { Quote }
+import time { Date, DayNumber }
+import ./hiring { Hire, Quote }
 import ./matching { Matching, Want }
+
+part proofs/planning
 
 pub type Approach = cheapest | single_nights
 pub Approach is Json
@@ -31,8 +33,29 @@ pub data Plan { lines: List<Line> = [], unrentable: List<Unrentable> = [] }
 
 pub fn Plan.total_cents(self) -> Int { @lines.sum(line => line.quantity * line.unit_cents) }
 
-// `stops` are in order of date, and `market` has each model's quotes.
+spec fn Line.covers(self, date: Date) -> Bool { @first_day <= date <= @last_day }
+
+// The line is at this firm's prices, and the firm can be asked for each show that it covers.
+spec fn Line.is_quoted_by(self, quote: Quote, stops: [Stop]) -> Bool {
+  days = time.epoch_day(@last_day) - time.epoch_day(@first_day) + 1
+  @firm_id == quote.firm_id
+    and days >= 1
+    and @unit_cents == quote.handling_cents + quote.day_cents * days
+    and every night, stop in stops {
+      if @covers(stop.date) { quote.can_do(night) }
+    }
+}
+
+spec fn Line.is_quoted(self, stops: [Stop], market: [List<Quote>]) -> Bool {
+  @model < market.size and any quote in market[@model] { @is_quoted_by(quote, stops) }
+}
+
+// `market` has each model's quotes.
 pub fn plan(wants: [Want], stops: [Stop], market: [List<Quote>], approach: Approach) -> Plan {
+  require every night in 1..stops.size { stops[night - 1].date < stops[night].date }
+  claim every line in result.lines { line.is_quoted(stops, market) }
+
+  proof neighbors_give_order(stops, stops.size)
   days = stops.map(stop => stop.date.day_number())
   to_rent = List.filled_by(stops.size, night => models_to_rent(wants, market, night))
   var matchings = stops.map(stop => Matching(stop.stock)), planned = Plan {}
@@ -48,6 +71,8 @@ pub fn plan(wants: [Want], stops: [Stop], market: [List<Quote>], approach: Appro
   }
 
   for model in dearest_first(market) {
+    invariant every line in planned.lines { line.is_quoted(stops, market) }
+
     var short = List<Size>.filled(stops.size, 0)
     for night, models in to_rent {
       for need, want in wants {
@@ -60,15 +85,11 @@ pub fn plan(wants: [Want], stops: [Stop], market: [List<Quote>], approach: Appro
       :single_nights => hiring.single_nights(short, market[model])
     }
 
-    var rented = List<Size>.filled(stops.size, 0)
-    for hire in hires {
-      planned.lines.push(line_for(hire, model, market[model], stops))
-      for night in hire.span.first..=hire.span.last { rented[night] += hire.units }
-    }
-
-    for night, units in rented {
+    for night, units in units_by_night(hires, stops.size) {
       if units > 0 { matchings[night].add_stock(model, units) }
     }
+
+    planned.lines.append(lines_for(hires, model, market, stops))
   }
 
   planned.lines.sort_by(line => (line.first_day, line.model, line.last_day))
@@ -103,9 +124,42 @@ fn dearest_first(market: [List<Quote>]) -> List<Size> {
   priced.sorted_by(each => -each.0).map(each => each.1)
 }
 
-fn line_for(hire: hiring.Hire, model: Size, quotes: [Quote], stops: [Stop]) -> Line {
+fn units_by_night(hires: [Hire], night_count: Size) -> List<Size> {
+  var rented = List<Size>.filled(night_count, 0)
+  for hire in hires {
+    for night in hire.span.first..=hire.span.last { rented[night] += hire.units }
+  }
+
+  rented
+}
+
+fn lines_for(hires: [Hire], model: Size, market: [List<Quote>], stops: [Stop]) -> List<Line> {
+  proved require is_in_order(stops)
+  proved require model < market.size
+    and every hire in hires { hiring.is_on_offer(market[model], hire.span) }
+  claim every line in result { line.is_quoted(stops, market) }
+
+  var lines = List<Line>()
+  for hire in hires {
+    invariant every line in lines { line.is_quoted(stops, market) }
+
+    lines.push(line_for(hire, model, market[model], stops))
+  }
+
+  lines
+}
+
+fn line_for(hire: Hire, model: Size, quotes: [Quote], stops: [Stop]) -> Line {
+  proved require is_in_order(stops) and hiring.is_on_offer(quotes, hire.span)
+  claim result.model == model and result.quantity == hire.units
+  claim hire.span.quote < quotes.size and result.is_quoted_by(quotes[hire.span.quote], stops)
+  claim every night, stop in stops {
+    result.covers(stop.date) == (hire.span.first <= night <= hire.span.last)
+  }
+
   quote = quotes[hire.span.quote]
   (first_day, last_day) = (stops[hire.span.first].date, stops[hire.span.last].date)
+  proof time.epoch_day_is_monotonic(last_day, first_day)
   Line {
     model,
     firm_id: quote.firm_id,
