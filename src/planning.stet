@@ -7,7 +7,7 @@
 import json { Json }
 import time { Date, DayNumber }
 import ./hiring { Hire, Quote }
-import ./matching { Matching, Want }
+import ./matching { Matching, Want, demand, is_topped_up, renting_fills, unmet }
 
 part proofs/planning
 
@@ -50,84 +50,331 @@ spec fn Line.is_quoted(self, stops: [Stop], market: [List<Quote>]) -> Bool {
   @model < market.size and any quote in market[@model] { @is_quoted_by(quote, stops) }
 }
 
+spec fn ordered_units(lines: [Line], model: Int, date: Date) -> Int {
+  lines.sum(line => if line.model == model and line.covers(date) { line.quantity } else { 0 })
+}
+
+// `stock` is what the show has once these lines have come.
+spec fn is_delivered(stock: [Size], stop: Stop, lines: [Line]) -> Bool {
+  stock.size == stop.stock.size and every model, units in stock {
+    units == stop.stock[model] + ordered_units(lines, model, stop.date)
+  }
+}
+
+spec fn is_for_rent(market: [List<Quote>], model: Int, night: Int) -> Bool {
+  0 <= model < market.size and market[model].any(quote => quote.can_do(night))
+}
+
+spec fn can_rent(want: Want, market: [List<Quote>], night: Int) -> Bool {
+  any model in want.models { is_for_rent(market, model, night) }
+}
+
+// What the needs that no firm can supply would lack, even with the show's stock to themselves.
+spec fn unrentable_units(wants: [Want], stock: [Size], market: [List<Quote>], night: Int) -> Int {
+  unmet(wants.filter(want => not can_rent(want, market, night)), stock)
+}
+
+spec fn reported_units(gaps: [Unrentable], date: Date) -> Int {
+  gaps.sum(gap => if gap.date == date { gap.missing } else { 0 })
+}
+
 // `market` has each model's quotes.
 pub fn plan(wants: [Want], stops: [Stop], market: [List<Quote>], approach: Approach) -> Plan {
   require every night in 1..stops.size { stops[night - 1].date < stops[night].date }
   claim every line in result.lines { line.is_quoted(stops, market) }
 
-  proof neighbors_give_order(stops, stops.size)
-  days = stops.map(stop => stop.date.day_number())
-  to_rent = List.filled_by(stops.size, night => models_to_rent(wants, market, night))
-  var matchings = stops.map(stop => Matching(stop.stock)), planned = Plan {}
+  // Once the lines have come, a show lacks no more than what no firm can supply.
+  claim every night, stop in stops {
+    every stock: List<Size> {
+      if is_delivered(stock, stop, result.lines) {
+        unmet(wants, stock) <= unrentable_units(wants, stop.stock, market, night)
+      }
+    }
+  }
 
+  // The plan reports just that much, and only for needs that no firm can supply.
+  claim every night, stop in stops {
+    reported_units(result.unrentable, stop.date)
+      == unrentable_units(wants, stop.stock, market, night)
+  }
+
+  claim every gap in result.unrentable { gap.is_beyond_firms(wants, stops, market) }
+
+  tour = Tour(wants, stops, market)
+  var matchings = List<Matching>(), planned = Plan {}
   for night, stop in stops {
-    for need, model in to_rent[night] {
-      if model is not none { continue }
-      missing = serve(edit matchings[night], wants[need])
-      if missing > 0 {
-        planned.unrentable.push(Unrentable { date: stop.date, need, missing })
-      }
+    invariant matchings.size == night
+    invariant every at, each in matchings { tour.is_planned(at, each, 0, []) }
+    invariant every gap in planned.unrentable { gap.is_beyond_firms(wants, stops, market) }
+    invariant every at, each in stops {
+      reported_units(planned.unrentable, each.date)
+        == if at < night { unrentable_units(wants, each.stock, market, at) } else { 0 }
     }
+
+    var served = Matching(stop.stock)
+    planned.unrentable.append(tour.serve_unrentable(edit served, night))
+    matchings.push(served)
   }
 
-  for model in dearest_first(market) {
+  for done, model in tour.order {
     invariant every line in planned.lines { line.is_quoted(stops, market) }
+    invariant matchings.size == stops.size
+    invariant every night, each in matchings { tour.is_planned(night, each, done, planned.lines) }
 
-    var short = List<Size>.filled(stops.size, 0)
-    for night, models in to_rent {
-      for need, want in wants {
-        if models[need] == model { short[night] += serve(edit matchings[night], want) }
-      }
+    spec before = matchings
+    lines = tour.rent(edit matchings, model, approach)
+    prove every night, each in matchings {
+      tour.is_planned(night, each, done + 1, planned.lines + lines)
+    } by {
+      one_more_planned(tour, night, before[night], each, done, planned.lines, lines)
     }
 
-    hires = match approach {
-      :cheapest => hiring.cheapest(days, short, market[model])
-      :single_nights => hiring.single_nights(short, market[model])
-    }
-
-    for night, units in units_by_night(hires, stops.size) {
-      if units > 0 { matchings[night].add_stock(model, units) }
-    }
-
-    planned.lines.append(lines_for(hires, model, market, stops))
+    planned.lines.append(lines)
   }
 
+  spec unsorted = planned.lines
   planned.lines.sort_by(line => (line.first_day, line.model, line.last_day))
+  prove every night, stop in stops {
+    every stock: List<Size> {
+      if is_delivered(stock, stop, planned.lines) {
+        unmet(wants, stock) <= unrentable_units(wants, stop.stock, market, night)
+      }
+    }
+  } by {
+    all_planned(tour, night, matchings[night], unsorted, planned.lines)
+  }
+
   planned
 }
 
+spec fn Unrentable.is_beyond_firms(
+  self,
+  wants: [Want],
+  stops: [Stop],
+  market: [List<Quote>],
+) -> Bool {
+  @need < wants.size and any night, stop in stops {
+    stop.date == @date and not can_rent(wants[@need], market, night)
+  }
+}
+
+// What a plan is made from, and the choices that are the same for either approach.
+type Tour {
+  wants: [Want],
+  stops: [Stop],
+  market: [List<Quote>],
+  days: List<DayNumber>,       // for each night
+  to_rent: List<List<Size?>>,  // for each night and need
+  order: List<Size>,           // of models
+}
+  claim is_in_order(@stops) and @days.size == @stops.size and @to_rent.size == @stops.size
+  claim every night, day in @days { day == time.epoch_day(@stops[night].date) }
+  claim every night, models in @to_rent { are_choices(models, @wants, @market, night) }
+  claim lists_each_quoted_model(@order, @market)
+
+fn Tour.new(wants: [Want], stops: [Stop], market: [List<Quote>]) -> Tour {
+  require every night in 1..stops.size { stops[night - 1].date < stops[night].date }
+  claim result.wants == wants and result.stops == stops and result.market == market
+
+  proof neighbors_give_order(stops, stops.size)
+  Tour {
+    wants,
+    stops,
+    market,
+    days: stops.map(stop => stop.date.day_number()),
+    to_rent: List.filled_by(stops.size, night => models_to_rent(wants, market, night)),
+    order: dearest_first(market),
+  }
+}
+
+// Adds the needs that no firm can supply that night, and returns their gaps.
+fn Tour.serve_unrentable(self, edit served: Matching, night: Size) -> List<Unrentable> {
+  require night < @stops.size
+  proved require served.wants.is_empty() and is_settled(served)
+  claim is_settled(served) and served.stock == old served.stock
+  claim served.wants == picked(@wants, @to_rent[night], none, @wants.size)
+  claim served.wants == @wants.filter(want => not can_rent(want, @market, night))
+  claim every gap in result {
+    gap.date == @stops[night].date and gap.is_beyond_firms(@wants, @stops, @market)
+  }
+
+  claim result.sum(gap => gap.missing) == unmet(served.wants, served.stock)
+
+  var gaps = List<Unrentable>()
+  for need, model in @to_rent[night] {
+    invariant is_settled(served) and served.stock == old served.stock
+    invariant served.wants == picked(@wants, @to_rent[night], none, need)
+    invariant served.wants == @wants[..need].filter(want => not can_rent(want, @market, night))
+    invariant gaps.sum(gap => gap.missing) == unmet(served.wants, served.stock)
+
+    if model is not none { continue }
+    missing = serve(edit served, @wants[need])
+    if missing > 0 {
+      gaps.push(Unrentable { date: @stops[night].date, need, missing })
+    }
+  }
+
+  gaps
+}
+
+// Adds the needs that would rent this model, and returns the lines that fill their gaps.
+fn Tour.rent(self, edit matchings: List<Matching>, model: Size, approach: Approach) -> List<Line> {
+  require model < @market.size, matchings.size == @stops.size
+  proved require every each in matchings { is_settled(each) }
+  claim matchings.size == @stops.size
+  claim every line in result { line.is_quoted(@stops, @market) }
+  claim every night, each in matchings {
+    @has_rented(night, model, (old matchings)[night], each, result)
+  }
+
+  short = @serve_renters(edit matchings, model)
+  hires = match approach {
+    :cheapest => hiring.cheapest(@days, short, @market[model])
+    :single_nights => hiring.single_nights(short, @market[model])
+  }
+
+  spec served = matchings
+  add_hires(edit matchings, hires, model)
+  lines = lines_for(hires, model, @market, @stops)
+  prove every night, each in matchings {
+    @has_rented(night, model, (old matchings)[night], each, lines)
+  } by {
+    picked_accept(@wants, @to_rent[night], @market, night, model, @wants.size)
+    renting_fills(
+      (old matchings)[night].wants,
+      @renters(night, model),
+      served[night].stock,
+      each.stock,
+      model,
+      hiring.units_on(hires, night),
+    )
+  }
+
+  lines
+}
+
+// Adds the needs that would rent this model, and returns how many units they lack each night.
+fn Tour.serve_renters(self, edit matchings: List<Matching>, model: Size) -> List<Size> {
+  require matchings.size == @stops.size
+  proved require every each in matchings { is_settled(each) }
+  claim matchings.size == @stops.size and result.size == @stops.size
+  claim every night, units in result {
+    has_served((old matchings)[night], matchings[night], @renters(night, model), units)
+  }
+
+  var short = List<Size>()
+  for night, models in @to_rent {
+    invariant short.size == night and matchings.size == @stops.size
+    invariant every at in night..matchings.size { matchings[at] == (old matchings)[at] }
+    invariant every at, units in short {
+      has_served((old matchings)[at], matchings[at], @renters(at, model), units)
+    }
+
+    short.push(serve_picked(edit matchings[night], @wants, models, model))
+  }
+
+  short
+}
+
+fn serve_picked(edit served: Matching, wants: [Want], models: [Size?], model: Size) -> Size {
+  proved require is_settled(served)
+  claim has_served(old served, served, picked(wants, models, model, wants.size), result)
+
+  var short: Size = 0
+  for need, want in wants {
+    invariant has_served(old served, served, picked(wants, models, model, need), short)
+
+    if models[need] == model { short += serve(edit served, want) }
+  }
+
+  short
+}
+
 // Adds a need, and returns how many of its units are missing.
-fn serve(edit matching: Matching, want: Want) -> Size {
-  need = matching.wants.size
-  matching.add_need(want)
-  matching.missing[need]
+fn serve(edit served: Matching, want: Want) -> Size {
+  proved require is_settled(served)
+  claim has_served(old served, served, [want], result)
+
+  need = served.wants.size
+  served.add_need(want)
+  prove served.missing == served.missing[..need] + [served.missing[need]]
+  served.missing[need]
 }
 
 // For each need, the model that's cheapest to rent that night. A tie goes to the one that it
 // prefers.
 fn models_to_rent(wants: [Want], market: [List<Quote>], night: Size) -> List<Size?> {
+  claim are_choices(result, wants, market, night)
+
   prices =
     market.map(quotes => hiring.best_for_night(quotes, night).map(at => quotes[at].night_cents()))
-  wants.map(want => {
-    priced = want.models.filter_map(model => prices[model].map(cents => (cents, model)))
-    priced.min_by(each => each.0).map(each => each.1)
-  })
+  prove every model, price in prices { (price is not none) == is_for_rent(market, model, night) }
+  wants.map(want => cheapest_model(want, prices))
+}
+
+fn cheapest_model(want: Want, prices: [Int?]) -> Size? {
+  claim match result {
+    some(model) => want.models.has(model) and model < prices.size and prices[model] is not none
+    none => every model in want.models { model < prices.size and prices[model] is none }
+  }
+
+  priced = want.models.filter_map(model => prices[model].map(cents => (cents, model)))
+  priced.min_by(each => each.0).map(each => each.1)
 }
 
 // Returns the models that have a quote.
 fn dearest_first(market: [List<Quote>]) -> List<Size> {
+  claim lists_each_quoted_model(result, market)
+
   var priced = List<(Int, Size)>()
   for model, quotes in market {
+    invariant every each in priced { each.1 < model }
+    invariant priced.all_distinct(each => each.1)
+    invariant every earlier in 0..model {
+      market[earlier].is_empty() or priced.any(each => each.1 == earlier)
+    }
+
     if quotes.map(quote => quote.night_cents()).min() is some(cents) { priced.push((cents, model)) }
   }
 
   priced.sorted_by(each => -each.0).map(each => each.1)
 }
 
+fn add_hires(edit matchings: List<Matching>, hires: [Hire], model: Size) {
+  proved require every each in matchings { is_settled(each) }
+  claim matchings.size == (old matchings).size
+  claim every night, each in matchings {
+    has_added((old matchings)[night], each, model, hiring.units_on(hires, night))
+  }
+
+  for night, units in units_by_night(hires, matchings.size) {
+    invariant matchings.size == (old matchings).size
+    invariant every at in night..matchings.size { matchings[at] == (old matchings)[at] }
+    invariant every at in 0..night {
+      has_added((old matchings)[at], matchings[at], model, hiring.units_on(hires, at))
+    }
+
+    if units > 0 { matchings[night].add_stock(model, units) }
+  }
+}
+
 fn units_by_night(hires: [Hire], night_count: Size) -> List<Size> {
+  claim result.size == night_count
+  claim every night, units in result { units == hiring.units_on(hires, night) }
+
   var rented = List<Size>.filled(night_count, 0)
-  for hire in hires {
-    for night in hire.span.first..=hire.span.last { rented[night] += hire.units }
+  for done, hire in hires {
+    invariant every at, units in rented { units == hiring.units_on(hires[..done], at) }
+
+    for night in hire.span.first..hire.span.last + 1 {
+      invariant every at, units in rented {
+        units
+          == hiring.units_on(hires[..done], at)
+            + if hire.span.first <= at < night { hire.units } else { 0 }
+      }
+
+      rented[night] += hire.units
+    }
   }
 
   rented
@@ -137,11 +384,17 @@ fn lines_for(hires: [Hire], model: Size, market: [List<Quote>], stops: [Stop]) -
   proved require is_in_order(stops)
   proved require model < market.size
     and every hire in hires { hiring.is_on_offer(market[model], hire.span) }
-  claim every line in result { line.is_quoted(stops, market) }
+  claim every line in result { line.model == model and line.is_quoted(stops, market) }
+  claim every night, stop in stops {
+    ordered_units(result, model, stop.date) == hiring.units_on(hires, night)
+  }
 
   var lines = List<Line>()
-  for hire in hires {
-    invariant every line in lines { line.is_quoted(stops, market) }
+  for done, hire in hires {
+    invariant every line in lines { line.model == model and line.is_quoted(stops, market) }
+    invariant every night, stop in stops {
+      ordered_units(lines, model, stop.date) == hiring.units_on(hires[..done], night)
+    }
 
     lines.push(line_for(hire, model, market[model], stops))
   }

@@ -14,3 +14,232 @@ proof fn neighbors_give_order(stops: [Stop], count: Int) {
 
   if count > 0 { neighbors_give_order(stops, count - 1) }
 }
+
+// ## The choices
+
+// Each need has a model that it accepts and that some firm has that night, if there's any.
+spec fn are_choices(models: [Size?], wants: [Want], market: [List<Quote>], night: Int) -> Bool {
+  models.size == wants.size and every need, want in wants {
+    match models[need] {
+      some(model) => want.models.has(model) and is_for_rent(market, model, night)
+      none => not can_rent(want, market, night)
+    }
+  }
+}
+
+spec fn lists_each_quoted_model(order: [Size], market: [List<Quote>]) -> Bool {
+  order.all_distinct(model => model)
+    and (every model in order { model < market.size })
+    and (every model, quotes in market { quotes.is_empty() or order.has(model) })
+}
+
+// Those of the first `count` needs that have this choice of model.
+spec fn picked(wants: [Want], models: [Size?], model: Size?, count: Int) -> [Want] {
+  if count <= 0 or count > wants.size or count > models.size { return [] }
+  earlier = picked(wants, models, model, count - 1)
+  if models[count - 1] == model { earlier + [wants[count - 1]] } else { earlier }
+}
+
+spec fn Tour.renters(self, night: Int, model: Size?) -> [Want] {
+  models = @to_rent.get(night) else return []
+  picked(@wants, models, model, @wants.size)
+}
+
+// The needs that have been served once the first `done` models are planned, in that order.
+spec fn Tour.served(self, night: Int, done: Int) -> [Want] {
+  if done <= 0 or done > @order.size { return @renters(night, none) }
+  @served(night, done - 1) + @renters(night, @order[done - 1])
+}
+
+proof fn picked_accept(
+  wants: [Want],
+  models: [Size?],
+  market: [List<Quote>],
+  night: Int,
+  model: Size,
+  count: Int,
+) {
+  require are_choices(models, wants, market, night)
+  claim every want in picked(wants, models, model, count) { want.models.has(model) }
+
+  if count > 0 {
+    picked_accept(wants, models, market, night, model, count - 1)
+  }
+}
+
+// The demand of those of the first `count` needs that have no model to rent, or one in `order`.
+spec fn demand_so_far(
+  wants: [Want],
+  models: [Size?],
+  order: [Size],
+  group: [Bool],
+  count: Int,
+) -> Int {
+  if count <= 0 or count > wants.size or count > models.size { return 0 }
+  want = wants[count - 1]
+  is_served = if models[count - 1] is some(model) { order.has(model) } else { true }
+  demand_so_far(wants, models, order, group, count - 1)
+    + if is_served and want.is_within(group) { want.quantity } else { 0 }
+}
+
+proof fn demand_grows(
+  wants: [Want],
+  models: [Size?],
+  order: [Size],
+  next: Size,
+  group: [Bool],
+  count: Int,
+) {
+  require not order.has(next)
+  claim demand_so_far(wants, models, order + [next], group, count)
+    == demand_so_far(wants, models, order, group, count)
+      + demand(picked(wants, models, next, count), group)
+
+  if count > 0 { demand_grows(wants, models, order, next, group, count - 1) }
+}
+
+proof fn demand_starts(wants: [Want], models: [Size?], group: [Bool], count: Int) {
+  claim demand_so_far(wants, models, [], group, count)
+    == demand(picked(wants, models, none, count), group)
+
+  if count > 0 { demand_starts(wants, models, group, count - 1) }
+}
+
+proof fn demand_ends(wants: [Want], models: [Size?], order: [Size], group: [Bool], count: Int) {
+  require 0 <= count <= wants.size, models.size == wants.size
+  claim demand_so_far(wants, models, order, group, count) <= demand(wants[..count], group)
+  claim if every choice in models {
+    if choice is some(model) { order.has(model) }
+  } {
+    demand_so_far(wants, models, order, group, count) == demand(wants[..count], group)
+  }
+
+  if count > 0 { demand_ends(wants, models, order, group, count - 1) }
+}
+
+proof fn served_demand(tour: Tour, night: Int, done: Int, group: [Bool]) {
+  require 0 <= night < tour.stops.size, 0 <= done <= tour.order.size
+  claim demand(tour.served(night, done), group)
+    == demand_so_far(tour.wants, tour.to_rent[night], tour.order[..done], group, tour.wants.size)
+
+  models = tour.to_rent[night]
+  if done == 0 {
+    prove tour.order[..0] == []
+    demand_starts(tour.wants, models, group, tour.wants.size)
+  } else {
+    served_demand(tour, night, done - 1, group)
+    (earlier, next) = (tour.order[..done - 1], tour.order[done - 1])
+    prove tour.order[..done] == earlier + [next]
+    demand_grows(tour.wants, models, earlier, next, group, tour.wants.size)
+  }
+}
+
+// No need is served twice, and by the end each has been.
+proof fn each_is_served_once(tour: Tour, night: Int, done: Int, stock: [Size]) {
+  require 0 <= night < tour.stops.size, 0 <= done <= tour.order.size
+  claim unmet(tour.served(night, done), stock) <= unmet(tour.wants, stock)
+  claim if done == tour.order.size {
+    unmet(tour.served(night, done), stock) == unmet(tour.wants, stock)
+  }
+
+  (served, models) = (tour.served(night, done), tour.to_rent[night])
+  prove tour.wants[..tour.wants.size] == tour.wants
+
+  worst_served = matching.worst_of(served, stock)
+  served_demand(tour, night, done, worst_served)
+  demand_ends(tour.wants, models, tour.order[..done], worst_served, tour.wants.size)
+  matching.shortfall_is_unmet(tour.wants, stock, worst_served)
+
+  if done == tour.order.size {
+    prove tour.order[..done] == tour.order
+    prove every choice in models {
+      if choice is some(model) { tour.order.has(model) }
+    }
+
+    worst = matching.worst_of(tour.wants, stock)
+    served_demand(tour, night, done, worst)
+    demand_ends(tour.wants, models, tour.order, worst, tour.wants.size)
+    matching.shortfall_is_unmet(served, stock, worst)
+  }
+}
+
+// ## Each show's matching
+
+spec fn is_settled(served: Matching) -> Bool {
+  served.missing.sum() == unmet(served.wants, served.stock)
+}
+
+spec fn has_served(before: Matching, after: Matching, added: [Want], short: Int) -> Bool {
+  is_settled(after)
+    and after.wants == before.wants + added
+    and after.stock == before.stock
+    and short == unmet(after.wants, after.stock) - unmet(before.wants, before.stock)
+}
+
+spec fn has_added(before: Matching, after: Matching, model: Int, units: Int) -> Bool {
+  is_settled(after)
+    and after.wants == before.wants
+    and is_topped_up(before.stock, after.stock, model, units)
+}
+
+spec fn Tour.has_rented(
+  self,
+  night: Int,
+  model: Size,
+  before: Matching,
+  after: Matching,
+  lines: [Line],
+) -> Bool {
+  0 <= night < @stops.size
+    and is_settled(after)
+    and after.wants == before.wants + @renters(night, model)
+    and unmet(after.wants, after.stock) <= unmet(before.wants, before.stock)
+    and after.stock.size == before.stock.size
+    and every at, units in after.stock {
+      units == before.stock[at] + ordered_units(lines, at, @stops[night].date)
+    }
+}
+
+// The first `done` models have been planned with these lines.
+spec fn Tour.is_planned(self, night: Int, show: Matching, done: Int, lines: [Line]) -> Bool {
+  0 <= night < @stops.size
+    and is_settled(show)
+    and show.wants == @served(night, done)
+    and is_delivered(show.stock, @stops[night], lines)
+    and unmet(show.wants, show.stock)
+      <= unrentable_units(@wants, @stops[night].stock, @market, night)
+}
+
+proof fn one_more_planned(
+  tour: Tour,
+  night: Int,
+  before: Matching,
+  after: Matching,
+  done: Int,
+  lines: [Line],
+  added: [Line],
+) {
+  require 0 <= done < tour.order.size, tour.is_planned(night, before, done, lines)
+  require tour.has_rented(night, tour.order[done], before, after, added)
+  claim tour.is_planned(night, after, done + 1, lines + added)
+}
+
+proof fn all_planned(tour: Tour, night: Int, show: Matching, lines: [Line], sorted: [Line]) {
+  require tour.is_planned(night, show, tour.order.size, lines), is_permutation(lines, sorted)
+
+  spec stop = tour.stops[night]
+  claim every stock: List<Size> {
+    if is_delivered(stock, stop, sorted) {
+      unmet(tour.wants, stock) <= unrentable_units(tour.wants, stop.stock, tour.market, night)
+    }
+  }
+
+  each_is_served_once(tour, night, tour.order.size, show.stock)
+  prove every model in 0..stop.stock.size {
+    ordered_units(lines, model, stop.date) == ordered_units(sorted, model, stop.date)
+  }
+
+  prove every stock: List<Size> {
+    if is_delivered(stock, stop, sorted) { stock == show.stock }
+  }
+}

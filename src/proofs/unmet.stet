@@ -140,3 +140,60 @@ proof fn same_sum_same_items(lower: [Size], upper: [Size]) {
     same_sum_same_items(lower[..lower.size - 1], upper[..upper.size - 1])
   }
 }
+
+// ## How `unmet` changes with the needs and the stock
+
+pub spec fn worst_of(wants: [Want], stock: [Size]) -> [Bool] {
+  claim result.size == stock.size and unmet(wants, stock) == shortfall(wants, stock, result)
+
+  worst_group(wants, stock, [])
+}
+
+pub spec fn is_topped_up(stock: [Size], more: [Size], model: Int, units: Int) -> Bool {
+  more.size == stock.size and every at, count in more {
+    count == stock[at] + if at == model { units } else { 0 }
+  }
+}
+
+proof fn topped_up_supply(
+  stock: [Size],
+  more: [Size],
+  model: Int,
+  units: Int,
+  group: [Bool],
+  count: Int,
+) {
+  require is_topped_up(stock, more, model, units), 0 <= count <= stock.size
+  claim supply(more, group, count)
+    == supply(stock, group, count)
+      + if model < count and group.get(model) == true { units } else { 0 }
+
+  if count > 0 {
+    topped_up_supply(stock, more, model, units, group, count - 1)
+  }
+}
+
+// If the added needs all accept a model, then as many units of it as they lack will fill their
+// gaps.
+pub proof fn renting_fills(
+  earlier: [Want],
+  added: [Want],
+  stock: [Size],
+  more: [Size],
+  model: Size,
+  units: Int,
+) {
+  require every want in added { want.models.has(model) }
+  require is_topped_up(stock, more, model, units)
+  require units >= unmet(earlier + added, stock) - unmet(earlier, stock)
+  claim unmet(earlier + added, more) <= unmet(earlier, stock)
+
+  group = worst_of(earlier + added, more)
+  topped_up_supply(stock, more, model, units, group, stock.size)
+  if group.get(model) == true {
+    shortfall_is_unmet(earlier + added, stock, group)
+  } else {
+    prove every want in added { not want.is_within(group) }
+    shortfall_is_unmet(earlier, stock, group)
+  }
+}
