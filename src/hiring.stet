@@ -27,6 +27,11 @@ pub spec fn is_on_offer(quotes: [Quote], span: Span) -> Bool {
     and every night in span.first..=span.last { quotes[span.quote].can_do(night) }
 }
 
+// A unit goes out for a night that's short, and comes back after one.
+pub spec fn is_called_for(short: [Size], span: Span) -> Bool {
+  (short.get(span.first) else 0) > 0 and (short.get(span.last) else 0) > 0
+}
+
 pub spec fn span_cents(days: [DayNumber], quotes: [Quote], span: Span) -> Int {
   quote = quotes.get(span.quote) else return 0
   quote.handling_cents
@@ -87,7 +92,10 @@ pub fn best_for_night(quotes: [Quote], night: Size) -> Size? {
 // Rents what each night is `short` of, and returns it the same night.
 pub fn single_nights(short: [Size], quotes: [Quote]) -> List<Hire> {
   claim every night, units in short { units_on(result, night) == units }
-  claim every hire in result { is_on_offer(quotes, hire.span) }
+  claim every hire in result {
+    is_on_offer(quotes, hire.span) and is_called_for(short, hire.span)
+  }
+
   claim every days: List<DayNumber> {
     total_cents(days, quotes, result) == single_nights_cents(short, quotes)
   }
@@ -116,14 +124,17 @@ pub fn single_nights(short: [Size], quotes: [Quote]) -> List<Hire> {
 pub fn cheapest(days: [DayNumber], short: [Size], quotes: [Quote]) -> List<Hire> {
   require days.size == short.size
   claim every night, units in short { units_on(result, night) >= units }
-  claim every hire in result { is_on_offer(quotes, hire.span) }
+  claim every hire in result {
+    is_on_offer(quotes, hire.span) and is_called_for(short, hire.span)
+  }
+
   claim total_cents(days, quotes, result) <= single_nights_cents(short, quotes)
 
   levels = short.sorted()
   var planned: Size = 0, units_of = Map<Span, Size>()
   for at, level in levels {
     invariant every earlier in levels[..at] { earlier <= planned }
-    invariant every span, _ in units_of { is_on_offer(quotes, span) }
+    invariant every span, _ in units_of { is_on_offer(quotes, span) and is_called_for(short, span) }
     invariant every night, units in short { tally_on(units_of, night) >= min(units, planned) }
     invariant tally_cents(days, quotes, units_of)
       <= capped_cents(short, quotes, planned, short.size)
@@ -180,7 +191,10 @@ fn cheapest_for_one(days: [DayNumber], is_needed: [Bool], quotes: [Quote]) -> Li
     if needed { result.any(span => span.first <= night <= span.last) }
   }
 
-  claim every span in result { is_on_offer(quotes, span) }
+  claim every span in result {
+    is_on_offer(quotes, span) and has_needed_ends(is_needed, span)
+  }
+
   claim result.sum(span => span_cents(days, quotes, span))
     <= needed_cents(is_needed, quotes, days.size)
 
@@ -192,6 +206,10 @@ fn cheapest_for_one(days: [DayNumber], is_needed: [Bool], quotes: [Quote]) -> Li
 
   for night, day in days {
     invariant endings.size == night and has_plans(days, is_needed, quotes, endings, cost_before)
+    invariant every start in starts {
+      if start is some(first) { is_needed.get(first) == true }
+    }
+
     invariant cost_before[night] <= needed_cents(is_needed, quotes, night)
 
     var ending: Span? = none, least = cost_before[night]
@@ -200,8 +218,12 @@ fn cheapest_for_one(days: [DayNumber], is_needed: [Bool], quotes: [Quote]) -> Li
         can_keep(quotes[firm], start, if firm < at { night + 1 } else { night })
       }
 
+      invariant every start in starts {
+        if start is some(first) { is_needed.get(first) == true }
+      }
+
       invariant match ending {
-        some(span) => is_needed[night]
+        some(span) => has_needed_ends(is_needed, span)
           and span.last == night
           and is_on_offer(quotes, span)
           and least == cost_before[span.first] + span_cents(days, quotes, span)

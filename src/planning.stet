@@ -74,6 +74,19 @@ spec fn unrentable_units(wants: [Want], stock: [Size], market: [List<Quote>], ni
   unmet(wants.filter(want => not can_rent(want, market, night)), stock)
 }
 
+// The show on this date lacks something that a firm could supply.
+spec fn has_gap_to_rent(wants: [Want], stops: [Stop], market: [List<Quote>], date: Date) -> Bool {
+  any night, stop in stops {
+    stop.date == date
+      and unmet(wants, stop.stock) > unrentable_units(wants, stop.stock, market, night)
+  }
+}
+
+spec fn Line.is_called_for(self, wants: [Want], stops: [Stop], market: [List<Quote>]) -> Bool {
+  has_gap_to_rent(wants, stops, market, @first_day)
+    and has_gap_to_rent(wants, stops, market, @last_day)
+}
+
 spec fn reported_units(gaps: [Unrentable], date: Date) -> Int {
   gaps.sum(gap => if gap.date == date { gap.missing } else { 0 })
 }
@@ -82,6 +95,9 @@ spec fn reported_units(gaps: [Unrentable], date: Date) -> Int {
 pub fn plan(wants: [Want], stops: [Stop], market: [List<Quote>], approach: Approach) -> Plan {
   require every night in 1..stops.size { stops[night - 1].date < stops[night].date }
   claim every line in result.lines { line.is_quoted(stops, market) }
+
+  // A line begins and ends at shows that have a gap.
+  claim every line in result.lines { line.is_called_for(wants, stops, market) }
 
   // Once the lines have come, a show lacks no more than what no firm can supply.
   claim every night, stop in stops {
@@ -116,13 +132,15 @@ pub fn plan(wants: [Want], stops: [Stop], market: [List<Quote>], approach: Appro
     matchings.push(served)
   }
 
-  for done, model in tour.order {
+  for done in 0..tour.order.size {
     invariant every line in planned.lines { line.is_quoted(stops, market) }
+    invariant every line in planned.lines { line.is_called_for(wants, stops, market) }
     invariant matchings.size == stops.size
     invariant every night, each in matchings { tour.is_planned(night, each, done, planned.lines) }
 
     spec before = matchings
-    lines = tour.rent(edit matchings, model, approach)
+    prove every night, each in matchings { tour.is_ready(night, each, done) }
+    lines = tour.rent(edit matchings, done, approach)
     prove every night, each in matchings {
       tour.is_planned(night, each, done + 1, planned.lines + lines)
     } by {
@@ -145,6 +163,57 @@ pub fn plan(wants: [Want], stops: [Stop], market: [List<Quote>], approach: Appro
   }
 
   planned
+}
+
+// However much is rented, a show lacks at least what a plan reports as unrentable. So a plan fills
+// every gap that could be filled.
+pub proof fn no_rental_fills_more(
+  wants: [Want],
+  stock: [Size],
+  more: [Size],
+  market: [List<Quote>],
+  night: Int,
+) {
+  require more.size == stock.size
+  require every model, units in more { units == stock[model] or is_for_rent(market, model, night) }
+  claim unrentable_units(wants, more, market, night)
+    >= unrentable_units(wants, stock, market, night)
+  claim unmet(wants, more) >= unrentable_units(wants, stock, market, night)
+
+  beyond_firms = wants.filter(want => not can_rent(want, market, night))
+  matching.other_models_dont_help(beyond_firms, stock, more)
+  group = matching.worst_of(beyond_firms, more)
+  prove demand(beyond_firms, group) <= demand(wants, group)
+  matching.shortfall_is_unmet(wants, more, group)
+}
+
+// Once a plan's lines are counted, planning again orders nothing, by either approach.
+pub proof fn nothing_is_ordered_twice(
+  wants: [Want],
+  stops: [Stop],
+  later: [Stop],
+  market: [List<Quote>],
+  first: Approach,
+  second: Approach,
+) {
+  require is_in_order(stops), is_in_order(later)
+  claim if plan(wants, stops, market, first) returns ordered
+      and plan(wants, later, market, second) returns again
+      and are_delivered(later, stops, ordered.lines) {
+    again.lines.is_empty()
+  }
+
+  if plan(wants, stops, market, first) returns ordered
+      and plan(wants, later, market, second) returns again
+      and are_delivered(later, stops, ordered.lines) {
+    no_gap_is_left(wants, stops, later, market, ordered.lines, again.lines)
+  }
+}
+
+spec fn are_delivered(later: [Stop], stops: [Stop], lines: [Line]) -> Bool {
+  later.size == stops.size and every night, stop in stops {
+    later[night].date == stop.date and is_delivered(later[night].stock, stop, lines)
+  }
 }
 
 spec fn Unrentable.is_beyond_firms(
@@ -217,17 +286,26 @@ fn Tour.serve_unrentable(self, edit served: Matching, night: Size) -> List<Unren
   gaps
 }
 
-// Adds the needs that would rent this model, and returns the lines that fill their gaps.
-fn Tour.rent(self, edit matchings: List<Matching>, model: Size, approach: Approach) -> List<Line> {
-  require model < @market.size, matchings.size == @stops.size
-  proved require every each in matchings { is_settled(each) }
+// Adds the needs that would rent the next model, and returns the lines that fill their gaps.
+fn Tour.rent(self, edit matchings: List<Matching>, done: Size, approach: Approach) -> List<Line> {
+  require done < @order.size, matchings.size == @stops.size
+  proved require every night, each in matchings { @is_ready(night, each, done) }
+  claim every line in result { line.is_called_for(@wants, @stops, @market) }
   claim matchings.size == @stops.size
   claim every line in result { line.is_quoted(@stops, @market) }
   claim every night, each in matchings {
-    @has_rented(night, model, (old matchings)[night], each, result)
+    @has_rented(night, @order[done], (old matchings)[night], each, result)
   }
 
+  model = @order[done]
   short = @serve_renters(edit matchings, model)
+  prove every night, units in short {
+    units <= @gap(night, done)
+      and (units == 0 or has_gap_to_rent(@wants, @stops, @market, @stops[night].date))
+  } by {
+    short_is_a_gap(self, night, (old matchings)[night], done)
+  }
+
   hires = match approach {
     :cheapest => hiring.cheapest(@days, short, @market[model])
     :single_nights => hiring.single_nights(short, @market[model])
@@ -236,6 +314,10 @@ fn Tour.rent(self, edit matchings: List<Matching>, model: Size, approach: Approa
   spec served = matchings
   add_hires(edit matchings, hires, model)
   lines = lines_for(hires, model, @market, @stops)
+  prove every at, line in lines { line.is_called_for(@wants, @stops, @market) } by {
+    prove hiring.is_called_for(short, hires[at].span)
+  }
+
   prove every night, each in matchings {
     @has_rented(night, model, (old matchings)[night], each, lines)
   } by {
@@ -384,6 +466,7 @@ fn lines_for(hires: [Hire], model: Size, market: [List<Quote>], stops: [Stop]) -
   proved require is_in_order(stops)
   proved require model < market.size
     and every hire in hires { hiring.is_on_offer(market[model], hire.span) }
+  claim result.size == hires.size and every at, line in result { line.is_for(hires[at], stops) }
   claim every line in result { line.model == model and line.is_quoted(stops, market) }
   claim every night, stop in stops {
     ordered_units(result, model, stop.date) == hiring.units_on(hires, night)
@@ -391,6 +474,7 @@ fn lines_for(hires: [Hire], model: Size, market: [List<Quote>], stops: [Stop]) -
 
   var lines = List<Line>()
   for done, hire in hires {
+    invariant lines.size == done and every at, line in lines { line.is_for(hires[at], stops) }
     invariant every line in lines { line.model == model and line.is_quoted(stops, market) }
     invariant every night, stop in stops {
       ordered_units(lines, model, stop.date) == hiring.units_on(hires[..done], night)
@@ -404,7 +488,7 @@ fn lines_for(hires: [Hire], model: Size, market: [List<Quote>], stops: [Stop]) -
 
 fn line_for(hire: Hire, model: Size, quotes: [Quote], stops: [Stop]) -> Line {
   proved require is_in_order(stops) and hiring.is_on_offer(quotes, hire.span)
-  claim result.model == model and result.quantity == hire.units
+  claim result.model == model and result.is_for(hire, stops)
   claim hire.span.quote < quotes.size and result.is_quoted_by(quotes[hire.span.quote], stops)
   claim every night, stop in stops {
     result.covers(stop.date) == (hire.span.first <= night <= hire.span.last)

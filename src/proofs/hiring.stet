@@ -19,10 +19,15 @@ spec fn has_plans(
         some(span) => span.last == night
           and is_on_offer(quotes, span)
           and span.first <= night
+          and has_needed_ends(is_needed, span)
           and cost_before[night + 1] == cost_before[span.first] + span_cents(days, quotes, span)
         none => not is_needed[night] and cost_before[night + 1] == cost_before[night]
       }
     }
+}
+
+spec fn has_needed_ends(is_needed: [Bool], span: Span) -> Bool {
+  is_needed.get(span.first) == true and is_needed.get(span.last) == true
 }
 
 spec fn needed_cents(is_needed: [Bool], quotes: [Quote], count: Int) -> Int {

@@ -243,3 +243,117 @@ proof fn all_planned(tour: Tour, night: Int, show: Matching, lines: [Line], sort
     if is_delivered(stock, stop, sorted) { stock == show.stock }
   }
 }
+
+// ## Renting only for gaps
+
+spec fn Line.is_for(self, hire: Hire, stops: [Stop]) -> Bool {
+  @quantity == hire.units
+    and stops.get(hire.span.first)?.date == @first_day
+    and stops.get(hire.span.last)?.date == @last_day
+}
+
+spec fn Tour.is_ready(self, night: Int, show: Matching, done: Int) -> Bool {
+  0 <= night < @stops.size
+    and is_settled(show)
+    and show.wants == @served(night, done)
+    and matching.is_at_least(show.stock, @stops[night].stock)
+}
+
+// What the next model's needs would lack, if nothing had been rented yet.
+spec fn Tour.gap(self, night: Int, done: Int) -> Int {
+  stop = @stops.get(night) else return 0
+  unmet(@served(night, done + 1), stop.stock) - unmet(@served(night, done), stop.stock)
+}
+
+proof fn unrentable_are_first(
+  wants: [Want],
+  models: [Size?],
+  market: [List<Quote>],
+  night: Int,
+  count: Int,
+) {
+  require are_choices(models, wants, market, night), 0 <= count <= wants.size
+  claim picked(wants, models, none, count)
+    == wants[..count].filter(want => not can_rent(want, market, night))
+
+  if count > 0 {
+    unrentable_are_first(wants, models, market, night, count - 1)
+  }
+}
+
+proof fn served_lack_more(tour: Tour, night: Int, done: Int, stock: [Size]) {
+  require 0 <= night < tour.stops.size, 0 <= done <= tour.order.size
+  claim unmet(tour.served(night, done), stock)
+    >= unrentable_units(tour.wants, stock, tour.market, night)
+
+  if done == 0 {
+    unrentable_are_first(tour.wants, tour.to_rent[night], tour.market, night, tour.wants.size)
+    prove tour.wants[..tour.wants.size] == tour.wants
+  } else {
+    served_lack_more(tour, night, done - 1, stock)
+    group = matching.worst_of(tour.served(night, done - 1), stock)
+    matching.shortfall_is_unmet(tour.served(night, done), stock, group)
+  }
+}
+
+// What a model's needs are short of was a gap before anything was rented.
+proof fn short_is_a_gap(tour: Tour, night: Int, show: Matching, done: Int) {
+  require 0 <= done < tour.order.size, tour.is_ready(night, show, done)
+
+  spec added = tour.renters(night, tour.order[done])
+  claim unmet(show.wants + added, show.stock) - unmet(show.wants, show.stock)
+    <= tour.gap(night, done)
+  claim if tour.gap(night, done) > 0 {
+    has_gap_to_rent(tour.wants, tour.stops, tour.market, tour.stops[night].date)
+  }
+
+  stock = tour.stops[night].stock
+  matching.more_stock_never_widens_a_gap(show.wants, added, stock, show.stock)
+  each_is_served_once(tour, night, done + 1, stock)
+  served_lack_more(tour, night, done, stock)
+}
+
+proof fn only_rentals_come(
+  stops: [Stop],
+  market: [List<Quote>],
+  lines: [Line],
+  night: Int,
+  stock: [Size],
+) {
+  require 0 <= night < stops.size, is_delivered(stock, stops[night], lines)
+  require every line in lines { line.is_quoted(stops, market) }
+  claim every model, units in stock {
+    units == stops[night].stock[model] or is_for_rent(market, model, night)
+  }
+
+  prove every line in lines {
+    if line.covers(stops[night].date) { is_for_rent(market, line.model, night) }
+  }
+}
+
+proof fn no_gap_is_left(
+  wants: [Want],
+  stops: [Stop],
+  later: [Stop],
+  market: [List<Quote>],
+  ordered: [Line],
+  again: [Line],
+) {
+  require are_delivered(later, stops, ordered)
+  require every line in ordered { line.is_quoted(stops, market) }
+  require every night, stop in stops {
+    unmet(wants, later[night].stock) <= unrentable_units(wants, stop.stock, market, night)
+  }
+
+  require every line in again { line.is_called_for(wants, later, market) }
+  claim again.is_empty()
+
+  prove every night, stop in later {
+    unmet(wants, stop.stock) <= unrentable_units(wants, stop.stock, market, night)
+  } by {
+    only_rentals_come(stops, market, ordered, night, stop.stock)
+    no_rental_fills_more(wants, stops[night].stock, stop.stock, market, night)
+  }
+
+  prove if again.size > 0 { not again[0].is_called_for(wants, later, market) }
+}

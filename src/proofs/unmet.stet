@@ -197,3 +197,96 @@ pub proof fn renting_fills(
     shortfall_is_unmet(earlier, stock, group)
   }
 }
+
+proof fn less_supply(stock: [Size], group: [Bool], more: [Size], smaller: [Bool], count: Int) {
+  require 0 <= count <= stock.size, more.size == stock.size
+  require group.size == stock.size, smaller.size == stock.size
+  require every model in 0..stock.size {
+    if smaller[model] { group[model] and more[model] == stock[model] }
+  }
+
+  claim supply(more, smaller, count) <= supply(stock, group, count)
+
+  if count > 0 { less_supply(stock, group, more, smaller, count - 1) }
+}
+
+pub proof fn other_models_dont_help(wants: [Want], stock: [Size], more: [Size]) {
+  require more.size == stock.size
+  require every want in wants {
+    every model in want.models { more.get(model) == stock.get(model) }
+  }
+
+  claim unmet(wants, more) >= unmet(wants, stock)
+
+  group = worst_of(wants, stock)
+  smaller =
+    range_list(0, stock.size).map(at => group.get(at) == true and more.get(at) == stock.get(at))
+  prove every want in wants { want.is_within(smaller) == want.is_within(group) }
+  less_supply(stock, group, more, smaller, stock.size)
+  shortfall_is_unmet(wants, more, smaller)
+}
+
+pub spec fn is_at_least(more: [Size], stock: [Size]) -> Bool {
+  more.size == stock.size and every model, units in more { units >= stock[model] }
+}
+
+spec fn are_union_and_overlap(a: [Bool], b: [Bool], union: [Bool], overlap: [Bool]) -> Bool {
+  b.size == a.size and union.size == a.size and overlap.size == a.size and every at in 0..a.size {
+    union[at] == (a[at] or b[at]) and overlap[at] == (a[at] and b[at])
+  }
+}
+
+proof fn regrouped_supply(
+  stock: [Size],
+  more: [Size],
+  a: [Bool],
+  b: [Bool],
+  union: [Bool],
+  overlap: [Bool],
+  count: Int,
+) {
+  require is_at_least(more, stock), are_union_and_overlap(a, b, union, overlap)
+  require 0 <= count <= stock.size, a.size == stock.size
+  claim supply(stock, union, count) + supply(more, overlap, count)
+    <= supply(more, a, count) + supply(stock, b, count)
+
+  if count > 0 {
+    regrouped_supply(stock, more, a, b, union, overlap, count - 1)
+  }
+}
+
+proof fn regrouped_demand(wants: [Want], a: [Bool], b: [Bool], union: [Bool], overlap: [Bool]) {
+  require are_union_and_overlap(a, b, union, overlap)
+  claim demand(wants, a) <= demand(wants, union)
+  claim demand(wants, a) + demand(wants, b) <= demand(wants, union) + demand(wants, overlap)
+
+  prove every want in wants {
+    if want.is_within(a) or want.is_within(b) { want.is_within(union) }
+  }
+
+  prove every want in wants {
+    if want.is_within(a) and want.is_within(b) { want.is_within(overlap) }
+  }
+}
+
+// Needs that are added later never lack more because there's more stock. The two worst groups are
+// traded for their union and their overlap, whose shortfalls add up to at least as much.
+pub proof fn more_stock_never_widens_a_gap(
+  earlier: [Want],
+  added: [Want],
+  stock: [Size],
+  more: [Size],
+) {
+  require is_at_least(more, stock)
+  claim unmet(earlier + added, more) - unmet(earlier, more)
+    <= unmet(earlier + added, stock) - unmet(earlier, stock)
+
+  (a, b) = (worst_of(earlier + added, more), worst_of(earlier, stock))
+  union = range_list(0, stock.size).map(at => a.get(at) == true or b.get(at) == true)
+  overlap = range_list(0, stock.size).map(at => a.get(at) == true and b.get(at) == true)
+  regrouped_supply(stock, more, a, b, union, overlap, stock.size)
+  regrouped_demand(earlier, a, b, union, overlap)
+  regrouped_demand(added, a, b, union, overlap)
+  shortfall_is_unmet(earlier + added, stock, union)
+  shortfall_is_unmet(earlier, more, overlap)
+}
