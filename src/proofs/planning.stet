@@ -246,6 +246,10 @@ proof fn all_planned(tour: Tour, night: Int, show: Matching, lines: [Line], sort
 
 // ## Renting only for gaps
 
+spec fn Tour.is_sound(self, line: Line) -> Bool {
+  line.is_quoted(@stops, @market) and line.is_called_for(@wants, @stops, @market)
+}
+
 spec fn Line.is_for(self, hire: Hire, stops: [Stop]) -> Bool {
   @quantity == hire.units
     and stops.get(hire.span.first)?.date == @first_day
