@@ -48,6 +48,7 @@ pub spec fn units_on(hires: [Hire], night: Int) -> Int {
 
 // The lowest price of a unit for this night alone, or 0 if no firm can do it.
 pub spec fn least_night_cents(quotes: [Quote], night: Int) -> Int {
+  claim result >= 0
   claim every quote in quotes {
     if quote.can_do(night) { result <= quote.handling_cents + quote.day_cents }
   }
@@ -68,6 +69,21 @@ pub spec fn least_night_cents(quotes: [Quote], night: Int) -> Int {
 pub spec fn single_nights_cents(short: [Size], quotes: [Quote]) -> Int {
   range_list(0, short.size)
     .sum(night => (short.get(night) else 0) * least_night_cents(quotes, night))
+}
+
+// What one unit would cost if it were rented anew for each of the span's nights that's short.
+pub spec fn nightly_cents(short: [Size], quotes: [Quote], span: Span, count: Int) -> Int {
+  range_list(0, count).sum(night => {
+    if span.first <= night <= span.last and (short.get(night) else 0) > 0 {
+      least_night_cents(quotes, night)
+    } else {
+      0
+    }
+  })
+}
+
+pub spec fn pays_its_way(days: [DayNumber], short: [Size], quotes: [Quote], span: Span) -> Bool {
+  span_cents(days, quotes, span) <= nightly_cents(short, quotes, span, short.size)
 }
 
 // Returns the position of the quote that's cheapest for this night alone.
@@ -94,6 +110,11 @@ pub fn single_nights(short: [Size], quotes: [Quote]) -> List<Hire> {
   claim every night, units in short { units_on(result, night) == units }
   claim every hire in result {
     is_on_offer(quotes, hire.span) and is_called_for(short, hire.span)
+  }
+
+  claim every hire in result {
+    hire.span.first == hire.span.last
+      and quotes[hire.span.quote].night_cents() == least_night_cents(quotes, hire.span.first)
   }
 
   claim every days: List<DayNumber> {
@@ -130,11 +151,15 @@ pub fn cheapest(days: [DayNumber], short: [Size], quotes: [Quote]) -> List<Hire>
 
   claim total_cents(days, quotes, result) <= single_nights_cents(short, quotes)
 
+  // That's true of each unit too, so none is kept at a loss that another's saving hides.
+  claim every hire in result { pays_its_way(days, short, quotes, hire.span) }
+
   levels = short.sorted()
   var planned: Size = 0, units_of = Map<Span, Size>()
   for at, level in levels {
     invariant every earlier in levels[..at] { earlier <= planned }
     invariant every span, _ in units_of { is_on_offer(quotes, span) and is_called_for(short, span) }
+    invariant every span, _ in units_of { pays_its_way(days, short, quotes, span) }
     invariant every night, units in short { tally_on(units_of, night) >= min(units, planned) }
     invariant tally_cents(days, quotes, units_of)
       <= capped_cents(short, quotes, planned, short.size)
@@ -143,8 +168,13 @@ pub fn cheapest(days: [DayNumber], short: [Size], quotes: [Quote]) -> List<Hire>
     is_needed = short.map(units => units >= level)
     proof one_more_level(short, is_needed, quotes, planned, level, short.size)
     spans = cheapest_for_one(days, is_needed, quotes)
+    prove every span in spans { pays_its_way(days, short, quotes, span) } by {
+      needed_are_short(short, is_needed, quotes, span, short.size)
+    }
+
     spec before = units_of
     for done, span in spans {
+      invariant every each, _ in units_of { pays_its_way(days, short, quotes, each) }
       invariant every night in 0..short.size {
         tally_on(units_of, night)
           >= tally_on(before, night)
@@ -195,6 +225,7 @@ fn cheapest_for_one(days: [DayNumber], is_needed: [Bool], quotes: [Quote]) -> Li
     is_on_offer(quotes, span) and has_needed_ends(is_needed, span)
   }
 
+  claim every span in result { beats_needed_nights(days, is_needed, quotes, span) }
   claim result.sum(span => span_cents(days, quotes, span))
     <= needed_cents(is_needed, quotes, days.size)
 
@@ -211,6 +242,7 @@ fn cheapest_for_one(days: [DayNumber], is_needed: [Bool], quotes: [Quote]) -> Li
     }
 
     invariant cost_before[night] <= needed_cents(is_needed, quotes, night)
+    invariant rises_by_single_nights(cost_before, is_needed, quotes)
 
     var ending: Span? = none, least = cost_before[night]
     for at, quote in quotes {
@@ -263,10 +295,12 @@ fn cheapest_for_one(days: [DayNumber], is_needed: [Bool], quotes: [Quote]) -> Li
 
   var spans = List<Span>(), left = days.size
   while left > 0 {
+    invariant every span in spans { beats_needed_nights(days, is_needed, quotes, span) }
     invariant spans.sum(span => span_cents(days, quotes, span)) + cost_before[left]
       == cost_before[days.size]
 
     if endings[left - 1] is some(span) {
+      proof rise_is_bounded(cost_before, is_needed, quotes, span.first, left)
       spans.push(span)
       left = span.first
     } else {

@@ -95,6 +95,22 @@ spec fn Line.is_called_for(self, wants: [Want], stops: [Stop], market: [List<Quo
     and has_gap_to_rent(wants, stops, market, @last_day)
 }
 
+// What one of the line's units would cost if it were rented anew, from the cheapest firm, for each
+// show with a gap that it covers. This counts the first `count` shows.
+spec fn Line.nightly_cents(
+  self,
+  wants: [Want],
+  stops: [Stop],
+  market: [List<Quote>],
+  count: Int,
+) -> Int {
+  stop = stops.get(count - 1) else return 0
+  quotes = market.get(@model) else return 0
+  has_gap = @covers(stop.date) and has_gap_to_rent(wants, stops, market, stop.date)
+  @nightly_cents(wants, stops, market, count - 1)
+    + if has_gap { hiring.least_night_cents(quotes, count - 1) } else { 0 }
+}
+
 spec fn Unrentable.is_beyond_firms(
   self,
   wants: [Want],
@@ -121,6 +137,15 @@ pub fn plan(wants: [Want], stops: [Stop], market: [List<Quote>], approach: Appro
 
   // A line begins and ends at shows that have a gap.
   claim every line in result.lines { line.is_called_for(wants, stops, market) }
+
+  // Gear is kept across shows only when that costs no more than single nights.
+  claim every line in result.lines {
+    line.unit_cents <= line.nightly_cents(wants, stops, market, stops.size)
+  }
+
+  claim if approach is :single_nights {
+    every line in result.lines { line.first_day == line.last_day }
+  }
 
   // Once the lines have come, a show lacks no more than what no firm can supply.
   claim every night, stop in stops {

@@ -93,13 +93,13 @@ fn Tour.rent_all(self, edit matchings: List<Matching>, approach: Approach) -> Li
     and every night, each in matchings { @is_planned(night, each, 0, []) }
   claim matchings.size == @stops.size
   claim every night, each in matchings { @is_planned(night, each, @order.size, result) }
-  claim every line in result { @is_sound(line) }
+  claim every line in result { @is_sound(line, approach) }
 
   var lines = List<Line>()
   for done in 0..@order.size {
     invariant matchings.size == @stops.size
     invariant every night, each in matchings { @is_planned(night, each, done, lines) }
-    invariant every line in lines { @is_sound(line) }
+    invariant every line in lines { @is_sound(line, approach) }
 
     spec before = matchings
     prove every night, each in matchings { @is_ready(night, each, done) }
@@ -119,7 +119,7 @@ fn Tour.rent(self, edit matchings: List<Matching>, done: Size, approach: Approac
   require done < @order.size, matchings.size == @stops.size
   proved require every night, each in matchings { @is_ready(night, each, done) }
   claim matchings.size == @stops.size
-  claim every line in result { @is_sound(line) }
+  claim every line in result { @is_sound(line, approach) }
   claim every night, each in matchings {
     @has_rented(night, @order[done], (old matchings)[night], each, result)
   }
@@ -133,16 +133,12 @@ fn Tour.rent(self, edit matchings: List<Matching>, done: Size, approach: Approac
     short_is_a_gap(self, night, (old matchings)[night], done)
   }
 
-  hires = match approach {
-    :cheapest => hiring.cheapest(@days, short, @market[model])
-    :single_nights => hiring.single_nights(short, @market[model])
-  }
-
+  hires = find_hires(@days, short, @market[model], approach)
   spec served = matchings
   add_hires(edit matchings, hires, model)
   lines = lines_for(hires, model, @market, @stops)
-  prove every at, line in lines { line.is_called_for(@wants, @stops, @market) } by {
-    prove hiring.is_called_for(short, hires[at].span)
+  prove every at, line in lines { @is_sound(line, approach) } by {
+    hire_makes_sound_line(self, short, hires[at], line, approach)
   }
 
   prove every night, each in matchings {
@@ -160,6 +156,24 @@ fn Tour.rent(self, edit matchings: List<Matching>, done: Size, approach: Approac
   }
 
   lines
+}
+
+fn find_hires(days: [DayNumber], short: [Size], quotes: [Quote], approach: Approach) -> List<Hire> {
+  require days.size == short.size
+  claim every night, units in short { hiring.units_on(result, night) >= units }
+  claim every each in result { is_sound_hire(days, short, quotes, each.span, approach) }
+
+  match approach {
+    :cheapest => hiring.cheapest(days, short, quotes)
+    :single_nights => {
+      hires = hiring.single_nights(short, quotes)
+      prove every each in hires { hiring.pays_its_way(days, short, quotes, each.span) } by {
+        hiring.one_night_pays(short, quotes, each.span, short.size)
+      }
+
+      hires
+    }
+  }
 }
 
 // Adds the needs that would rent this model, and returns how many units they lack each night.
@@ -293,7 +307,8 @@ fn lines_for(hires: [Hire], model: Size, market: [List<Quote>], stops: [Stop]) -
   proved require is_in_order(stops)
   proved require model < market.size
     and every hire in hires { hiring.is_on_offer(market[model], hire.span) }
-  claim result.size == hires.size and every at, line in result { line.is_for(hires[at], stops) }
+  claim result.size == hires.size
+    and every at, line in result { line.is_for(hires[at], stops, market[model]) }
   claim every line in result { line.model == model and line.is_quoted(stops, market) }
   claim every night, stop in stops {
     ordered_units(result, model, stop.date) == hiring.units_on(hires, night)
@@ -301,7 +316,8 @@ fn lines_for(hires: [Hire], model: Size, market: [List<Quote>], stops: [Stop]) -
 
   var lines = List<Line>()
   for done, hire in hires {
-    invariant lines.size == done and every at, line in lines { line.is_for(hires[at], stops) }
+    invariant lines.size == done
+      and every at, line in lines { line.is_for(hires[at], stops, market[model]) }
     invariant every line in lines { line.model == model and line.is_quoted(stops, market) }
     invariant every night, stop in stops {
       ordered_units(lines, model, stop.date) == hiring.units_on(hires[..done], night)
@@ -315,7 +331,7 @@ fn lines_for(hires: [Hire], model: Size, market: [List<Quote>], stops: [Stop]) -
 
 fn line_for(hire: Hire, model: Size, quotes: [Quote], stops: [Stop]) -> Line {
   proved require is_in_order(stops) and hiring.is_on_offer(quotes, hire.span)
-  claim result.model == model and result.is_for(hire, stops)
+  claim result.model == model and result.is_for(hire, stops, quotes)
   claim hire.span.quote < quotes.size and result.is_quoted_by(quotes[hire.span.quote], stops)
   claim every night, stop in stops {
     result.covers(stop.date) == (hire.span.first <= night <= hire.span.last)

@@ -35,6 +35,59 @@ spec fn needed_cents(is_needed: [Bool], quotes: [Quote], count: Int) -> Int {
     .sum(night => if is_needed.get(night) == true { least_night_cents(quotes, night) } else { 0 })
 }
 
+spec fn beats_needed_nights(
+  days: [DayNumber],
+  is_needed: [Bool],
+  quotes: [Quote],
+  span: Span,
+) -> Bool {
+  span_cents(days, quotes, span)
+    <= needed_cents(is_needed, quotes, span.last + 1) - needed_cents(is_needed, quotes, span.first)
+}
+
+spec fn rises_by_single_nights(cost_before: [Int], is_needed: [Bool], quotes: [Quote]) -> Bool {
+  every night in 0..cost_before.size - 1 {
+    cost_before[night + 1] - cost_before[night]
+      <= if is_needed.get(night) == true { least_night_cents(quotes, night) } else { 0 }
+  }
+}
+
+proof fn rise_is_bounded(
+  cost_before: [Int],
+  is_needed: [Bool],
+  quotes: [Quote],
+  first: Int,
+  end: Int,
+) {
+  require 0 <= first <= end < cost_before.size,
+    rises_by_single_nights(cost_before, is_needed, quotes)
+  claim cost_before[end] - cost_before[first]
+    <= needed_cents(is_needed, quotes, end) - needed_cents(is_needed, quotes, first)
+
+  if first < end {
+    rise_is_bounded(cost_before, is_needed, quotes, first, end - 1)
+  }
+}
+
+proof fn needed_are_short(
+  short: [Size],
+  is_needed: [Bool],
+  quotes: [Quote],
+  span: Span,
+  count: Int,
+) {
+  require 0 <= count <= short.size, is_needed.size == short.size, span.first <= span.last
+  require every night, units in short {
+    if is_needed[night] { units > 0 }
+  }
+
+  claim needed_cents(is_needed, quotes, min(count, span.last + 1))
+      - needed_cents(is_needed, quotes, min(count, span.first))
+    <= nightly_cents(short, quotes, span, count)
+
+  if count > 0 { needed_are_short(short, is_needed, quotes, span, count - 1) }
+}
+
 // What single nights cost for the first `most` units of each night.
 spec fn capped_cents(short: [Size], quotes: [Quote], most: Int, count: Int) -> Int {
   range_list(0, count)
@@ -76,4 +129,12 @@ spec fn tally_on(units_of: Map<Span, Size>, night: Int) -> Int {
 
 spec fn tally_cents(days: [DayNumber], quotes: [Quote], units_of: Map<Span, Size>) -> Int {
   units_of.entry_list().sum(entry => entry.value * span_cents(days, quotes, entry.key))
+}
+
+pub proof fn one_night_pays(short: [Size], quotes: [Quote], span: Span, count: Int) {
+  require span.first == span.last, is_called_for(short, span), count >= 0
+  claim nightly_cents(short, quotes, span, count)
+    == if span.first < count { least_night_cents(quotes, span.first) } else { 0 }
+
+  if count > 0 { one_night_pays(short, quotes, span, count - 1) }
 }

@@ -246,12 +246,61 @@ proof fn all_planned(tour: Tour, night: Int, show: Matching, lines: [Line], sort
 
 // ## Renting only for gaps
 
-spec fn Tour.is_sound(self, line: Line) -> Bool {
-  line.is_quoted(@stops, @market) and line.is_called_for(@wants, @stops, @market)
+spec fn Tour.is_sound(self, line: Line, approach: Approach) -> Bool {
+  line.is_quoted(@stops, @market)
+    and line.is_called_for(@wants, @stops, @market)
+    and line.unit_cents <= line.nightly_cents(@wants, @stops, @market, @stops.size)
+    and (approach is :cheapest or line.first_day == line.last_day)
 }
 
-spec fn Line.is_for(self, hire: Hire, stops: [Stop]) -> Bool {
+spec fn is_sound_hire(
+  days: [DayNumber],
+  short: [Size],
+  quotes: [Quote],
+  span: hiring.Span,
+  approach: Approach,
+) -> Bool {
+  hiring.is_on_offer(quotes, span)
+    and hiring.is_called_for(short, span)
+    and hiring.pays_its_way(days, short, quotes, span)
+    and (approach is :cheapest or span.first == span.last)
+}
+
+spec fn Tour.are_gaps(self, short: [Size]) -> Bool {
+  short.size == @stops.size and every night, units in short {
+    units == 0 or has_gap_to_rent(@wants, @stops, @market, @stops[night].date)
+  }
+}
+
+proof fn hire_makes_sound_line(
+  tour: Tour,
+  short: [Size],
+  hire: Hire,
+  line: Line,
+  approach: Approach,
+) {
+  require tour.are_gaps(short), line.is_quoted(tour.stops, tour.market)
+  require line.is_for(hire, tour.stops, tour.market[line.model])
+  require is_sound_hire(tour.days, short, tour.market[line.model], hire.span, approach)
+  claim tour.is_sound(line, approach)
+
+  short_nights_have_gaps(tour, short, hire, line, short.size)
+}
+
+proof fn short_nights_have_gaps(tour: Tour, short: [Size], hire: Hire, line: Line, count: Int) {
+  require 0 <= count <= short.size, tour.are_gaps(short), line.model < tour.market.size
+  require line.is_for(hire, tour.stops, tour.market[line.model])
+  claim hiring.nightly_cents(short, tour.market[line.model], hire.span, count)
+    <= line.nightly_cents(tour.wants, tour.stops, tour.market, count)
+
+  if count > 0 { short_nights_have_gaps(tour, short, hire, line, count - 1) }
+}
+
+spec fn Line.is_for(self, hire: Hire, stops: [Stop], quotes: [Quote]) -> Bool {
+  quote = quotes.get(hire.span.quote) else return false
+  days = time.epoch_day(@last_day) - time.epoch_day(@first_day) + 1
   @quantity == hire.units
+    and @unit_cents == quote.handling_cents + quote.day_cents * days
     and stops.get(hire.span.first)?.date == @first_day
     and stops.get(hire.span.last)?.date == @last_day
 }
