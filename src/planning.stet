@@ -31,7 +31,11 @@ pub data Unrentable { date: Date, need: Size, missing: Size }
 
 pub data Plan { lines: List<Line> = [], unrentable: List<Unrentable> = [] }
 
-pub fn Plan.total_cents(self) -> Int { @lines.sum(line => line.quantity * line.unit_cents) }
+pub fn Plan.total_cents(self) -> Int {
+  claim result == cents_of(@lines)
+
+  @lines.sum(line => line.quantity * line.unit_cents)
+}
 
 // ## Terms for the claims
 
@@ -52,6 +56,8 @@ spec fn Line.is_quoted(self, stops: [Stop], market: [List<Quote>]) -> Bool {
   @model < market.size and any quote in market[@model] { @is_quoted_by(quote, stops) }
 }
 
+spec fn cents_of(lines: [Line]) -> Int { lines.sum(line => line.quantity * line.unit_cents) }
+
 spec fn ordered_units(lines: [Line], model: Int, date: Date) -> Int {
   lines.sum(line => if line.model == model and line.covers(date) { line.quantity } else { 0 })
 }
@@ -67,6 +73,11 @@ spec fn are_delivered(later: [Stop], stops: [Stop], lines: [Line]) -> Bool {
   later.size == stops.size and every night, stop in stops {
     later[night].date == stop.date and is_delivered(later[night].stock, stop, lines)
   }
+}
+
+// Each unit that `more` has over `stock` leaves one fewer missing.
+spec fn all_fill_gaps(wants: [Want], stock: [Size], more: [Size]) -> Bool {
+  more.sum() - stock.sum() <= unmet(wants, stock) - unmet(wants, more)
 }
 
 spec fn is_for_rent(market: [List<Quote>], model: Int, night: Int) -> Bool {
@@ -147,6 +158,20 @@ pub fn plan(wants: [Want], stops: [Stop], market: [List<Quote>], approach: Appro
     every line in result.lines { line.first_day == line.last_day }
   }
 
+  // Either approach costs at most what the gaps would for single nights.
+  spec single_cents = Tour(wants, stops, market).single_nights_cents()
+  claim cents_of(result.lines) <= single_cents
+  claim if approach is :single_nights { cents_of(result.lines) == single_cents }
+
+  // That's a fair price to compare with, since each unit that's rented for a night fills a gap.
+  claim every stop in stops {
+    every stock: List<Size> {
+      if approach is :single_nights and is_delivered(stock, stop, result.lines) {
+        all_fill_gaps(wants, stop.stock, stock)
+      }
+    }
+  }
+
   // Once the lines have come, a show lacks no more than what no firm can supply.
   claim every night, stop in stops {
     every stock: List<Size> {
@@ -175,6 +200,7 @@ pub fn plan(wants: [Want], stops: [Stop], market: [List<Quote>], approach: Appro
     every stock: List<Size> {
       if is_delivered(stock, stop, lines) {
         unmet(wants, stock) <= unrentable_units(wants, stop.stock, market, night)
+          and (approach is :cheapest or all_fill_gaps(wants, stop.stock, stock))
       }
     }
   } by {
@@ -182,6 +208,14 @@ pub fn plan(wants: [Want], stops: [Stop], market: [List<Quote>], approach: Appro
   }
 
   Plan { lines, unrentable }
+}
+
+pub proof fn keeping_gear_never_costs_more(wants: [Want], stops: [Stop], market: [List<Quote>]) {
+  claim if is_in_order(stops)
+      and plan(wants, stops, market, :cheapest) returns cheapest
+      and plan(wants, stops, market, :single_nights) returns single {
+    cents_of(cheapest.lines) <= cents_of(single.lines)
+  }
 }
 
 // However much is rented, a show lacks at least what a plan reports as unrentable. So a plan fills

@@ -94,12 +94,21 @@ fn Tour.rent_all(self, edit matchings: List<Matching>, approach: Approach) -> Li
   claim matchings.size == @stops.size
   claim every night, each in matchings { @is_planned(night, each, @order.size, result) }
   claim every line in result { @is_sound(line, approach) }
+  claim cents_of(result) <= @single_nights_cents()
+  claim if approach is :single_nights {
+    cents_of(result) == @single_nights_cents() and @waste_nothing(matchings)
+  }
 
+  prove every night, each in matchings { each.stock == @stops[night].stock }
   var lines = List<Line>()
   for done in 0..@order.size {
     invariant matchings.size == @stops.size
     invariant every night, each in matchings { @is_planned(night, each, done, lines) }
     invariant every line in lines { @is_sound(line, approach) }
+    invariant cents_of(lines) <= @cents_so_far(done)
+    invariant if approach is :single_nights {
+      cents_of(lines) == @cents_so_far(done) and @waste_nothing(matchings)
+    }
 
     spec before = matchings
     prove every night, each in matchings { @is_ready(night, each, done) }
@@ -124,10 +133,17 @@ fn Tour.rent(self, edit matchings: List<Matching>, done: Size, approach: Approac
     @has_rented(night, @order[done], (old matchings)[night], each, result)
   }
 
+  claim cents_of(result) <= @gap_cents(done, @stops.size)
+  claim if approach is :single_nights and @waste_nothing(old matchings) {
+    cents_of(result) == @gap_cents(done, @stops.size) and @waste_nothing(matchings)
+  }
+
   model = @order[done]
+  spec is_exact = approach is :single_nights and @waste_nothing(matchings)
   short = @serve_renters(edit matchings, model)
   prove every night, units in short {
     units <= @gap(night, done)
+      and (not is_exact or units == @gap(night, done))
       and (units == 0 or has_gap_to_rent(@wants, @stops, @market, @stops[night].date))
   } by {
     short_is_a_gap(self, night, (old matchings)[night], done)
@@ -155,6 +171,14 @@ fn Tour.rent(self, edit matchings: List<Matching>, done: Size, approach: Approac
     )
   }
 
+  proof lines_cost_as_hires(self, model, hires, lines, hires.size)
+  proof short_costs_no_more(self, short, done, short.size)
+  prove every night, each in matchings {
+    if is_exact { all_fill_gaps(each.wants, @stops[night].stock, each.stock) }
+  } by {
+    matching.topped_up_sum(served[night].stock, each.stock, model, short[night], each.stock.size)
+  }
+
   lines
 }
 
@@ -162,6 +186,11 @@ fn find_hires(days: [DayNumber], short: [Size], quotes: [Quote], approach: Appro
   require days.size == short.size
   claim every night, units in short { hiring.units_on(result, night) >= units }
   claim every each in result { is_sound_hire(days, short, quotes, each.span, approach) }
+  claim hiring.total_cents(days, quotes, result) <= hiring.single_nights_cents(short, quotes)
+  claim if approach is :single_nights {
+    hiring.total_cents(days, quotes, result) == hiring.single_nights_cents(short, quotes)
+      and every night, units in short { hiring.units_on(result, night) == units }
+  }
 
   match approach {
     :cheapest => hiring.cheapest(days, short, quotes)

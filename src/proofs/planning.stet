@@ -234,6 +234,13 @@ proof fn all_planned(tour: Tour, night: Int, show: Matching, lines: [Line], sort
     }
   }
 
+  claim every stock: List<Size> {
+    if is_delivered(stock, stop, sorted) and all_fill_gaps(show.wants, stop.stock, show.stock) {
+      all_fill_gaps(tour.wants, stop.stock, stock)
+    }
+  }
+
+  each_is_served_once(tour, night, tour.order.size, stop.stock)
   each_is_served_once(tour, night, tour.order.size, show.stock)
   prove every model in 0..stop.stock.size {
     ordered_units(lines, model, stop.date) == ordered_units(sorted, model, stop.date)
@@ -356,12 +363,17 @@ proof fn short_is_a_gap(tour: Tour, night: Int, show: Matching, done: Int) {
   spec added = tour.renters(night, tour.order[done])
   claim unmet(show.wants + added, show.stock) - unmet(show.wants, show.stock)
     <= tour.gap(night, done)
+  claim if all_fill_gaps(show.wants, tour.stops[night].stock, show.stock) {
+    unmet(show.wants + added, show.stock) - unmet(show.wants, show.stock) == tour.gap(night, done)
+  }
+
   claim if tour.gap(night, done) > 0 {
     has_gap_to_rent(tour.wants, tour.stops, tour.market, tour.stops[night].date)
   }
 
   stock = tour.stops[night].stock
   matching.more_stock_never_widens_a_gap(show.wants, added, stock, show.stock)
+  matching.a_unit_fills_at_most_one(show.wants + added, stock, show.stock)
   each_is_served_once(tour, night, done + 1, stock)
   served_lack_more(tour, night, done, stock)
 }
@@ -409,4 +421,61 @@ proof fn no_gap_is_left(
   }
 
   prove if again.size > 0 { not again[0].is_called_for(wants, later, market) }
+}
+
+// ## The total
+
+// What the next model's gaps would cost for single nights, at the first `count` shows.
+spec fn Tour.gap_cents(self, done: Int, count: Int) -> Int {
+  model = @order.get(done) else return 0
+  quotes = @market.get(model) else return 0
+  if count <= 0 { return 0 }
+  @gap_cents(done, count - 1) + @gap(count - 1, done) * hiring.least_night_cents(quotes, count - 1)
+}
+
+spec fn Tour.cents_so_far(self, done: Int) -> Int {
+  if done <= 0 { 0 } else { @cents_so_far(done - 1) + @gap_cents(done - 1, @stops.size) }
+}
+
+spec fn Tour.single_nights_cents(self) -> Int { @cents_so_far(@order.size) }
+
+spec fn Tour.waste_nothing(self, matchings: [Matching]) -> Bool {
+  matchings.size == @stops.size and every night, each in matchings {
+    all_fill_gaps(each.wants, @stops[night].stock, each.stock)
+  }
+}
+
+proof fn lines_cost_as_hires(tour: Tour, model: Size, hires: [Hire], lines: [Line], count: Int) {
+  require 0 <= count <= hires.size, lines.size == hires.size, model < tour.market.size
+  require every at, line in lines { line.is_for(hires[at], tour.stops, tour.market[model]) }
+  claim cents_of(lines[..count])
+    == hiring.total_cents(tour.days, tour.market[model], hires[..count])
+
+  if count > 0 {
+    lines_cost_as_hires(tour, model, hires, lines, count - 1)
+    prove lines[count - 1].unit_cents
+      == hiring.span_cents(tour.days, tour.market[model], hires[count - 1].span)
+  }
+}
+
+proof fn short_costs_no_more(tour: Tour, short: [Size], done: Int, count: Int) {
+  require 0 <= count <= short.size, 0 <= done < tour.order.size
+  require every night, units in short { units <= tour.gap(night, done) }
+
+  spec quotes = tour.market[tour.order[done]]
+  spec cents = range_list(0, count)
+    .sum(night => (short.get(night) else 0) * hiring.least_night_cents(quotes, night))
+  claim cents <= tour.gap_cents(done, count)
+  claim if every night, units in short { units == tour.gap(night, done) } {
+    cents == tour.gap_cents(done, count)
+  }
+
+  if count > 0 {
+    short_costs_no_more(tour, short, done, count - 1)
+    mul_monotonic(
+      short[count - 1],
+      tour.gap(count - 1, done),
+      hiring.least_night_cents(quotes, count - 1),
+    )
+  }
 }

@@ -290,3 +290,27 @@ pub proof fn more_stock_never_widens_a_gap(
   shortfall_is_unmet(earlier + added, stock, union)
   shortfall_is_unmet(earlier, more, overlap)
 }
+
+pub proof fn topped_up_sum(stock: [Size], more: [Size], model: Int, units: Size, count: Int) {
+  require is_topped_up(stock, more, model, units), 0 <= count <= stock.size
+  claim more[..count].sum() == stock[..count].sum() + if 0 <= model < count { units } else { 0 }
+
+  if count > 0 { topped_up_sum(stock, more, model, units, count - 1) }
+}
+
+proof fn added_supply(stock: [Size], more: [Size], group: [Bool], count: Int) {
+  require is_at_least(more, stock), 0 <= count <= stock.size
+  claim supply(more, group, count) - supply(stock, group, count)
+    <= more[..count].sum() - stock[..count].sum()
+
+  if count > 0 { added_supply(stock, more, group, count - 1) }
+}
+
+pub proof fn a_unit_fills_at_most_one(wants: [Want], stock: [Size], more: [Size]) {
+  require is_at_least(more, stock)
+  claim unmet(wants, stock) - unmet(wants, more) <= more.sum() - stock.sum()
+
+  group = worst_of(wants, stock)
+  added_supply(stock, more, group, stock.size)
+  shortfall_is_unmet(wants, more, group)
+}
