@@ -57,17 +57,23 @@ data StoredOffer is Row { show_id: Int, model_key: Text, quantity: Quantity }
 
 // Returns a night for each of these shows, with the offers of the catalog's models.
 pub fn read_nights(member: Member, edit tx: Tx, catalog: Catalog, wanted: [Show]) -> List<Night> {
-  var nights = Map.of(wanted, show => (show.id, Night { date: show.date }))
+  claim if succeeds {
+    result.size == wanted.size and every at, show in wanted { result[at].date == show.date }
+  }
+
+  ids = wanted.map(show => show.id)
+  positions = Map.of_pairs(List.filled_by(ids.size, at => (ids[at], at)))
+  var nights = wanted.map(show => Night { date: show.date })
   stored = tx.all<StoredOffer>("""
     select show_id, model_key, quantity from {member.offers()}
-    where show_id = any({nights.keys()}) order by show_id, model_key
+    where show_id = any({ids}) order by show_id, model_key
     """)
 
   for offer in stored {
     model = catalog.find(offer.model_key) else continue
-    edit night = nights.get(offer.show_id) else panic("only these shows' offers were read")
-    night.offers.push(stock.Offer { model, quantity: offer.quantity })
+    at = positions.get(offer.show_id) else panic("only these shows' offers were read")
+    nights[at].offers.push(stock.Offer { model, quantity: offer.quantity })
   }
 
-  nights.values()
+  nights
 }

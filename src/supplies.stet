@@ -13,15 +13,19 @@ import ./stock { Night, Rental }
 // For routes that work on every show. The largest tour takes about a second.
 pub const whole_tour = http.Options { cpu: 5s, slow: :cut }
 
-pub data Supplies {
-  list: List<Need>,
-  catalog: Catalog,
-  shows: List<Show>,
-  nights: List<Night>,  // for each show
-  rentals: List<Rental>,
+pub type Supplies {
+  pub readonly list: List<Need>,
+  pub readonly catalog: Catalog,
+  pub readonly shows: List<Show>,
+  pub readonly nights: List<Night>,  // for each show
+  pub readonly rentals: List<Rental>,
 }
+  claim @catalog.is_for(@list)
+  claim @nights.size == @shows.size and every at, show in @shows { @nights[at].date == show.date }
 
 pub fn read_supplies(member: Member, edit tx: Tx, take wanted: List<Show>) -> Supplies {
+  claim if succeeds { result.shows == old wanted }
+
   list = needs.read_list(member, edit tx)
   catalog = Catalog(list)
   nights = offers.read_nights(member, edit tx, catalog, wanted)
