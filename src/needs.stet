@@ -30,7 +30,11 @@ pub data Need is Json, Row {
 }
 
 // Returns every model that will do, the most wanted first.
-pub fn Need.models(self) -> List<Text> { [copy @model] + @alternatives }
+pub fn Need.models(self) -> List<Text> {
+  claim result.first() == @model and result[1..] == @alternatives
+
+  [copy @model] + @alternatives
+}
 
 // The needs are in order of priority.
 type Needs = List<Need> where it.size <= 100, "can have at most 100 needs"

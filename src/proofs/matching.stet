@@ -153,3 +153,21 @@ spec fn Move.is_by_one_need(self, shares: [Share]) -> Bool {
   @to < shares.size
     and if @from is some(from) { from < shares.size and shares[from].need == shares[@to].need }
 }
+
+// ## The totals
+
+pub proof fn each_item_is_used_or_spare(matching: Matching, count: Int) {
+  require 0 <= count <= matching.stock.size
+
+  spec every_model = matching.stock.map(_ => true)
+  claim from_used_up(matching.shares, every_model, count) + matching.spare[..count].sum()
+    == matching.stock[..count].sum()
+  claim if count == matching.stock.size {
+    units_filled(matching.shares) + matching.spare.sum() == matching.stock.sum()
+  }
+
+  if count > 0 {
+    each_item_is_used_or_spare(matching, count - 1)
+    one_more_model(matching.shares, every_model, count - 1)
+  }
+}
