@@ -33,45 +33,140 @@ pub fn read_outlook(member: Member, edit tx: Tx) -> Outlook {
 }
 
 pub fn Outlook.plan(self, approach: Approach) -> Plan {
-  stops = List.filled_by(@supplies.shows.size, show => Stop {
+  claim result == planning.plan(@supplies.catalog.wants, @stops(), @market(@stops()), approach)
+
+  stops = @stops()
+  planning.plan(@supplies.catalog.wants, stops, @market(stops), approach)
+}
+
+fn Outlook.stops(self) -> List<Stop> {
+  // What's on order is counted, even before the firm has answered.
+  claim result.size == @supplies.shows.size
+  claim every at, stop in result {
+    stop.date == @supplies.shows[at].date
+      and stop.stock
+        == stock.expected(@supplies.catalog.names.size, @supplies.nights[at], @supplies.rentals)
+  }
+
+  List.filled_by(@supplies.shows.size, show => Stop {
     date: @supplies.shows[show].date,
     stock: @supplies.expected(show),
   })
+}
 
-  planning.plan(@supplies.catalog.wants, stops, @market(stops), approach)
+// The firm confirmed less than a whole line of this model, and that line covers the date.
+spec fn has_refused(rentals: [Rental], firm_id: Int, model: Int, date: Date) -> Bool {
+  any rental in rentals {
+    rental.firm_id == firm_id
+      and rental.model == model
+      and rental.first_day <= date <= rental.last_day
+      and (rental.confirmed else rental.quantity) < rental.quantity
+  }
+}
+
+spec fn are_unrefused(
+  nights: [Bool],
+  rentals: [Rental],
+  firm_id: Int,
+  model: Int,
+  stops: [Stop],
+) -> Bool {
+  nights.size == stops.size and every night, stop in stops {
+    nights[night] == not has_refused(rentals, firm_id, model, stop.date)
+  }
+}
+
+spec fn Outlook.is_quote_for(
+  self,
+  quote: Quote,
+  rate: CurrentRate,
+  model: Size,
+  stops: [Stop],
+) -> Bool {
+  @supplies.catalog.find(rate.model_key) == model
+    and quote.firm_id == rate.firm_id
+    and quote.handling_cents == rate.handling_cents
+    and quote.day_cents == rate.day_cents
+    and are_unrefused(quote.is_available, @supplies.rentals, rate.firm_id, model, stops)
 }
 
 // Returns each model's quotes.
 fn Outlook.market(self, stops: [Stop]) -> List<List<Quote>> {
+  // There's a quote for each rate of a listed model, and no other.
+  claim result.size == @supplies.catalog.names.size
+  claim every model, quotes in result { @are_quotes_for(quotes, @rates, model, stops) }
+
   available = nights_not_refused(@supplies.rentals, stops)
   var market = List.filled(@supplies.catalog.names.size, List<Quote>())
-  for rate in @rates {
+  for done, rate in @rates {
+    invariant market.size == @supplies.catalog.names.size
+    invariant every model, quotes in market {
+      @are_quotes_for(quotes, @rates[..done], model, stops)
+    }
+
     model = @supplies.catalog.find(rate.model_key) else continue
-    market[model].push(Quote {
+    quote = Quote {
       firm_id: rate.firm_id,
       handling_cents: rate.handling_cents,
       day_cents: rate.day_cents,
       is_available: available.get((rate.firm_id, model)) else stops.map(_ => true),
-    })
+    }
+
+    prove @is_quote_for(quote, rate, model, stops)
+    market[model].push(quote)
   }
 
   market
 }
 
+spec fn Outlook.are_quotes_for(
+  self,
+  quotes: [Quote],
+  all: [CurrentRate],
+  model: Size,
+  stops: [Stop],
+) -> Bool {
+  its_rates = all.filter(rate => @supplies.catalog.find(rate.model_key) == model)
+  quotes.size == its_rates.size
+    and every at, rate in its_rates { @is_quote_for(quotes[at], rate, model, stops) }
+}
+
 // A firm that couldn't supply all of a line isn't asked for that model on those dates again. This
 // has an entry for each firm and model with such a line.
 fn nights_not_refused(rentals: [Rental], stops: [Stop]) -> Map<(Int, Size), List<Bool>> {
+  claim every key, nights in result { are_unrefused(nights, rentals, key.0, key.1, stops) }
+  claim every rental in rentals {
+    if rental.is_refused() { result.has((rental.firm_id, rental.model)) }
+  }
+
   var available = Map<(Int, Size), List<Bool>>()
-  for rental in rentals {
+  for done, rental in rentals {
+    invariant every key, nights in available {
+      are_unrefused(nights, rentals[..done], key.0, key.1, stops)
+    }
+
+    invariant every each in rentals[..done] {
+      if each.is_refused() { available.has((each.firm_id, each.model)) }
+    }
+
     if not rental.is_refused() { continue }
     edit nights =
       available.get_or_insert_by((rental.firm_id, rental.model), () => stops.map(_ => true))
-    for night, stop in stops {
-      if rental.covers(stop.date) { nights[night] = false }
-    }
+    rule_out(edit nights, rental, stops)
   }
 
   available
+}
+
+fn rule_out(edit nights: List<Bool>, rental: Rental, stops: [Stop]) {
+  require nights.size == stops.size
+  claim nights.size == stops.size and every night, stop in stops {
+    nights[night] == ((old nights)[night] and not rental.covers(stop.date))
+  }
+
+  for night, stop in stops {
+    if rental.covers(stop.date) { nights[night] = false }
+  }
 }
 
 data ProposedLine is Json {
