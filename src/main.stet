@@ -21,6 +21,10 @@ import ./rates
 import ./shows
 import ./tours
 
+// No route, even one that's added later, makes an order without the check in `place_orders`.
+claim never uses access.Member.editable_orders except [orders.save_orders]
+claim never uses orders.save_orders except [orders.place_orders]
+
 fn add_routes(edit router: http.Router<Text>) {
   tours.add_routes(edit router)
   parties.add_routes(edit router)

@@ -54,6 +54,12 @@ fn draft_orders(
   request: http.Request,
   choice: Choice,
 ) -> Draft {
+  // Only the approach and the total that the engineer agreed to are ordered.
+  claim if succeeds {
+    result.plan == result.outlook.plan(choice.approach)
+      and result.plan.total_cents() == choice.total_cents
+  }
+
   member.must_be_engineer()
   outlook = db.snapshot(tx => proposal.read_outlook(member, edit tx))
   plan = request.compute(() => outlook.plan(choice.approach))
@@ -66,29 +72,43 @@ fn draft_orders(
 }
 
 fn place_orders(member: Member, edit tx: Tx, draft: Draft) -> Created<Placed> {
-  order_rows = member.editable_orders()
-  plan = draft.plan
+  // A plan is saved once, and only if this transaction has read just what it was made from.
+  claim before save_orders(_, _, saved) {
+    identical(saved, draft)
+      and last proposal.read_outlook returned current
+      and current == draft.outlook
+  }
+
+  claim save_orders.calls.size <= 1
+
+  member.must_be_engineer()
 
   // An outlook has what's already on order, so this stops two requests ordering for the same gap.
   outlook = proposal.read_outlook(member, edit tx)
   if outlook != draft.outlook { fail plan_changed() }
 
   line_count = row.required(tx.one<Int>("select count(*) from {member.lines()}"))
-  if line_count + plan.lines.size > most_lines {
+  if line_count + draft.plan.lines.size > most_lines {
     fail error.conflict("The tour has no room for that many more lines.", code: "too_many_lines")
   }
 
+  Created(Placed { orders: save_orders(member, edit tx, draft) })
+}
+
+fn save_orders(member: Member, edit tx: Tx, draft: Draft) -> List<Order> {
+  order_rows = member.editable_orders()
+  names = draft.outlook.supplies.catalog.names
   var orders = List<Order>()
-  for firm_id, planned in plan.lines.group_by(line => line.firm_id) {
+  for firm_id, planned in draft.plan.lines.group_by(line => line.firm_id) {
     order = row.required(
       tx.execute_one<Order>("insert into {order_rows} (firm_id) values ({firm_id}) returning *")
     )
-    new_lines = planned.map(line => new_line(line, outlook.supplies.catalog.names[line.model]))
+    new_lines = planned.map(line => new_line(line, names[line.model]))
     _ = tx.insert_all(member.editable_lines().under_parent(order.id), new_lines)
     orders.push(order)
   }
 
-  Created(Placed { orders })
+  orders
 }
 
 fn new_line(planned: planning.Line, model: Str) -> NewLine {

@@ -202,6 +202,9 @@ fn Outlook.proposed(self, plan: Plan) -> Proposed {
 }
 
 fn Outlook.comparison(self) -> Comparison {
+  claim result.cheapest.total_cents <= result.single_nights.total_cents
+  claim result.saving_cents == result.single_nights.total_cents - result.cheapest.total_cents
+
   (cheapest, single_nights) = (@plan(:cheapest), @plan(:single_nights))
   Comparison {
     cheapest: @proposed(cheapest),
