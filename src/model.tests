@@ -1,0 +1,353 @@
+// Runs generated steps on the server and on a plain model of NOTES.md's rules. The proofs start
+// from values that have been read, and this covers how those are saved, read and sent.
+import keys
+import server/scenarios { Reply }
+import ./scenes { Party, need, open_tour, with_server }
+
+with scenarios, Keys, keys.KeyChecks = scenes.test_keys()
+
+// Venues and firms don't spell a model as the list does.
+table Gear | listed: Str | written: Str {
+  sm58     | "SM58"      | "sm58 "
+  e835     | "e835"      | "E835"
+  d112     | "D112"      | " d112"
+}
+
+table Gig | day: Int {
+  first   | 1
+  second  | 2
+  third   | 4
+}
+
+fn april(day: Int) -> Text { "2027-04-{day.zero_pad(2)}" }
+
+type Firm = north | south
+type Rider = rigid | flexible | tangled
+type Few = Int where 0 <= it <= 3
+
+data Want { quantity: Int, accepts: List<Gear> }
+
+fn Rider.wants(self) -> List<Want> {
+  match self {
+    :rigid => [Want { quantity: 2, accepts: [:sm58] }]
+    :flexible => [
+      Want { quantity: 1, accepts: [:sm58, :e835] },
+      Want { quantity: 2, accepts: [:sm58] },
+    ]
+    :tangled => [
+      Want { quantity: 2, accepts: [:e835, :d112] },
+      Want { quantity: 1, accepts: [:d112] },
+      Want { quantity: 2, accepts: [:sm58, :e835] },
+    ]
+  }
+}
+
+type Step =
+  | send_list(Rider)
+  | offer(Gig, Gear, Few)
+  | rebook(Gig)
+  | quote(Firm, Gear, Few)
+  | order_cheapest
+  | order_single_nights
+  | answer(Few, Few)
+  | cancel(Few)
+  | shut_out_or_let_in(Firm)
+
+type Steps = List<Step> where it.size <= 14
+
+data Line {
+  id: Int,
+  firm: Firm,
+  gear: Gear,
+  first_day: Int,
+  last_day: Int,
+  quantity: Int,
+  confirmed: Int? = none,
+  is_canceled: Bool = false,
+}
+
+// ## The model
+
+data Model {
+  wants: List<Want> = [],
+  offers: Map<(Gig, Gear), Int> = Map(),
+  day_cents: Map<(Firm, Gear), Int> = Map(),
+  shut_out: List<Firm> = [],
+  lines: List<Line> = [],
+}
+
+const handling_cents = 5
+
+fn Model.lines_at(self, gig: Gig, gear: Gear) -> List<Line> {
+  @lines.filter(
+    line => not line.is_canceled
+      and line.gear == gear
+      and line.first_day <= gig.day <= line.last_day
+  )
+}
+
+fn Model.promised(self, gig: Gig) -> List<Int> {
+  Gear.all.map(
+    gear => (@offers.get((gig, gear)) else 0)
+      + @lines_at(gig, gear).sum(line => line.confirmed else 0)
+  )
+}
+
+fn Model.coming(self, gig: Gig) -> List<Int> {
+  Gear.all.map(
+    gear => (@offers.get((gig, gear)) else 0)
+      + @lines_at(gig, gear).sum(line => line.confirmed else line.quantity)
+  )
+}
+
+fn Model.can_ask(self, firm: Firm, gear: Gear, gig: Gig) -> Bool {
+  has_refused = @lines_at(gig, gear)
+    .any(line => line.firm == firm and (line.confirmed else line.quantity) < line.quantity)
+  @day_cents.has((firm, gear)) and not @shut_out.has(firm) and not has_refused
+}
+
+// What the show would still lack if the band rented all that it could.
+fn Model.unrentable(self, gig: Gig) -> Int {
+  var plenty = @coming(gig)
+  for gear in Gear.all {
+    if Firm.all.any(firm => @can_ask(firm, gear, gig)) { plenty[Int(gear)] += 100 }
+  }
+
+  missing(@wants, plenty).sum()
+}
+
+// Tries every way to hand out the stock a unit at a time, and returns what each need lacks in the
+// way that's best for the earliest needs.
+fn missing(wants: [Want], stock: [Int]) -> List<Int> {
+  want = wants.first() else return []
+  if want.quantity == 0 { return [0] + missing(wants[1..], stock) }
+
+  var best: List<Int> = [want.quantity] + missing(wants[1..], stock)
+  for gear in want.accepts {
+    if stock[Int(gear)] == 0 { continue }
+    var rest = copy wants, left = copy stock
+    rest[0].quantity -= 1
+    left[Int(gear)] -= 1
+    lacking = missing(rest, left)
+    if lacking < best { best = lacking }
+  }
+
+  best
+}
+
+// ## Taking a step on both
+
+data World {
+  engineer: Party,
+  venue: Party,
+  firms: List<Party>,
+  shows: List<Int>,
+  model: Model = Model {},
+}
+
+fn new_world() -> World {
+  engineer = open_tour()
+  venue = engineer.invite("venue", "Paradiso")
+  firms = Firm.all.map(firm => engineer.invite("firm", firm.name))
+  shows = Gig.all.map(gig => engineer.book(venue, april(gig.day)).int_at("id"))
+  World { engineer, venue, firms, shows }
+}
+
+fn World.step(edit self, step: Step) {
+  match step {
+    :send_list(rider) => {
+      wants = rider.wants()
+      needs = List.filled_by(
+        wants.size,
+        at => need("need {at}", wants[at].quantity, wants[at].accepts.map(gear => gear.listed)),
+      )
+      expect @engineer.send_list(needs).status() == 204
+      @model.wants = wants
+    }
+    :offer(gig, gear, quantity) => {
+      expect @venue.offer(@shows[Int(gig)], [(gear.written, quantity)]).status() == 204
+      @model.offers[(gig, gear)] = quantity
+    }
+    :rebook(gig) => {
+      expect @engineer.delete("/shows/{@shows[Int(gig)]}").status() == 204
+      @shows[Int(gig)] = @engineer.book(@venue, april(gig.day)).int_at("id")
+      for gear in Gear.all { @model.offers[(gig, gear)] = 0 }
+    }
+    :quote(firm, gear, cents) => @quote(firm, gear, cents)
+    :order_cheapest => @order("cheapest")
+    :order_single_nights => @order("single_nights")
+    :answer(age, confirmed) => if @model.lines.size > age {
+      @answer(@model.lines.size - 1 - age, confirmed)
+    }
+    :cancel(age) => if @model.lines.size > age {
+      edit line = @model.lines[@model.lines.size - 1 - age]
+      expect @engineer.delete("/lines/{line.id}").status() == 204
+      line.is_canceled = true
+    }
+    :shut_out_or_let_in(firm) => @shut_out_or_let_in(firm)
+  }
+}
+
+// A price of 0 stands for taking the model off the price list.
+fn World.quote(edit self, firm: Firm, gear: Gear, cents: Int) {
+  if @model.shut_out.has(firm) { return }
+  if cents == 0 {
+    _ = @model.day_cents.swap_remove((firm, gear))
+  } else {
+    @model.day_cents[(firm, gear)] = cents * 2
+  }
+
+  prices = Gear.all.filter_map(
+    each => (each.written, handling_cents, try @model.day_cents.get((firm, each)))
+  )
+  expect @firms[Int(firm)].quote(prices).status() == 204
+}
+
+fn World.answer(edit self, at: Int, confirmed: Int) {
+  edit line = @model.lines[at]
+  expected = if @model.shut_out.has(line.firm) {
+    401
+  } else if line.is_canceled {
+    409
+  } else if confirmed > line.quantity {
+    400
+  } else if confirmed > (line.confirmed else line.quantity) {
+    409
+  } else {
+    204
+  }
+
+  expect @firms[Int(line.firm)].answer(line.id, confirmed).status() == expected
+  if expected == 204 { line.confirmed = confirmed }
+}
+
+fn World.shut_out_or_let_in(edit self, firm: Firm) {
+  path = "/parties/{@firms[Int(firm)].id}/token"
+  if @model.shut_out.has(firm) {
+    @firms[Int(firm)].client =
+      scenes.with_token(firm.name, @engineer.post(path, "").text_at("token"))
+    @model.shut_out.retain(other => other != firm)
+    return
+  }
+
+  expect @engineer.delete(path).status() == 204
+  @model.shut_out.push(firm)
+  for edit line in @model.lines {
+    if line.firm == firm and line.confirmed is none { line.is_canceled = true }
+  }
+}
+
+// The model doesn't choose lines. It checks those that the firms are sent.
+fn World.order(edit self, approach: Str) {
+  before = copy @model
+  to_rent =
+    Gig.all.sum(gig => missing(before.wants, before.coming(gig)).sum() - before.unrentable(gig))
+  plan = @engineer.get("/plan")
+  total_cents = plan.int_at("{approach}.total_cents")
+  placed = @engineer.order(total_cents, approach)
+  if to_rent == 0 {
+    expect placed.text_at("code") == "nothing_to_order"
+    return
+  }
+
+  var charged = 0, shown = List<Text>()
+  for at in 0..placed.int_at("orders.size") {
+    firm = Firm.all[
+      @firms.find_where(party => party.id == placed.int_at("orders.{at}.firm_id"))
+        else panic("it's one of the firms")
+    ]
+    order = @firms[Int(firm)].get("/orders/{placed.int_at("orders.{at}.id")}")
+    shown.append(scenes.lines_in(order, "lines"))
+    for number in 0..order.int_at("lines.size") {
+      line = line_in(order, "lines.{number}", firm)
+      expect Gig.all.all(
+        gig => before.can_ask(firm, line.gear, gig)
+          or not line.first_day <= gig.day <= line.last_day
+      )
+
+      unit_cents =
+        handling_cents + before.day_cents[(firm, line.gear)] * (line.last_day - line.first_day + 1)
+      expect order.int_at("lines.{number}.unit_cents") == unit_cents
+      charged += unit_cents * line.quantity
+      @model.lines.push(line)
+    }
+  }
+
+  expect charged == total_cents
+    and shown.sorted() == scenes.lines_in(plan, "{approach}.lines").sorted()
+  expect Gig.all.all(
+    gig => missing(@model.wants, @model.coming(gig)).sum() == before.unrentable(gig)
+  )
+
+  units = @model.lines[before.lines.size..].sum(line => line.quantity)
+  expect if approach == "single_nights" { units == to_rent } else { units <= to_rent }
+}
+
+fn line_in(order: Reply, path: Str, firm: Firm) -> Line {
+  Line {
+    id: order.int_at("{path}.id"),
+    firm,
+    gear: Gear.from_name(order.text_at("{path}.model").lower_ascii())
+      else panic("it's on the list"),
+    first_day: day_in(order, "{path}.first_day"),
+    last_day: day_in(order, "{path}.last_day"),
+    quantity: order.int_at("{path}.quantity"),
+  }
+}
+
+fn day_in(reply: Reply, path: Str) -> Int {
+  reply.text_at(path).strip_prefix("2027-04-")?.to_int() else panic("the tour is in April")
+}
+
+fn World.expect_same(self) {
+  (report, plan) = (@engineer.get("/gaps"), @engineer.get("/plan"))
+  expect report.int_at("shows.size") == Gig.all.size
+  for at, gig in Gig.all {
+    (lacking, unordered) =
+      (missing(@model.wants, @model.promised(gig)), missing(@model.wants, @model.coming(gig)))
+    var gaps = List<Text>()
+    for number, units in lacking {
+      if units == 0 { continue }
+      gaps.push(
+        "\{\"label\":\"need {number}\",\"kind\":\"microphone\",\"missing\":{units},\"not_yet_ordered\":{unordered[number]}}"
+      )
+    }
+
+    expect day_in(report, "shows.{at}.date") == gig.day
+    expect report.json_at("shows.{at}.gaps") == "[{gaps.join(",")}]"
+
+    var unrentable = 0
+    for number in 0..plan.int_at("unrentable.size") {
+      if day_in(plan, "unrentable.{number}.date") == gig.day {
+        unrentable += plan.int_at("unrentable.{number}.missing")
+      }
+    }
+
+    expect unrentable == @model.unrentable(gig)
+  }
+}
+
+// Most runs would never get as far as an order, so each begins with one.
+const opening: List<Step> = [
+  :send_list(:flexible),
+  :offer(:second, :sm58, 1),
+  :quote(:north, :sm58, 1),
+  :quote(:south, :sm58, 3),
+  :quote(:south, :e835, 1),
+  :order_cheapest,
+]
+
+test "the gaps, the plan and the orders agree with a plain model" (
+  steps: Steps,
+  is_last_kept: Bool,
+) {
+  set_time_limit(2m)
+  with_server(() => {
+    var world = new_world()
+    for step in opening { world.step(step) }
+    for step in steps + [if is_last_kept { Step.order_cheapest } else { :order_single_nights }] {
+      world.step(step)
+      world.expect_same()
+    }
+  })
+}
