@@ -108,6 +108,19 @@ test "a line that's canceled and confirmed at once ends up canceled" {
   })
 }
 
+test "of two answers that arrive at once, the lower stands" {
+  set_time_limit(5m)
+  with_server(() => {
+    tour = short_tour()
+    line = tour.firm.line_ids(tour.engineer.order_plan())[2]
+    statuses =
+      simulate(only: [], () => tasks.map_index(2, at => tour.firm.answer(line, at + 1).status()))
+
+    expect statuses == [204, 204] or statuses == [204, 409]
+    expect tour.engineer.missing()[2] == "1 Vocal"
+  })
+}
+
 test "shutting a firm out cancels the lines that it hasn't answered, and no others" {
   with_server(() => {
     tour = short_tour()

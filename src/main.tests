@@ -26,6 +26,8 @@ fn fill_tour(engineer: Party, name: Str) -> Customer {
   manager = engineer.invite("manager", "{name} manager")
   venue = engineer.invite("venue", "{name} hall")
   firm = engineer.invite("firm", "{name} hire")
+  rival_venue = engineer.invite("venue", "{name} club")
+  rival_firm = engineer.invite("firm", "{name} rentals")
   spare = engineer.invite("engineer", "{name} spare")
 
   _ = engineer.send_list([need("{name} vocal", 3, ["{name} mic", "{name} other mic"])])
@@ -43,7 +45,14 @@ fn fill_tour(engineer: Party, name: Str) -> Customer {
   _ = engineer.get("/orders?after={engineer.get("/orders?limit=1").text_at("next")}")
 
   Customer {
-    people: [engineer.client, manager.client, venue.client, firm.client],
+    people: [
+      engineer.client,
+      manager.client,
+      venue.client,
+      firm.client,
+      rival_venue.client,
+      rival_firm.client,
+    ],
     staff: [admin()],
     staff_only: ["/tours", "/tours/:tour/engineers"],
     refused: [
@@ -60,6 +69,21 @@ fn fill_tour(engineer: Party, name: Str) -> Customer {
       (
         firm.client,
         "GET /tours/:tour/* except {for_everyone} /tours/:tour/rates /tours/:tour/orders/*",
+      ),
+    ],
+    // Nobody speaks for a venue or a firm. The engineer can remove a show, and its offers with it.
+    never_changes: [
+      (
+        [manager.client, firm.client, rival_venue.client],
+        "select * from offer order by show_id, model_key",
+      ),
+      (
+        [engineer.client, manager.client, venue.client, rival_firm.client],
+        "select id, confirmed from rental_line where confirmed is not null order by id",
+      ),
+      (
+        [engineer.client, manager.client, venue.client, rival_firm.client],
+        "select * from rate where firm_id = {firm.id} order by model_key",
       ),
     ],
     leavers: [

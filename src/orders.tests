@@ -53,12 +53,36 @@ test "each firm gets its own order, and can't see the other's" {
 }
 
 test "when two engineers order at once, only one order is placed" {
+  set_time_limit(5m)
   with_server(() => {
     tour = short_tour()
     engineers = [tour.engineer, tour.engineer.invite("engineer", "bo")]
-    statuses = tasks.map_index(2, at => engineers[at].order(8000).status())
+    statuses =
+      simulate(only: [], () => tasks.map_index(2, at => engineers[at].order(8000).status()))
     expect statuses.sorted() == [201, 409]
     expect tour.firm.get("/orders").int_at("items.size") == 1
+  })
+}
+
+// Such a line could never be answered, and its gap would never be ordered elsewhere.
+test "a firm that's shut out as an order is placed is left with no open line" {
+  set_time_limit(5m)
+  with_server(() => {
+    tour = short_tour()
+    statuses = simulate(only: [], () => tasks.map_index(2, at => {
+      reply = if at == 0 {
+        tour.engineer.order(8000)
+      } else {
+        tour.engineer.delete("/parties/{tour.firm.id}/token")
+      }
+
+      reply.status()
+    }))
+
+    expect statuses == [201, 204] or statuses == [409, 204]
+    expect tour.engineer.get("/orders").int_at("items.size")
+      == if statuses[0] == 201 { 1 } else { 0 }
+    expect tour.engineer.get("/plan").int_at("unrentable.size") == 3
   })
 }
 
