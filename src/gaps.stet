@@ -132,8 +132,6 @@ fn spare_units(counts: [Size], names: [Text]) -> List<Units> {
 
   var spare = List<Units>()
   for model, quantity in counts {
-    invariant lists_counts(spare, counts, names, model) and total(spare) == counts[..model].sum()
-
     if quantity > 0 { spare.push(Units { model: names[model], quantity }) }
   }
 

@@ -242,16 +242,11 @@ fn cheapest_for_one(days: [DayNumber], is_needed: [Bool], quotes: [Quote]) -> Li
     }
 
     invariant cost_before[night] <= needed_cents(is_needed, quotes, night)
-    invariant rises_by_single_nights(cost_before, is_needed, quotes)
 
     var ending: Span? = none, least = cost_before[night]
     for at, quote in quotes {
       invariant every firm, start in starts {
         can_keep(quotes[firm], start, if firm < at { night + 1 } else { night })
-      }
-
-      invariant every start in starts {
-        if start is some(first) { is_needed.get(first) == true }
       }
 
       invariant match ending {
@@ -295,7 +290,6 @@ fn cheapest_for_one(days: [DayNumber], is_needed: [Bool], quotes: [Quote]) -> Li
 
   var spans = List<Span>(), left = days.size
   while left > 0 {
-    invariant every span in spans { beats_needed_nights(days, is_needed, quotes, span) }
     invariant spans.sum(span => span_cents(days, quotes, span)) + cost_before[left]
       == cost_before[days.size]
 

@@ -234,7 +234,6 @@ fn Matching.find_chain(self) -> List<Move>? {
       invariant @is_searching(queue, done, is_queued, asked_by)
         and @has_queued_holders(is_queued, asked_by)
       invariant have_been_asked(@wants[need].models[..rank], asked_by)
-      invariant are_own_shares(gives_up, @shares)
 
       model = @shares[asking].model
       if asked_by[model] is not none { continue }
@@ -243,7 +242,6 @@ fn Matching.find_chain(self) -> List<Move>? {
 
       for seen, holding in @shares_of_model[model] {
         invariant @is_searching(queue, done, is_queued, asked_by)
-        invariant are_own_shares(gives_up, @shares)
         invariant every at, share in @shares {
           if share.units > 0
               and asked_by[share.model] is not none
@@ -286,10 +284,6 @@ fn Matching.trace_chain(
 
   var chain = List<Move>(), model = spare_model
   loop {
-    invariant if are_own_shares(gives_up, @shares) {
-      every move in chain { move.is_by_one_need(@shares) }
-    }
-
     to = asked_by[model] else panic("the search reached this model")
     move = Move { from: gives_up[@shares[to].need], to }
     chain.push(move)

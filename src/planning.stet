@@ -236,7 +236,6 @@ pub proof fn no_rental_fills_more(
   beyond_firms = wants.filter(want => not can_rent(want, market, night))
   matching.other_models_dont_help(beyond_firms, stock, more)
   group = matching.worst_of(beyond_firms, more)
-  prove demand(beyond_firms, group) <= demand(wants, group)
   matching.shortfall_is_unmet(wants, more, group)
 }
 

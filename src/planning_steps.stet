@@ -19,7 +19,6 @@ fn Tour.new(wants: [Want], stops: [Stop], market: [List<Quote>]) -> Tour {
   require every night in 1..stops.size { stops[night - 1].date < stops[night].date }
   claim result.wants == wants and result.stops == stops and result.market == market
 
-  proof neighbors_give_order(stops, stops.size)
   Tour {
     wants,
     stops,
@@ -102,22 +101,13 @@ fn Tour.rent_all(self, edit matchings: List<Matching>, approach: Approach) -> Li
   prove every night, each in matchings { each.stock == @stops[night].stock }
   var lines = List<Line>()
   for done in 0..@order.size {
-    invariant matchings.size == @stops.size
     invariant every night, each in matchings { @is_planned(night, each, done, lines) }
-    invariant every line in lines { @is_sound(line, approach) }
     invariant cents_of(lines) <= @cents_so_far(done)
     invariant if approach is :single_nights {
       cents_of(lines) == @cents_so_far(done) and @waste_nothing(matchings)
     }
 
-    spec before = matchings
-    prove every night, each in matchings { @is_ready(night, each, done) }
-    added = @rent(edit matchings, done, approach)
-    prove every night, each in matchings { @is_planned(night, each, done + 1, lines + added) } by {
-      one_more_planned(self, night, before[night], each, done, lines, added)
-    }
-
-    lines.append(added)
+    lines.append(@rent(edit matchings, done, approach))
   }
 
   lines
@@ -217,10 +207,6 @@ fn Tour.serve_renters(self, edit matchings: List<Matching>, model: Size) -> List
   var short = List<Size>()
   for night, models in @to_rent {
     invariant short.size == night and matchings.size == @stops.size
-    invariant every at in night..matchings.size { matchings[at] == (old matchings)[at] }
-    invariant every at, units in short {
-      has_served((old matchings)[at], matchings[at], @renters(at, model), units)
-    }
 
     short.push(serve_picked(edit matchings[night], @wants, models, model))
   }
@@ -249,7 +235,6 @@ fn serve(edit served: Matching, want: Want) -> Size {
 
   need = served.wants.size
   served.add_need(want)
-  prove served.missing == served.missing[..need] + [served.missing[need]]
   served.missing[need]
 }
 
@@ -260,7 +245,6 @@ fn models_to_rent(wants: [Want], market: [List<Quote>], night: Size) -> List<Siz
 
   prices =
     market.map(quotes => hiring.best_for_night(quotes, night).map(at => quotes[at].night_cents()))
-  prove every model, price in prices { (price is not none) == is_for_rent(market, model, night) }
   wants.map(want => cheapest_model(want, prices))
 }
 
@@ -301,10 +285,6 @@ fn add_hires(edit matchings: List<Matching>, hires: [Hire], model: Size) {
 
   for night, units in units_by_night(hires, matchings.size) {
     invariant matchings.size == (old matchings).size
-    invariant every at in night..matchings.size { matchings[at] == (old matchings)[at] }
-    invariant every at in 0..night {
-      has_added((old matchings)[at], matchings[at], model, hiring.units_on(hires, at))
-    }
 
     if units > 0 { matchings[night].add_stock(model, units) }
   }
@@ -315,18 +295,8 @@ fn units_by_night(hires: [Hire], night_count: Size) -> List<Size> {
   claim every night, units in result { units == hiring.units_on(hires, night) }
 
   var rented = List<Size>.filled(night_count, 0)
-  for done, hire in hires {
-    invariant every at, units in rented { units == hiring.units_on(hires[..done], at) }
-
-    for night in hire.span.first..hire.span.last + 1 {
-      invariant every at, units in rented {
-        units
-          == hiring.units_on(hires[..done], at)
-            + if hire.span.first <= at < night { hire.units } else { 0 }
-      }
-
-      rented[night] += hire.units
-    }
+  for hire in hires {
+    for night in hire.span.first..=hire.span.last { rented[night] += hire.units }
   }
 
   rented
@@ -344,16 +314,7 @@ fn lines_for(hires: [Hire], model: Size, market: [List<Quote>], stops: [Stop]) -
   }
 
   var lines = List<Line>()
-  for done, hire in hires {
-    invariant lines.size == done
-      and every at, line in lines { line.is_for(hires[at], stops, market[model]) }
-    invariant every line in lines { line.model == model and line.is_quoted(stops, market) }
-    invariant every night, stop in stops {
-      ordered_units(lines, model, stop.date) == hiring.units_on(hires[..done], night)
-    }
-
-    lines.push(line_for(hire, model, market[model], stops))
-  }
+  for hire in hires { lines.push(line_for(hire, model, market[model], stops)) }
 
   lines
 }
@@ -368,7 +329,6 @@ fn line_for(hire: Hire, model: Size, quotes: [Quote], stops: [Stop]) -> Line {
 
   quote = quotes[hire.span.quote]
   (first_day, last_day) = (stops[hire.span.first].date, stops[hire.span.last].date)
-  proof time.epoch_day_is_monotonic(last_day, first_day)
   Line {
     model,
     firm_id: quote.firm_id,

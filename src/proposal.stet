@@ -99,7 +99,6 @@ fn Outlook.market(self, stops: [Stop]) -> List<List<Quote>> {
   available = nights_not_refused(@supplies.rentals, stops)
   var market = List.filled(@supplies.catalog.names.size, List<Quote>())
   for done, rate in @rates {
-    invariant market.size == @supplies.catalog.names.size
     invariant every model, quotes in market {
       @are_quotes_for(quotes, @rates[..done], model, stops)
     }
@@ -112,7 +111,6 @@ fn Outlook.market(self, stops: [Stop]) -> List<List<Quote>> {
       is_available: available.get((rate.firm_id, model)) else stops.map(_ => true),
     }
 
-    prove @is_quote_for(quote, rate, model, stops)
     market[model].push(quote)
   }
 

@@ -72,8 +72,8 @@ proof fn unreached_get_no_more(a: [Share], b: [Share], is_reached: [Bool], count
 
   if count > 0 {
     unreached_get_no_more(a, b, is_reached, count - 1)
-    one_more_need(a, is_reached, count - 1)
-    one_more_need(b, is_reached, count - 1)  // Both sides gain the last need's units.
+    one_more_need(a, is_reached, count - 1)  // This side gains the last need's units.
+    one_more_need(b, is_reached, count - 1)  // So does the other.
   }
 }
 
@@ -94,8 +94,8 @@ proof fn used_up_give_no_more(a: [Share], b: [Share], is_used_up: [Bool], count:
 
   if count > 0 {
     used_up_give_no_more(a, b, is_used_up, count - 1)
-    one_more_model(a, is_used_up, count - 1)
-    one_more_model(b, is_used_up, count - 1)  // Both sides gain the last model's units.
+    one_more_model(a, is_used_up, count - 1)  // This side gains the last model's units.
+    one_more_model(b, is_used_up, count - 1)  // So does the other.
   }
 }
 
@@ -166,8 +166,5 @@ pub proof fn each_item_is_used_or_spare(matching: Matching, count: Int) {
     units_filled(matching.shares) + matching.spare.sum() == matching.stock.sum()
   }
 
-  if count > 0 {
-    each_item_is_used_or_spare(matching, count - 1)
-    one_more_model(matching.shares, every_model, count - 1)
-  }
+  if count > 0 { each_item_is_used_or_spare(matching, count - 1) }
 }

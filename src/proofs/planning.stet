@@ -7,14 +7,6 @@ spec fn is_in_order(stops: [Stop]) -> Bool {
   }
 }
 
-proof fn neighbors_give_order(stops: [Stop], count: Int) {
-  require 0 <= count <= stops.size
-  require every night in 1..stops.size { stops[night - 1].date < stops[night].date }
-  claim is_in_order(stops[..count])
-
-  if count > 0 { neighbors_give_order(stops, count - 1) }
-}
-
 // ## The choices
 
 // Each need has a model that it accepts and that some firm has that night, if there's any.
@@ -124,12 +116,10 @@ proof fn served_demand(tour: Tour, night: Int, done: Int, group: [Bool]) {
 
   models = tour.to_rent[night]
   if done == 0 {
-    prove tour.order[..0] == []
     demand_starts(tour.wants, models, group, tour.wants.size)
   } else {
     served_demand(tour, night, done - 1, group)
     (earlier, next) = (tour.order[..done - 1], tour.order[done - 1])
-    prove tour.order[..done] == earlier + [next]
     demand_grows(tour.wants, models, earlier, next, group, tour.wants.size)
   }
 }
@@ -143,7 +133,6 @@ proof fn each_is_served_once(tour: Tour, night: Int, done: Int, stock: [Size]) {
   }
 
   (served, models) = (tour.served(night, done), tour.to_rent[night])
-  prove tour.wants[..tour.wants.size] == tour.wants
 
   worst_served = matching.worst_of(served, stock)
   served_demand(tour, night, done, worst_served)
@@ -151,13 +140,13 @@ proof fn each_is_served_once(tour: Tour, night: Int, done: Int, stock: [Size]) {
   matching.shortfall_is_unmet(tour.wants, stock, worst_served)
 
   if done == tour.order.size {
-    prove tour.order[..done] == tour.order
     prove every choice in models {
       if choice is some(model) { tour.order.has(model) }
     }
 
+    // The same argument, from the whole list's worst group.
     worst = matching.worst_of(tour.wants, stock)
-    served_demand(tour, night, done, worst)
+    served_demand(tour, night, done, worst)  // The served needs ask as much of it.
     demand_ends(tour.wants, models, tour.order, worst, tour.wants.size)
     matching.shortfall_is_unmet(served, stock, worst)
   }
@@ -210,20 +199,6 @@ spec fn Tour.is_planned(self, night: Int, show: Matching, done: Int, lines: [Lin
       <= unrentable_units(@wants, @stops[night].stock, @market, night)
 }
 
-proof fn one_more_planned(
-  tour: Tour,
-  night: Int,
-  before: Matching,
-  after: Matching,
-  done: Int,
-  lines: [Line],
-  added: [Line],
-) {
-  require 0 <= done < tour.order.size, tour.is_planned(night, before, done, lines)
-  require tour.has_rented(night, tour.order[done], before, after, added)
-  claim tour.is_planned(night, after, done + 1, lines + added)
-}
-
 proof fn all_planned(tour: Tour, night: Int, show: Matching, lines: [Line], sorted: [Line]) {
   require tour.is_planned(night, show, tour.order.size, lines), is_permutation(lines, sorted)
 
@@ -242,9 +217,6 @@ proof fn all_planned(tour: Tour, night: Int, show: Matching, lines: [Line], sort
 
   each_is_served_once(tour, night, tour.order.size, stop.stock)
   each_is_served_once(tour, night, tour.order.size, show.stock)
-  prove every model in 0..stop.stock.size {
-    ordered_units(lines, model, stop.date) == ordered_units(sorted, model, stop.date)
-  }
 
   prove every stock: List<Size> {
     if is_delivered(stock, stop, sorted) { stock == show.stock }
@@ -348,7 +320,6 @@ proof fn served_lack_more(tour: Tour, night: Int, done: Int, stock: [Size]) {
 
   if done == 0 {
     unrentable_are_first(tour.wants, tour.to_rent[night], tour.market, night, tour.wants.size)
-    prove tour.wants[..tour.wants.size] == tour.wants
   } else {
     served_lack_more(tour, night, done - 1, stock)
     group = matching.worst_of(tour.served(night, done - 1), stock)
@@ -390,10 +361,6 @@ proof fn only_rentals_come(
   claim every model, units in stock {
     units == stops[night].stock[model] or is_for_rent(market, model, night)
   }
-
-  prove every line in lines {
-    if line.covers(stops[night].date) { is_for_rent(market, line.model, night) }
-  }
 }
 
 proof fn no_gap_is_left(
@@ -419,8 +386,6 @@ proof fn no_gap_is_left(
     only_rentals_come(stops, market, ordered, night, stop.stock)
     no_rental_fills_more(wants, stops[night].stock, stop.stock, market, night)
   }
-
-  prove if again.size > 0 { not again[0].is_called_for(wants, later, market) }
 }
 
 // ## The total
@@ -451,11 +416,7 @@ proof fn lines_cost_as_hires(tour: Tour, model: Size, hires: [Hire], lines: [Lin
   claim cents_of(lines[..count])
     == hiring.total_cents(tour.days, tour.market[model], hires[..count])
 
-  if count > 0 {
-    lines_cost_as_hires(tour, model, hires, lines, count - 1)
-    prove lines[count - 1].unit_cents
-      == hiring.span_cents(tour.days, tour.market[model], hires[count - 1].span)
-  }
+  if count > 0 { lines_cost_as_hires(tour, model, hires, lines, count - 1) }
 }
 
 proof fn short_costs_no_more(tour: Tour, short: [Size], done: Int, count: Int) {

@@ -24,12 +24,7 @@ proof fn none_is_worse(wants: [Want], stock: [Size], group: [Bool], count: Int) 
   claim shortfall(wants, stock, group)
     <= shortfall(wants, stock, worst_group(wants, stock, group[..count]))
 
-  if count < group.size {
-    none_is_worse(wants, stock, group, count + 1)
-    prove group[..count + 1] == group[..count] + [group[count]]
-  } else {
-    prove group[..count] == group
-  }
+  if count < group.size { none_is_worse(wants, stock, group, count + 1) }
 }
 
 pub proof fn shortfall_is_unmet(wants: [Want], stock: [Size], group: [Bool]) {
@@ -37,7 +32,6 @@ pub proof fn shortfall_is_unmet(wants: [Want], stock: [Size], group: [Bool]) {
   claim shortfall(wants, stock, group) <= unmet(wants, stock)
 
   none_is_worse(wants, stock, group, 0)
-  prove group[..0] == []
 }
 
 proof fn nothing_wanted(stock: [Size]) {
@@ -96,13 +90,6 @@ spec fn given_within(wants: [Want], shares: [Share], group: [Bool], count: Int) 
   })
 }
 
-proof fn one_more_within(wants: [Want], shares: [Share], group: [Bool], need: Int) {
-  require 0 <= need < wants.size
-  claim given_within(wants, shares, group, need + 1)
-    == given_within(wants, shares, group, need)
-      + if wants[need].is_within(group) { units_given(shares, need) } else { 0 }
-}
-
 proof fn demand_is_given_or_missing(matching: Matching, group: [Bool], count: Int) {
   require 0 <= count <= matching.wants.size
 
@@ -114,10 +101,7 @@ proof fn demand_is_given_or_missing(matching: Matching, group: [Bool], count: In
     demand(matching.wants[..count], group) == given + matching.missing[..count].sum()
   }
 
-  if count > 0 {
-    demand_is_given_or_missing(matching, group, count - 1)
-    one_more_within(matching.wants, matching.shares, group, count - 1)
-  }
+  if count > 0 { demand_is_given_or_missing(matching, group, count - 1) }
 }
 
 proof fn supply_is_used_or_spare(matching: Matching, group: [Bool], count: Int) {
@@ -193,21 +177,8 @@ pub proof fn renting_fills(
   if group.get(model) == true {
     shortfall_is_unmet(earlier + added, stock, group)
   } else {
-    prove every want in added { not want.is_within(group) }
     shortfall_is_unmet(earlier, stock, group)
   }
-}
-
-proof fn less_supply(stock: [Size], group: [Bool], more: [Size], smaller: [Bool], count: Int) {
-  require 0 <= count <= stock.size, more.size == stock.size
-  require group.size == stock.size, smaller.size == stock.size
-  require every model in 0..stock.size {
-    if smaller[model] { group[model] and more[model] == stock[model] }
-  }
-
-  claim supply(more, smaller, count) <= supply(stock, group, count)
-
-  if count > 0 { less_supply(stock, group, more, smaller, count - 1) }
 }
 
 pub proof fn other_models_dont_help(wants: [Want], stock: [Size], more: [Size]) {
@@ -222,7 +193,6 @@ pub proof fn other_models_dont_help(wants: [Want], stock: [Size], more: [Size]) 
   smaller =
     range_list(0, stock.size).map(at => group.get(at) == true and more.get(at) == stock.get(at))
   prove every want in wants { want.is_within(smaller) == want.is_within(group) }
-  less_supply(stock, group, more, smaller, stock.size)
   shortfall_is_unmet(wants, more, smaller)
 }
 
@@ -259,14 +229,6 @@ proof fn regrouped_demand(wants: [Want], a: [Bool], b: [Bool], union: [Bool], ov
   require are_union_and_overlap(a, b, union, overlap)
   claim demand(wants, a) <= demand(wants, union)
   claim demand(wants, a) + demand(wants, b) <= demand(wants, union) + demand(wants, overlap)
-
-  prove every want in wants {
-    if want.is_within(a) or want.is_within(b) { want.is_within(union) }
-  }
-
-  prove every want in wants {
-    if want.is_within(a) and want.is_within(b) { want.is_within(overlap) }
-  }
 }
 
 // Needs that are added later never lack more because there's more stock. The two worst groups are
@@ -298,19 +260,10 @@ pub proof fn topped_up_sum(stock: [Size], more: [Size], model: Int, units: Size,
   if count > 0 { topped_up_sum(stock, more, model, units, count - 1) }
 }
 
-proof fn added_supply(stock: [Size], more: [Size], group: [Bool], count: Int) {
-  require is_at_least(more, stock), 0 <= count <= stock.size
-  claim supply(more, group, count) - supply(stock, group, count)
-    <= more[..count].sum() - stock[..count].sum()
-
-  if count > 0 { added_supply(stock, more, group, count - 1) }
-}
-
 pub proof fn a_unit_fills_at_most_one(wants: [Want], stock: [Size], more: [Size]) {
   require is_at_least(more, stock)
   claim unmet(wants, stock) - unmet(wants, more) <= more.sum() - stock.sum()
 
   group = worst_of(wants, stock)
-  added_supply(stock, more, group, stock.size)
   shortfall_is_unmet(wants, more, group)
 }
