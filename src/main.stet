@@ -25,6 +25,15 @@ import ./tours
 claim never uses access.Member.editable_orders except [orders.save_orders]
 claim never uses orders.save_orders except [orders.place_orders]
 
+// Nor does one write lines in another way.
+claim never uses access.Member.editable_lines except [
+  orders.save_orders,
+  lines.cancel,
+  lines.cancel_unanswered,
+]
+
+claim never uses access.Member.lines_to_answer except [lines.answer]
+
 fn add_routes(edit router: http.Router<Text>) {
   tours.add_routes(edit router)
   parties.add_routes(edit router)
