@@ -1,6 +1,10 @@
 # Notes
 
 ## Open questions about the spec
+- **May a firm learn how many lines went to others?** Orders and lines are numbered in one sequence
+  for the whole service, so the gaps in a firm's own ids count everyone else's, which can depend on
+  a rival's prices. They show no price, model or name. That's taken to be within rule 6, as is
+  learning which lines it won. Hiding it would take random ids, which changes the API.
 - **Who gets an item when two needs want it and only one can be met?** The spec only covers the case
   where both can. The need that's earlier in the list keeps it, so the engineer sets the priorities.
 - **Is a venue's offer already its confirmation?** It's taken to be, with no second step.
@@ -17,6 +21,8 @@
 5. We keep gear across shows only when that costs no more than renting it for single nights.
 6. Only a venue speaks for its shows, and only a firm for its lines. Neither sees a rival's replies
    or prices, and nobody sees another tour.
+7. A line starts unanswered, and is never deleted. Its firm can lower an answer but not raise it, and
+   a canceled line is never confirmed or revived, since those units may have been ordered elsewhere.
 
 ## Other rules
 - Nothing is mailed. Venues and firms read the list and their orders with their own tokens.
@@ -34,7 +40,6 @@
 - An order is refused with `plan_changed` if its total isn't the plan's, or if the list, a show, an
   offer, a rate or a line changes while it's being placed. A line keeps the price it was ordered at.
 - An order's total leaves out canceled lines, and units that the firm has refused.
-- A firm can lower its answer but not raise it, since the rest may have been ordered elsewhere.
 - A firm that confirms less than a whole line isn't asked for that model on that line's dates again,
   unless the engineer cancels the line.
 - Shutting a party out leaves its offers and confirmations standing. A firm's unanswered lines are

@@ -71,22 +71,53 @@ come in pages, so pass one's `next` as `?after=`. A write may have an `Idempoten
 unless it issues a token. `GET /healthz` needs no token. NOTES.md has the finer rules and the limits.
 
 ## What's proved
-These hold for every answer that's worked out. That one always comes is only tested.
+The proofs start from the rows that were read, and end at the values that are sent or saved. They
+hold for every answer that's worked out. That one always comes is only tested.
+
+**Gaps** (rules 1 to 3 in NOTES.md)
 - One item fills only one need at a show, and only a need that accepts its model.
 - No other assignment fills more. So a flexible need gives way whenever both can then be met.
-- A need's missing units are what's left after assigning the venue's offers and the confirmed units
-  of the lines that cover that date. An unanswered line closes nothing.
-- Given how many of one model each night is short, its hires cover all of that, use no firm on a
-  night that's marked as refused, and together cost no more than the cheapest single nights.
+- Each need gets all that it can without costing an earlier one.
+- A show's `assigned`, `spare` and `missing` are that assignment's, made from the venue's offers and
+  the confirmed units of the lines that cover the date. An unanswered line closes nothing, and only
+  counts toward `not_yet_ordered`.
+- The list of gaps has every show that was read, and just the needs that are missing something there.
+
+**Plans** (rules 4 and 5), for the whole tour and by either approach
+- A plan counts what's already on order, and uses each rate that was read for a listed model.
+- Each line is at its firm's rate, and covers no show for which that firm has refused the model.
+- Once its lines have come, a show lacks only as many units as the plan calls `unrentable`. No
+  other rental could fill more.
+- A line begins and ends at shows with a gap. Once a plan's lines are counted, planning again orders
+  nothing.
+- No unit is kept for more than it would cost to rent that model anew, from the cheapest firm, for
+  each show with a gap that it covers.
+- The `cheapest` total is never above the `single_nights` one, where every unit fills a gap.
+
+**Orders** (rule 4)
+- The plan that goes to be saved has the approach and the total that the engineer gave.
+- Orders are made in only one place, and only after the check on current plans below. Lines are
+  written only there, by a firm's answer, and by canceling.
+
+## What's checked at run time
+- An order's transaction reads the list, shows, offers, rates and lines again, and refuses the order
+  if any has changed. Postgres's serializable transactions keep that true until the commit.
+- The database refuses any commit, from any route, that raises or erases a firm's answer, answers or
+  revives a line that was already canceled, adds a line that's already answered, or deletes a line.
 
 ## What's only tested
-- Reading the rows that those rules work on, matching models by name, marking refused nights, leaving
-  out canceled lines, and writing the replies.
-- Earlier needs have priority, and a need doesn't get an alternative while a better model is spare.
-- A whole plan leaves no gap that a firm could fill, and costs no more than single nights.
-- One model's hires are the cheapest possible, if no firm has refused it. A plan may not be: which
-  alternative to rent is chosen by its price for one night.
-- Nothing is ordered twice, even when requests race or are repeated. Each order's transaction checks
-  that its plan is still current.
-- Each role and tour reaches only what it should.
-- The largest tour works in the built server, where a plan takes under 2 seconds (test/largest.py).
+- Reading and writing rows, and the JSON of replies. That includes which shows and rates are read,
+  leaving out canceled lines, when two spellings are one model, and copying a plan's lines into a
+  reply or an order. Generated steps compare the server with a plain model (src/model.tests).
+- A need doesn't get an alternative while a better model is spare.
+- Which alternative is rented, and that one model's hires are the cheapest possible if no firm has
+  refused it. A whole plan may not be, since an alternative is chosen by its price for one night.
+- Nothing is ordered twice when requests race or are repeated, and a firm that's shut out is left
+  with no open line.
+- Rule 6. Each role and tour reaches only what it should, and nobody writes for a venue or a firm.
+  A venue or a firm is told the same on every route, refusals included, when a rival's replies and
+  prices change (src/rivals.tests). That's one scene, in which each firm wins the same lines either
+  way. It doesn't cover timing, or the ids in NOTES.md's first question.
+- Generated sequences of requests, orders among them, get no 500.
+- The largest tour works in the built server (test/largest.py). A plan takes 2 to 3 seconds there,
+  which the script prints but doesn't enforce.
