@@ -51,6 +51,7 @@ type Step =
   | order_single_nights
   | answer(Few, Few)
   | cancel(Few)
+  | refuse_then_cancel(Few)
   | shut_out_or_let_in(Firm)
 
 type Steps = List<Step> where it.size <= 14
@@ -184,6 +185,10 @@ fn World.step(edit self, step: Step) {
       expect @engineer.delete("/lines/{line.id}").status() == 204
       line.is_canceled = true
     }
+    :refuse_then_cancel(age) => {
+      @step(:answer(age, 0))
+      @step(:cancel(age))
+    }
     :shut_out_or_let_in(firm) => @shut_out_or_let_in(firm)
   }
 }
@@ -287,12 +292,15 @@ fn line_in(order: Reply, path: Str, firm: Firm) -> Line {
   Line {
     id: order.int_at("{path}.id"),
     firm,
-    gear: Gear.from_name(order.text_at("{path}.model").lower_ascii())
-      else panic("it's on the list"),
+    gear: gear_in(order, "{path}.model"),
     first_day: day_in(order, "{path}.first_day"),
     last_day: day_in(order, "{path}.last_day"),
     quantity: order.int_at("{path}.quantity"),
   }
+}
+
+fn gear_in(reply: Reply, path: Str) -> Gear {
+  Gear.from_name(reply.text_at(path).lower_ascii()) else panic("it's on the list")
 }
 
 fn day_in(reply: Reply, path: Str) -> Int {
@@ -324,6 +332,22 @@ fn World.expect_same(self) {
     }
 
     expect unrentable == @model.unrentable(gig)
+  }
+
+  @model.expect_cheapest_firms(plan)
+}
+
+// A firm that's wrongly passed over leaves no gap if a dearer one has the model too.
+fn Model.expect_cheapest_firms(self, plan: Reply) {
+  for number in 0..plan.int_at("single_nights.lines.size") {
+    path = "single_nights.lines.{number}"
+    gear = gear_in(plan, "{path}.model")
+    gig = Gig.all.first_where(each => each.day == day_in(plan, "{path}.first_day"))
+      else panic("a line begins at a show")
+    prices = Firm.all
+      .filter(firm => @can_ask(firm, gear, gig))
+      .map(firm => handling_cents + @day_cents[(firm, gear)])
+    expect prices.min() == plan.int_at("{path}.unit_cents")
   }
 }
 
