@@ -19,7 +19,7 @@ def call(token, method, path, body=None, status=(200, 201, 204)):
     request = urllib.request.Request(
         os.environ["URL"] + path,
         method=method,
-        data=None if body is None else json.dumps(body).encode(),
+        data=None if body is None else json.dumps(body, ensure_ascii=False).encode(),
         headers={"authorization": f"Bearer {token}", "content-type": "application/json"},
     )
     try:
@@ -40,6 +40,11 @@ def timed(token, method, path, body=None):
 
 def model(number):
     return f"model {number} ".ljust(100, "x")
+
+
+def wide_model(number):
+    """This character has four bytes, and its key has twelve, so it's slow to compare and to save."""
+    return str(number).ljust(100, "\N{MUSICAL SYMBOL EIGHTH NOTE}")
 
 
 def open_tour():
@@ -113,11 +118,11 @@ def try_most_lines():
     for at in range(SHOWS):
         day = datetime.date.today() + datetime.timedelta(days=at)
         call(engineer, "POST", f"{tour}/shows", {"date": str(day), "venue_id": venue["id"]})
-    rates = [{"model": model(number), "handling_cents": 1, "day_cents": 0} for number in range(2 * NEEDS)]
+    rates = [{"model": wide_model(number), "handling_cents": 1, "day_cents": 0} for number in range(2 * NEEDS)]
     call(firm, "PUT", f"{tour}/rates", {"rates": rates})
 
     def send_list(numbers):
-        needs = [{"label": f"need {at}", "kind": "monitor", "quantity": 1, "model": model(at)} for at in numbers]
+        needs = [{"label": f"need {at}", "kind": "monitor", "quantity": 1, "model": wide_model(at)} for at in numbers]
         call(engineer, "PUT", f"{tour}/list", {"needs": needs})
 
     choice = {"approach": "single_nights", "total_cents": NEEDS * SHOWS}
