@@ -9,7 +9,9 @@ import server/config
 import server/db { Db }
 import server/http
 import ./access
+import ./catalog
 import ./database
+import ./fields
 import ./gaps
 import ./lines
 import ./needs
@@ -33,6 +35,14 @@ claim never uses access.Member.editable_lines except [
 ]
 
 claim never uses access.Member.lines_to_answer except [lines.answer]
+
+// A key is slow to work out, so that's only done for the names in one request, and for the list's.
+claim never uses fields.model_key except [
+  needs.check_list,
+  offers.reply,
+  rates.send_rates,
+  catalog.Catalog.new,
+]
 
 fn add_routes(edit router: http.Router<Text>) {
   tours.add_routes(edit router)
