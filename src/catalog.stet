@@ -90,3 +90,10 @@ fn Catalog.add(edit self, model: Str) -> Size {
 
 // Returns none for a model that no need accepts.
 pub fn Catalog.find(self, key: Str) -> Size? { @numbers.get(key) }
+
+// Returns each model's key.
+pub fn Catalog.keys(self) -> List<Text> {
+  claim result.size == @names.size and every number, key in result { @find(key) == number }
+
+  @numbers.keys()
+}

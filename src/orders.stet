@@ -9,7 +9,6 @@ import server/owned
 import server/row
 import server/verbs { Verbs }
 import ./access { Member }
-import ./fields { model_key }
 import ./lines { Line }
 import ./planning { Approach, Plan }
 import ./proposal { Outlook }
@@ -98,12 +97,13 @@ fn place_orders(member: Member, edit tx: Tx, draft: Draft) -> Created<Placed> {
 fn save_orders(member: Member, edit tx: Tx, draft: Draft) -> List<Order> {
   order_rows = member.editable_orders()
   names = draft.outlook.supplies.catalog.names
+  keys = draft.outlook.supplies.catalog.keys()
   var orders = List<Order>()
   for firm_id, planned in draft.plan.lines.group_by(line => line.firm_id) {
     order = row.required(
       tx.execute_one<Order>("insert into {order_rows} (firm_id) values ({firm_id}) returning *")
     )
-    new_lines = planned.map(line => new_line(line, names[line.model]))
+    new_lines = planned.map(line => new_line(line, names[line.model], keys[line.model]))
     _ = tx.insert_all(member.editable_lines().under_parent(order.id), new_lines)
     orders.push(order)
   }
@@ -111,9 +111,9 @@ fn save_orders(member: Member, edit tx: Tx, draft: Draft) -> List<Order> {
   orders
 }
 
-fn new_line(planned: planning.Line, model: Str) -> NewLine {
+fn new_line(planned: planning.Line, model: Str, model_key: Str) -> NewLine {
   NewLine {
-    model_key: model_key(model),
+    model_key,
     model,
     first_day: planned.first_day,
     last_day: planned.last_day,
