@@ -44,6 +44,23 @@ test "what one firm can't supply is planned with another, on those dates alone" 
   })
 }
 
+test "once a firm refuses, the venue's item goes to the need that's now dearest to rent" {
+  with_server(() => {
+    tour = short_tour()
+    _ = tour.engineer.send_list([
+      need("Lead", 1, ["SM58", "e935"]),
+      need("Backing", 1, ["SM58", "e835"]),
+    ])
+    for at, units in [2, 2, 1] { _ = tour.venue.offer(tour.shows[at], [("SM58", units)]) }
+    _ = tour.firm.quote([("e935", 0, 1000)])
+    _ = tour.engineer.invite("firm", "South").quote([("e935", 0, 9000), ("e835", 0, 2000)])
+    expect tour.engineer.planned() == ["1 e935 04-20 to 04-20"]
+
+    _ = tour.firm.answer(tour.firm.line_ids(tour.engineer.order_plan())[0], 0)
+    expect tour.engineer.planned() == ["1 e835 04-20 to 04-20"]
+  })
+}
+
 test "only the line's firm answers it, for no more than was ordered or than it said before" {
   with_server(() => {
     tour = short_tour()
