@@ -107,3 +107,71 @@ test "single nights rent only what's missing, and never beat the cheapest plan" 
     == stops.sum(each => still_missing(wants, each.stock))
   expect plan(wants, stops, market, :cheapest).total_cents() <= single.total_cents()
 }
+
+// A tour that's tight enough for needs to compete, where a cheap firm has refused some shows.
+type Bit = Size where it <= 1
+data TightWant { extra: Bit, model: Few, alternative: Few }
+data TightRate { handling: Few, day: Bit, markup: Few, is_refused: [Bool; 4] }
+data TightTour { wants: [TightWant; 3], stocks: [[Bit; 4]; 4], rates: [TightRate; 4] }
+
+fn TightTour.parts(self) -> (List<Want>, List<Stop>, List<List<Quote>>) {
+  wants = @wants.map(
+    each => want(each.extra + 1, Set.of([Size(each.model), Size(each.alternative)]).keys())
+  )
+  stops = List.filled_by(4, at => stop([1, 2, 3, 6][at], @stocks[at].map(units => Size(units))))
+
+  var market = List<List<Quote>>()
+  for rate in @rates {
+    cheap = Quote {
+      firm_id: 1,
+      handling_cents: rate.handling * 3,
+      day_cents: rate.day * 4 + 1,
+      is_available: rate.is_refused.map(is_refused => not is_refused),
+    }
+
+    dear = Quote {
+      firm_id: 2,
+      handling_cents: 12 + rate.markup,
+      day_cents: 2,
+      is_available: [true, true, true, true],
+    }
+
+    market.push([cheap, dear])
+  }
+
+  (wants, stops, market)
+}
+
+fn Plan.stock_at(self, show: Stop) -> List<Size> {
+  var stock = copy show.stock
+  for line in @lines {
+    if line.first_day <= show.date <= line.last_day { stock[line.model] += line.quantity }
+  }
+
+  stock
+}
+
+// Tries every way to rent for one night, a unit at a time, until no unit fills any more.
+fn least_for_night(wants: [Want], stock: [Size], market: [List<Quote>], night: Size) -> Int {
+  missing = still_missing(wants, stock)
+  var totals = List<Int>()
+  for model, quotes in market {
+    prices = quotes
+      .filter(quote => quote.is_available[night])
+      .map(quote => quote.handling_cents + quote.day_cents)
+    var more = copy stock
+    more[model] += 1
+    if prices.min() is some(cents) and still_missing(wants, more) < missing {
+      totals.push(cents + least_for_night(wants, more, market, night))
+    }
+  }
+
+  totals.min() else 0
+}
+
+test "no way to rent for single nights is cheaper" (tour: TightTour) {
+  (wants, stops, market) = tour.parts()
+  least =
+    List.filled_by(stops.size, night => least_for_night(wants, stops[night].stock, market, night))
+  expect plan(wants, stops, market, :single_nights).total_cents() == least.sum()
+}
