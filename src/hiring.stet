@@ -86,6 +86,18 @@ pub spec fn pays_its_way(days: [DayNumber], short: [Size], quotes: [Quote], span
   span_cents(days, quotes, span) <= nightly_cents(short, quotes, span, short.size)
 }
 
+pub fn cost(days: [DayNumber], quotes: [Quote], hires: [Hire]) -> Int {
+  claim result == total_cents(days, quotes, hires)
+
+  var cents = 0
+  for hire in hires {
+    span = hire.span
+    cents += hire.units * quotes[span.quote].unit_cents(days[span.first], days[span.last])
+  }
+
+  cents
+}
+
 // Returns the position of the quote that's cheapest for this night alone.
 pub fn best_for_night(quotes: [Quote], night: Size) -> Size? {
   claim (result is none) == not quotes.any(quote => quote.can_do(night))

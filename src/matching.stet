@@ -181,6 +181,24 @@ pub fn Matching.add_stock(edit self, model: Size, units: Size) {
   @fill_gaps()
 }
 
+// Takes away units of a model, and gives the needs that had them others where it can.
+pub fn Matching.remove_stock(edit self, model: Size, units: Size) {
+  require model < @stock.size and units <= @stock[model]
+  claim @wants == old @wants and is_topped_up(@stock, old @stock, model, units)
+  claim is_fullest(@wants, @stock, @shares)
+  claim @missing.sum() == unmet(@wants, @stock)
+
+  for at in copy @shares_of_model[model] {
+    if @spare[model] < units {
+      @take_back(at, min(@shares[at].units, units - @spare[model]))
+    }
+  }
+
+  @stock[model] -= units
+  @spare[model] -= units
+  @fill_gaps()
+}
+
 // A need takes units for the share `to`, and gives up as many of its share `from`.
 data Move { from: Size?, to: Size }
 

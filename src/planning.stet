@@ -2,14 +2,14 @@
 //
 // It matters which needs get what the venues have, since the others have to be rented. So at each
 // show, the needs that no firm can supply are served first, and then those that are dearest to
-// rent. The models are planned in that same order, so that a unit that's being kept through a show
-// can stand in there for a cheaper one.
+// rent that night. That's the plan for single nights. The cheapest plan starts from it, and rents
+// each model again for the whole tour.
 import json { Json }
 import time { Date, DayNumber }
 import ./hiring { Hire, Quote }
 import ./matching { Matching, Want, demand, is_topped_up, renting_fills, unmet }
 
-part planning_steps, proofs/planning
+part planning_steps, planning_keeping, proofs/planning
 
 pub type Approach = cheapest | single_nights
 pub Approach is Json
@@ -159,7 +159,8 @@ pub fn plan(wants: [Want], stops: [Stop], market: [List<Quote>], approach: Appro
   }
 
   // Either approach costs at most what the gaps would for single nights.
-  spec single_cents = Tour(wants, stops, market).single_nights_cents()
+  spec whole = Tour(wants, stops, market)
+  spec single_cents = whole.cents(whole.single_nights().hires, market.size)
   claim cents_of(result.lines) <= single_cents
   claim if approach is :single_nights { cents_of(result.lines) == single_cents }
 
@@ -190,9 +191,9 @@ pub fn plan(wants: [Want], stops: [Stop], market: [List<Quote>], approach: Appro
   claim every gap in result.unrentable { gap.is_beyond_firms(wants, stops, market) }
 
   tour = Tour(wants, stops, market)
-  var matchings = List<Matching>()
-  unrentable = tour.start(edit matchings)
-  var lines = tour.rent_all(edit matchings, approach)
+  var draft = tour.single_nights()
+  if approach is :cheapest { tour.keep_gear(edit draft) }
+  var lines = tour.lines(draft.hires, approach)
 
   spec unsorted = lines
   lines.sort_by(line => (line.first_day, line.model, line.last_day))
@@ -204,10 +205,10 @@ pub fn plan(wants: [Want], stops: [Stop], market: [List<Quote>], approach: Appro
       }
     }
   } by {
-    all_planned(tour, night, matchings[night], unsorted, lines)
+    all_planned(tour, night, draft, unsorted, lines)
   }
 
-  Plan { lines, unrentable }
+  Plan { lines, unrentable: draft.unrentable }
 }
 
 pub proof fn keeping_gear_never_costs_more(wants: [Want], stops: [Stop], market: [List<Quote>]) {

@@ -8,12 +8,13 @@ type Tour {
   market: [List<Quote>],
   days: List<DayNumber>,       // for each night
   to_rent: List<List<Size?>>,  // for each night and need
-  order: List<Size>,           // of models
+  order: List<List<Size>>,     // for each night, the needs that can be rented, dearest first
 }
   claim is_in_order(@stops) and @days.size == @stops.size and @to_rent.size == @stops.size
   claim every night, day in @days { day == time.epoch_day(@stops[night].date) }
   claim every night, models in @to_rent { are_choices(models, @wants, @market, night) }
-  claim lists_each_quoted_model(@order, @market)
+  claim @order.size == @stops.size
+  claim every night, needs in @order { lists_renters(needs, @wants, @market, night) }
 
 fn Tour.new(wants: [Want], stops: [Stop], market: [List<Quote>]) -> Tour {
   require every night in 1..stops.size { stops[night - 1].date < stops[night].date }
@@ -25,15 +26,43 @@ fn Tour.new(wants: [Want], stops: [Stop], market: [List<Quote>]) -> Tour {
     market,
     days: stops.map(stop => stop.date.day_number()),
     to_rent: List.filled_by(stops.size, night => models_to_rent(wants, market, night)),
-    order: dearest_first(market),
+    order: List.filled_by(stops.size, night => dearest_needs_first(wants, market, night)),
   }
+}
+
+// A plan that's being worked on.
+data Draft {
+  matchings: List<Matching>,  // for each night, counting what's hired
+  hires: List<List<Hire>>,    // for each model
+  unrentable: List<Unrentable>,
+}
+
+fn Tour.single_nights(self) -> Draft {
+  claim @is_complete(result) and @are_sound(result.hires, :single_nights)
+  claim every night, each in result.matchings {
+    all_fill_gaps(@wants, @stops[night].stock, each.stock)
+  }
+
+  var matchings = List<Matching>()
+  unrentable = @start(edit matchings)
+  for night in 0..@stops.size {
+    invariant matchings.size == @stops.size
+    invariant every at, each in matchings {
+      if at < night { @is_rented(at, each) } else { @is_started(at, each) }
+    }
+
+    @rent_for_night(edit matchings[night], night)
+  }
+
+  hires = List.filled_by(@market.size, model => @single_hires(matchings, model))
+  Draft { matchings, hires, unrentable }
 }
 
 // Makes each show's matching, with the needs that no firm can supply, and returns their gaps.
 fn Tour.start(self, edit matchings: List<Matching>) -> List<Unrentable> {
   require matchings.is_empty()
   claim matchings.size == @stops.size
-  claim every night, each in matchings { @is_planned(night, each, 0, []) }
+  claim every night, each in matchings { @is_started(night, each) }
   claim every gap in result { gap.is_beyond_firms(@wants, @stops, @market) }
   claim every night, stop in @stops {
     reported_units(result, stop.date) == unrentable_units(@wants, stop.stock, @market, night)
@@ -42,7 +71,7 @@ fn Tour.start(self, edit matchings: List<Matching>) -> List<Unrentable> {
   var gaps = List<Unrentable>()
   for night, stop in @stops {
     invariant matchings.size == night
-    invariant every at, each in matchings { @is_planned(at, each, 0, []) }
+    invariant every at, each in matchings { @is_started(at, each) }
     invariant every gap in gaps { gap.is_beyond_firms(@wants, @stops, @market) }
     invariant every at, each in @stops {
       reported_units(gaps, each.date)
@@ -62,7 +91,6 @@ fn Tour.serve_unrentable(self, edit served: Matching, night: Size) -> List<Unren
   require night < @stops.size
   proved require served.wants.is_empty() and is_settled(served)
   claim is_settled(served) and served.stock == old served.stock
-  claim served.wants == picked(@wants, @to_rent[night], none, @wants.size)
   claim served.wants == @wants.filter(want => not can_rent(want, @market, night))
   claim every gap in result {
     gap.date == @stops[night].date and gap.is_beyond_firms(@wants, @stops, @market)
@@ -73,7 +101,6 @@ fn Tour.serve_unrentable(self, edit served: Matching, night: Size) -> List<Unren
   var gaps = List<Unrentable>()
   for need, model in @to_rent[night] {
     invariant is_settled(served) and served.stock == old served.stock
-    invariant served.wants == picked(@wants, @to_rent[night], none, need)
     invariant served.wants == @wants[..need].filter(want => not can_rent(want, @market, night))
     invariant gaps.sum(gap => gap.missing) == unmet(served.wants, served.stock)
 
@@ -87,145 +114,91 @@ fn Tour.serve_unrentable(self, edit served: Matching, night: Size) -> List<Unren
   gaps
 }
 
-fn Tour.rent_all(self, edit matchings: List<Matching>, approach: Approach) -> List<Line> {
-  proved require matchings.size == @stops.size
-    and every night, each in matchings { @is_planned(night, each, 0, []) }
-  claim matchings.size == @stops.size
-  claim every night, each in matchings { @is_planned(night, each, @order.size, result) }
-  claim every line in result { @is_sound(line, approach) }
-  claim cents_of(result) <= @single_nights_cents()
-  claim if approach is :single_nights {
-    cents_of(result) == @single_nights_cents() and @waste_nothing(matchings)
+// Adds the other needs, and as many rented units as they lack.
+fn Tour.rent_for_night(self, edit served: Matching, night: Size) {
+  proved require @is_started(night, served)
+  claim @is_rented(night, served)
+
+  for done, need in @order[night] {
+    invariant @has_rented_so_far(night, served)
+    invariant every group: List<Bool> {
+      demand(served.wants, group)
+        == demand(old served.wants, group) + demand_of(@order[night][..done], @wants, group)
+    }
+
+    model = @to_rent[night][need] else panic("only needs that can be rented are in the order")
+    @rent_for_need(edit served, night, @wants[need], model)
   }
 
-  prove every night, each in matchings { each.stock == @stops[night].stock }
+  prove every some_stock: List<Size> {
+    unmet(served.wants, some_stock) == unmet(@wants, some_stock)
+  } by {
+    same_demand_same_gap(served.wants, @wants, some_stock)
+  }
+}
+
+fn Tour.rent_for_need(self, edit served: Matching, night: Size, want: Want, model: Size) {
+  proved require @has_rented_so_far(night, served)
+  proved require want.models.has(model) and is_for_rent(@market, model, night)
+  claim @has_rented_so_far(night, served) and served.wants == old served.wants + [want]
+
+  units = serve(edit served, want)
+  if units > 0 { served.add_stock(model, units) }
+
+  proof renting_fills(old served.wants, [want], old served.stock, served.stock, model, units)
+  proof matching.more_stock_never_widens_a_gap(
+    old served.wants,
+    [want],
+    @stops[night].stock,
+    old served.stock,
+  )
+  proof matching.topped_up_sum(old served.stock, served.stock, model, units, served.stock.size)
+}
+
+// Returns a hire for each night that has been given units of this model.
+fn Tour.single_hires(self, matchings: [Matching], model: Size) -> List<Hire> {
+  require matchings.size == @stops.size, model < @market.size
+  proved require every night, each in matchings { @is_rented(night, each) }
+  claim @are_sound_for(model, result, :single_nights)
+  claim every night, each in matchings { @has_hired(night, each.stock, model, result) }
+
+  short = List.filled_by(
+    @stops.size,
+    night => Size(matchings[night].stock[model] - @stops[night].stock[model]),
+  )
+  hires = hiring.single_nights(short, @market[model])
+  prove every night, units in short { units == 0 or @has_gap(night) } by {
+    rented_for_a_gap(self, night, matchings[night], model)
+  }
+
+  prove every each in hires {
+    is_sound_hire(@days, @gaps(), @market[model], each.span, :single_nights)
+  } by {
+    hiring.one_night_pays(@gaps(), @market[model], each.span, short.size)
+  }
+
+  hires
+}
+
+fn Tour.lines(self, hires: [List<Hire>], approach: Approach) -> List<Line> {
+  proved require @are_sound(hires, approach)
+  claim every line in result { @is_sound(line, approach) }
+  claim @are_lines_for(result, hires, hires.size) and cents_of(result) == @cents(hires, hires.size)
+
   var lines = List<Line>()
-  for done in 0..@order.size {
-    invariant every night, each in matchings { @is_planned(night, each, done, lines) }
-    invariant cents_of(lines) <= @cents_so_far(done)
-    invariant if approach is :single_nights {
-      cents_of(lines) == @cents_so_far(done) and @waste_nothing(matchings)
+  for model, its_hires in hires {
+    invariant @are_lines_for(lines, hires, model) and cents_of(lines) == @cents(hires, model)
+
+    added = lines_for(its_hires, model, @market, @stops)
+    prove every at, line in added { @is_sound(line, approach) } by {
+      hire_makes_sound_line(self, @gaps(), its_hires[at], line, approach)
     }
 
-    lines.append(@rent(edit matchings, done, approach))
+    proof lines_cost_as_hires(self, model, its_hires, added, added.size)
+    lines.append(added)
   }
 
   lines
-}
-
-// Adds the needs that would rent the next model, and returns the lines that fill their gaps.
-fn Tour.rent(self, edit matchings: List<Matching>, done: Size, approach: Approach) -> List<Line> {
-  require done < @order.size, matchings.size == @stops.size
-  proved require every night, each in matchings { @is_ready(night, each, done) }
-  claim matchings.size == @stops.size
-  claim every line in result { @is_sound(line, approach) }
-  claim every night, each in matchings {
-    @has_rented(night, @order[done], (old matchings)[night], each, result)
-  }
-
-  claim cents_of(result) <= @gap_cents(done, @stops.size)
-  claim if approach is :single_nights and @waste_nothing(old matchings) {
-    cents_of(result) == @gap_cents(done, @stops.size) and @waste_nothing(matchings)
-  }
-
-  model = @order[done]
-  spec is_exact = approach is :single_nights and @waste_nothing(matchings)
-  short = @serve_renters(edit matchings, model)
-  prove every night, units in short {
-    units <= @gap(night, done)
-      and (not is_exact or units == @gap(night, done))
-      and (units == 0 or has_gap_to_rent(@wants, @stops, @market, @stops[night].date))
-  } by {
-    short_is_a_gap(self, night, (old matchings)[night], done)
-  }
-
-  hires = find_hires(@days, short, @market[model], approach)
-  spec served = matchings
-  add_hires(edit matchings, hires, model)
-  lines = lines_for(hires, model, @market, @stops)
-  prove every at, line in lines { @is_sound(line, approach) } by {
-    hire_makes_sound_line(self, short, hires[at], line, approach)
-  }
-
-  prove every night, each in matchings {
-    @has_rented(night, model, (old matchings)[night], each, lines)
-  } by {
-    picked_accept(@wants, @to_rent[night], @market, night, model, @wants.size)
-    renting_fills(
-      (old matchings)[night].wants,
-      @renters(night, model),
-      served[night].stock,
-      each.stock,
-      model,
-      hiring.units_on(hires, night),
-    )
-  }
-
-  proof lines_cost_as_hires(self, model, hires, lines, hires.size)
-  proof short_costs_no_more(self, short, done, short.size)
-  prove every night, each in matchings {
-    if is_exact { all_fill_gaps(each.wants, @stops[night].stock, each.stock) }
-  } by {
-    matching.topped_up_sum(served[night].stock, each.stock, model, short[night], each.stock.size)
-  }
-
-  lines
-}
-
-fn find_hires(days: [DayNumber], short: [Size], quotes: [Quote], approach: Approach) -> List<Hire> {
-  require days.size == short.size
-  claim every night, units in short { hiring.units_on(result, night) >= units }
-  claim every each in result { is_sound_hire(days, short, quotes, each.span, approach) }
-  claim hiring.total_cents(days, quotes, result) <= hiring.single_nights_cents(short, quotes)
-  claim if approach is :single_nights {
-    hiring.total_cents(days, quotes, result) == hiring.single_nights_cents(short, quotes)
-      and every night, units in short { hiring.units_on(result, night) == units }
-  }
-
-  match approach {
-    :cheapest => hiring.cheapest(days, short, quotes)
-    :single_nights => {
-      hires = hiring.single_nights(short, quotes)
-      prove every each in hires { hiring.pays_its_way(days, short, quotes, each.span) } by {
-        hiring.one_night_pays(short, quotes, each.span, short.size)
-      }
-
-      hires
-    }
-  }
-}
-
-// Adds the needs that would rent this model, and returns how many units they lack each night.
-fn Tour.serve_renters(self, edit matchings: List<Matching>, model: Size) -> List<Size> {
-  require matchings.size == @stops.size
-  proved require every each in matchings { is_settled(each) }
-  claim matchings.size == @stops.size and result.size == @stops.size
-  claim every night, units in result {
-    has_served((old matchings)[night], matchings[night], @renters(night, model), units)
-  }
-
-  var short = List<Size>()
-  for night, models in @to_rent {
-    invariant short.size == night and matchings.size == @stops.size
-
-    short.push(serve_picked(edit matchings[night], @wants, models, model))
-  }
-
-  short
-}
-
-fn serve_picked(edit served: Matching, wants: [Want], models: [Size?], model: Size) -> Size {
-  proved require is_settled(served)
-  claim has_served(old served, served, picked(wants, models, model, wants.size), result)
-
-  var short: Size = 0
-  for need, want in wants {
-    invariant has_served(old served, served, picked(wants, models, model, need), short)
-
-    if models[need] == model { short += serve(edit served, want) }
-  }
-
-  short
 }
 
 // Adds a need, and returns how many of its units are missing.
@@ -243,9 +216,16 @@ fn serve(edit served: Matching, want: Want) -> Size {
 fn models_to_rent(wants: [Want], market: [List<Quote>], night: Size) -> List<Size?> {
   claim are_choices(result, wants, market, night)
 
-  prices =
-    market.map(quotes => hiring.best_for_night(quotes, night).map(at => quotes[at].night_cents()))
+  prices = night_prices(market, night)
   wants.map(want => cheapest_model(want, prices))
+}
+
+// For each model, its lowest price for that night alone, from the firms that can be asked.
+fn night_prices(market: [List<Quote>], night: Size) -> List<Int?> {
+  claim result.size == market.size
+  claim every model, price in result { (price is not none) == is_for_rent(market, model, night) }
+
+  market.map(quotes => hiring.best_for_night(quotes, night).map(at => quotes[at].night_cents()))
 }
 
 fn cheapest_model(want: Want, prices: [Int?]) -> Size? {
@@ -258,48 +238,25 @@ fn cheapest_model(want: Want, prices: [Int?]) -> Size? {
   priced.min_by(each => each.0).map(each => each.1)
 }
 
-// Returns the models that have a quote.
-fn dearest_first(market: [List<Quote>]) -> List<Size> {
-  claim lists_each_quoted_model(result, market)
+// Returns the needs that some firm can supply that night.
+fn dearest_needs_first(wants: [Want], market: [List<Quote>], night: Size) -> List<Size> {
+  claim lists_renters(result, wants, market, night)
 
-  var priced = List<(Int, Size)>()
-  for model, quotes in market {
-    invariant every each in priced { each.1 < model }
-    invariant priced.all_distinct(each => each.1)
-    invariant every earlier in 0..model {
-      market[earlier].is_empty() or priced.any(each => each.1 == earlier)
+  prices = night_prices(market, night)
+  var priced = List<(Int, Size, Size)>()
+  for need, want in wants {
+    invariant every group: List<Bool> {
+      priced.sum(each => asked(wants, each.2, group))
+          + demand(wants[..need].filter(each => not can_rent(each, market, night)), group)
+        == demand(wants[..need], group)
     }
 
-    if quotes.map(quote => quote.night_cents()).min() is some(cents) { priced.push((cents, model)) }
+    model = cheapest_model(want, prices) else continue
+    cents = prices[model] else panic("the cheapest model has a price")
+    priced.push((cents, model, need))
   }
 
-  priced.sorted_by(each => -each.0).map(each => each.1)
-}
-
-fn add_hires(edit matchings: List<Matching>, hires: [Hire], model: Size) {
-  proved require every each in matchings { is_settled(each) }
-  claim matchings.size == (old matchings).size
-  claim every night, each in matchings {
-    has_added((old matchings)[night], each, model, hiring.units_on(hires, night))
-  }
-
-  for night, units in units_by_night(hires, matchings.size) {
-    invariant matchings.size == (old matchings).size
-
-    if units > 0 { matchings[night].add_stock(model, units) }
-  }
-}
-
-fn units_by_night(hires: [Hire], night_count: Size) -> List<Size> {
-  claim result.size == night_count
-  claim every night, units in result { units == hiring.units_on(hires, night) }
-
-  var rented = List<Size>.filled(night_count, 0)
-  for hire in hires {
-    for night in hire.span.first..=hire.span.last { rented[night] += hire.units }
-  }
-
-  rented
+  priced.sorted_by(((cents, model, _)) => (-cents, model)).map(((_, _, need)) => need)
 }
 
 fn lines_for(hires: [Hire], model: Size, market: [List<Quote>], stops: [Stop]) -> List<Line> {

@@ -138,3 +138,22 @@ pub proof fn one_night_pays(short: [Size], quotes: [Quote], span: Span, count: I
 
   if count > 0 { one_night_pays(short, quotes, span, count - 1) }
 }
+
+pub proof fn more_nights_cost_more(
+  short: [Size],
+  more: [Size],
+  quotes: [Quote],
+  span: Span,
+  count: Int,
+) {
+  require 0 <= count <= short.size, more.size == short.size
+  require every night, units in short { units == 0 or more[night] > 0 }
+  claim nightly_cents(short, quotes, span, count) <= nightly_cents(more, quotes, span, count)
+
+  if count > 0 { more_nights_cost_more(short, more, quotes, span, count - 1) }
+}
+
+pub proof fn hired_from_some_firm(quotes: [Quote], hires: [Hire], night: Int) {
+  require every hire in hires { is_on_offer(quotes, hire.span) }
+  claim units_on(hires, night) == 0 or quotes.any(quote => quote.can_do(night))
+}

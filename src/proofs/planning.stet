@@ -19,137 +19,29 @@ spec fn are_choices(models: [Size?], wants: [Want], market: [List<Quote>], night
   }
 }
 
-spec fn lists_each_quoted_model(order: [Size], market: [List<Quote>]) -> Bool {
-  order.all_distinct(model => model)
-    and (every model in order { model < market.size })
-    and (every model, quotes in market { quotes.is_empty() or order.has(model) })
+spec fn asked(wants: [Want], need: Int, group: [Bool]) -> Int {
+  if wants.get(need) is some(want) and want.is_within(group) { want.quantity } else { 0 }
 }
 
-// Those of the first `count` needs that have this choice of model.
-spec fn picked(wants: [Want], models: [Size?], model: Size?, count: Int) -> [Want] {
-  if count <= 0 or count > wants.size or count > models.size { return [] }
-  earlier = picked(wants, models, model, count - 1)
-  if models[count - 1] == model { earlier + [wants[count - 1]] } else { earlier }
+spec fn demand_of(needs: [Size], wants: [Want], group: [Bool]) -> Int {
+  needs.sum(need => asked(wants, need, group))
 }
 
-spec fn Tour.renters(self, night: Int, model: Size?) -> [Want] {
-  models = @to_rent.get(night) else return []
-  picked(@wants, models, model, @wants.size)
-}
-
-// The needs that have been served once the first `done` models are planned, in that order.
-spec fn Tour.served(self, night: Int, done: Int) -> [Want] {
-  if done <= 0 or done > @order.size { return @renters(night, none) }
-  @served(night, done - 1) + @renters(night, @order[done - 1])
-}
-
-proof fn picked_accept(
-  wants: [Want],
-  models: [Size?],
-  market: [List<Quote>],
-  night: Int,
-  model: Size,
-  count: Int,
-) {
-  require are_choices(models, wants, market, night)
-  claim every want in picked(wants, models, model, count) { want.models.has(model) }
-
-  if count > 0 {
-    picked_accept(wants, models, market, night, model, count - 1)
+// Together with the needs that no firm can supply, these ask for just what the whole list does.
+spec fn lists_renters(needs: [Size], wants: [Want], market: [List<Quote>], night: Int) -> Bool {
+  every group: List<Bool> {
+    demand_of(needs, wants, group)
+        + demand(wants.filter(want => not can_rent(want, market, night)), group)
+      == demand(wants, group)
   }
 }
 
-// The demand of those of the first `count` needs that have no model to rent, or one in `order`.
-spec fn demand_so_far(
-  wants: [Want],
-  models: [Size?],
-  order: [Size],
-  group: [Bool],
-  count: Int,
-) -> Int {
-  if count <= 0 or count > wants.size or count > models.size { return 0 }
-  want = wants[count - 1]
-  is_served = if models[count - 1] is some(model) { order.has(model) } else { true }
-  demand_so_far(wants, models, order, group, count - 1)
-    + if is_served and want.is_within(group) { want.quantity } else { 0 }
-}
+proof fn same_demand_same_gap(served: [Want], wants: [Want], stock: [Size]) {
+  require every group: List<Bool> { demand(served, group) == demand(wants, group) }
+  claim unmet(served, stock) == unmet(wants, stock)
 
-proof fn demand_grows(
-  wants: [Want],
-  models: [Size?],
-  order: [Size],
-  next: Size,
-  group: [Bool],
-  count: Int,
-) {
-  require not order.has(next)
-  claim demand_so_far(wants, models, order + [next], group, count)
-    == demand_so_far(wants, models, order, group, count)
-      + demand(picked(wants, models, next, count), group)
-
-  if count > 0 { demand_grows(wants, models, order, next, group, count - 1) }
-}
-
-proof fn demand_starts(wants: [Want], models: [Size?], group: [Bool], count: Int) {
-  claim demand_so_far(wants, models, [], group, count)
-    == demand(picked(wants, models, none, count), group)
-
-  if count > 0 { demand_starts(wants, models, group, count - 1) }
-}
-
-proof fn demand_ends(wants: [Want], models: [Size?], order: [Size], group: [Bool], count: Int) {
-  require 0 <= count <= wants.size, models.size == wants.size
-  claim demand_so_far(wants, models, order, group, count) <= demand(wants[..count], group)
-  claim if every choice in models {
-    if choice is some(model) { order.has(model) }
-  } {
-    demand_so_far(wants, models, order, group, count) == demand(wants[..count], group)
-  }
-
-  if count > 0 { demand_ends(wants, models, order, group, count - 1) }
-}
-
-proof fn served_demand(tour: Tour, night: Int, done: Int, group: [Bool]) {
-  require 0 <= night < tour.stops.size, 0 <= done <= tour.order.size
-  claim demand(tour.served(night, done), group)
-    == demand_so_far(tour.wants, tour.to_rent[night], tour.order[..done], group, tour.wants.size)
-
-  models = tour.to_rent[night]
-  if done == 0 {
-    demand_starts(tour.wants, models, group, tour.wants.size)
-  } else {
-    served_demand(tour, night, done - 1, group)
-    (earlier, next) = (tour.order[..done - 1], tour.order[done - 1])
-    demand_grows(tour.wants, models, earlier, next, group, tour.wants.size)
-  }
-}
-
-// No need is served twice, and by the end each has been.
-proof fn each_is_served_once(tour: Tour, night: Int, done: Int, stock: [Size]) {
-  require 0 <= night < tour.stops.size, 0 <= done <= tour.order.size
-  claim unmet(tour.served(night, done), stock) <= unmet(tour.wants, stock)
-  claim if done == tour.order.size {
-    unmet(tour.served(night, done), stock) == unmet(tour.wants, stock)
-  }
-
-  (served, models) = (tour.served(night, done), tour.to_rent[night])
-
-  worst_served = matching.worst_of(served, stock)
-  served_demand(tour, night, done, worst_served)
-  demand_ends(tour.wants, models, tour.order[..done], worst_served, tour.wants.size)
-  matching.shortfall_is_unmet(tour.wants, stock, worst_served)
-
-  if done == tour.order.size {
-    prove every choice in models {
-      if choice is some(model) { tour.order.has(model) }
-    }
-
-    // The same argument, from the whole list's worst group.
-    worst = matching.worst_of(tour.wants, stock)
-    served_demand(tour, night, done, worst)  // The served needs ask as much of it.
-    demand_ends(tour.wants, models, tour.order, worst, tour.wants.size)
-    matching.shortfall_is_unmet(served, stock, worst)
-  }
+  matching.shortfall_is_unmet(wants, stock, matching.worst_of(served, stock))
+  matching.shortfall_is_unmet(served, stock, matching.worst_of(wants, stock))
 }
 
 // ## Each show's matching
@@ -171,55 +63,129 @@ spec fn has_added(before: Matching, after: Matching, model: Int, units: Int) -> 
     and is_topped_up(before.stock, after.stock, model, units)
 }
 
-spec fn Tour.has_rented(
-  self,
-  night: Int,
-  model: Size,
-  before: Matching,
-  after: Matching,
-  lines: [Line],
-) -> Bool {
-  0 <= night < @stops.size
-    and is_settled(after)
-    and after.wants == before.wants + @renters(night, model)
-    and unmet(after.wants, after.stock) <= unmet(before.wants, before.stock)
-    and after.stock.size == before.stock.size
-    and every at, units in after.stock {
-      units == before.stock[at] + ordered_units(lines, at, @stops[night].date)
-    }
+spec fn has_removed(before: Matching, after: Matching, model: Int, units: Int, short: Int) -> Bool {
+  is_settled(after)
+    and after.wants == before.wants
+    and is_topped_up(after.stock, before.stock, model, units)
+    and short == unmet(after.wants, after.stock) - unmet(before.wants, before.stock)
 }
 
-// The first `done` models have been planned with these lines.
-spec fn Tour.is_planned(self, night: Int, show: Matching, done: Int, lines: [Line]) -> Bool {
+// Only the needs that no firm can supply have been served.
+spec fn Tour.is_started(self, night: Int, show: Matching) -> Bool {
   0 <= night < @stops.size
     and is_settled(show)
-    and show.wants == @served(night, done)
-    and is_delivered(show.stock, @stops[night], lines)
-    and unmet(show.wants, show.stock)
-      <= unrentable_units(@wants, @stops[night].stock, @market, night)
+    and show.stock == @stops[night].stock
+    and show.wants == @wants.filter(want => not can_rent(want, @market, night))
 }
 
-proof fn all_planned(tour: Tour, night: Int, show: Matching, lines: [Line], sorted: [Line]) {
-  require tour.is_planned(night, show, tour.order.size, lines), is_permutation(lines, sorted)
+// The needs that have been served have all that can be rented for them, and no more.
+spec fn Tour.has_rented_so_far(self, night: Int, show: Matching) -> Bool {
+  stop = @stops.get(night) else return false
+  is_settled(show)
+    and matching.is_at_least(show.stock, stop.stock)
+    and unmet(show.wants, show.stock) <= unrentable_units(@wants, stop.stock, @market, night)
+    and all_fill_gaps(show.wants, stop.stock, show.stock)
+    and every model, units in show.stock {
+      units == stop.stock[model] or is_for_rent(@market, model, night)
+    }
+}
 
-  spec stop = tour.stops[night]
-  claim every stock: List<Size> {
-    if is_delivered(stock, stop, sorted) {
-      unmet(tour.wants, stock) <= unrentable_units(tour.wants, stop.stock, tour.market, night)
+spec fn Tour.has_every_need(self, show: Matching) -> Bool {
+  every stock: List<Size> { unmet(show.wants, stock) == unmet(@wants, stock) }
+}
+
+spec fn Tour.is_rented(self, night: Int, show: Matching) -> Bool {
+  @has_rented_so_far(night, show) and @has_every_need(show)
+}
+
+spec fn Tour.has_hired(self, night: Int, stock: [Size], model: Int, hires: [Hire]) -> Bool {
+  stop = @stops.get(night) else return false
+  (stock.get(model) else 0) == (stop.stock.get(model) else 0) + hiring.units_on(hires, night)
+}
+
+spec fn hired_units(hires: [List<Hire>], model: Int, night: Int) -> Int {
+  if 0 <= model < hires.size { hiring.units_on(hires[model], night) } else { 0 }
+}
+
+// With these hires, the show lacks only what no firm can supply.
+spec fn Tour.is_planned(self, night: Int, show: Matching, hires: [List<Hire>]) -> Bool {
+  stop = @stops.get(night) else return false
+  is_settled(show)
+    and @has_every_need(show)
+    and unmet(@wants, show.stock) <= unrentable_units(@wants, stop.stock, @market, night)
+    and show.stock.size == stop.stock.size
+    and every model, units in show.stock {
+      units == stop.stock[model] + hired_units(hires, model, night)
+    }
+}
+
+spec fn Tour.is_reported(self, gaps: [Unrentable]) -> Bool {
+  (every gap in gaps { gap.is_beyond_firms(@wants, @stops, @market) })
+    and every night, stop in @stops {
+      reported_units(gaps, stop.date) == unrentable_units(@wants, stop.stock, @market, night)
+    }
+}
+
+spec fn Tour.is_complete(self, draft: Draft) -> Bool {
+  @are_sound(draft.hires, :cheapest)
+    and @is_reported(draft.unrentable)
+    and draft.matchings.size == @stops.size
+    and every night, show in draft.matchings { @is_planned(night, show, draft.hires) }
+}
+
+proof fn still_planned(
+  tour: Tour,
+  night: Int,
+  before: Draft,
+  without: Matching,
+  after: Draft,
+  model: Size,
+  short: Int,
+) {
+  require 0 <= night < before.matchings.size, night < after.matchings.size
+  require differ_only_at(before.hires, after.hires, model)
+
+  spec had = hiring.units_on(before.hires[model], night)
+  spec has = hiring.units_on(after.hires[model], night)
+
+  require tour.is_planned(night, before.matchings[night], before.hires)
+  require has_removed(before.matchings[night], without, model, had, short)
+  require has_added(without, after.matchings[night], model, has), has >= short or has == had
+
+  claim tour.is_planned(night, after.matchings[night], after.hires)
+
+  matching.one_for_each_gap_is_enough(
+    without.wants,
+    without.stock,
+    before.matchings[night].stock,
+    after.matchings[night].stock,
+    model,
+    had,
+    has,
+  )
+}
+
+spec fn differ_only_at(before: [List<Hire>], after: [List<Hire>], model: Int) -> Bool {
+  0 <= model < before.size
+    and after.size == before.size
+    and every at, hires in after { at == model or hires == before[at] }
+}
+
+// The lines are for the hires of the first `count` models.
+spec fn Tour.are_lines_for(self, lines: [Line], hires: [List<Hire>], count: Int) -> Bool {
+  every night, stop in @stops {
+    every model: Int {
+      ordered_units(lines, model, stop.date)
+        == if model < count { hired_units(hires, model, night) } else { 0 }
     }
   }
+}
 
+proof fn all_planned(tour: Tour, night: Int, draft: Draft, lines: [Line], sorted: [Line]) {
+  require 0 <= night < tour.stops.size, tour.is_complete(draft)
+  require tour.are_lines_for(lines, draft.hires, draft.hires.size), is_permutation(lines, sorted)
   claim every stock: List<Size> {
-    if is_delivered(stock, stop, sorted) and all_fill_gaps(show.wants, stop.stock, show.stock) {
-      all_fill_gaps(tour.wants, stop.stock, stock)
-    }
-  }
-
-  each_is_served_once(tour, night, tour.order.size, stop.stock)
-  each_is_served_once(tour, night, tour.order.size, show.stock)
-
-  prove every stock: List<Size> {
-    if is_delivered(stock, stop, sorted) { stock == show.stock }
+    if is_delivered(stock, tour.stops[night], sorted) { stock == draft.matchings[night].stock }
   }
 }
 
@@ -243,6 +209,28 @@ spec fn is_sound_hire(
     and hiring.is_called_for(short, span)
     and hiring.pays_its_way(days, short, quotes, span)
     and (approach is :cheapest or span.first == span.last)
+}
+
+spec fn Tour.has_gap(self, night: Int) -> Bool {
+  @stops.get(night) is some(stop) and has_gap_to_rent(@wants, @stops, @market, stop.date)
+}
+
+// For each night, 1 if it lacks something that a firm could supply, and otherwise 0.
+spec fn Tour.gaps(self) -> [Size] {
+  claim result.size == @stops.size
+    and every night, units in result { (units > 0) == @has_gap(night) }
+
+  range_list(0, @stops.size).map(night => if @has_gap(night) { Size(1) } else { Size(0) })
+}
+
+spec fn Tour.are_sound_for(self, model: Int, hires: [Hire], approach: Approach) -> Bool {
+  quotes = @market.get(model) else return false
+  every hire in hires { is_sound_hire(@days, @gaps(), quotes, hire.span, approach) }
+}
+
+spec fn Tour.are_sound(self, hires: [List<Hire>], approach: Approach) -> Bool {
+  hires.size == @market.size
+    and every model, its_hires in hires { @are_sound_for(model, its_hires, approach) }
 }
 
 spec fn Tour.are_gaps(self, short: [Size]) -> Bool {
@@ -284,69 +272,43 @@ spec fn Line.is_for(self, hire: Hire, stops: [Stop], quotes: [Quote]) -> Bool {
     and stops.get(hire.span.last)?.date == @last_day
 }
 
-spec fn Tour.is_ready(self, night: Int, show: Matching, done: Int) -> Bool {
-  0 <= night < @stops.size
-    and is_settled(show)
-    and show.wants == @served(night, done)
-    and matching.is_at_least(show.stock, @stops[night].stock)
-}
-
-// What the next model's needs would lack, if nothing had been rented yet.
-spec fn Tour.gap(self, night: Int, done: Int) -> Int {
-  stop = @stops.get(night) else return 0
-  unmet(@served(night, done + 1), stop.stock) - unmet(@served(night, done), stop.stock)
-}
-
-proof fn unrentable_are_first(
-  wants: [Want],
-  models: [Size?],
-  market: [List<Quote>],
-  night: Int,
-  count: Int,
-) {
-  require are_choices(models, wants, market, night), 0 <= count <= wants.size
-  claim picked(wants, models, none, count)
-    == wants[..count].filter(want => not can_rent(want, market, night))
-
-  if count > 0 {
-    unrentable_are_first(wants, models, market, night, count - 1)
-  }
-}
-
-proof fn served_lack_more(tour: Tour, night: Int, done: Int, stock: [Size]) {
-  require 0 <= night < tour.stops.size, 0 <= done <= tour.order.size
-  claim unmet(tour.served(night, done), stock)
-    >= unrentable_units(tour.wants, stock, tour.market, night)
-
-  if done == 0 {
-    unrentable_are_first(tour.wants, tour.to_rent[night], tour.market, night, tour.wants.size)
-  } else {
-    served_lack_more(tour, night, done - 1, stock)
-    group = matching.worst_of(tour.served(night, done - 1), stock)
-    matching.shortfall_is_unmet(tour.served(night, done), stock, group)
-  }
-}
-
-// What a model's needs are short of was a gap before anything was rented.
-proof fn short_is_a_gap(tour: Tour, night: Int, show: Matching, done: Int) {
-  require 0 <= done < tour.order.size, tour.is_ready(night, show, done)
-
-  spec added = tour.renters(night, tour.order[done])
-  claim unmet(show.wants + added, show.stock) - unmet(show.wants, show.stock)
-    <= tour.gap(night, done)
-  claim if all_fill_gaps(show.wants, tour.stops[night].stock, show.stock) {
-    unmet(show.wants + added, show.stock) - unmet(show.wants, show.stock) == tour.gap(night, done)
-  }
-
-  claim if tour.gap(night, done) > 0 {
-    has_gap_to_rent(tour.wants, tour.stops, tour.market, tour.stops[night].date)
-  }
+proof fn rented_for_a_gap(tour: Tour, night: Int, show: Matching, model: Size) {
+  require tour.is_rented(night, show), model < show.stock.size
+  claim show.stock[model] == tour.stops[night].stock[model] or tour.has_gap(night)
 
   stock = tour.stops[night].stock
-  matching.more_stock_never_widens_a_gap(show.wants, added, stock, show.stock)
-  matching.a_unit_fills_at_most_one(show.wants + added, stock, show.stock)
-  each_is_served_once(tour, night, done + 1, stock)
-  served_lack_more(tour, night, done, stock)
+  no_rental_fills_more(tour.wants, stock, show.stock, tour.market, night)
+  matching.same_sum_same_items(stock, show.stock)
+}
+
+// What a show would lack without one model's hires was a gap before anything was rented.
+proof fn short_is_a_gap(
+  tour: Tour,
+  night: Int,
+  draft: Draft,
+  without: Matching,
+  model: Size,
+  short: Int,
+) {
+  require 0 <= night < tour.stops.size, model < tour.market.size, tour.is_complete(draft)
+  require has_removed(
+    draft.matchings[night],
+    without,
+    model,
+    hiring.units_on(draft.hires[model], night),
+    short,
+  )
+  claim short <= 0 or tour.has_gap(night)
+
+  stock = tour.stops[night].stock
+  prove every at, hires in draft.hires {
+    hiring.units_on(hires, night) == 0 or is_for_rent(tour.market, at, night)
+  } by {
+    hiring.hired_from_some_firm(tour.market[at], hires, night)
+  }
+
+  no_rental_fills_more(tour.wants, stock, draft.matchings[night].stock, tour.market, night)
+  matching.more_stock_never_hurts(tour.wants, stock, without.stock)
 }
 
 proof fn only_rentals_come(
@@ -390,24 +352,10 @@ proof fn no_gap_is_left(
 
 // ## The total
 
-// What the next model's gaps would cost for single nights, at the first `count` shows.
-spec fn Tour.gap_cents(self, done: Int, count: Int) -> Int {
-  model = @order.get(done) else return 0
-  quotes = @market.get(model) else return 0
-  if count <= 0 { return 0 }
-  @gap_cents(done, count - 1) + @gap(count - 1, done) * hiring.least_night_cents(quotes, count - 1)
-}
-
-spec fn Tour.cents_so_far(self, done: Int) -> Int {
-  if done <= 0 { 0 } else { @cents_so_far(done - 1) + @gap_cents(done - 1, @stops.size) }
-}
-
-spec fn Tour.single_nights_cents(self) -> Int { @cents_so_far(@order.size) }
-
-spec fn Tour.waste_nothing(self, matchings: [Matching]) -> Bool {
-  matchings.size == @stops.size and every night, each in matchings {
-    all_fill_gaps(each.wants, @stops[night].stock, each.stock)
-  }
+// What the hires of the first `count` models cost.
+spec fn Tour.cents(self, hires: [List<Hire>], count: Int) -> Int {
+  if count <= 0 or count > hires.size or count > @market.size { return 0 }
+  @cents(hires, count - 1) + hiring.total_cents(@days, @market[count - 1], hires[count - 1])
 }
 
 proof fn lines_cost_as_hires(tour: Tour, model: Size, hires: [Hire], lines: [Line], count: Int) {
@@ -419,24 +367,17 @@ proof fn lines_cost_as_hires(tour: Tour, model: Size, hires: [Hire], lines: [Lin
   if count > 0 { lines_cost_as_hires(tour, model, hires, lines, count - 1) }
 }
 
-proof fn short_costs_no_more(tour: Tour, short: [Size], done: Int, count: Int) {
-  require 0 <= count <= short.size, 0 <= done < tour.order.size
-  require every night, units in short { units <= tour.gap(night, done) }
+proof fn one_model_costs_less(
+  tour: Tour,
+  before: [List<Hire>],
+  after: [List<Hire>],
+  model: Size,
+  count: Int,
+) {
+  require differ_only_at(before, after, model), model < tour.market.size
+  require hiring.total_cents(tour.days, tour.market[model], after[model])
+    <= hiring.total_cents(tour.days, tour.market[model], before[model])
+  claim tour.cents(after, count) <= tour.cents(before, count)
 
-  spec quotes = tour.market[tour.order[done]]
-  spec cents = range_list(0, count)
-    .sum(night => (short.get(night) else 0) * hiring.least_night_cents(quotes, night))
-  claim cents <= tour.gap_cents(done, count)
-  claim if every night, units in short { units == tour.gap(night, done) } {
-    cents == tour.gap_cents(done, count)
-  }
-
-  if count > 0 {
-    short_costs_no_more(tour, short, done, count - 1)
-    mul_monotonic(
-      short[count - 1],
-      tour.gap(count - 1, done),
-      hiring.least_night_cents(quotes, count - 1),
-    )
-  }
+  if count > 0 { one_model_costs_less(tour, before, after, model, count - 1) }
 }

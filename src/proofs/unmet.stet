@@ -115,7 +115,7 @@ proof fn supply_is_used_or_spare(matching: Matching, group: [Bool], count: Int) 
   }
 }
 
-proof fn same_sum_same_items(lower: [Size], upper: [Size]) {
+pub proof fn same_sum_same_items(lower: [Size], upper: [Size]) {
   require lower.size == upper.size, every at, item in lower { item <= upper[at] }
   claim lower.sum() <= upper.sum()
   claim if lower.sum() >= upper.sum() { lower == upper }
@@ -266,4 +266,32 @@ pub proof fn a_unit_fills_at_most_one(wants: [Want], stock: [Size], more: [Size]
 
   group = worst_of(wants, stock)
   shortfall_is_unmet(wants, more, group)
+}
+
+pub proof fn more_stock_never_hurts(wants: [Want], stock: [Size], more: [Size]) {
+  require is_at_least(more, stock)
+  claim unmet(wants, more) <= unmet(wants, stock)
+
+  shortfall_is_unmet(wants, stock, worst_of(wants, more))
+}
+
+// If some units of a model fill so many gaps, then one for each of those gaps is enough.
+pub proof fn one_for_each_gap_is_enough(
+  wants: [Want],
+  stock: [Size],
+  tried: [Size],
+  more: [Size],
+  model: Size,
+  tried_units: Int,
+  units: Int,
+) {
+  require is_topped_up(stock, tried, model, tried_units), is_topped_up(stock, more, model, units)
+  require units >= unmet(wants, stock) - unmet(wants, tried) or units == tried_units
+  claim unmet(wants, more) <= unmet(wants, tried)
+
+  group = worst_of(wants, more)
+  topped_up_supply(stock, tried, model, tried_units, group, stock.size)
+  topped_up_supply(stock, more, model, units, group, stock.size)
+  shortfall_is_unmet(wants, stock, group)
+  shortfall_is_unmet(wants, tried, group)
 }
