@@ -39,6 +39,28 @@ test "a unit that's kept through a show is used there, in place of another renta
     == [(0, 1, 1, 1), (1, 2, 2, 1), (0, 3, 3, 1)]
 }
 
+test "a kept unit stands in for a model that costs the same, whichever is listed first" {
+  wants = [want(1, [0, 1]), want(1, [1, 2])]
+  stops = [stop(1, [1, 0, 0]), stop(2, [0, 0, 1]), stop(3, [1, 0, 0])]
+  market = [quoted(1500, 400), quoted(1500, 400), List<Quote>()]
+  expect plan(wants, stops, market, :cheapest).listed() == [(1, 1, 3, 1)]
+}
+
+test "a unit that's kept through a refused night leaves no other to rent for it" {
+  stops = [stop(1, [1]), stop(10, [0]), stop(11, [1]), stop(12, [0]), stop(21, [1])]
+  quotes: List<Quote> = [
+    Quote {
+      firm_id: 1,
+      handling_cents: 10,
+      day_cents: 0,
+      is_available: [true, true, false, true, true],
+    },
+    Quote { firm_id: 2, handling_cents: 6, day_cents: 4, is_available: List.filled(5, true) },
+  ]
+  expect plan([want(2, [0])], stops, [quotes], :cheapest).listed()
+    == [(0, 1, 10, 1), (0, 10, 12, 1), (0, 12, 21, 1)]
+}
+
 test "a gap that no firm can fill is reported" {
   planned = plan([want(3, [0])], [stop(1, [1])], [List<Quote>()], :cheapest)
   expect planned.lines.is_empty()
