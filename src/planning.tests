@@ -197,3 +197,24 @@ test "no way to rent for single nights is cheaper" (tour: TightTour) {
     List.filled_by(stops.size, night => least_for_night(wants, stops[night].stock, market, night))
   expect plan(wants, stops, market, :single_nights).total_cents() == least.sum()
 }
+
+// Taking any one unit off the order leaves some show with less.
+fn expect_no_surplus(wants: [Want], stops: [Stop], market: [List<Quote>]) {
+  planned = plan(wants, stops, market, :cheapest)
+  for at, _ in planned.lines {
+    var smaller = copy planned
+    smaller.lines[at].quantity -= 1
+    expect stops.any(
+      show => still_missing(wants, smaller.stock_at(show))
+        > still_missing(wants, planned.stock_at(show))
+    )
+  }
+}
+
+// A surplus is rare, so each run draws many tours.
+test "every unit of a plan is needed at some show" (tours: [TightTour; 16]) {
+  for tour in tours {
+    (wants, stops, market) = tour.parts()
+    expect_no_surplus(wants, stops, market)
+  }
+}
