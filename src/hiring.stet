@@ -98,6 +98,69 @@ pub fn cost(days: [DayNumber], quotes: [Quote], hires: [Hire]) -> Int {
   cents
 }
 
+pub fn units_by_night(hires: [Hire], night_count: Size) -> List<Size> {
+  claim result.size == night_count
+  claim every night, units in result { units == units_on(hires, night) }
+
+  var rented = List<Size>.filled(night_count, 0)
+  for hire in hires {
+    for night in hire.span.first..=hire.span.last { rented[night] += hire.units }
+  }
+
+  rented
+}
+
+// Leaves out each unit that none of its nights needs.
+pub fn without_surplus(hires: [Hire], short: [Size]) -> List<Hire> {
+  claim every night, units in short {
+    units_on(result, night) >= min(units, units_on(hires, night))
+  }
+
+  claim every hire in result { hires.any(each => each.span == hire.span) }
+
+  var rented = units_by_night(hires, short.size), kept = List<Hire>()
+  for done, hire in hires {
+    invariant rented.size == short.size
+    invariant every night, units in rented {
+      units == units_on(kept, night) + units_on(hires, night) - units_on(hires[..done], night)
+        and units >= min(short[night], units_on(hires, night))
+    }
+
+    surplus = take_surplus(edit rented, hire, short)
+    if surplus < hire.units {
+      kept.push(Hire { span: hire.span, units: hire.units - surplus })
+    }
+  }
+
+  kept
+}
+
+// Returns how many of the hire's units all of its nights can spare, and takes them from `rented`.
+fn take_surplus(edit rented: List<Size>, hire: Hire, short: [Size]) -> Size {
+  require rented.size == short.size
+  claim result <= hire.units and rented.size == short.size
+  claim every night, units in rented {
+    if hire.span.first <= night <= hire.span.last {
+      units == (old rented)[night] - result and units >= short[night]
+    } else {
+      units == (old rented)[night]
+    }
+  }
+
+  (first, end) = (hire.span.first, hire.span.last + 1)
+  var surplus = hire.units
+  for night in first..end {
+    invariant surplus <= hire.units
+    invariant every earlier in first..night { surplus <= rented[earlier] - short[earlier] }
+
+    surplus = min(surplus, rented[night] - short[night])
+  }
+
+  for night in first..end { rented[night] -= surplus }
+
+  surplus
+}
+
 // Returns the position of the quote that's cheapest for this night alone.
 pub fn best_for_night(quotes: [Quote], night: Size) -> Size? {
   claim (result is none) == not quotes.any(quote => quote.can_do(night))

@@ -1,18 +1,27 @@
 // Lowers the cost of a plan for single nights, by keeping gear across shows.
 part of planning
 
-// The dearest models go first, so that a unit that's being kept through a show can stand in there
-// for a cheaper one.
+type Revision = hire_afresh | drop_surplus
+
+// A unit that's being kept through a show can stand in there for another model's. So once each
+// model has been hired afresh, those that went first may have units that no show needs any more.
+// Dropping a unit never frees another, so one round of that leaves none.
 fn Tour.keep_gear(self, edit draft: Draft) {
   proved require @is_complete(draft)
   claim @is_complete(draft)
   claim @cents(draft.hires, @market.size) <= @cents(old draft.hires, @market.size)
 
-  for model in dearest_models_first(@market) {
+  models = dearest_models_first(@market)
+  for revision in [Revision.hire_afresh, :drop_surplus] {
     invariant @is_complete(draft)
     invariant @cents(draft.hires, @market.size) <= @cents(old draft.hires, @market.size)
 
-    if not draft.hires[model].is_empty() { @hire_again(edit draft, model) }
+    for model in models {
+      invariant @is_complete(draft)
+      invariant @cents(draft.hires, @market.size) <= @cents(old draft.hires, @market.size)
+
+      if not draft.hires[model].is_empty() { @revise(edit draft, model, revision) }
+    }
   }
 }
 
@@ -26,8 +35,8 @@ fn dearest_models_first(market: [List<Quote>]) -> List<Size> {
   priced.sorted_by(each => -each.0).map(each => each.1)
 }
 
-// Plans one model afresh, for what the shows would lack with only the other models' hires.
-fn Tour.hire_again(self, edit draft: Draft, model: Size) {
+// Fits one model's hires to what the shows would lack with only the other models'.
+fn Tour.revise(self, edit draft: Draft, model: Size, revision: Revision) {
   require model < @market.size
   proved require @is_complete(draft)
   claim @is_complete(draft)
@@ -40,9 +49,9 @@ fn Tour.hire_again(self, edit draft: Draft, model: Size) {
     short_is_a_gap(self, night, old draft, without[night], model, units)
   }
 
-  hires = hiring.cheapest(@days, short, quotes)
-  prove every each in hires { is_sound_hire(@days, @gaps(), quotes, each.span, :cheapest) } by {
-    hiring.more_nights_cost_more(short, @gaps(), quotes, each.span, short.size)
+  hires = match revision {
+    :hire_afresh => @cheapest_hires(model, short)
+    :drop_surplus => hiring.without_surplus(draft.hires[model], short)
   }
 
   if hiring.cost(@days, quotes, hires) <= hiring.cost(@days, quotes, draft.hires[model]) {
@@ -57,6 +66,20 @@ fn Tour.hire_again(self, edit draft: Draft, model: Size) {
   proof one_model_costs_less(self, old draft.hires, draft.hires, model, @market.size)
 }
 
+fn Tour.cheapest_hires(self, model: Size, short: [Size]) -> List<Hire> {
+  proved require model < @market.size and @are_gaps(short)
+  claim @are_sound_for(model, result, :cheapest)
+  claim every night, units in short { hiring.units_on(result, night) >= units }
+
+  quotes = @market[model]
+  hires = hiring.cheapest(@days, short, quotes)
+  prove every each in hires { is_sound_hire(@days, @gaps(), quotes, each.span, :cheapest) } by {
+    hiring.more_nights_cost_more(short, @gaps(), quotes, each.span, short.size)
+  }
+
+  hires
+}
+
 // Returns how many more units each night then lacks.
 fn remove_hires(edit matchings: List<Matching>, hires: [Hire], model: Size) -> List<Size> {
   proved require every each in matchings { is_settled(each) }
@@ -66,7 +89,7 @@ fn remove_hires(edit matchings: List<Matching>, hires: [Hire], model: Size) -> L
   }
 
   var short = List<Size>()
-  for night, units in units_by_night(hires, matchings.size) {
+  for night, units in hiring.units_by_night(hires, matchings.size) {
     invariant short.size == night and matchings.size == (old matchings).size
 
     short.push(remove_units(edit matchings[night], model, units))
@@ -92,21 +115,9 @@ fn add_hires(edit matchings: List<Matching>, hires: [Hire], model: Size) {
     has_added((old matchings)[night], each, model, hiring.units_on(hires, night))
   }
 
-  for night, units in units_by_night(hires, matchings.size) {
+  for night, units in hiring.units_by_night(hires, matchings.size) {
     invariant matchings.size == (old matchings).size
 
     if units > 0 { matchings[night].add_stock(model, units) }
   }
-}
-
-fn units_by_night(hires: [Hire], night_count: Size) -> List<Size> {
-  claim result.size == night_count
-  claim every night, units in result { units == hiring.units_on(hires, night) }
-
-  var rented = List<Size>.filled(night_count, 0)
-  for hire in hires {
-    for night in hire.span.first..=hire.span.last { rented[night] += hire.units }
-  }
-
-  rented
 }

@@ -150,7 +150,7 @@ proof fn still_planned(
 
   require tour.is_planned(night, before.matchings[night], before.hires)
   require has_removed(before.matchings[night], without, model, had, short)
-  require has_added(without, after.matchings[night], model, has), has >= short or has == had
+  require has_added(without, after.matchings[night], model, has), has >= min(short, had)
 
   claim tour.is_planned(night, after.matchings[night], after.hires)
 

@@ -286,7 +286,7 @@ pub proof fn one_for_each_gap_is_enough(
   units: Int,
 ) {
   require is_topped_up(stock, tried, model, tried_units), is_topped_up(stock, more, model, units)
-  require units >= unmet(wants, stock) - unmet(wants, tried) or units == tried_units
+  require units >= unmet(wants, stock) - unmet(wants, tried) or units >= tried_units
   claim unmet(wants, more) <= unmet(wants, tried)
 
   group = worst_of(wants, more)
