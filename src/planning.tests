@@ -23,6 +23,13 @@ test "a gap is filled by the cheapest model that will do, or the preferred one i
     == [(2, 1, 1, 1)]
 }
 
+test "a run of shows gets the model that's cheapest to keep, though it's dearer for one night" {
+  (wants, stops) = ([want(1, [0, 1])], [stop(1, [0, 0]), stop(2, [0, 0]), stop(3, [0, 0])])
+  market = [quoted(1500, 100), quoted(0, 1000)]
+  expect plan(wants, stops, market, :cheapest).listed() == [(0, 1, 3, 1)]
+  expect plan(wants, stops, market, :single_nights).total_cents() == 3000
+}
+
 test "renting a flexible need's alternative frees the venue's item for a need that has none" {
   wants = [want(1, [0, 1]), want(1, [0])]
   market = [each(quoted(0, 90), List<Quote>()), quoted(0, 20)]
