@@ -225,3 +225,36 @@ test "every unit of a plan is needed at some show" (tours: [TightTour; 16]) {
     expect_no_surplus(wants, stops, market)
   }
 }
+
+// Tries every way to have one unit at each of these nights, from any of the quotes.
+fn least_for_unit(nights: [Size], stops: [Stop], quotes: [Quote]) -> Int {
+  first = nights.first() else return 0
+  var least = Int.max_value()
+  for at, last in nights {
+    rest = least_for_unit(nights[at + 1..], stops, quotes)
+    days = Int(stops[last].date.day) - Int(stops[first].date.day) + 1
+    for quote in quotes {
+      if quote.is_available[first..=last].has(false) { continue }
+      least = min(least, quote.handling_cents + quote.day_cents * days + rest)
+    }
+  }
+
+  least
+}
+
+test "no mix of models and firms is cheaper for a need that each venue has all of or none" (
+  tour: TightTour,
+  is_offered: [Bool; 4],
+) {
+  (wants, dates, market) = tour.parts()
+  need = wants[0]
+  stops = List.filled_by(4, night => Stop {
+    date: dates[night].date,
+    stock: List<Size>.filled(4, if is_offered[night] { need.quantity } else { 0 }),
+  })
+
+  nights = [Size(0), 1, 2, 3].filter(night => not is_offered[night])
+  quotes = need.models.flat_map(model => copy market[model])
+  expect plan([need], stops, market, :cheapest).total_cents()
+    == need.quantity * least_for_unit(nights, stops, quotes)
+}
