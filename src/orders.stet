@@ -14,7 +14,7 @@ import ./planning { Approach, Plan }
 import ./proposal { Outlook }
 
 pub fn add_routes(edit router: http.Router<Text>) {
-  router.with(http.Options { cpu: 5s }, group => {
+  router.with(http.Options { cpu: 15s }, group => {
     group.change_after("POST /tours/:tour/orders", draft_orders, place_orders)
   })
 

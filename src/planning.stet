@@ -192,7 +192,7 @@ pub fn plan(wants: [Want], stops: [Stop], market: [List<Quote>], approach: Appro
 
   tour = Tour(wants, stops, market)
   var draft = tour.single_nights()
-  if approach is :cheapest { tour.keep_gear(edit draft) }
+  if approach is :cheapest { tour.make_cheaper(edit draft) }
   var lines = tour.lines(draft.hires, approach)
 
   spec unsorted = lines

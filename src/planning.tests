@@ -30,6 +30,13 @@ test "a run of shows gets the model that's cheapest to keep, though it's dearer 
   expect plan(wants, stops, market, :single_nights).total_cents() == 3000
 }
 
+test "two needs share one kept unit, though one of them alone would keep another model" {
+  wants = [want(1, [0, 1]), want(1, [0, 2])]
+  stops = [stop(1, [0, 0, 1]), stop(2, [0, 0, 1]), stop(3, [0, 1, 0])]
+  market = [quoted(100, 10), quoted(115, 0), List<Quote>()]
+  expect plan(wants, stops, market, :cheapest).listed() == [(0, 1, 3, 1)]
+}
+
 test "renting a flexible need's alternative frees the venue's item for a need that has none" {
   wants = [want(1, [0, 1]), want(1, [0])]
   market = [each(quoted(0, 90), List<Quote>()), quoted(0, 20)]

@@ -1,6 +1,75 @@
 // Lowers the cost of a plan for single nights, by keeping gear across shows.
 part of planning
 
+// The model that's cheapest for one night may not be the cheapest to keep. But needs that rent the
+// same model can share a unit, which neither sees alone. So both choices are priced in full.
+fn Tour.make_cheaper(self, edit draft: Draft) {
+  proved require @is_complete(draft)
+  claim @is_complete(draft)
+  claim @cents(draft.hires, @market.size) <= @cents(old draft.hires, @market.size)
+
+  @keep_gear(edit draft)
+  to_rent = @models_to_keep(draft.renters)
+  if to_rent == @to_rent { return }
+
+  var other = Tour { ..copy self, to_rent }.single_nights()
+  @keep_gear(edit other)
+  if @cost(other) <= @cost(draft) { draft = other }
+}
+
+fn Tour.cost(self, draft: Draft) -> Int {
+  require draft.hires.size == @market.size
+  claim result == @cents(draft.hires, @market.size)
+
+  var cents = 0
+  for model, hires in draft.hires {
+    invariant cents == @cents(draft.hires, model)
+
+    cents += hiring.cost(@days, @market[model], hires)
+  }
+
+  cents
+}
+
+// Returns a model for each night and need.
+fn Tour.models_to_keep(self, renters: [List<Size>]) -> List<List<Size?>> {
+  claim result.size == @stops.size
+  claim every night, models in result { are_choices(models, @wants, @market, night) }
+
+  kept = List.filled_by(@wants.size, need => {
+    @models_for_one_unit(@wants[need], renters.map(needs => needs.has(need)))
+  })
+
+  List.filled_by(@stops.size, night => {
+    List.filled_by(@wants.size, need => kept[need][night] else @to_rent[night][need])
+  })
+}
+
+// Finds the cheapest way to give a need one unit on these nights, and returns its model on each.
+fn Tour.models_for_one_unit(self, want: Want, is_needed: [Bool]) -> List<Size?> {
+  claim result.size == @stops.size
+  claim every night, choice in result { @is_option(choice, want, night) }
+
+  var models = List<Size>(), quotes = List<Quote>()
+  for model in want.models {
+    invariant @are_options(models, quotes, want)
+
+    for quote in @market[model] {
+      invariant @are_options(models, quotes, want)
+
+      models.push(model)
+      quotes.push(quote)
+    }
+  }
+
+  short = is_needed.map(needed => Size(if needed { 1 } else { 0 }))
+  hires = hiring.cheapest(@days, short, quotes)
+  List.filled_by(@stops.size, night => {
+    hire = try hires.first_where(each => each.span.first <= night <= each.span.last)
+    models[hire.span.quote]
+  })
+}
+
 type Revision = hire_afresh | drop_surplus
 
 // A unit that's being kept through a show can stand in there for another model's. So once each

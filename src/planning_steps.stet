@@ -1,7 +1,7 @@
 // The steps that build a plan. Each show has a matching, which needs and rented units are added to.
 part of planning
 
-// What a plan is made from, and the choices that are the same for either approach.
+// What a plan is made from, and which model each need would rent.
 type Tour {
   wants: [Want],
   stops: [Stop],
@@ -34,6 +34,7 @@ fn Tour.new(wants: [Want], stops: [Stop], market: [List<Quote>]) -> Tour {
 data Draft {
   matchings: List<Matching>,  // for each night, counting what's hired
   hires: List<List<Hire>>,    // for each model
+  renters: List<List<Size>>,  // for each night, the needs that have to rent
   unrentable: List<Unrentable>,
 }
 
@@ -43,7 +44,7 @@ fn Tour.single_nights(self) -> Draft {
     all_fill_gaps(@wants, @stops[night].stock, each.stock)
   }
 
-  var matchings = List<Matching>()
+  var matchings = List<Matching>(), renters = List<List<Size>>()
   unrentable = @start(edit matchings)
   for night in 0..@stops.size {
     invariant matchings.size == @stops.size
@@ -51,11 +52,11 @@ fn Tour.single_nights(self) -> Draft {
       if at < night { @is_rented(at, each) } else { @is_started(at, each) }
     }
 
-    @rent_for_night(edit matchings[night], night)
+    renters.push(@rent_for_night(edit matchings[night], night))
   }
 
   hires = List.filled_by(@market.size, model => @single_hires(matchings, model))
-  Draft { matchings, hires, unrentable }
+  Draft { matchings, hires, renters, unrentable }
 }
 
 // Makes each show's matching, with the needs that no firm can supply, and returns their gaps.
@@ -114,11 +115,12 @@ fn Tour.serve_unrentable(self, edit served: Matching, night: Size) -> List<Unren
   gaps
 }
 
-// Adds the other needs, and as many rented units as they lack.
-fn Tour.rent_for_night(self, edit served: Matching, night: Size) {
+// Adds the other needs, and as many rented units as they lack. Returns those that lacked any.
+fn Tour.rent_for_night(self, edit served: Matching, night: Size) -> List<Size> {
   proved require @is_started(night, served)
   claim @is_rented(night, served)
 
+  var renters = List<Size>()
   for done, need in @order[night] {
     invariant @has_rented_so_far(night, served)
     invariant every group: List<Bool> {
@@ -127,7 +129,7 @@ fn Tour.rent_for_night(self, edit served: Matching, night: Size) {
     }
 
     model = @to_rent[night][need] else panic("only needs that can be rented are in the order")
-    @rent_for_need(edit served, night, @wants[need], model)
+    if @rent_for_need(edit served, night, @wants[need], model) > 0 { renters.push(need) }
   }
 
   prove every some_stock: List<Size> {
@@ -135,9 +137,12 @@ fn Tour.rent_for_night(self, edit served: Matching, night: Size) {
   } by {
     same_demand_same_gap(served.wants, @wants, some_stock)
   }
+
+  renters
 }
 
-fn Tour.rent_for_need(self, edit served: Matching, night: Size, want: Want, model: Size) {
+// Returns how many units were rented.
+fn Tour.rent_for_need(self, edit served: Matching, night: Size, want: Want, model: Size) -> Size {
   proved require @has_rented_so_far(night, served)
   proved require want.models.has(model) and is_for_rent(@market, model, night)
   claim @has_rented_so_far(night, served) and served.wants == old served.wants + [want]
@@ -153,6 +158,7 @@ fn Tour.rent_for_need(self, edit served: Matching, night: Size, want: Want, mode
     old served.stock,
   )
   proof matching.topped_up_sum(old served.stock, served.stock, model, units, served.stock.size)
+  units
 }
 
 // Returns a hire for each night that has been given units of this model.

@@ -19,6 +19,18 @@ spec fn are_choices(models: [Size?], wants: [Want], market: [List<Quote>], night
   }
 }
 
+spec fn Tour.is_option(self, choice: Size?, want: Want, night: Int) -> Bool {
+  model = choice else return true
+  want.models.has(model) and is_for_rent(@market, model, night)
+}
+
+// Each quote is for the model beside it, which the need accepts.
+spec fn Tour.are_options(self, models: [Size], quotes: [Quote], want: Want) -> Bool {
+  quotes.size == models.size and every at, model in models {
+    want.models.has(model) and model < @market.size and @market[model].has(quotes[at])
+  }
+}
+
 spec fn asked(wants: [Want], need: Int, group: [Bool]) -> Int {
   if wants.get(need) is some(want) and want.is_within(group) { want.quantity } else { 0 }
 }
