@@ -1,6 +1,27 @@
 # Notes
 
 ## Open questions about the spec
+- **Should an engineer be able to act as someone else?** An engineer sees each token that they issue,
+  so they can confirm gear in a venue's or a firm's name. Those tokens, even another engineer's, still
+  work after their issuer is shut out, until each is replaced. Ending them too would lock out every
+  venue that they invited. The alternative is for parties to have secrets of their own.
+- **Does `cheapest` have to be the least possible?** It's taken not to, since the spec only asks for a
+  comparison, and an exact answer needs a search with no useful bound on its time. It can miss so:
+  - A need rents one model a night, chosen for its first unit. For gaps of 1, 11 and 1 on three days,
+    at $10 a day or $15 and $1 a day, the plan is $130, and mixing the two would be $118.
+  - Refusals can make overlapping hires cheaper. For gaps of 1, 2 and 1, from two firms at a flat $10
+    that have refused the first and the last night, the plan is $30, and $20 would do.
+  - A venue's item goes to the need that's dearest for that night alone.
+  - A unit that's needed can go out a show early, or come back one late, if another model that's
+    being kept could have stood in there.
+- **Should any change stop an order that's being placed?** Today it does, even to a rate that the plan
+  doesn't use. So a firm or a venue that writes in a loop can block most orders until it's shut out.
+  The alternative is to check only the list, the shows, the lines and the rates that are ordered.
+- **Does the engineer agree to a total, or to the lines?** To the total. If the plan has moved to
+  another firm at the same price since they looked, that's what is ordered. Refusing that would add a
+  field to the API.
+- **Can a line be extended?** No. A gap that's found later, on the day after a line ends, gets a new
+  line, and pays for handling again. Extending would need the firm to confirm a changed line.
 - **May a firm learn how many lines went to others?** Orders and lines are numbered in one sequence
   for the whole service, so the gaps in a firm's own ids count everyone else's, which can depend on
   a rival's prices. They show no price, model or name. That's taken to be within rule 6, as is
@@ -18,6 +39,7 @@
 2. A flexible need gives up an item when another need has no alternative and both can then be met.
 3. A gap stays open until a venue or a rental firm has confirmed it, and opens again if they withdraw.
 4. An order covers every gap that some firm can fill, and we never order twice for the same gap.
+   Each unit in it is needed at some show.
 5. We keep gear across shows only when that costs no more than renting it for single nights.
 6. Only a venue speaks for its shows, and only a firm for its lines. Neither sees a rival's replies
    or prices, and nobody sees another tour.
@@ -35,6 +57,8 @@
 - A rental line serves every show from its first day to its last, even one that's booked later.
 - A line is never canceled for being surplus. The engineer sees it as spare, and decides.
 - A plan leaves out a show once its date has ended in every time zone. The gaps still list it.
+- A plan gives a venue's items first to the needs that can't be rented, and then to those that are
+  dearest to rent that night, from the firms that haven't refused it.
 - A plan counts unanswered lines as coming. It keeps gear when that costs the same as returning it,
   and rents a need's preferred model when an alternative costs the same.
 - An order is refused with `plan_changed` if its total isn't the plan's, or if the list, a show, an

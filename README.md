@@ -91,7 +91,7 @@ hold for every answer that's worked out. That one always comes is only tested.
 - A line begins and ends at shows with a gap. Once a plan's lines are counted, planning again orders
   nothing.
 - No unit is kept for more than it would cost to rent that model anew, from the cheapest firm, for
-  each show with a gap that it covers.
+  each show with a gap that it covers. Here and just above, that may be a gap in any need.
 - The `cheapest` total is never above the `single_nights` one, where every unit fills a gap.
 
 **Orders** (rule 4)
@@ -110,14 +110,16 @@ hold for every answer that's worked out. That one always comes is only tested.
   leaving out canceled lines, when two spellings are one model, and copying a plan's lines into a
   reply or an order. Generated steps compare the server with a plain model (src/model.tests).
 - A need doesn't get an alternative while a better model is spare.
-- Which alternative is rented, and that one model's hires are the cheapest possible if no firm has
-  refused it. A whole plan may not be, since an alternative is chosen by its price for one night.
+- Every unit of the `cheapest` plan is needed at some show.
+- No way to rent for single nights is cheaper than `single_nights`.
+- `cheapest` is the least possible for one model that no firm has refused, and for one need that each
+  venue has all of or none. A whole plan may not be, and NOTES.md says when.
 - Nothing is ordered twice when requests race or are repeated, and a firm that's shut out is left
   with no open line.
-- Rule 6. Each role and tour reaches only what it should, and nobody writes for a venue or a firm.
-  A venue or a firm is told the same on every route, refusals included, when a rival's replies and
-  prices change (src/rivals.tests). That's one scene, in which each firm wins the same lines either
-  way. It doesn't cover timing, or the ids in NOTES.md's first question.
+- Rule 6. Each role and tour reaches only what it should, and only a venue's or a firm's own token
+  writes for it. A venue or a firm is told the same on every route, refusals included, when a rival's
+  replies and prices change (src/rivals.tests). That's one scene, in which each firm wins the same
+  lines either way. It doesn't cover timing, or the ids that NOTES.md asks about.
 - Generated sequences of requests, orders among them, get no 500.
-- The largest tour works in the built server (test/largest.py). A plan takes 2 to 3 seconds there,
+- The largest tour works in the built server (test/largest.py). A plan takes 2 to 5 seconds there,
   which the script prints but doesn't enforce.
