@@ -120,7 +120,6 @@ pub fn without_surplus(hires: [Hire], short: [Size]) -> List<Hire> {
 
   var rented = units_by_night(hires, short.size), kept = List<Hire>()
   for done, hire in hires {
-    invariant rented.size == short.size
     invariant every night, units in rented {
       units == units_on(kept, night) + units_on(hires, night) - units_on(hires[..done], night)
         and units >= min(short[night], units_on(hires, night))

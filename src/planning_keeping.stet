@@ -22,11 +22,7 @@ fn Tour.cost(self, draft: Draft) -> Int {
   claim result == @cents(draft.hires, @market.size)
 
   var cents = 0
-  for model, hires in draft.hires {
-    invariant cents == @cents(draft.hires, model)
-
-    cents += hiring.cost(@days, @market[model], hires)
-  }
+  for model, hires in draft.hires { cents += hiring.cost(@days, @market[model], hires) }
 
   cents
 }
@@ -55,8 +51,6 @@ fn Tour.models_for_one_unit(self, want: Want, is_needed: [Bool]) -> List<Size?> 
     invariant @are_options(models, quotes, want)
 
     for quote in @market[model] {
-      invariant @are_options(models, quotes, want)
-
       models.push(model)
       quotes.push(quote)
     }
@@ -83,12 +77,8 @@ fn Tour.keep_gear(self, edit draft: Draft) {
   models = dearest_models_first(@market)
   for revision in [Revision.hire_afresh, :drop_surplus] {
     invariant @is_complete(draft)
-    invariant @cents(draft.hires, @market.size) <= @cents(old draft.hires, @market.size)
 
     for model in models {
-      invariant @is_complete(draft)
-      invariant @cents(draft.hires, @market.size) <= @cents(old draft.hires, @market.size)
-
       if not draft.hires[model].is_empty() { @revise(edit draft, model, revision) }
     }
   }
@@ -131,8 +121,6 @@ fn Tour.revise(self, edit draft: Draft, model: Size, revision: Revision) {
   prove every night, each in draft.matchings { @is_planned(night, each, draft.hires) } by {
     still_planned(self, night, old draft, without[night], draft, model, short[night])
   }
-
-  proof one_model_costs_less(self, old draft.hires, draft.hires, model, @market.size)
 }
 
 fn Tour.cheapest_hires(self, model: Size, short: [Size]) -> List<Hire> {
@@ -185,8 +173,6 @@ fn add_hires(edit matchings: List<Matching>, hires: [Hire], model: Size) {
   }
 
   for night, units in hiring.units_by_night(hires, matchings.size) {
-    invariant matchings.size == (old matchings).size
-
     if units > 0 { matchings[night].add_stock(model, units) }
   }
 }

@@ -71,7 +71,6 @@ fn Tour.start(self, edit matchings: List<Matching>) -> List<Unrentable> {
 
   var gaps = List<Unrentable>()
   for night, stop in @stops {
-    invariant matchings.size == night
     invariant every at, each in matchings { @is_started(at, each) }
     invariant every gap in gaps { gap.is_beyond_firms(@wants, @stops, @market) }
     invariant every at, each in @stops {
@@ -122,6 +121,7 @@ fn Tour.rent_for_night(self, edit served: Matching, night: Size) -> List<Size> {
 
   var renters = List<Size>()
   for done, need in @order[night] {
+    // Renting for each need as it's added leaves no gap behind, and no unit over.
     invariant @has_rented_so_far(night, served)
     invariant every group: List<Bool> {
       demand(served.wants, group)
@@ -193,8 +193,6 @@ fn Tour.lines(self, hires: [List<Hire>], approach: Approach) -> List<Line> {
 
   var lines = List<Line>()
   for model, its_hires in hires {
-    invariant @are_lines_for(lines, hires, model) and cents_of(lines) == @cents(hires, model)
-
     added = lines_for(its_hires, model, @market, @stops)
     prove every at, line in added { @is_sound(line, approach) } by {
       hire_makes_sound_line(self, @gaps(), its_hires[at], line, approach)

@@ -152,8 +152,3 @@ pub proof fn more_nights_cost_more(
 
   if count > 0 { more_nights_cost_more(short, more, quotes, span, count - 1) }
 }
-
-pub proof fn hired_from_some_firm(quotes: [Quote], hires: [Hire], night: Int) {
-  require every hire in hires { is_on_offer(quotes, hire.span) }
-  claim units_on(hires, night) == 0 or quotes.any(quote => quote.can_do(night))
-}

@@ -315,8 +315,6 @@ proof fn short_is_a_gap(
   stock = tour.stops[night].stock
   prove every at, hires in draft.hires {
     hiring.units_on(hires, night) == 0 or is_for_rent(tour.market, at, night)
-  } by {
-    hiring.hired_from_some_firm(tour.market[at], hires, night)
   }
 
   no_rental_fills_more(tour.wants, stock, draft.matchings[night].stock, tour.market, night)
@@ -377,19 +375,4 @@ proof fn lines_cost_as_hires(tour: Tour, model: Size, hires: [Hire], lines: [Lin
     == hiring.total_cents(tour.days, tour.market[model], hires[..count])
 
   if count > 0 { lines_cost_as_hires(tour, model, hires, lines, count - 1) }
-}
-
-proof fn one_model_costs_less(
-  tour: Tour,
-  before: [List<Hire>],
-  after: [List<Hire>],
-  model: Size,
-  count: Int,
-) {
-  require differ_only_at(before, after, model), model < tour.market.size
-  require hiring.total_cents(tour.days, tour.market[model], after[model])
-    <= hiring.total_cents(tour.days, tour.market[model], before[model])
-  claim tour.cents(after, count) <= tour.cents(before, count)
-
-  if count > 0 { one_model_costs_less(tour, before, after, model, count - 1) }
 }

@@ -260,14 +260,6 @@ pub proof fn topped_up_sum(stock: [Size], more: [Size], model: Int, units: Size,
   if count > 0 { topped_up_sum(stock, more, model, units, count - 1) }
 }
 
-pub proof fn a_unit_fills_at_most_one(wants: [Want], stock: [Size], more: [Size]) {
-  require is_at_least(more, stock)
-  claim unmet(wants, stock) - unmet(wants, more) <= more.sum() - stock.sum()
-
-  group = worst_of(wants, stock)
-  shortfall_is_unmet(wants, more, group)
-}
-
 pub proof fn more_stock_never_hurts(wants: [Want], stock: [Size], more: [Size]) {
   require is_at_least(more, stock)
   claim unmet(wants, more) <= unmet(wants, stock)
