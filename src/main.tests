@@ -28,7 +28,7 @@ fn fill_tour(engineer: Party, name: Str) -> Customer {
   firm = engineer.invite("firm", "{name} hire")
   rival_venue = engineer.invite("venue", "{name} club")
   rival_firm = engineer.invite("firm", "{name} rentals")
-  spare = engineer.invite("engineer", "{name} spare")
+  spare = scenes.appoint(engineer.tour, "{name} spare")
 
   _ = engineer.send_list([need("{name} vocal", 3, ["{name} mic", "{name} other mic"])])
   for date in ["2027-04-01", "2027-04-02"] {
@@ -112,7 +112,7 @@ fn with_open_tours(scene: fn()) {
 
 fn set_up_open_tour(name: Str) -> Customer {
   position = access_test.names.find(name) else panic("the search uses the access test's names")
-  fill_tour(scenes.appoint(10_000_001 + position, name), name)
+  fill_tour(scenes.appoint("/tours/{10_000_001 + position}", name), name)
 }
 
 test "no sequence of requests gets a 500" (seed: request_search.Seed) {

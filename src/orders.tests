@@ -56,7 +56,7 @@ test "when two engineers order at once, only one order is placed" {
   set_time_limit(5m)
   with_server(() => {
     tour = short_tour()
-    engineers = [tour.engineer, tour.engineer.invite("engineer", "bo")]
+    engineers = [tour.engineer, scenes.appoint(tour.engineer.tour, "bo")]
     statuses =
       simulate(only: [], () => tasks.map_index(2, at => engineers[at].order(8000).status()))
     expect statuses.sorted() == [201, 409]

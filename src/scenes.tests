@@ -55,17 +55,28 @@ fn party_from(added: Reply, tour: Str, name: Str) -> Party {
 
 // Opens a tour, and returns its engineer.
 pub fn open_tour(name: Str = "ann") -> Party {
-  appoint(admin().post("/tours", json.object().put("name", name).finish()).int_at("id"), name)
+  id = admin().post("/tours", json.object().put("name", name).finish()).int_at("id")
+  appoint("/tours/{id}", name)
 }
 
-pub fn appoint(tour_id: Int, name: Str) -> Party {
-  tour = "/tours/{tour_id}"
+// `tour` is the tour's path.
+pub fn appoint(tour: Str, name: Str) -> Party {
   party_from(admin().post("{tour}/engineers", json.object().put("name", name).finish()), tour, name)
 }
 
 pub fn Party.invite(self, role: Str, name: Str) -> Party {
   body = json.object().put("name", name).put("role", role).finish()
   party_from(@post("/parties", body), @tour, name)
+}
+
+// Returns the other party with its new token.
+pub fn Party.reissue(self, other: Party) -> Party {
+  token = @post("/parties/{other.id}/token", "").text_at("token")
+  Party { ..other, client: with_token(other.client.name, token) }
+}
+
+pub fn Party.shut_out(self, other: Party) {
+  expect @delete("/parties/{other.id}/token").status() == 204
 }
 
 pub data Need is Json {
