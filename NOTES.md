@@ -1,10 +1,6 @@
 # Notes
 
 ## Open questions about the spec
-- **Should an engineer be able to act as someone else?** An engineer sees each token that they issue,
-  so they can confirm gear in a venue's or a firm's name. Those tokens, even another engineer's, still
-  work after their issuer is shut out, until each is replaced. Ending them too would lock out every
-  venue that they invited. The alternative is for parties to have secrets of their own.
 - **Does `cheapest` have to be the least possible?** It's taken not to, since the spec only asks for a
   comparison, and an exact answer needs a search with no useful bound on its time. It can miss so:
   - A need rents one model a night, chosen for its first unit. For gaps of 1, 11 and 1 on three days,
@@ -45,10 +41,13 @@
    or prices, and nobody sees another tour.
 7. A line starts unanswered, and is never deleted. Its firm can lower an answer but not raise it, and
    a canceled line is never confirmed or revived, since those units may have been ordered elsewhere.
+8. Once an engineer is shut out, no token that they issued works, apart from those from before
+   issuers were recorded.
 
 ## Other rules
 - Nothing is mailed. Venues and firms read the list and their orders with their own tokens.
 - A token works for one tour. A party's role never changes.
+- An engineer who's shut out can't be given a token again. The admin appoints them anew.
 - Models are matched by name, ignoring case and spaces at either end. "SM 58" isn't "SM58".
 - A list can't repeat a label, name a model twice in one need, or have one model under two kinds.
 - A need's units can be filled by a mix of the models that it accepts.
@@ -66,9 +65,9 @@
 - An order's total leaves out canceled lines, and units that the firm has refused.
 - A firm that confirms less than a whole line isn't asked for that model on that line's dates again,
   unless the engineer cancels the line.
-- Shutting a party out leaves its offers and confirmations standing. A firm's unanswered lines are
-  canceled, and its rates aren't used until it has a token again.
-- A tour can have 100 needs, 300 shows, 500 venues, 25 parties in each other role and 50,000 lines,
-  counting parties that are shut out and lines that are canceled. The admin can add more engineers.
+- A party that loses its token keeps its offers and confirmations. A firm's rates aren't used until
+  it has a token again. Its unanswered lines are canceled only when the firm itself is shut out.
+- A tour can have 100 needs, 300 shows, 500 venues, 25 managers, 25 firms and 50,000 lines, counting
+  parties that are shut out and lines that are canceled. The admin can add any number of engineers.
 - A need can have 999 units and 7 alternatives, a show 9,999 units each of 500 models, and a firm
   800 rates of up to 10,000,000 cents. A name has up to 100 characters, and a request 512 KiB.

@@ -47,9 +47,9 @@ The admin has `POST /tours`, `GET /tours` and `POST /tours/:tour/engineers`. The
 
 | Route | Who | What it does |
 |-|-|-|
-| `POST /parties` | engineer | Adds a party, and shows its token once |
+| `POST /parties` | engineer | Adds a manager, a venue or a firm, and shows its token once |
 | `GET /parties` | crew | Lists them |
-| `POST`, `DELETE /parties/:id/token` | engineer | Replaces a party's token, or shuts it out |
+| `POST`, `DELETE /parties/:id/token` | engineer | Replaces a party's token, unless it's another engineer's, or shuts any party out |
 | `PUT /list` | engineer | Sends the whole list, most important need first. A `kind` is `microphone`, `monitor` or `channel` |
 | `GET /list` | everyone | The latest list |
 | `POST /shows`, `DELETE /shows/:id` | engineer | Books or removes a date |
@@ -69,6 +69,25 @@ The admin has `POST /tours`, `GET /tours` and `POST /tours/:tour/engineers`. The
 An error is `{"error": …}`, with a `code` if a client can act on it. The lists of tours and orders
 come in pages, so pass one's `next` as `?after=`. A write may have an `Idempotency-Key` header,
 unless it issues a token. `GET /healthz` needs no token. NOTES.md has the finer rules and the limits.
+
+## Handing a tour over
+Only the admin makes an engineer. Shutting one out also ends each token that they issued, and those
+parties show `has_token: false` until an engineer issues them new ones. To hand over with no break:
+
+1. The admin appoints the successor, by `POST /tours/:tour/engineers`.
+2. The successor replaces the token of each manager, venue and firm, by `POST /parties/:id/token`,
+   and hands the new ones out. A replacement is issued by whoever asked for it.
+3. The successor shuts the old engineer out, by `DELETE /parties/:id/token`.
+
+If it can't wait, shut them out first. Offers, confirmations and unanswered lines all stand, but no
+plan uses a firm until it has a token again. Replacing your own token ends no other.
+
+There are two limits:
+- An engineer who's still on the tour is trusted with the tokens that they issue. They see each one,
+  so they could reply for a venue, or confirm a line for a firm.
+- Tokens from before the server recorded issuers work until they're replaced or their own party is
+  shut out. On a tour that old, replace every one, and shut out any engineer whose token the old
+  engineer may have seen.
 
 ## What's proved
 The proofs start from the rows that were read, and end at the values that are sent or saved. They
@@ -104,6 +123,8 @@ hold for every answer that's worked out. That one always comes is only tested.
   if any has changed. Postgres's serializable transactions keep that true until the commit.
 - The database refuses any commit, from any route, that raises or erases a firm's answer, answers or
   revives a line that was already canceled, adds a line that's already answered, or deletes a line.
+- It also refuses one that leaves a party with a token whose recorded issuer is shut out (rule 8), or
+  that records one engineer as the issuer of another's.
 
 ## What's only tested
 - Reading and writing rows, and the JSON of replies. That includes which shows and rates are read,
@@ -120,6 +141,8 @@ hold for every answer that's worked out. That one always comes is only tested.
   writes for it. A venue or a firm is told the same on every route, refusals included, when a rival's
   replies and prices change (src/rivals.tests). That's one scene, in which each firm wins the same
   lines either way. It doesn't cover timing, or the ids that NOTES.md asks about.
+- Who may issue a token, and that its issuer is recorded. Generated steps try every token that was
+  ever shown (src/tokens.tests). A request that's held open fails if its token has ended meanwhile.
 - Generated sequences of requests, orders among them, get no 500.
 - The largest tour works in the built server (test/largest.py). A plan takes 2 to 5 seconds there,
   which the script prints but doesn't enforce.

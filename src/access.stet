@@ -16,24 +16,30 @@ import server/verbs
 
 // The admin runs the service, and is the library's only staff.
 pub const admin_rank = 1
-const admin_id: Str = "0"  // Parties are numbered from 1.
+
+// Who sent a request, and the hash of the token that a party sent it with.
+pub type Bearer { id: Int, token_hash: [u8; 32]? }
+
+const the_admin = Bearer { id: 0, token_hash: none }  // Parties are numbered from 1.
+
+fn account_id(bearer: Bearer) -> Text { "{bearer.id}" }
 
 data TokenOwner is Row { id: Int }
 
 // The admin's token is a setting. A party's is stored, as its hash.
-pub fn sign_in(request: http.SignInRequest, admin_token: keys.Key) -> auth.SignIn<Text> {
+pub fn sign_in(request: http.SignInRequest, admin_token: keys.Key) -> auth.SignIn<Bearer> {
   proof = auth.verify_key("ADMIN_TOKEN", request.bearer(), admin_token) catch e {
     return auth.key_unavailable(e)
   }
 
   if proof is not none {
-    return auth.by_proof_lookup(proof, _ => :found(copy admin_id, admin_rank))
+    return auth.by_proof_lookup_with_id(proof, _ => :found(the_admin, admin_rank), account_id)
   }
 
-  auth.by_hash(request.bearer(), hash => {
+  auth.by_hash_with_id(request.bearer(), hash => {
     owner = Parties.whole().find_by_token<TokenOwner>("token_hash", hash) else return :unknown
-    :found("{owner.id}", 0)
-  })
+    :found(Bearer { id: owner.id, token_hash: hash }, 0)
+  }, account_id)
 }
 
 // ## Callers
@@ -46,13 +52,16 @@ pub Role is Row
 pub check Member { tour: owned.TenantOf<Tour>, pub readonly id: Int, role: Role }
 
 pub data InTour { tour: Int }
-data Membership is Row { id: Int, role: Role }
+data Membership is Row { id: Int, role: Role, token_hash: [u8; 32]? }
 
-pub Member is verbs.Caller<Text> {
+pub Member is verbs.Caller<Bearer> {
   checks = ["party to the tour"]
 
-  fn admit(take by: SignedIn<Text>, given: InTour, edit tx: Tx) -> Member {
+  fn admit(take by: SignedIn<Bearer>, given: InTour, edit tx: Tx) -> Member {
     (tour, found) = Parties.admit_in(edit tx, by.owner(), "{given.tour}")
+
+    // The token may have ended since the request signed in, and the party been given another.
+    if by.id.token_hash != found.token_hash { fail error.new(401, "sign in to do this") }
     Member { tour, id: found.id, role: found.role }
   }
 }
@@ -78,7 +87,7 @@ Tours is tables.OfTenant {
   tenant_column = "id"
 }
 
-pub fn all_tours(admin: Staff<Text>) -> sql.Writable<Tours, sql.Everyone> {
+pub fn all_tours(admin: Staff<Bearer>) -> sql.Writable<Tours, sql.Everyone> {
   Tours.whole().for_staff(admin)
 }
 
@@ -99,7 +108,7 @@ Parties is tables.Admits {
   admits_if = "token_hash is not null"
 }
 
-pub fn all_parties(admin: Staff<Text>) -> sql.Writable<Parties, sql.Everyone> {
+pub fn all_parties(admin: Staff<Bearer>) -> sql.Writable<Parties, sql.Everyone> {
   Parties.whole().for_staff(admin)
 }
 

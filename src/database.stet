@@ -126,5 +126,27 @@ pub Migrations is db.Schema {
       "not old.is_canceled or (new.is_canceled and new.confirmed is not distinct from old.confirmed)",
     ),
     db_rules.on_delete("line_is_kept", "rental_line", "false"),
+
+    // This is the engineer who issued the party's latest token. It's null for the admin's, and for
+    // those from before this step.
+    db.step(
+      "add_token_issuers",
+      """
+        alter table party
+          add issued_by bigint,
+          add foreign key (tour_id, issued_by) references party (tour_id, id),
+          add constraint engineer_holds_own_token
+            check (role <> 'engineer' or issued_by is null or issued_by = id);
+        create index party_by_issuer on party (issued_by)
+        """,
+    ),
+    db_rules.always(
+      "token_ends_with_issuer",
+      "party",
+      """
+        token_hash is null or not exists (
+          select 1 from party issuer where issuer.id = party.issued_by and issuer.token_hash is null)
+        """,
+    ),
   ]
 }

@@ -3,7 +3,9 @@ import keys
 import sql
 import server/scenarios
 import server/test_db
-import ./scenes { short_tour, with_server }
+import ./database
+import ./main
+import ./scenes { appoint, short_tour, with_server }
 
 with scenarios, Keys, keys.KeyChecks = scenes.test_keys()
 
@@ -60,4 +62,48 @@ test "a line can't be added already confirmed, or be deleted" {
     expect copied.contains("line_starts_unanswered")
     expect outcome("delete from rental_line where id = 3").contains("line_is_kept")
   })
+}
+
+// Party 1 is the engineer who added the venue and the firm, and party 4 is another engineer.
+test "a token can't outlast its issuer's, and no engineer can issue another's" {
+  with_server(() => {
+    expect appoint(short_tour().engineer.tour, "bo").id == 4
+    expect outcome("update party set token_hash = null where id = 1")
+      .contains("token_ends_with_issuer")
+    expect outcome("update party set issued_by = 1 where id = 4") == "a value is invalid"
+    expect outcome("update party set issued_by = 4 where id = 4") == "saved"
+
+    expect outcome("update party set token_hash = null where id = 4") == "saved"
+    expect outcome("update party set issued_by = 4 where id = 2").contains("token_ends_with_issuer")
+  })
+}
+
+test "a token from before issuers were recorded works until it's replaced or its party is shut out" {
+  before = database.Migrations.steps[..14]  // up to add_token_issuers
+  inserts: List<Sql> = [
+    "insert into tour (name) values ('Spring')",
+    """
+      insert into party (tour_id, role, name, token_hash) values
+        (1, 'engineer', 'ann', sha256('old token of ann')),
+        (1, 'engineer', 'bo', sha256('old token of bo')),
+        (1, 'venue', 'hall', sha256('old token of hall')),
+        (1, 'firm', 'north', sha256('old token of north'))
+      """,
+  ]
+
+  test_db.run(main.main, before, inserts: inserts, () => {
+    (ann, bo) = (old_party(1, "ann"), old_party(2, "bo"))
+    (hall, north) = (old_party(3, "hall"), old_party(4, "north"))
+    renewed = ann.reissue(north)
+    bo.shut_out(ann)
+    expect [ann, bo, hall, north, renewed].map(party => party.get("/list").status())
+      == [401, 200, 200, 401, 401]
+
+    bo.shut_out(hall)
+    expect hall.get("/list").status() == 401
+  })
+}
+
+fn old_party(id: Int, name: Str) -> scenes.Party {
+  scenes.Party { id, tour: "/tours/1", client: scenes.with_token(name, "old token of {name}") }
 }

@@ -5,14 +5,14 @@ import time { Date }
 import server/db { Tx }
 import server/http
 import server/verbs { Verbs }
-import ./access { Member }
+import ./access { Bearer, Member }
 import ./matching { Share }
 import ./needs { Kind, Need }
 import ./shows { Show }
 import ./stock
 import ./supplies { Supplies, read_supplies, whole_tour }
 
-pub fn add_routes(edit router: http.Router<Text>) {
+pub fn add_routes(edit router: http.Router<Bearer>) {
   router.with(whole_tour, group => group.read("GET /tours/:tour/gaps", list_gaps))
   router.query("GET /tours/:tour/shows/:id/assignment", show_assignment)
 }

@@ -6,11 +6,11 @@ import time { Date }
 import server/db { Tx }
 import server/http
 import server/verbs { Verbs }
-import ./access { Member }
+import ./access { Bearer, Member }
 import ./catalog { Catalog }
 import ./stock { Rental }
 
-pub fn add_routes(edit router: http.Router<Text>) {
+pub fn add_routes(edit router: http.Router<Bearer>) {
   router.change("PUT /tours/:tour/lines/:id/answer", answer)
   router.change("DELETE /tours/:tour/lines/:id", cancel)
 }

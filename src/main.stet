@@ -8,7 +8,7 @@ import system
 import server/config
 import server/db { Db }
 import server/http
-import ./access
+import ./access { Bearer }
 import ./catalog
 import ./database
 import ./fields
@@ -44,7 +44,7 @@ claim never uses fields.model_key except [
   catalog.Catalog.new,
 ]
 
-fn add_routes(edit router: http.Router<Text>) {
+fn add_routes(edit router: http.Router<Bearer>) {
   tours.add_routes(edit router)
   parties.add_routes(edit router)
   needs.add_routes(edit router)

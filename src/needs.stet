@@ -5,10 +5,10 @@ import sql { Row }
 import server/db { Tx }
 import server/http
 import server/verbs { Verbs }
-import ./access { Member }
+import ./access { Bearer, Member }
 import ./fields { Model, Name, has_repeats, model_key }
 
-pub fn add_routes(edit router: http.Router<Text>) {
+pub fn add_routes(edit router: http.Router<Bearer>) {
   router.change("PUT /tours/:tour/list", send_list)
   router.query("GET /tours/:tour/list", show_list)
 }

@@ -6,13 +6,13 @@ import server/db { Tx }
 import server/http
 import server/row
 import server/verbs { Verbs }
-import ./access { Member }
+import ./access { Bearer, Member }
 import ./catalog { Catalog }
 import ./fields { Model, has_repeats, model_key }
 import ./shows { Show }
 import ./stock { Night }
 
-pub fn add_routes(edit router: http.Router<Text>) {
+pub fn add_routes(edit router: http.Router<Bearer>) {
   router.change("PATCH /tours/:tour/shows/:id/offers", reply)
   router.query("GET /tours/:tour/shows/:id/offers", list_offers)
 }

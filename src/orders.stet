@@ -8,12 +8,12 @@ import server/http { Created }
 import server/owned
 import server/row
 import server/verbs { Verbs }
-import ./access { Member }
+import ./access { Bearer, Member }
 import ./lines { Line }
 import ./planning { Approach, Plan }
 import ./proposal { Outlook }
 
-pub fn add_routes(edit router: http.Router<Text>) {
+pub fn add_routes(edit router: http.Router<Bearer>) {
   router.with(http.Options { cpu: 15s }, group => {
     group.change_after("POST /tours/:tour/orders", draft_orders, place_orders)
   })

@@ -152,7 +152,7 @@ test "a request that's held open with an ended token fails, even once the party 
       },
     )
 
-    expect reply.status() == 401
+    expect reply.status() == 401 and reply.body == north.get("/list").body
     expect bo.missing() == ["1 Lead, 1 Snare"]
   })
 }

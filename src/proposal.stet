@@ -4,7 +4,7 @@ import time { Date }
 import server/db { Tx }
 import server/http
 import server/verbs { Verbs }
-import ./access { Member }
+import ./access { Bearer, Member }
 import ./hiring { Quote }
 import ./planning { Approach, Plan, Stop }
 import ./rates { CurrentRate }
@@ -12,7 +12,7 @@ import ./shows
 import ./stock { Rental }
 import ./supplies { Supplies, read_supplies, whole_tour }
 
-pub fn add_routes(edit router: http.Router<Text>) {
+pub fn add_routes(edit router: http.Router<Bearer>) {
   router.with(whole_tour, group => group.read("GET /tours/:tour/plan", show_plan))
 }
 

@@ -7,10 +7,10 @@ import server/db { Tx }
 import server/http { Created }
 import server/row
 import server/verbs { Verbs }
-import ./access { Member }
+import ./access { Bearer, Member }
 import ./fields { Added }
 
-pub fn add_routes(edit router: http.Router<Text>) {
+pub fn add_routes(edit router: http.Router<Bearer>) {
   router.change("POST /tours/:tour/shows", add_show)
   router.query("GET /tours/:tour/shows", list_shows)
   router.change("DELETE /tours/:tour/shows/:id", cancel_show)

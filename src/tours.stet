@@ -6,17 +6,17 @@ import server/http { Created, Staff }
 import server/owned
 import server/row
 import server/verbs { Verbs }
-import ./access
+import ./access { Bearer }
 import ./fields { Added, Name }
 
-pub fn add_routes(edit router: http.Router<Text>) {
+pub fn add_routes(edit router: http.Router<Bearer>) {
   router.change("POST /tours", add_tour)
   router.read("GET /tours", list_tours)
 }
 
 data NewTour is Json { name: Name }
 
-fn add_tour(admin: Staff<Text>, edit tx: Tx, new: NewTour) -> Created<Added> {
+fn add_tour(admin: Staff<Bearer>, edit tx: Tx, new: NewTour) -> Created<Added> {
   Created(
     row.required(
       tx.execute_one<Added>(
@@ -28,6 +28,6 @@ fn add_tour(admin: Staff<Text>, edit tx: Tx, new: NewTour) -> Created<Added> {
 
 data Tour is Json, Row { id: Int, name: Text }
 
-fn list_tours(admin: Staff<Text>, paging: owned.Wanted<100>) -> Page<Tour> {
+fn list_tours(admin: Staff<Bearer>, paging: owned.Wanted<100>) -> Page<Tour> {
   db.page<Tour>(access.all_tours(admin), "id", paging.page())
 }
