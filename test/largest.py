@@ -2,33 +2,13 @@
 """Takes the largest tour that the limits allow through the built server, from list to orders."""
 import concurrent.futures
 import datetime
-import json
-import os
 import random
-import subprocess
 import time
-import urllib.error
-import urllib.request
+
+from service import call, open_tour, running
 
 NEEDS, CHOICES, SHOWS, OFFERS, FIRMS = 100, 8, 300, 500, 25
-ADMIN = "an-admin-token-for-this-script"
 rng = random.Random(1)
-
-
-def call(token, method, path, body=None, status=(200, 201, 204)):
-    request = urllib.request.Request(
-        os.environ["URL"] + path,
-        method=method,
-        data=None if body is None else json.dumps(body, ensure_ascii=False).encode(),
-        headers={"authorization": f"Bearer {token}", "content-type": "application/json"},
-    )
-    try:
-        reply = urllib.request.urlopen(request, timeout=60)
-    except urllib.error.HTTPError as refusal:
-        reply = refusal
-    text = reply.read()
-    assert reply.status in status, f"{method} {path}: {reply.status} {text[:300]}"
-    return json.loads(text) if text else None
 
 
 def timed(token, method, path, body=None):
@@ -45,16 +25,6 @@ def model(number):
 def wide_model(number):
     """This character has four bytes, and its key has twelve, so it's slow to compare and to save."""
     return str(number).ljust(100, "\N{MUSICAL SYMBOL EIGHTH NOTE}")
-
-
-def open_tour():
-    tour = f"/tours/{call(ADMIN, 'POST', '/tours', {'name': 'Long'})['id']}"
-    engineer = call(ADMIN, "POST", f"{tour}/engineers", {"name": "Ann"})["token"]
-
-    def invite(role):
-        return call(engineer, "POST", f"{tour}/parties", {"name": role, "role": role})
-
-    return tour, engineer, invite
 
 
 def try_tour(model_count):
@@ -135,22 +105,7 @@ def try_most_lines():
     assert call(engineer, "POST", f"{tour}/orders", choice, [409])["code"] == "too_many_lines"
 
 
-def wait_until_up():
-    for _ in range(300):
-        try:
-            return urllib.request.urlopen(os.environ["URL"] + "/healthz").read()
-        except OSError:
-            time.sleep(0.1)
-    raise SystemExit("the server didn't start")
-
-
-with open("server.log", "w") as log:
-    server = subprocess.Popen([os.environ["PROGRAM"]], env={**os.environ, "ADMIN_TOKEN": ADMIN}, stderr=log)
-try:
-    wait_until_up()
+with running():
     try_tour(model_count=NEEDS * CHOICES)
     try_tour(model_count=NEEDS)
     try_most_lines()
-finally:
-    server.terminate()
-    server.wait()

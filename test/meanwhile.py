@@ -1,0 +1,183 @@
+#!/usr/bin/env python3
+"""Places orders while others write. Holding one up takes a real lock, which a scene can't keep."""
+import concurrent.futures
+import itertools
+import os
+import subprocess
+import threading
+import time
+
+from service import ADMIN, call, open_tour, running
+
+TOTAL = 11000
+
+
+def need(model):
+    return {"label": model, "kind": "microphone", "quantity": 1, "model": model}
+
+
+class Tour:
+    """Hall has the SM57 on April 1 to 20, and North is cheapest for the SM58. Ann added them all."""
+
+    def __init__(self):
+        self.path, self.ann, invite = open_tour()
+        self.bo = call(ADMIN, "POST", f"{self.path}/engineers", {"name": "Bo"})["token"]
+        self.hall, self.north, self.south = invite("venue"), invite("firm"), invite("firm")
+        self.send_list("SM58", "SM57")
+        self.shows = [self.book(day) for day in range(1, 21)]
+        for show in self.shows:
+            self.offer("SM57", 1, show)
+        self.quote(self.north, SM58=(1000, 500))
+        self.quote(self.south, SM58=(2000, 500))
+
+    def as_ann(self, method, path, body=None):
+        return call(self.ann, method, self.path + path, body)
+
+    def send_list(self, *models):
+        self.as_ann("PUT", "/list", {"needs": [need(model) for model in models]})
+
+    def book(self, day):
+        return self.as_ann("POST", "/shows", {"date": f"2035-04-{day:02}", "venue_id": self.hall["id"]})["id"]
+
+    def offer(self, model, quantity, show=None):
+        offers = [{"model": model, "quantity": quantity}]
+        call(self.hall["token"], "PATCH", f"{self.path}/shows/{show or self.shows[0]}/offers", {"offers": offers})
+
+    def quote(self, firm, **prices):
+        rates = [{"model": model, "handling_cents": handling, "day_cents": day}
+                 for model, (handling, day) in prices.items()]
+        call(firm["token"], "PUT", f"{self.path}/rates", {"rates": rates})
+
+    def shut_out_ann(self):
+        self.as_ann("DELETE", f"/parties/{self.as_ann('GET', '/parties')['parties'][0]['id']}/token")
+
+    def order(self, token):
+        return call(token, "POST", f"{self.path}/orders", {"total_cents": TOTAL}, [201, 409])
+
+    def lines(self):
+        orders = call(self.bo, "GET", f"{self.path}/orders")["items"]
+        return [line for order in orders
+                for line in call(self.bo, "GET", f"{self.path}/orders/{order['id']}")["lines"]]
+
+
+def try_busy_tour():
+    tour, done = Tour(), threading.Event()
+
+    def repeat(write):
+        for turn in itertools.count():
+            write(turn)
+            if done.is_set():
+                return turn
+
+    writes = [
+        lambda turn: tour.quote(tour.south, SM58=(2000 + turn, 500)),
+        lambda turn: tour.quote(tour.north, SM58=(1000, 500), D112=(turn, 500)),
+        lambda turn: tour.offer("SM57", 1 + turn % 2),
+    ]
+    refused = 0
+    with concurrent.futures.ThreadPoolExecutor(len(writes)) as pool:
+        writers = [pool.submit(repeat, write) for write in writes]
+        try:
+            for _ in range(50):
+                placed = tour.order(tour.ann).get("orders", [])
+                refused += not placed
+                for order in placed:
+                    [line] = tour.as_ann("GET", f"/orders/{order['id']}")["lines"]
+                    tour.as_ann("DELETE", f"/lines/{line['id']}")
+        finally:
+            done.set()
+    print(f"{refused} of 50 orders were refused, beside {[writer.result() for writer in writers]} writes")
+    assert refused == 0
+
+
+PSQL = ["psql", "-qAtX", "-v", "ON_ERROR_STOP=1", os.environ["DATABASE_URL"]]
+
+# An order that waits for the first lock starts its transaction again, as if it hadn't begun. One
+# that waits for the second has made its checks, and goes on.
+BEFORE_SAVING = "do 'begin perform pg_advisory_xact_lock(0); end'"
+WHILE_SAVING = "lock table rental_order in share mode"
+GATE = """
+    create function gate() returns trigger language plpgsql as $$ begin
+      if pg_try_advisory_xact_lock_shared(0) then return new; end if;
+      perform pg_advisory_xact_lock_shared(0);
+      raise serialization_failure;
+    end $$;
+    create trigger gate before insert on rental_order for each row execute function gate()
+"""
+
+
+def order_during(tour, lock, change):
+    """Bo's order is worked out, and then waits for the lock until the change has been answered."""
+    with (concurrent.futures.ThreadPoolExecutor() as pool,
+          subprocess.Popen(PSQL, stdin=subprocess.PIPE, stdout=subprocess.PIPE, text=True) as psql):
+        def ask(sql):
+            print(sql, file=psql.stdin, flush=True)
+            return psql.stdout.readline().strip()
+
+        assert ask(f"begin; {lock}; select 'held';") == "held"
+        reply = pool.submit(tour.order, tour.bo)
+        while ask("select count(*) from pg_locks where pg_backend_pid() = any(pg_blocking_pids(pid));") == "0":
+            assert not reply.done(), reply.result()
+            time.sleep(0.01)
+        change(tour)
+        assert ask("commit; select 'released';") == "released"
+    return reply.result().get("code", "placed")
+
+
+HARMLESS = {
+    "an offer that fills the gap": lambda tour: tour.offer("SM58", 1),
+    "a withdrawal": lambda tour: tour.offer("SM57", 0),
+    "a rival's cheaper rate": lambda tour: tour.quote(tour.south, SM58=(1, 1)),
+    "a rival that's shut out": lambda tour: tour.as_ann("DELETE", f"/parties/{tour.south['id']}/token"),
+    "the firm's other rates": lambda tour: tour.quote(tour.north, SM58=(1000, 500), SM57=(1, 1), D112=(1, 1)),
+    "the firm's new spelling": lambda tour: tour.quote(tour.north, sm58=(1000, 500)),
+    "the firm's new token": lambda tour: tour.as_ann("POST", f"/parties/{tour.north['id']}/token"),
+    "the same list again": lambda tour: tour.send_list("SM58", "SM57"),
+}
+OF_THE_FIRM = {
+    "a higher price": lambda tour: tour.quote(tour.north, SM58=(1000, 600)),
+    "lower handling": lambda tour: tour.quote(tour.north, SM58=(900, 500)),
+    "a rate that goes": lambda tour: tour.quote(tour.north),
+    "the firm is shut out": lambda tour: tour.as_ann("DELETE", f"/parties/{tour.north['id']}/token"),
+    "its token's issuer is shut out": Tour.shut_out_ann,
+}
+OF_THE_TOUR = {
+    "a new list": lambda tour: tour.send_list("SM57", "SM58"),
+    "a new show": lambda tour: tour.book(25),
+    "a show that's removed": lambda tour: tour.as_ann("DELETE", f"/shows/{tour.shows[5]}"),
+}
+
+
+def try_changes(changes, locks, expected):
+    for (name, change), lock in itertools.product(changes.items(), locks):
+        tour = Tour()
+        outcome = order_during(tour, lock, change), [line["unit_cents"] for line in tour.lines()]
+        assert outcome == expected, f"{name}, with `{lock}`: {outcome}"
+
+
+def try_line_changes():
+    """South has a line for the SM57 that Hall withdrew, and it's refused or canceled meanwhile."""
+    for is_refused in [True, False]:
+        tour = Tour()
+        tour.offer("SM57", 0)
+        tour.quote(tour.south, SM57=(1000, 500))
+        tour.as_ann("POST", "/orders", {"total_cents": TOTAL + 1500})
+        lines = {line["model"]: f"/lines/{line['id']}" for line in tour.lines()}
+        tour.as_ann("DELETE", lines["SM58"])
+
+        def change(tour):
+            if is_refused:
+                call(tour.south["token"], "PUT", f"{tour.path}{lines['SM57']}/answer", {"confirmed": 0})
+            else:
+                tour.as_ann("DELETE", lines["SM57"])
+
+        assert order_during(tour, BEFORE_SAVING, change) == "plan_changed" and len(tour.lines()) == 2
+
+
+with running():
+    try_busy_tour()
+    subprocess.run([*PSQL, "-c", GATE], check=True)
+    try_changes(HARMLESS, [BEFORE_SAVING, WHILE_SAVING], ("placed", [TOTAL]))
+    try_changes(OF_THE_FIRM, [BEFORE_SAVING, WHILE_SAVING], ("plan_changed", []))
+    try_changes(OF_THE_TOUR, [BEFORE_SAVING], ("plan_changed", []))
+    try_line_changes()

@@ -1,0 +1,57 @@
+"""Starts the built server and calls it, for the scripts in this folder."""
+import contextlib
+import json
+import os
+import subprocess
+import time
+import urllib.error
+import urllib.request
+
+ADMIN = "an-admin-token-for-this-script"
+
+
+def call(token, method, path, body=None, status=(200, 201, 204)):
+    request = urllib.request.Request(
+        os.environ["URL"] + path,
+        method=method,
+        data=None if body is None else json.dumps(body, ensure_ascii=False).encode(),
+        headers={"authorization": f"Bearer {token}", "content-type": "application/json"},
+    )
+    try:
+        reply = urllib.request.urlopen(request, timeout=60)
+    except urllib.error.HTTPError as refusal:
+        reply = refusal
+    text = reply.read()
+    assert reply.status in status, f"{method} {path}: {reply.status} {text[:300]}"
+    return json.loads(text) if text else None
+
+
+def open_tour():
+    tour = f"/tours/{call(ADMIN, 'POST', '/tours', {'name': 'Long'})['id']}"
+    engineer = call(ADMIN, "POST", f"{tour}/engineers", {"name": "Ann"})["token"]
+
+    def invite(role):
+        return call(engineer, "POST", f"{tour}/parties", {"name": role, "role": role})
+
+    return tour, engineer, invite
+
+
+def wait_until_up():
+    for _ in range(300):
+        try:
+            return urllib.request.urlopen(os.environ["URL"] + "/healthz").read()
+        except OSError:
+            time.sleep(0.1)
+    raise SystemExit("the server didn't start")
+
+
+@contextlib.contextmanager
+def running():
+    with open("server.log", "w") as log:
+        server = subprocess.Popen([os.environ["PROGRAM"]], env={**os.environ, "ADMIN_TOKEN": ADMIN}, stderr=log)
+    try:
+        wait_until_up()
+        yield
+    finally:
+        server.terminate()
+        server.wait()
