@@ -80,6 +80,9 @@ fn place_orders(member: Member, edit tx: Tx, draft: Draft) -> Created<Placed> {
 
   claim save_orders.calls.size <= 1
 
+  // It doesn't read the offers, so no venue can hold it up.
+  claim never uses Member.offers
+
   member.must_be_engineer()
 
   // An outlook has what's already on order, so this stops two requests ordering for the same gap.

@@ -100,3 +100,42 @@ test "a retry doesn't order twice, even if a reply is lost" {
     expect tour.firm.get("/orders").int_at("items.size") == 1
   })
 }
+
+// None of these changes the plan. The venue has a wedge at each show, and South is dearer than North.
+type Aside =
+  | spare_wedges(show: Pick, units: Pick)
+  | unlisted_offer(show: Pick, units: Pick)
+  | rival_rate(markup: Pick)
+  | other_rate(is_listed: Bool, cents: Pick)
+  | shut_out_rival
+
+type Pick = Size where it <= 2
+
+fn Aside.write(self, tour: scenes.Tour, south: Party) {
+  _ = match self {
+    :spare_wedges(show, units) => tour.venue.offer(tour.shows[show], [("M4", 1 + units)])
+    :unlisted_offer(show, units) => tour.venue.offer(tour.shows[show], [("D112", units)])
+    :rival_rate(markup) => south.quote([("SM58", 2000 + markup, 400)])
+    :other_rate(is_listed, cents) => {
+      tour.firm.quote([("sm58", 1500, 400), (if is_listed { "M4" } else { "D112" }, cents, 0)])
+    }
+    :shut_out_rival => tour.engineer.delete("/parties/{south.id}/token")
+  }
+}
+
+test "writes that leave the plan as it was never block its order" (asides: [Aside; 3]) {
+  set_time_limit(5m)
+  with_server(() => {
+    tour = short_tour()
+    south = tour.engineer.invite("firm", "South")
+    _ = south.quote([("SM58", 3000, 400)])
+    _ = tour.engineer.send_list([need("Vocal", 2, ["SM58"]), need("Wedge", 1, ["M4"], "monitor")])
+    for show in tour.shows { _ = tour.venue.offer(show, [("M4", 1)]) }
+
+    (reply, _) = simulate(only: [], () => tasks.all(() => tour.engineer.order(8000), () => {
+      for aside in asides { aside.write(tour, south) }
+    }))
+
+    expect reply.status() == 201
+  })
+}
