@@ -10,9 +10,6 @@
   - A venue's item goes to the need that's dearest for that night alone.
   - A unit that's needed can go out a show early, or come back one late, if another model that's
     being kept could have stood in there.
-- **Should any change stop an order that's being placed?** Today it does, even to a rate that the plan
-  doesn't use. So a firm or a venue that writes in a loop can block most orders until it's shut out.
-  The alternative is to check only the list, the shows, the lines and the rates that are ordered.
 - **Does the engineer agree to a total, or to the lines?** To the total. If the plan has moved to
   another firm at the same price since they looked, that's what is ordered. Refusing that would add a
   field to the API.
@@ -43,6 +40,8 @@
    a canceled line is never confirmed or revived, since those units may have been ordered elsewhere.
 8. Once an engineer is shut out, no token that they issued works, apart from those from before
    issuers were recorded.
+9. We never order twice for one gap, at a price that's no longer the firm's, or from a firm without a
+   token, however requests race.
 
 ## Other rules
 - Nothing is mailed. Venues and firms read the list and their orders with their own tokens.
@@ -60,8 +59,11 @@
   dearest to rent that night, from the firms that haven't refused it.
 - A plan counts unanswered lines as coming. It keeps gear when that costs the same as returning it,
   and rents a need's preferred model when an alternative costs the same.
-- An order is refused with `plan_changed` if its total isn't the plan's, or if the list, a show, an
-  offer, a rate or a line changes while it's being placed. A line keeps the price it was ordered at.
+- An order is refused with `plan_changed` if its total isn't that of the plan worked out for it. After
+  that, it's only if, before it's saved, the list, a show or a line changes, a rate that it orders
+  changes or goes, or a firm that it orders from loses its token. Any offer or other rate counts as
+  arriving just after the order, and so does the end of a show's date.
+- A line keeps the price it was ordered at.
 - An order's total leaves out canceled lines, and units that the firm has refused.
 - A firm that confirms less than a whole line isn't asked for that model on that line's dates again,
   unless the engineer cancels the line.

@@ -117,10 +117,13 @@ hold for every answer that's worked out. That one always comes is only tested.
 - The plan that goes to be saved has the approach and the total that the engineer gave.
 - Orders are made in only one place, and only after the check on current plans below. Lines are
   written only there, by a firm's answer, and by canceling.
+- That check is given each rate that the plan orders at, and no other. It reads no offer.
 
 ## What's checked at run time
-- An order's transaction reads the list, shows, offers, rates and lines again, and refuses the order
-  if any has changed. Postgres's serializable transactions keep that true until the commit.
+- An order's transaction reads the list, the shows, the lines and the rates that it orders again. It
+  refuses the order if any has changed, or one of its firms has no token (rule 9). Those rates and
+  tokens are locked before the commit. Transactions are serializable, so any other change that it
+  didn't see counts as coming after it.
 - The database refuses any commit, from any route, that raises or erases a firm's answer, answers or
   revives a line that was already canceled, adds a line that's already answered, or deletes a line.
 - It also refuses one that leaves a party with a token whose recorded issuer is shut out (rule 8), or
@@ -137,6 +140,8 @@ hold for every answer that's worked out. That one always comes is only tested.
   venue has all of or none. A whole plan may not be, and NOTES.md says when.
 - Nothing is ordered twice when requests race or are repeated, and a firm that's shut out is left
   with no open line.
+- Which changes refuse an order that's being placed, and that others' writes don't
+  (test/meanwhile.py, which needs `psql`).
 - Rule 6. Each role and tour reaches only what it should, and only a venue's or a firm's own token
   writes for it. A venue or a firm is told the same on every route, refusals included, when a rival's
   replies and prices change (src/rivals.tests). That's one scene, in which each firm wins the same

@@ -214,6 +214,12 @@ pub fn Member.own_rates(self) -> sql.Writable<Rates> {
   Rates.writable(@tour).restrict_to("firm_id = {@id}")
 }
 
+// Only rows that could be written can be locked. A claim in src/main.stet says who may use these.
+pub fn Member.rates_to_lock(self) -> sql.Writable<Rates> {
+  @must_be_engineer()
+  Rates.writable(@tour)
+}
+
 // ## Rental orders
 
 pub type Orders {}

@@ -36,6 +36,9 @@ claim never uses access.Member.editable_lines except [
 
 claim never uses access.Member.lines_to_answer except [lines.answer]
 
+// An engineer can lock a firm's rates, but not write them.
+claim never uses access.Member.rates_to_lock except [rates.hold]
+
 // A key is slow to work out, so that's only done for the names in one request, and for the list's.
 claim never uses fields.model_key except [
   needs.check_list,

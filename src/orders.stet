@@ -10,8 +10,12 @@ import server/row
 import server/verbs { Verbs }
 import ./access { Bearer, Member }
 import ./lines { Line }
+import ./needs { Need }
 import ./planning { Approach, Plan }
 import ./proposal { Outlook }
+import ./rates { CurrentRate }
+import ./shows { Show }
+import ./stock { Rental }
 
 pub fn add_routes(edit router: http.Router<Bearer>) {
   router.with(http.Options { cpu: 15s }, group => {
@@ -42,6 +46,48 @@ data NewLine is Row {
 // A plan that the engineer has agreed to, and what it was worked out from.
 data Draft { plan: Plan, outlook: Outlook }
 
+// What has to stay the same until a draft is saved. An offer, or a rate that it doesn't order,
+// counts as arriving just afterward. Each list is read in a fixed order, so two can be compared.
+data Basis { rates: List<CurrentRate>, list: List<Need>, shows: List<Show>, rentals: List<Rental> }
+
+fn Draft.basis(self) -> Basis {
+  supplies = @outlook.supplies
+  Basis {
+    rates: @ordered_rates(),
+    list: supplies.list,
+    shows: supplies.shows,
+    rentals: supplies.rentals,
+  }
+}
+
+fn Draft.ordered_rates(self) -> List<CurrentRate> {
+  claim every rate in result { @outlook.rates.has(rate) and @orders_at(rate) }
+  claim every rate in @outlook.rates {
+    if @orders_at(rate) { result.has(rate) }
+  }
+
+  catalog = @outlook.supplies.catalog
+  ordered = Set.of(@plan.lines.map(line => (line.firm_id, line.model)))
+  @outlook.rates.filter(
+    rate => catalog.find(rate.model_key) is some(model) and ordered.has((rate.firm_id, model))
+  )
+}
+
+spec fn Draft.orders_at(self, rate: CurrentRate) -> Bool {
+  any line in @plan.lines {
+    line.firm_id == rate.firm_id and @outlook.supplies.catalog.find(rate.model_key) == line.model
+  }
+}
+
+fn read_basis(member: Member, edit tx: Tx, outlook: Outlook, ordered: [CurrentRate]) -> Basis {
+  Basis {
+    rates: rates.read_again(member, edit tx, ordered),
+    list: needs.read_list(member, edit tx),
+    shows: shows.read_from(member, edit tx, outlook.today),
+    rentals: lines.read_rentals(member, edit tx, outlook.supplies.catalog),
+  }
+}
+
 fn plan_changed() -> error.Error {
   error.conflict("The plan has changed. Look at it again.", code: "plan_changed")
 }
@@ -71,30 +117,35 @@ fn draft_orders(
 }
 
 fn place_orders(member: Member, edit tx: Tx, draft: Draft) -> Created<Placed> {
-  // A plan is saved once, and only if this transaction has read just what it was made from.
+  // A plan is saved once, and only if this transaction has found its basis unchanged.
   claim before save_orders(_, _, saved) {
-    identical(saved, draft)
-      and last proposal.read_outlook returned current
-      and current == draft.outlook
+    identical(saved, draft) and last read_basis returned current and current == draft.basis()
   }
 
   claim save_orders.calls.size <= 1
+
+  // The rates that it orders then stay the firms' until the commit.
+  claim if succeeds { last rates.hold(_, _, draft.ordered_rates()) returned _ }
 
   // It doesn't read the offers, so no venue can hold it up.
   claim never uses Member.offers
 
   member.must_be_engineer()
 
-  // An outlook has what's already on order, so this stops two requests ordering for the same gap.
-  outlook = proposal.read_outlook(member, edit tx)
-  if outlook != draft.outlook { fail plan_changed() }
+  // A basis has what's already on order, so this stops two requests ordering for the same gap.
+  basis = draft.basis()
+  if read_basis(member, edit tx, draft.outlook, basis.rates) != basis { fail plan_changed() }
 
   line_count = row.required(tx.one<Int>("select count(*) from {member.lines()}"))
   if line_count + draft.plan.lines.size > most_lines {
     fail error.conflict("The tour has no room for that many more lines.", code: "too_many_lines")
   }
 
-  Created(Placed { orders: save_orders(member, edit tx, draft) })
+  orders = save_orders(member, edit tx, draft)
+
+  // This comes last, so that a firm needn't wait while a long order is written.
+  rates.hold(member, edit tx, basis.rates)
+  Created(Placed { orders })
 }
 
 fn save_orders(member: Member, edit tx: Tx, draft: Draft) -> List<Order> {

@@ -101,7 +101,8 @@ test "a retry doesn't order twice, even if a reply is lost" {
   })
 }
 
-// None of these changes the plan. The venue has a wedge at each show, and South is dearer than North.
+// None of these changes the plan. The venue has a wedge at each show, and South is dearer than
+// North.
 type Aside =
   | spare_wedges(show: Pick, units: Pick)
   | unlisted_offer(show: Pick, units: Pick)
@@ -132,9 +133,15 @@ test "writes that leave the plan as it was never block its order" (asides: [Asid
     _ = tour.engineer.send_list([need("Vocal", 2, ["SM58"]), need("Wedge", 1, ["M4"], "monitor")])
     for show in tour.shows { _ = tour.venue.offer(show, [("M4", 1)]) }
 
-    (reply, _) = simulate(only: [], () => tasks.all(() => tour.engineer.order(8000), () => {
-      for aside in asides { aside.write(tour, south) }
-    }))
+    (reply, _) = simulate(
+      only: [],
+      () => tasks.all(
+        () => tour.engineer.order(8000),
+        () => {
+          for aside in asides { aside.write(tour, south) }
+        },
+      ),
+    )
 
     expect reply.status() == 201
   })

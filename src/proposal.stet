@@ -16,8 +16,8 @@ pub fn add_routes(edit router: http.Router<Bearer>) {
   router.with(whole_tour, group => group.read("GET /tours/:tour/plan", show_plan))
 }
 
-// Everything that a plan depends on. It's read in a fixed order, so two can be compared.
-pub data Outlook { supplies: Supplies, rates: List<CurrentRate> }
+// Everything that a plan depends on.
+pub data Outlook { today: Date, supplies: Supplies, rates: List<CurrentRate> }
 
 // Shows have no time zone, so one is past only when its date has ended everywhere.
 fn earliest_today(now: Moment) -> Date { time.date(now - 12h) }
@@ -25,8 +25,9 @@ fn earliest_today(now: Moment) -> Date { time.date(now - 12h) }
 pub fn read_outlook(member: Member, edit tx: Tx) -> Outlook {
   member.must_be_crew()
   today = earliest_today(Clock.now())
-  upcoming = shows.read_shows(member, edit tx).filter(show => show.date >= today)
+  upcoming = shows.read_from(member, edit tx, today)
   Outlook {
+    today,
     supplies: read_supplies(member, edit tx, upcoming),
     rates: rates.read_current(member, edit tx),
   }

@@ -21,3 +21,23 @@ test "a firm replaces its own price list, which the crew sees and its rivals don
     expect engineer.quote([("SM58", 1, 1)]).status() == 403
   })
 }
+
+test "a new price list replaces the last, whichever of its rates are the same" {
+  with_server(() => {
+    north = open_tour().invite("firm", "North")
+    _ = north.quote([("A", 1, 1), ("B", 1, 1), ("C", 1, 1), ("D", 1, 1), ("E", 1, 1)])
+    expect north.quote([("A", 1, 1), ("b", 1, 1), ("C", 2, 1), ("D", 1, 2), ("F", 1, 1)]).status()
+      == 204
+
+    listed = north.get("/rates")
+    shown = List.filled_by(
+      listed.int_at("rates.size"),
+      at => (
+        listed.text_at("rates.{at}.model"),
+        listed.int_at("rates.{at}.handling_cents"),
+        listed.int_at("rates.{at}.day_cents"),
+      ),
+    )
+    expect shown == [("A", 1, 1), ("b", 1, 1), ("C", 2, 1), ("D", 1, 2), ("F", 1, 1)]
+  })
+}

@@ -53,6 +53,10 @@ pub fn read_shows(member: Member, edit tx: Tx) -> List<Show> {
   tx.all<Show>("select * from {visible_shows(member)} shown order by date")
 }
 
+pub fn read_from(member: Member, edit tx: Tx, first: Date) -> List<Show> {
+  read_shows(member, edit tx).filter(show => show.date >= first)
+}
+
 pub fn find_show(member: Member, edit tx: Tx, id: Int) -> Show {
   error.found(tx.find<Show>(visible_shows(member), id))
 }
