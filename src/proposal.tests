@@ -1,6 +1,6 @@
 import keys
 import server/scenarios { day, kill, start, wait }
-import ./scenes { lines_in, short_tour, with_server }
+import ./scenes { lines_in, need, open_tour, short_tour, with_server }
 
 with scenarios, Keys, keys.KeyChecks = scenes.test_keys()
 
@@ -40,4 +40,34 @@ test "nothing is rented for a show whose date has ended everywhere" {
     wait(3h)
     expect tour.engineer.planned() == ["1 SM58 04-02 to 04-02", "2 SM58 04-20 to 04-20"]
   })
+}
+
+test "no unit is kept for a first or last show that the others cover" {
+  with_server(() => {
+    engineer = open_tour()
+    (venue, firm) = (engineer.invite("venue", "Hall"), engineer.invite("firm", "North"))
+    _ = engineer.send_list([
+      need("Lead", 1, ["SM58"]),
+      need("Amps", 2, ["e906", "SM57"]),
+      need("Horns", 2, ["SM57", "SM58"]),
+    ])
+
+    (poorest, richest) = each(("2035-04-06", "2035-04-08"), ("2035-04-08", "2035-04-06"))
+    _ = venue.offer(engineer.book(venue, poorest).int_at("id"), [("SM58", 2)])
+    _ = venue.offer(engineer.book(venue, "2035-04-07").int_at("id"), [("SM58", 3)])
+    _ = venue.offer(engineer.book(venue, richest).int_at("id"), [("SM57", 1), ("SM58", 2)])
+    _ = firm.quote([("SM58", 1000, 500), ("SM57", 1000, 500), ("e906", 1000, 500)])
+
+    plan = engineer.get("/plan")
+    expect plan.int_at("cheapest.total_cents") == 6500
+    expect [poorest, "2035-04-07", richest].map(date => units_on(plan, date)) == [3, 2, 2]
+    expect plan.int_at("single_nights.total_cents") == 10_500 and plan.json_at("unrentable") == "[]"
+  })
+}
+
+fn units_on(plan: scenarios.Reply, date: Str) -> Int {
+  List
+    .filled_by(plan.int_at("cheapest.lines.size"), at => "cheapest.lines.{at}")
+    .filter(line => plan.text_at("{line}.first_day") <= date <= plan.text_at("{line}.last_day"))
+    .sum(line => plan.int_at("{line}.quantity"))
 }
