@@ -106,6 +106,27 @@ spec fn Line.is_called_for(self, wants: [Want], stops: [Stop], market: [List<Quo
     and has_gap_to_rent(wants, stops, market, @last_day)
 }
 
+spec fn one_less(stock: [Size], model: Int) -> [Size] {
+  range_list(0, stock.size)
+    .map(at => Size(max((stock.get(at) else 0) - if at == model { 1 } else { 0 }, 0)))
+}
+
+// Once all the lines have come, the show would lack more if it had one less of this line's model.
+spec fn Line.is_needed_at(self, stop: Stop, wants: [Want], lines: [Line]) -> Bool {
+  every stock: List<Size> {
+    if is_delivered(stock, stop, lines) {
+      unmet(wants, one_less(stock, @model)) > unmet(wants, stock)
+    }
+  }
+}
+
+// Leaving off a unit's first or last show would save nothing.
+spec fn Line.has_free_ends(self, stops: [Stop], market: [List<Quote>]) -> Bool {
+  quotes = market.get(@model) else return false
+  if @first_day == @last_day { return @unit_cents == 0 }
+  any quote in quotes { @is_quoted_by(quote, stops) and quote.day_cents == 0 }
+}
+
 // What one of the line's units would cost if it were rented anew, from the cheapest firm, for each
 // show with a gap that it covers. This counts the first `count` shows.
 spec fn Line.nightly_cents(
@@ -148,6 +169,15 @@ pub fn plan(wants: [Want], stops: [Stop], market: [List<Quote>], approach: Appro
 
   // A line begins and ends at shows that have a gap.
   claim every line in result.lines { line.is_called_for(wants, stops, market) }
+
+  // The cheapest plan never pays to start or end a unit's rental at a show that can do without it.
+  claim every line in result.lines {
+    every stop in stops {
+      if approach is :cheapest and (stop.date == line.first_day or stop.date == line.last_day) {
+        line.is_needed_at(stop, wants, result.lines) or line.has_free_ends(stops, market)
+      }
+    }
+  }
 
   // Gear is kept across shows only when that costs no more than single nights.
   claim every line in result.lines {

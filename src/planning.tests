@@ -233,6 +233,70 @@ test "every unit of a plan is needed at some show" (tours: [TightTour; 16]) {
   }
 }
 
+// Without one of the line's units, the show would lack more.
+fn Plan.needs_unit(self, line: Line, wants: [Want], show: Stop) -> Bool {
+  var fewer = @stock_at(show)
+  fewer[line.model] -= 1
+  still_missing(wants, fewer) > still_missing(wants, @stock_at(show))
+}
+
+// That includes sending it out later, sending it back earlier, and renting it for single nights.
+fn expect_no_idle_days(wants: [Want], stops: [Stop], market: [List<Quote>]) {
+  planned = plan(wants, stops, market, :cheapest)
+  for line in planned.lines {
+    nights = List
+      .filled_by(stops.size, night => Size(night))
+      .filter(
+        night => line.first_day <= stops[night].date <= line.last_day
+          and planned.needs_unit(line, wants, stops[night])
+      )
+    expect line.unit_cents <= least_for_unit(nights, stops, market[line.model])
+  }
+}
+
+// Needs that overlap, and models at about one price, so that a kept unit often stands in for
+// another.
+data CloseTour {
+  wants: [TightWant; 4],
+  stocks: [[Few; 4]; 5],
+  days_off: [Bit; 5],
+  rates: [(Few, Few); 4],
+}
+
+fn CloseTour.parts(self) -> (List<Want>, List<Stop>, List<List<Quote>>) {
+  wants = @wants.map(
+    each => want(each.extra * 2 + 2, Set.of([Size(each.model), Size(each.alternative)]).keys())
+  )
+  stops = List.filled_by(
+    5,
+    at => stop(@days_off[..=at].sum(days => days * 2 + 1), @stocks[at].map(units => Size(units))),
+  )
+
+  var market = List<List<Quote>>()
+  for (handling, day) in @rates {
+    market.push([
+      Quote {
+        firm_id: 1,
+        handling_cents: 10 + handling,
+        day_cents: day,
+        is_available: List.filled(5, true),
+      },
+      Quote { firm_id: 2, handling_cents: 4, day_cents: 6, is_available: List.filled(5, true) },
+    ])
+  }
+
+  (wants, stops, market)
+}
+
+test "no unit could be had for less at just the shows that need it" (
+  tight: [TightTour; 8],
+  close: [CloseTour; 8],
+) {
+  for (wants, stops, market) in tight.map(tour => tour.parts()) + close.map(tour => tour.parts()) {
+    expect_no_idle_days(wants, stops, market)
+  }
+}
+
 // Tries every way to have one unit at each of these nights, from any of the quotes.
 fn least_for_unit(nights: [Size], stops: [Stop], quotes: [Quote]) -> Int {
   first = nights.first() else return 0
