@@ -8,8 +8,6 @@
   - Refusals can make overlapping hires cheaper. For gaps of 1, 2 and 1, from two firms at a flat $10
     that have refused the first and the last night, the plan is $30, and $20 would do.
   - A venue's item goes to the need that's dearest for that night alone.
-  - A unit that's needed can go out a show early, or come back one late, if another model that's
-    being kept could have stood in there.
 - **Does the engineer agree to a total, or to the lines?** To the total. If the plan has moved to
   another firm at the same price since they looked, that's what is ordered. Refusing that would add a
   field to the API.
@@ -42,6 +40,7 @@
    issuers were recorded.
 9. We never order twice for one gap, at a price that's no longer the firm's, or from a firm without a
    token, however requests race.
+10. A plan never pays to start or end a unit's rental at a show that can do without it.
 
 ## Other rules
 - Nothing is mailed. Venues and firms read the list and their orders with their own tokens.
@@ -58,7 +57,8 @@
 - A plan gives a venue's items first to the needs that can't be rented, and then to those that are
   dearest to rent that night, from the firms that haven't refused it.
 - A plan counts unanswered lines as coming. It keeps gear when that costs the same as returning it,
-  and rents a need's preferred model when an alternative costs the same.
+  and rents a need's preferred model when an alternative costs the same. So a unit with no daily
+  price may start or end at a show that can do without it.
 - An order is refused with `plan_changed` if its total isn't that of the plan worked out for it. After
   that, it's only if, before it's saved, the list, a show or a line changes, a rate that it orders
   changes or goes, or a firm that it orders from loses its token. Any offer or other rate counts as

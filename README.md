@@ -102,7 +102,7 @@ hold for every answer that's worked out. That one always comes is only tested.
   counts toward `not_yet_ordered`.
 - The list of gaps has every show that was read, and just the needs that are missing something there.
 
-**Plans** (rules 4 and 5), for the whole tour and by either approach
+**Plans** (rules 4, 5 and 10), for the whole tour and by either approach
 - A plan counts what's already on order, and uses each rate that was read for a listed model.
 - Each line is at its firm's rate, and covers no show for which that firm has refused the model.
 - Once its lines have come, a show lacks only as many units as the plan calls `unrentable`. No
@@ -111,6 +111,8 @@ hold for every answer that's worked out. That one always comes is only tested.
   nothing.
 - No unit is kept for more than it would cost to rent that model anew, from the cheapest firm, for
   each show with a gap that it covers. Here and just above, that may be a gap in any need.
+- In `cheapest`, a line's first and last shows would each lack more with one unit less of its model,
+  unless leaving that show off would save nothing.
 - The `cheapest` total is never above the `single_nights` one, where every unit fills a gap.
 
 **Orders** (rule 4)
@@ -134,7 +136,8 @@ hold for every answer that's worked out. That one always comes is only tested.
   leaving out canceled lines, when two spellings are one model, and copying a plan's lines into a
   reply or an order. Generated steps compare the server with a plain model (src/model.tests).
 - A need doesn't get an alternative while a better model is spare.
-- Every unit of the `cheapest` plan is needed at some show.
+- Every unit of the `cheapest` plan is needed at some show, even one with no daily price. None could
+  be had for less, from any firm, at just the shows that need it.
 - No way to rent for single nights is cheaper than `single_nights`.
 - `cheapest` is the least possible for one model that no firm has refused, and for one need that each
   venue has all of or none. A whole plan may not be, and NOTES.md says when.

@@ -19,6 +19,12 @@ pub fn Quote.night_cents(self) -> Int { @handling_cents + @day_cents }
 pub data Span { quote: Size, first: Size, last: Size }
 pub data Hire { span: Span, units: Size }
 
+fn Span.covers(self, night: Int) -> Bool { @first <= night <= @last }
+
+fn Span.cents(self, days: [DayNumber], quotes: [Quote]) -> Int {
+  quotes[@quote].unit_cents(days[@first], days[@last])
+}
+
 pub spec fn Quote.can_do(self, night: Int) -> Bool { @is_available.get(night) == true }
 
 pub spec fn is_on_offer(quotes: [Quote], span: Span) -> Bool {
@@ -86,14 +92,35 @@ pub spec fn pays_its_way(days: [DayNumber], short: [Size], quotes: [Quote], span
   span_cents(days, quotes, span) <= nightly_cents(short, quotes, span, short.size)
 }
 
+pub spec fn is_sound(days: [DayNumber], short: [Size], quotes: [Quote], span: Span) -> Bool {
+  is_on_offer(quotes, span)
+    and is_called_for(short, span)
+    and pays_its_way(days, short, quotes, span)
+}
+
+pub spec fn is_ascending(days: [DayNumber]) -> Bool {
+  every later in 0..days.size {
+    every earlier in 0..later { days[earlier] < days[later] }
+  }
+}
+
+// Leaving off the span's first or last night would save nothing.
+pub spec fn has_free_ends(quotes: [Quote], span: Span) -> Bool {
+  quote = quotes.get(span.quote) else return false
+  quote.day_cents == 0 and (span.first < span.last or quote.handling_cents == 0)
+}
+
+// Neither the span's first night nor its last has more than it's short of.
+pub spec fn has_tight_ends(hires: [Hire], short: [Size], span: Span) -> Bool {
+  units_on(hires, span.first) <= (short.get(span.first) else 0)
+    and units_on(hires, span.last) <= (short.get(span.last) else 0)
+}
+
 pub fn cost(days: [DayNumber], quotes: [Quote], hires: [Hire]) -> Int {
   claim result == total_cents(days, quotes, hires)
 
   var cents = 0
-  for hire in hires {
-    span = hire.span
-    cents += hire.units * quotes[span.quote].unit_cents(days[span.first], days[span.last])
-  }
+  for hire in hires { cents += hire.units * hire.span.cents(days, quotes) }
 
   cents
 }
@@ -125,7 +152,7 @@ pub fn without_surplus(hires: [Hire], short: [Size]) -> List<Hire> {
         and units >= min(short[night], units_on(hires, night))
     }
 
-    surplus = take_surplus(edit rented, hire, short)
+    surplus = take_surplus(edit rented, hire, [], short)
     if surplus < hire.units {
       kept.push(Hire { span: hire.span, units: hire.units - surplus })
     }
@@ -134,12 +161,17 @@ pub fn without_surplus(hires: [Hire], short: [Size]) -> List<Hire> {
   kept
 }
 
-// Returns how many of the hire's units all of its nights can spare, and takes them from `rented`.
-fn take_surplus(edit rented: List<Size>, hire: Hire, short: [Size]) -> Size {
+// Returns how many of the hire's units all of its nights outside `kept` can spare, and takes them
+// from `rented`.
+fn take_surplus(edit rented: List<Size>, hire: Hire, kept: [Span], short: [Size]) -> Size {
   require rented.size == short.size
   claim result <= hire.units and rented.size == short.size
+  claim result == hire.units or any night, units in rented {
+    hire.span.covers(night) and not kept.any(span => span.covers(night)) and units == short[night]
+  }
+
   claim every night, units in rented {
-    if hire.span.first <= night <= hire.span.last {
+    if hire.span.covers(night) and not kept.any(span => span.covers(night)) {
       units == (old rented)[night] - result and units >= short[night]
     } else {
       units == (old rented)[night]
@@ -150,14 +182,172 @@ fn take_surplus(edit rented: List<Size>, hire: Hire, short: [Size]) -> Size {
   var surplus = hire.units
   for night in first..end {
     invariant surplus <= hire.units
-    invariant every earlier in first..night { surplus <= rented[earlier] - short[earlier] }
+    invariant surplus == hire.units or any earlier in first..night {
+      not kept.any(span => span.covers(earlier)) and surplus == rented[earlier] - short[earlier]
+    }
 
-    surplus = min(surplus, rented[night] - short[night])
+    invariant every earlier in first..night {
+      kept.any(span => span.covers(earlier)) or surplus <= rented[earlier] - short[earlier]
+    }
+
+    if not kept.any(span => span.covers(night)) {
+      surplus = min(surplus, rented[night] - short[night])
+    }
   }
 
-  for night in first..end { rented[night] -= surplus }
+  for night in first..end {
+    if not kept.any(span => span.covers(night)) { rented[night] -= surplus }
+  }
 
   surplus
+}
+
+// Rents each unit again for just the nights that can't do without it, wherever that's cheaper.
+pub fn without_idle_days(
+  days: [DayNumber],
+  short: [Size],
+  quotes: [Quote],
+  hires: [Hire],
+) -> List<Hire> {
+  require days.size == short.size
+  proved require is_ascending(days) and every hire in hires { is_on_offer(quotes, hire.span) }
+  claim every night, units in short {
+    min(units, units_on(hires, night)) <= units_on(result, night) <= units_on(hires, night)
+  }
+
+  claim total_cents(days, quotes, result) <= total_cents(days, quotes, hires)
+  claim every hire in result {
+    hires.any(each => each.span == hire.span) or is_sound(days, short, quotes, hire.span)
+  }
+
+  claim every hire in result {
+    hire.units > 0
+      and (has_tight_ends(result, short, hire.span) or has_free_ends(quotes, hire.span))
+  }
+
+  var rented = units_by_night(hires, short.size), units_of = Map<Span, Size>()
+  for done, hire in hires {
+    invariant every night, units in rented {
+      units == tally_on(units_of, night) + units_on(hires, night) - units_on(hires[..done], night)
+        and min(short[night], units_on(hires, night)) <= units <= units_on(hires, night)
+    }
+
+    invariant tally_cents(days, quotes, units_of) <= total_cents(days, quotes, hires[..done])
+    invariant every span, units in units_of {
+      units > 0
+        and has_no_idle_end(rented, short, quotes, span)
+        and (hires.any(each => each.span == span) or is_sound(days, short, quotes, span))
+    }
+
+    rehire(edit units_of, edit rented, days, short, quotes, hire)
+  }
+
+  units_of.map((span, units) => Hire { span, units })
+}
+
+// Adds the hire's units to `units_of`, and takes the nights that they no longer cover from
+// `rented`.
+fn rehire(
+  edit units_of: Map<Span, Size>,
+  edit rented: List<Size>,
+  days: [DayNumber],
+  short: [Size],
+  quotes: [Quote],
+  hire: Hire,
+) {
+  require days.size == short.size, rented.size == short.size
+  proved require is_ascending(days) and is_on_offer(quotes, hire.span)
+  proved require every night, units in rented {
+    if hire.span.covers(night) { units >= hire.units }
+  }
+
+  claim has_moved(old units_of, units_of, old rented, rented, short, hire.span, hire.units)
+  claim tally_cents(days, quotes, units_of)
+    <= tally_cents(days, quotes, old units_of) + hire.units * span_cents(days, quotes, hire.span)
+  claim every span, units in units_of {
+    (old units_of).get(span) == units
+      or (units > 0
+        and has_no_idle_end(rented, short, quotes, span)
+        and (span == hire.span or is_sound(days, short, quotes, span)))
+  }
+
+  var left = hire.units
+  while left > 0 {
+    invariant left <= hire.units
+    invariant has_moved(
+      old units_of,
+      units_of,
+      old rented,
+      rented,
+      short,
+      hire.span,
+      hire.units - left,
+    )
+    invariant every night, units in rented {
+      if hire.span.covers(night) { units >= left }
+    }
+
+    invariant tally_cents(days, quotes, units_of)
+      <= tally_cents(days, quotes, old units_of)
+        + (hire.units - left) * span_cents(days, quotes, hire.span)
+    invariant every span, units in units_of {
+      (old units_of).get(span) == units
+        or (units > 0
+          and has_no_idle_end(rented, short, quotes, span)
+          and is_sound(days, short, quotes, span))
+    }
+
+    spans = cheaper_spans(days, short, quotes, rented, hire.span)
+      else return add_units(edit units_of, hire.span, left)
+    units = take_surplus(edit rented, Hire { span: hire.span, units: left }, spans, short)
+    add_to_each(edit units_of, spans, units)
+    left -= units
+  }
+}
+
+// Looks for a cheaper way to have one of the span's units at the nights that have none to spare.
+fn cheaper_spans(
+  days: [DayNumber],
+  short: [Size],
+  quotes: [Quote],
+  rented: [Size],
+  span: Span,
+) -> List<Span>? {
+  require days.size == short.size, rented.size == short.size
+  proved require is_ascending(days) and is_on_offer(quotes, span)
+  proved require every night, units in rented {
+    if span.covers(night) { units > 0 }
+  }
+
+  claim if result is none { has_no_idle_end(rented, short, quotes, span) }
+  claim if result is some(spans) {
+    spans.sum(each => span_cents(days, quotes, each)) < span_cents(days, quotes, span)
+      and every each in spans {
+        is_sound(days, short, quotes, each) and has_no_idle_end(rented, short, quotes, each)
+      }
+  }
+
+  claim if result is some(spans) {
+    every night, units in rented {
+      covering(spans, night) <= (if span.covers(night) { 1 } else { 0 })
+        and (covering(spans, night) == 1 or not span.covers(night) or units > short[night])
+    }
+  }
+
+  if rented[span.first..=span.last] == short[span.first..=span.last] { return none }
+
+  is_needed =
+    List.filled_by(days.size, night => span.covers(night) and rented[night] <= short[night])
+  spans = cheapest_for_one(days, is_needed, quotes)
+  prove every each in spans { pays_its_way(days, short, quotes, each) } by {
+    needed_are_short(short, is_needed, quotes, each, short.size)
+  }
+
+  cents = spans.sum(each => each.cents(days, quotes))
+  if cents < span.cents(days, quotes) { return spans }
+
+  proof idle_end_is_free(days, is_needed, quotes, span, cents)
+  none
 }
 
 // Returns the position of the quote that's cheapest for this night alone.
@@ -274,7 +464,10 @@ pub fn cheapest(days: [DayNumber], short: [Size], quotes: [Quote]) -> List<Hire>
 
 // Units that have the same span are one hire.
 fn add_units(edit units_of: Map<Span, Size>, span: Span, units: Size) {
-  claim every other, _ in units_of { (old units_of).has(other) or other == span }
+  claim every other, count in units_of {
+    if other == span { count >= units } else { (old units_of).get(other) == count }
+  }
+
   claim every night: Int {
     tally_on(units_of, night)
       == tally_on(old units_of, night) + if span.first <= night <= span.last { units } else { 0 }
@@ -286,6 +479,41 @@ fn add_units(edit units_of: Map<Span, Size>, span: Span, units: Size) {
   }
 
   units_of[span] = (units_of.get(span) else 0) + units
+}
+
+fn add_to_each(edit units_of: Map<Span, Size>, spans: [Span], units: Size) {
+  claim every span, count in units_of {
+    (old units_of).get(span) == count or (spans.has(span) and count >= units)
+  }
+
+  claim every night: Int {
+    tally_on(units_of, night) == tally_on(old units_of, night) + units * covering(spans, night)
+  }
+
+  claim every days: List<DayNumber>, quotes: List<Quote> {
+    tally_cents(days, quotes, units_of)
+      == tally_cents(days, quotes, old units_of)
+        + units * spans.sum(span => span_cents(days, quotes, span))
+  }
+
+  for done, span in spans {
+    invariant every each, count in units_of {
+      (old units_of).get(each) == count or (spans.has(each) and count >= units)
+    }
+
+    invariant every night: Int {
+      tally_on(units_of, night)
+        == tally_on(old units_of, night) + units * covering(spans[..done], night)
+    }
+
+    invariant every days: List<DayNumber>, quotes: List<Quote> {
+      tally_cents(days, quotes, units_of)
+        == tally_cents(days, quotes, old units_of)
+          + units * spans[..done].sum(each => span_cents(days, quotes, each))
+    }
+
+    add_units(edit units_of, span, units)
+  }
 }
 
 // Returns the cheapest spans that give one unit to each night that needs it, the latest first.
@@ -303,6 +531,14 @@ fn cheapest_for_one(days: [DayNumber], is_needed: [Bool], quotes: [Quote]) -> Li
   claim result.sum(span => span_cents(days, quotes, span))
     <= needed_cents(is_needed, quotes, days.size)
 
+  // They don't overlap, and no one span would do for less.
+  claim every night: Int { covering(result, night) <= 1 }
+  claim every rival: Span {
+    if would_do(days, is_needed, quotes, rival) {
+      result.sum(span => span_cents(days, quotes, span)) <= span_cents(days, quotes, rival)
+    }
+  }
+
   var cost_before: List<Int> = [0]  // for each night, the least that the earlier ones can cost
   var endings = List<Span?>()       // for each needed night, the last span of its cheapest plan
 
@@ -316,6 +552,12 @@ fn cheapest_for_one(days: [DayNumber], is_needed: [Bool], quotes: [Quote]) -> Li
     }
 
     invariant cost_before[night] <= needed_cents(is_needed, quotes, night)
+    invariant every rival: Span {
+      if would_do(days, is_needed, quotes, rival) {
+        cost_before[night] <= span_cents(days, quotes, rival)
+          and keeps_up(days, quotes, cost_before, rival, starts[rival.quote], night)
+      }
+    }
 
     var ending: Span? = none, least = cost_before[night]
     for at, quote in quotes {
@@ -334,6 +576,20 @@ fn cheapest_for_one(days: [DayNumber], is_needed: [Bool], quotes: [Quote]) -> Li
       invariant every seen in quotes[..at] {
         if is_needed[night] and seen.can_do(night) {
           ending is not none and least <= cost_before[night] + seen.handling_cents + seen.day_cents
+        }
+      }
+
+      invariant every rival: Span {
+        if would_do(days, is_needed, quotes, rival) {
+          if rival.quote < at and is_needed[night] {
+            ending is not none
+              and least <= span_cents(days, quotes, rival)
+              and starts[rival.quote] is some(start)
+              and is_as_early(days, quotes, cost_before, rival, start)
+          } else {
+            keeps_up(days, quotes, cost_before, rival, starts[rival.quote], night)
+              or (rival.quote < at and not rival.covers(night))
+          }
         }
       }
 
@@ -366,6 +622,9 @@ fn cheapest_for_one(days: [DayNumber], is_needed: [Bool], quotes: [Quote]) -> Li
   while left > 0 {
     invariant spans.sum(span => span_cents(days, quotes, span)) + cost_before[left]
       == cost_before[days.size]
+    invariant every night: Int {
+      covering(spans, night) <= if night < left { 0 } else { 1 }
+    }
 
     if endings[left - 1] is some(span) {
       proof rise_is_bounded(cost_before, is_needed, quotes, span.first, left)

@@ -238,6 +238,16 @@ pub fn plan(wants: [Want], stops: [Stop], market: [List<Quote>], approach: Appro
     all_planned(tour, night, draft, unsorted, lines)
   }
 
+  prove every line in lines {
+    every stop in stops {
+      if approach is :cheapest and (stop.date == line.first_day or stop.date == line.last_day) {
+        line.is_needed_at(stop, wants, lines) or line.has_free_ends(stops, market)
+      }
+    }
+  } by {
+    ends_are_needed(tour, draft, unsorted, lines, line)
+  }
+
   Plan { lines, unrentable: draft.unrentable }
 }
 

@@ -5,7 +5,7 @@ part of planning
 // same model can share a unit, which neither sees alone. So both choices are priced in full.
 fn Tour.make_cheaper(self, edit draft: Draft) {
   proved require @is_complete(draft)
-  claim @is_complete(draft)
+  claim @is_complete(draft) and @is_lean(draft)
   claim @cents(draft.hires, @market.size) <= @cents(old draft.hires, @market.size)
 
   @keep_gear(edit draft)
@@ -64,30 +64,49 @@ fn Tour.models_for_one_unit(self, want: Want, is_needed: [Bool]) -> List<Size?> 
   })
 }
 
-type Revision = hire_afresh | drop_surplus
+type Revision = hire_afresh | drop_surplus | drop_idle_days
 
 // A unit that's being kept through a show can stand in there for another model's. So once each
 // model has been hired afresh, those that went first may have units that no show needs any more.
-// Dropping a unit never frees another, so one round of that leaves none.
+// Dropping a unit never frees another, so one round of that leaves none. The same goes for dropping
+// some of a unit's days, which comes last, since it doesn't save the handling.
 fn Tour.keep_gear(self, edit draft: Draft) {
+  proved require @is_complete(draft)
+  claim @is_complete(draft) and @is_lean(draft)
+  claim @cents(draft.hires, @market.size) <= @cents(old draft.hires, @market.size)
+
+  @revise_all(edit draft, :hire_afresh)
+  @revise_all(edit draft, :drop_surplus)
+  @revise_all(edit draft, :drop_idle_days)
+}
+
+fn Tour.revise_all(self, edit draft: Draft, revision: Revision) {
   proved require @is_complete(draft)
   claim @is_complete(draft)
   claim @cents(draft.hires, @market.size) <= @cents(old draft.hires, @market.size)
+  claim if revision is :drop_idle_days { @is_lean(draft) }
 
   models = dearest_models_first(@market)
-  for revision in [Revision.hire_afresh, :drop_surplus] {
+  for done, model in models {
     invariant @is_complete(draft)
-
-    for model in models {
-      if not draft.hires[model].is_empty() { @revise(edit draft, model, revision) }
+    invariant if revision is :drop_idle_days {
+      every earlier in models[..done] { @is_lean_in(draft, earlier) }
     }
+
+    if not draft.hires[model].is_empty() { @revise(edit draft, model, revision) }
   }
 }
 
 // Returns the models that have a quote.
 fn dearest_models_first(market: [List<Quote>]) -> List<Size> {
+  claim every model, quotes in market { quotes.is_empty() or result.has(model) }
+
   var priced = List<(Int, Size)>()
   for model, quotes in market {
+    invariant every earlier in 0..model {
+      market[earlier].is_empty() or priced.any(each => each.1 == earlier)
+    }
+
     if quotes.map(quote => quote.night_cents()).min() is some(cents) { priced.push((cents, model)) }
   }
 
@@ -100,6 +119,11 @@ fn Tour.revise(self, edit draft: Draft, model: Size, revision: Revision) {
   proved require @is_complete(draft)
   claim @is_complete(draft)
   claim @cents(draft.hires, @market.size) <= @cents(old draft.hires, @market.size)
+  claim if revision is :drop_idle_days {
+    @is_lean_in(draft, model) and every other in 0..@market.size {
+      if @is_lean_in(old draft, other) { @is_lean_in(draft, other) }
+    }
+  }
 
   quotes = @market[model]
   short = remove_hires(edit draft.matchings, draft.hires[model], model)
@@ -111,6 +135,7 @@ fn Tour.revise(self, edit draft: Draft, model: Size, revision: Revision) {
   hires = match revision {
     :hire_afresh => @cheapest_hires(model, short)
     :drop_surplus => hiring.without_surplus(draft.hires[model], short)
+    :drop_idle_days => @without_idle_days(model, short, draft.hires[model])
   }
 
   if hiring.cost(@days, quotes, hires) <= hiring.cost(@days, quotes, draft.hires[model]) {
@@ -120,6 +145,12 @@ fn Tour.revise(self, edit draft: Draft, model: Size, revision: Revision) {
   add_hires(edit draft.matchings, draft.hires[model], model)
   prove every night, each in draft.matchings { @is_planned(night, each, draft.hires) } by {
     still_planned(self, night, old draft, without[night], draft, model, short[night])
+  }
+
+  prove every night in 0..@stops.size {
+    if revision is :drop_idle_days { @is_trimmed(night, old draft, draft, model, short[night]) }
+  } by {
+    still_needed(self, night, old draft, without[night], draft, model, short[night])
   }
 }
 
@@ -135,6 +166,22 @@ fn Tour.cheapest_hires(self, model: Size, short: [Size]) -> List<Hire> {
   }
 
   hires
+}
+
+fn Tour.without_idle_days(self, model: Size, short: [Size], hires: [Hire]) -> List<Hire> {
+  proved require model < @market.size
+    and @are_gaps(short)
+    and @are_sound_for(model, hires, :cheapest)
+  claim @are_sound_for(model, result, :cheapest)
+  claim result == hiring.without_idle_days(@days, short, @market[model], hires)
+
+  quotes = @market[model]
+  fewer = hiring.without_idle_days(@days, short, quotes, hires)
+  prove every each in fewer { is_sound_hire(@days, @gaps(), quotes, each.span, :cheapest) } by {
+    hiring.more_nights_cost_more(short, @gaps(), quotes, each.span, short.size)
+  }
+
+  fewer
 }
 
 // Returns how many more units each night then lacks.

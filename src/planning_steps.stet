@@ -188,13 +188,15 @@ fn Tour.single_hires(self, matchings: [Matching], model: Size) -> List<Hire> {
 
 fn Tour.lines(self, hires: [List<Hire>], approach: Approach) -> List<Line> {
   proved require @are_sound(hires, approach)
-  claim every line in result { @is_sound(line, approach) }
+  claim every line in result { @is_sound(line, approach) and @is_for_a_hire(line, hires) }
   claim @are_lines_for(result, hires, hires.size) and cents_of(result) == @cents(hires, hires.size)
 
   var lines = List<Line>()
   for model, its_hires in hires {
+    invariant every line in lines { @is_for_a_hire(line, hires) }
+
     added = lines_for(its_hires, model, @market, @stops)
-    prove every at, line in added { @is_sound(line, approach) } by {
+    prove every at, line in added { @is_sound(line, approach) and @is_for_a_hire(line, hires) } by {
       hire_makes_sound_line(self, @gaps(), its_hires[at], line, approach)
     }
 

@@ -152,3 +152,102 @@ pub proof fn more_nights_cost_more(
 
   if count > 0 { more_nights_cost_more(short, more, quotes, span, count - 1) }
 }
+
+// ## Dropping idle days
+
+spec fn covering(spans: [Span], night: Int) -> Int {
+  spans.count(span => span.first <= night <= span.last)
+}
+
+spec fn has_no_idle_end(rented: [Size], short: [Size], quotes: [Quote], span: Span) -> Bool {
+  has_free_ends(quotes, span)
+    or (is_tight(rented, short, span.first) and is_tight(rented, short, span.last))
+}
+
+spec fn is_tight(rented: [Size], short: [Size], night: Int) -> Bool {
+  0 <= night < rented.size and night < short.size and rented[night] <= short[night]
+}
+
+// So many of the span's units have been added to the tally, apart from nights that could spare
+// them.
+spec fn has_moved(
+  before: Map<Span, Size>,
+  after: Map<Span, Size>,
+  had: [Size],
+  rented: [Size],
+  short: [Size],
+  span: Span,
+  moved: Int,
+) -> Bool {
+  rented.size == had.size and short.size == had.size and every night, units in rented {
+    min(short[night], had[night]) <= units <= had[night]
+      and tally_on(after, night) - tally_on(before, night)
+        == units - had[night] + if span.first <= night <= span.last { moved } else { 0 }
+  }
+}
+
+// This one span is on offer, and covers every night that's needed.
+spec fn would_do(days: [DayNumber], is_needed: [Bool], quotes: [Quote], rival: Span) -> Bool {
+  is_ascending(days)
+    and is_on_offer(quotes, rival)
+    and rival.last < days.size
+    and every night, needed in is_needed {
+      if needed { rival.first <= night <= rival.last }
+    }
+}
+
+// A unit from the rival's firm that went out on `start` costs no more to have on a later day, even
+// with the plan for the nights before it.
+spec fn is_as_early(
+  days: [DayNumber],
+  quotes: [Quote],
+  cost_before: [Int],
+  rival: Span,
+  start: Int,
+) -> Bool {
+  quote = quotes.get(rival.quote) else return false
+  0 <= start < cost_before.size
+    and cost_before[start]
+      <= quote.day_cents * ((days.get(start) else 0) - (days.get(rival.first) else 0))
+}
+
+// Until the rival ends, the search has either paid nothing yet, or has such a unit.
+spec fn keeps_up(
+  days: [DayNumber],
+  quotes: [Quote],
+  cost_before: [Int],
+  rival: Span,
+  start: Size?,
+  night: Int,
+) -> Bool {
+  night > rival.last
+    or cost_before.get(night) == 0
+    or (night > rival.first
+      and start is some(first)
+      and is_as_early(days, quotes, cost_before, rival, first))
+}
+
+// If nothing that covers the needed nights is cheaper than the span, it only has an end that's not
+// needed if that's free.
+proof fn idle_end_is_free(
+  days: [DayNumber],
+  is_needed: [Bool],
+  quotes: [Quote],
+  span: Span,
+  least: Int,
+) {
+  require would_do(days, is_needed, quotes, span), least >= span_cents(days, quotes, span)
+  require every rival: Span {
+    if would_do(days, is_needed, quotes, rival) { least <= span_cents(days, quotes, rival) }
+  }
+
+  require is_needed.has(true) or least == 0
+  claim has_needed_ends(is_needed, span) or has_free_ends(quotes, span)
+
+  if span.first < span.last {
+    prove is_needed.get(span.first) == true
+      or would_do(days, is_needed, quotes, Span { ..span, first: span.first + 1 })
+    prove is_needed.get(span.last) == true
+      or would_do(days, is_needed, quotes, Span { ..span, last: span.last - 1 })
+  }
+}

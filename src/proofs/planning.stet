@@ -279,6 +279,7 @@ spec fn Line.is_for(self, hire: Hire, stops: [Stop], quotes: [Quote]) -> Bool {
   quote = quotes.get(hire.span.quote) else return false
   days = time.epoch_day(@last_day) - time.epoch_day(@first_day) + 1
   @quantity == hire.units
+    and @firm_id == quote.firm_id
     and @unit_cents == quote.handling_cents + quote.day_cents * days
     and stops.get(hire.span.first)?.date == @first_day
     and stops.get(hire.span.last)?.date == @last_day
@@ -312,13 +313,22 @@ proof fn short_is_a_gap(
   )
   claim short <= 0 or tour.has_gap(night)
 
-  stock = tour.stops[night].stock
+  lacks_what_no_firm_has(tour, night, draft)
+  matching.more_stock_never_hurts(tour.wants, tour.stops[night].stock, without.stock)
+}
+
+proof fn lacks_what_no_firm_has(tour: Tour, night: Int, draft: Draft) {
+  require 0 <= night < tour.stops.size, tour.is_complete(draft)
+
+  spec stock = tour.stops[night].stock
+  claim unmet(tour.wants, draft.matchings[night].stock)
+    >= unrentable_units(tour.wants, stock, tour.market, night)
+
   prove every at, hires in draft.hires {
     hiring.units_on(hires, night) == 0 or is_for_rent(tour.market, at, night)
   }
 
   no_rental_fills_more(tour.wants, stock, draft.matchings[night].stock, tour.market, night)
-  matching.more_stock_never_hurts(tour.wants, stock, without.stock)
 }
 
 proof fn only_rentals_come(
@@ -357,6 +367,98 @@ proof fn no_gap_is_left(
   } by {
     only_rentals_come(stops, market, ordered, night, stop.stock)
     no_rental_fills_more(wants, stops[night].stock, stop.stock, market, night)
+  }
+}
+
+// ## Paying for no idle day
+
+// With one less of the model, the show would lack something that could be rented.
+spec fn Tour.needs_all(self, draft: Draft, model: Int, night: Int) -> Bool {
+  stop = @stops.get(night) else return false
+  show = draft.matchings.get(night) else return false
+  unmet(@wants, one_less(show.stock, model)) > unrentable_units(@wants, stop.stock, @market, night)
+}
+
+spec fn Tour.is_lean_in(self, draft: Draft, model: Int) -> Bool {
+  hires = draft.hires.get(model) else return false
+  quotes = @market.get(model) else return false
+  every hire in hires {
+    hiring.has_free_ends(quotes, hire.span)
+      or (@needs_all(draft, model, hire.span.first) and @needs_all(draft, model, hire.span.last))
+  }
+}
+
+spec fn Tour.is_lean(self, draft: Draft) -> Bool {
+  every model in 0..@market.size { @is_lean_in(draft, model) }
+}
+
+// The show needs all of this model if it has none over, and still needs all that it did of any.
+spec fn Tour.is_trimmed(
+  self,
+  night: Int,
+  before: Draft,
+  after: Draft,
+  model: Int,
+  short: Int,
+) -> Bool {
+  has = hired_units(after.hires, model, night)
+  (has <= 0 or has > short or @needs_all(after, model, night)) and every other in 0..@market.size {
+    if @needs_all(before, other, night) { @needs_all(after, other, night) }
+  }
+}
+
+proof fn still_needed(
+  tour: Tour,
+  night: Int,
+  before: Draft,
+  without: Matching,
+  after: Draft,
+  model: Size,
+  short: Int,
+) {
+  require 0 <= night < tour.stops.size, night < after.matchings.size, tour.is_complete(before)
+  require differ_only_at(before.hires, after.hires, model)
+
+  spec had = hiring.units_on(before.hires[model], night)
+  spec has = hiring.units_on(after.hires[model], night)
+
+  require has_removed(before.matchings[night], without, model, had, short)
+  require has_added(without, after.matchings[night], model, has), has <= had
+
+  claim tour.is_trimmed(night, before, after, model, short)
+
+  (more, stock) = (before.matchings[night].stock, after.matchings[night].stock)
+  prove every other in 0..tour.market.size {
+    unmet(tour.wants, one_less(more, other)) <= unmet(tour.wants, one_less(stock, other))
+  } by {
+    matching.more_stock_never_hurts(tour.wants, one_less(stock, other), one_less(more, other))
+  }
+
+  if has > 0 {
+    lacks_what_no_firm_has(tour, night, before)
+    matching.a_unit_fills_one_gap(tour.wants, without.stock, one_less(stock, model), model, has - 1)
+  }
+}
+
+spec fn Tour.is_for_a_hire(self, line: Line, hires: [List<Hire>]) -> Bool {
+  its_hires = hires.get(line.model) else return false
+  quotes = @market.get(line.model) else return false
+  any hire in its_hires { line.is_for(hire, @stops, quotes) }
+}
+
+proof fn ends_are_needed(tour: Tour, draft: Draft, lines: [Line], sorted: [Line], line: Line) {
+  require tour.is_complete(draft), tour.is_for_a_hire(line, draft.hires)
+  require tour.are_lines_for(lines, draft.hires, draft.hires.size), is_permutation(lines, sorted)
+  claim every stop in tour.stops {
+    if tour.is_lean(draft) and (stop.date == line.first_day or stop.date == line.last_day) {
+      line.is_needed_at(stop, tour.wants, sorted) or line.has_free_ends(tour.stops, tour.market)
+    }
+  }
+
+  prove every night, stop in tour.stops {
+    if tour.needs_all(draft, line.model, night) { line.is_needed_at(stop, tour.wants, sorted) }
+  } by {
+    all_planned(tour, night, draft, lines, sorted)
   }
 }
 

@@ -287,3 +287,18 @@ pub proof fn one_for_each_gap_is_enough(
   shortfall_is_unmet(wants, stock, group)
   shortfall_is_unmet(wants, tried, group)
 }
+
+pub proof fn a_unit_fills_one_gap(
+  wants: [Want],
+  stock: [Size],
+  more: [Size],
+  model: Int,
+  units: Int,
+) {
+  require is_topped_up(stock, more, model, units), units >= 0
+  claim unmet(wants, more) >= unmet(wants, stock) - units
+
+  group = worst_of(wants, stock)
+  topped_up_supply(stock, more, model, units, group, stock.size)
+  shortfall_is_unmet(wants, more, group)
+}
