@@ -152,5 +152,5 @@ hold for every answer that's worked out. That one always comes is only tested.
 - Who may issue a token, and that its issuer is recorded. Generated steps try every token that was
   ever shown (src/tokens.tests). A request that's held open fails if its token has ended meanwhile.
 - Generated sequences of requests, orders among them, get no 500.
-- The largest tour works in the built server (test/largest.py). A plan takes 2 to 5 seconds there,
-  which the script prints but doesn't enforce.
+- The largest tour works in the built server (test/largest.py). A plan takes about 2 seconds there,
+  which the script prints but doesn't enforce. The slowest that has been tried by hand takes 8.

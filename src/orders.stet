@@ -18,7 +18,7 @@ import ./shows { Show }
 import ./stock { Rental }
 
 pub fn add_routes(edit router: http.Router<Bearer>) {
-  router.with(http.Options { cpu: 15s }, group => {
+  router.with(http.Options { cpu: 24s }, group => {
     group.change_after("POST /tours/:tour/orders", draft_orders, place_orders)
   })
 

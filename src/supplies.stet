@@ -10,8 +10,8 @@ import ./offers
 import ./shows { Show }
 import ./stock { Night, Rental }
 
-// For routes that work on every show. The largest tour's plan takes about 5 seconds.
-pub const whole_tour = http.Options { cpu: 15s, slow: :cut }
+// For routes that work on every show. The largest tour's plan takes up to 8 seconds.
+pub const whole_tour = http.Options { cpu: 24s, slow: :cut }
 
 pub type Supplies {
   pub readonly list: List<Need>,
