@@ -1,29 +1,8 @@
 # Notes
 
 ## Open questions about the spec
-- **Does `cheapest` have to be the least possible?** It's taken not to, since the spec only asks for a
-  comparison, and an exact answer needs a search with no useful bound on its time. It can miss so:
-  - A need rents one model a night, chosen for its first unit. For gaps of 1, 11 and 1 on three days,
-    at $10 a day or $15 and $1 a day, the plan is $130, and mixing the two would be $118.
-  - Refusals can make overlapping hires cheaper. For gaps of 1, 2 and 1, from two firms at a flat $10
-    that have refused the first and the last night, the plan is $30, and $20 would do.
-  - A venue's item goes to the need that's dearest for that night alone.
-- **Does the engineer agree to a total, or to the lines?** To the total. If the plan has moved to
-  another firm at the same price since they looked, that's what is ordered. Refusing that would add a
-  field to the API.
-- **Can a line be extended?** No. A gap that's found later, on the day after a line ends, gets a new
-  line, and pays for handling again. Extending would need the firm to confirm a changed line.
-- **May a firm learn how many lines went to others?** Orders and lines are numbered in one sequence
-  for the whole service, so the gaps in a firm's own ids count everyone else's, which can depend on
-  a rival's prices. They show no price, model or name. That's taken to be within rule 6, as is
-  learning which lines it won. Hiding it would take random ids, which changes the API.
-- **Who gets an item when two needs want it and only one can be met?** The spec only covers the case
-  where both can. The need that's earlier in the list keeps it, so the engineer sets the priorities.
-- **Is a venue's offer already its confirmation?** It's taken to be, with no second step.
-- **Does a later part of a reply add to an earlier one?** For the same model it replaces the number,
-  so a part that's sent twice doesn't count twice.
-- **How do firms charge?** For each unit, a handling fee each time it goes out, and a price for each
-  calendar day that it's away, days off included. There are no weekly rates, and one currency.
+- **Is a unit that has no daily price to be sent back early too?** It's taken not to be. The rule is
+  about paying, so such a unit may start or end at a show that can do without it, and be spare there.
 
 ## Rules that must always hold
 1. One item fills only one need at a show, and only a need that accepts it.
@@ -49,16 +28,30 @@
 - Models are matched by name, ignoring case and spaces at either end. "SM 58" isn't "SM58".
 - A list can't repeat a label, name a model twice in one need, or have one model under two kinds.
 - A need's units can be filled by a mix of the models that it accepts.
+- When two needs want an item and only one can be met, the one that's earlier in the list keeps it.
+- A venue's offer is its confirmation. For the same model, a later part of a reply replaces the number.
+- For each unit, a firm charges handling each time it goes out, and a price for each calendar day that
+  it's away, days off included. There are no weekly rates, and one currency.
 - A new list keeps the offers and orders. Those for models that it doesn't name are ignored.
 - A tour has one show a day. To move one, remove it, which drops its offers, and book it again.
 - A rental line serves every show from its first day to its last, even one that's booked later.
+- A line isn't extended. A gap that's found later, next to one, gets a new line and pays handling again.
+- Orders and lines are each numbered in one sequence for the whole service, so a firm can tell from its
+  ids how many went to others. That's within rule 6, as is learning which lines it won.
 - A line is never canceled for being surplus. The engineer sees it as spare, and decides.
 - A plan leaves out a show once its date has ended in every time zone. The gaps still list it.
 - A plan gives a venue's items first to the needs that can't be rented, and then to those that are
   dearest to rent that night, from the firms that haven't refused it.
 - A plan counts unanswered lines as coming. It keeps gear when that costs the same as returning it,
-  and rents a need's preferred model when an alternative costs the same. So a unit with no daily
-  price may start or end at a show that can do without it.
+  and rents a need's preferred model when an alternative costs the same.
+- `cheapest` isn't always the least possible. These are its known limits:
+  - A need rents one model a night, chosen for its first unit. For gaps of 1, 11 and 1 on three days,
+    at $10 a day or $15 and $1 a day, the plan is $130, and mixing the two would be $118.
+  - Refusals can make overlapping hires cheaper. For gaps of 1, 2 and 1, from two firms at a flat $10
+    that have refused the first and the last night, the plan is $30, and $20 would do.
+  - A venue's item goes to the need that's dearest for that night alone.
+- The engineer agrees to a total, and not to the lines. If the plan has moved to another firm at the
+  same price since they looked, that's what is ordered.
 - An order is refused with `plan_changed` if its total isn't that of the plan worked out for it. After
   that, it's only if, before it's saved, the list, a show or a line changes, a rate that it orders
   changes or goes, or a firm that it orders from loses its token. Any offer or other rate counts as

@@ -148,7 +148,7 @@ hold for every answer that's worked out. That one always comes is only tested.
 - Rule 6. Each role and tour reaches only what it should, and only a venue's or a firm's own token
   writes for it. A venue or a firm is told the same on every route, refusals included, when a rival's
   replies and prices change (src/rivals.tests). That's one scene, in which each firm wins the same
-  lines either way. It doesn't cover timing, or the ids that NOTES.md asks about.
+  lines either way. It doesn't cover timing, or the ids, which NOTES.md allows to differ.
 - Who may issue a token, and that its issuer is recorded. Generated steps try every token that was
   ever shown (src/tokens.tests). A request that's held open fails if its token has ended meanwhile.
 - Generated sequences of requests, orders among them, get no 500.
