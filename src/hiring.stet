@@ -181,7 +181,6 @@ fn take_surplus(edit rented: List<Size>, hire: Hire, kept: [Span], short: [Size]
   (first, end) = (hire.span.first, hire.span.last + 1)
   var surplus = hire.units
   for night in first..end {
-    invariant surplus <= hire.units
     invariant surplus == hire.units or any earlier in first..night {
       not kept.any(span => span.covers(earlier)) and surplus == rented[earlier] - short[earlier]
     }
@@ -273,7 +272,6 @@ fn rehire(
 
   var left = hire.units
   while left > 0 {
-    invariant left <= hire.units
     invariant has_moved(
       old units_of,
       units_of,
@@ -290,12 +288,6 @@ fn rehire(
     invariant tally_cents(days, quotes, units_of)
       <= tally_cents(days, quotes, old units_of)
         + (hire.units - left) * span_cents(days, quotes, hire.span)
-    invariant every span, units in units_of {
-      (old units_of).get(span) == units
-        or (units > 0
-          and has_no_idle_end(rented, short, quotes, span)
-          and is_sound(days, short, quotes, span))
-    }
 
     spans = cheaper_spans(days, short, quotes, rented, hire.span)
       else return add_units(edit units_of, hire.span, left)
@@ -496,24 +488,7 @@ fn add_to_each(edit units_of: Map<Span, Size>, spans: [Span], units: Size) {
         + units * spans.sum(span => span_cents(days, quotes, span))
   }
 
-  for done, span in spans {
-    invariant every each, count in units_of {
-      (old units_of).get(each) == count or (spans.has(each) and count >= units)
-    }
-
-    invariant every night: Int {
-      tally_on(units_of, night)
-        == tally_on(old units_of, night) + units * covering(spans[..done], night)
-    }
-
-    invariant every days: List<DayNumber>, quotes: List<Quote> {
-      tally_cents(days, quotes, units_of)
-        == tally_cents(days, quotes, old units_of)
-          + units * spans[..done].sum(each => span_cents(days, quotes, each))
-    }
-
-    add_units(edit units_of, span, units)
-  }
+  for span in spans { add_units(edit units_of, span, units) }
 }
 
 // Returns the cheapest spans that give one unit to each night that needs it, the latest first.

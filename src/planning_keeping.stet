@@ -88,7 +88,6 @@ fn Tour.revise_all(self, edit draft: Draft, revision: Revision) {
 
   models = dearest_models_first(@market)
   for done, model in models {
-    invariant @is_complete(draft)
     invariant if revision is :drop_idle_days {
       every earlier in models[..done] { @is_lean_in(draft, earlier) }
     }

@@ -193,8 +193,6 @@ fn Tour.lines(self, hires: [List<Hire>], approach: Approach) -> List<Line> {
 
   var lines = List<Line>()
   for model, its_hires in hires {
-    invariant every line in lines { @is_for_a_hire(line, hires) }
-
     added = lines_for(its_hires, model, @market, @stops)
     prove every at, line in added { @is_sound(line, approach) and @is_for_a_hire(line, hires) } by {
       hire_makes_sound_line(self, @gaps(), its_hires[at], line, approach)
