@@ -119,7 +119,8 @@ hold for every answer that's worked out. That one always comes is only tested.
 - The plan that goes to be saved has the approach and the total that the engineer gave.
 - Orders are made in only one place, and only after the check on current plans below. Lines are
   written only there, by a firm's answer, and by canceling.
-- That check is given each rate that the plan orders at, and no other. It reads no offer.
+- That check compares each rate that the plan orders at, and no other rate or offer. Reading them
+  again is only tested.
 
 ## What's checked at run time
 - An order's transaction reads the list, the shows, the lines and the rates that it orders again. It
@@ -150,7 +151,8 @@ hold for every answer that's worked out. That one always comes is only tested.
   replies and prices change (src/rivals.tests). That's one scene, in which each firm wins the same
   lines either way. It doesn't cover timing, or the ids, which NOTES.md allows to differ.
 - Who may issue a token, and that its issuer is recorded. Generated steps try every token that was
-  ever shown (src/tokens.tests). A request that's held open fails if its token has ended meanwhile.
+  ever shown (src/tokens.tests). A request that's held open fails if its token has ended by the time
+  its transaction begins. One whose transaction had begun may still be saved, as coming just before.
 - Generated sequences of requests, orders among them, get no 500.
 - The largest tour works in the built server (test/largest.py). A plan takes about 2 seconds there,
   which the script prints but doesn't enforce. The slowest that has been tried by hand takes 8.
