@@ -1,8 +1,8 @@
 # Notes
 
 ## Open questions about the spec
-- **Is a unit that has no daily price to be sent back early too?** It's taken not to be. The rule is
-  about paying, so such a unit may start or end at a show that can do without it, and be spare there.
+- **Is a unit whose first day has come charged for that day if its firm hasn't answered yet?** It's
+  taken to be, like any other. The engineer can still cancel the whole line.
 
 ## Rules that must always hold
 1. One item fills only one need at a show, and only a need that accepts it.
@@ -20,6 +20,9 @@
 9. We never order twice for one gap, at a price that's no longer the firm's, or from a firm without a
    token, however requests race.
 10. A plan never pays to start or end a unit's rental at a show that can do without it.
+11. Giving gear back never raises any show's `missing` or `not_yet_ordered`, however requests race.
+12. A unit or a day that's given back is never counted, charged or confirmed on that line again.
+13. Right after the whole surplus is given back, none is left.
 
 ## Other rules
 - Nothing is mailed. Venues and firms read the list and their orders with their own tokens.
@@ -32,16 +35,34 @@
 - A venue's offer is its confirmation. For the same model, a later part of a reply replaces the number.
 - For each unit, a firm charges handling each time it goes out, and a price for each calendar day that
   it's away, days off included. There are no weekly rates, and one currency.
-- A new list keeps the offers and orders. Those for models that it doesn't name are ignored.
+- A new list keeps the offers and orders. Those for models that it doesn't name fill no need.
 - A tour has one show a day. To move one, remove it, which drops its offers, and book it again.
-- A rental line serves every show from its first day to its last, even one that's booked later.
+- A rented unit serves every show from its first day to its last, even one that's booked later.
 - A line isn't extended. A gap that's found later, next to one, gets a new line and pays handling again.
 - Orders and lines are each numbered in one sequence for the whole service, so a firm can tell from its
   ids how many went to others. That's within rule 6, as is learning which lines it won.
-- A line is never canceled for being surplus. The engineer sees it as spare, and decides.
+- Nothing is given back until the engineer asks, and then the firm needn't agree.
+- The surplus takes the units of uncanceled lines one at a time: the confirmed ones, or all of an
+  unanswered line. The one with the fewest days goes first, then the dearest, then the newest line's,
+  by their days and prices as they now stand. Each counts what the earlier ones gave back.
+  - A show needs a unit if, without it, its `missing` or `not_yet_ordered` would rise.
+  - A unit that no show needs is released, and costs nothing, whatever its model or its firm's token.
+  - Any other runs from the first show that needs it to the last, at the rate it was ordered at. It's
+    never sent back in between, since rule 5 is applied when gear is ordered.
+  - Once a unit's first day has come, it keeps that day, and isn't cut to end before today. Today is
+    the earliest date in any time zone.
+  - A change that saves nothing isn't made, so a unit that's free is never released.
+- A release is refused with `surplus_changed` if its saving isn't the one given, or a picked line has
+  no surplus, or the list, a show or a line changes before it's saved. An offer counts as arriving
+  just after the release, and so does the end of a date.
+- `line_ids` may repeat a line. An empty list picks none, and an unknown line has no surplus.
+- A line keeps its dates and `unit_cents` as ordered. A released unit lowers its `quantity`, and its
+  `confirmed` if it's answered. A firm answers for what's left, and a short or lowered answer keeps
+  the longest units.
 - A plan leaves out a show once its date has ended in every time zone. The gaps still list it.
 - A plan gives a venue's items first to the needs that can't be rented, and then to those that are
   dearest to rent that night, from the firms that haven't refused it.
+- A plan needn't send back early a unit that has no daily price, since that saves nothing.
 - A plan counts unanswered lines as coming. It keeps gear when that costs the same as returning it,
   and rents a need's preferred model when an alternative costs the same.
 - `cheapest` isn't always the least possible. These are its known limits:
@@ -57,9 +78,9 @@
   changes or goes, or a firm that it orders from loses its token. Any offer or other rate counts as
   arriving just after the order, and so does the end of a show's date.
 - A line keeps the price it was ordered at.
-- An order's total leaves out canceled lines, and units that the firm has refused.
-- A firm that confirms less than a whole line isn't asked for that model on that line's dates again,
-  unless the engineer cancels the line.
+- An order's total leaves out canceled lines, units that the firm has refused, and what's given back.
+- A firm that confirms less than a whole line isn't asked for that model on that line's ordered dates
+  again, unless the engineer cancels the line. Giving back neither counts as a refusal nor ends one.
 - A party that loses its token keeps its offers and confirmations. A firm's rates aren't used until
   it has a token again. Its unanswered lines are canceled only when the firm itself is shut out.
 - A tour can have 100 needs, 300 shows, 500 venues, 25 managers, 25 firms and 50,000 lines, counting
