@@ -148,5 +148,12 @@ pub Migrations is db.Schema {
           select 1 from party issuer where issuer.id = party.issued_by and issuer.token_hash is null)
         """,
     ),
+
+    // This is the daily price that a line was ordered at. It's null for those from before this
+    // step.
+    db.step(
+      "add_daily_prices",
+      "alter table rental_line add day_cents int check (day_cents between 0 and 10000000)",
+    ),
   ]
 }

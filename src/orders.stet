@@ -41,6 +41,7 @@ data NewLine is Row {
   last_day: Date,
   quantity: Int,
   unit_cents: Int,
+  day_cents: Int,
 }
 
 // A plan that the engineer has agreed to, and what it was worked out from.
@@ -173,6 +174,7 @@ fn new_line(planned: planning.Line, model: Str, model_key: Str) -> NewLine {
     last_day: planned.last_day,
     quantity: planned.quantity,
     unit_cents: planned.unit_cents,
+    day_cents: planned.day_cents,
   }
 }
 

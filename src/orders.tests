@@ -1,6 +1,7 @@
 import keys
 import tasks
 import server/scenarios
+import server/test_db
 import ./scenes { Party, lines_in, need, short_tour, with_server }
 
 with scenarios, Keys, keys.KeyChecks = scenes.test_keys()
@@ -32,6 +33,7 @@ test "an order is placed only at the total that the engineer saw, and keeps its 
     id = tour.engineer.order_plan()
     _ = tour.firm.quote([("SM58", 9000, 9000)])
     expect tour.engineer.get("/orders/{id}").int_at("total_cents") == 8400
+    expect test_db.rows("select distinct day_cents from rental_line") == [["400"]]
   })
 }
 

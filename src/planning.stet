@@ -24,6 +24,7 @@ pub data Line {
   last_day: Date,
   quantity: Size,
   unit_cents: Int,
+  day_cents: Int,
 }
 
 // A gap that no firm can fill. `need` is a position in the list.
@@ -46,6 +47,7 @@ spec fn Line.is_quoted_by(self, quote: Quote, stops: [Stop]) -> Bool {
   days = time.epoch_day(@last_day) - time.epoch_day(@first_day) + 1
   @firm_id == quote.firm_id
     and days >= 1
+    and @day_cents == quote.day_cents
     and @unit_cents == quote.handling_cents + quote.day_cents * days
     and every night, stop in stops {
       if @covers(stop.date) { quote.can_do(night) }

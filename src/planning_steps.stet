@@ -297,5 +297,6 @@ fn line_for(hire: Hire, model: Size, quotes: [Quote], stops: [Stop]) -> Line {
     last_day,
     quantity: hire.units,
     unit_cents: quote.unit_cents(first_day.day_number(), last_day.day_number()),
+    day_cents: quote.day_cents,
   }
 }

@@ -280,6 +280,7 @@ spec fn Line.is_for(self, hire: Hire, stops: [Stop], quotes: [Quote]) -> Bool {
   days = time.epoch_day(@last_day) - time.epoch_day(@first_day) + 1
   @quantity == hire.units
     and @firm_id == quote.firm_id
+    and @day_cents == quote.day_cents
     and @unit_cents == quote.handling_cents + quote.day_cents * days
     and stops.get(hire.span.first)?.date == @first_day
     and stops.get(hire.span.last)?.date == @last_day
