@@ -155,5 +155,41 @@ pub Migrations is db.Schema {
       "add_daily_prices",
       "alter table rental_line add day_cents int check (day_cents between 0 and 10000000)",
     ),
+
+    // `kept_parts` has the parts that a line was left with when some of it was last given back, and
+    // is null until then. An older build would count and charge the days that were given back.
+    db.step(
+      "add_releases",
+      """
+        alter table rental_line
+          add released int not null default 0 check (released >= 0),
+          add kept_parts jsonb,
+          drop constraint rental_line_quantity_check,
+          add constraint rental_line_quantity_check check (quantity >= 0 and quantity + released >= 1)
+        """,
+    ).block_rollback(),
+    db_rules.on_update(
+      "released_unit_is_final",
+      "rental_line",
+      """
+        new.released >= old.released
+          and new.quantity + new.released = old.quantity + old.released
+          and (old.confirmed is null or new.confirmed + new.released <= old.confirmed + old.released)
+        """,
+    ),
+
+    // A running sum over the parts' first and last days gives the units that each day has gained.
+    db_rules.on_update(
+      "returned_day_is_final",
+      "rental_line",
+      """
+        old.kept_parts is null or new.kept_parts is not distinct from old.kept_parts or (
+          new.kept_parts is not null and 0 >= all (
+            select sum(side.sign * edge.sign * part.quantity) over (order by edge.day)
+            from (values (new.kept_parts, 1), (old.kept_parts, -1)) side (parts, sign),
+              jsonb_to_recordset(side.parts) part (first_day date, last_day date, quantity int),
+              lateral (values (part.first_day, 1), (part.last_day + 1, -1)) edge (day, sign)))
+        """,
+    ),
   ]
 }

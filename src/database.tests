@@ -1,10 +1,13 @@
 // No route breaks these rules, so each test sends the statement that a faulty one might.
+import json
 import keys
 import sql
+import time { Date }
 import server/scenarios
 import server/test_db
 import ./database
 import ./main
+import ./parts { Part }
 import ./scenes { appoint, short_tour, with_server }
 
 with scenarios, Keys, keys.KeyChecks = scenes.test_keys()
@@ -61,6 +64,46 @@ test "a line can't be added already confirmed, or be deleted" {
       """)
     expect copied.contains("line_starts_unanswered")
     expect outcome("delete from rental_line where id = 3").contains("line_is_kept")
+  })
+}
+
+test "a released unit can't come back, or stay confirmed" {
+  with_lines(() => {
+    rule = "released_unit_is_final"
+    expect outcome("update rental_line set quantity = 1 where id = 3").contains(rule)
+    expect outcome("update rental_line set quantity = 1, released = 1 where id = 3").contains(rule)
+    expect outcome("update rental_line set quantity = 1, released = 1, confirmed = 0 where id = 3")
+      == "saved"
+
+    expect outcome("update rental_line set quantity = 2 where id = 3").contains(rule)
+    expect outcome("update rental_line set quantity = 2, released = 0 where id = 3").contains(rule)
+    expect outcome("update rental_line set quantity = 0, released = 1 where id = 1") == "saved"
+  })
+}
+
+// Each part is its first and last days in April, and its quantity.
+fn keep(parts: [(Int, Int, Size)]) -> Text {
+  kept = json.encode(parts.map(((first, last, quantity)) => Part {
+    first_day: Date { year: 2027, month: 4, day: first },
+    last_day: Date { year: 2027, month: 4, day: last },
+    quantity,
+    unit_cents: 0,
+  }))
+
+  outcome("update rental_line set kept_parts = {kept}::text::jsonb where id = 3")
+}
+
+test "a day that's been given back can't come back" {
+  with_lines(() => {
+    rule = "returned_day_is_final"
+    expect keep([(2, 8, 1), (4, 6, 1)]) == "saved"
+    expect keep([(1, 8, 1), (4, 6, 1)]).contains(rule)
+    expect keep([(2, 8, 1), (5, 7, 1)]).contains(rule)
+    expect keep([(2, 8, 2)]).contains(rule)
+    expect outcome("update rental_line set kept_parts = null where id = 3").contains(rule)
+
+    expect keep([(4, 6, 2)]) == "saved" and keep([]) == "saved"
+    expect keep([(5, 5, 1)]).contains(rule)
   })
 }
 

@@ -8,6 +8,7 @@ import server/http
 import server/verbs { Verbs }
 import ./access { Bearer, Member }
 import ./catalog { Catalog }
+import ./parts { Part }
 import ./stock { Rental }
 
 pub fn add_routes(edit router: http.Router<Bearer>) {
@@ -15,8 +16,36 @@ pub fn add_routes(edit router: http.Router<Bearer>) {
   router.change("DELETE /tours/:tour/lines/:id", cancel)
 }
 
-// `confirmed` is how many units the firm has promised, and is null until it answers.
-pub data Line is Row {
+// The columns that say which units a line has.
+data Terms is Row {
+  first_day: Date,
+  last_day: Date,
+  quantity: Size,
+  unit_cents: Int,
+  confirmed: Size?,
+  kept_parts: json.AsText<List<Part>>?,
+}
+
+// The kept parts are stored longest first, so a short or lowered answer keeps the longest units.
+fn Terms.parts(self) -> List<Part> {
+  units = @confirmed else @quantity
+  if @kept_parts is some(kept) { return parts.first_units(kept.value, units) }
+
+  whole = Part {
+    first_day: @first_day,
+    last_day: @last_day,
+    quantity: @quantity,
+    unit_cents: @unit_cents,
+  }
+
+  parts.first_units([whole], units)
+}
+
+data StoredLine is Row { id: Int, model: Text, terms: Terms, is_canceled: Bool, released: Int }
+
+// `confirmed` is how many units the firm has promised, and is null until it answers. The dates and
+// `unit_cents` stay as they were ordered, and `parts` has what's left of them.
+pub data Line {
   id: Int,
   model: Text,
   first_day: Date,
@@ -25,12 +54,27 @@ pub data Line is Row {
   unit_cents: Int,
   confirmed: Int?,
   is_canceled: Bool,
+  released: Int,
+  parts: List<Part>,
 }
 
 pub Line is Json { writes_null = true }
 
-pub fn Line.cents(self) -> Int {
-  if @is_canceled { 0 } else { (@confirmed else @quantity) * @unit_cents }
+pub fn Line.cents(self) -> Int { parts.total_cents(@parts) }
+
+fn StoredLine.line(self) -> Line {
+  Line {
+    id: @id,
+    model: @model,
+    first_day: @terms.first_day,
+    last_day: @terms.last_day,
+    quantity: @terms.quantity,
+    unit_cents: @terms.unit_cents,
+    confirmed: @terms.confirmed,
+    is_canceled: @is_canceled,
+    released: @released,
+    parts: if @is_canceled { [] } else { @terms.parts() },
+  }
 }
 
 type Units = Int where it >= 0
@@ -39,7 +83,7 @@ data Answer is Json { confirmed: Units }
 // A firm can lower its answer but not raise it, since the rest may have been ordered elsewhere.
 fn answer(member: Member, edit tx: Tx, id: Int, given: Answer) {
   rows = member.lines_to_answer()
-  line = error.found(tx.find<Line>(rows, id))
+  line = error.found(tx.find<StoredLine>(rows, id)).line()
   if line.is_canceled {
     fail error.conflict("That line was canceled.", code: "line_canceled")
   }
@@ -69,22 +113,17 @@ pub fn cancel_unanswered(member: Member, edit tx: Tx, firm_id: Int) {
 }
 
 pub fn read_lines(member: Member, edit tx: Tx, order_id: Int) -> List<Line> {
-  tx.all<Line>("select * from {member.lines()} where order_id = {order_id} order by id")
+  stored =
+    tx.all<StoredLine>("select * from {member.lines()} where order_id = {order_id} order by id")
+  stored.map(each => each.line())
 }
 
-data StoredRental is Row {
-  firm_id: Int,
-  model_key: Text,
-  first_day: Date,
-  last_day: Date,
-  quantity: Size,
-  confirmed: Size?,
-}
+data StoredRental is Row { firm_id: Int, model_key: Text, terms: Terms }
 
 // Returns the tour's lines for the catalog's models, apart from those that were canceled.
 pub fn read_rentals(member: Member, edit tx: Tx, catalog: Catalog) -> List<Rental> {
   stored = tx.all<StoredRental>("""
-    select firm_id, model_key, first_day, last_day, quantity, confirmed
+    select firm_id, model_key, first_day, last_day, quantity, unit_cents, confirmed, kept_parts
     from {member.lines()} join {member.orders()} on rental_order.id = rental_line.order_id
     where not is_canceled order by rental_line.id
     """)
@@ -92,9 +131,10 @@ pub fn read_rentals(member: Member, edit tx: Tx, catalog: Catalog) -> List<Renta
   stored.filter_map(line => Rental {
     firm_id: line.firm_id,
     model: try catalog.find(line.model_key),
-    first_day: line.first_day,
-    last_day: line.last_day,
-    quantity: line.quantity,
-    confirmed: line.confirmed,
+    first_day: line.terms.first_day,
+    last_day: line.terms.last_day,
+    quantity: line.terms.quantity,
+    confirmed: line.terms.confirmed,
+    parts: line.terms.parts(),
   })
 }

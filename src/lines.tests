@@ -1,7 +1,7 @@
 import keys
 import tasks
 import server/scenarios
-import ./scenes { need, short_tour, with_server }
+import ./scenes { need, parts_in, short_tour, with_server }
 
 with scenarios, Keys, keys.KeyChecks = scenes.test_keys()
 
@@ -151,5 +151,23 @@ test "shutting a firm out cancels the lines that it hasn't answered, and no othe
     _ = tour.engineer.delete("/parties/{tour.firm.id}/token")
     expect tour.engineer.missing() == ["1 Vocal", "", "2 Vocal"]
     expect tour.engineer.planned() == ["1 SM58 04-01 to 04-01", "2 SM58 04-20 to 04-20"]
+  })
+}
+
+test "a line's parts are all its units until it's answered, and then the confirmed ones" {
+  with_server(() => {
+    tour = short_tour()
+    order = tour.engineer.order_plan()
+    ids = tour.firm.line_ids(order)
+    expect tour.firm.get("/orders/{order}").json_at("lines.2.parts")
+      == `[{"first_day":"2027-04-20","last_day":"2027-04-20","quantity":2,"unit_cents":1900}]`
+
+    _ = tour.firm.answer(ids[0], 0)
+    _ = tour.engineer.delete("/lines/{ids[1]}")
+    _ = tour.firm.answer(ids[2], 1)
+    shown = tour.firm.get("/orders/{order}")
+    expect [0, 1, 2].map(at => parts_in(shown, "lines.{at}.parts").join(", "))
+      == ["", "", "1 from 04-20 to 04-20 at 1900"]
+    expect shown.int_at("lines.2.released") == 0
   })
 }

@@ -158,6 +158,16 @@ pub fn lines_in(reply: Reply, path: Str) -> List<Text> {
   })
 }
 
+// Describes each of the parts at `path`, as in "2 from 04-01 to 04-02 at 2000".
+pub fn parts_in(reply: Reply, path: Str) -> List<Text> {
+  List.filled_by(reply.int_at("{path}.size"), at => {
+    (quantity, cents) =
+      (reply.int_at("{path}.{at}.quantity"), reply.int_at("{path}.{at}.unit_cents"))
+    (first, last) = (reply.text_at("{path}.{at}.first_day"), reply.text_at("{path}.{at}.last_day"))
+    "{quantity} from {first.last_bytes(5)} to {last.last_bytes(5)} at {cents}"
+  })
+}
+
 pub fn Party.planned(self) -> List<Text> { lines_in(@get("/plan"), "cheapest.lines") }
 
 pub fn Party.order(self, total_cents: Int, approach: Str = "cheapest") -> Reply {

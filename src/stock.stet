@@ -1,10 +1,12 @@
 // What there is to use at a show. Models are known by their numbers in the catalog.
 import time { Date }
+import ./parts { Part, count_on, unit_count, units_on }
 
 pub data Offer { model: Size, quantity: Size }
 pub data Night { date: Date, offers: List<Offer> = [] }
 
-// A line of an order. Its gear travels with the band, so it serves every show between its dates.
+// A line of an order, with the dates that it was ordered for. Its gear travels with the band, so
+// each of its parts serves every show between that part's dates.
 pub data Rental {
   firm_id: Int,
   model: Size,
@@ -12,7 +14,8 @@ pub data Rental {
   last_day: Date,
   quantity: Size,
   confirmed: Size?,  // none until the firm answers
-}
+  parts: List<Part>,
+} where unit_count(parts) == (confirmed else quantity)
 
 pub fn Rental.covers(self, date: Date) -> Bool { @first_day <= date <= @last_day }
 
@@ -23,16 +26,16 @@ pub spec fn offered_units(night: Night, model: Int) -> Int {
   night.offers.sum(offer => if offer.model == model { offer.quantity } else { 0 })
 }
 
-// Adds up `units` over the lines that have this model with the band on this date.
+// Adds up the units of this model that are with the band on this date, on the lines that count.
 pub spec fn rented_units(
   rentals: [Rental],
   model: Int,
   date: Date,
-  units: fn(Rental) -> Int,
+  counts: fn(Rental) -> Bool,
 ) -> Int {
   rentals.sum(rental => {
-    if rental.model == model and rental.first_day <= date and date <= rental.last_day {
-      units(rental)
+    if rental.model == model and rental.first_day <= date <= rental.last_day and counts(rental) {
+      units_on(rental.parts, date)
     } else {
       0
     }
@@ -45,7 +48,7 @@ pub fn confirmed(model_count: Size, night: Night, rentals: [Rental]) -> List<Siz
   claim every model, units in result {
     units
       == offered_units(night, model)
-        + rented_units(rentals, model, night.date, rental => rental.confirmed else 0)
+        + rented_units(rentals, model, night.date, rental => rental.confirmed is not none)
   }
 
   // Placing an order makes nobody think that the gear is coming.
@@ -53,32 +56,32 @@ pub fn confirmed(model_count: Size, night: Night, rentals: [Rental]) -> List<Siz
     every model, units in result { units == offered_units(night, model) }
   }
 
-  tally(model_count, night, rentals, rental => rental.confirmed else 0)
+  tally(model_count, night, rentals, rental => rental.confirmed is not none)
 }
 
 // Returns how many there will be if the firms confirm all that they haven't answered yet.
 pub fn expected(model_count: Size, night: Night, rentals: [Rental]) -> List<Size> {
   claim result.size == model_count
   claim every model, units in result {
-    units
-      == offered_units(night, model)
-        + rented_units(rentals, model, night.date, rental => rental.confirmed else rental.quantity)
+    units == offered_units(night, model) + rented_units(rentals, model, night.date, _ => true)
   }
 
-  tally(model_count, night, rentals, rental => rental.confirmed else rental.quantity)
+  tally(model_count, night, rentals, _ => true)
 }
 
 fn tally(
   model_count: Size,
   night: Night,
   rentals: [Rental],
-  units: fn(Rental) -> Size,
+  counts: fn(Rental) -> Bool,
 ) -> List<Size> {
-  var counts = List<Size>.filled(model_count, 0)
-  for offer in night.offers { counts[offer.model] += offer.quantity }
+  var units = List<Size>.filled(model_count, 0)
+  for offer in night.offers { units[offer.model] += offer.quantity }
   for rental in rentals {
-    if rental.covers(night.date) { counts[rental.model] += units(rental) }
+    if rental.covers(night.date) and counts(rental) {
+      units[rental.model] += count_on(rental.parts, night.date)
+    }
   }
 
-  counts
+  units
 }
