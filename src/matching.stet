@@ -199,6 +199,22 @@ pub fn Matching.remove_stock(edit self, model: Size, units: Size) {
   @fill_gaps()
 }
 
+// Moves needs off a model wherever others can stand in, so that all they can do without is spare.
+pub fn Matching.free_up(edit self, model: Size) {
+  require model < @stock.size
+
+  units = @stock[model]
+  @remove_stock(model, units)
+  @add_stock(model, units)
+}
+
+pub fn Matching.remove_spare(edit self, model: Size, units: Size) {
+  require model < @stock.size and units <= @spare[model]
+
+  @stock[model] -= units
+  @spare[model] -= units
+}
+
 // A need takes units for the share `to`, and gives up as many of its share `from`.
 data Move { from: Size?, to: Size }
 

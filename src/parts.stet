@@ -6,6 +6,7 @@ pub data Part { first_day: Date, last_day: Date, quantity: Size, unit_cents: Int
 pub Part is Json { is_saved = true }
 
 pub fn Part.covers(self, date: Date) -> Bool { @first_day <= date <= @last_day }
+pub fn Part.days(self) -> Int { @last_day.day_number() - @first_day.day_number() + 1 }
 
 pub fn unit_count(parts: [Part]) -> Int { parts.sum(part => part.quantity) }
 pub fn total_cents(parts: [Part]) -> Int { parts.sum(part => part.quantity * part.unit_cents) }
@@ -37,4 +38,18 @@ pub fn first_units(parts: [Part], count: Size) -> List<Part> {
   }
 
   first
+}
+
+// Returns the same units, with one part for each pair of dates, the longest first.
+pub fn grouped(parts: [Part]) -> List<Part> {
+  var groups = List<Part>()
+  for part in parts.sorted_by(each => (-each.days(), each.first_day)) {
+    if groups.last() is some(last) and last == (Part { ..part, quantity: last.quantity }) {
+      groups[groups.size - 1].quantity += part.quantity
+    } else if part.quantity > 0 {
+      groups.push(part)
+    }
+  }
+
+  groups
 }
