@@ -10,6 +10,7 @@ import ./access { Bearer, Member }
 import ./catalog { Catalog }
 import ./parts { Part }
 import ./stock { Rental }
+import ./trimming { Holding }
 
 pub fn add_routes(edit router: http.Router<Bearer>) {
   router.change("PUT /tours/:tour/lines/:id/answer", answer)
@@ -135,6 +136,34 @@ pub fn read_rentals(member: Member, edit tx: Tx, catalog: Catalog) -> List<Renta
     last_day: line.terms.last_day,
     quantity: line.terms.quantity,
     confirmed: line.terms.confirmed,
+    parts: line.terms.parts(),
+  })
+}
+
+data StoredHolding is Row {
+  id: Int,
+  firm_id: Int,
+  model_key: Text,
+  model: Text,
+  day_cents: Int?,
+  terms: Terms,
+}
+
+// Returns the tour's lines for every model, listed or not, apart from those that were canceled.
+pub fn read_holdings(member: Member, edit tx: Tx, catalog: Catalog) -> List<Holding> {
+  stored = tx.all<StoredHolding>("""
+    select rental_line.*, firm_id
+    from {member.lines()} join {member.orders()} on rental_order.id = rental_line.order_id
+    where not is_canceled order by rental_line.id
+    """)
+
+  stored.map(line => Holding {
+    line_id: line.id,
+    firm_id: line.firm_id,
+    name: line.model,
+    model: catalog.find(line.model_key),
+    is_answered: line.terms.confirmed is not none,
+    day_cents: line.day_cents,
     parts: line.terms.parts(),
   })
 }

@@ -21,6 +21,7 @@ import ./parties
 import ./proposal
 import ./rates
 import ./shows
+import ./surplus
 import ./tours
 
 // No route, even one that's added later, makes an order without the check in `place_orders`.
@@ -58,6 +59,7 @@ fn add_routes(edit router: http.Router<Bearer>) {
   proposal.add_routes(edit router)
   orders.add_routes(edit router)
   lines.add_routes(edit router)
+  surplus.add_routes(edit router)
   router.health("/healthz", () => true)
 }
 

@@ -19,12 +19,9 @@ pub fn add_routes(edit router: http.Router<Bearer>) {
 // Everything that a plan depends on.
 pub data Outlook { today: Date, supplies: Supplies, rates: List<CurrentRate> }
 
-// Shows have no time zone, so one is past only when its date has ended everywhere.
-fn earliest_today(now: Moment) -> Date { time.date(now - 12h) }
-
 pub fn read_outlook(member: Member, edit tx: Tx) -> Outlook {
   member.must_be_crew()
-  today = earliest_today(Clock.now())
+  today = shows.earliest_today(Clock.now())
   upcoming = shows.read_from(member, edit tx, today)
   Outlook {
     today,

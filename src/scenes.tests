@@ -149,6 +149,38 @@ pub fn short_tour() -> Tour {
   Tour { engineer, venue, firm, shows }
 }
 
+// The list is some SM58s, and the venue has none. The firm charges $10 for handling, and $5 a day.
+pub fn tour_on(take engineer: Party, units: Int, dates: [Text]) -> Tour {
+  (venue, firm) = (engineer.invite("venue", "Hall"), engineer.invite("firm", "North"))
+  shows = dates.map(date => engineer.book(venue, date).int_at("id"))
+  _ = engineer.send_list([need("Vocal", units, ["SM58"])])
+  _ = firm.quote([("SM58", 1000, 500)])
+  Tour { engineer, venue, firm, shows }
+}
+
+// The same, with a show on each of the first days of April 2035.
+pub fn april_tour(units: Int, days: Size, take engineer: Party? = none) -> Tour {
+  tour_on(engineer else open_tour(), units, List.filled_by(days, at => "2035-04-0{at + 1}"))
+}
+
+// Sets how many SM58s the venue has at each show.
+pub fn Tour.offer_each(self, units: [Int]) {
+  for at, show in @shows {
+    expect @venue.offer(show, [("SM58", units[at])]).status() == 204
+  }
+}
+
+// Orders the cheapest plan, has the firm confirm all of it, and returns its total.
+pub fn Tour.order_and_confirm(self) -> Int {
+  order = @firm.get("/orders/{@engineer.order_plan()}")
+  for at in 0..order.int_at("lines.size") {
+    (id, quantity) = (order.int_at("lines.{at}.id"), order.int_at("lines.{at}.quantity"))
+    expect @firm.answer(id, quantity).status() == 204
+  }
+
+  order.int_at("total_cents")
+}
+
 // Describes each of the rental lines at `path`, as in "2 SM58 04-01 to 04-02".
 pub fn lines_in(reply: Reply, path: Str) -> List<Text> {
   List.filled_by(reply.int_at("{path}.size"), at => {
@@ -187,3 +219,15 @@ pub fn Party.line_ids(self, order: Int) -> List<Int> {
 pub fn Party.answer(self, line: Int, confirmed: Int) -> Reply {
   @put("/lines/{line}/answer", json.object().put("confirmed", confirmed).finish())
 }
+
+// Describes each line of a surplus, as in "line 2 saves 1500, releases 1, keeps []".
+pub fn surplus_in(reply: Reply) -> List<Text> {
+  List.filled_by(reply.int_at("lines.size"), at => {
+    (id, cents) = (reply.int_at("lines.{at}.line_id"), reply.int_at("lines.{at}.saving_cents"))
+    (released, kept) = (reply.int_at("lines.{at}.released"), parts_in(reply, "lines.{at}.parts"))
+    "line {id} saves {cents}, releases {released}, keeps [{kept.join(", ")}]"
+  })
+}
+
+pub fn Party.surplus(self) -> List<Text> { surplus_in(@get("/surplus")) }
+pub fn Party.saving(self) -> Int { @get("/surplus").int_at("saving_cents") }

@@ -53,6 +53,9 @@ pub fn read_shows(member: Member, edit tx: Tx) -> List<Show> {
   tx.all<Show>("select * from {visible_shows(member)} shown order by date")
 }
 
+// Shows have no time zone, so one is past only when its date has ended everywhere.
+pub fn earliest_today(now: Moment) -> Date { time.date(now - 12h) }
+
 pub fn read_from(member: Member, edit tx: Tx, first: Date) -> List<Show> {
   read_shows(member, edit tx).filter(show => show.date >= first)
 }

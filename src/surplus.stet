@@ -1,0 +1,71 @@
+// The rented gear that could be given back. Like the gaps, it's worked out afresh for each request.
+import json { Json }
+import time { Date }
+import server/db { Tx }
+import server/http
+import server/verbs { Verbs }
+import ./access { Bearer, Member }
+import ./lines
+import ./parts { Part }
+import ./shows
+import ./supplies { Supplies, read_supplies, whole_tour }
+import ./trimming { Cut, Holding, Tally }
+
+pub fn add_routes(edit router: http.Router<Bearer>) {
+  router.with(whole_tour, group => group.read("GET /tours/:tour/surplus", show_surplus))
+}
+
+// Everything that the surplus depends on.
+pub data Inventory { today: Date, supplies: Supplies, lines: List<Holding> }
+
+pub fn read_inventory(member: Member, edit tx: Tx) -> Inventory {
+  member.must_be_crew()
+  every_show = shows.read_shows(member, edit tx)
+  known = read_supplies(member, edit tx, every_show)
+  held = lines.read_holdings(member, edit tx, known.catalog)
+  Inventory { today: shows.earliest_today(Clock.now()), supplies: known, lines: held }
+}
+
+pub fn Inventory.cuts(self) -> List<Cut> {
+  trimming.surplus(@supplies.catalog.wants, @tallies(), @today, @lines)
+}
+
+fn Inventory.tallies(self) -> List<Tally> {
+  var tallies = List<Tally>()
+  for at, show in @supplies.shows {
+    tallies.push(Tally { date: show.date, has_unanswered: false, stock: @supplies.confirmed(at) })
+    tallies.push(Tally { date: show.date, has_unanswered: true, stock: @supplies.expected(at) })
+  }
+
+  tallies
+}
+
+// `released` is the units that would go now, and `parts` is what would remain.
+pub data SurplusLine is Json {
+  line_id: Int,
+  firm_id: Int,
+  model: Text,
+  saving_cents: Int,
+  released: Int,
+  parts: List<Part>,
+}
+
+pub data Surplus is Json { saving_cents: Int, lines: List<SurplusLine> }
+
+pub fn Surplus.new(cuts: [Cut]) -> Surplus {
+  changed = cuts.map(cut => SurplusLine {
+    line_id: cut.line.line_id,
+    firm_id: cut.line.firm_id,
+    model: cut.line.name,
+    saving_cents: cut.saving_cents(),
+    released: cut.released(),
+    parts: cut.kept,
+  })
+
+  Surplus { saving_cents: changed.sum(line => line.saving_cents), lines: changed }
+}
+
+fn show_surplus(member: Member, request: http.Request) -> Surplus {
+  inventory = db.snapshot(tx => read_inventory(member, edit tx))
+  request.compute(() => Surplus(inventory.cuts()))
+}
