@@ -237,7 +237,7 @@ Lines is tables.OfParent {
   Parent = Orders
   name = "rental_line"
   parent_column = "order_id"
-  fixed = ["model_key", "model", "first_day", "last_day", "quantity", "unit_cents", "day_cents"]
+  fixed = ["model_key", "model", "first_day", "last_day", "unit_cents", "day_cents"]
 }
 
 // A firm sees only the orders that it was sent.

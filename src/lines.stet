@@ -10,7 +10,7 @@ import ./access { Bearer, Member }
 import ./catalog { Catalog }
 import ./parts { Part }
 import ./stock { Rental }
-import ./trimming { Holding }
+import ./trimming { Cut, Holding }
 
 pub fn add_routes(edit router: http.Router<Bearer>) {
   router.change("PUT /tours/:tour/lines/:id/answer", answer)
@@ -111,6 +111,21 @@ pub fn cancel_unanswered(member: Member, edit tx: Tx, firm_id: Int) {
     where confirmed is null
       and order_id in (select rental_order.id from {member.orders()} where rental_order.firm_id = {firm_id})
     """)
+}
+
+// A released unit comes off both `quantity` and `confirmed`, so what the firm refused stays the
+// same.
+pub fn save_cuts(member: Member, edit tx: Tx, cuts: [Cut]) {
+  rows = member.editable_lines()
+  for cut in cuts {
+    units = cut.released()
+    tx.must_change("""
+      update {rows}
+      set quantity = quantity - {units}, confirmed = confirmed - {units}, released = released + {units},
+        kept_parts = {json.AsText(cut.kept)}
+      where id = {cut.line.line_id}
+      """)
+  }
 }
 
 pub fn read_lines(member: Member, edit tx: Tx, order_id: Int) -> List<Line> {

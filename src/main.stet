@@ -20,6 +20,7 @@ import ./orders
 import ./parties
 import ./proposal
 import ./rates
+import ./releases
 import ./shows
 import ./surplus
 import ./tours
@@ -33,7 +34,10 @@ claim never uses access.Member.editable_lines except [
   orders.save_orders,
   lines.cancel,
   lines.cancel_unanswered,
+  lines.save_cuts,
 ]
+
+claim never uses lines.save_cuts except [releases.give_back]
 
 claim never uses access.Member.lines_to_answer except [lines.answer]
 
@@ -60,6 +64,7 @@ fn add_routes(edit router: http.Router<Bearer>) {
   orders.add_routes(edit router)
   lines.add_routes(edit router)
   surplus.add_routes(edit router)
+  releases.add_routes(edit router)
   router.health("/healthz", () => true)
 }
 

@@ -31,9 +31,8 @@ fn fill_tour(engineer: Party, name: Str) -> Customer {
   spare = scenes.appoint(engineer.tour, "{name} spare")
 
   _ = engineer.send_list([need("{name} vocal", 3, ["{name} mic", "{name} other mic"])])
-  for date in ["2027-04-01", "2027-04-02"] {
-    _ = venue.offer(engineer.book(venue, date).int_at("id"), [("{name} mic", 1)])
-  }
+  shows = ["2027-04-01", "2027-04-02"].map(date => engineer.book(venue, date).int_at("id"))
+  for show in shows { _ = venue.offer(show, [("{name} mic", 1)]) }
 
   _ = firm.quote([("{name} mic", 1000, 100)])
   _ = firm.answer(firm.line_ids(engineer.order_plan())[0], 2)
@@ -43,6 +42,11 @@ fn fill_tour(engineer: Party, name: Str) -> Customer {
   // This leaves a gap that the same order would fill again.
   _ = engineer.delete("/lines/{engineer.line_ids(second)[0]}")
   _ = engineer.get("/orders?after={engineer.get("/orders?limit=1").text_at("next")}")
+
+  // The first line has two confirmed units. One is given back, and the other could be.
+  for show in shows { _ = venue.offer(show, [("{name} mic", 2)]) }
+  expect engineer.give_back(1200).status() == 200
+  for show in shows { _ = venue.offer(show, [("{name} mic", 3)]) }
 
   Customer {
     people: [
@@ -79,7 +83,12 @@ fn fill_tour(engineer: Party, name: Str) -> Customer {
       ),
       (
         [engineer.client, manager.client, venue.client, rival_firm.client],
-        "select id, confirmed from rental_line where confirmed is not null order by id",
+        "select id, confirmed + released from rental_line where confirmed is not null order by id",
+      ),
+      // Only the engineer gives gear back.
+      (
+        [manager.client, venue.client, firm.client, rival_firm.client],
+        "select id, quantity, released, kept_parts from rental_line order by id",
       ),
       (
         [engineer.client, manager.client, venue.client, rival_firm.client],

@@ -64,6 +64,7 @@ test "nothing that a venue or a firm is told depends on a rival's replies or pri
 
     // The plan's total is 0 in only one world, and a refusal mustn't say which.
     expect tour.south.order(0).status() == 403
+    expect tour.south.give_back(0).status() == 403
 
     // They can still do their own jobs.
     expect tour.south.answer(tour.south.first_line(), 1).status() == 204

@@ -231,3 +231,9 @@ pub fn surplus_in(reply: Reply) -> List<Text> {
 
 pub fn Party.surplus(self) -> List<Text> { surplus_in(@get("/surplus")) }
 pub fn Party.saving(self) -> Int { @get("/surplus").int_at("saving_cents") }
+
+pub fn Party.give_back(self, saving_cents: Int, line_ids: List<Int>? = none) -> Reply {
+  var body = json.object().put("saving_cents", saving_cents)
+  if line_ids is some(ids) { body = body.put("line_ids", ids) }
+  @post("/releases", body.finish())
+}

@@ -3,6 +3,7 @@ import json { Json }
 import time { Date }
 import server/db { Tx }
 import server/http
+import server/row_ids
 import server/verbs { Verbs }
 import ./access { Bearer, Member }
 import ./lines
@@ -49,6 +50,9 @@ pub data SurplusLine is Json {
   released: Int,
   parts: List<Part>,
 }
+
+// A line is never deleted, so a retry can always be shown its model.
+pub SurplusLine is row_ids.Searchable { skip model }
 
 pub data Surplus is Json { saving_cents: Int, lines: List<SurplusLine> }
 
