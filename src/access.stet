@@ -91,6 +91,14 @@ pub fn all_tours(admin: Staff<Bearer>) -> sql.Writable<Tours, sql.Everyone> {
   Tours.whole().for_staff(admin)
 }
 
+pub fn Member.editable_tour(self) -> sql.Writable<Tours> {
+  @must_be_engineer()
+  Tours.writable(@tour)
+}
+
+// Waits for any other transaction that has called this for the tour.
+pub fn Member.take_turn(self, edit tx: Tx) { tx.lock(@tour) }
+
 // ## Parties
 
 pub type Parties {}

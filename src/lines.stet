@@ -128,6 +128,12 @@ pub fn save_cuts(member: Member, edit tx: Tx, cuts: [Cut]) {
   }
 }
 
+// Keeps the tour's lines from changing until the commit. If one has changed since the transaction
+// began, it's run again.
+pub fn hold(member: Member, edit tx: Tx) {
+  _ = tx.all<Int>("select id from {member.editable_lines()} where not is_canceled for share")
+}
+
 pub fn read_lines(member: Member, edit tx: Tx, order_id: Int) -> List<Line> {
   stored =
     tx.all<StoredLine>("select * from {member.lines()} where order_id = {order_id} order by id")

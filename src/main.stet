@@ -35,6 +35,7 @@ claim never uses access.Member.editable_lines except [
   lines.cancel,
   lines.cancel_unanswered,
   lines.save_cuts,
+  lines.hold,
 ]
 
 claim never uses lines.save_cuts except [releases.give_back]

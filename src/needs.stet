@@ -7,6 +7,7 @@ import server/http
 import server/verbs { Verbs }
 import ./access { Bearer, Member }
 import ./fields { Model, Name, has_repeats, model_key }
+import ./tours
 
 pub fn add_routes(edit router: http.Router<Bearer>) {
   router.change("PUT /tours/:tour/list", send_list)
@@ -66,6 +67,7 @@ fn send_list(member: Member, edit tx: Tx, list: EquipmentList) {
   rows = member.editable_needs()
   check_list(list.needs)
 
+  tours.mark_changed(member, edit tx)
   tx.execute("delete from {rows}")
   listed = List.filled_by(list.needs.size, at => ListedNeed { position: at, need: list.needs[at] })
   _ = tx.insert_all(rows, listed)

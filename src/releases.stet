@@ -9,6 +9,7 @@ import ./lines
 import ./needs { Need }
 import ./shows { Show }
 import ./surplus { Inventory, Surplus }
+import ./tours
 import ./trimming { Cut }
 
 pub fn add_routes(edit router: http.Router<Bearer>) {
@@ -65,8 +66,16 @@ fn is_current(member: Member, edit tx: Tx, inventory: Inventory) -> Bool {
 
 fn give_back(member: Member, edit tx: Tx, draft: Draft) -> Surplus {
   member.must_be_engineer()
+
+  // Two releases would deadlock if each wrote some lines, and then waited to hold the other's.
+  member.take_turn(edit tx)
   if not is_current(member, edit tx, draft.inventory) { fail surplus_changed() }
 
   lines.save_cuts(member, edit tx, draft.cuts)
+
+  // These come last, so that others needn't wait while a long release is written. New lines need no
+  // lock, since an order reads the lines that this writes, and so the two can't both commit.
+  lines.hold(member, edit tx)
+  tours.hold(member, edit tx)
   Surplus(draft.cuts)
 }

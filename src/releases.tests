@@ -161,7 +161,52 @@ test "a retry is told what was given back, even if a reply is lost" {
     }
 
     _ = simulate(only: [:lost_reply], () => engineer.give_back(3000))
+
+    // A request that has lost the database can't free its key, so that has to lapse first.
+    scenarios.wait(1m)
     expect engineer.give_back(3000).int_at("lines.size") == 2
     expect tour.firm.line() == "quantity 0, confirmed 0, released 1 []"
+  })
+}
+
+test "two engineers who give back different lines at once are each told what became of theirs" {
+  set_time_limit(5m)
+  with_server(() => {
+    tour = two_spare_lines()
+    engineers = [tour.engineer, scenes.appoint(tour.engineer.tour, "bo")]
+    statuses = simulate(
+      only: [],
+      () => tasks.map_index(2, at => engineers[at].give_back(1500, [at + 1]).status()),
+    )
+
+    expect statuses.sorted() == [200, 200] or statuses.sorted() == [200, 409]
+    expect [0, 1].all(at => tour.firm.line(at).contains("released 1") == (statuses[at] == 200))
+  })
+}
+
+// The surplus is line 2, until the firm backs out of line 1.
+test "a release that races with an answer opens no gap once that's been answered" {
+  set_time_limit(5m)
+  with_server(() => {
+    tour = april_tour(2, 1)
+    tour.offer_each([1])
+    _ = tour.order_and_confirm()
+    tour.offer_each([0])
+    _ = tour.order_and_confirm()
+    tour.offer_each([1])
+
+    (given, missing) = simulate(
+      only: [],
+      () => tasks.all(
+        () => tour.engineer.give_back(1500),
+        () => {
+          expect tour.firm.answer(1, 0).status() == 204
+          tour.engineer.missing()
+        },
+      ),
+    )
+
+    expect missing == tour.engineer.missing()
+    expect (given.status(), missing[0]) is (200, "1 Vocal") | (409, "")
   })
 }

@@ -9,6 +9,7 @@ import server/row
 import server/verbs { Verbs }
 import ./access { Bearer, Member }
 import ./fields { Added }
+import ./tours
 
 pub fn add_routes(edit router: http.Router<Bearer>) {
   router.change("POST /tours/:tour/shows", add_show)
@@ -31,6 +32,7 @@ fn add_show(member: Member, edit tx: Tx, new: NewShow) -> Created<Added> {
     fail error.conflict("The tour has no room for another show.", code: "too_many_shows")
   }
 
+  tours.mark_changed(member, edit tx)
   added = tx.execute_one<Added>("""
     insert into {shows} (date, venue_id) values ({new.date}, {new.venue_id})
     on conflict (tour_id, date) do nothing returning id
@@ -69,5 +71,6 @@ fn list_shows(member: Member, edit tx: Tx) -> ShowList {
 }
 
 fn cancel_show(member: Member, edit tx: Tx, id: Int) {
+  tours.mark_changed(member, edit tx)
   tx.must_change("delete from {member.editable_shows()} where id = {id}")
 }

@@ -6,7 +6,7 @@ import server/http { Created, Staff }
 import server/owned
 import server/row
 import server/verbs { Verbs }
-import ./access { Bearer }
+import ./access { Bearer, Member }
 import ./fields { Added, Name }
 
 pub fn add_routes(edit router: http.Router<Bearer>) {
@@ -30,4 +30,16 @@ data Tour is Json, Row { id: Int, name: Text }
 
 fn list_tours(admin: Staff<Bearer>, paging: owned.Wanted<100>) -> Page<Tour> {
   db.page<Tour>(access.all_tours(admin), "id", paging.page())
+}
+
+// A lock can't be taken on a need or a show that's yet to be added. So each write to those also
+// writes the tour's row, which can be locked in their place.
+pub fn mark_changed(member: Member, edit tx: Tx) {
+  tx.must_change("update {member.editable_tour()} set name = name")
+}
+
+// Keeps the list and the shows from changing until the commit. If they have changed since the
+// transaction began, it's run again.
+pub fn hold(member: Member, edit tx: Tx) {
+  _ = tx.all<Int>("select id from {member.editable_tour()} for share")
 }

@@ -1,5 +1,5 @@
 #!/usr/bin/env python3
-"""Places orders while others write. Holding one up takes a real lock, which a scene can't keep."""
+"""Orders and releases while others write. Holding one up takes a real lock, which a scene can't keep."""
 import concurrent.futures
 import itertools
 import os
@@ -106,8 +106,8 @@ GATE = """
 """
 
 
-def order_during(tour, lock, change):
-    """Bo's order is worked out, and then waits for the lock until the change has been answered."""
+def send_during(tour, send, lock, change):
+    """Bo's request is worked out, and then waits for the lock until the change has been answered."""
     with (concurrent.futures.ThreadPoolExecutor() as pool,
           subprocess.Popen(PSQL, stdin=subprocess.PIPE, stdout=subprocess.PIPE, text=True) as psql):
         def ask(sql):
@@ -115,13 +115,17 @@ def order_during(tour, lock, change):
             return psql.stdout.readline().strip()
 
         assert ask(f"begin; {lock}; select 'held';") == "held"
-        reply = pool.submit(tour.order, tour.bo)
+        reply = pool.submit(send, tour.bo)
         while ask("select count(*) from pg_locks where pg_backend_pid() = any(pg_blocking_pids(pid));") == "0":
             assert not reply.done(), reply.result()
             time.sleep(0.01)
         change(tour)
         assert ask("commit; select 'released';") == "released"
-    return reply.result().get("code", "placed")
+    return reply.result()
+
+
+def order_during(tour, lock, change):
+    return send_during(tour, tour.order, lock, change).get("code", "placed")
 
 
 HARMLESS = {
@@ -174,6 +178,82 @@ def try_line_changes():
         assert order_during(tour, BEFORE_SAVING, change) == "plan_changed" and len(tour.lines()) == 2
 
 
+class SpareTour(Tour):
+    """North confirmed two SM58s on line 0, and an SM57 on line 1. Then Hall had one of each on April 1."""
+
+    def __init__(self):
+        super().__init__()
+        self.quote(self.north, SM58=(1000, 500), SM57=(1000, 500))
+        self.as_ann("PUT", "/list", {"needs": [{**need("SM58"), "quantity": 2}, need("SM57")]})
+        self.offer("SM57", 0)
+        self.as_ann("POST", "/orders", {"total_cents": 2 * TOTAL + 1500})
+        by_model = {line["model"]: line["id"] for line in self.lines()}
+        self.ids = [by_model["SM58"], by_model["SM57"]]
+        self.answer(0, 2)
+        self.answer(1, 1)
+        self.offer("SM58", 1)
+        self.offer("SM57", 1)
+
+    def answer(self, line, confirmed):
+        call(self.north["token"], "PUT", f"{self.path}/lines/{self.ids[line]}/answer", {"confirmed": confirmed})
+
+    def release(self, token, line=1):
+        choice = {"saving_cents": [500, 1500][line], "line_ids": [self.ids[line]]}
+        return call(token, "POST", f"{self.path}/releases", choice, [200, 409])
+
+    def order_what_is_withdrawn(self):
+        self.offer("SM57", 0, self.shows[1])
+        self.as_ann("POST", "/orders", {"total_cents": 1500})
+
+    def released(self):
+        return sum(line["released"] for line in self.lines())
+
+
+# A release that waits for this lock has made its checks, and goes on.
+WHILE_RELEASING = "do 'begin perform pg_advisory_xact_lock(1); end'"
+RELEASE_GATE = """
+    create function pause() returns trigger language plpgsql as $$ begin
+      perform pg_advisory_xact_lock_shared(1);
+      return new;
+    end $$;
+    drop trigger gate on rental_order;
+    create trigger gate before update of released on rental_line execute function gate();
+    create trigger pause before update of released on rental_line execute function pause()
+"""
+HARMLESS_TO_A_RELEASE = {
+    "a withdrawal": lambda tour: tour.offer("SM57", 0),
+    "a new price": lambda tour: tour.quote(tour.north, SM57=(1, 1)),
+    "the same answer again": lambda tour: tour.answer(0, 2),
+    "the same list again": lambda tour: tour.as_ann("PUT", "/list", tour.as_ann("GET", "/list")),
+    "the firm is shut out": lambda tour: tour.as_ann("DELETE", f"/parties/{tour.north['id']}/token"),
+}
+OF_THE_LINES = {
+    "a lower answer to another line": lambda tour: tour.answer(0, 1),
+    "a lower answer to this one": lambda tour: tour.answer(1, 0),
+    "another line is canceled": lambda tour: tour.as_ann("DELETE", f"/lines/{tour.ids[0]}"),
+    "a new order": SpareTour.order_what_is_withdrawn,
+}
+
+
+def try_releases(changes, expected):
+    for (name, change), lock in itertools.product(changes.items(), [BEFORE_SAVING, WHILE_RELEASING]):
+        tour = SpareTour()
+        outcome = send_during(tour, tour.release, lock, change).get("code", "released"), tour.released()
+        assert outcome == expected, f"{name}, with `{lock}`: {outcome}"
+
+
+def try_release_during_order():
+    """The order's plan counted on a day that's given back before it's saved."""
+    tour = SpareTour()
+    tour.offer("SM57", 0, tour.shows[1])
+
+    def order(token):
+        return call(token, "POST", f"{tour.path}/orders", {"total_cents": 1500}, [201, 409])
+
+    reply = send_during(tour, order, WHILE_SAVING, lambda tour: tour.release(tour.ann, 0)["lines"])
+    assert reply.get("code") == "plan_changed" and len(tour.lines()) == 2
+
+
 with running():
     try_busy_tour()
     subprocess.run([*PSQL, "-c", GATE], check=True)
@@ -181,3 +261,7 @@ with running():
     try_changes(OF_THE_FIRM, [BEFORE_SAVING, WHILE_SAVING], ("plan_changed", []))
     try_changes(OF_THE_TOUR, [BEFORE_SAVING], ("plan_changed", []))
     try_line_changes()
+    subprocess.run([*PSQL, "-c", RELEASE_GATE], check=True)
+    try_releases(HARMLESS_TO_A_RELEASE, ("released", 1))
+    try_releases(OF_THE_TOUR | OF_THE_LINES, ("surplus_changed", 0))
+    try_release_during_order()
