@@ -1,5 +1,5 @@
 #!/usr/bin/env python3
-"""Takes the largest tour that the limits allow through the built server, from list to orders."""
+"""Takes the largest tour that the limits allow through the built server, from list to releases."""
 import concurrent.futures
 import datetime
 import random
@@ -7,7 +7,7 @@ import time
 
 from service import call, open_tour, running
 
-NEEDS, CHOICES, SHOWS, OFFERS, FIRMS = 100, 8, 300, 500, 25
+NEEDS, CHOICES, SHOWS, OFFERS, FIRMS, MOST_LINES = 100, 8, 300, 500, 25, 50_000
 rng = random.Random(1)
 
 
@@ -27,6 +27,16 @@ def wide_model(number):
     return str(number).ljust(100, "\N{MUSICAL SYMBOL EIGHTH NOTE}")
 
 
+def give_back_all(tour, engineer):
+    gaps = call(engineer, "GET", f"{tour}/gaps")
+    surplus = timed(engineer, "GET", f"{tour}/surplus")
+    print(f"         {len(surplus['lines'])} lines", flush=True)
+    assert timed(engineer, "POST", f"{tour}/releases", {"saving_cents": surplus["saving_cents"]}) == surplus
+    assert timed(engineer, "GET", f"{tour}/surplus")["lines"] == []
+    assert timed(engineer, "GET", f"{tour}/gaps") == gaps
+    return surplus
+
+
 def try_tour(model_count):
     """With 800 models no two needs share one, and with fewer they compete."""
     tour, engineer, invite = open_tour()
@@ -39,7 +49,7 @@ def try_tour(model_count):
     timed(engineer, "PUT", f"{tour}/list", {"needs": needs})
 
     venue = invite("venue")
-    day = datetime.date.today()
+    day, replies = datetime.date.today(), {}
     for _ in range(SHOWS):
         day += datetime.timedelta(days=rng.randint(1, 4))
         show = call(engineer, "POST", f"{tour}/shows", {"date": str(day), "venue_id": venue["id"]})
@@ -47,16 +57,20 @@ def try_tour(model_count):
         offers = [{"model": model(number), "quantity": rng.randint(1, most)}
                   for number in rng.sample(range(max(model_count, OFFERS)), OFFERS)]
         call(venue["token"], "PATCH", f"{tour}/shows/{show['id']}/offers", {"offers": offers})
+        replies[show["id"]] = offers
 
     one_more = {"date": "9999-12-31", "venue_id": venue["id"]}
     assert call(engineer, "POST", f"{tour}/shows", one_more, [409])["code"] == "too_many_shows"
     path, one_more = f"{tour}/shows/{show['id']}/offers", {"offers": [{"model": "x", "quantity": 1}]}
     assert call(venue["token"], "PATCH", path, one_more, [409])["code"] == "too_many_offers"
 
+    firms = {}
     for _ in range(FIRMS):
         rates = [{"model": model(number), "handling_cents": rng.randint(5_000_000, 10_000_000),
                   "day_cents": rng.randint(500_000, 2_000_000)} for number in range(NEEDS * CHOICES)]
-        call(invite("firm")["token"], "PUT", f"{tour}/rates", {"rates": rates})
+        firm = invite("firm")
+        firms[firm["id"]] = firm["token"]
+        call(firm["token"], "PUT", f"{tour}/rates", {"rates": rates})
     timed(engineer, "GET", f"{tour}/rates")
 
     plan = timed(engineer, "GET", f"{tour}/plan")
@@ -67,9 +81,9 @@ def try_tour(model_count):
     choice = {"total_cents": plan["cheapest"]["total_cents"]}
     began = time.monotonic()
     with concurrent.futures.ThreadPoolExecutor() as pool:
-        replies = list(pool.map(lambda _: call(engineer, "POST", f"{tour}/orders", choice, [201, 409]), [1, 2]))
+        answers = list(pool.map(lambda _: call(engineer, "POST", f"{tour}/orders", choice, [201, 409]), [1, 2]))
     print(f"{time.monotonic() - began:5.2f} s  POST {tour}/orders, twice at once", flush=True)
-    assert sorted(reply.get("code", "placed") for reply in replies) == ["placed", "plan_changed"]
+    assert sorted(reply.get("code", "placed") for reply in answers) == ["placed", "plan_changed"]
 
     orders = call(engineer, "GET", f"{tour}/orders")["items"]
     totals = [call(engineer, "GET", f"{tour}/orders/{order['id']}")["total_cents"] for order in orders]
@@ -80,13 +94,23 @@ def try_tour(model_count):
     timed(engineer, "GET", f"{tour}/shows/{show['id']}/assignment")
     assert timed(engineer, "GET", f"{tour}/plan")["cheapest"]["lines"] == []
 
+    # One firm confirms its lines, and every venue finds that it has more.
+    for line in call(engineer, "GET", f"{tour}/orders/{orders[0]['id']}")["lines"]:
+        call(firms[orders[0]["firm_id"]], "PUT", f"{tour}/lines/{line['id']}/answer", {"confirmed": line["quantity"]})
+    for show_id, offers in replies.items():
+        more = [{**offer, "quantity": offer["quantity"] + rng.randint(0, most // 2)} for offer in offers]
+        call(venue["token"], "PATCH", f"{tour}/shows/{show_id}/offers", {"offers": more})
+    saving = give_back_all(tour, engineer)["saving_cents"]
+    totals = [call(engineer, "GET", f"{tour}/orders/{order['id']}")["total_cents"] for order in orders]
+    assert sum(totals) == choice["total_cents"] - saving
+
 
 def try_most_lines():
     """Every need is rented for every night, and then again after the list has changed."""
     tour, engineer, invite = open_tour()
     venue, firm = invite("venue"), invite("firm")["token"]
     for at in range(SHOWS):
-        day = datetime.date.today() + datetime.timedelta(days=at)
+        day = datetime.date.today() + datetime.timedelta(days=1 + at)
         call(engineer, "POST", f"{tour}/shows", {"date": str(day), "venue_id": venue["id"]})
     rates = [{"model": wide_model(number), "handling_cents": 1, "day_cents": 0} for number in range(2 * NEEDS)]
     call(firm, "PUT", f"{tour}/rates", {"rates": rates})
@@ -103,6 +127,15 @@ def try_most_lines():
 
     send_list(range(NEEDS, 2 * NEEDS))
     assert call(engineer, "POST", f"{tour}/orders", choice, [409])["code"] == "too_many_lines"
+
+    # This leaves no room for one more need. Then some lines are no longer listed, and then none is.
+    extra = (MOST_LINES - NEEDS * SHOWS) // SHOWS
+    send_list(range(NEEDS, NEEDS + extra))
+    call(engineer, "POST", f"{tour}/orders", {**choice, "total_cents": extra * SHOWS})
+    send_list(range(extra, NEEDS + extra))
+    timed(engineer, "GET", f"{tour}/surplus")
+    send_list([])
+    assert len(give_back_all(tour, engineer)["lines"]) == (NEEDS + extra) * SHOWS
 
 
 with running():
