@@ -199,13 +199,26 @@ pub fn Matching.remove_stock(edit self, model: Size, units: Size) {
   @fill_gaps()
 }
 
-// Moves needs off a model wherever others can stand in, so that all they can do without is spare.
-pub fn Matching.free_up(edit self, model: Size) {
-  require model < @stock.size
+// Moves needs off a model until this many of its units are spare, or all that they can do without.
+pub fn Matching.free_up(edit self, model: Size, units: Size) {
+  require model < @stock.size and units <= @stock[model]
 
-  units = @stock[model]
+  @share_spare(model)
+  if @spare[model] >= units { return }
   @remove_stock(model, units)
   @add_stock(model, units)
+}
+
+// Moves the needs that have this model straight to their others, which takes no search. Those keep
+// half of what's spare, or they'd soon have to take it back.
+fn Matching.share_spare(edit self, model: Size) {
+  for from in copy @shares_of_model[model] {
+    for to in copy @shares_of_need[@shares[from].need] {
+      units = min(@shares[from].units, @spare[@shares[to].model].ceil_div(2))
+      @take_back(from, units)
+      @give(to, units)
+    }
+  }
 }
 
 pub fn Matching.remove_spare(edit self, model: Size, units: Size) {

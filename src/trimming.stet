@@ -140,7 +140,7 @@ fn Cover.loses(self, line: Holding, part: Part, shorter: Part?) -> Bool {
 fn Cover.needs(edit self, model: Size, line: Holding, part: Part) -> Bool {
   if not @tally.includes(line, part) { return false }
   if @served.spare[model] == 0 and not @is_used_up[model] {
-    @served.free_up(model)
+    @served.free_up(model, part.quantity)
     @is_used_up[model] = @served.spare[model] == 0
   }
 

@@ -6,10 +6,11 @@ import arrays
 fn april(day: Int) -> Date { Date.of(2035, 4, day) else panic("it's a day in April") }
 
 type Few = Size where it <= 3
+type Wanted = Size where 1 <= it <= 4
 type Model = Size where it <= 2
 type Day = Int where 2 <= it <= 7
 
-data Need { quantity: Few, model: Model, alternative: Model? }
+data Need { quantity: Wanted, model: Model, alternative: Model? }
 data Show { day: Day, offers: [Few; 3] }
 
 // Model 3 isn't listed.
@@ -35,7 +36,7 @@ fn tour_of(needs: [Need], shows: [Show], lines: [Line], today: Int) -> Tour {
   for need in needs {
     var models: List<Size> = [need.model]
     if need.alternative is some(other) { models.push_unique(other) }
-    wants.push(Want { quantity: need.quantity + 1, models })
+    wants.push(Want { quantity: need.quantity, models })
   }
 
   for at, line in lines {
@@ -150,4 +151,23 @@ test "the surplus is what taking one unit at a time gives, and leaves no more" (
 
   tour.shows = shows.sorted_by(show => show.day)
   tour.give_back_all()
+}
+
+test "a unit is surplus if two needs can each move along to free it" {
+  needs = [
+    Need { quantity: 1, model: 0, alternative: 1 },
+    Need { quantity: 1, model: 1, alternative: 2 },
+  ]
+  line = Line {
+    model: 0,
+    days: (2, 2),
+    quantity: 1,
+    handling_cents: 1,
+    day_cents: 1,
+    is_answered: true,
+    is_old: false,
+  }
+
+  tour = tour_of(needs, [Show { day: 2, offers: [0, 1, 1] }], [line], 1)
+  expect tour.cuts().map(cut => cut.released()) == [1]
 }
