@@ -53,18 +53,48 @@ type Step =
   | cancel(Few)
   | refuse_then_cancel(Few)
   | shut_out_or_let_in(Firm)
+  | give_back_all
+  | give_back_one(Few)
+  | offer_then_give_back(Gig, Gear, Few)
 
 type Steps = List<Step> where it.size <= 14
 
+data Unit { first_day: Int, last_day: Int }
+
+fn Unit.days(self) -> Int { @last_day - @first_day + 1 }
+
 data Line {
   id: Int,
+  order_id: Int,
   firm: Firm,
   gear: Gear,
   first_day: Int,
   last_day: Int,
   quantity: Int,
+  day_cents: Int,
+  units: List<Unit>,  // the confirmed ones, or all until it's answered, longest first
   confirmed: Int? = none,
+  released: Int = 0,
   is_canceled: Bool = false,
+}
+
+fn Line.units_at(self, gig: Gig) -> Int {
+  @units.count(unit => unit.first_day <= gig.day <= unit.last_day)
+}
+
+fn Line.cancel(edit self) {
+  @is_canceled = true
+  @units = []
+}
+
+fn Line.unit_cents(self, unit: Unit) -> Int { handling_cents + @day_cents * unit.days() }
+fn Line.cents(self) -> Int { @units.sum(unit => @unit_cents(unit)) }
+
+fn Line.parts(self) -> List<Text> {
+  @units.group_by(unit => unit).map((unit, same) => {
+    (first, last) = (unit.first_day.zero_pad(2), unit.last_day.zero_pad(2))
+    "{same.size} from 04-{first} to 04-{last} at {@unit_cents(unit)}"
+  })
 }
 
 // ## The model
@@ -90,14 +120,14 @@ fn Model.lines_at(self, gig: Gig, gear: Gear) -> List<Line> {
 fn Model.promised(self, gig: Gig) -> List<Int> {
   Gear.all.map(
     gear => (@offers.get((gig, gear)) else 0)
-      + @lines_at(gig, gear).sum(line => line.confirmed else 0)
+      + @lines_at(gig, gear)
+        .sum(line => if line.confirmed is none { 0 } else { line.units_at(gig) })
   )
 }
 
 fn Model.coming(self, gig: Gig) -> List<Int> {
   Gear.all.map(
-    gear => (@offers.get((gig, gear)) else 0)
-      + @lines_at(gig, gear).sum(line => line.confirmed else line.quantity)
+    gear => (@offers.get((gig, gear)) else 0) + @lines_at(gig, gear).sum(line => line.units_at(gig))
   )
 }
 
@@ -115,6 +145,38 @@ fn Model.unrentable(self, gig: Gig) -> Int {
   }
 
   missing(@wants, plenty).sum()
+}
+
+fn Model.gaps(self, gig: Gig) -> List<Int> {
+  missing(@wants, @promised(gig)) + missing(@wants, @coming(gig))
+}
+
+// Returns the lines as they'd be with the whole surplus given back. No unit here has gone out yet,
+// or is free.
+fn Model.lines_kept(self) -> List<Line> {
+  var turns = List<(Int, Unit)>(), after = copy self
+  for at, line in @lines {
+    for unit in line.units { turns.push((at, unit)) }
+  }
+
+  turns.sort_by(((at, unit)) => (unit.days(), -@lines[at].unit_cents(unit), -@lines[at].id))
+  for (at, unit) in turns {
+    _ = after.lines[at].units.remove(
+      after.lines[at].units.find(unit) else panic("it's still there")
+    )
+    days = Gig.all.filter(gig => after.gaps(gig) != @gaps(gig)).map(gig => gig.day)
+    edit line = after.lines[at]
+    if days.first() is some(first_day) and days.last() is some(last_day) {
+      line.units.push(Unit { first_day, last_day })
+      line.units.sort_by(each => -each.days())
+    } else {
+      line.quantity -= 1
+      line.confirmed = line.confirmed.map(units => units - 1)
+      line.released += 1
+    }
+  }
+
+  after.lines
 }
 
 // Tries every way to hand out the stock a unit at a time, and returns what each need lacks in the
@@ -183,13 +245,19 @@ fn World.step(edit self, step: Step) {
     :cancel(age) => if @model.lines.size > age {
       edit line = @model.lines[@model.lines.size - 1 - age]
       expect @engineer.delete("/lines/{line.id}").status() == 204
-      line.is_canceled = true
+      line.cancel()
     }
     :refuse_then_cancel(age) => {
       @step(:answer(age, 0))
       @step(:cancel(age))
     }
     :shut_out_or_let_in(firm) => @shut_out_or_let_in(firm)
+    :give_back_all => @give_back(none)
+    :give_back_one(age) => if @model.lines.size > age { @give_back(@model.lines.size - 1 - age) }
+    :offer_then_give_back(gig, gear, quantity) => {
+      @step(:offer(gig, gear, quantity))
+      @give_back(none)
+    }
   }
 }
 
@@ -223,7 +291,38 @@ fn World.answer(edit self, at: Int, confirmed: Int) {
   }
 
   expect @firms[Int(line.firm)].answer(line.id, confirmed).status() == expected
-  if expected == 204 { line.confirmed = confirmed }
+  if expected == 204 {
+    line.confirmed = confirmed
+    line.units.truncate(confirmed)
+  }
+}
+
+// `only` is the position of the one line that's picked.
+fn World.give_back(edit self, only: Int?) {
+  before = copy @model
+  var changes = List<Text>(), saving = 0
+  for at, kept in before.lines_kept() {
+    line = before.lines[at]
+    if kept == line or (only else at) != at { continue }
+    (cents, released) = (line.cents() - kept.cents(), kept.released - line.released)
+    changes.push(
+      "line {line.id} saves {cents}, releases {released}, keeps [{kept.parts().join(", ")}]"
+    )
+    saving += cents
+    @model.lines[at] = kept
+  }
+
+  if only is none { expect @engineer.surplus() == changes }
+  reply = @engineer.give_back(saving, only.map(at => List.filled(1, before.lines[at].id)))
+  if changes.is_empty() {
+    expect reply.text_at("code")
+      == if only is none { "nothing_to_release" } else { "surplus_changed" }
+  } else {
+    expect scenes.surplus_in(reply) == changes
+  }
+
+  expect Gig.all.all(gig => @model.gaps(gig) == before.gaps(gig))
+  if only is none { expect @engineer.saving() == 0 }
 }
 
 fn World.shut_out_or_let_in(edit self, firm: Firm) {
@@ -238,7 +337,7 @@ fn World.shut_out_or_let_in(edit self, firm: Firm) {
   expect @engineer.delete(path).status() == 204
   @model.shut_out.push(firm)
   for edit line in @model.lines {
-    if line.firm == firm and line.confirmed is none { line.is_canceled = true }
+    if line.firm == firm and line.confirmed is none { line.cancel() }
   }
 }
 
@@ -264,7 +363,7 @@ fn World.order(edit self, approach: Str) {
     order = @firms[Int(firm)].get("/orders/{placed.int_at("orders.{at}.id")}")
     shown.append(scenes.lines_in(order, "lines"))
     for number in 0..order.int_at("lines.size") {
-      line = line_in(order, "lines.{number}", firm)
+      line = before.line_in(order, "lines.{number}", firm)
       expect Gig.all.all(
         gig => before.can_ask(firm, line.gear, gig)
           or not line.first_day <= gig.day <= line.last_day
@@ -288,14 +387,19 @@ fn World.order(edit self, approach: Str) {
   expect if approach == "single_nights" { units == to_rent } else { units <= to_rent }
 }
 
-fn line_in(order: Reply, path: Str, firm: Firm) -> Line {
+fn Model.line_in(self, order: Reply, path: Str, firm: Firm) -> Line {
+  (gear, quantity) = (gear_in(order, "{path}.model"), order.int_at("{path}.quantity"))
+  (first_day, last_day) = (day_in(order, "{path}.first_day"), day_in(order, "{path}.last_day"))
   Line {
     id: order.int_at("{path}.id"),
+    order_id: order.int_at("id"),
     firm,
-    gear: gear_in(order, "{path}.model"),
-    first_day: day_in(order, "{path}.first_day"),
-    last_day: day_in(order, "{path}.last_day"),
-    quantity: order.int_at("{path}.quantity"),
+    gear,
+    first_day,
+    last_day,
+    quantity,
+    day_cents: @day_cents[(firm, gear)],
+    units: List.filled(quantity, Unit { first_day, last_day }),
   }
 }
 
@@ -337,6 +441,19 @@ fn World.expect_same(self) {
   @model.expect_cheapest_firms(plan)
 }
 
+fn World.expect_same_orders(self) {
+  for id, lines in @model.lines.group_by(line => line.order_id) {
+    order = @engineer.get("/orders/{id}")
+    expect order.int_at("total_cents") == lines.sum(line => line.cents())
+    for at, line in lines {
+      expect order.int_at("lines.{at}.quantity") == line.quantity
+      expect order.json_at("lines.{at}.confirmed").to_int() == line.confirmed
+      expect order.int_at("lines.{at}.released") == line.released
+      expect scenes.parts_in(order, "lines.{at}.parts") == line.parts()
+    }
+  }
+}
+
 // A firm that's wrongly passed over leaves no gap if a dearer one has the model too.
 fn Model.expect_cheapest_firms(self, plan: Reply) {
   for number in 0..plan.int_at("single_nights.lines.size") {
@@ -361,7 +478,7 @@ const opening: List<Step> = [
   :order_cheapest,
 ]
 
-test "the gaps, the plan and the orders agree with a plain model" (
+test "the gaps, the plan, the orders and the surplus agree with a plain model" (
   steps: Steps,
   is_last_kept: Bool,
 ) {
@@ -373,5 +490,7 @@ test "the gaps, the plan and the orders agree with a plain model" (
       world.step(step)
       world.expect_same()
     }
+
+    world.expect_same_orders()
   })
 }
