@@ -202,9 +202,13 @@ pub fn Matching.remove_stock(edit self, model: Size, units: Size) {
 // Moves needs off a model until this many of its units are spare, or all that they can do without.
 pub fn Matching.free_up(edit self, model: Size, units: Size) {
   require model < @stock.size and units <= @stock[model]
+  claim @wants == old @wants and @stock == old @stock
+  claim @missing.sum() <= (old @missing).sum()
 
   @share_spare(model)
   if @spare[model] >= units { return }
+
+  proof lacks_at_least_unmet(self)
   @remove_stock(model, units)
   @add_stock(model, units)
 }
@@ -212,6 +216,9 @@ pub fn Matching.free_up(edit self, model: Size, units: Size) {
 // Moves the needs that have this model straight to their others, which takes no search. Those keep
 // half of what's spare, or they'd soon have to take it back.
 fn Matching.share_spare(edit self, model: Size) {
+  claim @wants == old @wants and @stock == old @stock
+  claim @missing.sum() == (old @missing).sum()
+
   for from in copy @shares_of_model[model] {
     for to in copy @shares_of_need[@shares[from].need] {
       units = min(@shares[from].units, @spare[@shares[to].model].ceil_div(2))

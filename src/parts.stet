@@ -11,6 +11,8 @@ pub fn Part.days(self) -> Int { @last_day.day_number() - @first_day.day_number()
 pub fn unit_count(parts: [Part]) -> Int { parts.sum(part => part.quantity) }
 pub fn total_cents(parts: [Part]) -> Int { parts.sum(part => part.quantity * part.unit_cents) }
 
+spec fn all_units(parts: [Part]) -> Int { parts.sum(part => part.quantity) }
+
 pub spec fn units_on(parts: [Part], date: Date) -> Int {
   parts.sum(part => if part.first_day <= date <= part.last_day { part.quantity } else { 0 })
 }
@@ -27,11 +29,15 @@ pub fn count_on(parts: [Part], date: Date) -> Size {
 }
 
 pub fn first_units(parts: [Part], count: Size) -> List<Part> {
-  claim unit_count(result) == min(count, unit_count(parts))
+  claim all_units(result) == min(count, all_units(parts))
   claim every date: Date { units_on(result, date) <= units_on(parts, date) }
 
   var first = List<Part>(), left = count
-  for part in parts {
+  for done, part in parts {
+    invariant all_units(first) == min(count, all_units(parts[..done]))
+    invariant left == count - all_units(first)
+    invariant every date: Date { units_on(first, date) <= units_on(parts[..done], date) }
+
     quantity = min(part.quantity, left)
     if quantity > 0 { first.push(Part { ..part, quantity }) }
     left -= quantity
@@ -42,8 +48,13 @@ pub fn first_units(parts: [Part], count: Size) -> List<Part> {
 
 // Returns the same units, with one part for each pair of dates, the longest first.
 pub fn grouped(parts: [Part]) -> List<Part> {
+  claim every date: Date { units_on(result, date) == units_on(parts, date) }
+
   var groups = List<Part>()
-  for part in parts.sorted_by(each => (-each.days(), each.first_day)) {
+  sorted = parts.sorted_by(part => (-part.days(), part.first_day))
+  for done, part in sorted {
+    invariant every date: Date { units_on(groups, date) == units_on(sorted[..done], date) }
+
     if groups.last() is some(last) and last == (Part { ..part, quantity: last.quantity }) {
       groups[groups.size - 1].quantity += part.quantity
     } else if part.quantity > 0 {

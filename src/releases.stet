@@ -6,11 +6,11 @@ import server/http
 import server/verbs { Verbs }
 import ./access { Bearer, Member }
 import ./lines
-import ./needs { Need }
-import ./shows { Show }
+import ./needs
+import ./shows
 import ./surplus { Inventory, Surplus }
 import ./tours
-import ./trimming { Cut }
+import ./trimming { Cut, can_spare, takes_no_more }
 
 pub fn add_routes(edit router: http.Router<Bearer>) {
   router.with(http.Options { cpu: 24s }, group => {
@@ -21,6 +21,12 @@ pub fn add_routes(edit router: http.Router<Bearer>) {
 // The saving is the one that the engineer saw in the surplus, and agrees to.
 data Choice is Json { saving_cents: Int, line_ids: List<Int>? }
 
+spec fn Choice.is_for(self, cuts: [Cut]) -> Bool {
+  cuts.sum(cut => cut.saving_cents()) == @saving_cents and every cut in cuts {
+    if @line_ids is some(ids) { ids.has(cut.line.line_id) }
+  }
+}
+
 // Cuts that the engineer has agreed to, and what they were worked out from.
 data Draft { cuts: List<Cut>, inventory: Inventory }
 
@@ -29,6 +35,12 @@ fn surplus_changed() -> error.Error {
 }
 
 fn Choice.pick(self, take cuts: List<Cut>) -> List<Cut> {
+  claim if succeeds {
+    takes_no_more(result, old cuts) and every cut in result { (old cuts).has(cut) }
+  }
+
+  claim if succeeds { @is_for(result) }
+
   if @line_ids is some(ids) {
     picked = Set.of(ids)
     cuts.retain(cut => picked.has(cut.line.line_id))
@@ -50,9 +62,28 @@ fn draft_release(
   request: http.Request,
   choice: Choice,
 ) -> Draft {
+  // Only the saving and the lines that the engineer agreed to are given back.
+  claim if succeeds { choice.is_for(result.cuts) }
+
+  // Whichever lines are picked, no show lacks more, and no day up to today is given back.
+  claim if succeeds {
+    (every tally in result.inventory.tallies() {
+      can_spare(result.inventory.supplies.catalog.wants, tally, result.cuts)
+    }) and every cut in result.cuts { cut.keeps_days_through(result.inventory.today) }
+  }
+
   member.must_be_engineer()
   inventory = db.snapshot(tx => surplus.read_inventory(member, edit tx))
-  cuts = choice.pick(request.compute(() => inventory.cuts()))
+  whole = request.compute(() => inventory.cuts())
+  prove whole == inventory.cuts()
+  spec all = whole
+  cuts = choice.pick(whole)
+  prove every tally in inventory.tallies() {
+    can_spare(inventory.supplies.catalog.wants, tally, cuts)
+  } by {
+    trimming.fewer_can_be_spared(inventory.supplies.catalog.wants, tally, all, cuts)
+  }
+
   Draft { cuts, inventory }
 }
 
@@ -65,6 +96,19 @@ fn is_current(member: Member, edit tx: Tx, inventory: Inventory) -> Bool {
 }
 
 fn give_back(member: Member, edit tx: Tx, draft: Draft) -> Surplus {
+  // A draft is saved once, and only if this transaction has found nothing changed but offers.
+  claim before lines.save_cuts(_, _, saved) {
+    saved == draft.cuts and last is_current(_, _, draft.inventory) returned true
+  }
+
+  claim lines.save_cuts.calls.size <= 1
+
+  // The lines, the list and the shows then stay the same until the commit.
+  claim if succeeds { lines.hold returned _ and tours.hold returned _ }
+
+  // It doesn't read the offers, so no venue can hold it up.
+  claim never uses Member.offers
+
   member.must_be_engineer()
 
   // Two releases would deadlock if each wrote some lines, and then waited to hold the other's.

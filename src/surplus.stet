@@ -9,8 +9,9 @@ import ./access { Bearer, Member }
 import ./lines
 import ./parts { Part }
 import ./shows
+import ./stock
 import ./supplies { Supplies, read_supplies, whole_tour }
-import ./trimming { Cut, Holding, Tally }
+import ./trimming { Cut, Holding, Tally, can_spare }
 
 pub fn add_routes(edit router: http.Router<Bearer>) {
   router.with(whole_tour, group => group.read("GET /tours/:tour/surplus", show_surplus))
@@ -28,17 +29,34 @@ pub fn read_inventory(member: Member, edit tx: Tx) -> Inventory {
 }
 
 pub fn Inventory.cuts(self) -> List<Cut> {
+  claim every tally in @tallies() { can_spare(@supplies.catalog.wants, tally, result) }
+  claim every cut in result { cut.keeps_days_through(@today) }
+
   trimming.surplus(@supplies.catalog.wants, @tallies(), @today, @lines)
 }
 
-fn Inventory.tallies(self) -> List<Tally> {
-  var tallies = List<Tally>()
-  for at, show in @supplies.shows {
-    tallies.push(Tally { date: show.date, has_unanswered: false, stock: @supplies.confirmed(at) })
-    tallies.push(Tally { date: show.date, has_unanswered: true, stock: @supplies.expected(at) })
+pub fn Inventory.tallies(self) -> List<Tally> {
+  // These are the two counts that each show's gaps are worked out from.
+  spec model_count = @supplies.catalog.names.size
+  claim result.size == 2 * @supplies.shows.size
+  claim every at, night in @supplies.nights {
+    (sure, expected) = (result[2 * at], result[2 * at + 1])
+    sure.date == night.date
+      and not sure.has_unanswered
+      and sure.stock == stock.confirmed(model_count, night, @supplies.rentals)
+      and expected.date == night.date
+      and expected.has_unanswered
+      and expected.stock == stock.expected(model_count, night, @supplies.rentals)
   }
 
-  tallies
+  List.filled_by(2 * @supplies.shows.size, at => {
+    (show, has_unanswered) = (at / 2, at % 2 == 1)
+    Tally {
+      date: @supplies.shows[show].date,
+      has_unanswered,
+      stock: if has_unanswered { @supplies.expected(show) } else { @supplies.confirmed(show) },
+    }
+  })
 }
 
 // `released` is the units that would go now, and `parts` is what would remain.

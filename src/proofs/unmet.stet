@@ -52,6 +52,14 @@ proof fn misses_at_least_unmet(matching: Matching, count: Int) {
     <= from_used_up(matching.shares, group, group.size)
 }
 
+pub proof fn lacks_at_least_unmet(matching: Matching) {
+  claim matching.missing.sum() >= unmet(matching.wants, matching.stock)
+
+  needs = matching.wants.size
+  prove matching.wants[..needs] == matching.wants and matching.missing[..needs] == matching.missing
+  misses_at_least_unmet(matching, needs)
+}
+
 // The models that a failed search reached are a group whose shortfall is all that's missing.
 proof fn dead_end_misses_unmet(matching: Matching, group: [Bool]) {
   require group.size == matching.stock.size
