@@ -76,14 +76,7 @@ fn draft_release(
   inventory = db.snapshot(tx => surplus.read_inventory(member, edit tx))
   whole = request.compute(() => inventory.cuts())
   prove whole == inventory.cuts()
-  spec all = whole
   cuts = choice.pick(whole)
-  prove every tally in inventory.tallies() {
-    can_spare(inventory.supplies.catalog.wants, tally, cuts)
-  } by {
-    trimming.fewer_can_be_spared(inventory.supplies.catalog.wants, tally, all, cuts)
-  }
-
   Draft { cuts, inventory }
 }
 

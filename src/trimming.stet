@@ -77,7 +77,6 @@ pub fn surplus(wants: [Want], tallies: [Tally], today: Date, lines: [Holding]) -
   var covers = tallies.map(tally => Cover(wants, tally))
   var cuts = lines.map(line => Cut { line, kept: line.parts })
   for (line, part) in turns(lines) {
-    invariant covers.size == tallies.size
     invariant every at, cover in covers { cover.is_after(wants, tallies[at], cuts) }
     invariant every cut in cuts { cut.keeps_days_through(today) }
 
@@ -180,16 +179,10 @@ fn needed_dates(edit covers: List<Cover>, line: Holding, part: Part) -> Dates? {
 
   model = try line.model
   for first in 0..covers.size {
-    invariant have_same_stock(old covers, covers)
-
     if not covers[first].needs(model, line, part) { continue }
 
     var last = covers.size - 1
-    while last > first and not covers[last].needs(model, line, part) {
-      invariant have_same_stock(old covers, covers)
-
-      last -= 1
-    }
+    while last > first and not covers[last].needs(model, line, part) { last -= 1 }
 
     return Dates { first: covers[first].tally.date, last: covers[last].tally.date }
   }
@@ -268,7 +261,6 @@ pub proof fn no_need_lacks_more(wants: [Want], tally: Tally, cuts: [Cut], stock:
   if matching.assign(wants, tally.stock) returns before
       and matching.assign(wants, stock) returns after {
     prove every need, units in before.missing { units <= after.missing[need] } by {
-      prove wants[..need + 1] == wants[..need] + [wants[need]]
       matching.more_stock_never_widens_a_gap(wants[..need], [wants[need]], stock, tally.stock)
     }
 

@@ -59,7 +59,7 @@ proof fn cover_shows_spare(cover: Cover, wants: [Want], tally: Tally, cuts: [Cut
   }
 }
 
-pub proof fn fewer_can_be_spared(wants: [Want], tally: Tally, cuts: [Cut], fewer: [Cut]) {
+proof fn fewer_can_be_spared(wants: [Want], tally: Tally, cuts: [Cut], fewer: [Cut]) {
   require can_spare(wants, tally, cuts), takes_no_more(fewer, cuts)
   claim can_spare(wants, tally, fewer)
 }

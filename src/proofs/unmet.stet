@@ -55,9 +55,7 @@ proof fn misses_at_least_unmet(matching: Matching, count: Int) {
 pub proof fn lacks_at_least_unmet(matching: Matching) {
   claim matching.missing.sum() >= unmet(matching.wants, matching.stock)
 
-  needs = matching.wants.size
-  prove matching.wants[..needs] == matching.wants and matching.missing[..needs] == matching.missing
-  misses_at_least_unmet(matching, needs)
+  misses_at_least_unmet(matching, matching.wants.size)
 }
 
 // The models that a failed search reached are a group whose shortfall is all that's missing.
