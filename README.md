@@ -2,7 +2,8 @@
 
 An HTTP service on Postgres for a touring sound engineer. It matches venues' replies to the band's
 equipment list, shows what's missing on each date, and turns the gaps into rental orders, keeping
-gear across neighboring shows where that costs no more than single nights.
+gear across neighboring shows where that costs no more than single nights. When later replies make
+rented gear needless, it works out what can be given back.
 
 ## Running it
 Build it with `stet build`. Then set `ADMIN_TOKEN` to a secret of at least 16 bytes and
@@ -65,10 +66,28 @@ The admin has `POST /tours`, `GET /tours` and `POST /tours/:tour/engineers`. The
 | `GET /orders`, `GET /orders/:id` | crew, firm | The orders, and one's lines. A firm sees only its own |
 | `PUT /lines/:id/answer` | its firm | Confirms all, some or none of a line's units |
 | `DELETE /lines/:id` | engineer | Cancels a line |
+| `GET /surplus` | crew | The rented units and days that no show needs, and what giving them back would save |
+| `POST /releases` | engineer | Gives them back, if the `saving_cents` is still the one given. `line_ids` picks just some lines |
 
 An error is `{"error": …}`, with a `code` if a client can act on it. The lists of tours and orders
 come in pages, so pass one's `next` as `?after=`. A write may have an `Idempotency-Key` header,
 unless it issues a token. `GET /healthz` needs no token. NOTES.md has the finer rules and the limits.
+
+## Giving gear back
+The surplus lists each line that would change, with its `saving_cents`, the units that would be
+`released`, and the `parts` that would remain. A part is some units with the same `first_day`,
+`last_day` and `unit_cents`. A release is all or nothing, and answers in the same form. It gets 409
+`surplus_changed` if you need to look again, or `nothing_to_release`.
+
+A line keeps its dates and `unit_cents` as ordered. Its `parts` say what's still rented, longest
+first, and the gaps, the plan and its order's total go by those. `released` counts the units that
+have come off its `quantity` and `confirmed`.
+
+There are two limits:
+- Lines from before the server recorded daily prices have none, so their units are released or left
+  alone, and never shortened.
+- A build from before releases won't start on this one's database, since it would count the days
+  that were given back. Stop any that's still running before you give gear back.
 
 ## Handing a tour over
 Only the admin makes an engineer. Shutting one out also ends each token that they issued, and those
@@ -98,8 +117,8 @@ hold for every answer that's worked out. That one always comes is only tested.
 - No other assignment fills more. So a flexible need gives way whenever both can then be met.
 - Each need gets all that it can without costing an earlier one.
 - A show's `assigned`, `spare` and `missing` are that assignment's, made from the venue's offers and
-  the confirmed units of the lines that cover the date. An unanswered line closes nothing, and only
-  counts toward `not_yet_ordered`.
+  the parts of answered lines that cover the date. An unanswered line closes nothing, and only counts
+  toward `not_yet_ordered`.
 - The list of gaps has every show that was read, and just the needs that are missing something there.
 
 **Plans** (rules 4, 5 and 10), for the whole tour and by either approach
@@ -118,24 +137,40 @@ hold for every answer that's worked out. That one always comes is only tested.
 **Orders** (rule 4)
 - The plan that goes to be saved has the approach and the total that the engineer gave.
 - Orders are made in only one place, and only after the check on current plans below. Lines are
-  written only there, by a firm's answer, and by canceling.
+  written only there, by a firm's answer, by canceling, and by a release.
 - That check compares each rate that the plan orders at, and no other rate or offer. Reading them
   again is only tested.
+
+**Giving back** (rule 11), for the whole surplus or any lines picked from it
+- Take what's given back from a show's gear, and each need is missing just what it was. That holds
+  for both `missing` and `not_yet_ordered`, at every show that was read. Which units go, that all go
+  that could, and their prices are only tested.
+- No line is left with more units on any day than it had, or fewer on any day up to today.
+- What goes to be saved has the saving that the engineer gave, and only lines that they picked.
+- It's saved in only one place, after the check on current releases below, which reads no offer.
 
 ## What's checked at run time
 - An order's transaction reads the list, the shows, the lines and the rates that it orders again. It
   refuses the order if any has changed, or one of its firms has no token (rule 9). Those rates and
   tokens are locked before the commit. Transactions are serializable, so any other change that it
   didn't see counts as coming after it.
+- A release's transaction reads the list, the shows and the uncanceled lines again, and refuses the
+  release if any has changed (rule 11). It locks them before the commit.
+- A line that's counted for a show has just as many units in its parts as its firm has confirmed, or
+  as its `quantity` while it's unanswered.
 - The database refuses any commit, from any route, that raises or erases a firm's answer, answers or
   revives a line that was already canceled, adds a line that's already answered, or deletes a line.
+- It refuses one that brings back a released unit or leaves it confirmed, or that adds a unit on any
+  day to the parts that a release left (rule 12).
 - It also refuses one that leaves a party with a token whose recorded issuer is shut out (rule 8), or
   that records one engineer as the issuer of another's.
 
 ## What's only tested
 - Reading and writing rows, and the JSON of replies. That includes which shows and rates are read,
   leaving out canceled lines, when two spellings are one model, and copying a plan's lines into a
-  reply or an order. Generated steps compare the server with a plain model (src/model.tests).
+  reply or an order. It also includes saving a release, that the surplus reads each line as the gaps
+  do, and that a short answer keeps the longest units. Generated steps compare the server with a
+  plain model (src/model.tests).
 - A need doesn't get an alternative while a better model is spare.
 - Every unit of the `cheapest` plan is needed at some show, even one with no daily price. None could
   be had for less, from any firm, at just the shows that need it.
@@ -144,7 +179,9 @@ hold for every answer that's worked out. That one always comes is only tested.
   venue has all of or none. A whole plan may not be, and NOTES.md says when.
 - Nothing is ordered twice when requests race or are repeated, and a firm that's shut out is left
   with no open line.
-- Which changes refuse an order that's being placed, and that others' writes don't
+- The surplus is what taking one unit at a time gives, and none is left once it's all given back
+  (rule 13). Generated tours compare it with a plain version (src/trimming.tests).
+- Which changes refuse an order or a release that's being saved, and that others' writes don't
   (test/meanwhile.py, which needs `psql`).
 - Rule 6. Each role and tour reaches only what it should, and only a venue's or a firm's own token
   writes for it. A venue or a firm is told the same on every route, refusals included, when a rival's
@@ -156,3 +193,6 @@ hold for every answer that's worked out. That one always comes is only tested.
 - Generated sequences of requests, orders among them, get no 500.
 - The largest tour works in the built server (test/largest.py). A plan takes about 2 seconds there,
   which the script prints but doesn't enforce. The slowest that has been tried by hand takes 8.
+  The surplus takes under a second there, and releasing 50,000 lines takes 5. The slowest that has
+  been tried by hand, with 50,000 lines that each span the tour, takes 14 to show and 21 to release.
+  A request is stopped at 30.
