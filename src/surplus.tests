@@ -118,5 +118,7 @@ test "a unit from before daily prices were recorded is released or left alone" {
     tour.offer_each([2, 2, 1, 1, 2])
     expect tour.engineer.surplus()
       == ["line 1 saves 3500, releases 1, keeps [1 from 04-01 to 04-05 at 3500]"]
+    expect tour.engineer.give_back(3500).status() == 200 and tour.engineer.saving() == 0
+    expect tour.engineer.get("/orders/1").int_at("total_cents") == 3500
   })
 }

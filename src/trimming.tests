@@ -1,8 +1,6 @@
 // Compares the surplus with a plain version of NOTES.md's rules, which takes one unit at a time and
 // assigns every show afresh.
 
-import arrays
-
 fn april(day: Int) -> Date { Date.of(2035, 4, day) else panic("it's a day in April") }
 
 type Few = Size where it <= 3
@@ -144,7 +142,7 @@ test "the surplus is what taking one unit at a time gives, and leaves no more" (
 ) {
   var tour = tour_of(needs, shows, lines, if is_early { 1 } else { today })
   for edit show in tour.shows {
-    show.offers = arrays.map(show.offers, units => Few(units / 2))
+    for edit units in show.offers { units /= 2 }
   }
 
   tour.give_back_all()
