@@ -193,6 +193,6 @@ hold for every answer that's worked out. That one always comes is only tested.
 - Generated sequences of requests, orders among them, get no 500.
 - The largest tour works in the built server (test/largest.py). A plan takes about 2 seconds there,
   which the script prints but doesn't enforce. The slowest that has been tried by hand takes 8.
-  The surplus takes under a second there, and releasing 50,000 lines takes 5. The slowest that has
-  been tried by hand, with 50,000 lines that each span the tour, takes 14 to show and 21 to release.
-  A request is stopped at 30.
+  The surplus takes about a second there, and releasing 50,000 lines takes 5 (test/most_lines.py). The
+  slowest that has been tried by hand, with 50,000 lines that each span the tour, takes 14 to show
+  and 21 to release. A request is stopped at 30.

@@ -26,6 +26,23 @@ def call(token, method, path, body=None, status=(200, 201, 204)):
     return json.loads(text) if text else None
 
 
+def timed(token, method, path, body=None):
+    began = time.monotonic()
+    reply = call(token, method, path, body)
+    print(f"{time.monotonic() - began:5.2f} s  {method} {path}", flush=True)
+    return reply
+
+
+def give_back_all(tour, engineer):
+    gaps = call(engineer, "GET", f"{tour}/gaps")
+    surplus = timed(engineer, "GET", f"{tour}/surplus")
+    print(f"         {len(surplus['lines'])} lines", flush=True)
+    assert timed(engineer, "POST", f"{tour}/releases", {"saving_cents": surplus["saving_cents"]}) == surplus
+    assert timed(engineer, "GET", f"{tour}/surplus")["lines"] == []
+    assert timed(engineer, "GET", f"{tour}/gaps") == gaps
+    return surplus
+
+
 def open_tour():
     tour = f"/tours/{call(ADMIN, 'POST', '/tours', {'name': 'Long'})['id']}"
     engineer = call(ADMIN, "POST", f"{tour}/engineers", {"name": "Ann"})["token"]
