@@ -1,8 +1,9 @@
 # Notes
 
 ## Open questions about the spec
-- **Is a unit whose first day has come charged for that day if its firm hasn't answered yet?** It's
-  taken to be, like any other. The engineer can still cancel the whole line.
+- **Should a venue get its reply back if a show leaves it and later returns?** It's taken not to, so
+  it replies again. A reply can't go with the show to another venue, by rules 3 and 6, and its own
+  venue couldn't withdraw any of it while the show was away.
 
 ## Rules that must always hold
 1. One item fills only one need at a show, and only a need that accepts it.
@@ -23,6 +24,9 @@
 11. Giving gear back never raises any show's `missing` or `not_yet_ordered`, however requests race.
 12. A unit or a day that's given back is never counted, charged or confirmed on that line again.
 13. Right after the whole surplus is given back, none is left.
+14. A move changes no line, and no order's total.
+15. A move that's refused changes nothing.
+16. A tour never has two shows on one day, however requests race.
 
 ## Other rules
 - Nothing is mailed. Venues and firms read the list and their orders with their own tokens.
@@ -36,8 +40,14 @@
 - For each unit, a firm charges handling each time it goes out, and a price for each calendar day that
   it's away, days off included. There are no weekly rates, and one currency.
 - A new list keeps the offers and orders. Those for models that it doesn't name fill no need.
-- A tour has one show a day. To move one, remove it, which drops its offers, and book it again.
-- A rented unit serves every show from its first day to its last, even one that's booked later.
+- A show that's moved keeps its id, and its offers if it stays at its venue. Moving it to another
+  venue drops its offers, as removing it does.
+- A move's date and venue are checked as when booking, so neither can be null, and the date may be
+  past. A tour that's full can still move a show.
+- For an order or a release that's being saved, a move is a change to a show, even if it's then moved
+  back. Sending the values that a show already has isn't a move.
+- A rented unit serves every show from its first day to its last, even one that's booked or moved
+  there later. It doesn't follow a show that moves away.
 - A line isn't extended. A gap that's found later, next to one, gets a new line and pays handling again.
 - Orders and lines are each numbered in one sequence for the whole service, so a firm can tell from its
   ids how many went to others. That's within rule 6, as is learning which lines it won.
@@ -49,8 +59,8 @@
   - A unit that no show needs is released, and costs nothing, whatever its model or its firm's token.
   - Any other runs from the first show that needs it to the last, at the rate it was ordered at. It's
     never sent back in between, since rule 5 is applied when gear is ordered.
-  - Once a unit's first day has come, it keeps that day, and isn't cut to end before today. Today is
-    the earliest date in any time zone.
+  - Once a unit's first day has come, it keeps that day, even if its firm hasn't answered, and isn't
+    cut to end before today. Today is the earliest date in any time zone.
   - A change that saves nothing isn't made, so a unit that's free is never released.
 - A release is refused with `surplus_changed` if its saving isn't the one given, or a picked line has
   no surplus, or the list, a show or a line changes before it's saved. An offer counts as arriving
