@@ -64,7 +64,7 @@ fn fill_tour(engineer: Party, name: Str) -> Customer {
       (engineer.client, "PUT /tours/:tour/lines/:id/answer"),
       (engineer.client, "PATCH /tours/:tour/shows/:id/offers"),
       (manager.client, "POST PUT PATCH DELETE /tours/:tour/*"),
-      (venue.client, "POST PUT DELETE /tours/:tour/*"),
+      (venue.client, "POST PUT PATCH DELETE /tours/:tour/* except /tours/:tour/shows/:id/offers"),
       (venue.client, "GET /tours/:tour/* except {for_everyone} /tours/:tour/shows/:id/offers"),
       (
         firm.client,
@@ -107,7 +107,16 @@ fn fill_tour(engineer: Party, name: Str) -> Customer {
 // This finds each route by itself, and fails if one tour can see or change another's data.
 test "each route keeps tours apart, and roles to their jobs" {
   set_time_limit(10m)
-  access_test.run(scenes.with_distinct_ids, set_up_tour, read_rows: test_db.rows)
+  access_test.run(scenes.with_distinct_ids, set_up_tour, [:untested(move)], test_db.rows)
+}
+
+// A move changes the plan, so beside one the set-up's order and release would stop working.
+const move: Str = "PATCH /tours/:tour/shows/:id"
+
+test "a move keeps tours apart, and roles to their jobs" {
+  set_time_limit(10m)
+  others = "/* except /tours/:tour/shows/:id /tours/:tour/shows"
+  access_test.run(scenes.with_distinct_ids, set_up_tour, [:untested(others)], test_db.rows)
 }
 
 // The search replays its set-up. If that opened a tour, a replay would open another, and send the

@@ -106,6 +106,10 @@ pub fn Party.book(self, venue: Party, date: Str) -> Reply {
   @post("/shows", json.object().put("date", date).put("venue_id", venue.id).finish())
 }
 
+pub fn Party.move(self, show: Int, date: Str) -> Reply {
+  @patch("/shows/{show}", json.object().put("date", date).finish())
+}
+
 data Offer is Json { model: Text, quantity: Int }
 
 pub fn Party.offer(self, show: Int, items: [(Str, Int)]) -> Reply {

@@ -6,6 +6,7 @@ import time { Date }
 import server/db { Tx }
 import server/http { Created }
 import server/row
+import server/row_ids
 import server/verbs { Verbs }
 import ./access { Bearer, Member }
 import ./fields { Added }
@@ -14,6 +15,7 @@ import ./tours
 pub fn add_routes(edit router: http.Router<Bearer>) {
   router.change("POST /tours/:tour/shows", add_show)
   router.query("GET /tours/:tour/shows", list_shows)
+  router.change("PATCH /tours/:tour/shows/:id", move_show)
   router.change("DELETE /tours/:tour/shows/:id", cancel_show)
 }
 
@@ -37,10 +39,18 @@ fn add_show(member: Member, edit tx: Tx, new: NewShow) -> Created<Added> {
     insert into {shows} (date, venue_id) values ({new.date}, {new.venue_id})
     on conflict (tour_id, date) do nothing returning id
     """)
-  Created(added else fail error.conflict("There's already a show that day.", code: "date_taken"))
+  Created(added else fail date_taken())
+}
+
+fn date_taken() -> error.Error {
+  error.conflict("There's already a show that day.", code: "date_taken")
 }
 
 pub data Show is Json, Row { id: Int, date: Date, venue_id: Int, venue: Text }
+
+// A party is never deleted, so a retry can always be shown its name.
+pub Show is row_ids.Searchable { skip venue }
+
 data ShowList is Json { shows: List<Show> }
 
 fn visible_shows(member: Member) -> sql.Rows<Show> {
@@ -68,6 +78,23 @@ pub fn find_show(member: Member, edit tx: Tx, id: Int) -> Show {
 
 fn list_shows(member: Member, edit tx: Tx) -> ShowList {
   ShowList { shows: read_shows(member, edit tx) }
+}
+
+data Move is Json { date: ShowDate }
+
+fn move_show(member: Member, edit tx: Tx, id: Int, move: Move) -> Show {
+  shows = member.editable_shows()
+  show = find_show(member, edit tx, id)
+  date = move.date
+  if date == show.date { return show }
+
+  if tx.one<Int>("select id from {shows} where date = {date} and id <> {id}") is not none {
+    fail date_taken()
+  }
+
+  tours.mark_changed(member, edit tx)
+  tx.must_change("update {shows} set date = {date} where id = {id}")
+  find_show(member, edit tx, id)
 }
 
 fn cancel_show(member: Member, edit tx: Tx, id: Int) {

@@ -1,6 +1,7 @@
 import keys
+import tasks
 import server/scenarios
-import ./scenes { open_tour, with_server }
+import ./scenes { Party, april_tour, open_tour, tour_on, with_server }
 
 with scenarios, Keys, keys.KeyChecks = scenes.test_keys()
 
@@ -30,6 +31,105 @@ test "a show needs a free date, and a venue of this tour" {
 
     for other in [engineer.invite("firm", "Hire"), open_tour("bo").invite("venue", "Vega")] {
       expect engineer.book(other, "2027-04-02").text_at("code") == "unknown_venue"
+    }
+  })
+}
+
+// Describes each show, as in "1 on 04-01 at Hall".
+fn Party.shows(self) -> List<Text> {
+  listed = @get("/shows")
+  List.filled_by(listed.int_at("shows.size"), at => {
+    (date, venue) = (listed.text_at("shows.{at}.date"), listed.text_at("shows.{at}.venue"))
+    "{listed.int_at("shows.{at}.id")} on {date.last_bytes(5)} at {venue}"
+  })
+}
+
+test "a show that moves to another date keeps its id and its venue's reply" {
+  with_server(() => {
+    tour = april_tour(2, 1)
+    tour.offer_each([1])
+    moved = tour.engineer.move(1, "2035-04-04")
+    expect moved.status() == 200
+    expect moved.body == `{"id":1,"date":"2035-04-04","venue_id":2,"venue":"Hall"}`
+    expect tour.venue.get("/shows").json_at("shows") == "[{moved.body}]"
+    expect tour.venue.get("/shows/1/offers").json_at("offers") == `[{"model":"SM58","quantity":1}]`
+    expect tour.engineer.missing() == ["1 Vocal"]
+
+    expect tour.engineer.book(tour.venue, "2035-04-01").status() == 201
+    expect tour.engineer.missing() == ["2 Vocal", "1 Vocal"]
+    tour.offer_each([0])
+    expect tour.engineer.missing() == ["2 Vocal", "2 Vocal"]
+  })
+}
+
+test "rented gear keeps its dates when a show moves away, and serves it when it moves back" {
+  with_server(() => {
+    tour = april_tour(1, 3)
+    engineer = tour.engineer
+    expect tour.order_and_confirm() == 2500
+    order = engineer.get("/orders/1").body
+
+    expect engineer.move(3, "2035-04-10").status() == 200
+    expect engineer.get("/orders/1").body == order
+    expect engineer.missing() == ["", "", "1 Vocal"]
+    expect engineer.get("/gaps").int_at("shows.2.gaps.0.not_yet_ordered") == 1
+    expect engineer.get("/shows/3/assignment").int_at("needs.0.missing") == 1
+    expect engineer.get("/plan").int_at("cheapest.total_cents") == 1500
+    expect engineer.surplus()
+      == ["line 1 saves 500, releases 0, keeps [1 from 04-01 to 04-02 at 2000]"]
+
+    expect engineer.move(3, "2035-04-03").status() == 200
+    expect engineer.missing() == ["", "", ""] and engineer.planned().is_empty()
+    expect engineer.saving() == 0 and engineer.get("/orders/1").body == order
+  })
+}
+
+test "a show that moves between two others is listed there, and uses their gear" {
+  with_server(() => {
+    tour = tour_on(open_tour(), 1, ["2035-04-01", "2035-04-03", "2035-04-20"])
+    expect tour.order_and_confirm() == 4000
+    expect tour.engineer.move(3, "2035-04-02").status() == 200
+
+    expect tour.engineer.shows()
+      == ["1 on 04-01 at Hall", "3 on 04-02 at Hall", "2 on 04-03 at Hall"]
+    expect tour.engineer.get("/gaps").int_at("shows.1.show_id") == 3
+    expect tour.engineer.missing() == ["", "", ""]
+    expect tour.engineer.surplus() == ["line 2 saves 1500, releases 1, keeps []"]
+  })
+}
+
+test "of eight shows that are moved to one date at once, only one moves" {
+  with_server(() => {
+    tour = april_tour(1, 8)
+    var expected = tour.engineer.shows()
+    replies = tasks.map_index(8, at => tour.engineer.move(tour.shows[at], "2035-04-20"))
+    expect replies.count(reply => reply.status() == 409 and reply.contains("date_taken")) == 7
+
+    winner = replies.find_where(reply => reply.status() == 200) else panic("one has moved")
+    _ = expected.remove(winner)
+    expect tour.engineer.shows() == expected + ["{tour.shows[winner]} on 04-20 at Hall"]
+  })
+}
+
+test "a move that races with a booking leaves one show on that date" {
+  set_time_limit(5m)
+  with_server(() => {
+    tour = april_tour(1, 1)
+    (moved, booked) = simulate(
+      only: [],
+      () => tasks.all(
+        () => tour.engineer.move(1, "2035-04-02"),
+        () => tour.engineer.book(tour.venue, "2035-04-02"),
+      ),
+    )
+
+    if moved.status() == 200 {
+      expect booked.text_at("code") == "date_taken"
+      expect tour.engineer.shows() == ["1 on 04-02 at Hall"]
+    } else {
+      expect moved.text_at("code") == "date_taken"
+      expect tour.engineer.shows()
+        == ["1 on 04-01 at Hall", "{booked.int_at("id")} on 04-02 at Hall"]
     }
   })
 }

@@ -100,6 +100,16 @@ test "a unit whose first day has come keeps that day, and every day up to today"
   })
 }
 
+test "an unanswered unit whose first day has come keeps that day too" {
+  with_server(() => {
+    tour = scenes.tour_on(scenes.open_tour(), 1, ["2027-02-28", "2027-03-01"])
+    expect tour.engineer.order(2000).status() == 201
+    tour.offer_each([1, 1])
+    expect tour.engineer.surplus()
+      == ["line 1 saves 500, releases 0, keeps [1 from 02-28 to 02-28 at 1500]"]
+  })
+}
+
 test "a unit from before daily prices were recorded is released or left alone" {
   before = database.Migrations.steps[..16]  // up to add_daily_prices
   inserts: List<Sql> = [
