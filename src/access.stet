@@ -156,7 +156,6 @@ Shows is tables.OfTenant {
   Tenant = Tour
   name = "show"
   tenant_column = "tour_id"
-  fixed = ["venue_id"]
 }
 
 // A venue sees only its own shows. A firm sees them all, since it has to deliver to them.
@@ -198,6 +197,11 @@ pub fn Member.offers(self) -> sql.Rows<Offers> {
 pub fn Member.own_offers(self) -> sql.Writable<Offers, sql.Children> {
   @must_be([:venue])
   Offers.under(@reached_shows().as_parents()).writable()
+}
+
+// These are for a show that leaves its venue. A claim in src/main.stet says who may use them.
+pub fn Member.offers_to_drop(self) -> sql.Writable<Offers, sql.Children> {
+  Offers.under(@editable_shows().as_parents()).writable()
 }
 
 // ## Rental firms' rates

@@ -191,5 +191,12 @@ pub Migrations is db.Schema {
               lateral (values (part.first_day, 1), (part.last_day + 1, -1)) edge (day, sign)))
         """,
     ),
+
+    // An offer doesn't record its venue, so one that was kept would pass for the new venue's.
+    db_rules.on_update(
+      "new_venue_has_no_offers",
+      "show",
+      "new.venue_id = old.venue_id or not exists (select 1 from offer where show_id = new.id)",
+    ),
   ]
 }

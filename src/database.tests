@@ -107,6 +107,18 @@ test "a day that's been given back can't come back" {
   })
 }
 
+// The venue has offered something for show 2, and nothing for show 1.
+test "a show can't take its offers to another venue, or share a date" {
+  with_server(() => {
+    expect short_tour().engineer.invite("venue", "Vega").id == 4
+    expect outcome("update show set venue_id = 4 where id = 2").contains("new_venue_has_no_offers")
+    expect outcome("update show set venue_id = 4 where id = 1") == "saved"
+
+    expect outcome("update show set date = '2027-04-01' where id = 2") == "it already exists"
+    expect outcome("update show set date = '2027-04-03' where id = 2") == "saved"
+  })
+}
+
 // Party 1 is the engineer who added the venue and the firm, and party 4 is another engineer.
 test "a token can't outlast its issuer's, and no engineer can issue another's" {
   with_server(() => {

@@ -45,6 +45,9 @@ claim never uses access.Member.lines_to_answer except [lines.answer]
 // An engineer can lock a firm's rates, but not write them.
 claim never uses access.Member.rates_to_lock except [rates.hold]
 
+// An engineer can drop a venue's offers, but not make any.
+claim never uses access.Member.offers_to_drop except [shows.drop_offers]
+
 // A key is slow to work out, so that's only done for the names in one request, and for the list's.
 claim never uses fields.model_key except [
   needs.check_list,

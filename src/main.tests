@@ -75,7 +75,8 @@ fn fill_tour(engineer: Party, name: Str) -> Customer {
         "GET /tours/:tour/* except {for_everyone} /tours/:tour/rates /tours/:tour/orders/*",
       ),
     ],
-    // Nobody speaks for a venue or a firm. The engineer can remove a show, and its offers with it.
+    // Nobody speaks for a venue or a firm. The engineer can drop a show's offers, by removing it or
+    // changing its venue.
     never_changes: [
       (
         [manager.client, firm.client, rival_venue.client],

@@ -106,8 +106,10 @@ pub fn Party.book(self, venue: Party, date: Str) -> Reply {
   @post("/shows", json.object().put("date", date).put("venue_id", venue.id).finish())
 }
 
-pub fn Party.move(self, show: Int, date: Str) -> Reply {
-  @patch("/shows/{show}", json.object().put("date", date).finish())
+data Move is Json { date: Text?, venue_id: Int? }
+
+pub fn Party.move(self, show: Int, date: Str? = none, venue_id: Int? = none) -> Reply {
+  @patch("/shows/{show}", json.encode(Move { date, venue_id }))
 }
 
 data Offer is Json { model: Text, quantity: Int }

@@ -26,10 +26,7 @@ data NewShow is Json { date: ShowDate, venue_id: Int }
 
 fn add_show(member: Member, edit tx: Tx, new: NewShow) -> Created<Added> {
   shows = member.editable_shows()
-  if tx.one<Int>("select id from {member.venue_names()} venue where id = {new.venue_id}") is none {
-    fail error.bad_request("That isn't one of this tour's venues.", code: "unknown_venue")
-  }
-
+  check_venue(member, edit tx, new.venue_id)
   if row.required(tx.one<Int>("select count(*) from {shows}")) >= most_shows {
     fail error.conflict("The tour has no room for another show.", code: "too_many_shows")
   }
@@ -40,6 +37,12 @@ fn add_show(member: Member, edit tx: Tx, new: NewShow) -> Created<Added> {
     on conflict (tour_id, date) do nothing returning id
     """)
   Created(added else fail date_taken())
+}
+
+fn check_venue(member: Member, edit tx: Tx, id: Int) {
+  if tx.one<Int>("select id from {member.venue_names()} venue where id = {id}") is none {
+    fail error.bad_request("That isn't one of this tour's venues.", code: "unknown_venue")
+  }
 }
 
 fn date_taken() -> error.Error {
@@ -80,21 +83,34 @@ fn list_shows(member: Member, edit tx: Tx) -> ShowList {
   ShowList { shows: read_shows(member, edit tx) }
 }
 
-data Move is Json { date: ShowDate }
+data Move { date: ShowDate?, venue_id: Int? }
+Move is Json { null_is_none = false }
 
 fn move_show(member: Member, edit tx: Tx, id: Int, move: Move) -> Show {
   shows = member.editable_shows()
-  show = find_show(member, edit tx, id)
-  date = move.date
-  if date == show.date { return show }
+  if move.date is none and move.venue_id is none {
+    fail error.bad_request("Send a date, a venue_id or both.")
+  }
 
+  show = find_show(member, edit tx, id)
+  (date, venue_id) = (move.date else show.date, move.venue_id else show.venue_id)
+  if date == show.date and venue_id == show.venue_id { return show }
+
+  check_venue(member, edit tx, venue_id)
   if tx.one<Int>("select id from {shows} where date = {date} and id <> {id}") is not none {
     fail date_taken()
   }
 
   tours.mark_changed(member, edit tx)
-  tx.must_change("update {shows} set date = {date} where id = {id}")
+
+  // A reply is one venue's word. It can't close another's gaps, or be shown to it.
+  if venue_id != show.venue_id { drop_offers(member, edit tx, id) }
+  tx.must_change("update {shows} set date = {date}, venue_id = {venue_id} where id = {id}")
   find_show(member, edit tx, id)
+}
+
+pub fn drop_offers(member: Member, edit tx: Tx, id: Int) {
+  tx.execute("delete from {member.offers_to_drop()} where show_id = {id}")
 }
 
 fn cancel_show(member: Member, edit tx: Tx, id: Int) {

@@ -1,6 +1,7 @@
 import keys
 import tasks
 import server/scenarios
+import server/test_db
 import ./scenes { Party, april_tour, open_tour, tour_on, with_server }
 
 with scenarios, Keys, keys.KeyChecks = scenes.test_keys()
@@ -95,6 +96,129 @@ test "a show that moves between two others is listed there, and uses their gear"
     expect tour.engineer.get("/gaps").int_at("shows.1.show_id") == 3
     expect tour.engineer.missing() == ["", "", ""]
     expect tour.engineer.surplus() == ["line 2 saves 1500, releases 1, keeps []"]
+  })
+}
+
+test "a show that moves to another venue is that venue's alone" {
+  with_server(() => {
+    tour = april_tour(1, 1)
+    club = tour.engineer.invite("venue", "Club")
+    moved = tour.engineer.move(1, "2035-04-02", club.id)
+    expect moved.status() == 200
+    expect moved.body == `{"id":1,"date":"2035-04-02","venue_id":4,"venue":"Club"}`
+
+    expect tour.venue.shows().is_empty() and tour.venue.offer(1, [("SM58", 1)]).status() == 404
+    expect tour.venue.get("/shows/1/offers").status() == 404
+    expect club.shows() == ["1 on 04-02 at Club"] and club.offer(1, [("SM58", 1)]).status() == 204
+    expect tour.engineer.missing() == [""]
+  })
+}
+
+test "a reply doesn't go to another venue with its show, or come back with it" {
+  with_server(() => {
+    tour = april_tour(1, 2)
+    (engineer, club) = (tour.engineer, tour.engineer.invite("venue", "Club"))
+    tour.offer_each([1, 1])
+    expect engineer.move(2, "2035-04-03", tour.venue.id).status() == 200
+
+    expect engineer.move(1, venue_id: club.id).status() == 200
+    expect engineer.shows() == ["1 on 04-01 at Club", "2 on 04-03 at Hall"]
+    expect club.get("/shows/1/offers").json_at("offers") == "[]"
+    expect engineer.missing() == ["1 Vocal", ""]
+
+    _ = club.offer(1, [("SM58", 1)])
+    expect engineer.move(1, venue_id: tour.venue.id).status() == 200
+    expect tour.venue.get("/shows/1/offers").json_at("offers") == "[]"
+    expect engineer.missing() == ["1 Vocal", ""]
+  })
+}
+
+fn stored_shows() -> List<List<Text?>> {
+  test_db.rows("select * from show left join offer on show_id = show.id order by show.id")
+}
+
+test "a move that's refused, or has the show's own values, changes nothing" {
+  with_server(() => {
+    tour = april_tour(1, 2)
+    (engineer, club) = (tour.engineer, tour.engineer.invite("venue", "Club"))
+    other = april_tour(1, 1, open_tour("bo"))
+    tour.offer_each([1, 1])
+    before = stored_shows()
+
+    taken = engineer.move(1, "2035-04-02", club.id)
+    expect taken.status() == 409 and taken.text_at("code") == "date_taken"
+    for id in [tour.firm.id, engineer.id, other.venue.id, 99] {
+      unknown = engineer.move(1, "2035-04-05", id)
+      expect unknown.status() == 400 and unknown.text_at("code") == "unknown_venue"
+    }
+
+    for date in ["2035-02-30", "0000-01-01"] { expect engineer.move(1, date).status() == 400 }
+    for body in [`{}`, `{"date":null,"venue_id":4}`, `{"date":"2035-04-05","venue_id":null}`] {
+      expect engineer.patch("/shows/1", body).status() == 400
+    }
+
+    for party in [engineer.invite("manager", "Mo"), tour.venue, tour.firm] {
+      expect party.move(1, "2035-04-05").status() == 403 and party.move(1).status() == 403
+    }
+
+    for id in [other.shows[0], 99] { expect engineer.move(id, "2035-04-05").status() == 404 }
+
+    same = engineer.move(1, "2035-04-01")
+    expect same.status() == 200 and same.body == engineer.get("/shows").json_at("shows.0")
+    expect engineer.move(1, venue_id: tour.venue.id).body == same.body
+    expect engineer.move(1, "2035-04-01", tour.venue.id).body == same.body
+    expect stored_shows() == before
+  })
+}
+
+test "a retry is told of its move, and doesn't make it again" {
+  with_server(() => {
+    tour = april_tour(1, 1)
+    club = tour.engineer.invite("venue", "Club")
+    engineer = Party {
+      ..copy tour.engineer,
+      client: tour.engineer.client.with_header("idempotency-key", "k"),
+    }
+
+    first = engineer.move(1, venue_id: club.id)
+    _ = tour.engineer.move(1, venue_id: tour.venue.id)
+    expect first.status() == 200 and engineer.move(1, venue_id: club.id).body == first.body
+    expect tour.engineer.shows() == ["1 on 04-01 at Hall"]
+  })
+}
+
+test "an offer that races with a move never reaches the new venue" {
+  set_time_limit(5m)
+  with_server(() => {
+    tour = april_tour(1, 1)
+    club = tour.engineer.invite("venue", "Club")
+    (moved, offered) = simulate(
+      only: [],
+      () => tasks.all(
+        () => tour.engineer.move(1, venue_id: club.id),
+        () => tour.venue.offer(1, [("SM58", 1)]),
+      ),
+    )
+
+    expect (moved.status(), offered.status()) is (200, 204) | (200, 404)
+    expect club.get("/shows/1/offers").json_at("offers") == "[]"
+  })
+}
+
+test "a new date and a new venue that are sent at once are both kept" {
+  set_time_limit(5m)
+  with_server(() => {
+    tour = april_tour(1, 1)
+    club = tour.engineer.invite("venue", "Club")
+    _ = simulate(
+      only: [],
+      () => tasks.all(
+        () => tour.engineer.move(1, "2035-04-02"),
+        () => tour.engineer.move(1, venue_id: club.id),
+      ),
+    )
+
+    expect tour.engineer.shows() == ["1 on 04-02 at Club"]
   })
 }
 
