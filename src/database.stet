@@ -198,5 +198,6 @@ pub Migrations is db.Schema {
       "show",
       "new.venue_id = old.venue_id or not exists (select 1 from offer where show_id = new.id)",
     ),
+    db.step("add_move_counts", "alter table show add moves bigint not null default 0"),
   ]
 }

@@ -49,7 +49,10 @@ fn date_taken() -> error.Error {
   error.conflict("There's already a show that day.", code: "date_taken")
 }
 
-pub data Show is Json, Row { id: Int, date: Date, venue_id: Int, venue: Text }
+// A show that has been to another venue and back has lost its offers. `moves` lets an order or a
+// release that was worked out before then see that it has changed.
+pub data Show is Row { id: Int, date: Date, venue_id: Int, venue: Text, moves: Int = 0 }
+pub Show is Json { skip moves }
 
 // A party is never deleted, so a retry can always be shown its name.
 pub Show is row_ids.Searchable { skip venue }
@@ -58,7 +61,7 @@ data ShowList is Json { shows: List<Show> }
 
 fn visible_shows(member: Member) -> sql.Rows<Show> {
   """
-    select show.id, show.date, show.venue_id, venue.name as venue
+    select show.id, show.date, show.venue_id, venue.name as venue, show.moves
     from {member.shows()} join {member.venue_names()} venue on venue.id = show.venue_id
     """
 }
@@ -105,7 +108,9 @@ fn move_show(member: Member, edit tx: Tx, id: Int, move: Move) -> Show {
 
   // A reply is one venue's word. It can't close another's gaps, or be shown to it.
   if venue_id != show.venue_id { drop_offers(member, edit tx, id) }
-  tx.must_change("update {shows} set date = {date}, venue_id = {venue_id} where id = {id}")
+  tx.must_change(
+    "update {shows} set date = {date}, venue_id = {venue_id}, moves = moves + 1 where id = {id}"
+  )
   find_show(member, edit tx, id)
 }
 

@@ -2,6 +2,8 @@ import keys
 import tasks
 import server/scenarios
 import server/test_db
+import ./database
+import ./main
 import ./scenes { Party, april_tour, open_tour, tour_on, with_server }
 
 with scenarios, Keys, keys.KeyChecks = scenes.test_keys()
@@ -219,6 +221,23 @@ test "a new date and a new venue that are sent at once are both kept" {
     )
 
     expect tour.engineer.shows() == ["1 on 04-02 at Club"]
+  })
+}
+
+test "a show from before moves were counted can move, with its reply" {
+  before = database.Migrations.steps[..21]  // up to new_venue_has_no_offers
+  inserts: List<Sql> = [
+    "insert into tour (name) values ('Spring')",
+    "insert into party (tour_id, role, name) values (1, 'venue', 'Hall')",
+    "insert into show (tour_id, date, venue_id) values (1, '2035-04-01', 1)",
+    "insert into offer values (1, 'sm58', 'SM58', 1)",
+  ]
+
+  test_db.run(main.main, before, inserts: inserts, () => {
+    engineer = scenes.appoint("/tours/1", "ann")
+    expect engineer.move(1, "2035-04-02").status() == 200
+    expect engineer.shows() == ["1 on 04-02 at Hall"]
+    expect engineer.get("/shows/1/offers").int_at("offers.0.quantity") == 1
   })
 }
 

@@ -23,6 +23,7 @@ class Tour:
         self.path, self.ann, invite = open_tour()
         self.bo = call(ADMIN, "POST", f"{self.path}/engineers", {"name": "Bo"})["token"]
         self.hall, self.north, self.south = invite("venue"), invite("firm"), invite("firm")
+        self.club = invite("venue")
         self.send_list("SM58", "SM57")
         self.shows = [self.book(day) for day in range(1, 21)]
         for show in self.shows:
@@ -38,6 +39,14 @@ class Tour:
 
     def book(self, day):
         return self.as_ann("POST", "/shows", {"date": f"2035-04-{day:02}", "venue_id": self.hall["id"]})["id"]
+
+    def move(self, status=200, **to):
+        call(self.ann, "PATCH", f"{self.path}/shows/{self.shows[0]}", to, [status])
+
+    def move_away_and_back(self):
+        """The first show ends up where it was, but without Hall's offers."""
+        self.move(venue_id=self.club["id"])
+        self.move(venue_id=self.hall["id"])
 
     def offer(self, model, quantity, show=None):
         offers = [{"model": model, "quantity": quantity}]
@@ -128,6 +137,10 @@ def order_during(tour, lock, change):
     return send_during(tour, tour.order, lock, change).get("code", "placed")
 
 
+NOT_MOVES = {
+    "a show's own date and venue": lambda tour: tour.move(date="2035-04-01", venue_id=tour.hall["id"]),
+    "a move that's refused": lambda tour: tour.move(409, date="2035-04-02", venue_id=tour.club["id"]),
+}
 HARMLESS = {
     "an offer that fills the gap": lambda tour: tour.offer("SM58", 1),
     "a withdrawal": lambda tour: tour.offer("SM57", 0),
@@ -149,6 +162,9 @@ OF_THE_TOUR = {
     "a new list": lambda tour: tour.send_list("SM57", "SM58"),
     "a new show": lambda tour: tour.book(25),
     "a show that's removed": lambda tour: tour.as_ann("DELETE", f"/shows/{tour.shows[5]}"),
+    "a show's new date": lambda tour: tour.move(date="2035-03-31"),
+    "a show's new venue": lambda tour: tour.move(venue_id=tour.club["id"]),
+    "a show that's moved away and back": Tour.move_away_and_back,
 }
 
 
@@ -257,11 +273,11 @@ def try_release_during_order():
 with running():
     try_busy_tour()
     subprocess.run([*PSQL, "-c", GATE], check=True)
-    try_changes(HARMLESS, [BEFORE_SAVING, WHILE_SAVING], ("placed", [TOTAL]))
+    try_changes(HARMLESS | NOT_MOVES, [BEFORE_SAVING, WHILE_SAVING], ("placed", [TOTAL]))
     try_changes(OF_THE_FIRM, [BEFORE_SAVING, WHILE_SAVING], ("plan_changed", []))
     try_changes(OF_THE_TOUR, [BEFORE_SAVING], ("plan_changed", []))
     try_line_changes()
     subprocess.run([*PSQL, "-c", RELEASE_GATE], check=True)
-    try_releases(HARMLESS_TO_A_RELEASE, ("released", 1))
+    try_releases(HARMLESS_TO_A_RELEASE | NOT_MOVES, ("released", 1))
     try_releases(OF_THE_TOUR | OF_THE_LINES, ("surplus_changed", 0))
     try_release_during_order()
