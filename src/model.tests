@@ -13,7 +13,7 @@ table Gear | listed: Str | written: Str {
   d112     | "D112"      | " d112"
 }
 
-table Gig | day: Int {
+table Gig | booked_day: Int {
   first   | 1
   second  | 2
   third   | 4
@@ -21,6 +21,8 @@ table Gig | day: Int {
 
 fn april(day: Int) -> Text { "2027-04-{day.zero_pad(2)}" }
 
+type Day = Int where 1 <= it <= 6
+type Venue = paradiso | vega
 type Firm = north | south
 type Rider = rigid | flexible | tangled
 type Few = Int where 0 <= it <= 3
@@ -46,6 +48,7 @@ type Step =
   | send_list(Rider)
   | offer(Gig, Gear, Few)
   | rebook(Gig)
+  | move(Gig, Day?, Venue?)
   | quote(Firm, Gear, Few)
   | order_cheapest
   | order_single_nights
@@ -78,8 +81,8 @@ data Line {
   is_canceled: Bool = false,
 }
 
-fn Line.units_at(self, gig: Gig) -> Int {
-  @units.count(unit => unit.first_day <= gig.day <= unit.last_day)
+fn Line.units_on(self, day: Int) -> Int {
+  @units.count(unit => unit.first_day <= day <= unit.last_day)
 }
 
 fn Line.cancel(edit self) {
@@ -101,6 +104,8 @@ fn Line.parts(self) -> List<Text> {
 
 data Model {
   wants: List<Want> = [],
+  days: List<Int> = Gig.all.map(gig => gig.booked_day),
+  venues: List<Venue> = Gig.all.map(_ => Venue.paradiso),
   offers: Map<(Gig, Gear), Int> = Map(),
   day_cents: Map<(Firm, Gear), Int> = Map(),
   shut_out: List<Firm> = [],
@@ -109,11 +114,18 @@ data Model {
 
 const handling_cents = 5
 
+fn Model.day(self, gig: Gig) -> Int { @days[Int(gig)] }
+fn Model.gigs_by_date(self) -> List<Gig> { Gig.all.sorted_by(gig => @day(gig)) }
+
+fn Model.drop_offers(edit self, gig: Gig) {
+  for gear in Gear.all { @offers[(gig, gear)] = 0 }
+}
+
 fn Model.lines_at(self, gig: Gig, gear: Gear) -> List<Line> {
   @lines.filter(
     line => not line.is_canceled
       and line.gear == gear
-      and line.first_day <= gig.day <= line.last_day
+      and line.first_day <= @day(gig) <= line.last_day
   )
 }
 
@@ -121,13 +133,14 @@ fn Model.promised(self, gig: Gig) -> List<Int> {
   Gear.all.map(
     gear => (@offers.get((gig, gear)) else 0)
       + @lines_at(gig, gear)
-        .sum(line => if line.confirmed is none { 0 } else { line.units_at(gig) })
+        .sum(line => if line.confirmed is none { 0 } else { line.units_on(@day(gig)) })
   )
 }
 
 fn Model.coming(self, gig: Gig) -> List<Int> {
   Gear.all.map(
-    gear => (@offers.get((gig, gear)) else 0) + @lines_at(gig, gear).sum(line => line.units_at(gig))
+    gear => (@offers.get((gig, gear)) else 0)
+      + @lines_at(gig, gear).sum(line => line.units_on(@day(gig)))
   )
 }
 
@@ -164,7 +177,7 @@ fn Model.lines_kept(self) -> List<Line> {
     _ = after.lines[at].units.remove(
       after.lines[at].units.find(unit) else panic("it's still there")
     )
-    days = Gig.all.filter(gig => after.gaps(gig) != @gaps(gig)).map(gig => gig.day)
+    days = @gigs_by_date().filter(gig => after.gaps(gig) != @gaps(gig)).map(gig => @day(gig))
     edit line = after.lines[at]
     if days.first() is some(first_day) and days.last() is some(last_day) {
       line.units.push(Unit { first_day, last_day })
@@ -202,7 +215,7 @@ fn missing(wants: [Want], stock: [Int]) -> List<Int> {
 
 data World {
   engineer: Party,
-  venue: Party,
+  venues: List<Party>,
   firms: List<Party>,
   shows: List<Int>,
   model: Model = Model {},
@@ -210,11 +223,13 @@ data World {
 
 fn new_world() -> World {
   engineer = open_tour()
-  venue = engineer.invite("venue", "Paradiso")
+  venues = Venue.all.map(venue => engineer.invite("venue", venue.name))
   firms = Firm.all.map(firm => engineer.invite("firm", firm.name))
-  shows = Gig.all.map(gig => engineer.book(venue, april(gig.day)).int_at("id"))
-  World { engineer, venue, firms, shows }
+  shows = Gig.all.map(gig => engineer.book(venues[0], april(gig.booked_day)).int_at("id"))
+  World { engineer, venues, firms, shows }
 }
+
+fn World.venue(self, gig: Gig) -> Party { @venues[Int(@model.venues[Int(gig)])] }
 
 fn World.step(edit self, step: Step) {
   match step {
@@ -228,14 +243,15 @@ fn World.step(edit self, step: Step) {
       @model.wants = wants
     }
     :offer(gig, gear, quantity) => {
-      expect @venue.offer(@shows[Int(gig)], [(gear.written, quantity)]).status() == 204
+      expect @venue(gig).offer(@shows[Int(gig)], [(gear.written, quantity)]).status() == 204
       @model.offers[(gig, gear)] = quantity
     }
     :rebook(gig) => {
       expect @engineer.delete("/shows/{@shows[Int(gig)]}").status() == 204
-      @shows[Int(gig)] = @engineer.book(@venue, april(gig.day)).int_at("id")
-      for gear in Gear.all { @model.offers[(gig, gear)] = 0 }
+      @shows[Int(gig)] = @engineer.book(@venue(gig), april(@model.day(gig))).int_at("id")
+      @model.drop_offers(gig)
     }
+    :move(gig, day, venue) => @move(gig, day, venue)
     :quote(firm, gear, cents) => @quote(firm, gear, cents)
     :order_cheapest => @order("cheapest")
     :order_single_nights => @order("single_nights")
@@ -259,6 +275,28 @@ fn World.step(edit self, step: Step) {
       @give_back(none)
     }
   }
+}
+
+fn World.move(edit self, gig: Gig, day: Day?, venue: Venue?) {
+  expected = if day is none and venue is none {
+    400
+  } else if Gig.all.any(other => other != gig and @model.day(other) == day) {
+    409
+  } else {
+    200
+  }
+
+  (date, venue_id) = (day.map(each => april(each)), venue.map(each => @venues[Int(each)].id))
+  expect @engineer.move(@shows[Int(gig)], date, venue_id).status() == expected
+  if expected == 200 {
+    if day is some(new) { @model.days[Int(gig)] = new }
+    if venue is some(new) and new != @model.venues[Int(gig)] {
+      @model.venues[Int(gig)] = new
+      @model.drop_offers(gig)
+    }
+  }
+
+  @expect_same_orders()
 }
 
 // A price of 0 stands for taking the model off the price list.
@@ -366,7 +404,7 @@ fn World.order(edit self, approach: Str) {
       line = before.line_in(order, "lines.{number}", firm)
       expect Gig.all.all(
         gig => before.can_ask(firm, line.gear, gig)
-          or not line.first_day <= gig.day <= line.last_day
+          or not line.first_day <= before.day(gig) <= line.last_day
       )
 
       unit_cents =
@@ -414,7 +452,7 @@ fn day_in(reply: Reply, path: Str) -> Int {
 fn World.expect_same(self) {
   (report, plan) = (@engineer.get("/gaps"), @engineer.get("/plan"))
   expect report.int_at("shows.size") == Gig.all.size
-  for at, gig in Gig.all {
+  for at, gig in @model.gigs_by_date() {
     (lacking, unordered) =
       (missing(@model.wants, @model.promised(gig)), missing(@model.wants, @model.coming(gig)))
     var gaps = List<Text>()
@@ -425,12 +463,14 @@ fn World.expect_same(self) {
       )
     }
 
-    expect day_in(report, "shows.{at}.date") == gig.day
+    expect report.int_at("shows.{at}.show_id") == @shows[Int(gig)]
+    expect day_in(report, "shows.{at}.date") == @model.day(gig)
+    expect report.text_at("shows.{at}.venue") == @model.venues[Int(gig)].name
     expect report.json_at("shows.{at}.gaps") == "[{gaps.join(",")}]"
 
     var unrentable = 0
     for number in 0..plan.int_at("unrentable.size") {
-      if day_in(plan, "unrentable.{number}.date") == gig.day {
+      if day_in(plan, "unrentable.{number}.date") == @model.day(gig) {
         unrentable += plan.int_at("unrentable.{number}.missing")
       }
     }
@@ -459,7 +499,7 @@ fn Model.expect_cheapest_firms(self, plan: Reply) {
   for number in 0..plan.int_at("single_nights.lines.size") {
     path = "single_nights.lines.{number}"
     gear = gear_in(plan, "{path}.model")
-    gig = Gig.all.first_where(each => each.day == day_in(plan, "{path}.first_day"))
+    gig = Gig.all.first_where(each => @day(each) == day_in(plan, "{path}.first_day"))
       else panic("a line begins at a show")
     prices = Firm.all
       .filter(firm => @can_ask(firm, gear, gig))
