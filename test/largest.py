@@ -1,5 +1,5 @@
 #!/usr/bin/env python3
-"""Takes the largest tour that the limits allow through the built server, from list to releases."""
+"""Takes the largest tour that the limits allow through the built server, from list to moves."""
 import concurrent.futures
 import datetime
 import random
@@ -81,6 +81,14 @@ def try_tour(model_count):
     saving = give_back_all(tour, engineer)["saving_cents"]
     totals = [call(engineer, "GET", f"{tour}/orders/{order['id']}")["total_cents"] for order in orders]
     assert sum(totals) == choice["total_cents"] - saving
+
+    # The tour is full, and can still move a show.
+    path = f"{tour}/shows/{show['id']}"
+    timed(engineer, "PATCH", path, {"date": "9999-12-31"})
+    assert len(call(engineer, "GET", f"{path}/offers")["offers"]) == OFFERS
+    timed(engineer, "PATCH", path, {"venue_id": invite("venue")["id"]})
+    assert call(engineer, "GET", f"{path}/offers")["offers"] == []
+    assert totals == [call(engineer, "GET", f"{tour}/orders/{order['id']}")["total_cents"] for order in orders]
 
 
 with running():

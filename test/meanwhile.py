@@ -99,6 +99,19 @@ def try_busy_tour():
     assert refused == 0
 
 
+def try_racing_moves():
+    tour = Tour()
+
+    def move(show, day):
+        reply = call(tour.ann, "PATCH", f"{tour.path}/shows/{show}", {"date": f"2035-05-{day:02}"}, [200, 409])
+        return reply.get("code", "moved")
+
+    with concurrent.futures.ThreadPoolExecutor(len(tour.shows)) as pool:
+        assert sorted(pool.map(move, tour.shows, itertools.repeat(31))) == ["date_taken"] * 19 + ["moved"]
+        assert list(pool.map(move, tour.shows, itertools.count(1))) == ["moved"] * 20
+    assert [show["id"] for show in tour.as_ann("GET", "/shows")["shows"]] == tour.shows
+
+
 PSQL = ["psql", "-qAtX", "-v", "ON_ERROR_STOP=1", os.environ["DATABASE_URL"]]
 
 # An order that waits for the first lock starts its transaction again, as if it hadn't begun. One
@@ -272,6 +285,7 @@ def try_release_during_order():
 
 with running():
     try_busy_tour()
+    try_racing_moves()
     subprocess.run([*PSQL, "-c", GATE], check=True)
     try_changes(HARMLESS | NOT_MOVES, [BEFORE_SAVING, WHILE_SAVING], ("placed", [TOTAL]))
     try_changes(OF_THE_FIRM, [BEFORE_SAVING, WHILE_SAVING], ("plan_changed", []))
