@@ -534,3 +534,25 @@ test "the gaps, the plan, the orders and the surplus agree with a plain model" (
     world.expect_same_orders()
   })
 }
+
+// Those steps seldom move a show that has an offer, so here each has one.
+test "shows that move between orders and releases agree with a plain model" (
+  moves: [(Gig, Day?, Venue?); 4],
+  then: [Step; 4],
+) {
+  set_time_limit(2m)
+  with_server(() => {
+    var world = new_world()
+    for step in opening { world.step(step) }
+    for at, (gig, day, venue) in moves {
+      world.step(:offer(gig, :sm58, 1))
+      world.step(:move(gig, day, venue))
+      world.expect_same()
+      world.step(then[at])
+    }
+
+    world.step(:give_back_all)
+    world.step(:order_cheapest)
+    world.expect_same_orders()
+  })
+}
