@@ -54,6 +54,7 @@ The admin has `POST /tours`, `GET /tours` and `POST /tours/:tour/engineers`. The
 | `PUT /list` | engineer | Sends the whole list, most important need first. A `kind` is `microphone`, `monitor` or `channel` |
 | `GET /list` | everyone | The latest list |
 | `POST /shows`, `DELETE /shows/:id` | engineer | Books or removes a date |
+| `PATCH /shows/:id` | engineer | Moves a show to another `date`, `venue_id` or both |
 | `GET /shows` | everyone | The dates. A venue sees only its own |
 | `PATCH /shows/:id/offers` | its venue | Sends part of a reply. A quantity of 0 withdraws a model |
 | `GET /shows/:id/offers` | crew, its venue | The reply so far |
@@ -72,6 +73,16 @@ The admin has `POST /tours`, `GET /tours` and `POST /tours/:tour/engineers`. The
 An error is `{"error": …}`, with a `code` if a client can act on it. The lists of tours and orders
 come in pages, so pass one's `next` as `?after=`. A write may have an `Idempotency-Key` header,
 unless it issues a token. `GET /healthz` needs no token. NOTES.md has the finer rules and the limits.
+
+## Moving a show
+A show that's moved keeps its id, and the reply is the show as `GET /shows` lists it. Another show's
+date gets 409 `date_taken`, and a party that isn't one of the tour's venues gets 400 `unknown_venue`.
+
+- If it stays at its venue, that venue's offers stand for the new date.
+- If it goes to another venue, its offers are dropped, and its gaps are open until that one replies.
+  Moving it back doesn't restore them.
+- Rented gear keeps its dates. Look at the plan and the surplus afterward, since nothing is ordered
+  or given back until you ask.
 
 ## Giving gear back
 The surplus lists each line that would change, with its `saving_cents`, the units that would be
@@ -149,6 +160,9 @@ hold for every answer that's worked out. That one always comes is only tested.
 - What goes to be saved has the saving that the engineer gave, and only lines that they picked.
 - It's saved in only one place, after the check on current releases below, which reads no offer.
 
+**Moves** (rule 14)
+- A move writes no line and no order. That the orders then read as they did is only tested.
+
 ## What's checked at run time
 - An order's transaction reads the list, the shows, the lines and the rates that it orders again. It
   refuses the order if any has changed, or one of its firms has no token (rule 9). Those rates and
@@ -162,6 +176,8 @@ hold for every answer that's worked out. That one always comes is only tested.
   revives a line that was already canceled, adds a line that's already answered, or deletes a line.
 - It refuses one that brings back a released unit or leaves it confirmed, or that adds a unit on any
   day to the parts that a release left (rule 12).
+- It refuses one that gives a tour two shows on one day (rule 16), or that gives a show another venue
+  while it has offers (rules 3 and 6).
 - It also refuses one that leaves a party with a token whose recorded issuer is shut out (rule 8), or
   that records one engineer as the issuer of another's.
 
@@ -181,6 +197,8 @@ hold for every answer that's worked out. That one always comes is only tested.
   with no open line.
 - The surplus is what taking one unit at a time gives, and none is left once it's all given back
   (rule 13). Generated tours compare it with a plain version (src/trimming.tests).
+- A move keeps a show's offers if it stays at its venue, and one that's refused changes nothing
+  (rule 15). Of several that race for one date, one wins and the rest get `date_taken`.
 - Which changes refuse an order or a release that's being saved, and that others' writes don't
   (test/meanwhile.py, which needs `psql`).
 - Rule 6. Each role and tour reaches only what it should, and only a venue's or a firm's own token

@@ -90,6 +90,11 @@ data Move { date: ShowDate?, venue_id: Int? }
 Move is Json { null_is_none = false }
 
 fn move_show(member: Member, edit tx: Tx, id: Int, move: Move) -> Show {
+  // It can't write a line or an order, so rented gear keeps its dates and its prices.
+  claim never uses Member.editable_lines
+  claim never uses Member.lines_to_answer
+  claim never uses Member.editable_orders
+
   shows = member.editable_shows()
   if move.date is none and move.venue_id is none {
     fail error.bad_request("Send a date, a venue_id or both.")
