@@ -120,45 +120,50 @@ There are two limits:
   engineer may have seen.
 
 ## What's proved
-The proofs start from the rows that were read, and end at the values that are sent or saved. They
-hold for every answer that's worked out. That one always comes is only tested.
+The proofs cover working out an answer from the data that was read, and the order of the steps that
+save it. These are only tested: reading and saving that data, copying an answer into a reply, what
+happens when requests race, and that an answer always comes.
 
 **Gaps** (rules 1 to 3 in NOTES.md)
 - One item fills only one need at a show, and only a need that accepts its model.
 - No other assignment fills more. So a flexible need gives way whenever both can then be met.
 - Each need gets all that it can without costing an earlier one.
-- A show's `assigned`, `spare` and `missing` are that assignment's, made from the venue's offers and
-  the parts of answered lines that cover the date. An unanswered line closes nothing, and only counts
-  toward `not_yet_ordered`.
-- The list of gaps has every show that was read, and just the needs that are missing something there.
+- A show's `assigned`, `spare` and `missing` count just the venue's offers, and the rented units that
+  are confirmed for that date. An unanswered line closes no gap, and only lowers `not_yet_ordered`.
+- The list of gaps has every show, and just the needs that are missing something there.
 
-**Plans** (rules 4, 5 and 10), for the whole tour and by either approach
-- A plan counts what's already on order, and uses each rate that was read for a listed model.
-- Each line is at its firm's rate, and covers no show for which that firm has refused the model.
-- Once its lines have come, a show lacks only as many units as the plan calls `unrentable`. No
-  other rental could fill more.
-- A line begins and ends at shows with a gap. Once a plan's lines are counted, planning again orders
-  nothing.
-- No unit is kept for more than it would cost to rent that model anew, from the cheapest firm, for
-  each show with a gap that it covers. Here and just above, that may be a gap in any need.
-- In `cheapest`, a line's first and last shows would each lack more with one unit less of its model,
-  unless leaving that show off would save nothing.
-- The `cheapest` total is never above the `single_nights` one, where every unit fills a gap.
+**Plans** (parts of rules 4, 5 and 10), by either approach
+- A plan counts what's already on order, and considers each firm's rate for each listed model.
+- Each line is at its firm's rate.
+- No line covers a show for which its firm has refused the model. That's proved only for days with
+  a show. A line can still run through a refused day that has none (bug 2 in REVIEWS.md).
+- Once a plan's lines have come, a show lacks only as many units as it calls `unrentable`. No firm
+  that can still be asked could fill those.
+- Once a plan is ordered, planning again orders nothing, if nothing else has changed.
+- A line begins and ends at shows with a gap. No unit costs more than renting its model anew, from
+  the cheapest firm, for each show with a gap that it covers. Both count a gap in any need, even
+  one that the unit couldn't fill.
+- In `cheapest`, a line's first and last shows each need all of its units, unless leaving that show
+  off would save nothing.
+- In `single_nights`, every unit fills a gap.
+- `cheapest` never costs more than `single_nights`. That it keeps gear when that would save money is
+  only tested, and it isn't always the least possible.
 
-**Orders** (rule 4)
-- The plan that goes to be saved has the approach and the total that the engineer gave.
-- Orders are made in only one place, and only after the check on current plans below. Lines are
-  written only there, by a firm's answer, by canceling, and by a release.
-- That check compares each rate that the plan orders at, and no other rate or offer. Reading them
-  again is only tested.
+**Orders** (parts of rules 4 and 9)
+- The plan that's ordered has the approach and the total that the engineer gave.
+- No route makes an order without first making the check for changes in the next section.
+- That check compares each rate that the plan orders at, and no other rate or offer. That it notices
+  every change that it should is only tested.
+- Only ordering, a firm's answer, canceling and a release can write a line.
 
-**Giving back** (rule 11), for the whole surplus or any lines picked from it
-- Take what's given back from a show's gear, and each need is missing just what it was. That holds
-  for both `missing` and `not_yet_ordered`, at every show that was read. Which units go, that all go
-  that could, and their prices are only tested.
-- No line is left with more units on any day than it had, or fewer on any day up to today.
-- What goes to be saved has the saving that the engineer gave, and only lines that they picked.
-- It's saved in only one place, after the check on current releases below, which reads no offer.
+**Giving back** (part of rule 11), for the whole surplus or any lines picked from it
+- Without what's given back, each need at each show has the same `missing` and `not_yet_ordered` as
+  before. Which units go, that all go that could, and their prices are only tested.
+- No line gains a unit on any day, or loses one on any day up to today. Today is the earliest date
+  in any time zone, so until noon UTC it's the day before the date in UTC.
+- A release has the saving that the engineer gave, and only lines that they picked.
+- No route saves a release without first making the check for changes in the next section. That
+  check reads no offer, and that it notices every change that it should is only tested.
 
 **Moves** (rule 14)
 - A move writes no line and no order. That the orders then read as they did is only tested.
@@ -200,7 +205,8 @@ hold for every answer that's worked out. That one always comes is only tested.
 - A move keeps a show's offers if it stays at its venue, and one that's refused changes nothing
   (rule 15). Of several that race for one date, one wins and the rest get `date_taken`.
 - Which changes refuse an order or a release that's being saved, and that others' writes don't
-  (test/meanwhile.py, which needs `psql`).
+  (test/meanwhile.py, which needs `psql`). That's on a small tour. A release of 10,000 lines or more
+  can get 503 while another tour is ordering or answering lines (bug 1 in REVIEWS.md).
 - Rule 6. Each role and tour reaches only what it should, and only a venue's or a firm's own token
   writes for it. A venue or a firm is told the same on every route, refusals included, when a rival's
   replies and prices change (src/rivals.tests). That's one scene, in which each firm wins the same
