@@ -60,3 +60,63 @@ NOTES.md allows each of these, or leaves it open, but they could hurt a user.
   a change of venue, 150 times.
 - Killing the server during a large release. After the restart none of it was saved, and it could be
   sent again.
+
+## 2027-01-09, second review, at 304e063
+Two more bugs, and the second is close to bug 1. The code hasn't changed since the review above, so
+its findings stand. Dates and prices are written as they are there.
+
+### Bugs
+**3. One need makes `cheapest` pay more for another, though they have no model in common.**
+- Input: there are shows on April 1 to 10. One firm asks 0 handling and 1000 a day for A, 0 and 700
+  for C, and 1500 and 100 for each of B and E. The list is one A (or B), and twelve C (or E). The
+  venue offers no A or B. It offers 11 C on April 1 and 3, none on April 2, and 12 on the other dates.
+- Right answer: at most 12300. With only the first need on the list, the plan keeps one B for 2500,
+  and with only the second it's 9800. The spec asks for gear to be kept where that's cheaper. README.md
+  says that NOTES.md tells when a whole plan isn't the least, and none of its three limits is this.
+- What happened: 19800, with `saving_cents` 0. The first need gets one A for 10000.
+- It also goes the other way. Offer 11 C on April 1 and 4, and none on April 2 and 3. The needs cost
+  2500 and 18200 apart, and 23100 together. That plan keeps 11 E for April 2 and 3 at 1700 each, while
+  `single_nights` in the same reply has the preferred C for those two nights at 1400 each.
+- In 400 random tours of 3 to 6 unrelated needs, 24 cost more than their needs did apart, by up to 8%.
+
+**4. A firm can block a large release by repeating an answer that changes nothing.**
+- Input: order the 30,000 lines of bug 1, and have the firm confirm the first. Cut the list to that
+  line's model, and `POST /releases` with `saving_cents` 594000. Meanwhile the firm sends the same
+  `{"confirmed": 1}` for that line once a second. No other tour is in use.
+- Right answer: 200. By NOTES.md "the firm needn't agree" to a release, which is refused only if the
+  list, a show or a line changes. test/meanwhile.py counts the same answer again as harmless.
+- What happened: 503 "it can't be done now" after about 21 seconds, on both tries, so the firm kept
+  its whole order. Once it stopped, the same request took 2.5 seconds. Releases of 9,600 lines beside
+  one repeat a second, and of 2,340 beside repeats with no pause, went through.
+- Shutting out a firm with 600 lines also got that 503 once, while it was repeating an answer on four
+  connections just after other heavy contention. It didn't happen again in 144 tries with a busy firm.
+
+### For the owner to decide
+NOTES.md allows each of these, but they could hurt a user.
+- **A release can give back gear that a venue's withdrawal has just made necessary.** A second into a
+  large release, the venue withdrew its item. The gaps then showed nothing missing, as a confirmed
+  unit covered the show. The release got 200, and the show had `missing` 1. The withdrawal "counts as
+  arriving just after", but the crew sees what rule 11 rules out, and the reply doesn't warn them.
+- **Canceling wipes out the price of gear that's already been used.** On January 9, 2027, the engineer
+  canceled a confirmed line for January 8 and 9, and its order's total went from 2000 to 0. A release
+  keeps the days that have come, but canceling gets round that.
+- **An order can pay for a show that's over.** At 06:46 UTC on January 9, 2027, the plan rented a unit
+  from January 8, for 2000 where that day's show alone needed 1500. An order takes the whole plan, so
+  the engineer would have to remove or move the past show, or wait until noon UTC.
+- **Names that look the same can be different models.** An offer of `SM 58` with a no-break space, or
+  of `SM58` with a zero-width space after it, as pasted text may have, fills no need for that model.
+
+### Tried, with nothing else wrong
+- Two copies of the server on one database, with 200 rounds of each race: booking against moving, an
+  offer against removal, three price lists, two orders against a shut-out, two releases against an
+  answer, issuing tokens against a shut-out, and two engineers shutting each other out. Some token
+  races deadlocked and were retried, but none got a 5xx. The limits on firms and shows held in races.
+- 400 orders, retried with their keys while the database's connections were being cut. Each was saved
+  once. One key on eight requests to two copies, on another body, and from another party.
+- Upgrading a database that the build at 2c19e4e had filled. The gaps, totals and tokens were kept,
+  and its lines could be released and its shows moved.
+- 500 random tours of one need that each venue has all of or none, through three rounds of refusals.
+  `cheapest` matched a separate search. In the 400 tours of bug 3, no new order left a surplus.
+- Ten more shapes of the largest tour, whose slowest plan took 6.5 seconds. An assignment, an order's
+  lines and a shut-out on a tour of 40,200 lines with wide names. A 30,000-line order beside other writes.
+- Paging through 230 orders as the crew and as a firm, and bad values of `after` and `limit`.
