@@ -71,3 +71,42 @@ fn units_on(plan: scenarios.Reply, date: Str) -> Int {
     .filter(line => plan.text_at("{line}.first_day") <= date <= plan.text_at("{line}.last_day"))
     .sum(line => plan.int_at("{line}.quantity"))
 }
+
+// There are shows on April 1 to 10, and Hall has 12 of C at each after the ones that are given.
+fn unrelated_needs_tour(first_offers: [Int]) -> scenes.Party {
+  dates = List.filled_by(10, at => "2035-04-{(at + 1).zero_pad(2)}")
+  tour = scenes.tour_on(open_tour(), 1, dates)
+  for at, show in tour.shows {
+    _ = tour.venue.offer(show, [("C", first_offers.get(at) else 12)])
+  }
+
+  _ = tour.firm.quote([("A", 0, 1000), ("C", 0, 700), ("B", 1500, 100), ("E", 1500, 100)])
+  tour.engineer
+}
+
+fn totals_for(engineer: scenes.Party, needs: [scenes.Need]) -> (Int, Int) {
+  expect engineer.send_list(needs).status() == 204
+  plan = engineer.get("/plan")
+  (plan.int_at("cheapest.total_cents"), plan.int_at("single_nights.total_cents"))
+}
+
+test "a need keeps its alternative, though an unrelated need is better off without its own" {
+  with_server(() => {
+    engineer = unrelated_needs_tour([11, 0, 11])
+    (lead, choir) = (need("Lead", 1, ["A", "B"]), need("Choir", 12, ["C", "E"]))
+    expect totals_for(engineer, [lead]).0 == 2500 and totals_for(engineer, [choir]).0 == 9800
+    for needs in [[lead, choir], [choir, lead]] {
+      expect totals_for(engineer, needs) == (12_300, 19_800)
+      expect engineer.planned().has("1 B 04-01 to 04-10")
+    }
+  })
+}
+
+test "a need isn't given its alternative because an unrelated need is better off with its own" {
+  with_server(() => {
+    engineer = unrelated_needs_tour([11, 0, 0, 11])
+    (lead, choir) = (need("Lead", 1, ["A", "B"]), need("Choir", 12, ["C", "E"]))
+    expect totals_for(engineer, [lead]).0 == 2500 and totals_for(engineer, [choir]).0 == 18_200
+    expect totals_for(engineer, [lead, choir]) == (20_700, 28_200)
+  })
+}
