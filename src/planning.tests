@@ -329,3 +329,46 @@ test "no mix of models and firms is cheaper for a need that each venue has all o
   expect plan([need], stops, market, :cheapest).total_cents()
     == need.quantity * least_for_unit(nights, stops, quotes)
 }
+
+// Needs with four models of their own. Each model is cheap for one night or cheap to keep, and a
+// show may lack a few units or many, so the best choice differs from one group to the next.
+data GroupWant { extra: Few, model: Few, alternative: Few }
+data GroupRate { is_cheap_to_keep: Bool, markup: Few, refused_night: Few? }
+data Group { wants: [GroupWant; 2], stocks: [[Few; 4]; 6], rates: [GroupRate; 4] }
+
+// Plans for these groups as one list, in which their needs and their models take turns.
+fn cheapest_for(groups: [Group]) -> Int {
+  count = groups.size
+  wants = List.filled_by(2 * count, at => {
+    each = groups[at % count].wants[at / count]
+    models = Set.of([each.model, each.alternative]).keys()
+    want(2 * each.extra + 1, models.map(model => Size(model * count + at % count)))
+  })
+
+  stops = List.filled_by(
+    6,
+    night => stop(
+      night + 1,
+      List.filled_by(4 * count, at => Size(groups[at % count].stocks[night][at / count])),
+    ),
+  )
+
+  market = List.filled_by(4 * count, at => {
+    rate = groups[at % count].rates[at / count]
+    List.filled(1, Quote {
+      firm_id: 1,
+      handling_cents: if rate.is_cheap_to_keep { 12 + rate.markup } else { 0 },
+      day_cents: if rate.is_cheap_to_keep { 1 } else { 5 + rate.markup },
+      is_available: List.filled_by(6, night => rate.refused_night != night),
+    })
+  })
+
+  plan(wants, stops, market, :cheapest).total_cents()
+}
+
+test "needs that share no model never cost more together than apart" (groups: [Group; 12]) {
+  for size in [1, 2, 5] {
+    expect cheapest_for(groups)
+      <= groups.chunks(size).map(some_groups => cheapest_for(some_groups)).sum()
+  }
+}
