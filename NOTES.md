@@ -27,6 +27,7 @@
 14. A move changes no line, and no order's total.
 15. A move that's refused changes nothing.
 16. A tour never has two shows on one day, however requests race.
+17. Needs that share no model never cost more together than apart.
 
 ## Other rules
 - Nothing is mailed. Venues and firms read the list and their orders with their own tokens.

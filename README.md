@@ -198,6 +198,8 @@ happens when requests race, and that an answer always comes.
 - No way to rent for single nights is cheaper than `single_nights`.
 - `cheapest` is the least possible for one model that no firm has refused, and for one need that each
   venue has all of or none. A whole plan may not be, and NOTES.md says when.
+- Where a list can be split into groups of needs that share no model, `cheapest` costs no more than
+  the groups would, each as the whole list (rule 17).
 - Nothing is ordered twice when requests race or are repeated, and a firm that's shut out is left
   with no open line.
 - The surplus is what taking one unit at a time gives, and none is left once it's all given back

@@ -7,7 +7,7 @@
 import json { Json }
 import time { Date, DayNumber }
 import ./hiring { Hire, Quote }
-import ./matching { Matching, Want, demand, is_topped_up, renting_fills, unmet }
+import ./matching { Matching, Want, demand, is_topped_up, mixed, renting_fills, unmet }
 
 part planning_steps, planning_keeping, proofs/planning
 
@@ -223,9 +223,10 @@ pub fn plan(wants: [Want], stops: [Stop], market: [List<Quote>], approach: Appro
   claim every gap in result.unrentable { gap.is_beyond_firms(wants, stops, market) }
 
   tour = Tour(wants, stops, market)
-  var draft = tour.single_nights()
-  if approach is :cheapest { tour.make_cheaper(edit draft) }
-  var lines = tour.lines(draft.hires, approach)
+  draft = tour.single_nights()
+  unrentable = copy draft.unrentable
+  hires = if approach is :cheapest { tour.make_cheaper(draft) } else { draft.hires }
+  var lines = tour.lines(hires, approach)
 
   spec unsorted = lines
   lines.sort_by(line => (line.first_day, line.model, line.last_day))
@@ -237,7 +238,7 @@ pub fn plan(wants: [Want], stops: [Stop], market: [List<Quote>], approach: Appro
       }
     }
   } by {
-    all_planned(tour, night, draft, unsorted, lines)
+    all_planned(tour, night, hires, unsorted, lines)
   }
 
   prove every line in lines {
@@ -247,10 +248,10 @@ pub fn plan(wants: [Want], stops: [Stop], market: [List<Quote>], approach: Appro
       }
     }
   } by {
-    ends_are_needed(tour, draft, unsorted, lines, line)
+    ends_are_needed(tour, hires, unsorted, lines, line)
   }
 
-  Plan { lines, unrentable: draft.unrentable }
+  Plan { lines, unrentable }
 }
 
 pub proof fn keeping_gear_never_costs_more(wants: [Want], stops: [Stop], market: [List<Quote>]) {

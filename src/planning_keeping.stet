@@ -3,28 +3,82 @@ part of planning
 
 // The model that's cheapest for one night may not be the cheapest to keep. But needs that rent the
 // same model can share a unit, which neither sees alone. So both choices are priced in full.
-fn Tour.make_cheaper(self, edit draft: Draft) {
+// Returns each model's hires.
+fn Tour.make_cheaper(self, take draft: Draft) -> List<List<Hire>> {
   proved require @is_complete(draft)
-  claim @is_complete(draft) and @is_lean(draft)
-  claim @cents(draft.hires, @market.size) <= @cents(old draft.hires, @market.size)
+  claim @are_enough(result) and @is_lean(result)
+  claim @cents(result, @market.size) <= @cents((old draft).hires, @market.size)
 
   @keep_gear(edit draft)
   to_rent = @models_to_keep(draft.renters)
-  if to_rent == @to_rent { return }
+  if to_rent == @to_rent { return draft.hires }
 
   var other = Tour { ..copy self, to_rent }.single_nights()
   @keep_gear(edit other)
-  if @cost(other) <= @cost(draft) { draft = other }
+  takes_other = @is_no_dearer(other.hires, draft.hires)
+  hires = List.filled_by(@market.size, model => {
+    if takes_other[model] { other.hires[model] } else { draft.hires[model] }
+  })
+
+  prove every night in 0..@stops.size {
+    @is_mixed_well(night, hires, takes_other, other, draft)
+  } by {
+    mix_is_planned(self, night, hires, takes_other, other, draft)
+  }
+
+  proof mix_saves(self, hires, takes_other, other, draft, hires.size)
+  hires
 }
 
-fn Tour.cost(self, draft: Draft) -> Int {
-  require draft.hires.size == @market.size
-  claim result == @cents(draft.hires, @market.size)
+// For each model, whether its whole group costs no more with `hires` than with `rivals`. One
+// group's gear is no use to another, so each can have whichever is cheaper for it.
+fn Tour.is_no_dearer(self, hires: [List<Hire>], rivals: [List<Hire>]) -> List<Bool> {
+  require hires.size == @market.size, rivals.size == @market.size
+  claim result.size == @market.size and matching.is_split(@wants, result)
+  claim @saved_cents(hires, rivals, result, result.size) >= 0
 
-  var cents = 0
-  for model, hires in draft.hires { cents += hiring.cost(@days, @market[model], hires) }
+  groups = model_groups(@wants, @market.size)
+  var savings = List.filled(@market.size, 0)
+  for model, quotes in @market {
+    invariant every is_marked: List<Bool> {
+      marked_sum(savings, is_marked, savings.size)
+        == @saved_cents(hires, rivals, groups.map(group => is_marked.get(group) == true), model)
+    }
 
-  cents
+    spec before = savings
+    cents = hiring.cost(@days, quotes, rivals[model]) - hiring.cost(@days, quotes, hires[model])
+    savings[groups[model]] += cents
+    prove every is_marked: List<Bool> {
+      marked_sum(savings, is_marked, savings.size) - marked_sum(before, is_marked, savings.size)
+        == if is_marked.get(groups[model]) == true { cents } else { 0 }
+    } by {
+      one_amount_rises(before, savings, groups[model], is_marked, savings.size)
+    }
+  }
+
+  spec is_saving = savings.map(cents => cents >= 0)
+  prove marked_sum(savings, is_saving, savings.size) >= 0
+  prove groups.map(group => is_saving.get(group) == true)
+    == groups.map(group => savings[group] >= 0)
+  groups.map(group => savings[group] >= 0)
+}
+
+// Models are in one group if a need accepts both, or a chain of needs links them. Returns each
+// model's group, which is known by one of its models.
+fn model_groups(wants: [Want], model_count: Size) -> List<Size> {
+  claim result.size == model_count and every group in result { group < model_count }
+  claim every want in wants { is_in_one_group(want, result) }
+
+  var groups = List.filled_by(model_count, model => Size(model))
+  for done, want in wants {
+    invariant groups.size == model_count and every group in groups { group < model_count }
+    invariant every each in wants[..done] { is_in_one_group(each, groups) }
+
+    linked = want.models.map(model => groups[model])
+    groups = groups.map(group => if linked.has(group) { linked[0] } else { group })
+  }
+
+  groups
 }
 
 // Returns a model for each night and need.
@@ -72,7 +126,7 @@ type Revision = hire_afresh | drop_surplus | drop_idle_days
 // some of a unit's days, which comes last, since it doesn't save the handling.
 fn Tour.keep_gear(self, edit draft: Draft) {
   proved require @is_complete(draft)
-  claim @is_complete(draft) and @is_lean(draft)
+  claim @is_complete(draft) and @is_lean(draft.hires)
   claim @cents(draft.hires, @market.size) <= @cents(old draft.hires, @market.size)
 
   @revise_all(edit draft, :hire_afresh)
@@ -84,12 +138,12 @@ fn Tour.revise_all(self, edit draft: Draft, revision: Revision) {
   proved require @is_complete(draft)
   claim @is_complete(draft)
   claim @cents(draft.hires, @market.size) <= @cents(old draft.hires, @market.size)
-  claim if revision is :drop_idle_days { @is_lean(draft) }
+  claim if revision is :drop_idle_days { @is_lean(draft.hires) }
 
   models = dearest_models_first(@market)
   for done, model in models {
     invariant if revision is :drop_idle_days {
-      every earlier in models[..done] { @is_lean_in(draft, earlier) }
+      every earlier in models[..done] { @is_lean_in(draft.hires, earlier) }
     }
 
     if not draft.hires[model].is_empty() { @revise(edit draft, model, revision) }
@@ -119,8 +173,8 @@ fn Tour.revise(self, edit draft: Draft, model: Size, revision: Revision) {
   claim @is_complete(draft)
   claim @cents(draft.hires, @market.size) <= @cents(old draft.hires, @market.size)
   claim if revision is :drop_idle_days {
-    @is_lean_in(draft, model) and every other in 0..@market.size {
-      if @is_lean_in(old draft, other) { @is_lean_in(draft, other) }
+    @is_lean_in(draft.hires, model) and every other in 0..@market.size {
+      if @is_lean_in(old draft.hires, other) { @is_lean_in(draft.hires, other) }
     }
   }
 
@@ -147,7 +201,9 @@ fn Tour.revise(self, edit draft: Draft, model: Size, revision: Revision) {
   }
 
   prove every night in 0..@stops.size {
-    if revision is :drop_idle_days { @is_trimmed(night, old draft, draft, model, short[night]) }
+    if revision is :drop_idle_days {
+      @is_trimmed(night, old draft.hires, draft.hires, model, short[night])
+    }
   } by {
     still_needed(self, night, old draft, without[night], draft, model, short[night])
   }

@@ -119,16 +119,35 @@ spec fn hired_units(hires: [List<Hire>], model: Int, night: Int) -> Int {
   if 0 <= model < hires.size { hiring.units_on(hires[model], night) } else { 0 }
 }
 
+// `stock` is what the show has with these hires.
+spec fn Tour.is_stocked(self, night: Int, stock: [Size], hires: [List<Hire>]) -> Bool {
+  stop = @stops.get(night) else return false
+  stock.size == stop.stock.size and every model, units in stock {
+    units == stop.stock[model] + hired_units(hires, model, night)
+  }
+}
+
 // With these hires, the show lacks only what no firm can supply.
 spec fn Tour.is_planned(self, night: Int, show: Matching, hires: [List<Hire>]) -> Bool {
   stop = @stops.get(night) else return false
   is_settled(show)
     and @has_every_need(show)
     and unmet(@wants, show.stock) <= unrentable_units(@wants, stop.stock, @market, night)
-    and show.stock.size == stop.stock.size
-    and every model, units in show.stock {
-      units == stop.stock[model] + hired_units(hires, model, night)
+    and @is_stocked(night, show.stock, hires)
+}
+
+// The same, for when there's no matching to hand.
+spec fn Tour.is_enough(self, night: Int, hires: [List<Hire>]) -> Bool {
+  stop = @stops.get(night) else return false
+  every stock: List<Size> {
+    if @is_stocked(night, stock, hires) {
+      unmet(@wants, stock) <= unrentable_units(@wants, stop.stock, @market, night)
     }
+  }
+}
+
+spec fn Tour.are_enough(self, hires: [List<Hire>]) -> Bool {
+  @are_sound(hires, :cheapest) and every night in 0..@stops.size { @is_enough(night, hires) }
 }
 
 spec fn Tour.is_reported(self, gaps: [Unrentable]) -> Bool {
@@ -193,11 +212,11 @@ spec fn Tour.are_lines_for(self, lines: [Line], hires: [List<Hire>], count: Int)
   }
 }
 
-proof fn all_planned(tour: Tour, night: Int, draft: Draft, lines: [Line], sorted: [Line]) {
-  require 0 <= night < tour.stops.size, tour.is_complete(draft)
-  require tour.are_lines_for(lines, draft.hires, draft.hires.size), is_permutation(lines, sorted)
+proof fn all_planned(tour: Tour, night: Int, hires: [List<Hire>], lines: [Line], sorted: [Line]) {
+  require 0 <= night < tour.stops.size
+  require tour.are_lines_for(lines, hires, hires.size), is_permutation(lines, sorted)
   claim every stock: List<Size> {
-    if is_delivered(stock, tour.stops[night], sorted) { stock == draft.matchings[night].stock }
+    if is_delivered(stock, tour.stops[night], sorted) { tour.is_stocked(night, stock, hires) }
   }
 }
 
@@ -324,6 +343,9 @@ proof fn lacks_what_no_firm_has(tour: Tour, night: Int, draft: Draft) {
   spec stock = tour.stops[night].stock
   claim unmet(tour.wants, draft.matchings[night].stock)
     >= unrentable_units(tour.wants, stock, tour.market, night)
+  claim every model, units in draft.matchings[night].stock {
+    units == stock[model] or is_for_rent(tour.market, model, night)
+  }
 
   prove every at, hires in draft.hires {
     hiring.units_on(hires, night) == 0 or is_for_rent(tour.market, at, night)
@@ -374,37 +396,53 @@ proof fn no_gap_is_left(
 // ## Paying for no idle day
 
 // With one less of the model, the show would lack something that could be rented.
-spec fn Tour.needs_all(self, draft: Draft, model: Int, night: Int) -> Bool {
+spec fn Tour.needs_all(self, hires: [List<Hire>], model: Int, night: Int) -> Bool {
   stop = @stops.get(night) else return false
-  show = draft.matchings.get(night) else return false
-  unmet(@wants, one_less(show.stock, model)) > unrentable_units(@wants, stop.stock, @market, night)
-}
-
-spec fn Tour.is_lean_in(self, draft: Draft, model: Int) -> Bool {
-  hires = draft.hires.get(model) else return false
-  quotes = @market.get(model) else return false
-  every hire in hires {
-    hiring.has_free_ends(quotes, hire.span)
-      or (@needs_all(draft, model, hire.span.first) and @needs_all(draft, model, hire.span.last))
+  every stock: List<Size> {
+    if @is_stocked(night, stock, hires) {
+      unmet(@wants, one_less(stock, model)) > unrentable_units(@wants, stop.stock, @market, night)
+    }
   }
 }
 
-spec fn Tour.is_lean(self, draft: Draft) -> Bool {
-  every model in 0..@market.size { @is_lean_in(draft, model) }
+spec fn Tour.is_lean_in(self, hires: [List<Hire>], model: Int) -> Bool {
+  its_hires = hires.get(model) else return false
+  quotes = @market.get(model) else return false
+  every hire in its_hires {
+    hiring.has_free_ends(quotes, hire.span)
+      or (@needs_all(hires, model, hire.span.first) and @needs_all(hires, model, hire.span.last))
+  }
+}
+
+spec fn Tour.is_lean(self, hires: [List<Hire>]) -> Bool {
+  every model in 0..@market.size { @is_lean_in(hires, model) }
 }
 
 // The show needs all of this model if it has none over, and still needs all that it did of any.
 spec fn Tour.is_trimmed(
   self,
   night: Int,
-  before: Draft,
-  after: Draft,
+  before: [List<Hire>],
+  after: [List<Hire>],
   model: Int,
   short: Int,
 ) -> Bool {
-  has = hired_units(after.hires, model, night)
+  has = hired_units(after, model, night)
   (has <= 0 or has > short or @needs_all(after, model, night)) and every other in 0..@market.size {
     if @needs_all(before, other, night) { @needs_all(after, other, night) }
+  }
+}
+
+proof fn needs_all_of(tour: Tour, night: Int, hires: [List<Hire>], stock: [Size]) {
+  require 0 <= night < tour.stops.size, tour.is_stocked(night, stock, hires)
+
+  spec least = unrentable_units(tour.wants, tour.stops[night].stock, tour.market, night)
+  claim every model: Int {
+    tour.needs_all(hires, model, night) == (unmet(tour.wants, one_less(stock, model)) > least)
+  }
+
+  prove every other: List<Size> {
+    if tour.is_stocked(night, other, hires) { other == stock }
   }
 }
 
@@ -426,9 +464,11 @@ proof fn still_needed(
   require has_removed(before.matchings[night], without, model, had, short)
   require has_added(without, after.matchings[night], model, has), has <= had
 
-  claim tour.is_trimmed(night, before, after, model, short)
+  claim tour.is_trimmed(night, before.hires, after.hires, model, short)
 
   (more, stock) = (before.matchings[night].stock, after.matchings[night].stock)
+  needs_all_of(tour, night, before.hires, more)
+  needs_all_of(tour, night, after.hires, stock)
   prove every other in 0..tour.market.size {
     unmet(tour.wants, one_less(more, other)) <= unmet(tour.wants, one_less(stock, other))
   } by {
@@ -447,20 +487,140 @@ spec fn Tour.is_for_a_hire(self, line: Line, hires: [List<Hire>]) -> Bool {
   any hire in its_hires { line.is_for(hire, @stops, quotes) }
 }
 
-proof fn ends_are_needed(tour: Tour, draft: Draft, lines: [Line], sorted: [Line], line: Line) {
-  require tour.is_complete(draft), tour.is_for_a_hire(line, draft.hires)
-  require tour.are_lines_for(lines, draft.hires, draft.hires.size), is_permutation(lines, sorted)
+proof fn ends_are_needed(
+  tour: Tour,
+  hires: [List<Hire>],
+  lines: [Line],
+  sorted: [Line],
+  line: Line,
+) {
+  require tour.are_enough(hires), tour.is_for_a_hire(line, hires)
+  require tour.are_lines_for(lines, hires, hires.size), is_permutation(lines, sorted)
   claim every stop in tour.stops {
-    if tour.is_lean(draft) and (stop.date == line.first_day or stop.date == line.last_day) {
+    if tour.is_lean(hires) and (stop.date == line.first_day or stop.date == line.last_day) {
       line.is_needed_at(stop, tour.wants, sorted) or line.has_free_ends(tour.stops, tour.market)
     }
   }
 
   prove every night, stop in tour.stops {
-    if tour.needs_all(draft, line.model, night) { line.is_needed_at(stop, tour.wants, sorted) }
+    if tour.needs_all(hires, line.model, night) { line.is_needed_at(stop, tour.wants, sorted) }
   } by {
-    all_planned(tour, night, draft, lines, sorted)
+    all_planned(tour, night, hires, lines, sorted)
   }
+}
+
+// ## Taking each group's hires from one of two drafts
+
+spec fn is_in_one_group(want: Want, groups: [Size]) -> Bool {
+  every model in want.models {
+    model < groups.size and groups.get(model) == groups.get(want.models[0])
+  }
+}
+
+spec fn is_mix(hires: [List<Hire>], is_marked: [Bool], marked: Draft, rest: Draft) -> Bool {
+  [is_marked.size, marked.hires.size, rest.hires.size] == [hires.size, hires.size, hires.size]
+    and every model, its_hires in hires {
+      its_hires == if is_marked[model] { marked.hires[model] } else { rest.hires[model] }
+    }
+}
+
+// The show lacks only what no firm can supply, and needs each model that its own draft did.
+spec fn Tour.is_mixed_well(
+  self,
+  night: Int,
+  hires: [List<Hire>],
+  is_marked: [Bool],
+  marked: Draft,
+  rest: Draft,
+) -> Bool {
+  @is_enough(night, hires) and every model, is_its in is_marked {
+    if @needs_all(if is_its { marked.hires } else { rest.hires }, model, night) {
+      @needs_all(hires, model, night)
+    }
+  }
+}
+
+// Each draft lacks just what no firm can supply, and neither mix of the two can lack less. So both
+// mixes lack just that too.
+proof fn mix_is_planned(
+  tour: Tour,
+  night: Int,
+  hires: [List<Hire>],
+  is_marked: [Bool],
+  marked: Draft,
+  rest: Draft,
+) {
+  require 0 <= night < tour.stops.size, tour.is_complete(marked), tour.is_complete(rest)
+  require matching.is_split(tour.wants, is_marked), is_mix(hires, is_marked, marked, rest)
+  claim tour.is_mixed_well(night, hires, is_marked, marked, rest)
+
+  (a, b) = (marked.matchings[night].stock, rest.matchings[night].stock)
+  (taken, left) = (mixed(is_marked, a, b), mixed(is_marked, b, a))
+  lacks_what_no_firm_has(tour, night, marked)
+  lacks_what_no_firm_has(tour, night, rest)
+  no_rental_fills_more(tour.wants, tour.stops[night].stock, taken, tour.market, night)
+  no_rental_fills_more(tour.wants, tour.stops[night].stock, left, tour.market, night)
+  matching.trading_keeps_gaps(tour.wants, is_marked, a, b)
+  prove every stock: List<Size> {
+    if tour.is_stocked(night, stock, hires) { stock == taken }
+  }
+
+  prove every model, is_its in is_marked {
+    unmet(tour.wants, one_less(taken, model))
+      == unmet(tour.wants, one_less(if is_its { a } else { b }, model))
+  } by {
+    (x, y) = if is_its { (one_less(a, model), b) } else { (a, one_less(b, model)) }
+    prove mixed(is_marked, x, y) == one_less(taken, model) and mixed(is_marked, y, x) == left
+    matching.trading_keeps_gaps(tour.wants, is_marked, x, y)
+  }
+}
+
+// What the marked ones among the first `count` models would save with `hires` in place of `rivals`.
+spec fn Tour.saved_cents(
+  self,
+  hires: [List<Hire>],
+  rivals: [List<Hire>],
+  is_marked: [Bool],
+  count: Int,
+) -> Int {
+  if count <= 0 or count > hires.size or count > rivals.size or count > @market.size { return 0 }
+  model = count - 1
+  @saved_cents(hires, rivals, is_marked, model)
+    + if is_marked.get(model) == true {
+      hiring.total_cents(@days, @market[model], rivals[model])
+        - hiring.total_cents(@days, @market[model], hires[model])
+    } else {
+      0
+    }
+}
+
+spec fn marked_sum(amounts: [Int], is_marked: [Bool], count: Int) -> Int {
+  range_list(0, count).sum(at => if is_marked.get(at) == true { amounts.get(at) else 0 } else { 0 })
+}
+
+proof fn one_amount_rises(before: [Int], after: [Int], at: Int, is_marked: [Bool], count: Int) {
+  require 0 <= count <= before.size, 0 <= at < before.size, after.size == before.size
+  require every other, amount in after { other == at or amount == before[other] }
+  claim marked_sum(after, is_marked, count) - marked_sum(before, is_marked, count)
+    == if at < count and is_marked.get(at) == true { after[at] - before[at] } else { 0 }
+
+  if count > 0 { one_amount_rises(before, after, at, is_marked, count - 1) }
+}
+
+proof fn mix_saves(
+  tour: Tour,
+  hires: [List<Hire>],
+  is_marked: [Bool],
+  marked: Draft,
+  rest: Draft,
+  count: Int,
+) {
+  require 0 <= count <= hires.size, hires.size == tour.market.size
+  require is_mix(hires, is_marked, marked, rest)
+  claim tour.cents(hires, count)
+    == tour.cents(rest.hires, count) - tour.saved_cents(marked.hires, rest.hires, is_marked, count)
+
+  if count > 0 { mix_saves(tour, hires, is_marked, marked, rest, count - 1) }
 }
 
 // ## The total

@@ -308,3 +308,64 @@ pub proof fn a_unit_fills_one_gap(
   topped_up_supply(stock, more, model, units, group, stock.size)
   shortfall_is_unmet(wants, more, group)
 }
+
+// ## Needs that share no model
+
+// No need accepts one model that's marked and another that isn't.
+pub spec fn is_split(wants: [Want], is_marked: [Bool]) -> Bool {
+  every want in wants {
+    every model in want.models { is_marked.get(model) == is_marked.get(want.models[0]) }
+  }
+}
+
+// `result` has the items of `marked` where there's a mark, and those of `rest` elsewhere.
+pub spec fn mixed<T: Exact>(is_marked: [Bool], marked: [T], rest: [T]) -> [T] {
+  claim result.size == min(marked.size, rest.size)
+  claim every at, item in result {
+    identical(item, if is_marked.get(at) == true { marked[at] } else { rest[at] })
+  }
+
+  if marked.is_empty() or rest.is_empty() { return [] }
+  last = min(marked.size, rest.size) - 1
+  mixed(is_marked, marked[..last], rest[..last])
+    + [if is_marked.get(last) == true { marked[last] } else { rest[last] }]
+}
+
+proof fn traded_supply(is_marked: [Bool], a: [Size], b: [Size], g: [Bool], h: [Bool], count: Int) {
+  require 0 <= count <= a.size, b.size == a.size, g.size == a.size, h.size == a.size
+  claim supply(mixed(is_marked, a, b), mixed(is_marked, g, h), count)
+      + supply(mixed(is_marked, b, a), mixed(is_marked, h, g), count)
+    == supply(a, g, count) + supply(b, h, count)
+
+  if count > 0 { traded_supply(is_marked, a, b, g, h, count - 1) }
+}
+
+proof fn traded_demand(wants: [Want], is_marked: [Bool], g: [Bool], h: [Bool]) {
+  require is_split(wants, is_marked), g.size == h.size
+  claim demand(wants, mixed(is_marked, g, h)) + demand(wants, mixed(is_marked, h, g))
+    == demand(wants, g) + demand(wants, h)
+}
+
+proof fn trading_fills_no_more(wants: [Want], is_marked: [Bool], a: [Size], b: [Size]) {
+  require is_split(wants, is_marked), a.size == b.size
+  claim unmet(wants, mixed(is_marked, a, b)) + unmet(wants, mixed(is_marked, b, a))
+    >= unmet(wants, a) + unmet(wants, b)
+
+  (g, h) = (worst_of(wants, a), worst_of(wants, b))
+  traded_supply(is_marked, a, b, g, h, a.size)
+  traded_demand(wants, is_marked, g, h)
+  shortfall_is_unmet(wants, mixed(is_marked, a, b), mixed(is_marked, g, h))
+  shortfall_is_unmet(wants, mixed(is_marked, b, a), mixed(is_marked, h, g))
+}
+
+// Two stocks that trade their marked models lack as much between them as they did.
+pub proof fn trading_keeps_gaps(wants: [Want], is_marked: [Bool], a: [Size], b: [Size]) {
+  require is_split(wants, is_marked), a.size == b.size
+  claim unmet(wants, mixed(is_marked, a, b)) + unmet(wants, mixed(is_marked, b, a))
+    == unmet(wants, a) + unmet(wants, b)
+
+  (x, y) = (mixed(is_marked, a, b), mixed(is_marked, b, a))
+  prove mixed(is_marked, x, y) == a and mixed(is_marked, y, x) == b
+  trading_fills_no_more(wants, is_marked, a, b)
+  trading_fills_no_more(wants, is_marked, x, y)
+}
