@@ -1,0 +1,95 @@
+import keys
+import server/scenarios { Reply }
+import server/test_db
+import ./database
+import ./main
+import ./scenes { Party, Tour, april_tour, lines_in, need, with_server, with_token }
+
+with scenarios, Keys, keys.KeyChecks = scenes.test_keys()
+
+const pasted: Str = "Beta\u{a0}58A"
+
+fn expect_retyping(reply: Reply, field: Str) {
+  expect reply.status() == 400 and reply.text_at("field") == field
+  expect reply.text_at("error").lower_ascii().contains("retype")
+}
+
+// Sends the name in each place that takes a model, after a good one.
+fn Tour.expect_refused(self, model: Str) {
+  reads = ["/list", "/rates", "/shows/1/offers"].map(path => "{path}")
+  before = reads.map(path => @engineer.get(path).body)
+  snare = need("Snare", 1, ["SM57"])
+  expect_retyping(@venue.offer(1, [("SM57", 1), (model, 1)]), "offers[1].model")
+  expect_retyping(@engineer.send_list([snare, need("Vocal", 1, [model])]), "needs[1].model")
+  expect_retyping(
+    @engineer.send_list([snare, need("Vocal", 1, ["e835", "e935", model])]),
+    "needs[1].alternatives[1]",
+  )
+  expect_retyping(@firm.quote([("SM57", 1, 1), (model, 1, 1)]), "rates[1].model")
+  expect reads.map(path => @engineer.get(path).body) == before
+}
+
+test "a model's name that only looks like the listed one is refused, and nothing is saved" {
+  with_server(() => {
+    tour = april_tour(1, 1)
+    _ = tour.engineer.send_list([need("Vocal", 1, ["Beta 58A"])])
+    for model in [pasted, "Beta\u{202f}58A", "SM58\u{200b}"] { tour.expect_refused(model) }
+
+    expect tour.venue.offer(1, [("Røde NT5", 1)]).status() == 204
+    expect tour.engineer.missing() == ["1 Vocal"]
+    expect tour.venue.offer(1, [("beta 58a\u{a0}", 1)]).status() == 204
+    expect tour.engineer.missing() == [""]
+
+    // The venue would think that it had withdrawn the item, and the crew that it was coming.
+    expect_retyping(tour.venue.offer(1, [(pasted, 0)]), "offers[0].model")
+  })
+}
+
+fn old_party(id: Int, name: Str) -> Party {
+  Party { id, tour: "/tours/1", client: with_token(name, name) }
+}
+
+test "a model's name that was saved with a no-break space is read, matched and withdrawn" {
+  inserts: List<Sql> = [
+    "insert into tour (name) values ('Spring')",
+    """
+      insert into party (tour_id, role, name, token_hash) values
+        (1, 'engineer', 'ann', sha256('ann')),
+        (1, 'venue', 'hall', sha256('hall')),
+        (1, 'firm', 'north', sha256('north'))
+      """,
+    """
+      insert into need values
+        (1, 0, 'Vocal', 'microphone', 3, 'Beta\u{a0}58A', array['SM58\u{200b}'])
+      """,
+    "insert into show (tour_id, date, venue_id) values (1, '2035-04-01', 2)",
+    "insert into offer values (1, 'beta\u{a0}58a', 'Beta\u{a0}58A', 1)",
+    "insert into rate values (1, 3, 'beta\u{a0}58a', 'Beta\u{a0}58A', 1000, 500)",
+    "insert into rental_order (tour_id, firm_id) values (1, 3)",
+    """
+      insert into rental_line
+        (order_id, model_key, model, first_day, last_day, quantity, unit_cents, day_cents)
+      values (1, 'beta\u{a0}58a', 'Beta\u{a0}58A', '2035-04-01', '2035-04-01', 1, 1500, 500)
+      """,
+    "update rental_line set confirmed = 1",
+  ]
+
+  test_db.run(main.main, database.Migrations.steps, inserts: inserts, () => {
+    (ann, hall, north) = (old_party(1, "ann"), old_party(2, "hall"), old_party(3, "north"))
+    expect ann.get("/list").text_at("needs.0.model") == pasted
+    expect ann.get("/list").text_at("needs.0.alternatives.0") == "SM58\u{200b}"
+    expect ann.get("/shows/1/offers").text_at("offers.0.model") == pasted
+    expect ann.get("/rates").text_at("rates.0.model") == pasted
+    expect lines_in(ann.get("/orders/1"), "lines") == ["1 {pasted} 04-01 to 04-01"]
+    expect ann.missing() == ["1 Vocal"] and ann.order(1500).status() == 201
+
+    expect_retyping(hall.offer(1, [(pasted, 1)]), "offers[0].model")
+    expect hall.offer(1, [(pasted, 0)]).status() == 204
+    expect ann.missing() == ["2 Vocal"]
+    expect ann.get("/gaps").int_at("shows.0.gaps.0.not_yet_ordered") == 1
+
+    expect_retyping(north.quote([(pasted, 1000, 500)]), "rates[0].model")
+    expect north.quote([("Beta 58A", 1000, 500)]).status() == 204
+    expect ann.send_list([need("Vocal", 3, ["Beta 58A"])]).status() == 204
+  })
+}
