@@ -93,3 +93,31 @@ test "a model's name that was saved with a no-break space is read, matched and w
     expect ann.send_list([need("Vocal", 3, ["Beta 58A"])]).status() == 204
   })
 }
+
+// These are the spaces, apart from the ordinary one and those that no name may have.
+const other_spaces: Str = "\u{a0}\u{1680}\u{2000}\u{2001}\u{2002}\u{2003}\u{2004}\u{2005}\u{2006}\u{2007}\u{2008}\u{2009}\u{200a}\u{202f}\u{205f}\u{3000}"
+const invisibles: Str = "\u{ad}\u{200b}\u{200c}\u{200d}\u{2060}\u{feff}"
+
+test "a model's name can have any character that a label can, but an invisible one or an odd space" {
+  for code in u32(0)..0x1_0000 {
+    char = Char.of(code) else continue
+    is_allowed = Name.of("{char}SM58") is not none and not invisibles.chars.has(char)
+    expect (Model.of("{char}SM58") is not none) == is_allowed
+    expect (Model.of("SM58{char} ") is not none) == is_allowed
+    expect (Model.of("SM{char}58") is not none) == (is_allowed and not other_spaces.chars.has(char))
+  }
+}
+
+test "each route refuses each such character in a model's name, and allows it in other names" {
+  with_server(() => {
+    tour = april_tour(1, 1)
+    for char in "{other_spaces}\t\n".chars { tour.expect_refused("SM{char}58") }
+    for char in invisibles.chars { tour.expect_refused("{char}SM58") }
+
+    name = "Lead{other_spaces}{invisibles}vocal"
+    padded = "{other_spaces}SM58{other_spaces}"
+    expect tour.engineer.send_list([need(name, 1, [padded])]).status() == 204
+    expect tour.engineer.invite("firm", name).quote([(padded, 1, 1)]).status() == 204
+    expect tour.engineer.get("/plan").int_at("cheapest.total_cents") == 2
+  })
+}
