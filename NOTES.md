@@ -4,6 +4,9 @@
 - **Should a venue get its reply back if a show leaves it and later returns?** It's taken not to, so
   it replies again. A reply can't go with the show to another venue, by rules 3 and 6, and its own
   venue couldn't withdraw any of it while the show was away.
+- **Should an offer of 0 be accepted for a name that has to be retyped, if the show has no offer of
+  that name?** It's taken not to be, since a venue could think that it had withdrawn the model that
+  looks the same. So repeating such a withdrawal without an `Idempotency-Key` gets 400.
 
 ## Rules that must always hold
 1. One item fills only one need at a show, and only a need that accepts it.

@@ -74,6 +74,18 @@ An error is `{"error": …}`, with a `code` if a client can act on it. The lists
 come in pages, so pass one's `next` as `?after=`. A write may have an `Idempotency-Key` header,
 unless it issues a token. `GET /healthz` needs no token. NOTES.md has the finer rules and the limits.
 
+## Models' names
+Pasted text may have characters that make a name another model, though it looks the same. So a list,
+an offer or a price list gets 400, and none of it is saved, if a model's name has either of these:
+- any kind of space but the ordinary one, except at its ends
+- U+00AD, U+200B to U+200D, U+2060 or U+FEFF, anywhere
+
+The error's `field` says which name to retype. Labels and parties' names may have those characters.
+A model's name that's already saved with one still reads and matches, and an offer of 0 withdraws it.
+
+There's one limit. Other names that only look alike are still different models, such as "SM58" with
+a Cyrillic М, or "Beta 58A" with two spaces.
+
 ## Moving a show
 A show that's moved keeps its id, and the reply is the show as `GET /shows` lists it. Another show's
 date gets 409 `date_taken`, and a party that isn't one of the tour's venues gets 400 `unknown_venue`.
@@ -192,6 +204,7 @@ happens when requests race, and that an answer always comes.
   reply or an order. It also includes saving a release, that the surplus reads each line as the gaps
   do, and that a short answer keeps the longest units. Generated steps compare the server with a
   plain model (src/model.tests).
+- Which characters a model's name can have, on each route that takes one (src/fields.tests).
 - A need doesn't get an alternative while a better model is spare.
 - Every unit of the `cheapest` plan is needed at some show, even one with no daily price. None could
   be had for less, from any firm, at just the shows that need it.

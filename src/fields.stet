@@ -1,4 +1,5 @@
 // Values that several routes read or send.
+import error
 import json { Json }
 import sql { Row }
 import unicode
@@ -11,8 +12,30 @@ fn is_name(text: Str) -> Bool {
     and not text.chars.any(char => char.is_unsafe_to_print())
 }
 
-// A make and model of equipment, such as "Shure SM58".
-pub type Model = Name
+// A make and model of equipment, such as "Shure SM58", as a client may send it.
+pub type Model = SavedModel
+  where shows_all(it), "has an invisible character or an unusual space. Retype it"
+
+// One that's already saved may have those characters.
+pub type SavedModel = Text
+  where is_name(it), "must be 1 to 100 characters on one line, and not blank. Retype it"
+
+// Pasted text may have characters that make it another model, though it looks the same.
+fn shows_all(model: Str) -> Bool {
+  not unicode.trim(model).chars.any(char => {
+    (char.is_space() and char != ' ')
+      or char is '\u{ad}' | '\u{200b}'..='\u{200d}' | '\u{2060}' | '\u{feff}'
+  })
+}
+
+// This is for a field that may also have a saved name, and so can't be read as a Model.
+pub fn check_model(field: Str, model: SavedModel) {
+  _ = error.check_field(
+    field,
+    Model.of(model),
+    "has an invisible character or an unusual space. Retype it",
+  )
+}
 
 // Two spellings name the same model if they have the same key.
 pub fn model_key(model: Str) -> Text { unicode.name_key(model) }

@@ -6,7 +6,7 @@ import server/db { Tx }
 import server/http
 import server/verbs { Verbs }
 import ./access { Bearer, Member }
-import ./fields { Model, Name, has_repeats, model_key }
+import ./fields { Model, Name, SavedModel, has_repeats, model_key }
 import ./tours
 
 pub fn add_routes(edit router: http.Router<Bearer>) {
@@ -19,15 +19,15 @@ pub Kind is Json
 pub Kind is Row
 
 pub type Quantity = Int where 1 <= it <= 999
-pub type Alternatives = List<Model> where it.size <= 7, "can have at most 7 models"
+pub type Alternatives<M> = List<M> where it.size <= 7, "can have at most 7 models"
 
 // The alternatives are in order of preference.
 pub data Need is Json, Row {
   label: Name,
   kind: Kind,
   quantity: Quantity,
-  model: Model,
-  alternatives: Alternatives = [],
+  model: SavedModel,
+  alternatives: Alternatives<SavedModel> = [],
 }
 
 // Returns every model that will do, the most wanted first.
@@ -37,9 +37,23 @@ pub fn Need.models(self) -> List<Text> {
   [copy @model] + @alternatives
 }
 
+data NewNeed is Json {
+  label: Name,
+  kind: Kind,
+  quantity: Quantity,
+  model: Model,
+  alternatives: Alternatives<Model> = [],
+}
+
+fn NewNeed.saved(self) -> Need {
+  alternatives = @alternatives.map(model => SavedModel(model))
+  Need { label: @label, kind: @kind, quantity: @quantity, model: @model, alternatives }
+}
+
 // The needs are in order of priority.
-type Needs = List<Need> where it.size <= 100, "can have at most 100 needs"
-data EquipmentList is Json { needs: Needs }
+type NewNeeds = List<NewNeed> where it.size <= 100, "can have at most 100 needs"
+data NewList is Json { needs: NewNeeds }
+data EquipmentList is Json { needs: List<Need> }
 
 fn check_list(needs: [Need]) {
   if has_repeats(needs.map(need => need.label)) {
@@ -63,13 +77,14 @@ fn check_list(needs: [Need]) {
 
 data ListedNeed is Row { position: Int, need: Need }
 
-fn send_list(member: Member, edit tx: Tx, list: EquipmentList) {
+fn send_list(member: Member, edit tx: Tx, list: NewList) {
   rows = member.editable_needs()
-  check_list(list.needs)
+  needs = list.needs.map(need => need.saved())
+  check_list(needs)
 
   tours.mark_changed(member, edit tx)
   tx.execute("delete from {rows}")
-  listed = List.filled_by(list.needs.size, at => ListedNeed { position: at, need: list.needs[at] })
+  listed = List.filled_by(needs.size, at => ListedNeed { position: at, need: needs[at] })
   _ = tx.insert_all(rows, listed)
 }
 

@@ -8,7 +8,7 @@ import server/row
 import server/verbs { Verbs }
 import ./access { Bearer, Member }
 import ./catalog { Catalog }
-import ./fields { Model, has_repeats, model_key }
+import ./fields { SavedModel, check_model, has_repeats, model_key }
 import ./shows { Show }
 import ./stock { Night }
 
@@ -19,9 +19,9 @@ pub fn add_routes(edit router: http.Router<Bearer>) {
 
 const most_offers = 500
 
-// A quantity of 0 withdraws the model.
+// A quantity of 0 withdraws the model, even one whose name could no longer be offered.
 type Quantity = Int where 0 <= it <= 9999
-data Offer is Json, Row { model: Model, quantity: Quantity }
+data Offer is Json, Row { model: SavedModel, quantity: Quantity }
 data OfferList is Json { offers: List<Offer> }
 
 data KeyedOffer is Row { model_key: Text, offer: Offer }
@@ -36,7 +36,14 @@ fn reply(member: Member, edit tx: Tx, id: Int, part: OfferList) {
 
   keyed = part.offers.map(offer => KeyedOffer { model_key: model_key(offer.model), offer })
   named = keyed.map(each => each.model_key)
-  tx.execute("delete from {offers} where show_id = {show.id} and model_key = any({named})")
+  replaced = tx.execute_all<Text>(
+    "delete from {offers} where show_id = {show.id} and model_key = any({named}) returning model_key"
+  )
+  for at, each in keyed {
+    if each.offer.quantity == 0 and replaced.has(each.model_key) { continue }
+    check_model("offers[{at}].model", each.offer.model)
+  }
+
   _ = tx.insert_all(offers.under_parent(show.id), keyed.filter(each => each.offer.quantity > 0))
 
   count = row.required(tx.one<Int>("select count(*) from {offers} where show_id = {show.id}"))

@@ -16,14 +16,14 @@ pub fn add_routes(edit router: http.Router<Bearer>) {
 pub type Cents = Int where 0 <= it <= 10_000_000
 
 // The prices are for one unit. Handling is paid once each time that it goes out.
-data Rate is Json, Row { model: Model, handling_cents: Cents, day_cents: Cents }
+data Rate is Json { model: Model, handling_cents: Cents, day_cents: Cents }
 
 type Rates = List<Rate> where it.size <= 800, "can have at most 800 rates"
 data PriceList is Json { rates: Rates }
 
 data FirmRate is Json, Row { firm_id: Int, model: Text, handling_cents: Cents, day_cents: Cents }
 data FirmRates is Json { rates: List<FirmRate> }
-data KeyedRate is Row { firm_id: Int, model_key: Text, rate: Rate }
+data KeyedRate is Row { model_key: Text, rate: FirmRate }
 
 fn send_rates(member: Member, edit tx: Tx, list: PriceList) {
   rows = member.own_rates()
@@ -31,8 +31,11 @@ fn send_rates(member: Member, edit tx: Tx, list: PriceList) {
     fail error.bad_request("The price list names a model twice.", code: "repeated_model")
   }
 
-  keyed =
-    list.rates.map(rate => KeyedRate { firm_id: member.id, model_key: model_key(rate.model), rate })
+  keyed = list.rates.map(sent => {
+    Rate { model, handling_cents, day_cents } = sent
+    rate = FirmRate { firm_id: member.id, model, handling_cents, day_cents }
+    KeyedRate { model_key: model_key(model), rate }
+  })
 
   // A rate that hasn't changed isn't written, since that would hold up an order that uses it.
   stored = Set.of(tx.all<KeyedRate>("select * from {rows}"))
