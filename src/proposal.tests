@@ -110,3 +110,39 @@ test "a need isn't given its alternative because an unrelated need is better off
     expect totals_for(engineer, [lead, choir]) == (20_700, 28_200)
   })
 }
+
+test "a firm isn't asked to keep a unit through a day that it refused, though no show is on it" {
+  with_server(() => {
+    tour = scenes.tour_on(open_tour(), 1, ["2035-04-02"])
+    (engineer, south) = (tour.engineer, tour.engineer.invite("firm", "South"))
+    _ = south.quote([("SM58", 1100, 500)])
+    expect tour.firm.answer(tour.firm.line_ids(engineer.order_plan())[0], 0).status() == 204
+    _ = engineer.move(1, "2035-04-03")
+    _ = engineer.book(tour.venue, "2035-04-01")
+
+    norths_nights: List<Text> = ["1 SM58 04-01 to 04-01", "1 SM58 04-03 to 04-03"]
+    expect_plan(engineer, "cheapest", south, ["1 SM58 04-01 to 04-03"], 2600)
+    expect_plan(engineer, "single_nights", tour.firm, norths_nights, 3000)
+
+    _ = south.quote([])
+    expect_plan(engineer, "cheapest", tour.firm, norths_nights, 3000)
+
+    _ = engineer.delete("/lines/1")
+    expect_plan(engineer, "cheapest", tour.firm, ["1 SM58 04-01 to 04-03"], 2500)
+  })
+}
+
+fn expect_plan(
+  engineer: scenes.Party,
+  approach: Str,
+  firm: scenes.Party,
+  lines: [Text],
+  cents: Int,
+) {
+  plan = engineer.get("/plan")
+  expect plan.int_at("{approach}.total_cents") == cents and plan.json_at("unrentable") == "[]"
+  expect lines_in(plan, "{approach}.lines") == lines
+  for at in 0..lines.size {
+    expect plan.int_at("{approach}.lines.{at}.firm_id") == firm.id
+  }
+}
