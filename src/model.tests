@@ -121,18 +121,16 @@ fn Model.drop_offers(edit self, gig: Gig) {
   for gear in Gear.all { @offers[(gig, gear)] = 0 }
 }
 
-fn Model.lines_at(self, gig: Gig, gear: Gear) -> List<Line> {
+fn Model.lines_on(self, day: Int, gear: Gear) -> List<Line> {
   @lines.filter(
-    line => not line.is_canceled
-      and line.gear == gear
-      and line.first_day <= @day(gig) <= line.last_day
+    line => not line.is_canceled and line.gear == gear and line.first_day <= day <= line.last_day
   )
 }
 
 fn Model.promised(self, gig: Gig) -> List<Int> {
   Gear.all.map(
     gear => (@offers.get((gig, gear)) else 0)
-      + @lines_at(gig, gear)
+      + @lines_on(@day(gig), gear)
         .sum(line => if line.confirmed is none { 0 } else { line.units_on(@day(gig)) })
   )
 }
@@ -140,12 +138,12 @@ fn Model.promised(self, gig: Gig) -> List<Int> {
 fn Model.coming(self, gig: Gig) -> List<Int> {
   Gear.all.map(
     gear => (@offers.get((gig, gear)) else 0)
-      + @lines_at(gig, gear).sum(line => line.units_on(@day(gig)))
+      + @lines_on(@day(gig), gear).sum(line => line.units_on(@day(gig)))
   )
 }
 
-fn Model.can_ask(self, firm: Firm, gear: Gear, gig: Gig) -> Bool {
-  has_refused = @lines_at(gig, gear)
+fn Model.can_ask(self, firm: Firm, gear: Gear, day: Int) -> Bool {
+  has_refused = @lines_on(day, gear)
     .any(line => line.firm == firm and (line.confirmed else line.quantity) < line.quantity)
   @day_cents.has((firm, gear)) and not @shut_out.has(firm) and not has_refused
 }
@@ -154,7 +152,7 @@ fn Model.can_ask(self, firm: Firm, gear: Gear, gig: Gig) -> Bool {
 fn Model.unrentable(self, gig: Gig) -> Int {
   var plenty = @coming(gig)
   for gear in Gear.all {
-    if Firm.all.any(firm => @can_ask(firm, gear, gig)) { plenty[Int(gear)] += 100 }
+    if Firm.all.any(firm => @can_ask(firm, gear, @day(gig))) { plenty[Int(gear)] += 100 }
   }
 
   missing(@wants, plenty).sum()
@@ -402,10 +400,7 @@ fn World.order(edit self, approach: Str) {
     shown.append(scenes.lines_in(order, "lines"))
     for number in 0..order.int_at("lines.size") {
       line = before.line_in(order, "lines.{number}", firm)
-      expect Gig.all.all(
-        gig => before.can_ask(firm, line.gear, gig)
-          or not line.first_day <= before.day(gig) <= line.last_day
-      )
+      for day in line.first_day..=line.last_day { expect before.can_ask(firm, line.gear, day) }
 
       unit_cents =
         handling_cents + before.day_cents[(firm, line.gear)] * (line.last_day - line.first_day + 1)
@@ -502,7 +497,7 @@ fn Model.expect_cheapest_firms(self, plan: Reply) {
     gig = Gig.all.first_where(each => @day(each) == day_in(plan, "{path}.first_day"))
       else panic("a line begins at a show")
     prices = Firm.all
-      .filter(firm => @can_ask(firm, gear, gig))
+      .filter(firm => @can_ask(firm, gear, @day(gig)))
       .map(firm => handling_cents + @day_cents[(firm, gear)])
     expect prices.min() == plan.int_at("{path}.unit_cents")
   }
@@ -554,5 +549,32 @@ test "shows that move between orders and releases agree with a plain model" (
     world.step(:give_back_all)
     world.step(:order_cheapest)
     world.expect_same_orders()
+  })
+}
+
+// Nor do they often leave a refused day between two shows. So here a firm refuses the middle
+// show's, and is the cheapest to keep a unit from once that show has moved.
+test "a day that's refused and then left without a show agrees with a plain model" (
+  day: Day,
+  then: [Step; 2],
+) {
+  set_time_limit(2m)
+  with_server(() => {
+    var world = new_world()
+    refusal: List<Step> = [
+      :send_list(:rigid),
+      :move(:third, 3, none),
+      :offer(:first, :sm58, 2),
+      :offer(:third, :sm58, 2),
+      :quote(:north, :sm58, 1),
+      :order_cheapest,
+      :answer(0, 0),
+      :offer(:first, :sm58, 0),
+      :offer(:third, :sm58, 0),
+      :move(:second, day, none),
+    ]
+
+    for step in refusal + then + [Step.order_cheapest] { world.step(step) }
+    world.expect_same()
   })
 }

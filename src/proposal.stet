@@ -33,6 +33,15 @@ pub fn read_outlook(member: Member, edit tx: Tx) -> Outlook {
 pub fn Outlook.plan(self, approach: Approach) -> Plan {
   claim result == planning.plan(@supplies.catalog.wants, @stops(), @market(@stops()), approach)
 
+  // No line includes a day for which its firm has refused that model, with or without a show.
+  claim every line in result.lines {
+    every date: Date {
+      if line.first_day <= date <= line.last_day {
+        not has_refused(@supplies.rentals, line.firm_id, line.model, date)
+      }
+    }
+  }
+
   stops = @stops()
   planning.plan(@supplies.catalog.wants, stops, @market(stops), approach)
 }
