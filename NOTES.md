@@ -31,6 +31,7 @@
 15. A move that's refused changes nothing.
 16. A tour never has two shows on one day, however requests race.
 17. Needs that share no model never cost more together than apart.
+18. No new line includes a day for which its firm has refused that model.
 
 ## Other rules
 - Nothing is mailed. Venues and firms read the list and their orders with their own tokens.
@@ -94,7 +95,8 @@
 - A line keeps the price it was ordered at.
 - An order's total leaves out canceled lines, units that the firm has refused, and what's given back.
 - A firm that confirms less than a whole line isn't asked for that model on that line's ordered dates
-  again, unless the engineer cancels the line. Giving back neither counts as a refusal nor ends one.
+  again, with or without a show, unless the engineer cancels the line. It can still get separate lines
+  on either side. Giving back neither counts as a refusal nor ends one.
 - A party that loses its token keeps its offers and confirmations. A firm's rates aren't used until
   it has a token again. Its unanswered lines are canceled only when the firm itself is shut out.
 - A tour can have 100 needs, 300 shows, 500 venues, 25 managers, 25 firms and 50,000 lines, counting

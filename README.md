@@ -144,11 +144,10 @@ happens when requests race, and that an answer always comes.
   are confirmed for that date. An unanswered line closes no gap, and only lowers `not_yet_ordered`.
 - The list of gaps has every show, and just the needs that are missing something there.
 
-**Plans** (parts of rules 4, 5 and 10), by either approach
+**Plans** (parts of rules 4, 5, 10 and 18), by either approach
 - A plan counts what's already on order, and considers each firm's rate for each listed model.
 - Each line is at its firm's rate.
-- No line covers a show for which its firm has refused the model. That's proved only for days with
-  a show. A line can still run through a refused day that has none (bug 2 in REVIEWS.md).
+- No line includes a day for which its firm has refused the model, whether or not a show is on it.
 - Once a plan's lines have come, a show lacks only as many units as it calls `unrentable`. No firm
   that can still be asked could fill those.
 - Once a plan is ordered, planning again orders nothing, if nothing else has changed.

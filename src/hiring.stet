@@ -5,8 +5,14 @@ import ./rates { Cents }
 
 part proofs/hiring
 
-// One firm's prices for a unit, and for each night, whether it can be asked for one.
-pub data Quote { firm_id: Int, handling_cents: Cents, day_cents: Cents, is_available: List<Bool> }
+// One firm's prices for a unit, and when it can be asked for one.
+pub data Quote {
+  firm_id: Int,
+  handling_cents: Cents,
+  day_cents: Cents,
+  is_available: List<Bool>,  // for each night
+  is_keepable: List<Bool>,   // for each night, through the days off that come just before it
+}
 
 // A unit is paid for from its first day to its last, including days with no show.
 pub fn Quote.unit_cents(self, first_day: DayNumber, last_day: DayNumber) -> Int {
@@ -26,11 +32,13 @@ fn Span.cents(self, days: [DayNumber], quotes: [Quote]) -> Int {
 }
 
 pub spec fn Quote.can_do(self, night: Int) -> Bool { @is_available.get(night) == true }
+pub spec fn Quote.can_keep_until(self, night: Int) -> Bool { @is_keepable.get(night) == true }
 
 pub spec fn is_on_offer(quotes: [Quote], span: Span) -> Bool {
-  span.quote < quotes.size
-    and span.first <= span.last
-    and every night in span.first..=span.last { quotes[span.quote].can_do(night) }
+  span.quote < quotes.size and span.first <= span.last and every night in span.first..=span.last {
+    quotes[span.quote].can_do(night)
+      and (night == span.first or quotes[span.quote].can_keep_until(night))
+  }
 }
 
 // A unit goes out for a night that's short, and comes back after one.
@@ -568,6 +576,7 @@ fn cheapest_for_one(days: [DayNumber], is_needed: [Bool], quotes: [Quote]) -> Li
         }
       }
 
+      if not quote.is_keepable[night] { starts[at] = none }
       if not quote.is_available[night] {
         starts[at] = none
       } else if is_needed[night] {

@@ -1,5 +1,6 @@
 fn quote(handling_cents: Cents, day_cents: Cents, is_available: [Bool] = [true; 4]) -> Quote {
-  Quote { firm_id: 0, handling_cents, day_cents, is_available }
+  is_keepable = is_available.map(_ => true)
+  Quote { firm_id: 0, handling_cents, day_cents, is_available, is_keepable }
 }
 
 // Returns (quote, first, last, units) for each.
@@ -25,6 +26,11 @@ test "extra units for one night come from the firm that's cheapest for one night
 test "a unit isn't kept through a night that its firm can't do" {
   hires = cheapest([1, 2, 3], [1, 0, 1], [quote(100, 10, [true, false, true])])
   expect listed(hires) == [(0, 0, 0, 1), (0, 2, 2, 1)]
+}
+
+test "a unit isn't kept through a day off that its firm can't do" {
+  refusing = Quote { ..quote(100, 10), is_keepable: [true, true, false, true] }
+  expect listed(cheapest([1, 2, 4, 5], [1, 1, 1, 1], [refusing])) == [(0, 0, 1, 1), (0, 2, 3, 1)]
 }
 
 // The price of a hire, by the words of the rule.

@@ -42,7 +42,8 @@ pub fn Plan.total_cents(self) -> Int {
 
 spec fn Line.covers(self, date: Date) -> Bool { @first_day <= date <= @last_day }
 
-// The line is at this firm's prices, and the firm can be asked for each show that it covers.
+// The line is at this firm's prices, and the firm can be asked for each show that it covers, and
+// for the days between them.
 spec fn Line.is_quoted_by(self, quote: Quote, stops: [Stop]) -> Bool {
   days = time.epoch_day(@last_day) - time.epoch_day(@first_day) + 1
   @firm_id == quote.firm_id
@@ -50,11 +51,13 @@ spec fn Line.is_quoted_by(self, quote: Quote, stops: [Stop]) -> Bool {
     and @day_cents == quote.day_cents
     and @unit_cents == quote.handling_cents + quote.day_cents * days
     and every night, stop in stops {
-      if @covers(stop.date) { quote.can_do(night) }
+      if @covers(stop.date) {
+        quote.can_do(night) and (stop.date == @first_day or quote.can_keep_until(night))
+      }
     }
 }
 
-spec fn Line.is_quoted(self, stops: [Stop], market: [List<Quote>]) -> Bool {
+pub spec fn Line.is_quoted(self, stops: [Stop], market: [List<Quote>]) -> Bool {
   @model < market.size and any quote in market[@model] { @is_quoted_by(quote, stops) }
 }
 

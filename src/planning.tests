@@ -7,7 +7,13 @@ fn stop(day: Int, stock: [Size]) -> Stop {
 }
 
 fn quoted(handling_cents: Cents, day_cents: Cents) -> List<Quote> {
-  [Quote { firm_id: 1, handling_cents, day_cents, is_available: [true, true, true] }]
+  [open_quote(1, handling_cents, day_cents, 3)]
+}
+
+// The firm has refused none of these nights, and no day between them.
+fn open_quote(firm_id: Int, handling_cents: Cents, day_cents: Cents, nights: Size) -> Quote {
+  always = List.filled(nights, true)
+  Quote { firm_id, handling_cents, day_cents, is_available: always, is_keepable: always }
 }
 
 // Returns (model, first day, last day, quantity) for each line.
@@ -63,13 +69,8 @@ test "a kept unit stands in for a model that costs the same, whichever is listed
 test "a unit that's kept through a refused night leaves no other to rent for it" {
   stops = [stop(1, [1]), stop(10, [0]), stop(11, [1]), stop(12, [0]), stop(21, [1])]
   quotes: List<Quote> = [
-    Quote {
-      firm_id: 1,
-      handling_cents: 10,
-      day_cents: 0,
-      is_available: [true, true, false, true, true],
-    },
-    Quote { firm_id: 2, handling_cents: 6, day_cents: 4, is_available: List.filled(5, true) },
+    Quote { ..open_quote(1, 10, 0, 5), is_available: [true, true, false, true, true] },
+    open_quote(2, 6, 4, 5),
   ]
   expect plan([want(2, [0])], stops, [quotes], :cheapest).listed()
     == [(0, 1, 10, 1), (0, 10, 12, 1), (0, 12, 21, 1)]
@@ -83,7 +84,7 @@ test "a gap that no firm can fill is reported" {
 
 type Few = Size where it <= 3
 data SmallWant { quantity: Few, models: Set<Few> }
-data SmallQuote { model: Few, handling: Few, day: Few, is_refused: [Bool; 4] }
+data SmallQuote { model: Few, handling: Few, day: Few, is_refused: [Bool; 4], refused_break: Few? }
 data SmallTour { wants: [SmallWant; 4], stocks: [[Few; 4]; 4], quotes: [SmallQuote; 4] }
 
 fn SmallTour.parts(self) -> (List<Want>, List<Stop>, List<List<Quote>>) {
@@ -98,6 +99,7 @@ fn SmallTour.parts(self) -> (List<Want>, List<Stop>, List<List<Quote>>) {
       handling_cents: each.handling * 3,
       day_cents: each.day,
       is_available,
+      is_keepable: List.filled_by(4, night => each.refused_break != night),
     })
   }
 
@@ -147,7 +149,7 @@ test "single nights rent only what's missing, and never beat the cheapest plan" 
 // A tour that's tight enough for needs to compete, where a cheap firm has refused some shows.
 type Bit = Size where it <= 1
 data TightWant { extra: Bit, model: Few, alternative: Few }
-data TightRate { handling: Few, day: Bit, markup: Few, is_refused: [Bool; 4] }
+data TightRate { handling: Few, day: Bit, markup: Few, is_refused: [Bool; 4], refused_break: Few? }
 data TightTour { wants: [TightWant; 3], stocks: [[Bit; 4]; 4], rates: [TightRate; 4] }
 
 fn TightTour.parts(self) -> (List<Want>, List<Stop>, List<List<Quote>>) {
@@ -163,16 +165,10 @@ fn TightTour.parts(self) -> (List<Want>, List<Stop>, List<List<Quote>>) {
       handling_cents: rate.handling * 3,
       day_cents: rate.day * 4 + 1,
       is_available: rate.is_refused.map(is_refused => not is_refused),
+      is_keepable: List.filled_by(4, night => rate.refused_break != night),
     }
 
-    dear = Quote {
-      firm_id: 2,
-      handling_cents: 12 + rate.markup,
-      day_cents: 2,
-      is_available: [true, true, true, true],
-    }
-
-    market.push([cheap, dear])
+    market.push([cheap, open_quote(2, 12 + rate.markup, 2, 4)])
   }
 
   (wants, stops, market)
@@ -274,15 +270,7 @@ fn CloseTour.parts(self) -> (List<Want>, List<Stop>, List<List<Quote>>) {
 
   var market = List<List<Quote>>()
   for (handling, day) in @rates {
-    market.push([
-      Quote {
-        firm_id: 1,
-        handling_cents: 10 + handling,
-        day_cents: day,
-        is_available: List.filled(5, true),
-      },
-      Quote { firm_id: 2, handling_cents: 4, day_cents: 6, is_available: List.filled(5, true) },
-    ])
+    market.push([open_quote(1, 10 + handling, day, 5), open_quote(2, 4, 6, 5)])
   }
 
   (wants, stops, market)
@@ -306,6 +294,7 @@ fn least_for_unit(nights: [Size], stops: [Stop], quotes: [Quote]) -> Int {
     days = Int(stops[last].date.day) - Int(stops[first].date.day) + 1
     for quote in quotes {
       if quote.is_available[first..=last].has(false) { continue }
+      if quote.is_keepable[first + 1..last + 1].has(false) { continue }
       least = min(least, quote.handling_cents + quote.day_cents * days + rest)
     }
   }
@@ -360,6 +349,7 @@ fn cheapest_for(groups: [Group]) -> Int {
       handling_cents: if rate.is_cheap_to_keep { 12 + rate.markup } else { 0 },
       day_cents: if rate.is_cheap_to_keep { 1 } else { 5 + rate.markup },
       is_available: List.filled_by(6, night => rate.refused_night != night),
+      is_keepable: List.filled(6, true),
     })
   })
 

@@ -6,7 +6,7 @@ import server/http
 import server/verbs { Verbs }
 import ./access { Bearer, Member }
 import ./hiring { Quote }
-import ./planning { Approach, Plan, Stop }
+import ./planning { Approach, Line, Plan, Stop }
 import ./rates { CurrentRate }
 import ./shows
 import ./stock { Rental }
@@ -34,16 +34,16 @@ pub fn Outlook.plan(self, approach: Approach) -> Plan {
   claim result == planning.plan(@supplies.catalog.wants, @stops(), @market(@stops()), approach)
 
   // No line includes a day for which its firm has refused that model, with or without a show.
-  claim every line in result.lines {
-    every date: Date {
-      if line.first_day <= date <= line.last_day {
-        not has_refused(@supplies.rentals, line.firm_id, line.model, date)
-      }
-    }
-  }
+  claim every line in result.lines { avoids_refusals(line, @supplies.rentals) }
 
   stops = @stops()
-  planning.plan(@supplies.catalog.wants, stops, @market(stops), approach)
+  market = @market(stops)
+  planned = planning.plan(@supplies.catalog.wants, stops, market, approach)
+  prove every line in planned.lines { avoids_refusals(line, @supplies.rentals) } by {
+    quoted_line_avoids_refusals(self, stops, market, line)
+  }
+
+  planned
 }
 
 fn Outlook.stops(self) -> List<Stop> {
@@ -71,15 +71,42 @@ spec fn has_refused(rentals: [Rental], firm_id: Int, model: Int, date: Date) -> 
   }
 }
 
+spec fn avoids_refusals(line: Line, rentals: [Rental]) -> Bool {
+  every date: Date {
+    if line.first_day <= date <= line.last_day {
+      not has_refused(rentals, line.firm_id, line.model, date)
+    }
+  }
+}
+
+// Such a line has a day after the show before this one, and a day before this one.
+spec fn has_refused_before(
+  rentals: [Rental],
+  firm_id: Int,
+  model: Int,
+  stops: [Stop],
+  night: Int,
+) -> Bool {
+  0 < night < stops.size and any rental in rentals {
+    rental.firm_id == firm_id
+      and rental.model == model
+      and stops[night - 1].date < rental.last_day
+      and rental.first_day < stops[night].date
+      and (rental.confirmed else rental.quantity) < rental.quantity
+  }
+}
+
 spec fn are_unrefused(
   nights: [Bool],
+  breaks: [Bool],
   rentals: [Rental],
   firm_id: Int,
   model: Int,
   stops: [Stop],
 ) -> Bool {
-  nights.size == stops.size and every night, stop in stops {
+  nights.size == stops.size and breaks.size == stops.size and every night, stop in stops {
     nights[night] == not has_refused(rentals, firm_id, model, stop.date)
+      and breaks[night] == not has_refused_before(rentals, firm_id, model, stops, night)
   }
 }
 
@@ -94,7 +121,9 @@ spec fn Outlook.is_quote_for(
     and quote.firm_id == rate.firm_id
     and quote.handling_cents == rate.handling_cents
     and quote.day_cents == rate.day_cents
-    and are_unrefused(quote.is_available, @supplies.rentals, rate.firm_id, model, stops)
+    and are_unrefused(
+      quote.is_available, quote.is_keepable, @supplies.rentals, rate.firm_id, model, stops,
+    )
 }
 
 // Returns each model's quotes.
@@ -103,7 +132,7 @@ fn Outlook.market(self, stops: [Stop]) -> List<List<Quote>> {
   claim result.size == @supplies.catalog.names.size
   claim every model, quotes in result { @are_quotes_for(quotes, @rates, model, stops) }
 
-  available = nights_not_refused(@supplies.rentals, stops)
+  available = days_not_refused(@supplies.rentals, stops)
   var market = List.filled(@supplies.catalog.names.size, List<Quote>())
   for done, rate in @rates {
     invariant every model, quotes in market {
@@ -111,11 +140,13 @@ fn Outlook.market(self, stops: [Stop]) -> List<List<Quote>> {
     }
 
     model = @supplies.catalog.find(rate.model_key) else continue
+    days = available.get((rate.firm_id, model)) else OpenDays(stops)
     quote = Quote {
       firm_id: rate.firm_id,
       handling_cents: rate.handling_cents,
       day_cents: rate.day_cents,
-      is_available: available.get((rate.firm_id, model)) else stops.map(_ => true),
+      is_available: days.nights,
+      is_keepable: days.breaks,
     }
 
     market[model].push(quote)
@@ -136,18 +167,62 @@ spec fn Outlook.are_quotes_for(
     and every at, rate in its_rates { @is_quote_for(quotes[at], rate, model, stops) }
 }
 
+// A line runs from one show to another, so each of its days has a show or is between two.
+proof fn quoted_line_avoids_refusals(
+  outlook: Outlook,
+  stops: [Stop],
+  market: [List<Quote>],
+  line: Line,
+) {
+  require every model, quotes in market {
+    outlook.are_quotes_for(quotes, outlook.rates, model, stops)
+  }
+
+  require line.is_quoted(stops, market), planning.is_in_order(stops)
+  require stops.any(stop => stop.date == line.first_day),
+    stops.any(stop => stop.date == line.last_day)
+  claim avoids_refusals(line, outlook.supplies.rentals)
+
+  prove every date: Date {
+    if line.first_day <= date <= line.last_day {
+      not has_refused(outlook.supplies.rentals, line.firm_id, line.model, date)
+    }
+  } by {
+    next_show(stops, date, stops.size)
+  }
+}
+
+proof fn next_show(stops: [Stop], date: Date, count: Int) {
+  require 0 <= count <= stops.size
+  claim (every night in 0..count { stops[night].date < date }) or any night in 0..count {
+    date <= stops[night].date and every earlier in 0..night { stops[earlier].date < date }
+  }
+
+  if count > 0 { next_show(stops, date, count - 1) }
+}
+
+// For each show, whether a firm can be asked for it, and for the days off that come just before it.
+data OpenDays { nights: List<Bool>, breaks: List<Bool> }
+
+fn OpenDays.new(stops: [Stop]) -> OpenDays {
+  OpenDays { nights: List.filled(stops.size, true), breaks: List.filled(stops.size, true) }
+}
+
 // A firm that couldn't supply all of a line isn't asked for that model on those dates again. This
 // has an entry for each firm and model with such a line.
-fn nights_not_refused(rentals: [Rental], stops: [Stop]) -> Map<(Int, Size), List<Bool>> {
-  claim every key, nights in result { are_unrefused(nights, rentals, key.0, key.1, stops) }
+fn days_not_refused(rentals: [Rental], stops: [Stop]) -> Map<(Int, Size), OpenDays> {
+  claim every key, days in result {
+    are_unrefused(days.nights, days.breaks, rentals, key.0, key.1, stops)
+  }
+
   claim every rental in rentals {
     if rental.is_refused() { result.has((rental.firm_id, rental.model)) }
   }
 
-  var available = Map<(Int, Size), List<Bool>>()
+  var available = Map<(Int, Size), OpenDays>()
   for done, rental in rentals {
-    invariant every key, nights in available {
-      are_unrefused(nights, rentals[..done], key.0, key.1, stops)
+    invariant every key, days in available {
+      are_unrefused(days.nights, days.breaks, rentals[..done], key.0, key.1, stops)
     }
 
     invariant every each in rentals[..done] {
@@ -155,22 +230,30 @@ fn nights_not_refused(rentals: [Rental], stops: [Stop]) -> Map<(Int, Size), List
     }
 
     if not rental.is_refused() { continue }
-    edit nights =
-      available.get_or_insert_by((rental.firm_id, rental.model), () => stops.map(_ => true))
-    rule_out(edit nights, rental, stops)
+    edit days = available.get_or_insert_by((rental.firm_id, rental.model), () => OpenDays(stops))
+    days.rule_out(rental, stops)
   }
 
   available
 }
 
-fn rule_out(edit nights: List<Bool>, rental: Rental, stops: [Stop]) {
-  require nights.size == stops.size
-  claim nights.size == stops.size and every night, stop in stops {
-    nights[night] == ((old nights)[night] and not rental.covers(stop.date))
+fn OpenDays.rule_out(edit self, rental: Rental, stops: [Stop]) {
+  require @nights.size == stops.size, @breaks.size == stops.size
+  claim @nights.size == stops.size and every night, stop in stops {
+    @nights[night] == ((old @nights)[night] and not rental.covers(stop.date))
+  }
+
+  claim @breaks.size == stops.size and every night, stop in stops {
+    @breaks[night]
+      == ((old @breaks)[night]
+        and not (night > 0 and rental.reaches_between(stops[night - 1].date, stop.date)))
   }
 
   for night, stop in stops {
-    if rental.covers(stop.date) { nights[night] = false }
+    if rental.covers(stop.date) { @nights[night] = false }
+    if night > 0 and rental.reaches_between(stops[night - 1].date, stop.date) {
+      @breaks[night] = false
+    }
   }
 }
 

@@ -19,6 +19,11 @@ pub data Rental {
 
 pub fn Rental.covers(self, date: Date) -> Bool { @first_day <= date <= @last_day }
 
+// It ends after one date, and starts before the other.
+pub fn Rental.reaches_between(self, after: Date, before: Date) -> Bool {
+  after < @last_day and @first_day < before
+}
+
 // The firm has said that it can't supply all of the line.
 pub fn Rental.is_refused(self) -> Bool { @confirmed is some(units) and units < @quantity }
 

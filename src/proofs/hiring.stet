@@ -116,10 +116,12 @@ proof fn one_more_level(
   }
 }
 
-// The firm can do each night from `start` until the one before `end`.
+// The firm can do each night from `start` until the one before `end`, and the days between them.
 spec fn can_keep(quote: Quote, start: Size?, end: Int) -> Bool {
   first = start else return true
-  first < end and every night in first..end { quote.can_do(night) }
+  first < end and every night in first..end {
+    quote.can_do(night) and (night == first or quote.can_keep_until(night))
+  }
 }
 
 spec fn tally_on(units_of: Map<Span, Size>, night: Int) -> Int {

@@ -1,7 +1,7 @@
 // What stays true as a plan is built.
 part of planning
 
-spec fn is_in_order(stops: [Stop]) -> Bool {
+pub spec fn is_in_order(stops: [Stop]) -> Bool {
   every later in 0..stops.size {
     every earlier in 0..later { stops[earlier].date < stops[later].date }
   }
