@@ -253,6 +253,7 @@ HARMLESS_TO_A_RELEASE = {
     "a withdrawal": lambda tour: tour.offer("SM57", 0),
     "a new price": lambda tour: tour.quote(tour.north, SM57=(1, 1)),
     "the same answer again": lambda tour: tour.answer(0, 2),
+    "the same answer to this line": lambda tour: tour.answer(1, 1),
     "the same list again": lambda tour: tour.as_ann("PUT", "/list", tour.as_ann("GET", "/list")),
     "the firm is shut out": lambda tour: tour.as_ann("DELETE", f"/parties/{tour.north['id']}/token"),
 }
@@ -283,15 +284,53 @@ def try_release_during_order():
     assert reply.get("code") == "plan_changed" and len(tour.lines()) == 2
 
 
+# From here on, only the first line that's cut waits for the lock. A rollback doesn't undo the count.
+COUNT_CUTS = """
+    create sequence cuts;
+    create or replace function pause() returns trigger language plpgsql as $$ begin
+      if nextval('cuts') = 1 then perform pg_advisory_xact_lock_shared(1); end if;
+      return new;
+    end $$
+"""
+
+
+def run_sql(statement):
+    return subprocess.run([*PSQL, "-c", statement], check=True, stdout=subprocess.PIPE, text=True).stdout.strip()
+
+
+def expect_one_try(name, write, other_cuts=0):
+    """Whatever makes a small release start again could do so at every try of a long one."""
+    tour = SpareTour()
+    run_sql("alter sequence cuts restart")
+    reply = send_during(tour, tour.release, WHILE_RELEASING, write)
+    outcome = reply.get("code", "released"), int(run_sql("select last_value from cuts")) - other_cuts
+    return [] if outcome == ("released", 1) else [f"{name}: {outcome}"]
+
+
+def try_undisturbed_releases():
+    failures = []
+    for name, write in (HARMLESS | OF_THE_FIRM | OF_THE_TOUR | OF_THE_LINES).items():
+        other = SpareTour()
+        failures += expect_one_try(f"on another tour, {name}", lambda _: write(other))
+    other = SpareTour()
+    failures += expect_one_try("another tour's release", lambda _: other.release(other.ann)["lines"], 1)
+    failures += expect_one_try("a whole new tour", lambda _: SpareTour())
+    for name, write in (HARMLESS_TO_A_RELEASE | NOT_MOVES).items():
+        failures += expect_one_try(name, write)
+    assert not failures, "\n".join(failures)
+
+
 with running():
     try_busy_tour()
     try_racing_moves()
-    subprocess.run([*PSQL, "-c", GATE], check=True)
+    run_sql(GATE)
     try_changes(HARMLESS | NOT_MOVES, [BEFORE_SAVING, WHILE_SAVING], ("placed", [TOTAL]))
     try_changes(OF_THE_FIRM, [BEFORE_SAVING, WHILE_SAVING], ("plan_changed", []))
     try_changes(OF_THE_TOUR, [BEFORE_SAVING], ("plan_changed", []))
     try_line_changes()
-    subprocess.run([*PSQL, "-c", RELEASE_GATE], check=True)
+    run_sql(RELEASE_GATE)
     try_releases(HARMLESS_TO_A_RELEASE | NOT_MOVES, ("released", 1))
     try_releases(OF_THE_TOUR | OF_THE_LINES, ("surplus_changed", 0))
     try_release_during_order()
+    run_sql(COUNT_CUTS)
+    try_undisturbed_releases()
