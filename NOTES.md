@@ -32,6 +32,7 @@
 16. A tour never has two shows on one day, however requests race.
 17. Needs that share no model never cost more together than apart.
 18. No new line includes a day for which its firm has refused that model.
+19. Neither another tour's writes nor a repeated answer makes a release fail.
 
 ## Other rules
 - Nothing is mailed. Venues and firms read the list and their orders with their own tokens.

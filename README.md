@@ -106,11 +106,14 @@ A line keeps its dates and `unit_cents` as ordered. Its `parts` say what's still
 first, and the gaps, the plan and its order's total go by those. `released` counts the units that
 have come off its `quantity` and `confirmed`.
 
-There are two limits:
+There are four limits:
+- A withdrawal during a release counts as coming after it, so look at the gaps afterward.
+- Canceling a line also wipes out the price of days already used, which a release never does.
 - Lines from before the server recorded daily prices have none, so their units are released or left
   alone, and never shortened.
 - A build from before releases won't start on this one's database, since it would count the days
-  that were given back. Stop any that's still running before you give gear back.
+  that were given back. Stop every older build that's still running before you give gear back, since
+  even a later one's orders may miss a release that races with them.
 
 ## Handing a tour over
 Only the admin makes an engineer. Shutting one out also ends each token that they issued, and those
@@ -173,8 +176,9 @@ happens when requests race, and that an answer always comes.
 - No line gains a unit on any day, or loses one on any day up to today. Today is the earliest date
   in any time zone, so until noon UTC it's the day before the date in UTC.
 - A release has the saving that the engineer gave, and only lines that they picked.
-- No route saves a release without first making the check for changes in the next section. That
-  check reads no offer, and that it notices every change that it should is only tested.
+- No route saves a release without making both checks for changes in the next section, with its locks
+  taken in between. They read no offer, and that they notice every change that they should is only
+  tested.
 
 **Moves** (rule 14)
 - A move writes no line and no order. That the orders then read as they did is only tested.
@@ -182,10 +186,12 @@ happens when requests race, and that an answer always comes.
 ## What's checked at run time
 - An order's transaction reads the list, the shows, the lines and the rates that it orders again. It
   refuses the order if any has changed, or one of its firms has no token (rule 9). Those rates and
-  tokens are locked before the commit. Transactions are serializable, so any other change that it
-  didn't see counts as coming after it.
+  tokens are locked before the commit, and it's run again if the list or a show has changed since it
+  began, or gear has been given back. It's serializable, so any other change that it didn't see counts
+  as coming after it.
 - A release's transaction reads the list, the shows and the uncanceled lines again, and refuses the
-  release if any has changed (rule 11). It locks them before the commit.
+  release if any has changed (rule 11). Once it has written its cuts, it locks them all and checks
+  again. It's the one transaction that isn't serializable, so no other tour conflicts with it (rule 19).
 - A line that's counted for a show has just as many units in its parts as its firm has confirmed, or
   as its `quantity` while it's unanswered.
 - The database refuses any commit, from any route, that raises or erases a firm's answer, answers or
@@ -219,8 +225,9 @@ happens when requests race, and that an answer always comes.
 - A move keeps a show's offers if it stays at its venue, and one that's refused changes nothing
   (rule 15). Of several that race for one date, one wins and the rest get `date_taken`.
 - Which changes refuse an order or a release that's being saved, and that others' writes don't
-  (test/meanwhile.py, which needs `psql`). That's on a small tour. A release of 10,000 lines or more
-  can get 503 while another tour is ordering or answering lines (bug 1 in REVIEWS.md).
+  (test/meanwhile.py, which needs `psql`). No write on another tour, and no repeated answer, even makes
+  a release start again (rule 19). A release of 30,000 lines goes through beside them
+  (test/busy_release.py).
 - Rule 6. Each role and tour reaches only what it should, and only a venue's or a firm's own token
   writes for it. A venue or a firm is told the same on every route, refusals included, when a rival's
   replies and prices change (src/rivals.tests). That's one scene, in which each firm wins the same

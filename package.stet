@@ -8,3 +8,6 @@ limits src/main.stet
   // One file says which rows a statement can reach. Plain SQL can reach any.
   only src/access may use server/tables
   nobody may use db.unchecked
+
+  // Postgres doesn't look for conflicts with such a transaction, so it needs locks of its own.
+  only src/releases may use db.read_committed

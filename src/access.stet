@@ -96,9 +96,6 @@ pub fn Member.editable_tour(self) -> sql.Writable<Tours> {
   Tours.writable(@tour)
 }
 
-// Waits for any other transaction that has called this for the tour.
-pub fn Member.take_turn(self, edit tx: Tx) { tx.lock(@tour) }
-
 // ## Parties
 
 pub type Parties {}

@@ -97,6 +97,9 @@ fn answer(member: Member, edit tx: Tx, id: Int, given: Answer) {
     fail error.conflict("An answer can be lowered, but not raised.", code: "already_answered")
   }
 
+  // An answer that hasn't changed isn't written, since it would have to wait for a release.
+  if line.confirmed == given.confirmed { return }
+
   tx.must_change("update {rows} set confirmed = {given.confirmed} where id = {id}")
 }
 
@@ -113,23 +116,38 @@ pub fn cancel_unanswered(member: Member, edit tx: Tx, firm_id: Int) {
     """)
 }
 
+// A cut, as it's sent to the database.
+data Change is Json { id: Int, released: Int, kept: List<Part> }
+
+// Returns false, with only some saved, if a line no longer has the units that it was cut from.
+//
 // A released unit comes off both `quantity` and `confirmed`, so what the firm refused stays the
 // same.
-pub fn save_cuts(member: Member, edit tx: Tx, cuts: [Cut]) {
-  rows = member.editable_lines()
-  for cut in cuts {
-    units = cut.released()
-    tx.must_change("""
-      update {rows}
-      set quantity = quantity - {units}, confirmed = confirmed - {units}, released = released + {units},
-        kept_parts = {json.AsText(cut.kept)}
-      where id = {cut.line.line_id}
+pub fn save_cuts(member: Member, edit tx: Tx, cuts: [Cut]) -> Bool {
+  // Each line is looked up in its whole batch, so those are small. The range of ids keeps that to a
+  // few lines, even if Postgres has planned to scan the table.
+  for batch in cuts.chunks(100) {
+    ids = batch.map(cut => cut.line.line_id)
+    units = batch.map(cut => parts.unit_count(cut.line.parts))
+    changes =
+      batch.map(cut => Change { id: cut.line.line_id, released: cut.released(), kept: cut.kept })
+    saved = tx.execute_and_count("""
+      update {member.editable_lines()}
+      set (quantity, confirmed, released, kept_parts) = (
+        select rental_line.quantity - cut.released, rental_line.confirmed - cut.released,
+          rental_line.released + cut.released, cut.kept
+        from jsonb_to_recordset({json.encode(changes)}::text::jsonb) cut (id bigint, released int, kept jsonb)
+        where cut.id = rental_line.id)
+      where id between {ids.min()} and {ids.max()}
+        and coalesce(confirmed, quantity) = ({units}::bigint[])[array_position({ids}::bigint[], id)]
       """)
+    if saved < batch.size { return false }
   }
+
+  true
 }
 
-// Keeps the tour's lines from changing until the commit. If one has changed since the transaction
-// began, it's run again.
+// Keeps the tour's lines from changing until the commit.
 pub fn hold(member: Member, edit tx: Tx) {
   _ = tx.all<Int>("select id from {member.editable_lines()} where not is_canceled for share")
 }

@@ -82,6 +82,9 @@ fn send_list(member: Member, edit tx: Tx, list: NewList) {
   needs = list.needs.map(need => need.saved())
   check_list(needs)
 
+  // A list that hasn't changed isn't written, since that would hold up an order.
+  if read_list(member, edit tx) == needs { return }
+
   tours.mark_changed(member, edit tx)
   tx.execute("delete from {rows}")
   listed = List.filled_by(needs.size, at => ListedNeed { position: at, need: needs[at] })

@@ -16,6 +16,7 @@ import ./proposal { Outlook }
 import ./rates { CurrentRate }
 import ./shows { Show }
 import ./stock { Rental }
+import ./tours
 
 pub fn add_routes(edit router: http.Router<Bearer>) {
   router.with(http.Options { cpu: 24s }, group => {
@@ -128,6 +129,9 @@ fn place_orders(member: Member, edit tx: Tx, draft: Draft) -> Created<Placed> {
   // The rates that it orders then stay the firms' until the commit.
   claim if succeeds { last rates.hold(_, _, draft.ordered_rates()) returned _ }
 
+  // A release that races with it either sees its lines, or makes it start again.
+  claim if succeeds { tours.hold returned _ }
+
   // It doesn't read the offers, so no venue can hold it up.
   claim never uses Member.offers
 
@@ -144,8 +148,9 @@ fn place_orders(member: Member, edit tx: Tx, draft: Draft) -> Created<Placed> {
 
   orders = save_orders(member, edit tx, draft)
 
-  // This comes last, so that a firm needn't wait while a long order is written.
+  // These come last, so that others needn't wait while a long order is written.
   rates.hold(member, edit tx, basis.rates)
+  tours.hold(member, edit tx)
   Created(Placed { orders })
 }
 

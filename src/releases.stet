@@ -2,20 +2,73 @@
 import error
 import json { Json }
 import server/db { Tx }
-import server/http
-import server/verbs { Verbs }
-import ./access { Bearer, Member }
+import server/http { SignedIn }
+import server/repeats
+import server/verbs { Caller }
+import ./access { Bearer, InTour, Member }
 import ./lines
 import ./needs
 import ./shows
+import ./supplies { Supplies }
 import ./surplus { Inventory, Surplus }
 import ./tours
-import ./trimming { Cut, can_spare, takes_no_more }
+import ./trimming { Cut, Holding, can_spare, takes_no_more }
 
 pub fn add_routes(edit router: http.Router<Bearer>) {
-  router.with(http.Options { cpu: 24s }, group => {
-    group.change_after("POST /tours/:tour/releases", draft_release, give_back)
+  router.with(http.Options { cpu: 24s }, group => group.writes(route, release))
+}
+
+type Call = http.Call<SignedIn<Bearer>>
+data Inputs { choice: Choice }
+
+const route = http.plan<http.Writes, Bearer, SignedIn<Bearer>>(
+  "POST /tours/:tour/releases",
+  Member.checks,
+  http.taken_by<Inputs>,
+  http.taken_by<InTour>,
+)
+
+// These are the steps of a `change_after` route, but that would be serializable. Postgres tracks
+// what a long transaction reads by whole tables, so other tours could make it start again at every
+// try.
+fn release(call: Call) -> http.Response {
+  // What's given back is what the engineer agreed to.
+  claim before give_back(_, _, draft) {
+    last draft_release returned drafted and identical(draft, drafted)
+  }
+
+  member = db.snapshot(tx => admit(call, edit tx))
+  (key, inputs) = (repeats.key_sent(call), call.inputs<Inputs>())
+  draft = draft_release(member, call.request, inputs.choice) catch refusal {
+    // A repeat finds that its surplus has gone.
+    if key is none { fail refusal }
+    return db.read_committed(tx => first_reply(edit tx, key) else fail refusal)
+  }
+
+  db.read_committed(tx => {
+    // At this level, being admitted waits for any other release on the tour.
+    engineer = admit(call, edit tx)
+    if first_reply(edit tx, key) is some(reply) { return reply }
+
+    body = json.encode(give_back(engineer, edit tx, draft))
+    tx.remember(body)
+    http.json(200, body)
   })
+}
+
+fn admit(call: Call, edit tx: Tx) -> Member {
+  Member.admit(call.verified(), call.inputs<InTour>(), edit tx)
+}
+
+// Takes the request's idempotency key, unless it's a repeat.
+fn first_reply(edit tx: Tx, key: repeats.Key?) -> http.Response? {
+  match tx.claim_key(key) {
+    :first | :lapsed => none
+    :same(kept) => http.json(200, kept.text()).as_repeat()
+    :different(refusal) => fail refusal
+    :running => fail repeats.still_running()
+    :unsettled => fail repeats.unsettled()
+  }
 }
 
 // The saving is the one that the engineer saw in the surplus, and agrees to.
@@ -56,12 +109,7 @@ fn Choice.pick(self, take cuts: List<Cut>) -> List<Cut> {
 }
 
 // A long tour's surplus takes a while, so it's worked out before the transaction.
-fn draft_release(
-  member: Member,
-  take _: http.CallKey,
-  request: http.Request,
-  choice: Choice,
-) -> Draft {
+fn draft_release(member: Member, request: http.Request, choice: Choice) -> Draft {
   // Only the saving and the lines that the engineer agreed to are given back.
   claim if succeeds { choice.is_for(result.cuts) }
 
@@ -80,39 +128,53 @@ fn draft_release(
   Draft { cuts, inventory }
 }
 
-// An offer counts as arriving just afterward, so those aren't read again.
-fn is_current(member: Member, edit tx: Tx, inventory: Inventory) -> Bool {
-  known = inventory.supplies
-  needs.read_list(member, edit tx) == known.list
-    and shows.read_shows(member, edit tx) == known.shows
-    and lines.read_holdings(member, edit tx, known.catalog) == inventory.lines
+// The tour's lines, as they are once the cuts have been saved.
+fn Draft.lines_left(self) -> List<Holding> {
+  kept = Map.of(@cuts, cut => (cut.line.line_id, cut.kept))
+  @inventory.lines.map(line => Holding { ..line, parts: kept.get(line.line_id) else line.parts })
 }
 
+// An offer counts as arriving just afterward, so those aren't read again.
+fn is_current(member: Member, edit tx: Tx, known: Supplies, held: [Holding]) -> Bool {
+  needs.read_list(member, edit tx) == known.list
+    and shows.read_shows(member, edit tx) == known.shows
+    and lines.read_holdings(member, edit tx, known.catalog) == held
+}
+
+// Each statement sees what others have saved by then, and only a lock keeps that from changing.
 fn give_back(member: Member, edit tx: Tx, draft: Draft) -> Surplus {
   // A draft is saved once, and only if this transaction has found nothing changed but offers.
   claim before lines.save_cuts(_, _, saved) {
-    saved == draft.cuts and last is_current(_, _, draft.inventory) returned true
+    saved == draft.cuts
+      and last is_current(_, _, draft.inventory.supplies, draft.inventory.lines) returned true
   }
 
   claim lines.save_cuts.calls.size <= 1
 
-  // The lines, the list and the shows then stay the same until the commit.
-  claim if succeeds { lines.hold returned _ and tours.hold returned _ }
+  // Once it's written, the lines, the list and the shows are locked, and then checked again.
+  claim before lines.hold(_, _) { lines.save_cuts returned true }
+  claim before tours.mark_changed(_, _) { lines.hold returned _ }
+  claim before is_intact(_, _, _) { tours.mark_changed returned _ }
+  claim if succeeds { last is_intact(_, _, draft) returned true }
 
   // It doesn't read the offers, so no venue can hold it up.
   claim never uses Member.offers
 
   member.must_be_engineer()
+  inventory = draft.inventory
+  if not is_current(member, edit tx, inventory.supplies, inventory.lines) { fail surplus_changed() }
+  if not lines.save_cuts(member, edit tx, draft.cuts) { fail surplus_changed() }
 
-  // Two releases would deadlock if each wrote some lines, and then waited to hold the other's.
-  member.take_turn(edit tx)
-  if not is_current(member, edit tx, draft.inventory) { fail surplus_changed() }
-
-  lines.save_cuts(member, edit tx, draft.cuts)
-
-  // These come last, so that others needn't wait while a long release is written. New lines need no
-  // lock, since an order reads the lines that this writes, and so the two can't both commit.
+  // These come last, so that others needn't wait while a long release is written. New lines can't
+  // be locked, but an order that adds any holds the tour.
   lines.hold(member, edit tx)
-  tours.hold(member, edit tx)
+  tours.mark_changed(member, edit tx)
+  if not is_intact(member, edit tx, draft) { fail surplus_changed() }
+
   Surplus(draft.cuts)
+}
+
+// Nothing has changed but the draft's own cuts.
+fn is_intact(member: Member, edit tx: Tx, draft: Draft) -> Bool {
+  is_current(member, edit tx, draft.inventory.supplies, draft.lines_left())
 }

@@ -169,6 +169,27 @@ test "a retry is told what was given back, even if a reply is lost" {
   })
 }
 
+test "a key that several requests have at once gives back once, and can't be used for another" {
+  with_server(() => {
+    tour = two_spare_lines()
+    engineer = Party {
+      ..copy tour.engineer,
+      client: tour.engineer.client.with_header("idempotency-key", "k"),
+    }
+
+    expect engineer.give_back(1, [2]).text_at("code") == "surplus_changed"
+    replies = tasks.map_index(4, _ => engineer.give_back(1500, [2]))
+    expect replies.all(reply => reply.status() == 200 and reply.body == replies[0].body)
+    expect engineer.give_back(1500, [2]).header("x-already-done") == "1"
+
+    for (cents, line) in [(1500, 1), (1, 2)] {
+      expect engineer.give_back(cents, [line]).text_at("code") == "key_reused"
+    }
+
+    expect tour.engineer.surplus() == ["line 1 saves 1500, releases 1, keeps []"]
+  })
+}
+
 test "two engineers who give back different lines at once are each told what became of theirs" {
   set_time_limit(5m)
   with_server(() => {

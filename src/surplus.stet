@@ -3,7 +3,6 @@ import json { Json }
 import time { Date }
 import server/db { Tx }
 import server/http
-import server/row_ids
 import server/verbs { Verbs }
 import ./access { Bearer, Member }
 import ./lines
@@ -68,9 +67,6 @@ pub data SurplusLine is Json {
   released: Int,
   parts: List<Part>,
 }
-
-// A line is never deleted, so a retry can always be shown its model.
-pub SurplusLine is row_ids.Searchable { skip model }
 
 pub data Surplus is Json { saving_cents: Int, lines: List<SurplusLine> }
 

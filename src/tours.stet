@@ -33,13 +33,14 @@ fn list_tours(admin: Staff<Bearer>, paging: owned.Wanted<100>) -> Page<Tour> {
 }
 
 // A lock can't be taken on a need or a show that's yet to be added. So each write to those also
-// writes the tour's row, which can be locked in their place.
+// writes the tour's row, which can be locked in their place. So does a release, since Postgres
+// wouldn't otherwise notice that one had changed the lines that an order read.
 pub fn mark_changed(member: Member, edit tx: Tx) {
   tx.must_change("update {member.editable_tour()} set name = name")
 }
 
-// Keeps the list and the shows from changing until the commit. If they have changed since the
-// transaction began, it's run again.
+// Keeps the list and the shows from changing, and gear from being given back, until the commit. If
+// either has happened since the transaction began, it's run again.
 pub fn hold(member: Member, edit tx: Tx) {
   _ = tx.all<Int>("select id from {member.editable_tour()} for share")
 }

@@ -40,6 +40,7 @@ class Tour:
 
     def release_beside(self, write, lines):
         done = threading.Event()
+        release = (self.engineer, "POST", f"{self.path}/releases", {"saving_cents": 20 * lines})
 
         def repeat():
             for turn in itertools.count(1):
@@ -50,11 +51,14 @@ class Tour:
         with concurrent.futures.ThreadPoolExecutor() as pool:
             writer = pool.submit(repeat)
             try:
-                reply = timed(self.engineer, "POST", f"{self.path}/releases", {"saving_cents": 20 * lines})
+                reply = timed(*release, key="k")
             finally:
                 done.set()
         writer.result()
         assert len(reply["lines"]) == lines and self.send("GET", "/surplus")["lines"] == []
+
+        # The reply is too long to keep for a repeat.
+        assert call(*release, [409], key="k")["code"] == "already_done"
 
 
 def release_all_beside(write):

@@ -259,7 +259,6 @@ HARMLESS_TO_A_RELEASE = {
 }
 OF_THE_LINES = {
     "a lower answer to another line": lambda tour: tour.answer(0, 1),
-    "a lower answer to this one": lambda tour: tour.answer(1, 0),
     "another line is canceled": lambda tour: tour.as_ann("DELETE", f"/lines/{tour.ids[0]}"),
     "a new order": SpareTour.order_what_is_withdrawn,
 }
@@ -270,6 +269,18 @@ def try_releases(changes, expected):
         tour = SpareTour()
         outcome = send_during(tour, tour.release, lock, change).get("code", "released"), tour.released()
         assert outcome == expected, f"{name}, with `{lock}`: {outcome}"
+
+
+def try_answer_to_a_line_being_released():
+    """A release locks each line as it cuts it. This one has checked both, and waits for the first."""
+    tour = SpareTour()
+
+    def release(token):
+        return call(token, "POST", f"{tour.path}/releases", {"saving_cents": 2000}, [200, 409])
+
+    lock = f"do 'begin perform from rental_line where id = {tour.ids[0]} for update; end'"
+    reply = send_during(tour, release, lock, lambda tour: tour.answer(1, 0))
+    assert reply.get("code") == "surplus_changed" and tour.released() == 0
 
 
 def try_release_during_order():
@@ -284,7 +295,7 @@ def try_release_during_order():
     assert reply.get("code") == "plan_changed" and len(tour.lines()) == 2
 
 
-# From here on, only the first line that's cut waits for the lock. A rollback doesn't undo the count.
+# From here on, only the first statement that cuts lines waits for the lock. A rollback doesn't undo the count.
 COUNT_CUTS = """
     create sequence cuts;
     create or replace function pause() returns trigger language plpgsql as $$ begin
@@ -298,7 +309,7 @@ def run_sql(statement):
     return subprocess.run([*PSQL, "-c", statement], check=True, stdout=subprocess.PIPE, text=True).stdout.strip()
 
 
-def expect_one_try(name, write, other_cuts=0):
+def failures_beside(name, write, other_cuts=0):
     """Whatever makes a small release start again could do so at every try of a long one."""
     tour = SpareTour()
     run_sql("alter sequence cuts restart")
@@ -311,12 +322,12 @@ def try_undisturbed_releases():
     failures = []
     for name, write in (HARMLESS | OF_THE_FIRM | OF_THE_TOUR | OF_THE_LINES).items():
         other = SpareTour()
-        failures += expect_one_try(f"on another tour, {name}", lambda _: write(other))
+        failures += failures_beside(f"on another tour, {name}", lambda _: write(other))
     other = SpareTour()
-    failures += expect_one_try("another tour's release", lambda _: other.release(other.ann)["lines"], 1)
-    failures += expect_one_try("a whole new tour", lambda _: SpareTour())
+    failures += failures_beside("another tour's release", lambda _: other.release(other.ann)["lines"], 1)
+    failures += failures_beside("a whole new tour", lambda _: SpareTour())
     for name, write in (HARMLESS_TO_A_RELEASE | NOT_MOVES).items():
-        failures += expect_one_try(name, write)
+        failures += failures_beside(name, write)
     assert not failures, "\n".join(failures)
 
 
@@ -331,6 +342,7 @@ with running():
     run_sql(RELEASE_GATE)
     try_releases(HARMLESS_TO_A_RELEASE | NOT_MOVES, ("released", 1))
     try_releases(OF_THE_TOUR | OF_THE_LINES, ("surplus_changed", 0))
+    try_answer_to_a_line_being_released()
     try_release_during_order()
     run_sql(COUNT_CUTS)
     try_undisturbed_releases()

@@ -10,13 +10,15 @@ import urllib.request
 ADMIN = "an-admin-token-for-this-script"
 
 
-def call(token, method, path, body=None, status=(200, 201, 204)):
+def call(token, method, path, body=None, status=(200, 201, 204), key=None):
     request = urllib.request.Request(
         os.environ["URL"] + path,
         method=method,
         data=None if body is None else json.dumps(body, ensure_ascii=False).encode(),
         headers={"authorization": f"Bearer {token}", "content-type": "application/json"},
     )
+    if key:
+        request.add_header("idempotency-key", key)
     try:
         reply = urllib.request.urlopen(request, timeout=60)
     except urllib.error.HTTPError as refusal:
@@ -26,9 +28,9 @@ def call(token, method, path, body=None, status=(200, 201, 204)):
     return json.loads(text) if text else None
 
 
-def timed(token, method, path, body=None):
+def timed(token, method, path, body=None, key=None):
     began = time.monotonic()
-    reply = call(token, method, path, body)
+    reply = call(token, method, path, body, key=key)
     print(f"{time.monotonic() - began:5.2f} s  {method} {path}", flush=True)
     return reply
 
