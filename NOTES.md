@@ -1,9 +1,6 @@
 # Notes
 
 ## Open questions about the spec
-- **Should a venue get its reply back if a show leaves it and later returns?** It's taken not to, so
-  it replies again. A reply can't go with the show to another venue, by rules 3 and 6, and its own
-  venue couldn't withdraw any of it while the show was away.
 - **Should an offer of 0 be accepted for a name that has to be retyped, if the show has no offer of
   that name?** It's taken not to be, since a venue could think that it had withdrawn the model that
   looks the same. So repeating such a withdrawal without an `Idempotency-Key` gets 400.
@@ -33,6 +30,7 @@
 17. Needs that share no model never cost more together than apart.
 18. No new line includes a day for which its firm has refused that model.
 19. Neither another tour's writes nor a repeated answer makes a release fail.
+20. A show that leaves a venue and returns doesn't get its reply back.
 
 ## Other rules
 - Nothing is mailed. Venues and firms read the list and their orders with their own tokens.
@@ -79,14 +77,17 @@
 - A plan gives a venue's items first to the needs that can't be rented, and then to those that are
   dearest to rent that night, from the firms that haven't refused it.
 - A plan needn't send back early a unit that has no daily price, since that saves nothing.
-- A plan counts unanswered lines as coming. It keeps gear when that costs the same as returning it,
-  and rents a need's preferred model when an alternative costs the same.
+- A plan counts unanswered lines as coming. It keeps gear when that costs the same as returning it to
+  that firm, but a tie between two firms needn't keep the gear. It rents a need's preferred model when
+  an alternative costs the same.
 - `cheapest` isn't always the least possible. These are its known limits:
   - A need rents one model a night, chosen for its first unit. For gaps of 1, 11 and 1 on three days,
     at $10 a day or $15 and $1 a day, the plan is $130, and mixing the two would be $118.
   - Refusals can make overlapping hires cheaper. For gaps of 1, 2 and 1, from two firms at a flat $10
     that have refused the first and the last night, the plan is $30, and $20 would do.
   - A venue's item goes to the need that's dearest for that night alone.
+  - It can miss an alternative that two needs could share on different nights. If one lacks A or Z on
+    April 1 and another B or Z on April 2, it rents A and B when each is a cent cheaper than Z.
 - The engineer agrees to a total, and not to the lines. If the plan has moved to another firm at the
   same price since they looked, that's what is ordered.
 - An order is refused with `plan_changed` if its total isn't that of the plan worked out for it. After

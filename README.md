@@ -74,6 +74,10 @@ An error is `{"error": …}`, with a `code` if a client can act on it. The lists
 come in pages, so pass one's `next` as `?after=`. A write may have an `Idempotency-Key` header,
 unless it issues a token. `GET /healthz` needs no token. NOTES.md has the finer rules and the limits.
 
+## Limits of the cheapest plan
+It isn't always the least possible. For one, it can miss an alternative that two needs could share on
+different nights, and NOTES.md lists the others. A tie between two firms needn't keep the gear.
+
 ## Models' names
 Pasted text may have characters that make a name another model, though it looks the same. So a list,
 an offer or a price list gets 400, and none of it is saved, if a model's name has either of these:
@@ -223,7 +227,8 @@ happens when requests race, and that an answer always comes.
 - The surplus is what taking one unit at a time gives, and none is left once it's all given back
   (rule 13). Generated tours compare it with a plain version (src/trimming.tests).
 - A move keeps a show's offers if it stays at its venue, and one that's refused changes nothing
-  (rule 15). Of several that race for one date, one wins and the rest get `date_taken`.
+  (rule 15). One that leaves a venue and returns has no offers (rule 20). Of several that race for
+  one date, one wins and the rest get `date_taken`.
 - Which changes refuse an order or a release that's being saved, and that others' writes don't
   (test/meanwhile.py, which needs `psql`). No write on another tour, and no repeated answer, even makes
   a release start again (rule 19). A release of 30,000 lines goes through beside them
