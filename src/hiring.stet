@@ -5,14 +5,12 @@ import ./rates { Cents }
 
 part proofs/hiring
 
-// One firm's prices for a unit, and when it can be asked for one.
-pub data Quote {
-  firm_id: Int,
-  handling_cents: Cents,
-  day_cents: Cents,
-  is_available: List<Bool>,  // for each night
-  is_keepable: List<Bool>,   // for each night, through the days off that come just before it
-}
+// Whether a firm can be asked for a unit on a night. It's `afresh` if the firm has refused a day
+// since the show before, so that it can't be asked to keep one from then.
+pub type Availability = open | afresh | refused
+
+// One firm's prices for a unit, and its availability for each night.
+pub data Quote { firm_id: Int, handling_cents: Cents, day_cents: Cents, nights: List<Availability> }
 
 // A unit is paid for from its first day to its last, including days with no show.
 pub fn Quote.unit_cents(self, first_day: DayNumber, last_day: DayNumber) -> Int {
@@ -31,8 +29,8 @@ fn Span.cents(self, days: [DayNumber], quotes: [Quote]) -> Int {
   quotes[@quote].unit_cents(days[@first], days[@last])
 }
 
-pub spec fn Quote.can_do(self, night: Int) -> Bool { @is_available.get(night) == true }
-pub spec fn Quote.can_keep_until(self, night: Int) -> Bool { @is_keepable.get(night) == true }
+pub spec fn Quote.can_do(self, night: Int) -> Bool { @nights.get(night) is some(:open | :afresh) }
+pub spec fn Quote.can_keep_until(self, night: Int) -> Bool { @nights.get(night) is some(:open) }
 
 pub spec fn is_on_offer(quotes: [Quote], span: Span) -> Bool {
   span.quote < quotes.size and span.first <= span.last and every night in span.first..=span.last {
@@ -361,7 +359,7 @@ pub fn best_for_night(quotes: [Quote], night: Size) -> Size? {
 
   var best: Size? = none
   for at, quote in quotes {
-    if not quote.is_available[night] { continue }
+    if quote.nights[night] is :refused { continue }
     if best is some(other) and quotes[other].night_cents() <= quote.night_cents() { continue }
     best = at
   }
@@ -576,10 +574,9 @@ fn cheapest_for_one(days: [DayNumber], is_needed: [Bool], quotes: [Quote]) -> Li
         }
       }
 
-      if not quote.is_keepable[night] { starts[at] = none }
-      if not quote.is_available[night] {
-        starts[at] = none
-      } else if is_needed[night] {
+      availability = quote.nights[night]
+      if availability is not :open { starts[at] = none }
+      if availability is not :refused and is_needed[night] {
         var first = night, cost = cost_before[night] + quote.night_cents()
         if starts[at] is some(start) {
           keeping = cost_before[start] + quote.unit_cents(days[start], day)

@@ -1,6 +1,6 @@
 fn quote(handling_cents: Cents, day_cents: Cents, is_available: [Bool] = [true; 4]) -> Quote {
-  is_keepable = is_available.map(_ => true)
-  Quote { firm_id: 0, handling_cents, day_cents, is_available, is_keepable }
+  nights = is_available.map(is_open => if is_open { Availability.open } else { :refused })
+  Quote { firm_id: 0, handling_cents, day_cents, nights }
 }
 
 // Returns (quote, first, last, units) for each.
@@ -29,7 +29,7 @@ test "a unit isn't kept through a night that its firm can't do" {
 }
 
 test "a unit isn't kept through a day off that its firm can't do" {
-  refusing = Quote { ..quote(100, 10), is_keepable: [true, true, false, true] }
+  refusing = Quote { ..quote(100, 10), nights: [:open, :open, :afresh, :open] }
   expect listed(cheapest([1, 2, 4, 5], [1, 1, 1, 1], [refusing])) == [(0, 0, 1, 1), (0, 2, 3, 1)]
 }
 
@@ -92,7 +92,7 @@ test "each night is covered by firms that can do it, for no more than single nig
     for night, units in short {
       present = hires.filter(hire => hire.span.first <= night <= hire.span.last)
       expect present.sum(hire => hire.units) >= units
-      expect present.all(hire => quotes[hire.span.quote].is_available[night])
+      expect present.all(hire => quotes[hire.span.quote].nights[night] is :open)
     }
   }
 }

@@ -1,3 +1,4 @@
+import ./hiring { Availability }
 import ./rates { Cents }
 
 fn want(quantity: Size, models: [Size]) -> Want { Want { quantity, models } }
@@ -12,8 +13,15 @@ fn quoted(handling_cents: Cents, day_cents: Cents) -> List<Quote> {
 
 // The firm has refused none of these nights, and no day between them.
 fn open_quote(firm_id: Int, handling_cents: Cents, day_cents: Cents, nights: Size) -> Quote {
-  always = List.filled(nights, true)
-  Quote { firm_id, handling_cents, day_cents, is_available: always, is_keepable: always }
+  Quote { firm_id, handling_cents, day_cents, nights: List.filled(nights, Availability.open) }
+}
+
+// `refused_break` is a night that comes just after a day off that the firm has refused.
+fn nights_of(is_refused: [Bool], refused_break: Few?) -> List<Availability> {
+  List.filled_by(is_refused.size, night => {
+    if is_refused[night] { return Availability.refused }
+    if refused_break == night { :afresh } else { :open }
+  })
 }
 
 // Returns (model, first day, last day, quantity) for each line.
@@ -69,7 +77,7 @@ test "a kept unit stands in for a model that costs the same, whichever is listed
 test "a unit that's kept through a refused night leaves no other to rent for it" {
   stops = [stop(1, [1]), stop(10, [0]), stop(11, [1]), stop(12, [0]), stop(21, [1])]
   quotes: List<Quote> = [
-    Quote { ..open_quote(1, 10, 0, 5), is_available: [true, true, false, true, true] },
+    Quote { ..open_quote(1, 10, 0, 5), nights: [:open, :open, :refused, :open, :open] },
     open_quote(2, 6, 4, 5),
   ]
   expect plan([want(2, [0])], stops, [quotes], :cheapest).listed()
@@ -93,13 +101,11 @@ fn SmallTour.parts(self) -> (List<Want>, List<Stop>, List<List<Quote>>) {
 
   var market = List.filled(4, List<Quote>())
   for firm_id, each in @quotes {
-    is_available = each.is_refused.map(is_refused => not is_refused)
     market[each.model].push(Quote {
       firm_id,
       handling_cents: each.handling * 3,
       day_cents: each.day,
-      is_available,
-      is_keepable: List.filled_by(4, night => each.refused_break != night),
+      nights: nights_of(each.is_refused, each.refused_break),
     })
   }
 
@@ -121,7 +127,7 @@ test "once a plan is ordered, no gap is left that renting could fill" (
   for night, before in stops {
     var with_everything = copy before.stock
     for model, quotes in market {
-      if quotes.any(quote => quote.is_available[night]) { with_everything[model] += 100 }
+      if quotes.any(quote => quote.nights[night] is not :refused) { with_everything[model] += 100 }
     }
 
     for line in planned.lines {
@@ -164,8 +170,7 @@ fn TightTour.parts(self) -> (List<Want>, List<Stop>, List<List<Quote>>) {
       firm_id: 1,
       handling_cents: rate.handling * 3,
       day_cents: rate.day * 4 + 1,
-      is_available: rate.is_refused.map(is_refused => not is_refused),
-      is_keepable: List.filled_by(4, night => rate.refused_break != night),
+      nights: nights_of(rate.is_refused, rate.refused_break),
     }
 
     market.push([cheap, open_quote(2, 12 + rate.markup, 2, 4)])
@@ -189,7 +194,7 @@ fn least_for_night(wants: [Want], stock: [Size], market: [List<Quote>], night: S
   var totals = List<Int>()
   for model, quotes in market {
     prices = quotes
-      .filter(quote => quote.is_available[night])
+      .filter(quote => quote.nights[night] is not :refused)
       .map(quote => quote.handling_cents + quote.day_cents)
     var more = copy stock
     more[model] += 1
@@ -293,8 +298,8 @@ fn least_for_unit(nights: [Size], stops: [Stop], quotes: [Quote]) -> Int {
     rest = least_for_unit(nights[at + 1..], stops, quotes)
     days = Int(stops[last].date.day) - Int(stops[first].date.day) + 1
     for quote in quotes {
-      if quote.is_available[first..=last].has(false) { continue }
-      if quote.is_keepable[first + 1..last + 1].has(false) { continue }
+      if quote.nights[first] is :refused { continue }
+      if quote.nights[first + 1..last + 1].any(night => night is not :open) { continue }
       least = min(least, quote.handling_cents + quote.day_cents * days + rest)
     }
   }
@@ -348,8 +353,7 @@ fn cheapest_for(groups: [Group]) -> Int {
       firm_id: 1,
       handling_cents: if rate.is_cheap_to_keep { 12 + rate.markup } else { 0 },
       day_cents: if rate.is_cheap_to_keep { 1 } else { 5 + rate.markup },
-      is_available: List.filled_by(6, night => rate.refused_night != night),
-      is_keepable: List.filled(6, true),
+      nights: nights_of(List.filled_by(6, night => rate.refused_night == night), none),
     })
   })
 

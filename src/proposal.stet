@@ -5,7 +5,7 @@ import server/db { Tx }
 import server/http
 import server/verbs { Verbs }
 import ./access { Bearer, Member }
-import ./hiring { Quote }
+import ./hiring { Availability, Quote }
 import ./planning { Approach, Line, Plan, Stop }
 import ./rates { CurrentRate }
 import ./shows
@@ -97,16 +97,21 @@ spec fn has_refused_before(
 }
 
 spec fn are_unrefused(
-  nights: [Bool],
-  breaks: [Bool],
+  nights: [Availability],
   rentals: [Rental],
   firm_id: Int,
   model: Int,
   stops: [Stop],
 ) -> Bool {
-  nights.size == stops.size and breaks.size == stops.size and every night, stop in stops {
-    nights[night] == not has_refused(rentals, firm_id, model, stop.date)
-      and breaks[night] == not has_refused_before(rentals, firm_id, model, stops, night)
+  nights.size == stops.size and every night, stop in stops {
+    nights[night]
+      == if has_refused(rentals, firm_id, model, stop.date) {
+        Availability.refused
+      } else if has_refused_before(rentals, firm_id, model, stops, night) {
+        :afresh
+      } else {
+        :open
+      }
   }
 }
 
@@ -121,9 +126,7 @@ spec fn Outlook.is_quote_for(
     and quote.firm_id == rate.firm_id
     and quote.handling_cents == rate.handling_cents
     and quote.day_cents == rate.day_cents
-    and are_unrefused(
-      quote.is_available, quote.is_keepable, @supplies.rentals, rate.firm_id, model, stops,
-    )
+    and are_unrefused(quote.nights, @supplies.rentals, rate.firm_id, model, stops)
 }
 
 // Returns each model's quotes.
@@ -132,7 +135,7 @@ fn Outlook.market(self, stops: [Stop]) -> List<List<Quote>> {
   claim result.size == @supplies.catalog.names.size
   claim every model, quotes in result { @are_quotes_for(quotes, @rates, model, stops) }
 
-  available = days_not_refused(@supplies.rentals, stops)
+  available = nights_not_refused(@supplies.rentals, stops)
   var market = List.filled(@supplies.catalog.names.size, List<Quote>())
   for done, rate in @rates {
     invariant every model, quotes in market {
@@ -140,13 +143,11 @@ fn Outlook.market(self, stops: [Stop]) -> List<List<Quote>> {
     }
 
     model = @supplies.catalog.find(rate.model_key) else continue
-    days = available.get((rate.firm_id, model)) else OpenDays(stops)
     quote = Quote {
       firm_id: rate.firm_id,
       handling_cents: rate.handling_cents,
       day_cents: rate.day_cents,
-      is_available: days.nights,
-      is_keepable: days.breaks,
+      nights: available.get((rate.firm_id, model)) else all_open(stops),
     }
 
     market[model].push(quote)
@@ -201,28 +202,20 @@ proof fn next_show(stops: [Stop], date: Date, count: Int) {
   if count > 0 { next_show(stops, date, count - 1) }
 }
 
-// For each show, whether a firm can be asked for it, and for the days off that come just before it.
-data OpenDays { nights: List<Bool>, breaks: List<Bool> }
-
-fn OpenDays.new(stops: [Stop]) -> OpenDays {
-  OpenDays { nights: List.filled(stops.size, true), breaks: List.filled(stops.size, true) }
-}
+fn all_open(stops: [Stop]) -> List<Availability> { List.filled(stops.size, Availability.open) }
 
 // A firm that couldn't supply all of a line isn't asked for that model on those dates again. This
 // has an entry for each firm and model with such a line.
-fn days_not_refused(rentals: [Rental], stops: [Stop]) -> Map<(Int, Size), OpenDays> {
-  claim every key, days in result {
-    are_unrefused(days.nights, days.breaks, rentals, key.0, key.1, stops)
-  }
-
+fn nights_not_refused(rentals: [Rental], stops: [Stop]) -> Map<(Int, Size), List<Availability>> {
+  claim every key, nights in result { are_unrefused(nights, rentals, key.0, key.1, stops) }
   claim every rental in rentals {
     if rental.is_refused() { result.has((rental.firm_id, rental.model)) }
   }
 
-  var available = Map<(Int, Size), OpenDays>()
+  var available = Map<(Int, Size), List<Availability>>()
   for done, rental in rentals {
-    invariant every key, days in available {
-      are_unrefused(days.nights, days.breaks, rentals[..done], key.0, key.1, stops)
+    invariant every key, nights in available {
+      are_unrefused(nights, rentals[..done], key.0, key.1, stops)
     }
 
     invariant every each in rentals[..done] {
@@ -230,29 +223,28 @@ fn days_not_refused(rentals: [Rental], stops: [Stop]) -> Map<(Int, Size), OpenDa
     }
 
     if not rental.is_refused() { continue }
-    edit days = available.get_or_insert_by((rental.firm_id, rental.model), () => OpenDays(stops))
-    days.rule_out(rental, stops)
+    edit nights = available.get_or_insert_by((rental.firm_id, rental.model), () => all_open(stops))
+    rule_out(edit nights, rental, stops)
   }
 
   available
 }
 
-fn OpenDays.rule_out(edit self, rental: Rental, stops: [Stop]) {
-  require @nights.size == stops.size, @breaks.size == stops.size
-  claim @nights.size == stops.size and every night, stop in stops {
-    @nights[night] == ((old @nights)[night] and not rental.covers(stop.date))
-  }
-
-  claim @breaks.size == stops.size and every night, stop in stops {
-    @breaks[night]
-      == ((old @breaks)[night]
-        and not (night > 0 and rental.reaches_between(stops[night - 1].date, stop.date)))
+fn rule_out(edit nights: List<Availability>, rental: Rental, stops: [Stop]) {
+  require nights.size == stops.size
+  claim nights.size == stops.size and every night, stop in stops {
+    was = (old nights)[night]
+    is_broken = night > 0 and rental.reaches_between(stops[night - 1].date, stop.date)
+    (nights[night] is :refused) == (was is :refused or rental.covers(stop.date))
+      and (nights[night] is :open)
+        == (was is :open and not rental.covers(stop.date) and not is_broken)
   }
 
   for night, stop in stops {
-    if rental.covers(stop.date) { @nights[night] = false }
-    if night > 0 and rental.reaches_between(stops[night - 1].date, stop.date) {
-      @breaks[night] = false
+    if rental.covers(stop.date) {
+      nights[night] = :refused
+    } else if night > 0 and rental.reaches_between(stops[night - 1].date, stop.date) {
+      if nights[night] is :open { nights[night] = :afresh }
     }
   }
 }
