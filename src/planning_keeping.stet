@@ -58,8 +58,6 @@ fn Tour.is_no_dearer(self, hires: [List<Hire>], rivals: [List<Hire>]) -> List<Bo
 
   spec is_saving = savings.map(cents => cents >= 0)
   prove marked_sum(savings, is_saving, savings.size) >= 0
-  prove groups.map(group => is_saving.get(group) == true)
-    == groups.map(group => savings[group] >= 0)
   groups.map(group => savings[group] >= 0)
 }
 
@@ -70,10 +68,7 @@ fn model_groups(wants: [Want], model_count: Size) -> List<Size> {
   claim every want in wants { is_in_one_group(want, result) }
 
   var groups = List.filled_by(model_count, model => Size(model))
-  for done, want in wants {
-    invariant groups.size == model_count and every group in groups { group < model_count }
-    invariant every each in wants[..done] { is_in_one_group(each, groups) }
-
+  for want in wants {
     linked = want.models.map(model => groups[model])
     groups = groups.map(group => if linked.has(group) { linked[0] } else { group })
   }

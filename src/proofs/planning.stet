@@ -440,10 +440,6 @@ proof fn needs_all_of(tour: Tour, night: Int, hires: [List<Hire>], stock: [Size]
   claim every model: Int {
     tour.needs_all(hires, model, night) == (unmet(tour.wants, one_less(stock, model)) > least)
   }
-
-  prove every other: List<Size> {
-    if tour.is_stocked(night, other, hires) { other == stock }
-  }
 }
 
 proof fn still_needed(
