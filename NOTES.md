@@ -1,10 +1,5 @@
 # Notes
 
-## Open questions about the spec
-- **Should an offer of 0 be accepted for a name that has to be retyped, if the show has no offer of
-  that name?** It's taken not to be, since a venue could think that it had withdrawn the model that
-  looks the same. So repeating such a withdrawal without an `Idempotency-Key` gets 400.
-
 ## Rules that must always hold
 1. One item fills only one need at a show, and only a need that accepts it.
 2. A flexible need gives up an item when another need has no alternative and both can then be met.
@@ -36,7 +31,6 @@
 - Nothing is mailed. Venues and firms read the list and their orders with their own tokens.
 - A token works for one tour. A party's role never changes.
 - An engineer who's shut out can't be given a token again. The admin appoints them anew.
-- Models are matched by name, ignoring case and spaces at either end. "SM 58" isn't "SM58".
 - A list can't repeat a label, name a model twice in one need, or have one model under two kinds.
 - A need's units can be filled by a mix of the models that it accepts.
 - When two needs want an item and only one can be met, the one that's earlier in the list keeps it.

@@ -79,13 +79,19 @@ It isn't always the least possible. For one, it can miss an alternative that two
 different nights, and NOTES.md lists the others. A tie between two firms needn't keep the gear.
 
 ## Models' names
+Models are matched by name, ignoring case and spaces at either end. "SM 58" isn't "SM58".
+
 Pasted text may have characters that make a name another model, though it looks the same. So a list,
 an offer or a price list gets 400, and none of it is saved, if a model's name has either of these:
 - any kind of space but the ordinary one, except at its ends
 - U+00AD, U+200B to U+200D, U+2060 or U+FEFF, anywhere
 
 The error's `field` says which name to retype. Labels and parties' names may have those characters.
-A model's name that's already saved with one still reads and matches, and an offer of 0 withdraws it.
+A model's name that's already saved with one still reads and matches.
+
+An offer of 0 under such a name gets 400 too, unless that show has an offer saved under it, which it
+then withdraws. Otherwise a venue could think that it had withdrawn the model that looks the same. So
+repeating such a withdrawal without an `Idempotency-Key` gets 400.
 
 There's one limit. Other names that only look alike are still different models, such as "SM58" with
 a Cyrillic М, or "Beta 58A" with two spaces.
