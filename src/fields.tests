@@ -14,10 +14,14 @@ fn expect_retyping(reply: Reply, field: Str) {
   expect reply.text_at("error").lower_ascii().contains("retype")
 }
 
+// Returns the list, the rates and the first show's offers.
+fn Tour.saved(self) -> List<Text> {
+  ["/list", "/rates", "/shows/1/offers"].map(path => "{path}").map(path => @engineer.get(path).body)
+}
+
 // Sends the name in each place that takes a model, after a good one.
 fn Tour.expect_refused(self, model: Str) {
-  reads = ["/list", "/rates", "/shows/1/offers"].map(path => "{path}")
-  before = reads.map(path => @engineer.get(path).body)
+  before = @saved()
   snare = need("Snare", 1, ["SM57"])
   expect_retyping(@venue.offer(1, [("SM57", 1), (model, 1)]), "offers[1].model")
   expect_retyping(@engineer.send_list([snare, need("Vocal", 1, [model])]), "needs[1].model")
@@ -26,7 +30,7 @@ fn Tour.expect_refused(self, model: Str) {
     "needs[1].alternatives[1]",
   )
   expect_retyping(@firm.quote([("SM57", 1, 1), (model, 1, 1)]), "rates[1].model")
-  expect reads.map(path => @engineer.get(path).body) == before
+  expect @saved() == before
 }
 
 test "a model's name that only looks like the listed one is refused, and nothing is saved" {
@@ -119,5 +123,39 @@ test "each route refuses each such character in a model's name, and allows it in
     expect tour.engineer.send_list([need(name, 1, [padded])]).status() == 204
     expect tour.engineer.invite("firm", name).quote([(padded, 1, 1)]).status() == 204
     expect tour.engineer.get("/plan").int_at("cheapest.total_cents") == 2
+  })
+}
+
+fn numbered_models(count: Size) -> List<Text> { List.filled_by(count, at => "model {at}") }
+
+// `send` makes a request in which the field has the given size.
+fn Tour.expect_limit(self, field: Str, most: Size, send: fn(Size) -> Reply) {
+  before = @saved()
+  refused = send(most + 1)
+  expect refused.status() == 400 and refused.text_at("field") == field and @saved() == before
+  expect send(most).status() == 204
+}
+
+test "a list, a price list or an offer can be at each limit, but not past it" {
+  with_server(() => {
+    tour = april_tour(1, 1)
+    engineer = tour.engineer
+    tour.expect_limit("needs", 100, count => {
+      engineer.send_list(numbered_models(count).map(model => need(model, 1, [model])))
+    })
+
+    tour.expect_limit("needs[0].alternatives", 7, count => {
+      engineer.send_list([need("Vocal", 1, numbered_models(1 + count).map(model => model[..]))])
+    })
+
+    tour.expect_limit("needs[0].quantity", 999, units => {
+      engineer.send_list([need("Vocal", units, ["SM58"])])
+    })
+
+    tour.expect_limit("rates", 800, count => {
+      tour.firm.quote(numbered_models(count).map(model => (model[..], 1, 1)))
+    })
+
+    tour.expect_limit("offers[0].quantity", 9999, units => tour.venue.offer(1, [("SM58", units)]))
   })
 }

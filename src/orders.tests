@@ -54,6 +54,24 @@ test "each firm gets its own order, and can't see the other's" {
   })
 }
 
+test "a firm's orders come in pages, oldest first" {
+  with_server(() => {
+    tour = scenes.april_tour(1, 0)
+    orders = ["2035-04-01", "2035-04-11", "2035-04-21"].map(date => {
+      _ = tour.engineer.book(tour.venue, date)
+      tour.engineer.order_plan()
+    })
+
+    first = tour.firm.get("/orders?limit=2")
+    expect first.int_at("items.size") == 2
+    expect first.int_at("items.0.id") == orders[0] and first.int_at("items.1.id") == orders[1]
+
+    last = tour.firm.get("/orders?limit=2&after={first.text_at("next")}")
+    expect last.int_at("items.size") == 1 and last.int_at("items.0.id") == orders[2]
+    expect not last.body.contains("next")
+  })
+}
+
 test "when two engineers order at once, only one order is placed" {
   set_time_limit(5m)
   with_server(() => {

@@ -42,6 +42,18 @@ test "nothing is rented for a show whose date has ended everywhere" {
   })
 }
 
+test "a show that's moved into the past keeps its gap, and has nothing to order" {
+  with_server(() => {
+    engineer = scenes.april_tour(1, 1).engineer
+    expect engineer.move(1, "2020-04-01").status() == 200
+    expect engineer.missing() == ["1 Vocal"]
+    expect engineer.planned().is_empty() and engineer.get("/plan").json_at("unrentable") == "[]"
+
+    refused = engineer.order(0)
+    expect refused.status() == 409 and refused.text_at("code") == "nothing_to_order"
+  })
+}
+
 test "no unit is kept for a first or last show that the others cover" {
   with_server(() => {
     engineer = open_tour()
@@ -129,6 +141,22 @@ test "a firm isn't asked to keep a unit through a day that it refused, though no
 
     _ = engineer.delete("/lines/1")
     expect_plan(engineer, "cheapest", tour.firm, ["1 SM58 04-01 to 04-03"], 2500)
+  })
+}
+
+test "a refusal outlasts its shows, and leaves the firm the nights on either side" {
+  with_server(() => {
+    tour = scenes.tour_on(open_tour(), 1, ["2035-04-02", "2035-04-04"])
+    engineer = tour.engineer
+    expect engineer.order(2500).status() == 201 and engineer.line_ids(1) == [1]
+    _ = tour.firm.answer(1, 0)
+    for show in tour.shows { _ = engineer.delete("/shows/{show}") }
+    for date in ["2035-04-01", "2035-04-03", "2035-04-05"] { _ = engineer.book(tour.venue, date) }
+
+    plan = engineer.get("/plan")
+    expect plan.int_at("cheapest.total_cents") == 3000
+    expect lines_in(plan, "cheapest.lines") == ["1 SM58 04-01 to 04-01", "1 SM58 04-05 to 04-05"]
+    expect plan.json_at("unrentable") == `[{"date":"2035-04-03","label":"Vocal","missing":1}]`
   })
 }
 

@@ -132,3 +132,39 @@ test "a unit from before daily prices were recorded is released or left alone" {
     expect tour.engineer.get("/orders/1").int_at("total_cents") == 3500
   })
 }
+
+test "a line counts again once its model is back on the list, and keeps its own spelling" {
+  with_server(() => {
+    tour = april_tour(1, 1)
+    engineer = tour.engineer
+    _ = tour.order_and_confirm()
+
+    _ = engineer.send_list([need("Vocal", 1, ["e835"])])
+    expect engineer.missing() == ["1 Vocal"] and engineer.planned().is_empty()
+    expect engineer.get("/plan").int_at("unrentable.size") == 1
+    expect engineer.saving() == 1500 and engineer.get("/surplus").text_at("lines.0.model") == "SM58"
+
+    _ = engineer.send_list([need("Vocal", 1, ["sm58"])])
+    expect engineer.missing() == [""] and engineer.planned().is_empty()
+    expect engineer.get("/plan").int_at("unrentable.size") == 0 and engineer.surplus().is_empty()
+    expect engineer.get("/shows/1/assignment").text_at("needs.0.assigned.0.model") == "sm58"
+    expect engineer.get("/orders/1").text_at("lines.0.model") == "SM58"
+  })
+}
+
+test "a date that's removed and booked again has its rented unit, but not its offers" {
+  with_server(() => {
+    tour = april_tour(2, 1)
+    engineer = tour.engineer
+    tour.offer_each([1])
+    expect tour.order_and_confirm() == 1500
+
+    _ = engineer.delete("/shows/{tour.shows[0]}")
+    expect engineer.saving() == 1500
+
+    show = engineer.book(tour.venue, "2035-04-01").int_at("id")
+    expect engineer.get("/shows/{show}/offers").json_at("offers") == "[]"
+    expect engineer.missing() == ["1 Vocal"] and engineer.surplus().is_empty()
+    expect engineer.get("/plan").int_at("cheapest.total_cents") == 1500
+  })
+}
