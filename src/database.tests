@@ -5,10 +5,8 @@ import sql
 import time { Date }
 import server/scenarios
 import server/test_db
-import ./database
-import ./main
 import ./parts { Part }
-import ./scenes { appoint, short_tour, with_server }
+import ./scenes { appoint, old_party, short_tour, with_old_database, with_server }
 
 with scenarios, Keys, keys.KeyChecks = scenes.test_keys()
 
@@ -134,19 +132,18 @@ test "a token can't outlast its issuer's, and no engineer can issue another's" {
 }
 
 test "a token from before issuers were recorded works until it's replaced or its party is shut out" {
-  before = database.Migrations.steps[..14]  // up to add_token_issuers
   inserts: List<Sql> = [
     "insert into tour (name) values ('Spring')",
     """
       insert into party (tour_id, role, name, token_hash) values
-        (1, 'engineer', 'ann', sha256('old token of ann')),
-        (1, 'engineer', 'bo', sha256('old token of bo')),
-        (1, 'venue', 'hall', sha256('old token of hall')),
-        (1, 'firm', 'north', sha256('old token of north'))
+        (1, 'engineer', 'ann', sha256('ann')),
+        (1, 'engineer', 'bo', sha256('bo')),
+        (1, 'venue', 'hall', sha256('hall')),
+        (1, 'firm', 'north', sha256('north'))
       """,
   ]
 
-  test_db.run(main.main, before, inserts: inserts, () => {
+  with_old_database(lacks: "add issued_by", inserts: inserts, () => {
     (ann, bo) = (old_party(1, "ann"), old_party(2, "bo"))
     (hall, north) = (old_party(3, "hall"), old_party(4, "north"))
     renewed = ann.reissue(north)
@@ -157,8 +154,4 @@ test "a token from before issuers were recorded works until it's replaced or its
     bo.shut_out(hall)
     expect hall.get("/list").status() == 401
   })
-}
-
-fn old_party(id: Int, name: Str) -> scenes.Party {
-  scenes.Party { id, tour: "/tours/1", client: scenes.with_token(name, "old token of {name}") }
 }

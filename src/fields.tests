@@ -3,7 +3,7 @@ import server/scenarios { Reply }
 import server/test_db
 import ./database
 import ./main
-import ./scenes { Party, Tour, april_tour, lines_in, need, with_server, with_token }
+import ./scenes { Tour, april_tour, lines_in, need, old_party, with_server }
 
 with scenarios, Keys, keys.KeyChecks = scenes.test_keys()
 
@@ -47,10 +47,6 @@ test "a model's name that only looks like the listed one is refused, and nothing
     // The venue would think that it had withdrawn the item, and the crew that it was coming.
     expect_retyping(tour.venue.offer(1, [(pasted, 0)]), "offers[0].model")
   })
-}
-
-fn old_party(id: Int, name: Str) -> Party {
-  Party { id, tour: "/tours/1", client: with_token(name, name) }
 }
 
 test "a model's name that was saved with a no-break space is read, matched and withdrawn" {

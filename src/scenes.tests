@@ -2,6 +2,7 @@
 // clock starts on 2027-03-01.
 import json { Json }
 import keys { FakeKeys }
+import sql
 import server/db { Schema }
 import server/scenarios { Reply, TestClient, as_user }
 import server/test_db
@@ -16,6 +17,15 @@ pub fn test_keys() -> FakeKeys {
 }
 
 pub fn with_server(scene: fn()) { test_db.run(main.main, database.Migrations.steps, scene) }
+
+// The server starts on a database that an older build left, with these rows. That build had the
+// migrations before the first one whose SQL has the text `lacks`, since a step's name is private.
+pub fn with_old_database(lacks: Str, inserts: [Sql], scene: fn()) {
+  steps = database.Migrations.steps
+  count = steps.find_where(step => step.statement().with_placeholders().contains(lacks))
+    else panic("some migration has that text")
+  test_db.run(main.main, steps[..count], inserts: inserts, scene)
+}
 
 // Each table numbers its rows from a different start. A test that makes up its own requests knows
 // an id only by its value, and would otherwise take order 1 for tour 1.
@@ -48,6 +58,11 @@ pub fn Party.post(self, path: Str, body: Str) -> Reply { @client.post(@tour + pa
 pub fn Party.put(self, path: Str, body: Str) -> Reply { @client.put(@tour + path, body) }
 pub fn Party.patch(self, path: Str, body: Str) -> Reply { @client.patch(@tour + path, body) }
 pub fn Party.delete(self, path: Str) -> Reply { @client.delete(@tour + path) }
+
+// A party to tour 1 whose row the test inserted, with its name as its token.
+pub fn old_party(id: Int, name: Str) -> Party {
+  Party { id, tour: "/tours/1", client: with_token(name, name) }
+}
 
 fn party_from(added: Reply, tour: Str, name: Str) -> Party {
   Party { id: added.int_at("id"), tour, client: with_token(name, added.text_at("token")) }

@@ -2,9 +2,7 @@ import keys
 import tasks
 import server/scenarios
 import server/test_db
-import ./database
-import ./main
-import ./scenes { Party, april_tour, open_tour, tour_on, with_server }
+import ./scenes { Party, april_tour, open_tour, tour_on, with_old_database, with_server }
 
 with scenarios, Keys, keys.KeyChecks = scenes.test_keys()
 
@@ -225,7 +223,6 @@ test "a new date and a new venue that are sent at once are both kept" {
 }
 
 test "a show from before moves were counted can move, with its reply" {
-  before = database.Migrations.steps[..21]  // up to new_venue_has_no_offers
   inserts: List<Sql> = [
     "insert into tour (name) values ('Spring')",
     "insert into party (tour_id, role, name) values (1, 'venue', 'Hall')",
@@ -233,7 +230,8 @@ test "a show from before moves were counted can move, with its reply" {
     "insert into offer values (1, 'sm58', 'SM58', 1)",
   ]
 
-  test_db.run(main.main, before, inserts: inserts, () => {
+  // The earlier schema also lacks the rule that a new venue has no offers.
+  with_old_database(lacks: each("add released", "add moves"), inserts: inserts, () => {
     engineer = scenes.appoint("/tours/1", "ann")
     expect engineer.move(1, "2035-04-02").status() == 200
     expect engineer.shows() == ["1 on 04-02 at Hall"]

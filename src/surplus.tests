@@ -1,10 +1,7 @@
 import keys
 import sql
 import server/scenarios
-import server/test_db
-import ./database
-import ./main
-import ./scenes { april_tour, need, with_server }
+import ./scenes { april_tour, need, with_old_database, with_server }
 
 with scenarios, Keys, keys.KeyChecks = scenes.test_keys()
 
@@ -111,7 +108,6 @@ test "an unanswered unit whose first day has come keeps that day too" {
 }
 
 test "a unit from before daily prices were recorded is released or left alone" {
-  before = database.Migrations.steps[..16]  // up to add_daily_prices
   inserts: List<Sql> = [
     "insert into tour (name) values ('Spring')",
     "insert into party (tour_id, role, name) values (1, 'firm', 'North')",
@@ -123,7 +119,7 @@ test "a unit from before daily prices were recorded is released or left alone" {
     "update rental_line set confirmed = 2",
   ]
 
-  test_db.run(main.main, before, inserts: inserts, () => {
+  with_old_database(lacks: "add day_cents", inserts: inserts, () => {
     tour = april_tour(2, 5, scenes.appoint("/tours/1", "ann"))
     tour.offer_each([2, 2, 1, 1, 2])
     expect tour.engineer.surplus()
