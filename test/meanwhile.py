@@ -7,70 +7,49 @@ import subprocess
 import threading
 import time
 
-from service import ADMIN, call, open_tour, running
+from service import running
+from tours import Tour, need
 
 TOTAL = 11000
 
 
-def need(model):
-    return {"label": model, "kind": "microphone", "quantity": 1, "model": model}
+class GapTour(Tour):
+    """The venue has the SM57 on April 1 to 20, and North is cheapest for the SM58.
 
-
-class Tour:
-    """Hall has the SM57 on April 1 to 20, and North is cheapest for the SM58. Ann added them all."""
+    Ann is the engineer who added them all. Bo is another, who outlasts her if she's shut out.
+    """
 
     def __init__(self):
-        self.path, self.ann, invite = open_tour()
-        self.bo = call(ADMIN, "POST", f"{self.path}/engineers", {"name": "Bo"})["token"]
-        self.hall, self.north, self.south = invite("venue"), invite("firm"), invite("firm")
-        self.club = invite("venue")
-        self.send_list("SM58", "SM57")
-        self.shows = [self.book(day) for day in range(1, 21)]
+        super().__init__()
+        self.bo, self.club = self.appoint("Bo"), self.invite("venue")
+        self.north, self.south = self.invite("firm"), self.invite("firm")
+        self.send_list([need("SM58"), need("SM57")])
+        self.shows = [self.book(f"2035-04-{day:02}") for day in range(1, 21)]
         for show in self.shows:
-            self.offer("SM57", 1, show)
-        self.quote(self.north, SM58=(1000, 500))
-        self.quote(self.south, SM58=(2000, 500))
+            self.venue.offer(show, {"SM57": 1})
+        self.north.quote({"SM58": (1000, 500)})
+        self.south.quote({"SM58": (2000, 500)})
 
-    def as_ann(self, method, path, body=None):
-        return call(self.ann, method, self.path + path, body)
-
-    def send_list(self, *models):
-        self.as_ann("PUT", "/list", {"needs": [need(model) for model in models]})
-
-    def book(self, day):
-        return self.as_ann("POST", "/shows", {"date": f"2035-04-{day:02}", "venue_id": self.hall["id"]})["id"]
+    def offer(self, model, quantity, day=1):
+        self.venue.offer(self.shows[day - 1], {model: quantity})
 
     def move(self, status=200, **to):
-        call(self.ann, "PATCH", f"{self.path}/shows/{self.shows[0]}", to, [status])
+        self.engineer.call("PATCH", f"/shows/{self.shows[0]}", to, [status])
 
     def move_away_and_back(self):
-        """The first show ends up where it was, but without Hall's offers."""
-        self.move(venue_id=self.club["id"])
-        self.move(venue_id=self.hall["id"])
+        """The first show ends up where it was, but without its offers."""
+        self.move(venue_id=self.club.id)
+        self.move(venue_id=self.venue.id)
 
-    def offer(self, model, quantity, show=None):
-        offers = [{"model": model, "quantity": quantity}]
-        call(self.hall["token"], "PATCH", f"{self.path}/shows/{show or self.shows[0]}/offers", {"offers": offers})
-
-    def quote(self, firm, **prices):
-        rates = [{"model": model, "handling_cents": handling, "day_cents": day}
-                 for model, (handling, day) in prices.items()]
-        call(firm["token"], "PUT", f"{self.path}/rates", {"rates": rates})
-
-    def shut_out_ann(self):
-        self.as_ann("DELETE", f"/parties/{self.as_ann('GET', '/parties')['parties'][0]['id']}/token")
-
-    def order(self, token):
-        return call(token, "POST", f"{self.path}/orders", {"total_cents": TOTAL}, [201, 409])
+    def order(self, engineer):
+        return engineer.order(TOTAL, [201, 409])
 
     def lines(self):
-        orders = call(self.bo, "GET", f"{self.path}/orders")["items"]
-        return [line for order in orders
-                for line in call(self.bo, "GET", f"{self.path}/orders/{order['id']}")["lines"]]
+        return self.bo.lines()
 
 
 def try_busy_tour():
-    tour, done = Tour(), threading.Event()
+    tour, done = GapTour(), threading.Event()
 
     def repeat(write):
         for turn in itertools.count():
@@ -79,8 +58,8 @@ def try_busy_tour():
                 return turn
 
     writes = [
-        lambda turn: tour.quote(tour.south, SM58=(2000 + turn, 500)),
-        lambda turn: tour.quote(tour.north, SM58=(1000, 500), D112=(turn, 500)),
+        lambda turn: tour.south.quote({"SM58": (2000 + turn, 500)}),
+        lambda turn: tour.north.quote({"SM58": (1000, 500), "D112": (turn, 500)}),
         lambda turn: tour.offer("SM57", 1 + turn % 2),
     ]
     refused = 0
@@ -88,11 +67,11 @@ def try_busy_tour():
         writers = [pool.submit(repeat, write) for write in writes]
         try:
             for _ in range(50):
-                placed = tour.order(tour.ann).get("orders", [])
+                placed = tour.order(tour.engineer).get("orders", [])
                 refused += not placed
                 for order in placed:
-                    [line] = tour.as_ann("GET", f"/orders/{order['id']}")["lines"]
-                    tour.as_ann("DELETE", f"/lines/{line['id']}")
+                    [line] = tour.engineer.call("GET", f"/orders/{order['id']}")["lines"]
+                    tour.cancel_line(line["id"])
         finally:
             done.set()
     print(f"{refused} of 50 orders were refused, beside {[writer.result() for writer in writers]} writes")
@@ -100,16 +79,16 @@ def try_busy_tour():
 
 
 def try_racing_moves():
-    tour = Tour()
+    tour = GapTour()
 
     def move(show, day):
-        reply = call(tour.ann, "PATCH", f"{tour.path}/shows/{show}", {"date": f"2035-05-{day:02}"}, [200, 409])
+        reply = tour.engineer.call("PATCH", f"/shows/{show}", {"date": f"2035-05-{day:02}"}, [200, 409])
         return reply.get("code", "moved")
 
     with concurrent.futures.ThreadPoolExecutor(len(tour.shows)) as pool:
         assert sorted(pool.map(move, tour.shows, itertools.repeat(31))) == ["date_taken"] * 19 + ["moved"]
         assert list(pool.map(move, tour.shows, itertools.count(1))) == ["moved"] * 20
-    assert [show["id"] for show in tour.as_ann("GET", "/shows")["shows"]] == tour.shows
+    assert [show["id"] for show in tour.engineer.call("GET", "/shows")["shows"]] == tour.shows
 
 
 PSQL = ["psql", "-qAtX", "-v", "ON_ERROR_STOP=1", os.environ["DATABASE_URL"]]
@@ -151,71 +130,71 @@ def order_during(tour, lock, change):
 
 
 NOT_MOVES = {
-    "a show's own date and venue": lambda tour: tour.move(date="2035-04-01", venue_id=tour.hall["id"]),
-    "a move that's refused": lambda tour: tour.move(409, date="2035-04-02", venue_id=tour.club["id"]),
+    "a show's own date and venue": lambda tour: tour.move(date="2035-04-01", venue_id=tour.venue.id),
+    "a move that's refused": lambda tour: tour.move(409, date="2035-04-02", venue_id=tour.club.id),
 }
 HARMLESS = {
     "an offer that fills the gap": lambda tour: tour.offer("SM58", 1),
     "a withdrawal": lambda tour: tour.offer("SM57", 0),
-    "a rival's cheaper rate": lambda tour: tour.quote(tour.south, SM58=(1, 1)),
-    "a rival that's shut out": lambda tour: tour.as_ann("DELETE", f"/parties/{tour.south['id']}/token"),
-    "the firm's other rates": lambda tour: tour.quote(tour.north, SM58=(1000, 500), SM57=(1, 1), D112=(1, 1)),
-    "the firm's new spelling": lambda tour: tour.quote(tour.north, sm58=(1000, 500)),
-    "the firm's new token": lambda tour: tour.as_ann("POST", f"/parties/{tour.north['id']}/token"),
-    "the same list again": lambda tour: tour.send_list("SM58", "SM57"),
+    "a rival's cheaper rate": lambda tour: tour.south.quote({"SM58": (1, 1)}),
+    "a rival that's shut out": lambda tour: tour.shut_out(tour.south),
+    "the firm's other rates": lambda tour: tour.north.quote({"SM58": (1000, 500), "SM57": (1, 1), "D112": (1, 1)}),
+    "the firm's new spelling": lambda tour: tour.north.quote({"sm58": (1000, 500)}),
+    "the firm's new token": lambda tour: tour.engineer.call("POST", f"/parties/{tour.north.id}/token"),
+    "the same list again": lambda tour: tour.send_list([need("SM58"), need("SM57")]),
 }
 OF_THE_FIRM = {
-    "a higher price": lambda tour: tour.quote(tour.north, SM58=(1000, 600)),
-    "lower handling": lambda tour: tour.quote(tour.north, SM58=(900, 500)),
-    "a rate that goes": lambda tour: tour.quote(tour.north),
-    "the firm is shut out": lambda tour: tour.as_ann("DELETE", f"/parties/{tour.north['id']}/token"),
-    "its token's issuer is shut out": Tour.shut_out_ann,
+    "a higher price": lambda tour: tour.north.quote({"SM58": (1000, 600)}),
+    "lower handling": lambda tour: tour.north.quote({"SM58": (900, 500)}),
+    "a rate that goes": lambda tour: tour.north.quote({}),
+    "the firm is shut out": lambda tour: tour.shut_out(tour.north),
+    "its token's issuer is shut out": lambda tour: tour.shut_out(tour.engineer),
 }
 OF_THE_TOUR = {
-    "a new list": lambda tour: tour.send_list("SM57", "SM58"),
-    "a new show": lambda tour: tour.book(25),
-    "a show that's removed": lambda tour: tour.as_ann("DELETE", f"/shows/{tour.shows[5]}"),
+    "a new list": lambda tour: tour.send_list([need("SM57"), need("SM58")]),
+    "a new show": lambda tour: tour.book("2035-04-25"),
+    "a show that's removed": lambda tour: tour.engineer.call("DELETE", f"/shows/{tour.shows[5]}"),
     "a show's new date": lambda tour: tour.move(date="2035-03-31"),
-    "a show's new venue": lambda tour: tour.move(venue_id=tour.club["id"]),
-    "a show that's moved away and back": Tour.move_away_and_back,
+    "a show's new venue": lambda tour: tour.move(venue_id=tour.club.id),
+    "a show that's moved away and back": GapTour.move_away_and_back,
 }
 
 
 def try_changes(changes, locks, expected):
     for (name, change), lock in itertools.product(changes.items(), locks):
-        tour = Tour()
+        tour = GapTour()
         outcome = order_during(tour, lock, change), [line["unit_cents"] for line in tour.lines()]
         assert outcome == expected, f"{name}, with `{lock}`: {outcome}"
 
 
 def try_line_changes():
-    """South has a line for the SM57 that Hall withdrew, and it's refused or canceled meanwhile."""
+    """South has a line for the SM57 that the venue withdrew, and it's refused or canceled meanwhile."""
     for is_refused in [True, False]:
-        tour = Tour()
+        tour = GapTour()
         tour.offer("SM57", 0)
-        tour.quote(tour.south, SM57=(1000, 500))
-        tour.as_ann("POST", "/orders", {"total_cents": TOTAL + 1500})
-        lines = {line["model"]: f"/lines/{line['id']}" for line in tour.lines()}
-        tour.as_ann("DELETE", lines["SM58"])
+        tour.south.quote({"SM57": (1000, 500)})
+        tour.engineer.order(TOTAL + 1500)
+        lines = {line["model"]: line["id"] for line in tour.lines()}
+        tour.cancel_line(lines["SM58"])
 
         def change(tour):
             if is_refused:
-                call(tour.south["token"], "PUT", f"{tour.path}{lines['SM57']}/answer", {"confirmed": 0})
+                tour.south.answer(lines["SM57"], 0)
             else:
-                tour.as_ann("DELETE", lines["SM57"])
+                tour.cancel_line(lines["SM57"])
 
         assert order_during(tour, BEFORE_SAVING, change) == "plan_changed" and len(tour.lines()) == 2
 
 
-class SpareTour(Tour):
-    """North confirmed two SM58s on line 0, and an SM57 on line 1. Then Hall had one of each on April 1."""
+class SpareTour(GapTour):
+    """North confirmed two SM58s on line 0, and an SM57 on line 1. The venue then had one of each on April 1."""
 
     def __init__(self):
         super().__init__()
-        self.quote(self.north, SM58=(1000, 500), SM57=(1000, 500))
-        self.as_ann("PUT", "/list", {"needs": [{**need("SM58"), "quantity": 2}, need("SM57")]})
+        self.north.quote({"SM58": (1000, 500), "SM57": (1000, 500)})
+        self.send_list([need("SM58", 2), need("SM57")])
         self.offer("SM57", 0)
-        self.as_ann("POST", "/orders", {"total_cents": 2 * TOTAL + 1500})
+        self.engineer.order(2 * TOTAL + 1500)
         by_model = {line["model"]: line["id"] for line in self.lines()}
         self.ids = [by_model["SM58"], by_model["SM57"]]
         self.answer(0, 2)
@@ -224,15 +203,15 @@ class SpareTour(Tour):
         self.offer("SM57", 1)
 
     def answer(self, line, confirmed):
-        call(self.north["token"], "PUT", f"{self.path}/lines/{self.ids[line]}/answer", {"confirmed": confirmed})
+        self.north.answer(self.ids[line], confirmed)
 
-    def release(self, token, line=1):
+    def release(self, engineer, line=1):
         choice = {"saving_cents": [500, 1500][line], "line_ids": [self.ids[line]]}
-        return call(token, "POST", f"{self.path}/releases", choice, [200, 409])
+        return engineer.call("POST", "/releases", choice, [200, 409])
 
     def order_what_is_withdrawn(self):
-        self.offer("SM57", 0, self.shows[1])
-        self.as_ann("POST", "/orders", {"total_cents": 1500})
+        self.offer("SM57", 0, day=2)
+        self.engineer.order(1500)
 
     def released(self):
         return sum(line["released"] for line in self.lines())
@@ -251,15 +230,15 @@ RELEASE_GATE = """
 """
 HARMLESS_TO_A_RELEASE = {
     "a withdrawal": lambda tour: tour.offer("SM57", 0),
-    "a new price": lambda tour: tour.quote(tour.north, SM57=(1, 1)),
+    "a new price": lambda tour: tour.north.quote({"SM57": (1, 1)}),
     "the same answer again": lambda tour: tour.answer(0, 2),
     "the same answer to this line": lambda tour: tour.answer(1, 1),
-    "the same list again": lambda tour: tour.as_ann("PUT", "/list", tour.as_ann("GET", "/list")),
-    "the firm is shut out": lambda tour: tour.as_ann("DELETE", f"/parties/{tour.north['id']}/token"),
+    "the same list again": lambda tour: tour.send_list(tour.engineer.call("GET", "/list")["needs"]),
+    "the firm is shut out": lambda tour: tour.shut_out(tour.north),
 }
 OF_THE_LINES = {
     "a lower answer to another line": lambda tour: tour.answer(0, 1),
-    "another line is canceled": lambda tour: tour.as_ann("DELETE", f"/lines/{tour.ids[0]}"),
+    "another line is canceled": lambda tour: tour.cancel_line(tour.ids[0]),
     "a new order": SpareTour.order_what_is_withdrawn,
 }
 
@@ -275,8 +254,8 @@ def try_answer_to_a_line_being_released():
     """A release locks each line as it cuts it. This one has checked both, and waits for the first."""
     tour = SpareTour()
 
-    def release(token):
-        return call(token, "POST", f"{tour.path}/releases", {"saving_cents": 2000}, [200, 409])
+    def release(engineer):
+        return engineer.call("POST", "/releases", {"saving_cents": 2000}, [200, 409])
 
     lock = f"do 'begin perform from rental_line where id = {tour.ids[0]} for update; end'"
     reply = send_during(tour, release, lock, lambda tour: tour.answer(1, 0))
@@ -286,12 +265,12 @@ def try_answer_to_a_line_being_released():
 def try_release_during_order():
     """The order's plan counted on a day that's given back before it's saved."""
     tour = SpareTour()
-    tour.offer("SM57", 0, tour.shows[1])
+    tour.offer("SM57", 0, day=2)
 
-    def order(token):
-        return call(token, "POST", f"{tour.path}/orders", {"total_cents": 1500}, [201, 409])
+    def order(engineer):
+        return engineer.order(1500, [201, 409])
 
-    reply = send_during(tour, order, WHILE_SAVING, lambda tour: tour.release(tour.ann, 0)["lines"])
+    reply = send_during(tour, order, WHILE_SAVING, lambda tour: tour.release(tour.engineer, 0)["lines"])
     assert reply.get("code") == "plan_changed" and len(tour.lines()) == 2
 
 
@@ -324,7 +303,7 @@ def try_undisturbed_releases():
         other = SpareTour()
         failures += failures_beside(f"on another tour, {name}", lambda _: write(other))
     other = SpareTour()
-    failures += failures_beside("another tour's release", lambda _: other.release(other.ann)["lines"], 1)
+    failures += failures_beside("another tour's release", lambda _: other.release(other.engineer)["lines"], 1)
     failures += failures_beside("a whole new tour", lambda _: SpareTour())
     for name, write in (HARMLESS_TO_A_RELEASE | NOT_MOVES).items():
         failures += failures_beside(name, write)

@@ -2,7 +2,8 @@
 """Orders as many lines as a tour can have from the built server, and gives them all back."""
 import datetime
 
-from service import call, give_back_all, open_tour, running, timed
+from service import running
+from tours import Tour, days_after, need
 
 NEEDS, SHOWS, MOST_LINES = 100, 300, 50_000
 
@@ -12,37 +13,35 @@ def wide_model(number):
     return str(number).ljust(100, "\N{MUSICAL SYMBOL EIGHTH NOTE}")
 
 
+def needs_for(numbers):
+    return [need(wide_model(at), label=f"need {at}", kind="monitor") for at in numbers]
+
+
 def try_most_lines():
     """Every need is rented for every night, and then again after the list has changed."""
-    tour, engineer, invite = open_tour()
-    venue, firm = invite("venue"), invite("firm")["token"]
+    tour = Tour()
+    engineer, firm = tour.engineer, tour.invite("firm")
     for at in range(SHOWS):
-        day = datetime.date.today() + datetime.timedelta(days=1 + at)
-        call(engineer, "POST", f"{tour}/shows", {"date": str(day), "venue_id": venue["id"]})
-    rates = [{"model": wide_model(number), "handling_cents": 1, "day_cents": 0} for number in range(2 * NEEDS)]
-    call(firm, "PUT", f"{tour}/rates", {"rates": rates})
-
-    def send_list(numbers):
-        needs = [{"label": f"need {at}", "kind": "monitor", "quantity": 1, "model": wide_model(at)} for at in numbers]
-        call(engineer, "PUT", f"{tour}/list", {"needs": needs})
+        tour.book(days_after(datetime.date.today(), 1 + at))
+    firm.quote({wide_model(number): (1, 0) for number in range(2 * NEEDS)})
 
     choice = {"approach": "single_nights", "total_cents": NEEDS * SHOWS}
-    send_list(range(NEEDS))
-    order = timed(engineer, "POST", f"{tour}/orders", choice)["orders"][0]["id"]
-    assert len(timed(firm, "GET", f"{tour}/orders/{order}")["lines"]) == NEEDS * SHOWS
-    timed(engineer, "GET", f"{tour}/gaps")
+    tour.send_list(needs_for(range(NEEDS)))
+    order = engineer.timed("POST", "/orders", choice)["orders"][0]["id"]
+    assert len(firm.timed("GET", f"/orders/{order}")["lines"]) == NEEDS * SHOWS
+    engineer.timed("GET", "/gaps")
 
-    send_list(range(NEEDS, 2 * NEEDS))
-    assert call(engineer, "POST", f"{tour}/orders", choice, [409])["code"] == "too_many_lines"
+    tour.send_list(needs_for(range(NEEDS, 2 * NEEDS)))
+    assert engineer.call("POST", "/orders", choice, [409])["code"] == "too_many_lines"
 
     # This leaves no room for one more need. Then some lines are no longer listed, and then none is.
     extra = (MOST_LINES - NEEDS * SHOWS) // SHOWS
-    send_list(range(NEEDS, NEEDS + extra))
-    call(engineer, "POST", f"{tour}/orders", {**choice, "total_cents": extra * SHOWS})
-    send_list(range(extra, NEEDS + extra))
-    timed(engineer, "GET", f"{tour}/surplus")
-    send_list([])
-    assert len(give_back_all(tour, engineer)["lines"]) == (NEEDS + extra) * SHOWS
+    tour.send_list(needs_for(range(NEEDS, NEEDS + extra)))
+    engineer.call("POST", "/orders", {**choice, "total_cents": extra * SHOWS})
+    tour.send_list(needs_for(range(extra, NEEDS + extra)))
+    engineer.timed("GET", "/surplus")
+    tour.send_list([])
+    assert len(tour.give_back_all()["lines"]) == (NEEDS + extra) * SHOWS
 
 
 with running():

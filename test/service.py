@@ -8,9 +8,10 @@ import urllib.error
 import urllib.request
 
 ADMIN = "an-admin-token-for-this-script"
+OK = (200, 201, 204)
 
 
-def call(token, method, path, body=None, status=(200, 201, 204), key=None):
+def call(token, method, path, body=None, status=OK, key=None):
     request = urllib.request.Request(
         os.environ["URL"] + path,
         method=method,
@@ -33,26 +34,6 @@ def timed(token, method, path, body=None, key=None):
     reply = call(token, method, path, body, key=key)
     print(f"{time.monotonic() - began:5.2f} s  {method} {path}", flush=True)
     return reply
-
-
-def give_back_all(tour, engineer):
-    gaps = call(engineer, "GET", f"{tour}/gaps")
-    surplus = timed(engineer, "GET", f"{tour}/surplus")
-    print(f"         {len(surplus['lines'])} lines", flush=True)
-    assert timed(engineer, "POST", f"{tour}/releases", {"saving_cents": surplus["saving_cents"]}) == surplus
-    assert timed(engineer, "GET", f"{tour}/surplus")["lines"] == []
-    assert timed(engineer, "GET", f"{tour}/gaps") == gaps
-    return surplus
-
-
-def open_tour():
-    tour = f"/tours/{call(ADMIN, 'POST', '/tours', {'name': 'Long'})['id']}"
-    engineer = call(ADMIN, "POST", f"{tour}/engineers", {"name": "Ann"})["token"]
-
-    def invite(role):
-        return call(engineer, "POST", f"{tour}/parties", {"name": role, "role": role})
-
-    return tour, engineer, invite
 
 
 def wait_until_up():
