@@ -2,11 +2,9 @@
 """Orders and releases while others write. Holding one up takes a real lock, which a scene can't keep."""
 import concurrent.futures
 import itertools
-import os
-import subprocess
 import threading
-import time
 
+from pauses import BEFORE_ORDERING, BEFORE_RELEASING, WHILE_ORDERING, WHILE_RELEASING, at_line
 from service import running
 from tours import Tour, need
 
@@ -91,42 +89,14 @@ def try_racing_moves():
     assert [show["id"] for show in tour.engineer.call("GET", "/shows")["shows"]] == tour.shows
 
 
-PSQL = ["psql", "-qAtX", "-v", "ON_ERROR_STOP=1", os.environ["DATABASE_URL"]]
-
-# An order that waits for the first lock starts its transaction again, as if it hadn't begun. One
-# that waits for the second has made its checks, and goes on.
-BEFORE_SAVING = "do 'begin perform pg_advisory_xact_lock(0); end'"
-WHILE_SAVING = "lock table rental_order in share mode"
-GATE = """
-    create function gate() returns trigger language plpgsql as $$ begin
-      if pg_try_advisory_xact_lock_shared(0) then return new; end if;
-      perform pg_advisory_xact_lock_shared(0);
-      raise serialization_failure;
-    end $$;
-    create trigger gate before insert on rental_order for each row execute function gate()
-"""
+def send_during(tour, send, pause, change):
+    """Bo's request is worked out, and then waits until the change has been answered."""
+    reply, _ = pause.run(lambda: send(tour.bo), lambda: change(tour))
+    return reply
 
 
-def send_during(tour, send, lock, change):
-    """Bo's request is worked out, and then waits for the lock until the change has been answered."""
-    with (concurrent.futures.ThreadPoolExecutor() as pool,
-          subprocess.Popen(PSQL, stdin=subprocess.PIPE, stdout=subprocess.PIPE, text=True) as psql):
-        def ask(sql):
-            print(sql, file=psql.stdin, flush=True)
-            return psql.stdout.readline().strip()
-
-        assert ask(f"begin; {lock}; select 'held';") == "held"
-        reply = pool.submit(send, tour.bo)
-        while ask("select count(*) from pg_locks where pg_backend_pid() = any(pg_blocking_pids(pid));") == "0":
-            assert not reply.done(), reply.result()
-            time.sleep(0.01)
-        change(tour)
-        assert ask("commit; select 'released';") == "released"
-    return reply.result()
-
-
-def order_during(tour, lock, change):
-    return send_during(tour, tour.order, lock, change).get("code", "placed")
+def order_during(tour, pause, change):
+    return send_during(tour, tour.order, pause, change).get("code", "placed")
 
 
 NOT_MOVES = {
@@ -160,11 +130,11 @@ OF_THE_TOUR = {
 }
 
 
-def try_changes(changes, locks, expected):
-    for (name, change), lock in itertools.product(changes.items(), locks):
+def try_orders(changes, pauses, expected):
+    for (name, change), pause in itertools.product(changes.items(), pauses):
         tour = GapTour()
-        outcome = order_during(tour, lock, change), [line["unit_cents"] for line in tour.lines()]
-        assert outcome == expected, f"{name}, with `{lock}`: {outcome}"
+        outcome = order_during(tour, pause, change), [line["unit_cents"] for line in tour.lines()]
+        assert outcome == expected, f"{name}, {pause.name}: {outcome}"
 
 
 def try_line_changes():
@@ -183,7 +153,7 @@ def try_line_changes():
             else:
                 tour.cancel_line(lines["SM57"])
 
-        assert order_during(tour, BEFORE_SAVING, change) == "plan_changed" and len(tour.lines()) == 2
+        assert order_during(tour, BEFORE_ORDERING, change) == "plan_changed" and len(tour.lines()) == 2
 
 
 class SpareTour(GapTour):
@@ -217,17 +187,6 @@ class SpareTour(GapTour):
         return sum(line["released"] for line in self.lines())
 
 
-# A release that waits for this lock has made its checks, and goes on.
-WHILE_RELEASING = "do 'begin perform pg_advisory_xact_lock(1); end'"
-RELEASE_GATE = """
-    create function pause() returns trigger language plpgsql as $$ begin
-      perform pg_advisory_xact_lock_shared(1);
-      return new;
-    end $$;
-    drop trigger gate on rental_order;
-    create trigger gate before update of released on rental_line execute function gate();
-    create trigger pause before update of released on rental_line execute function pause()
-"""
 HARMLESS_TO_A_RELEASE = {
     "a withdrawal": lambda tour: tour.offer("SM57", 0),
     "a new price": lambda tour: tour.north.quote({"SM57": (1, 1)}),
@@ -244,10 +203,10 @@ OF_THE_LINES = {
 
 
 def try_releases(changes, expected):
-    for (name, change), lock in itertools.product(changes.items(), [BEFORE_SAVING, WHILE_RELEASING]):
+    for (name, change), pause in itertools.product(changes.items(), [BEFORE_RELEASING, WHILE_RELEASING]):
         tour = SpareTour()
-        outcome = send_during(tour, tour.release, lock, change).get("code", "released"), tour.released()
-        assert outcome == expected, f"{name}, with `{lock}`: {outcome}"
+        outcome = send_during(tour, tour.release, pause, change).get("code", "released"), tour.released()
+        assert outcome == expected, f"{name}, {pause.name}: {outcome}"
 
 
 def try_answer_to_a_line_being_released():
@@ -257,8 +216,7 @@ def try_answer_to_a_line_being_released():
     def release(engineer):
         return engineer.call("POST", "/releases", {"saving_cents": 2000}, [200, 409])
 
-    lock = f"do 'begin perform from rental_line where id = {tour.ids[0]} for update; end'"
-    reply = send_during(tour, release, lock, lambda tour: tour.answer(1, 0))
+    reply = send_during(tour, release, at_line(tour.ids[0]), lambda tour: tour.answer(1, 0))
     assert reply.get("code") == "surplus_changed" and tour.released() == 0
 
 
@@ -270,30 +228,15 @@ def try_release_during_order():
     def order(engineer):
         return engineer.order(1500, [201, 409])
 
-    reply = send_during(tour, order, WHILE_SAVING, lambda tour: tour.release(tour.engineer, 0)["lines"])
+    reply = send_during(tour, order, WHILE_ORDERING, lambda tour: tour.release(tour.engineer, 0)["lines"])
     assert reply.get("code") == "plan_changed" and len(tour.lines()) == 2
-
-
-# From here on, only the first statement that cuts lines waits for the lock. A rollback doesn't undo the count.
-COUNT_CUTS = """
-    create sequence cuts;
-    create or replace function pause() returns trigger language plpgsql as $$ begin
-      if nextval('cuts') = 1 then perform pg_advisory_xact_lock_shared(1); end if;
-      return new;
-    end $$
-"""
-
-
-def run_sql(statement):
-    return subprocess.run([*PSQL, "-c", statement], check=True, stdout=subprocess.PIPE, text=True).stdout.strip()
 
 
 def failures_beside(name, write, other_cuts=0):
     """Whatever makes a small release start again could do so at every try of a long one."""
     tour = SpareTour()
-    run_sql("alter sequence cuts restart")
-    reply = send_during(tour, tour.release, WHILE_RELEASING, write)
-    outcome = reply.get("code", "released"), int(run_sql("select last_value from cuts")) - other_cuts
+    reply, cuts = WHILE_RELEASING.run(lambda: tour.release(tour.bo), lambda: write(tour))
+    outcome = reply.get("code", "released"), cuts - other_cuts
     return [] if outcome == ("released", 1) else [f"{name}: {outcome}"]
 
 
@@ -313,15 +256,12 @@ def try_undisturbed_releases():
 with running():
     try_busy_tour()
     try_racing_moves()
-    run_sql(GATE)
-    try_changes(HARMLESS | NOT_MOVES, [BEFORE_SAVING, WHILE_SAVING], ("placed", [TOTAL]))
-    try_changes(OF_THE_FIRM, [BEFORE_SAVING, WHILE_SAVING], ("plan_changed", []))
-    try_changes(OF_THE_TOUR, [BEFORE_SAVING], ("plan_changed", []))
+    try_orders(HARMLESS | NOT_MOVES, [BEFORE_ORDERING, WHILE_ORDERING], ("placed", [TOTAL]))
+    try_orders(OF_THE_FIRM, [BEFORE_ORDERING, WHILE_ORDERING], ("plan_changed", []))
+    try_orders(OF_THE_TOUR, [BEFORE_ORDERING], ("plan_changed", []))
     try_line_changes()
-    run_sql(RELEASE_GATE)
     try_releases(HARMLESS_TO_A_RELEASE | NOT_MOVES, ("released", 1))
     try_releases(OF_THE_TOUR | OF_THE_LINES, ("surplus_changed", 0))
     try_answer_to_a_line_being_released()
     try_release_during_order()
-    run_sql(COUNT_CUTS)
     try_undisturbed_releases()
