@@ -232,6 +232,47 @@ def try_release_during_order():
     assert reply.get("code") == "plan_changed" and len(tour.lines()) == 2
 
 
+class UnlistedTour(SpareTour):
+    """The SM58 is off the list, though its line stands, and the SM57 has a gap on April 2."""
+
+    def __init__(self):
+        super().__init__()
+        self.send_list([need("SM57")])
+        self.offer("SM57", 0, day=2)
+
+    def order(self, engineer):
+        return engineer.order(1500, [201, 409])
+
+    def replace_line(self):
+        """Line 1 is canceled, and a line just like it is ordered and confirmed."""
+        self.cancel_line(self.ids[1])
+        self.offer("SM57", 0)
+        self.offer("SM57", 1, day=2)
+        self.engineer.order(1500)
+        self.north.answer(self.lines()[-1]["id"], 1)
+
+    def release_unlisted(self, engineer):
+        return engineer.call("POST", "/releases", {"saving_cents": 2 * TOTAL, "line_ids": self.ids[:1]}, [200, 409])
+
+
+# Each has a release of a line that it leaves alone, since it would otherwise wait for that release.
+OUTSIDE_THE_PLAN = {
+    "a show that's past": (lambda tour: tour.book("2020-04-01"), UnlistedTour.release),
+    "a lower answer for a model that isn't listed": (lambda tour: tour.answer(0, 1), UnlistedTour.release),
+    "a line that's replaced by its like": (UnlistedTour.replace_line, UnlistedTour.release_unlisted),
+}
+
+
+def try_changes_outside_the_plan():
+    """They don't refuse an order, but they do refuse a release."""
+    for name, (change, release) in OUTSIDE_THE_PLAN.items():
+        tour = UnlistedTour()
+        assert order_during(tour, BEFORE_ORDERING, change) == "placed", name
+        tour = UnlistedTour()
+        reply = send_during(tour, lambda engineer: release(tour, engineer), BEFORE_RELEASING, change)
+        assert reply.get("code") == "surplus_changed", name
+
+
 def failures_beside(name, write, other_cuts=0):
     """Whatever makes a small release start again could do so at every try of a long one."""
     tour = SpareTour()
@@ -264,4 +305,5 @@ with running():
     try_releases(OF_THE_TOUR | OF_THE_LINES, ("surplus_changed", 0))
     try_answer_to_a_line_being_released()
     try_release_during_order()
+    try_changes_outside_the_plan()
     try_undisturbed_releases()

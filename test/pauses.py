@@ -13,7 +13,7 @@ PSQL = ["psql", "-qAtX", "-v", "ON_ERROR_STOP=1", os.environ["DATABASE_URL"]]
 
 @dataclasses.dataclass
 class Pause:
-    """`lock` is held while the request waits. If there's an `event`, a trigger runs `action` before it."""
+    """`lock` is held while the request waits. A trigger runs `action` before the first `event`, if any."""
 
     name: str
     lock: str = "perform pg_advisory_xact_lock(0)"
@@ -47,19 +47,17 @@ class Pause:
         if self.event:
             statements += [
                 f"""create function pause.act() returns trigger language plpgsql as $$
-                    declare number bigint = nextval('pause.events');
-                    begin {self.action}; return new; end $$""",
+                    begin
+                      if nextval('pause.events') = 1 then {self.action}; end if;
+                      return new;
+                    end $$""",
                 f"create trigger pause before {self.event} execute function pause.act()",
             ]
         return "; ".join(statements)
 
 
-START_AGAIN = """
-    if not pg_try_advisory_xact_lock_shared(0) then
-      perform pg_advisory_xact_lock_shared(0);
-      raise serialization_failure;
-    end if"""
-WAIT_THE_FIRST_TIME = "if number = 1 then perform pg_advisory_xact_lock_shared(0); end if"
+WAIT = "perform pg_advisory_xact_lock_shared(0)"
+START_AGAIN = f"{WAIT}; raise serialization_failure"
 ORDERING, CUTTING_LINES = "insert on rental_order", "update of released on rental_line"
 
 # After one of these, the request starts its transaction again, as if it hadn't begun.
@@ -68,7 +66,7 @@ BEFORE_RELEASING = Pause("before releasing", event=CUTTING_LINES, action=START_A
 
 # At one of these, the request has made its first checks, and goes on afterward.
 WHILE_ORDERING = Pause("while ordering", lock="lock table rental_order in share mode")
-WHILE_RELEASING = Pause("while releasing", event=CUTTING_LINES, action=WAIT_THE_FIRST_TIME)
+WHILE_RELEASING = Pause("while releasing", event=CUTTING_LINES, action=WAIT)
 
 
 def at_line(line):
