@@ -10,25 +10,33 @@ import ./access { Bearer, Member }
 import ./catalog { Catalog }
 import ./parts { Part }
 import ./stock { Rental }
-import ./trimming { Cut, Holding }
+import ./trimming { Cut }
 
 pub fn add_routes(edit router: http.Router<Bearer>) {
   router.change("PUT /tours/:tour/lines/:id/answer", answer)
   router.change("DELETE /tours/:tour/lines/:id", cancel)
 }
 
-// The columns that say which units a line has.
-data Terms is Row {
+// Every read of a line goes through this. A client is shown it as a Line, and the gaps, the plan
+// and the surplus count it as a Rental.
+data StoredLine is Row {
+  id: Int,
+  model: Text,
   first_day: Date,
   last_day: Date,
   quantity: Size,
   unit_cents: Int,
+  day_cents: Int?,
   confirmed: Size?,
+  is_canceled: Bool,
+  released: Int,
   kept_parts: json.AsText<List<Part>>?,
 }
 
 // The kept parts are stored longest first, so a short or lowered answer keeps the longest units.
-fn Terms.parts(self) -> List<Part> {
+fn StoredLine.parts(self) -> List<Part> {
+  if @is_canceled { return [] }
+
   units = @confirmed else @quantity
   if @kept_parts is some(kept) { return parts.first_units(kept.value, units) }
 
@@ -41,8 +49,6 @@ fn Terms.parts(self) -> List<Part> {
 
   parts.first_units([whole], units)
 }
-
-data StoredLine is Row { id: Int, model: Text, terms: Terms, is_canceled: Bool, released: Int }
 
 // `confirmed` is how many units the firm has promised, and is null until it answers. The dates and
 // `unit_cents` stay as they were ordered, and `parts` has what's left of them.
@@ -67,14 +73,14 @@ fn StoredLine.line(self) -> Line {
   Line {
     id: @id,
     model: @model,
-    first_day: @terms.first_day,
-    last_day: @terms.last_day,
-    quantity: @terms.quantity,
-    unit_cents: @terms.unit_cents,
-    confirmed: @terms.confirmed,
+    first_day: @first_day,
+    last_day: @last_day,
+    quantity: @quantity,
+    unit_cents: @unit_cents,
+    confirmed: @confirmed,
     is_canceled: @is_canceled,
     released: @released,
-    parts: if @is_canceled { [] } else { @terms.parts() },
+    parts: @parts(),
   }
 }
 
@@ -158,51 +164,41 @@ pub fn read_lines(member: Member, edit tx: Tx, order_id: Int) -> List<Line> {
   stored.map(each => each.line())
 }
 
-data StoredRental is Row { firm_id: Int, model_key: Text, terms: Terms }
-
-// Returns the tour's lines for the catalog's models, apart from those that were canceled.
-pub fn read_rentals(member: Member, edit tx: Tx, catalog: Catalog) -> List<Rental> {
-  stored = tx.all<StoredRental>("""
-    select firm_id, model_key, first_day, last_day, quantity, unit_cents, confirmed, kept_parts
-    from {member.lines()} join {member.orders()} on rental_order.id = rental_line.order_id
-    where not is_canceled order by rental_line.id
-    """)
-
-  stored.filter_map(line => Rental {
-    firm_id: line.firm_id,
-    model: try catalog.find(line.model_key),
-    first_day: line.terms.first_day,
-    last_day: line.terms.last_day,
-    quantity: line.terms.quantity,
-    confirmed: line.terms.confirmed,
-    parts: line.terms.parts(),
-  })
+fn StoredLine.rental(self, firm_id: Int, model: Size?) -> Rental {
+  Rental {
+    line_id: @id,
+    firm_id,
+    name: @model,
+    model,
+    first_day: @first_day,
+    last_day: @last_day,
+    quantity: @quantity,
+    confirmed: @confirmed,
+    day_cents: @day_cents,
+    parts: @parts(),
+  }
 }
 
-data StoredHolding is Row {
-  id: Int,
-  firm_id: Int,
-  model_key: Text,
-  model: Text,
-  day_cents: Int?,
-  terms: Terms,
-}
+// A line whose model has left the list fills no need, but can still be given back.
+pub type Models = listed | all
 
-// Returns the tour's lines for every model, listed or not, apart from those that were canceled.
-pub fn read_holdings(member: Member, edit tx: Tx, catalog: Catalog) -> List<Holding> {
-  stored = tx.all<StoredHolding>("""
+data KeyedLine is Row { firm_id: Int, model_key: Text, line: StoredLine }
+
+// Returns the tour's lines for those models, oldest first, apart from any that were canceled.
+pub fn read_rentals(member: Member, edit tx: Tx, catalog: Catalog, models: Models) -> List<Rental> {
+  stored = tx.all<KeyedLine>("""
     select rental_line.*, firm_id
     from {member.lines()} join {member.orders()} on rental_order.id = rental_line.order_id
-    where not is_canceled order by rental_line.id
+    where not is_canceled
     """)
 
-  stored.map(line => Holding {
-    line_id: line.id,
-    firm_id: line.firm_id,
-    name: line.model,
-    model: catalog.find(line.model_key),
-    is_answered: line.terms.confirmed is not none,
-    day_cents: line.day_cents,
-    parts: line.terms.parts(),
-  })
+  var rentals = List<Rental>()
+  for each in stored {
+    model = catalog.find(each.model_key)
+    if model is not none or models is :all { rentals.push(each.line.rental(each.firm_id, model)) }
+  }
+
+  // Postgres takes longer to sort so many wide rows.
+  rentals.sort_by_int(rental => rental.line_id)
+  rentals
 }

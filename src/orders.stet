@@ -58,8 +58,13 @@ fn Draft.basis(self) -> Basis {
     rates: @ordered_rates(),
     list: supplies.list,
     shows: supplies.shows,
-    rentals: supplies.rentals,
+    rentals: supplies.rentals.map(rental => as_planned_with(rental)),
   }
+}
+
+// Leaves out what a plan doesn't use, so a line that's replaced by its like isn't a change.
+fn as_planned_with(rental: Rental) -> Rental {
+  Rental { ..rental, line_id: 0, name: "", day_cents: none }
 }
 
 fn Draft.ordered_rates(self) -> List<CurrentRate> {
@@ -86,7 +91,8 @@ fn read_basis(member: Member, edit tx: Tx, outlook: Outlook, ordered: [CurrentRa
     rates: rates.read_again(member, edit tx, ordered),
     list: needs.read_list(member, edit tx),
     shows: shows.read_from(member, edit tx, outlook.today),
-    rentals: lines.read_rentals(member, edit tx, outlook.supplies.catalog),
+    rentals: lines.read_rentals(member, edit tx, outlook.supplies.catalog, :listed)
+      .map(rental => as_planned_with(rental)),
   }
 }
 

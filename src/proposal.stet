@@ -209,7 +209,7 @@ fn all_open(stops: [Stop]) -> List<Availability> { List.filled(stops.size, Avail
 fn nights_not_refused(rentals: [Rental], stops: [Stop]) -> Map<(Int, Size), List<Availability>> {
   claim every key, nights in result { are_unrefused(nights, rentals, key.0, key.1, stops) }
   claim every rental in rentals {
-    if rental.is_refused() { result.has((rental.firm_id, rental.model)) }
+    if rental.is_refused() and rental.model is some(model) { result.has((rental.firm_id, model)) }
   }
 
   var available = Map<(Int, Size), List<Availability>>()
@@ -219,11 +219,12 @@ fn nights_not_refused(rentals: [Rental], stops: [Stop]) -> Map<(Int, Size), List
     }
 
     invariant every each in rentals[..done] {
-      if each.is_refused() { available.has((each.firm_id, each.model)) }
+      if each.is_refused() and each.model is some(model) { available.has((each.firm_id, model)) }
     }
 
     if not rental.is_refused() { continue }
-    edit nights = available.get_or_insert_by((rental.firm_id, rental.model), () => all_open(stops))
+    model = rental.model else continue
+    edit nights = available.get_or_insert_by((rental.firm_id, model), () => all_open(stops))
     rule_out(edit nights, rental, stops)
   }
 

@@ -9,10 +9,11 @@ import ./access { Bearer, InTour, Member }
 import ./lines
 import ./needs
 import ./shows
+import ./stock { Rental }
 import ./supplies { Supplies }
 import ./surplus { Inventory, Surplus }
 import ./tours
-import ./trimming { Cut, Holding, can_spare, takes_no_more }
+import ./trimming { Cut, can_spare, takes_no_more }
 
 pub fn add_routes(edit router: http.Router<Bearer>) {
   router.with(http.Options { cpu: 24s }, group => group.writes(route, release))
@@ -129,16 +130,18 @@ fn draft_release(member: Member, request: http.Request, choice: Choice) -> Draft
 }
 
 // The tour's lines, as they are once the cuts have been saved.
-fn Draft.lines_left(self) -> List<Holding> {
-  kept = Map.of(@cuts, cut => (cut.line.line_id, cut.kept))
-  @inventory.lines.map(line => Holding { ..line, parts: kept.get(line.line_id) else line.parts })
+fn Draft.lines_left(self) -> List<Rental> {
+  cut_at = Map.of_pairs(List.filled_by(@cuts.size, at => (@cuts[at].line.line_id, at)))
+  @inventory.supplies.rentals.map(line => {
+    if cut_at.get(line.line_id) is some(at) { @cuts[at].line_left() } else { line }
+  })
 }
 
 // An offer counts as arriving just afterward, so those aren't read again.
-fn is_current(member: Member, edit tx: Tx, known: Supplies, held: [Holding]) -> Bool {
+fn is_current(member: Member, edit tx: Tx, known: Supplies, held: [Rental]) -> Bool {
   needs.read_list(member, edit tx) == known.list
     and shows.read_shows(member, edit tx) == known.shows
-    and lines.read_holdings(member, edit tx, known.catalog) == held
+    and lines.read_rentals(member, edit tx, known.catalog, :all) == held
 }
 
 // Each statement sees what others have saved by then, and only a lock keeps that from changing.
@@ -146,7 +149,9 @@ fn give_back(member: Member, edit tx: Tx, draft: Draft) -> Surplus {
   // A draft is saved once, and only if this transaction has found nothing changed but offers.
   claim before lines.save_cuts(_, _, saved) {
     saved == draft.cuts
-      and last is_current(_, _, draft.inventory.supplies, draft.inventory.lines) returned true
+      and last is_current(
+        _, _, draft.inventory.supplies, draft.inventory.supplies.rentals,
+      ) returned true
   }
 
   claim lines.save_cuts.calls.size <= 1
@@ -162,7 +167,10 @@ fn give_back(member: Member, edit tx: Tx, draft: Draft) -> Surplus {
 
   member.must_be_engineer()
   inventory = draft.inventory
-  if not is_current(member, edit tx, inventory.supplies, inventory.lines) { fail surplus_changed() }
+  if not is_current(member, edit tx, inventory.supplies, inventory.supplies.rentals) {
+    fail surplus_changed()
+  }
+
   if not lines.save_cuts(member, edit tx, draft.cuts) { fail surplus_changed() }
 
   // These come last, so that others needn't wait while a long release is written. New lines can't

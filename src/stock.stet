@@ -5,18 +5,22 @@ import ./parts { Part, count_on, unit_count, units_on }
 pub data Offer { model: Size, quantity: Size }
 pub data Night { date: Date, offers: List<Offer> = [] }
 
-// A line of an order, with the dates that it was ordered for. Its gear travels with the band, so
-// each of its parts serves every show between that part's dates.
+// A line that isn't canceled, with the dates that it was ordered for. Its gear travels with the
+// band, so each of its parts serves every show between that part's dates.
 pub data Rental {
+  line_id: Int,
   firm_id: Int,
-  model: Size,
+  name: Text,    // its model, as the line spells it
+  model: Size?,  // none if it's no longer listed
   first_day: Date,
   last_day: Date,
   quantity: Size,
   confirmed: Size?,  // none until the firm answers
+  day_cents: Int?,   // none if it was ordered before those were recorded
   parts: List<Part>,
 } where unit_count(parts) == (confirmed else quantity)
 
+pub fn Rental.is_answered(self) -> Bool { @confirmed is not none }
 pub fn Rental.covers(self, date: Date) -> Bool { @first_day <= date <= @last_day }
 
 // It ends after one date, and starts before the other.
@@ -83,8 +87,8 @@ fn tally(
   var units = List<Size>.filled(model_count, 0)
   for offer in night.offers { units[offer.model] += offer.quantity }
   for rental in rentals {
-    if rental.covers(night.date) and counts(rental) {
-      units[rental.model] += count_on(rental.parts, night.date)
+    if rental.covers(night.date) and counts(rental) and rental.model is some(model) {
+      units[model] += count_on(rental.parts, night.date)
     }
   }
 

@@ -4,7 +4,7 @@ import server/db { Tx }
 import server/http
 import ./access { Member }
 import ./catalog { Catalog }
-import ./lines
+import ./lines { Models }
 import ./needs { Need }
 import ./offers
 import ./shows { Show }
@@ -23,13 +23,18 @@ pub type Supplies {
   claim @catalog.is_for(@list)
   claim @nights.size == @shows.size and every at, show in @shows { @nights[at].date == show.date }
 
-pub fn read_supplies(member: Member, edit tx: Tx, take wanted: List<Show>) -> Supplies {
+pub fn read_supplies(
+  member: Member,
+  edit tx: Tx,
+  take wanted: List<Show>,
+  models: Models = :listed,
+) -> Supplies {
   claim if succeeds { result.shows == old wanted }
 
   list = needs.read_list(member, edit tx)
   catalog = Catalog(list)
   nights = offers.read_nights(member, edit tx, catalog, wanted)
-  rentals = lines.read_rentals(member, edit tx, catalog)
+  rentals = lines.read_rentals(member, edit tx, catalog, models)
   Supplies { list, catalog, shows: wanted, nights, rentals }
 }
 

@@ -5,33 +5,31 @@ import server/db { Tx }
 import server/http
 import server/verbs { Verbs }
 import ./access { Bearer, Member }
-import ./lines
 import ./parts { Part }
 import ./shows
 import ./stock
 import ./supplies { Supplies, read_supplies, whole_tour }
-import ./trimming { Cut, Holding, Tally, can_spare }
+import ./trimming { Cut, Tally, can_spare }
 
 pub fn add_routes(edit router: http.Router<Bearer>) {
   router.with(whole_tour, group => group.read("GET /tours/:tour/surplus", show_surplus))
 }
 
 // Everything that the surplus depends on.
-pub data Inventory { today: Date, supplies: Supplies, lines: List<Holding> }
+pub data Inventory { today: Date, supplies: Supplies }
 
 pub fn read_inventory(member: Member, edit tx: Tx) -> Inventory {
   member.must_be_crew()
   every_show = shows.read_shows(member, edit tx)
-  known = read_supplies(member, edit tx, every_show)
-  held = lines.read_holdings(member, edit tx, known.catalog)
-  Inventory { today: shows.earliest_today(Clock.now()), supplies: known, lines: held }
+  known = read_supplies(member, edit tx, every_show, :all)
+  Inventory { today: shows.earliest_today(Clock.now()), supplies: known }
 }
 
 pub fn Inventory.cuts(self) -> List<Cut> {
   claim every tally in @tallies() { can_spare(@supplies.catalog.wants, tally, result) }
   claim every cut in result { cut.keeps_days_through(@today) }
 
-  trimming.surplus(@supplies.catalog.wants, @tallies(), @today, @lines)
+  trimming.surplus(@supplies.catalog.wants, @tallies(), @today, @supplies.rentals)
 }
 
 pub fn Inventory.tallies(self) -> List<Tally> {

@@ -2,40 +2,41 @@
 import time { Date }
 import ./matching { Matching, Want, unmet }
 import ./parts { Part, total_cents, unit_count, units_on }
+import ./stock { Rental }
 
 part proofs/trimming
-
-// A line that isn't canceled.
-pub data Holding {
-  line_id: Int,
-  firm_id: Int,
-  name: Text,
-  model: Size?,  // none if it's no longer listed
-  is_answered: Bool,
-  day_cents: Int?,  // none if it was ordered before those were recorded
-  parts: List<Part>,
-}
 
 // How many of each model a show has. Each show has two tallies: one for `missing`, and one for
 // `not_yet_ordered`, which counts unanswered lines too.
 pub data Tally { date: Date, has_unanswered: Bool, stock: List<Size> }
 
-fn Tally.includes(self, line: Holding, part: Part) -> Bool {
-  part.covers(@date) and (line.is_answered or @has_unanswered)
+fn Tally.includes(self, line: Rental, part: Part) -> Bool {
+  part.covers(@date) and (line.is_answered() or @has_unanswered)
 }
 
 // A line, and the parts that it would be left with.
-pub type Cut { pub readonly line: Holding, pub readonly kept: List<Part> }
+pub type Cut { pub readonly line: Rental, pub readonly kept: List<Part> }
   claim every date: Date { units_on(@kept, date) <= units_on(@line.parts, date) }
 
 pub fn Cut.released(self) -> Int { unit_count(@line.parts) - unit_count(@kept) }
 pub fn Cut.saving_cents(self) -> Int { total_cents(@line.parts) - total_cents(@kept) }
 
+// A released unit comes off both `quantity` and `confirmed`, as `lines.save_cuts` saves it.
+pub fn Cut.line_left(self) -> Rental {
+  released = @released()
+  Rental {
+    ..@line,
+    quantity: @line.quantity - released,
+    confirmed: @line.confirmed.map(units => Size(units - released)),
+    parts: @kept,
+  }
+}
+
 // ## Terms for the claims
 
 // What the tally has of this model on the line, before the cut and not after it.
 spec fn Cut.units_lost(self, tally: Tally, model: Int) -> Int {
-  if @line.model == model and (@line.is_answered or tally.has_unanswered) {
+  if @line.model == model and (@line.confirmed is not none or tally.has_unanswered) {
     units_on(@line.parts, tally.date) - units_on(@kept, tally.date)
   } else {
     0
@@ -69,7 +70,7 @@ pub spec fn Cut.keeps_days_through(self, today: Date) -> Bool {
 // Returns the lines that would change, in the order that they're given.
 //
 // A show that needs a unit still does once others have gone, so one round leaves no surplus.
-pub fn surplus(wants: [Want], tallies: [Tally], today: Date, lines: [Holding]) -> List<Cut> {
+pub fn surplus(wants: [Want], tallies: [Tally], today: Date, lines: [Rental]) -> List<Cut> {
   require every at in 1..tallies.size { tallies[at - 1].date <= tallies[at].date }
   claim every tally in tallies { can_spare(wants, tally, result) }
   claim every cut in result { cut.keeps_days_through(today) and cut.saving_cents() > 0 }
@@ -112,7 +113,7 @@ fn tidy(cuts: [Cut]) -> List<Cut> {
 
 // Returns the position of each part's line, and its position in that line. The one with the fewest
 // days is first, then the dearest, then the newest line's.
-fn turns(lines: [Holding]) -> List<(Size, Size)> {
+fn turns(lines: [Rental]) -> List<(Size, Size)> {
   var all = List<(Size, Size)>()
   for at, line in lines {
     for number in 0..line.parts.size { all.push((at, number)) }
@@ -173,7 +174,7 @@ fn remainder(part: Part, needed: Dates?, today: Date, day_cents: Int?) -> Part? 
 }
 
 // Returns the dates of the first and last shows that need one of the part's units.
-fn needed_dates(edit covers: List<Cover>, line: Holding, part: Part) -> Dates? {
+fn needed_dates(edit covers: List<Cover>, line: Rental, part: Part) -> Dates? {
   claim have_same_stock(old covers, covers)
   claim if result is some(dates) { part.covers(dates.first) }
 
@@ -192,7 +193,7 @@ fn needed_dates(edit covers: List<Cover>, line: Holding, part: Part) -> Dates? {
 
 // Takes as many of the part's units as are spare at all of its shows outside `shorter`, and returns
 // how many that is.
-fn take_spare(edit covers: List<Cover>, line: Holding, part: Part, shorter: Part?) -> Size {
+fn take_spare(edit covers: List<Cover>, line: Rental, part: Part, shorter: Part?) -> Size {
   claim result <= part.quantity and covers.size == (old covers).size
   claim every at, cover in covers {
     before = (old covers)[at]
@@ -232,12 +233,12 @@ fn Cover.new(wants: [Want], tally: Tally) -> Cover {
   }
 }
 
-fn Cover.loses(self, line: Holding, part: Part, shorter: Part?) -> Bool {
+fn Cover.loses(self, line: Rental, part: Part, shorter: Part?) -> Bool {
   @tally.includes(line, part) and not (shorter is some(rest) and rest.covers(@tally.date))
 }
 
 // If the show can do without one of the part's units, this leaves one spare.
-fn Cover.needs(edit self, model: Size, line: Holding, part: Part) -> Bool {
+fn Cover.needs(edit self, model: Size, line: Rental, part: Part) -> Bool {
   claim @has_lost(old self, none, 0) and if result { part.covers(@tally.date) }
 
   if not @tally.includes(line, part) { return false }

@@ -107,17 +107,23 @@ fn Tour.cuts(self) -> List<Cut> {
     stock: @stock(@units, show, has_unanswered),
   }))
 
-  holdings = List.filled_by(@lines.size, at => Holding {
-    line_id: at,
-    firm_id: 1,
-    name: "",
-    model: if @lines[at].model < 3 { @lines[at].model } else { none },
-    is_answered: @lines[at].is_answered,
-    day_cents: if @lines[at].is_old { none } else { @lines[at].day_cents },
-    parts: @parts(@units, at),
+  rentals = List.filled_by(@lines.size, at => {
+    (line, quantity) = (@lines[at], @units.count(unit => unit.line == at))
+    Rental {
+      line_id: at,
+      firm_id: 1,
+      name: "",
+      model: if line.model < 3 { line.model } else { none },
+      first_day: april(min(line.days.0, line.days.1)),
+      last_day: april(max(line.days.0, line.days.1)),
+      quantity,
+      confirmed: if line.is_answered { quantity } else { none },
+      day_cents: if line.is_old { none } else { line.day_cents },
+      parts: @parts(@units, at),
+    }
   })
 
-  surplus(@wants, tallies, april(@today), holdings)
+  surplus(@wants, tallies, april(@today), rentals)
 }
 
 fn Tour.give_back_all(edit self) {
