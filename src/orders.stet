@@ -9,13 +9,11 @@ import server/owned
 import server/row
 import server/verbs { Verbs }
 import ./access { Bearer, Member }
+import ./basis { Basis }
 import ./lines { Line }
-import ./needs { Need }
 import ./planning { Approach, Plan }
 import ./proposal { Outlook }
 import ./rates { CurrentRate }
-import ./shows { Show }
-import ./stock { Rental }
 import ./tours
 
 pub fn add_routes(edit router: http.Router<Bearer>) {
@@ -48,25 +46,9 @@ data NewLine is Row {
 // A plan that the engineer has agreed to, and what it was worked out from.
 data Draft { plan: Plan, outlook: Outlook }
 
-// What has to stay the same until a draft is saved. An offer, or a rate that it doesn't order,
-// counts as arriving just afterward. Each list is read in a fixed order, so two can be compared.
-data Basis { rates: List<CurrentRate>, list: List<Need>, shows: List<Show>, rentals: List<Rental> }
+fn Draft.basis(self) -> Basis { Basis(@outlook.supplies, :planned_from(@outlook.today)) }
 
-fn Draft.basis(self) -> Basis {
-  supplies = @outlook.supplies
-  Basis {
-    rates: @ordered_rates(),
-    list: supplies.list,
-    shows: supplies.shows,
-    rentals: supplies.rentals.map(rental => as_planned_with(rental)),
-  }
-}
-
-// Leaves out what a plan doesn't use, so a line that's replaced by its like isn't a change.
-fn as_planned_with(rental: Rental) -> Rental {
-  Rental { ..rental, line_id: 0, name: "", day_cents: none }
-}
-
+// These have to stay the same too. Any other rate counts as arriving just after the order.
 fn Draft.ordered_rates(self) -> List<CurrentRate> {
   claim every rate in result { @outlook.rates.has(rate) and @orders_at(rate) }
   claim every rate in @outlook.rates {
@@ -83,16 +65,6 @@ fn Draft.ordered_rates(self) -> List<CurrentRate> {
 spec fn Draft.orders_at(self, rate: CurrentRate) -> Bool {
   any line in @plan.lines {
     line.firm_id == rate.firm_id and @outlook.supplies.catalog.find(rate.model_key) == line.model
-  }
-}
-
-fn read_basis(member: Member, edit tx: Tx, outlook: Outlook, ordered: [CurrentRate]) -> Basis {
-  Basis {
-    rates: rates.read_again(member, edit tx, ordered),
-    list: needs.read_list(member, edit tx),
-    shows: shows.read_from(member, edit tx, outlook.today),
-    rentals: lines.read_rentals(member, edit tx, outlook.supplies.catalog, :listed)
-      .map(rental => as_planned_with(rental)),
   }
 }
 
@@ -125,9 +97,12 @@ fn draft_orders(
 }
 
 fn place_orders(member: Member, edit tx: Tx, draft: Draft) -> Created<Placed> {
-  // A plan is saved once, and only if this transaction has found its basis unchanged.
+  // A plan is saved once, and only if this transaction has found its rates and its basis unchanged.
   claim before save_orders(_, _, saved) {
-    identical(saved, draft) and last read_basis returned current and current == draft.basis()
+    identical(saved, draft)
+      and last rates.read_again returned current
+      and current == draft.ordered_rates()
+      and last Basis.is_current(draft.basis(), _, _) returned true
   }
 
   claim save_orders.calls.size <= 1
@@ -143,9 +118,11 @@ fn place_orders(member: Member, edit tx: Tx, draft: Draft) -> Created<Placed> {
 
   member.must_be_engineer()
 
+  ordered_rates = draft.ordered_rates()
+  if rates.read_again(member, edit tx, ordered_rates) != ordered_rates { fail plan_changed() }
+
   // A basis has what's already on order, so this stops two requests ordering for the same gap.
-  basis = draft.basis()
-  if read_basis(member, edit tx, draft.outlook, basis.rates) != basis { fail plan_changed() }
+  if not draft.basis().is_current(member, edit tx) { fail plan_changed() }
 
   line_count = row.required(tx.one<Int>("select count(*) from {member.lines()}"))
   if line_count + draft.plan.lines.size > most_lines {
@@ -155,7 +132,7 @@ fn place_orders(member: Member, edit tx: Tx, draft: Draft) -> Created<Placed> {
   orders = save_orders(member, edit tx, draft)
 
   // These come last, so that others needn't wait while a long order is written.
-  rates.hold(member, edit tx, basis.rates)
+  rates.hold(member, edit tx, ordered_rates)
   tours.hold(member, edit tx)
   Created(Placed { orders })
 }

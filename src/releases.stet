@@ -6,11 +6,8 @@ import server/http { SignedIn }
 import server/repeats
 import server/verbs { Caller }
 import ./access { Bearer, InTour, Member }
+import ./basis { Basis }
 import ./lines
-import ./needs
-import ./shows
-import ./stock { Rental }
-import ./supplies { Supplies }
 import ./surplus { Inventory, Surplus }
 import ./tours
 import ./trimming { Cut, can_spare, takes_no_more }
@@ -84,6 +81,8 @@ spec fn Choice.is_for(self, cuts: [Cut]) -> Bool {
 // Cuts that the engineer has agreed to, and what they were worked out from.
 data Draft { cuts: List<Cut>, inventory: Inventory }
 
+fn Draft.basis(self) -> Basis { Basis(@inventory.supplies, :whole_tour) }
+
 fn surplus_changed() -> error.Error {
   error.conflict("The surplus has changed. Look at it again.", code: "surplus_changed")
 }
@@ -129,29 +128,11 @@ fn draft_release(member: Member, request: http.Request, choice: Choice) -> Draft
   Draft { cuts, inventory }
 }
 
-// The tour's lines, as they are once the cuts have been saved.
-fn Draft.lines_left(self) -> List<Rental> {
-  cut_at = Map.of_pairs(List.filled_by(@cuts.size, at => (@cuts[at].line.line_id, at)))
-  @inventory.supplies.rentals.map(line => {
-    if cut_at.get(line.line_id) is some(at) { @cuts[at].line_left() } else { line }
-  })
-}
-
-// An offer counts as arriving just afterward, so those aren't read again.
-fn is_current(member: Member, edit tx: Tx, known: Supplies, held: [Rental]) -> Bool {
-  needs.read_list(member, edit tx) == known.list
-    and shows.read_shows(member, edit tx) == known.shows
-    and lines.read_rentals(member, edit tx, known.catalog, :all) == held
-}
-
 // Each statement sees what others have saved by then, and only a lock keeps that from changing.
 fn give_back(member: Member, edit tx: Tx, draft: Draft) -> Surplus {
   // A draft is saved once, and only if this transaction has found nothing changed but offers.
   claim before lines.save_cuts(_, _, saved) {
-    saved == draft.cuts
-      and last is_current(
-        _, _, draft.inventory.supplies, draft.inventory.supplies.rentals,
-      ) returned true
+    saved == draft.cuts and last Basis.is_current(draft.basis(), _, _) returned true
   }
 
   claim lines.save_cuts.calls.size <= 1
@@ -159,30 +140,25 @@ fn give_back(member: Member, edit tx: Tx, draft: Draft) -> Surplus {
   // Once it's written, the lines, the list and the shows are locked, and then checked again.
   claim before lines.hold(_, _) { lines.save_cuts returned true }
   claim before tours.mark_changed(_, _) { lines.hold returned _ }
-  claim before is_intact(_, _, _) { tours.mark_changed returned _ }
-  claim if succeeds { last is_intact(_, _, draft) returned true }
+  spec once_cut = draft.basis().after(draft.cuts)
+  claim after tours.mark_changed(_, _) returned _ { Basis.is_current(once_cut, _, _) called }
+  claim if succeeds {
+    tours.mark_changed returned _ and last Basis.is_current(once_cut, _, _) returned true
+  }
 
   // It doesn't read the offers, so no venue can hold it up.
   claim never uses Member.offers
 
   member.must_be_engineer()
-  inventory = draft.inventory
-  if not is_current(member, edit tx, inventory.supplies, inventory.supplies.rentals) {
-    fail surplus_changed()
-  }
-
+  basis = draft.basis()
+  if not basis.is_current(member, edit tx) { fail surplus_changed() }
   if not lines.save_cuts(member, edit tx, draft.cuts) { fail surplus_changed() }
 
   // These come last, so that others needn't wait while a long release is written. New lines can't
   // be locked, but an order that adds any holds the tour.
   lines.hold(member, edit tx)
   tours.mark_changed(member, edit tx)
-  if not is_intact(member, edit tx, draft) { fail surplus_changed() }
+  if not basis.after(draft.cuts).is_current(member, edit tx) { fail surplus_changed() }
 
   Surplus(draft.cuts)
-}
-
-// Nothing has changed but the draft's own cuts.
-fn is_intact(member: Member, edit tx: Tx, draft: Draft) -> Bool {
-  is_current(member, edit tx, draft.inventory.supplies, draft.lines_left())
 }
