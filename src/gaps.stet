@@ -10,10 +10,10 @@ import ./matching { Share }
 import ./needs { Kind, Need }
 import ./shows { Show }
 import ./stock
-import ./supplies { Supplies, read_supplies, whole_tour }
+import ./supplies { Supplies, read_supplies, whole_tour_read }
 
 pub fn add_routes(edit router: http.Router<Bearer>) {
-  router.with(whole_tour, group => group.read("GET /tours/:tour/gaps", list_gaps))
+  router.with(whole_tour_read, group => group.read("GET /tours/:tour/gaps", list_gaps))
   router.query("GET /tours/:tour/shows/:id/assignment", show_assignment)
 }
 

@@ -14,10 +14,11 @@ import ./lines { Line }
 import ./planning { Approach, Plan }
 import ./proposal { Outlook }
 import ./rates { CurrentRate }
+import ./supplies { whole_tour_write }
 import ./tours
 
 pub fn add_routes(edit router: http.Router<Bearer>) {
-  router.with(http.Options { cpu: 24s }, group => {
+  router.with(whole_tour_write, group => {
     group.change_after("POST /tours/:tour/orders", draft_orders, place_orders)
   })
 

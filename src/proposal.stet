@@ -10,10 +10,10 @@ import ./planning { Approach, Line, Plan, Stop }
 import ./rates { CurrentRate }
 import ./shows
 import ./stock { Rental }
-import ./supplies { Supplies, read_supplies, whole_tour }
+import ./supplies { Supplies, read_supplies, whole_tour_read }
 
 pub fn add_routes(edit router: http.Router<Bearer>) {
-  router.with(whole_tour, group => group.read("GET /tours/:tour/plan", show_plan))
+  router.with(whole_tour_read, group => group.read("GET /tours/:tour/plan", show_plan))
 }
 
 // Everything that a plan depends on.

@@ -1,4 +1,5 @@
-// Giving the surplus back, or just some lines' share of it.
+// Giving the surplus back, or just some lines' share of it. src/releases_route.stet
+// calls `draft_release`, and then `give_back` in a transaction at read committed.
 import error
 import json { Json }
 import server/db { Tx }
@@ -8,66 +9,12 @@ import server/verbs { Caller }
 import ./access { Bearer, InTour, Member }
 import ./basis { Basis }
 import ./lines
+import ./supplies { whole_tour_write }
 import ./surplus { Inventory, Surplus }
 import ./tours
 import ./trimming { Cut, can_spare, takes_no_more }
 
-pub fn add_routes(edit router: http.Router<Bearer>) {
-  router.with(http.Options { cpu: 24s }, group => group.writes(route, release))
-}
-
-type Call = http.Call<SignedIn<Bearer>>
-data Inputs { choice: Choice }
-
-const route = http.plan<http.Writes, Bearer, SignedIn<Bearer>>(
-  "POST /tours/:tour/releases",
-  Member.checks,
-  http.taken_by<Inputs>,
-  http.taken_by<InTour>,
-)
-
-// These are the steps of a `change_after` route, but that would be serializable. Postgres tracks
-// what a long transaction reads by whole tables, so other tours could make it start again at every
-// try.
-fn release(call: Call) -> http.Response {
-  // What's given back is what the engineer agreed to.
-  claim before give_back(_, _, draft) {
-    last draft_release returned drafted and identical(draft, drafted)
-  }
-
-  member = db.snapshot(tx => admit(call, edit tx))
-  (key, inputs) = (repeats.key_sent(call), call.inputs<Inputs>())
-  draft = draft_release(member, call.request, inputs.choice) catch refusal {
-    // A repeat finds that its surplus has gone.
-    if key is none { fail refusal }
-    return db.read_committed(tx => first_reply(edit tx, key) else fail refusal)
-  }
-
-  db.read_committed(tx => {
-    // At this level, being admitted waits for any other release on the tour.
-    engineer = admit(call, edit tx)
-    if first_reply(edit tx, key) is some(reply) { return reply }
-
-    body = json.encode(give_back(engineer, edit tx, draft))
-    tx.remember(body)
-    http.json(200, body)
-  })
-}
-
-fn admit(call: Call, edit tx: Tx) -> Member {
-  Member.admit(call.verified(), call.inputs<InTour>(), edit tx)
-}
-
-// Takes the request's idempotency key, unless it's a repeat.
-fn first_reply(edit tx: Tx, key: repeats.Key?) -> http.Response? {
-  match tx.claim_key(key) {
-    :first | :lapsed => none
-    :same(kept) => http.json(200, kept.text()).as_repeat()
-    :different(refusal) => fail refusal
-    :running => fail repeats.still_running()
-    :unsettled => fail repeats.unsettled()
-  }
-}
+part releases_route
 
 // The saving is the one that the engineer saw in the surplus, and agrees to.
 data Choice is Json { saving_cents: Int, line_ids: List<Int>? }

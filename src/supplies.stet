@@ -11,7 +11,8 @@ import ./shows { Show }
 import ./stock { Night, Rental }
 
 // For routes that work on every show. The largest tour's plan takes up to 8 seconds.
-pub const whole_tour = http.Options { cpu: 24s, slow: :cut }
+pub const whole_tour_write = http.Options { cpu: 24s }
+pub const whole_tour_read = http.Options { ..whole_tour_write, slow: :cut }
 
 pub type Supplies {
   pub readonly list: List<Need>,

@@ -8,11 +8,11 @@ import ./access { Bearer, Member }
 import ./parts { Part }
 import ./shows
 import ./stock
-import ./supplies { Supplies, read_supplies, whole_tour }
+import ./supplies { Supplies, read_supplies, whole_tour_read }
 import ./trimming { Cut, Tally, can_spare }
 
 pub fn add_routes(edit router: http.Router<Bearer>) {
-  router.with(whole_tour, group => group.read("GET /tours/:tour/surplus", show_surplus))
+  router.with(whole_tour_read, group => group.read("GET /tours/:tour/surplus", show_surplus))
 }
 
 // Everything that the surplus depends on.
