@@ -11,8 +11,8 @@ import server/verbs { Verbs }
 import ./access { Bearer, Member }
 import ./basis { Basis }
 import ./lines { Line }
+import ./outlook { Outlook, read_outlook }
 import ./planning { Approach, Plan }
-import ./proposal { Outlook }
 import ./rates { CurrentRate }
 import ./supplies { whole_tour_write }
 import ./tours
@@ -87,7 +87,7 @@ fn draft_orders(
   }
 
   member.must_be_engineer()
-  outlook = db.snapshot(tx => proposal.read_outlook(member, edit tx))
+  outlook = db.snapshot(tx => read_outlook(member, edit tx))
   plan = request.compute(() => outlook.plan(choice.approach))
   if plan.total_cents() != choice.total_cents { fail plan_changed() }
   if plan.lines.is_empty() {
