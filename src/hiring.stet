@@ -233,11 +233,14 @@ pub fn without_idle_days(
   var rented = units_by_night(hires, short.size), units_of = Map<Span, Size>()
   for done, hire in hires {
     invariant every night, units in rented {
-      units == tally_on(units_of, night) + units_on(hires, night) - units_on(hires[..done], night)
+      units
+          == grouped_units_on(units_of, night)
+            + units_on(hires, night)
+            - units_on(hires[..done], night)
         and min(short[night], units_on(hires, night)) <= units <= units_on(hires, night)
     }
 
-    invariant tally_cents(days, quotes, units_of) <= total_cents(days, quotes, hires[..done])
+    invariant grouped_cents(days, quotes, units_of) <= total_cents(days, quotes, hires[..done])
     invariant every span, units in units_of {
       units > 0
         and has_no_idle_end(rented, short, quotes, span)
@@ -267,8 +270,8 @@ fn rehire(
   }
 
   claim has_moved(old units_of, units_of, old rented, rented, short, hire.span, hire.units)
-  claim tally_cents(days, quotes, units_of)
-    <= tally_cents(days, quotes, old units_of) + hire.units * span_cents(days, quotes, hire.span)
+  claim grouped_cents(days, quotes, units_of)
+    <= grouped_cents(days, quotes, old units_of) + hire.units * span_cents(days, quotes, hire.span)
   claim every span, units in units_of {
     (old units_of).get(span) == units
       or (units > 0
@@ -291,8 +294,8 @@ fn rehire(
       if hire.span.covers(night) { units >= left }
     }
 
-    invariant tally_cents(days, quotes, units_of)
-      <= tally_cents(days, quotes, old units_of)
+    invariant grouped_cents(days, quotes, units_of)
+      <= grouped_cents(days, quotes, old units_of)
         + (hire.units - left) * span_cents(days, quotes, hire.span)
 
     spans = cheaper_spans(days, short, quotes, rented, hire.span)
@@ -422,8 +425,11 @@ pub fn cheapest(days: [DayNumber], short: [Size], quotes: [Quote]) -> List<Hire>
     invariant every earlier in levels[..at] { earlier <= planned }
     invariant every span, _ in units_of { is_on_offer(quotes, span) and is_called_for(short, span) }
     invariant every span, _ in units_of { pays_its_way(days, short, quotes, span) }
-    invariant every night, units in short { tally_on(units_of, night) >= min(units, planned) }
-    invariant tally_cents(days, quotes, units_of)
+    invariant every night, units in short {
+      grouped_units_on(units_of, night) >= min(units, planned)
+    }
+
+    invariant grouped_cents(days, quotes, units_of)
       <= capped_cents(short, quotes, planned, short.size)
 
     if level == planned { continue }
@@ -438,8 +444,8 @@ pub fn cheapest(days: [DayNumber], short: [Size], quotes: [Quote]) -> List<Hire>
     for done, span in spans {
       invariant every each, _ in units_of { pays_its_way(days, short, quotes, each) }
       invariant every night in 0..short.size {
-        tally_on(units_of, night)
-          >= tally_on(before, night)
+        grouped_units_on(units_of, night)
+          >= grouped_units_on(before, night)
             + if spans[..done].any(each => each.first <= night <= each.last) {
               level - planned
             } else {
@@ -447,8 +453,8 @@ pub fn cheapest(days: [DayNumber], short: [Size], quotes: [Quote]) -> List<Hire>
             }
       }
 
-      invariant tally_cents(days, quotes, units_of)
-        == tally_cents(days, quotes, before)
+      invariant grouped_cents(days, quotes, units_of)
+        == grouped_cents(days, quotes, before)
           + (level - planned) * spans[..done].sum(each => span_cents(days, quotes, each))
 
       add_units(edit units_of, span, level - planned)
@@ -467,13 +473,14 @@ fn add_units(edit units_of: Map<Span, Size>, span: Span, units: Size) {
   }
 
   claim every night: Int {
-    tally_on(units_of, night)
-      == tally_on(old units_of, night) + if span.first <= night <= span.last { units } else { 0 }
+    grouped_units_on(units_of, night)
+      == grouped_units_on(old units_of, night)
+        + if span.first <= night <= span.last { units } else { 0 }
   }
 
   claim every days: List<DayNumber>, quotes: List<Quote> {
-    tally_cents(days, quotes, units_of)
-      == tally_cents(days, quotes, old units_of) + units * span_cents(days, quotes, span)
+    grouped_cents(days, quotes, units_of)
+      == grouped_cents(days, quotes, old units_of) + units * span_cents(days, quotes, span)
   }
 
   units_of[span] = (units_of.get(span) else 0) + units
@@ -485,12 +492,13 @@ fn add_to_each(edit units_of: Map<Span, Size>, spans: [Span], units: Size) {
   }
 
   claim every night: Int {
-    tally_on(units_of, night) == tally_on(old units_of, night) + units * covering(spans, night)
+    grouped_units_on(units_of, night)
+      == grouped_units_on(old units_of, night) + units * covering(spans, night)
   }
 
   claim every days: List<DayNumber>, quotes: List<Quote> {
-    tally_cents(days, quotes, units_of)
-      == tally_cents(days, quotes, old units_of)
+    grouped_cents(days, quotes, units_of)
+      == grouped_cents(days, quotes, old units_of)
         + units * spans.sum(span => span_cents(days, quotes, span))
   }
 

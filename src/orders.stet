@@ -12,7 +12,7 @@ import ./access { Bearer, Member }
 import ./basis { Basis }
 import ./lines { Line }
 import ./outlook { Outlook, read_outlook }
-import ./planning { Approach, Plan }
+import ./planning { Approach, Plan, PlannedLine }
 import ./rates { CurrentRate }
 import ./supplies { whole_tour_write }
 import ./tours
@@ -155,7 +155,7 @@ fn save_orders(member: Member, edit tx: Tx, draft: Draft) -> List<Order> {
   orders
 }
 
-fn new_line(planned: planning.Line, model: Str, model_key: Str) -> NewLine {
+fn new_line(planned: PlannedLine, model: Str, model_key: Str) -> NewLine {
   NewLine {
     model_key,
     model,

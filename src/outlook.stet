@@ -3,7 +3,7 @@ import time { Date }
 import server/db { Tx }
 import ./access { Member }
 import ./hiring { Quote }
-import ./planning { Approach, Line, Plan, Stop }
+import ./planning { Approach, PlannedLine, Plan, Stop }
 import ./rates { CurrentRate }
 import ./refusals { all_open, avoids_refusals, has_refused, is_availability }
 import ./shows

@@ -2,8 +2,11 @@
 //
 // It matters which needs get what the venues have, since the others have to be rented. So at each
 // show, the needs that no firm can supply are served first, and then those that are dearest to
-// rent that night. That's the plan for single nights. The cheapest plan starts from it, and rents
-// each model again for the whole tour.
+// rent that night. That's the plan for single nights.
+//
+// The cheapest plan is chosen from two candidates. One starts from the plan for single nights, and
+// the other from the models that are cheapest for each need to keep. Both then rent each model
+// again for the whole tour, and each group of needs that share models takes the cheaper one.
 import json { Json }
 import time { Date, DayNumber }
 import ./hiring { Hire, Quote }
@@ -17,7 +20,7 @@ pub Approach is Json
 // A show, and how many of each model it has or has on order.
 pub data Stop { date: Date, stock: List<Size> }
 
-pub data Line {
+pub data PlannedLine {
   model: Size,
   firm_id: Int,
   first_day: Date,
@@ -30,7 +33,7 @@ pub data Line {
 // A gap that no firm can fill. `need` is a position in the list.
 pub data Unrentable { date: Date, need: Size, missing: Size }
 
-pub data Plan { lines: List<Line> = [], unrentable: List<Unrentable> = [] }
+pub data Plan { lines: List<PlannedLine> = [], unrentable: List<Unrentable> = [] }
 
 pub fn Plan.total_cents(self) -> Int {
   claim result == cents_of(@lines)
@@ -40,11 +43,11 @@ pub fn Plan.total_cents(self) -> Int {
 
 // ## Terms for the claims
 
-spec fn Line.covers(self, date: Date) -> Bool { @first_day <= date <= @last_day }
+spec fn PlannedLine.covers(self, date: Date) -> Bool { @first_day <= date <= @last_day }
 
 // The line is at this firm's prices, and the firm can be asked for each show that it covers, and
 // for the days between them.
-spec fn Line.is_quoted_by(self, quote: Quote, stops: [Stop]) -> Bool {
+spec fn PlannedLine.is_quoted_by(self, quote: Quote, stops: [Stop]) -> Bool {
   days = time.epoch_day(@last_day) - time.epoch_day(@first_day) + 1
   @firm_id == quote.firm_id
     and days >= 1
@@ -57,24 +60,24 @@ spec fn Line.is_quoted_by(self, quote: Quote, stops: [Stop]) -> Bool {
     }
 }
 
-pub spec fn Line.is_quoted(self, stops: [Stop], market: [List<Quote>]) -> Bool {
+pub spec fn PlannedLine.is_quoted(self, stops: [Stop], market: [List<Quote>]) -> Bool {
   @model < market.size and any quote in market[@model] { @is_quoted_by(quote, stops) }
 }
 
-spec fn cents_of(lines: [Line]) -> Int { lines.sum(line => line.quantity * line.unit_cents) }
+spec fn cents_of(lines: [PlannedLine]) -> Int { lines.sum(line => line.quantity * line.unit_cents) }
 
-spec fn ordered_units(lines: [Line], model: Int, date: Date) -> Int {
+spec fn ordered_units(lines: [PlannedLine], model: Int, date: Date) -> Int {
   lines.sum(line => if line.model == model and line.covers(date) { line.quantity } else { 0 })
 }
 
 // `stock` is what the show has once these lines have come.
-spec fn is_delivered(stock: [Size], stop: Stop, lines: [Line]) -> Bool {
+spec fn is_delivered(stock: [Size], stop: Stop, lines: [PlannedLine]) -> Bool {
   stock.size == stop.stock.size and every model, units in stock {
     units == stop.stock[model] + ordered_units(lines, model, stop.date)
   }
 }
 
-spec fn are_delivered(later: [Stop], stops: [Stop], lines: [Line]) -> Bool {
+spec fn are_delivered(later: [Stop], stops: [Stop], lines: [PlannedLine]) -> Bool {
   later.size == stops.size and every night, stop in stops {
     later[night].date == stop.date and is_delivered(later[night].stock, stop, lines)
   }
@@ -106,7 +109,12 @@ spec fn has_gap_to_rent(wants: [Want], stops: [Stop], market: [List<Quote>], dat
   }
 }
 
-spec fn Line.is_called_for(self, wants: [Want], stops: [Stop], market: [List<Quote>]) -> Bool {
+spec fn PlannedLine.is_called_for(
+  self,
+  wants: [Want],
+  stops: [Stop],
+  market: [List<Quote>],
+) -> Bool {
   has_gap_to_rent(wants, stops, market, @first_day)
     and has_gap_to_rent(wants, stops, market, @last_day)
 }
@@ -117,7 +125,7 @@ spec fn one_less(stock: [Size], model: Int) -> [Size] {
 }
 
 // Once all the lines have come, the show would lack more if it had one less of this line's model.
-spec fn Line.is_needed_at(self, stop: Stop, wants: [Want], lines: [Line]) -> Bool {
+spec fn PlannedLine.is_needed_at(self, stop: Stop, wants: [Want], lines: [PlannedLine]) -> Bool {
   every stock: List<Size> {
     if is_delivered(stock, stop, lines) {
       unmet(wants, one_less(stock, @model)) > unmet(wants, stock)
@@ -126,7 +134,7 @@ spec fn Line.is_needed_at(self, stop: Stop, wants: [Want], lines: [Line]) -> Boo
 }
 
 // Leaving off a unit's first or last show would save nothing.
-spec fn Line.has_free_ends(self, stops: [Stop], market: [List<Quote>]) -> Bool {
+spec fn PlannedLine.has_free_ends(self, stops: [Stop], market: [List<Quote>]) -> Bool {
   quotes = market.get(@model) else return false
   if @first_day == @last_day { return @unit_cents == 0 }
   any quote in quotes { @is_quoted_by(quote, stops) and quote.day_cents == 0 }
@@ -134,7 +142,7 @@ spec fn Line.has_free_ends(self, stops: [Stop], market: [List<Quote>]) -> Bool {
 
 // What one of the line's units would cost if it were rented anew, from the cheapest firm, for each
 // show with a gap that it covers. This counts the first `count` shows.
-spec fn Line.nightly_cents(
+spec fn PlannedLine.nightly_cents(
   self,
   wants: [Want],
   stops: [Stop],
@@ -194,7 +202,7 @@ pub fn plan(wants: [Want], stops: [Stop], market: [List<Quote>], approach: Appro
   }
 
   // Either approach costs at most what the gaps would for single nights.
-  spec whole = Tour(wants, stops, market)
+  spec whole = Planner(wants, stops, market)
   spec single_cents = whole.cents(whole.single_nights().hires, market.size)
   claim cents_of(result.lines) <= single_cents
   claim if approach is :single_nights { cents_of(result.lines) == single_cents }
@@ -225,11 +233,11 @@ pub fn plan(wants: [Want], stops: [Stop], market: [List<Quote>], approach: Appro
 
   claim every gap in result.unrentable { gap.is_beyond_firms(wants, stops, market) }
 
-  tour = Tour(wants, stops, market)
-  draft = tour.single_nights()
-  unrentable = copy draft.unrentable
-  hires = if approach is :cheapest { tour.make_cheaper(draft) } else { draft.hires }
-  var lines = tour.lines(hires, approach)
+  planner = Planner(wants, stops, market)
+  candidate = planner.single_nights()
+  unrentable = copy candidate.unrentable
+  hires = if approach is :cheapest { planner.make_cheaper(candidate) } else { candidate.hires }
+  var lines = planner.lines(hires, approach)
 
   spec unsorted = lines
   lines.sort_by(line => (line.first_day, line.model, line.last_day))
@@ -241,7 +249,7 @@ pub fn plan(wants: [Want], stops: [Stop], market: [List<Quote>], approach: Appro
       }
     }
   } by {
-    all_planned(tour, night, hires, unsorted, lines)
+    all_planned(planner, night, hires, unsorted, lines)
   }
 
   prove every line in lines {
@@ -251,7 +259,7 @@ pub fn plan(wants: [Want], stops: [Stop], market: [List<Quote>], approach: Appro
       }
     }
   } by {
-    ends_are_needed(tour, hires, unsorted, lines, line)
+    ends_are_needed(planner, hires, unsorted, lines, line)
   }
 
   Plan { lines, unrentable }

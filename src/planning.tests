@@ -235,7 +235,7 @@ test "every unit of a plan is needed at some show" (tours: [TightTour; 16]) {
 }
 
 // Without one of the line's units, the show would lack more.
-fn Plan.needs_unit(self, line: Line, wants: [Want], show: Stop) -> Bool {
+fn Plan.needs_unit(self, line: PlannedLine, wants: [Want], show: Stop) -> Bool {
   var fewer = @stock_at(show)
   fewer[line.model] -= 1
   still_missing(wants, fewer) > still_missing(wants, @stock_at(show))

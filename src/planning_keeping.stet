@@ -2,37 +2,38 @@
 part of planning
 
 // The model that's cheapest for one night may not be the cheapest to keep. But needs that rent the
-// same model can share a unit, which neither sees alone. So both choices are priced in full.
-// Returns each model's hires.
-fn Tour.make_cheaper(self, take draft: Draft) -> List<List<Hire>> {
-  proved require @is_complete(draft)
+// same model can share a unit, which neither sees alone. So there's a candidate for each choice,
+// priced in full, and each group of needs that share models takes the one that's cheaper for it.
+// A tie goes to the models that are cheapest to keep. Returns each model's hires.
+fn Planner.make_cheaper(self, take candidate: Candidate) -> List<List<Hire>> {
+  proved require @is_complete(candidate)
   claim @are_enough(result) and @is_lean(result)
-  claim @cents(result, @market.size) <= @cents((old draft).hires, @market.size)
+  claim @cents(result, @market.size) <= @cents((old candidate).hires, @market.size)
 
-  @keep_gear(edit draft)
-  to_rent = @models_to_keep(draft.renters)
-  if to_rent == @to_rent { return draft.hires }
+  @keep_gear(edit candidate)
+  to_rent = @models_to_keep(candidate.renters)
+  if to_rent == @to_rent { return candidate.hires }
 
-  var other = Tour { ..copy self, to_rent }.single_nights()
+  var other = Planner { ..copy self, to_rent }.single_nights()
   @keep_gear(edit other)
-  takes_other = @is_no_dearer(other.hires, draft.hires)
+  takes_other = @mark_no_dearer_groups(other.hires, candidate.hires)
   hires = List.filled_by(@market.size, model => {
-    if takes_other[model] { other.hires[model] } else { draft.hires[model] }
+    if takes_other[model] { other.hires[model] } else { candidate.hires[model] }
   })
 
   prove every night in 0..@stops.size {
-    @is_mixed_well(night, hires, takes_other, other, draft)
+    @is_mixed_well(night, hires, takes_other, other, candidate)
   } by {
-    mix_is_planned(self, night, hires, takes_other, other, draft)
+    mix_is_planned(self, night, hires, takes_other, other, candidate)
   }
 
-  proof mix_saves(self, hires, takes_other, other, draft, hires.size)
+  proof mix_saves(self, hires, takes_other, other, candidate, hires.size)
   hires
 }
 
-// For each model, whether its whole group costs no more with `hires` than with `rivals`. One
-// group's gear is no use to another, so each can have whichever is cheaper for it.
-fn Tour.is_no_dearer(self, hires: [List<Hire>], rivals: [List<Hire>]) -> List<Bool> {
+// Returns, for each model, whether its whole group costs no more with `hires` than with `rivals`.
+// One group's gear is no use to another, so each can have whichever is cheaper for it.
+fn Planner.mark_no_dearer_groups(self, hires: [List<Hire>], rivals: [List<Hire>]) -> List<Bool> {
   require hires.size == @market.size, rivals.size == @market.size
   claim result.size == @market.size and matching.is_split(@wants, result)
   claim @saved_cents(hires, rivals, result, result.size) >= 0
@@ -77,7 +78,7 @@ fn model_groups(wants: [Want], model_count: Size) -> List<Size> {
 }
 
 // Returns a model for each night and need.
-fn Tour.models_to_keep(self, renters: [List<Size>]) -> List<List<Size?>> {
+fn Planner.models_to_keep(self, renters: [List<Size>]) -> List<List<Size?>> {
   claim result.size == @stops.size
   claim every night, models in result { are_choices(models, @wants, @market, night) }
 
@@ -91,7 +92,7 @@ fn Tour.models_to_keep(self, renters: [List<Size>]) -> List<List<Size?>> {
 }
 
 // Finds the cheapest way to give a need one unit on these nights, and returns its model on each.
-fn Tour.models_for_one_unit(self, want: Want, is_needed: [Bool]) -> List<Size?> {
+fn Planner.models_for_one_unit(self, want: Want, is_needed: [Bool]) -> List<Size?> {
   claim result.size == @stops.size
   claim every night, choice in result { @is_option(choice, want, night) }
 
@@ -119,29 +120,29 @@ type Revision = hire_afresh | drop_surplus | drop_idle_days
 // model has been hired afresh, those that went first may have units that no show needs any more.
 // Dropping a unit never frees another, so one round of that leaves none. The same goes for dropping
 // some of a unit's days, which comes last, since it doesn't save the handling.
-fn Tour.keep_gear(self, edit draft: Draft) {
-  proved require @is_complete(draft)
-  claim @is_complete(draft) and @is_lean(draft.hires)
-  claim @cents(draft.hires, @market.size) <= @cents(old draft.hires, @market.size)
+fn Planner.keep_gear(self, edit candidate: Candidate) {
+  proved require @is_complete(candidate)
+  claim @is_complete(candidate) and @is_lean(candidate.hires)
+  claim @cents(candidate.hires, @market.size) <= @cents(old candidate.hires, @market.size)
 
-  @revise_all(edit draft, :hire_afresh)
-  @revise_all(edit draft, :drop_surplus)
-  @revise_all(edit draft, :drop_idle_days)
+  @revise_all(edit candidate, :hire_afresh)
+  @revise_all(edit candidate, :drop_surplus)
+  @revise_all(edit candidate, :drop_idle_days)
 }
 
-fn Tour.revise_all(self, edit draft: Draft, revision: Revision) {
-  proved require @is_complete(draft)
-  claim @is_complete(draft)
-  claim @cents(draft.hires, @market.size) <= @cents(old draft.hires, @market.size)
-  claim if revision is :drop_idle_days { @is_lean(draft.hires) }
+fn Planner.revise_all(self, edit candidate: Candidate, revision: Revision) {
+  proved require @is_complete(candidate)
+  claim @is_complete(candidate)
+  claim @cents(candidate.hires, @market.size) <= @cents(old candidate.hires, @market.size)
+  claim if revision is :drop_idle_days { @is_lean(candidate.hires) }
 
   models = dearest_models_first(@market)
   for done, model in models {
     invariant if revision is :drop_idle_days {
-      every earlier in models[..done] { @is_lean_in(draft.hires, earlier) }
+      every earlier in models[..done] { @is_lean_in(candidate.hires, earlier) }
     }
 
-    if not draft.hires[model].is_empty() { @revise(edit draft, model, revision) }
+    if not candidate.hires[model].is_empty() { @revise(edit candidate, model, revision) }
   }
 }
 
@@ -162,49 +163,49 @@ fn dearest_models_first(market: [List<Quote>]) -> List<Size> {
 }
 
 // Fits one model's hires to what the shows would lack with only the other models'.
-fn Tour.revise(self, edit draft: Draft, model: Size, revision: Revision) {
+fn Planner.revise(self, edit candidate: Candidate, model: Size, revision: Revision) {
   require model < @market.size
-  proved require @is_complete(draft)
-  claim @is_complete(draft)
-  claim @cents(draft.hires, @market.size) <= @cents(old draft.hires, @market.size)
+  proved require @is_complete(candidate)
+  claim @is_complete(candidate)
+  claim @cents(candidate.hires, @market.size) <= @cents(old candidate.hires, @market.size)
   claim if revision is :drop_idle_days {
-    @is_lean_in(draft.hires, model) and every other in 0..@market.size {
-      if @is_lean_in(old draft.hires, other) { @is_lean_in(draft.hires, other) }
+    @is_lean_in(candidate.hires, model) and every other in 0..@market.size {
+      if @is_lean_in(old candidate.hires, other) { @is_lean_in(candidate.hires, other) }
     }
   }
 
   quotes = @market[model]
-  short = remove_hires(edit draft.matchings, draft.hires[model], model)
-  spec without = draft.matchings
+  short = remove_hires(edit candidate.matchings, candidate.hires[model], model)
+  spec without = candidate.matchings
   prove every night, units in short { units == 0 or @has_gap(night) } by {
-    short_is_a_gap(self, night, old draft, without[night], model, units)
+    short_is_a_gap(self, night, old candidate, without[night], model, units)
   }
 
   hires = match revision {
     :hire_afresh => @cheapest_hires(model, short)
-    :drop_surplus => hiring.without_surplus(draft.hires[model], short)
-    :drop_idle_days => @without_idle_days(model, short, draft.hires[model])
+    :drop_surplus => hiring.without_surplus(candidate.hires[model], short)
+    :drop_idle_days => @without_idle_days(model, short, candidate.hires[model])
   }
 
-  if hiring.cost(@days, quotes, hires) <= hiring.cost(@days, quotes, draft.hires[model]) {
-    draft.hires[model] = hires
+  if hiring.cost(@days, quotes, hires) <= hiring.cost(@days, quotes, candidate.hires[model]) {
+    candidate.hires[model] = hires
   }
 
-  add_hires(edit draft.matchings, draft.hires[model], model)
-  prove every night, each in draft.matchings { @is_planned(night, each, draft.hires) } by {
-    still_planned(self, night, old draft, without[night], draft, model, short[night])
+  add_hires(edit candidate.matchings, candidate.hires[model], model)
+  prove every night, each in candidate.matchings { @is_planned(night, each, candidate.hires) } by {
+    still_planned(self, night, old candidate, without[night], candidate, model, short[night])
   }
 
   prove every night in 0..@stops.size {
     if revision is :drop_idle_days {
-      @is_trimmed(night, old draft.hires, draft.hires, model, short[night])
+      @is_trimmed(night, old candidate.hires, candidate.hires, model, short[night])
     }
   } by {
-    still_needed(self, night, old draft, without[night], draft, model, short[night])
+    still_needed(self, night, old candidate, without[night], candidate, model, short[night])
   }
 }
 
-fn Tour.cheapest_hires(self, model: Size, short: [Size]) -> List<Hire> {
+fn Planner.cheapest_hires(self, model: Size, short: [Size]) -> List<Hire> {
   proved require model < @market.size and @are_gaps(short)
   claim @are_sound_for(model, result, :cheapest)
   claim every night, units in short { hiring.units_on(result, night) >= units }
@@ -218,7 +219,7 @@ fn Tour.cheapest_hires(self, model: Size, short: [Size]) -> List<Hire> {
   hires
 }
 
-fn Tour.without_idle_days(self, model: Size, short: [Size], hires: [Hire]) -> List<Hire> {
+fn Planner.without_idle_days(self, model: Size, short: [Size], hires: [Hire]) -> List<Hire> {
   proved require model < @market.size
     and @are_gaps(short)
     and @are_sound_for(model, hires, :cheapest)

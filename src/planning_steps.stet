@@ -2,7 +2,7 @@
 part of planning
 
 // What a plan is made from, and which model each need would rent.
-type Tour {
+type Planner {
   wants: [Want],
   stops: [Stop],
   market: [List<Quote>],
@@ -16,11 +16,11 @@ type Tour {
   claim @order.size == @stops.size
   claim every night, needs in @order { lists_renters(needs, @wants, @market, night) }
 
-fn Tour.new(wants: [Want], stops: [Stop], market: [List<Quote>]) -> Tour {
+fn Planner.new(wants: [Want], stops: [Stop], market: [List<Quote>]) -> Planner {
   require every night in 1..stops.size { stops[night - 1].date < stops[night].date }
   claim result.wants == wants and result.stops == stops and result.market == market
 
-  Tour {
+  Planner {
     wants,
     stops,
     market,
@@ -30,15 +30,15 @@ fn Tour.new(wants: [Want], stops: [Stop], market: [List<Quote>]) -> Tour {
   }
 }
 
-// A plan that's being worked on.
-data Draft {
+// One way to fill the gaps, while it's being worked on.
+data Candidate {
   matchings: List<Matching>,  // for each night, counting what's hired
   hires: List<List<Hire>>,    // for each model
   renters: List<List<Size>>,  // for each night, the needs that have to rent
   unrentable: List<Unrentable>,
 }
 
-fn Tour.single_nights(self) -> Draft {
+fn Planner.single_nights(self) -> Candidate {
   claim @is_complete(result) and @are_sound(result.hires, :single_nights)
   claim every night, each in result.matchings {
     all_fill_gaps(@wants, @stops[night].stock, each.stock)
@@ -56,11 +56,11 @@ fn Tour.single_nights(self) -> Draft {
   }
 
   hires = List.filled_by(@market.size, model => @single_hires(matchings, model))
-  Draft { matchings, hires, renters, unrentable }
+  Candidate { matchings, hires, renters, unrentable }
 }
 
 // Makes each show's matching, with the needs that no firm can supply, and returns their gaps.
-fn Tour.start(self, edit matchings: List<Matching>) -> List<Unrentable> {
+fn Planner.start(self, edit matchings: List<Matching>) -> List<Unrentable> {
   require matchings.is_empty()
   claim matchings.size == @stops.size
   claim every night, each in matchings { @is_started(night, each) }
@@ -87,7 +87,7 @@ fn Tour.start(self, edit matchings: List<Matching>) -> List<Unrentable> {
 }
 
 // Adds the needs that no firm can supply that night, and returns their gaps.
-fn Tour.serve_unrentable(self, edit served: Matching, night: Size) -> List<Unrentable> {
+fn Planner.serve_unrentable(self, edit served: Matching, night: Size) -> List<Unrentable> {
   require night < @stops.size
   proved require served.wants.is_empty() and is_settled(served)
   claim is_settled(served) and served.stock == old served.stock
@@ -115,7 +115,7 @@ fn Tour.serve_unrentable(self, edit served: Matching, night: Size) -> List<Unren
 }
 
 // Adds the other needs, and as many rented units as they lack. Returns those that lacked any.
-fn Tour.rent_for_night(self, edit served: Matching, night: Size) -> List<Size> {
+fn Planner.rent_for_night(self, edit served: Matching, night: Size) -> List<Size> {
   proved require @is_started(night, served)
   claim @is_rented(night, served)
 
@@ -142,7 +142,13 @@ fn Tour.rent_for_night(self, edit served: Matching, night: Size) -> List<Size> {
 }
 
 // Returns how many units were rented.
-fn Tour.rent_for_need(self, edit served: Matching, night: Size, want: Want, model: Size) -> Size {
+fn Planner.rent_for_need(
+  self,
+  edit served: Matching,
+  night: Size,
+  want: Want,
+  model: Size,
+) -> Size {
   proved require @has_rented_so_far(night, served)
   proved require want.models.has(model) and is_for_rent(@market, model, night)
   claim @has_rented_so_far(night, served) and served.wants == old served.wants + [want]
@@ -162,7 +168,7 @@ fn Tour.rent_for_need(self, edit served: Matching, night: Size, want: Want, mode
 }
 
 // Returns a hire for each night that has been given units of this model.
-fn Tour.single_hires(self, matchings: [Matching], model: Size) -> List<Hire> {
+fn Planner.single_hires(self, matchings: [Matching], model: Size) -> List<Hire> {
   require matchings.size == @stops.size, model < @market.size
   proved require every night, each in matchings { @is_rented(night, each) }
   claim @are_sound_for(model, result, :single_nights)
@@ -186,12 +192,12 @@ fn Tour.single_hires(self, matchings: [Matching], model: Size) -> List<Hire> {
   hires
 }
 
-fn Tour.lines(self, hires: [List<Hire>], approach: Approach) -> List<Line> {
+fn Planner.lines(self, hires: [List<Hire>], approach: Approach) -> List<PlannedLine> {
   proved require @are_sound(hires, approach)
   claim every line in result { @is_sound(line, approach) and @is_for_a_hire(line, hires) }
   claim @are_lines_for(result, hires, hires.size) and cents_of(result) == @cents(hires, hires.size)
 
-  var lines = List<Line>()
+  var lines = List<PlannedLine>()
   for model, its_hires in hires {
     added = lines_for(its_hires, model, @market, @stops)
     prove every at, line in added { @is_sound(line, approach) and @is_for_a_hire(line, hires) } by {
@@ -263,7 +269,12 @@ fn dearest_needs_first(wants: [Want], market: [List<Quote>], night: Size) -> Lis
   priced.sorted_by(((cents, model, _)) => (-cents, model)).map(((_, _, need)) => need)
 }
 
-fn lines_for(hires: [Hire], model: Size, market: [List<Quote>], stops: [Stop]) -> List<Line> {
+fn lines_for(
+  hires: [Hire],
+  model: Size,
+  market: [List<Quote>],
+  stops: [Stop],
+) -> List<PlannedLine> {
   proved require is_in_order(stops)
   proved require model < market.size
     and every hire in hires { hiring.is_on_offer(market[model], hire.span) }
@@ -274,13 +285,13 @@ fn lines_for(hires: [Hire], model: Size, market: [List<Quote>], stops: [Stop]) -
     ordered_units(result, model, stop.date) == hiring.units_on(hires, night)
   }
 
-  var lines = List<Line>()
+  var lines = List<PlannedLine>()
   for hire in hires { lines.push(line_for(hire, model, market[model], stops)) }
 
   lines
 }
 
-fn line_for(hire: Hire, model: Size, quotes: [Quote], stops: [Stop]) -> Line {
+fn line_for(hire: Hire, model: Size, quotes: [Quote], stops: [Stop]) -> PlannedLine {
   proved require is_in_order(stops) and hiring.is_on_offer(quotes, hire.span)
   claim result.model == model and result.is_for(hire, stops, quotes)
   claim hire.span.quote < quotes.size and result.is_quoted_by(quotes[hire.span.quote], stops)
@@ -290,7 +301,7 @@ fn line_for(hire: Hire, model: Size, quotes: [Quote], stops: [Stop]) -> Line {
 
   quote = quotes[hire.span.quote]
   (first_day, last_day) = (stops[hire.span.first].date, stops[hire.span.last].date)
-  Line {
+  PlannedLine {
     model,
     firm_id: quote.firm_id,
     first_day,

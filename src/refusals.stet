@@ -1,7 +1,7 @@
 // A firm that couldn't supply all of a line isn't asked for that model on those dates again.
 import time { Date }
 import ./hiring { Availability }
-import ./planning { Line, Stop }
+import ./planning { PlannedLine, Stop }
 import ./stock { Rental }
 
 pub fn all_open(stops: [Stop]) -> List<Availability> { List.filled(stops.size, Availability.open) }
@@ -66,7 +66,7 @@ pub spec fn has_refused(rentals: [Rental], firm_id: Int, model: Int, date: Date)
   }
 }
 
-pub spec fn avoids_refusals(line: Line, rentals: [Rental]) -> Bool {
+pub spec fn avoids_refusals(line: PlannedLine, rentals: [Rental]) -> Bool {
   every date: Date {
     if line.first_day <= date <= line.last_day {
       not has_refused(rentals, line.firm_id, line.model, date)

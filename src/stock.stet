@@ -65,7 +65,7 @@ pub fn confirmed(model_count: Size, night: Night, rentals: [Rental]) -> List<Siz
     every model, units in result { units == offered_units(night, model) }
   }
 
-  tally(model_count, night, rentals, rental => rental.confirmed is not none)
+  count_units(model_count, night, rentals, rental => rental.confirmed is not none)
 }
 
 // Returns how many there will be if the firms confirm all that they haven't answered yet.
@@ -75,10 +75,11 @@ pub fn expected(model_count: Size, night: Night, rentals: [Rental]) -> List<Size
     units == offered_units(night, model) + rented_units(rentals, model, night.date, _ => true)
   }
 
-  tally(model_count, night, rentals, _ => true)
+  count_units(model_count, night, rentals, _ => true)
 }
 
-fn tally(
+// Returns how many of each model the night has, from its offers and the lines that count.
+fn count_units(
   model_count: Size,
   night: Night,
   rentals: [Rental],

@@ -124,12 +124,13 @@ spec fn can_keep(quote: Quote, start: Size?, end: Int) -> Bool {
   }
 }
 
-spec fn tally_on(units_of: Map<Span, Size>, night: Int) -> Int {
+// `units_of` has the units that are hired for each span.
+spec fn grouped_units_on(units_of: Map<Span, Size>, night: Int) -> Int {
   units_of.entry_list()
     .sum(entry => if entry.key.first <= night <= entry.key.last { entry.value } else { 0 })
 }
 
-spec fn tally_cents(days: [DayNumber], quotes: [Quote], units_of: Map<Span, Size>) -> Int {
+spec fn grouped_cents(days: [DayNumber], quotes: [Quote], units_of: Map<Span, Size>) -> Int {
   units_of.entry_list().sum(entry => entry.value * span_cents(days, quotes, entry.key))
 }
 
@@ -170,8 +171,7 @@ spec fn is_tight(rented: [Size], short: [Size], night: Int) -> Bool {
   0 <= night < rented.size and night < short.size and rented[night] <= short[night]
 }
 
-// So many of the span's units have been added to the tally, apart from nights that could spare
-// them.
+// So many of the span's units have been added to the map, apart from nights that could spare them.
 spec fn has_moved(
   before: Map<Span, Size>,
   after: Map<Span, Size>,
@@ -183,7 +183,7 @@ spec fn has_moved(
 ) -> Bool {
   rented.size == had.size and short.size == had.size and every night, units in rented {
     min(short[night], had[night]) <= units <= had[night]
-      and tally_on(after, night) - tally_on(before, night)
+      and grouped_units_on(after, night) - grouped_units_on(before, night)
         == units - had[night] + if span.first <= night <= span.last { moved } else { 0 }
   }
 }

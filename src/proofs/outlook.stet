@@ -6,7 +6,7 @@ proof fn quoted_line_avoids_refusals(
   outlook: Outlook,
   stops: [Stop],
   market: [List<Quote>],
-  line: Line,
+  line: PlannedLine,
 ) {
   require every model, quotes in market {
     outlook.are_quotes_for(quotes, outlook.rates, model, stops)

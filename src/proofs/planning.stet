@@ -19,13 +19,13 @@ spec fn are_choices(models: [Size?], wants: [Want], market: [List<Quote>], night
   }
 }
 
-spec fn Tour.is_option(self, choice: Size?, want: Want, night: Int) -> Bool {
+spec fn Planner.is_option(self, choice: Size?, want: Want, night: Int) -> Bool {
   model = choice else return true
   want.models.has(model) and is_for_rent(@market, model, night)
 }
 
 // Each quote is for the model beside it, which the need accepts.
-spec fn Tour.are_options(self, models: [Size], quotes: [Quote], want: Want) -> Bool {
+spec fn Planner.are_options(self, models: [Size], quotes: [Quote], want: Want) -> Bool {
   quotes.size == models.size and every at, model in models {
     want.models.has(model) and model < @market.size and @market[model].has(quotes[at])
   }
@@ -83,7 +83,7 @@ spec fn has_removed(before: Matching, after: Matching, model: Int, units: Int, s
 }
 
 // Only the needs that no firm can supply have been served.
-spec fn Tour.is_started(self, night: Int, show: Matching) -> Bool {
+spec fn Planner.is_started(self, night: Int, show: Matching) -> Bool {
   0 <= night < @stops.size
     and is_settled(show)
     and show.stock == @stops[night].stock
@@ -91,7 +91,7 @@ spec fn Tour.is_started(self, night: Int, show: Matching) -> Bool {
 }
 
 // The needs that have been served have all that can be rented for them, and no more.
-spec fn Tour.has_rented_so_far(self, night: Int, show: Matching) -> Bool {
+spec fn Planner.has_rented_so_far(self, night: Int, show: Matching) -> Bool {
   stop = @stops.get(night) else return false
   is_settled(show)
     and matching.is_at_least(show.stock, stop.stock)
@@ -102,15 +102,15 @@ spec fn Tour.has_rented_so_far(self, night: Int, show: Matching) -> Bool {
     }
 }
 
-spec fn Tour.has_every_need(self, show: Matching) -> Bool {
+spec fn Planner.has_every_need(self, show: Matching) -> Bool {
   every stock: List<Size> { unmet(show.wants, stock) == unmet(@wants, stock) }
 }
 
-spec fn Tour.is_rented(self, night: Int, show: Matching) -> Bool {
+spec fn Planner.is_rented(self, night: Int, show: Matching) -> Bool {
   @has_rented_so_far(night, show) and @has_every_need(show)
 }
 
-spec fn Tour.has_hired(self, night: Int, stock: [Size], model: Int, hires: [Hire]) -> Bool {
+spec fn Planner.has_hired(self, night: Int, stock: [Size], model: Int, hires: [Hire]) -> Bool {
   stop = @stops.get(night) else return false
   (stock.get(model) else 0) == (stop.stock.get(model) else 0) + hiring.units_on(hires, night)
 }
@@ -120,7 +120,7 @@ spec fn hired_units(hires: [List<Hire>], model: Int, night: Int) -> Int {
 }
 
 // `stock` is what the show has with these hires.
-spec fn Tour.is_stocked(self, night: Int, stock: [Size], hires: [List<Hire>]) -> Bool {
+spec fn Planner.is_stocked(self, night: Int, stock: [Size], hires: [List<Hire>]) -> Bool {
   stop = @stops.get(night) else return false
   stock.size == stop.stock.size and every model, units in stock {
     units == stop.stock[model] + hired_units(hires, model, night)
@@ -128,7 +128,7 @@ spec fn Tour.is_stocked(self, night: Int, stock: [Size], hires: [List<Hire>]) ->
 }
 
 // With these hires, the show lacks only what no firm can supply.
-spec fn Tour.is_planned(self, night: Int, show: Matching, hires: [List<Hire>]) -> Bool {
+spec fn Planner.is_planned(self, night: Int, show: Matching, hires: [List<Hire>]) -> Bool {
   stop = @stops.get(night) else return false
   is_settled(show)
     and @has_every_need(show)
@@ -137,7 +137,7 @@ spec fn Tour.is_planned(self, night: Int, show: Matching, hires: [List<Hire>]) -
 }
 
 // The same, for when there's no matching to hand.
-spec fn Tour.is_enough(self, night: Int, hires: [List<Hire>]) -> Bool {
+spec fn Planner.is_enough(self, night: Int, hires: [List<Hire>]) -> Bool {
   stop = @stops.get(night) else return false
   every stock: List<Size> {
     if @is_stocked(night, stock, hires) {
@@ -146,30 +146,30 @@ spec fn Tour.is_enough(self, night: Int, hires: [List<Hire>]) -> Bool {
   }
 }
 
-spec fn Tour.are_enough(self, hires: [List<Hire>]) -> Bool {
+spec fn Planner.are_enough(self, hires: [List<Hire>]) -> Bool {
   @are_sound(hires, :cheapest) and every night in 0..@stops.size { @is_enough(night, hires) }
 }
 
-spec fn Tour.is_reported(self, gaps: [Unrentable]) -> Bool {
+spec fn Planner.is_reported(self, gaps: [Unrentable]) -> Bool {
   (every gap in gaps { gap.is_beyond_firms(@wants, @stops, @market) })
     and every night, stop in @stops {
       reported_units(gaps, stop.date) == unrentable_units(@wants, stop.stock, @market, night)
     }
 }
 
-spec fn Tour.is_complete(self, draft: Draft) -> Bool {
-  @are_sound(draft.hires, :cheapest)
-    and @is_reported(draft.unrentable)
-    and draft.matchings.size == @stops.size
-    and every night, show in draft.matchings { @is_planned(night, show, draft.hires) }
+spec fn Planner.is_complete(self, candidate: Candidate) -> Bool {
+  @are_sound(candidate.hires, :cheapest)
+    and @is_reported(candidate.unrentable)
+    and candidate.matchings.size == @stops.size
+    and every night, show in candidate.matchings { @is_planned(night, show, candidate.hires) }
 }
 
 proof fn still_planned(
-  tour: Tour,
+  planner: Planner,
   night: Int,
-  before: Draft,
+  before: Candidate,
   without: Matching,
-  after: Draft,
+  after: Candidate,
   model: Size,
   short: Int,
 ) {
@@ -179,11 +179,11 @@ proof fn still_planned(
   spec had = hiring.units_on(before.hires[model], night)
   spec has = hiring.units_on(after.hires[model], night)
 
-  require tour.is_planned(night, before.matchings[night], before.hires)
+  require planner.is_planned(night, before.matchings[night], before.hires)
   require has_removed(before.matchings[night], without, model, had, short)
   require has_added(without, after.matchings[night], model, has), has >= min(short, had)
 
-  claim tour.is_planned(night, after.matchings[night], after.hires)
+  claim planner.is_planned(night, after.matchings[night], after.hires)
 
   matching.one_for_each_gap_is_enough(
     without.wants,
@@ -203,7 +203,7 @@ spec fn differ_only_at(before: [List<Hire>], after: [List<Hire>], model: Int) ->
 }
 
 // The lines are for the hires of the first `count` models.
-spec fn Tour.are_lines_for(self, lines: [Line], hires: [List<Hire>], count: Int) -> Bool {
+spec fn Planner.are_lines_for(self, lines: [PlannedLine], hires: [List<Hire>], count: Int) -> Bool {
   every night, stop in @stops {
     every model: Int {
       ordered_units(lines, model, stop.date)
@@ -212,17 +212,23 @@ spec fn Tour.are_lines_for(self, lines: [Line], hires: [List<Hire>], count: Int)
   }
 }
 
-proof fn all_planned(tour: Tour, night: Int, hires: [List<Hire>], lines: [Line], sorted: [Line]) {
-  require 0 <= night < tour.stops.size
-  require tour.are_lines_for(lines, hires, hires.size), is_permutation(lines, sorted)
+proof fn all_planned(
+  planner: Planner,
+  night: Int,
+  hires: [List<Hire>],
+  lines: [PlannedLine],
+  sorted: [PlannedLine],
+) {
+  require 0 <= night < planner.stops.size
+  require planner.are_lines_for(lines, hires, hires.size), is_permutation(lines, sorted)
   claim every stock: List<Size> {
-    if is_delivered(stock, tour.stops[night], sorted) { tour.is_stocked(night, stock, hires) }
+    if is_delivered(stock, planner.stops[night], sorted) { planner.is_stocked(night, stock, hires) }
   }
 }
 
 // ## Renting only for gaps
 
-spec fn Tour.is_sound(self, line: Line, approach: Approach) -> Bool {
+spec fn Planner.is_sound(self, line: PlannedLine, approach: Approach) -> Bool {
   line.is_quoted(@stops, @market)
     and line.is_called_for(@wants, @stops, @market)
     and line.unit_cents <= line.nightly_cents(@wants, @stops, @market, @stops.size)
@@ -242,59 +248,67 @@ spec fn is_sound_hire(
     and (approach is :cheapest or span.first == span.last)
 }
 
-spec fn Tour.has_gap(self, night: Int) -> Bool {
+spec fn Planner.has_gap(self, night: Int) -> Bool {
   @stops.get(night) is some(stop) and has_gap_to_rent(@wants, @stops, @market, stop.date)
 }
 
 // For each night, 1 if it lacks something that a firm could supply, and otherwise 0.
-spec fn Tour.gaps(self) -> [Size] {
+spec fn Planner.gaps(self) -> [Size] {
   claim result.size == @stops.size
     and every night, units in result { (units > 0) == @has_gap(night) }
 
   range_list(0, @stops.size).map(night => if @has_gap(night) { Size(1) } else { Size(0) })
 }
 
-spec fn Tour.are_sound_for(self, model: Int, hires: [Hire], approach: Approach) -> Bool {
+spec fn Planner.are_sound_for(self, model: Int, hires: [Hire], approach: Approach) -> Bool {
   quotes = @market.get(model) else return false
   every hire in hires { is_sound_hire(@days, @gaps(), quotes, hire.span, approach) }
 }
 
-spec fn Tour.are_sound(self, hires: [List<Hire>], approach: Approach) -> Bool {
+spec fn Planner.are_sound(self, hires: [List<Hire>], approach: Approach) -> Bool {
   hires.size == @market.size
     and every model, its_hires in hires { @are_sound_for(model, its_hires, approach) }
 }
 
-spec fn Tour.are_gaps(self, short: [Size]) -> Bool {
+spec fn Planner.are_gaps(self, short: [Size]) -> Bool {
   short.size == @stops.size and every night, units in short {
     units == 0 or has_gap_to_rent(@wants, @stops, @market, @stops[night].date)
   }
 }
 
 proof fn hire_makes_sound_line(
-  tour: Tour,
+  planner: Planner,
   short: [Size],
   hire: Hire,
-  line: Line,
+  line: PlannedLine,
   approach: Approach,
 ) {
-  require tour.are_gaps(short), line.is_quoted(tour.stops, tour.market)
-  require line.is_for(hire, tour.stops, tour.market[line.model])
-  require is_sound_hire(tour.days, short, tour.market[line.model], hire.span, approach)
-  claim tour.is_sound(line, approach)
+  require planner.are_gaps(short), line.is_quoted(planner.stops, planner.market)
+  require line.is_for(hire, planner.stops, planner.market[line.model])
+  require is_sound_hire(planner.days, short, planner.market[line.model], hire.span, approach)
+  claim planner.is_sound(line, approach)
 
-  short_nights_have_gaps(tour, short, hire, line, short.size)
+  short_nights_have_gaps(planner, short, hire, line, short.size)
 }
 
-proof fn short_nights_have_gaps(tour: Tour, short: [Size], hire: Hire, line: Line, count: Int) {
-  require 0 <= count <= short.size, tour.are_gaps(short), line.model < tour.market.size
-  require line.is_for(hire, tour.stops, tour.market[line.model])
-  claim hiring.nightly_cents(short, tour.market[line.model], hire.span, count)
-    <= line.nightly_cents(tour.wants, tour.stops, tour.market, count)
+proof fn short_nights_have_gaps(
+  planner: Planner,
+  short: [Size],
+  hire: Hire,
+  line: PlannedLine,
+  count: Int,
+) {
+  require 0 <= count <= short.size, planner.are_gaps(short), line.model < planner.market.size
+  require line.is_for(hire, planner.stops, planner.market[line.model])
+  claim hiring.nightly_cents(short, planner.market[line.model], hire.span, count)
+    <= line.nightly_cents(planner.wants, planner.stops, planner.market, count)
 
-  if count > 0 { short_nights_have_gaps(tour, short, hire, line, count - 1) }
+  if count > 0 {
+    short_nights_have_gaps(planner, short, hire, line, count - 1)
+  }
 }
 
-spec fn Line.is_for(self, hire: Hire, stops: [Stop], quotes: [Quote]) -> Bool {
+spec fn PlannedLine.is_for(self, hire: Hire, stops: [Stop], quotes: [Quote]) -> Bool {
   quote = quotes.get(hire.span.quote) else return false
   days = time.epoch_day(@last_day) - time.epoch_day(@first_day) + 1
   @quantity == hire.units
@@ -305,59 +319,67 @@ spec fn Line.is_for(self, hire: Hire, stops: [Stop], quotes: [Quote]) -> Bool {
     and stops.get(hire.span.last)?.date == @last_day
 }
 
-proof fn rented_for_a_gap(tour: Tour, night: Int, show: Matching, model: Size) {
-  require tour.is_rented(night, show), model < show.stock.size
-  claim show.stock[model] == tour.stops[night].stock[model] or tour.has_gap(night)
+proof fn rented_for_a_gap(planner: Planner, night: Int, show: Matching, model: Size) {
+  require planner.is_rented(night, show), model < show.stock.size
+  claim show.stock[model] == planner.stops[night].stock[model] or planner.has_gap(night)
 
-  stock = tour.stops[night].stock
-  no_rental_fills_more(tour.wants, stock, show.stock, tour.market, night)
+  stock = planner.stops[night].stock
+  no_rental_fills_more(planner.wants, stock, show.stock, planner.market, night)
   matching.same_sum_same_items(stock, show.stock)
 }
 
 // What a show would lack without one model's hires was a gap before anything was rented.
 proof fn short_is_a_gap(
-  tour: Tour,
+  planner: Planner,
   night: Int,
-  draft: Draft,
+  candidate: Candidate,
   without: Matching,
   model: Size,
   short: Int,
 ) {
-  require 0 <= night < tour.stops.size, model < tour.market.size, tour.is_complete(draft)
+  require 0 <= night < planner.stops.size,
+    model < planner.market.size,
+    planner.is_complete(candidate)
   require has_removed(
-    draft.matchings[night],
+    candidate.matchings[night],
     without,
     model,
-    hiring.units_on(draft.hires[model], night),
+    hiring.units_on(candidate.hires[model], night),
     short,
   )
-  claim short <= 0 or tour.has_gap(night)
+  claim short <= 0 or planner.has_gap(night)
 
-  lacks_what_no_firm_has(tour, night, draft)
-  matching.more_stock_never_hurts(tour.wants, tour.stops[night].stock, without.stock)
+  lacks_what_no_firm_has(planner, night, candidate)
+  matching.more_stock_never_hurts(planner.wants, planner.stops[night].stock, without.stock)
 }
 
-proof fn lacks_what_no_firm_has(tour: Tour, night: Int, draft: Draft) {
-  require 0 <= night < tour.stops.size, tour.is_complete(draft)
+proof fn lacks_what_no_firm_has(planner: Planner, night: Int, candidate: Candidate) {
+  require 0 <= night < planner.stops.size, planner.is_complete(candidate)
 
-  spec stock = tour.stops[night].stock
-  claim unmet(tour.wants, draft.matchings[night].stock)
-    >= unrentable_units(tour.wants, stock, tour.market, night)
-  claim every model, units in draft.matchings[night].stock {
-    units == stock[model] or is_for_rent(tour.market, model, night)
+  spec stock = planner.stops[night].stock
+  claim unmet(planner.wants, candidate.matchings[night].stock)
+    >= unrentable_units(planner.wants, stock, planner.market, night)
+  claim every model, units in candidate.matchings[night].stock {
+    units == stock[model] or is_for_rent(planner.market, model, night)
   }
 
-  prove every at, hires in draft.hires {
-    hiring.units_on(hires, night) == 0 or is_for_rent(tour.market, at, night)
+  prove every at, hires in candidate.hires {
+    hiring.units_on(hires, night) == 0 or is_for_rent(planner.market, at, night)
   }
 
-  no_rental_fills_more(tour.wants, stock, draft.matchings[night].stock, tour.market, night)
+  no_rental_fills_more(
+    planner.wants,
+    stock,
+    candidate.matchings[night].stock,
+    planner.market,
+    night,
+  )
 }
 
 proof fn only_rentals_come(
   stops: [Stop],
   market: [List<Quote>],
-  lines: [Line],
+  lines: [PlannedLine],
   night: Int,
   stock: [Size],
 ) {
@@ -373,8 +395,8 @@ proof fn no_gap_is_left(
   stops: [Stop],
   later: [Stop],
   market: [List<Quote>],
-  ordered: [Line],
-  again: [Line],
+  ordered: [PlannedLine],
+  again: [PlannedLine],
 ) {
   require are_delivered(later, stops, ordered)
   require every line in ordered { line.is_quoted(stops, market) }
@@ -396,7 +418,7 @@ proof fn no_gap_is_left(
 // ## Paying for no idle day
 
 // With one less of the model, the show would lack something that could be rented.
-spec fn Tour.needs_all(self, hires: [List<Hire>], model: Int, night: Int) -> Bool {
+spec fn Planner.needs_all(self, hires: [List<Hire>], model: Int, night: Int) -> Bool {
   stop = @stops.get(night) else return false
   every stock: List<Size> {
     if @is_stocked(night, stock, hires) {
@@ -405,7 +427,7 @@ spec fn Tour.needs_all(self, hires: [List<Hire>], model: Int, night: Int) -> Boo
   }
 }
 
-spec fn Tour.is_lean_in(self, hires: [List<Hire>], model: Int) -> Bool {
+spec fn Planner.is_lean_in(self, hires: [List<Hire>], model: Int) -> Bool {
   its_hires = hires.get(model) else return false
   quotes = @market.get(model) else return false
   every hire in its_hires {
@@ -414,12 +436,12 @@ spec fn Tour.is_lean_in(self, hires: [List<Hire>], model: Int) -> Bool {
   }
 }
 
-spec fn Tour.is_lean(self, hires: [List<Hire>]) -> Bool {
+spec fn Planner.is_lean(self, hires: [List<Hire>]) -> Bool {
   every model in 0..@market.size { @is_lean_in(hires, model) }
 }
 
 // The show needs all of this model if it has none over, and still needs all that it did of any.
-spec fn Tour.is_trimmed(
+spec fn Planner.is_trimmed(
   self,
   night: Int,
   before: [List<Hire>],
@@ -433,25 +455,25 @@ spec fn Tour.is_trimmed(
   }
 }
 
-proof fn needs_all_of(tour: Tour, night: Int, hires: [List<Hire>], stock: [Size]) {
-  require 0 <= night < tour.stops.size, tour.is_stocked(night, stock, hires)
+proof fn needs_all_of(planner: Planner, night: Int, hires: [List<Hire>], stock: [Size]) {
+  require 0 <= night < planner.stops.size, planner.is_stocked(night, stock, hires)
 
-  spec least = unrentable_units(tour.wants, tour.stops[night].stock, tour.market, night)
+  spec least = unrentable_units(planner.wants, planner.stops[night].stock, planner.market, night)
   claim every model: Int {
-    tour.needs_all(hires, model, night) == (unmet(tour.wants, one_less(stock, model)) > least)
+    planner.needs_all(hires, model, night) == (unmet(planner.wants, one_less(stock, model)) > least)
   }
 }
 
 proof fn still_needed(
-  tour: Tour,
+  planner: Planner,
   night: Int,
-  before: Draft,
+  before: Candidate,
   without: Matching,
-  after: Draft,
+  after: Candidate,
   model: Size,
   short: Int,
 ) {
-  require 0 <= night < tour.stops.size, night < after.matchings.size, tour.is_complete(before)
+  require 0 <= night < planner.stops.size, night < after.matchings.size, planner.is_complete(before)
   require differ_only_at(before.hires, after.hires, model)
 
   spec had = hiring.units_on(before.hires[model], night)
@@ -460,52 +482,61 @@ proof fn still_needed(
   require has_removed(before.matchings[night], without, model, had, short)
   require has_added(without, after.matchings[night], model, has), has <= had
 
-  claim tour.is_trimmed(night, before.hires, after.hires, model, short)
+  claim planner.is_trimmed(night, before.hires, after.hires, model, short)
 
   (more, stock) = (before.matchings[night].stock, after.matchings[night].stock)
-  needs_all_of(tour, night, before.hires, more)
-  needs_all_of(tour, night, after.hires, stock)
-  prove every other in 0..tour.market.size {
-    unmet(tour.wants, one_less(more, other)) <= unmet(tour.wants, one_less(stock, other))
+  needs_all_of(planner, night, before.hires, more)
+  needs_all_of(planner, night, after.hires, stock)
+  prove every other in 0..planner.market.size {
+    unmet(planner.wants, one_less(more, other)) <= unmet(planner.wants, one_less(stock, other))
   } by {
-    matching.more_stock_never_hurts(tour.wants, one_less(stock, other), one_less(more, other))
+    matching.more_stock_never_hurts(planner.wants, one_less(stock, other), one_less(more, other))
   }
 
   if has > 0 {
-    lacks_what_no_firm_has(tour, night, before)
-    matching.a_unit_fills_one_gap(tour.wants, without.stock, one_less(stock, model), model, has - 1)
+    lacks_what_no_firm_has(planner, night, before)
+    matching.a_unit_fills_one_gap(
+      planner.wants,
+      without.stock,
+      one_less(stock, model),
+      model,
+      has - 1,
+    )
   }
 }
 
-spec fn Tour.is_for_a_hire(self, line: Line, hires: [List<Hire>]) -> Bool {
+spec fn Planner.is_for_a_hire(self, line: PlannedLine, hires: [List<Hire>]) -> Bool {
   its_hires = hires.get(line.model) else return false
   quotes = @market.get(line.model) else return false
   any hire in its_hires { line.is_for(hire, @stops, quotes) }
 }
 
 proof fn ends_are_needed(
-  tour: Tour,
+  planner: Planner,
   hires: [List<Hire>],
-  lines: [Line],
-  sorted: [Line],
-  line: Line,
+  lines: [PlannedLine],
+  sorted: [PlannedLine],
+  line: PlannedLine,
 ) {
-  require tour.are_enough(hires), tour.is_for_a_hire(line, hires)
-  require tour.are_lines_for(lines, hires, hires.size), is_permutation(lines, sorted)
-  claim every stop in tour.stops {
-    if tour.is_lean(hires) and (stop.date == line.first_day or stop.date == line.last_day) {
-      line.is_needed_at(stop, tour.wants, sorted) or line.has_free_ends(tour.stops, tour.market)
+  require planner.are_enough(hires), planner.is_for_a_hire(line, hires)
+  require planner.are_lines_for(lines, hires, hires.size), is_permutation(lines, sorted)
+  claim every stop in planner.stops {
+    if planner.is_lean(hires) and (stop.date == line.first_day or stop.date == line.last_day) {
+      line.is_needed_at(stop, planner.wants, sorted)
+        or line.has_free_ends(planner.stops, planner.market)
     }
   }
 
-  prove every night, stop in tour.stops {
-    if tour.needs_all(hires, line.model, night) { line.is_needed_at(stop, tour.wants, sorted) }
+  prove every night, stop in planner.stops {
+    if planner.needs_all(hires, line.model, night) {
+      line.is_needed_at(stop, planner.wants, sorted)
+    }
   } by {
-    all_planned(tour, night, hires, lines, sorted)
+    all_planned(planner, night, hires, lines, sorted)
   }
 }
 
-// ## Taking each group's hires from one of two drafts
+// ## Taking each group's hires from one of two candidates
 
 spec fn is_in_one_group(want: Want, groups: [Size]) -> Bool {
   every model in want.models {
@@ -513,21 +544,21 @@ spec fn is_in_one_group(want: Want, groups: [Size]) -> Bool {
   }
 }
 
-spec fn is_mix(hires: [List<Hire>], is_marked: [Bool], marked: Draft, rest: Draft) -> Bool {
+spec fn is_mix(hires: [List<Hire>], is_marked: [Bool], marked: Candidate, rest: Candidate) -> Bool {
   [is_marked.size, marked.hires.size, rest.hires.size] == [hires.size, hires.size, hires.size]
     and every model, its_hires in hires {
       its_hires == if is_marked[model] { marked.hires[model] } else { rest.hires[model] }
     }
 }
 
-// The show lacks only what no firm can supply, and needs each model that its own draft did.
-spec fn Tour.is_mixed_well(
+// The show lacks only what no firm can supply, and needs each model that its own candidate did.
+spec fn Planner.is_mixed_well(
   self,
   night: Int,
   hires: [List<Hire>],
   is_marked: [Bool],
-  marked: Draft,
-  rest: Draft,
+  marked: Candidate,
+  rest: Candidate,
 ) -> Bool {
   @is_enough(night, hires) and every model, is_its in is_marked {
     if @needs_all(if is_its { marked.hires } else { rest.hires }, model, night) {
@@ -536,43 +567,43 @@ spec fn Tour.is_mixed_well(
   }
 }
 
-// Each draft lacks just what no firm can supply, and neither mix of the two can lack less. So both
-// mixes lack just that too.
+// Each candidate lacks just what no firm can supply, and neither mix of the two can lack less. So
+// both mixes lack just that too.
 proof fn mix_is_planned(
-  tour: Tour,
+  planner: Planner,
   night: Int,
   hires: [List<Hire>],
   is_marked: [Bool],
-  marked: Draft,
-  rest: Draft,
+  marked: Candidate,
+  rest: Candidate,
 ) {
-  require 0 <= night < tour.stops.size, tour.is_complete(marked), tour.is_complete(rest)
-  require matching.is_split(tour.wants, is_marked), is_mix(hires, is_marked, marked, rest)
-  claim tour.is_mixed_well(night, hires, is_marked, marked, rest)
+  require 0 <= night < planner.stops.size, planner.is_complete(marked), planner.is_complete(rest)
+  require matching.is_split(planner.wants, is_marked), is_mix(hires, is_marked, marked, rest)
+  claim planner.is_mixed_well(night, hires, is_marked, marked, rest)
 
   (a, b) = (marked.matchings[night].stock, rest.matchings[night].stock)
   (taken, left) = (mixed(is_marked, a, b), mixed(is_marked, b, a))
-  lacks_what_no_firm_has(tour, night, marked)
-  lacks_what_no_firm_has(tour, night, rest)
-  no_rental_fills_more(tour.wants, tour.stops[night].stock, taken, tour.market, night)
-  no_rental_fills_more(tour.wants, tour.stops[night].stock, left, tour.market, night)
-  matching.trading_keeps_gaps(tour.wants, is_marked, a, b)
+  lacks_what_no_firm_has(planner, night, marked)
+  lacks_what_no_firm_has(planner, night, rest)
+  no_rental_fills_more(planner.wants, planner.stops[night].stock, taken, planner.market, night)
+  no_rental_fills_more(planner.wants, planner.stops[night].stock, left, planner.market, night)
+  matching.trading_keeps_gaps(planner.wants, is_marked, a, b)
   prove every stock: List<Size> {
-    if tour.is_stocked(night, stock, hires) { stock == taken }
+    if planner.is_stocked(night, stock, hires) { stock == taken }
   }
 
   prove every model, is_its in is_marked {
-    unmet(tour.wants, one_less(taken, model))
-      == unmet(tour.wants, one_less(if is_its { a } else { b }, model))
+    unmet(planner.wants, one_less(taken, model))
+      == unmet(planner.wants, one_less(if is_its { a } else { b }, model))
   } by {
     (x, y) = if is_its { (one_less(a, model), b) } else { (a, one_less(b, model)) }
     prove mixed(is_marked, x, y) == one_less(taken, model) and mixed(is_marked, y, x) == left
-    matching.trading_keeps_gaps(tour.wants, is_marked, x, y)
+    matching.trading_keeps_gaps(planner.wants, is_marked, x, y)
   }
 }
 
 // What the marked ones among the first `count` models would save with `hires` in place of `rivals`.
-spec fn Tour.saved_cents(
+spec fn Planner.saved_cents(
   self,
   hires: [List<Hire>],
   rivals: [List<Hire>],
@@ -604,34 +635,43 @@ proof fn one_amount_rises(before: [Int], after: [Int], at: Int, is_marked: [Bool
 }
 
 proof fn mix_saves(
-  tour: Tour,
+  planner: Planner,
   hires: [List<Hire>],
   is_marked: [Bool],
-  marked: Draft,
-  rest: Draft,
+  marked: Candidate,
+  rest: Candidate,
   count: Int,
 ) {
-  require 0 <= count <= hires.size, hires.size == tour.market.size
+  require 0 <= count <= hires.size, hires.size == planner.market.size
   require is_mix(hires, is_marked, marked, rest)
-  claim tour.cents(hires, count)
-    == tour.cents(rest.hires, count) - tour.saved_cents(marked.hires, rest.hires, is_marked, count)
+  claim planner.cents(hires, count)
+    == planner.cents(rest.hires, count)
+      - planner.saved_cents(marked.hires, rest.hires, is_marked, count)
 
-  if count > 0 { mix_saves(tour, hires, is_marked, marked, rest, count - 1) }
+  if count > 0 {
+    mix_saves(planner, hires, is_marked, marked, rest, count - 1)
+  }
 }
 
 // ## The total
 
 // What the hires of the first `count` models cost.
-spec fn Tour.cents(self, hires: [List<Hire>], count: Int) -> Int {
+spec fn Planner.cents(self, hires: [List<Hire>], count: Int) -> Int {
   if count <= 0 or count > hires.size or count > @market.size { return 0 }
   @cents(hires, count - 1) + hiring.total_cents(@days, @market[count - 1], hires[count - 1])
 }
 
-proof fn lines_cost_as_hires(tour: Tour, model: Size, hires: [Hire], lines: [Line], count: Int) {
-  require 0 <= count <= hires.size, lines.size == hires.size, model < tour.market.size
-  require every at, line in lines { line.is_for(hires[at], tour.stops, tour.market[model]) }
+proof fn lines_cost_as_hires(
+  planner: Planner,
+  model: Size,
+  hires: [Hire],
+  lines: [PlannedLine],
+  count: Int,
+) {
+  require 0 <= count <= hires.size, lines.size == hires.size, model < planner.market.size
+  require every at, line in lines { line.is_for(hires[at], planner.stops, planner.market[model]) }
   claim cents_of(lines[..count])
-    == hiring.total_cents(tour.days, tour.market[model], hires[..count])
+    == hiring.total_cents(planner.days, planner.market[model], hires[..count])
 
-  if count > 0 { lines_cost_as_hires(tour, model, hires, lines, count - 1) }
+  if count > 0 { lines_cost_as_hires(planner, model, hires, lines, count - 1) }
 }
