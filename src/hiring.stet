@@ -528,8 +528,28 @@ fn cheapest_for_one(days: [DayNumber], is_needed: [Bool], quotes: [Quote]) -> Li
     }
   }
 
-  var cost_before: List<Int> = [0]  // for each night, the least that the earlier ones can cost
-  var endings = List<Span?>()       // for each needed night, the last span of its cheapest plan
+  walk_back(search(days, is_needed, quotes), days, is_needed, quotes)
+}
+
+// The cheapest way to have one unit up to each night.
+data Search {
+  cost_before: List<Int>,  // for each night, the least that the earlier ones can cost
+  endings: List<Span?>,    // for each needed night, the last span of its cheapest plan
+}
+
+// Goes through the nights in order. Each that's needed gets its unit from the firm for which that
+// costs least, by keeping one that's out or by taking out another.
+fn search(days: [DayNumber], is_needed: [Bool], quotes: [Quote]) -> Search {
+  require days.size == is_needed.size
+  claim result.is_complete(days, is_needed, quotes)
+  claim result.cost_before[days.size] <= needed_cents(is_needed, quotes, days.size)
+  claim every rival: Span {
+    if would_do(days, is_needed, quotes, rival) {
+      result.cost_before[days.size] <= span_cents(days, quotes, rival)
+    }
+  }
+
+  var cost_before: List<Int> = [0], endings = List<Span?>()
 
   // For each firm, the best night to have taken out a unit that we'd still have.
   var starts = List<Size?>.filled(quotes.size, none)
@@ -607,7 +627,27 @@ fn cheapest_for_one(days: [DayNumber], is_needed: [Bool], quotes: [Quote]) -> Li
     cost_before.push(least)
   }
 
-  var spans = List<Span>(), left = days.size
+  Search { cost_before, endings }
+}
+
+// Collects the spans that the search chose, from the last night back to the first. The other
+// parameters are what it searched, and are only for the claims.
+fn walk_back(found: Search, days: [DayNumber], is_needed: [Bool], quotes: [Quote]) -> List<Span> {
+  proved require found.is_complete(days, is_needed, quotes)
+  claim every night, needed in is_needed {
+    if needed { result.any(span => span.first <= night <= span.last) }
+  }
+
+  claim every span in result {
+    is_on_offer(quotes, span) and has_needed_ends(is_needed, span)
+  }
+
+  claim every span in result { beats_needed_nights(days, is_needed, quotes, span) }
+  claim result.sum(span => span_cents(days, quotes, span)) == found.cost_before[days.size]
+  claim every night: Int { covering(result, night) <= 1 }
+
+  spec cost_before = found.cost_before
+  var spans = List<Span>(), left = found.endings.size
   while left > 0 {
     invariant spans.sum(span => span_cents(days, quotes, span)) + cost_before[left]
       == cost_before[days.size]
@@ -615,7 +655,7 @@ fn cheapest_for_one(days: [DayNumber], is_needed: [Bool], quotes: [Quote]) -> Li
       covering(spans, night) <= if night < left { 0 } else { 1 }
     }
 
-    if endings[left - 1] is some(span) {
+    if found.endings[left - 1] is some(span) {
       proof rise_is_bounded(cost_before, is_needed, quotes, span.first, left)
       spans.push(span)
       left = span.first

@@ -26,6 +26,13 @@ spec fn has_plans(
     }
 }
 
+spec fn Search.is_complete(self, days: [DayNumber], is_needed: [Bool], quotes: [Quote]) -> Bool {
+  @endings.size == days.size
+    and is_needed.size == days.size
+    and has_plans(days, is_needed, quotes, @endings, @cost_before)
+    and rises_by_single_nights(@cost_before, is_needed, quotes)
+}
+
 spec fn has_needed_ends(is_needed: [Bool], span: Span) -> Bool {
   is_needed.get(span.first) == true and is_needed.get(span.last) == true
 }
