@@ -1,7 +1,7 @@
 // Numbers the models that an equipment list names, so that the matching can work on positions.
 import ./fields { model_key }
 import ./matching { Want }
-import ./needs { Need }
+import ./needs { Need, accepted_models }
 
 pub type Catalog {
   pub readonly names: List<Text> = [],  // for each model, as the list first spells it
@@ -25,7 +25,7 @@ pub fn Catalog.new(list: [Need]) -> Catalog {
   // A need accepts the models that are found by its own models' keys, and no others.
   claim every at, need in list {
     every rank, number in result.wants[at].models {
-      result.find(model_key(need.models()[rank])) == number
+      result.find(model_key(accepted_models(need)[rank])) == number
     }
   }
 
@@ -38,11 +38,11 @@ pub fn Catalog.new(list: [Need]) -> Catalog {
     invariant every number, name in catalog.names { catalog.find(model_key(name)) == number }
     invariant every at, each in list[..done] {
       every rank, number in catalog.wants[at].models {
-        catalog.find(model_key(each.models()[rank])) == number
+        catalog.find(model_key(accepted_models(each)[rank])) == number
       }
     }
 
-    models = catalog.add_all(need.models())
+    models = catalog.add_all(accepted_models(need))
     catalog.wants.push(Want { quantity: need.quantity, models })
   }
 

@@ -12,13 +12,14 @@ fn is_name(text: Str) -> Bool {
     and not text.chars.any(char => char.is_unsafe_to_print())
 }
 
-// A make and model of equipment, such as "Shure SM58", as a client may send it.
-pub type Model = SavedModel
-  where shows_all(it), "has an invisible character or an unusual space. Retype it"
-
-// One that's already saved may have those characters.
-pub type SavedModel = Text
+// A make and model of equipment, such as "Shure SM58". It may have characters that don't show, so
+// it's only for a name that's already saved, or that may turn out to be.
+pub type AnyModel = Text
   where is_name(it), "must be 1 to 100 characters on one line, and not blank. Retype it"
+
+// A model's name that may be saved now.
+pub type Model = AnyModel
+  where shows_all(it), "has an invisible character or an unusual space. Retype it"
 
 // Pasted text may have characters that make it another model, though it looks the same.
 fn shows_all(model: Str) -> Bool {
@@ -28,13 +29,14 @@ fn shows_all(model: Str) -> Bool {
   })
 }
 
-// This is for a field that may also have a saved name, and so can't be read as a Model.
-pub fn check_model(field: Str, model: SavedModel) {
-  _ = error.check_field(
-    field,
-    Model.of(model),
-    "has an invisible character or an unusual space. Retype it",
-  )
+// Refuses the request just as if the field had been read as a Model. Only a format's reader can get
+// that type's message, so a bad name is put through one.
+pub fn check_model(field: Str, model: AnyModel) {
+  if shows_all(model) { return }
+
+  _ = json.decode<Model>(json.encode(model)) catch unfit {
+    fail error.with_field(error.new_with_cause(400, unfit.reason_as_sentence(), :invalid), field)
+  }
 }
 
 // Two spellings name the same model if they have the same key.

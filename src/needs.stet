@@ -6,7 +6,7 @@ import server/db { Tx }
 import server/http
 import server/verbs { Verbs }
 import ./access { Bearer, Member }
-import ./fields { Model, Name, SavedModel, has_repeats, model_key }
+import ./fields { AnyModel, Model, Name, has_repeats, model_key }
 import ./tours
 
 pub fn add_routes(edit router: http.Router<Bearer>) {
@@ -21,37 +21,35 @@ pub Kind is Row
 pub type Quantity = Int where 1 <= it <= 999
 pub type Alternatives<M> = List<M> where it.size <= 7, "can have at most 7 models"
 
-// The alternatives are in order of preference.
-pub data Need is Json, Row {
+// The alternatives are in order of preference. M is the type of a model's name, which is stricter
+// in a new list than in one that's already saved.
+pub data NeedOf<M> {
   label: Name,
   kind: Kind,
   quantity: Quantity,
-  model: SavedModel,
-  alternatives: Alternatives<SavedModel> = [],
+  model: M,
+  alternatives: Alternatives<M> = [],
 }
+
+pub NeedOf<M: Json> is Json
+pub NeedOf<M: Row> is Row
+
+pub type Need = NeedOf<AnyModel>
 
 // Returns every model that will do, the most wanted first.
-pub fn Need.models(self) -> List<Text> {
-  claim result.first() == @model and result[1..] == @alternatives
+pub fn accepted_models(need: Need) -> List<Text> {
+  claim result.first() == need.model and result[1..] == need.alternatives
 
-  [copy @model] + @alternatives
+  [copy need.model] + need.alternatives
 }
 
-data NewNeed is Json {
-  label: Name,
-  kind: Kind,
-  quantity: Quantity,
-  model: Model,
-  alternatives: Alternatives<Model> = [],
-}
-
-fn NewNeed.saved(self) -> Need {
-  alternatives = @alternatives.map(model => SavedModel(model))
-  Need { label: @label, kind: @kind, quantity: @quantity, model: @model, alternatives }
+fn to_save(need: NeedOf<Model>) -> Need {
+  NeedOf { label, kind, quantity, model, alternatives } = need
+  Need { label, kind, quantity, model, alternatives: alternatives.map(name => AnyModel(name)) }
 }
 
 // The needs are in order of priority.
-type NewNeeds = List<NewNeed> where it.size <= 100, "can have at most 100 needs"
+type NewNeeds = List<NeedOf<Model>> where it.size <= 100, "can have at most 100 needs"
 data NewList is Json { needs: NewNeeds }
 data EquipmentList is Json { needs: List<Need> }
 
@@ -60,14 +58,14 @@ fn check_list(needs: [Need]) {
     fail error.bad_request("Two needs have the same label.", code: "repeated_label")
   }
 
-  if needs.any(need => has_repeats(need.models())) {
+  if needs.any(need => has_repeats(accepted_models(need))) {
     fail error.bad_request("A need names a model twice.", code: "repeated_model")
   }
 
   // Offers and rates name only a model, so it has to say what kind of thing they mean.
   var kinds = Map<Text, Kind>()
   for need in needs {
-    for model in need.models() {
+    for model in accepted_models(need) {
       if kinds.get_or_insert(model_key(model), need.kind) != need.kind {
         fail error.bad_request("A model is listed under two kinds.", code: "mixed_kinds")
       }
@@ -79,7 +77,7 @@ data ListedNeed is Row { position: Int, need: Need }
 
 fn send_list(member: Member, edit tx: Tx, list: NewList) {
   rows = member.editable_needs()
-  needs = list.needs.map(need => need.saved())
+  needs = list.needs.map(need => to_save(need))
   check_list(needs)
 
   // A list that hasn't changed isn't written, since that would hold up an order.

@@ -8,7 +8,7 @@ import server/row
 import server/verbs { Verbs }
 import ./access { Bearer, Member }
 import ./catalog { Catalog }
-import ./fields { SavedModel, check_model, has_repeats, model_key }
+import ./fields { AnyModel, check_model, has_repeats, model_key }
 import ./shows { Show }
 import ./stock { Night }
 
@@ -19,9 +19,9 @@ pub fn add_routes(edit router: http.Router<Bearer>) {
 
 const most_offers = 500
 
-// A quantity of 0 withdraws the model, even one whose name could no longer be offered.
+// A quantity of 0 withdraws the model. Its name may be an old one, so `check_models` decides on it.
 type Quantity = Int where 0 <= it <= 9999
-data Offer is Json, Row { model: SavedModel, quantity: Quantity }
+data Offer is Json, Row { model: AnyModel, quantity: Quantity }
 data OfferList is Json { offers: List<Offer> }
 
 data KeyedOffer is Row { model_key: Text, offer: Offer }
@@ -39,16 +39,25 @@ fn reply(member: Member, edit tx: Tx, id: Int, part: OfferList) {
   replaced = tx.execute_all<Text>(
     "delete from {offers} where show_id = {show.id} and model_key = any({named}) returning model_key"
   )
-  for at, each in keyed {
-    if each.offer.quantity == 0 and replaced.has(each.model_key) { continue }
-    check_model("offers[{at}].model", each.offer.model)
-  }
 
+  // The names are checked only now, since the delete is what finds which of them were saved. A
+  // refusal rolls it back.
+  check_models(keyed, replaced)
   _ = tx.insert_all(offers.under_parent(show.id), keyed.filter(each => each.offer.quantity > 0))
 
   count = row.required(tx.one<Int>("select count(*) from {offers} where show_id = {show.id}"))
   if count > most_offers {
     fail error.conflict("The show has no room for more models.", code: "too_many_offers")
+  }
+}
+
+// A name that has to be retyped can only withdraw an offer that's saved under it. Any other such
+// withdrawal is refused, or the venue could think that it had withdrawn the model that looks the
+// same.
+fn check_models(sent: [KeyedOffer], saved_keys: [Text]) {
+  for at, each in sent {
+    withdraws_saved_offer = each.offer.quantity == 0 and saved_keys.has(each.model_key)
+    if not withdraws_saved_offer { check_model("offers[{at}].model", each.offer.model) }
   }
 }
 
