@@ -36,8 +36,14 @@ pub fn Basis.new(known: Supplies, scope: Scope) -> Basis {
 }
 
 // Leaves out what a plan doesn't use, so that a line that's replaced by its like isn't a change.
-fn as_planned_with(rentals: [Rental]) -> List<Rental> {
-  rentals.map(rental => Rental { ..rental, line_id: 0, name: "", day_cents: none })
+fn as_planned_with(take rentals: List<Rental>) -> List<Rental> {
+  for edit rental in rentals {
+    rental.line_id = 0
+    rental.name = ""
+    rental.day_cents = none
+  }
+
+  rentals
 }
 
 // Returns the basis as it will be once these cuts have been saved.
@@ -69,5 +75,5 @@ fn Basis.read_again(self, member: Member, edit tx: Tx) -> Basis {
       (shows.read_shows(member, edit tx), lines.read_rentals(member, edit tx, @catalog, :all))
   }
 
-  Basis { ..self, list, shows: its_shows, rentals }
+  Basis { scope: @scope, catalog: @catalog, list, shows: its_shows, rentals }
 }

@@ -69,7 +69,8 @@ pub Line is Json { writes_null = true }
 
 pub fn Line.cents(self) -> Int { parts.total_cents(@parts) }
 
-fn StoredLine.line(self) -> Line {
+fn StoredLine.line(take self) -> Line {
+  its_parts = @parts()
   Line {
     id: @id,
     model: @model,
@@ -80,7 +81,7 @@ fn StoredLine.line(self) -> Line {
     confirmed: @confirmed,
     is_canceled: @is_canceled,
     released: @released,
-    parts: @parts(),
+    parts: its_parts,
   }
 }
 
@@ -161,10 +162,14 @@ pub fn hold(member: Member, edit tx: Tx) {
 pub fn read_lines(member: Member, edit tx: Tx, order_id: Int) -> List<Line> {
   stored =
     tx.all<StoredLine>("select * from {member.lines()} where order_id = {order_id} order by id")
-  stored.map(each => each.line())
+  var lines = List<Line>()
+  for each in take stored { lines.push(each.line()) }
+
+  lines
 }
 
-fn StoredLine.rental(self, firm_id: Int, model: Size?) -> Rental {
+fn StoredLine.rental(take self, firm_id: Int, model: Size?) -> Rental {
+  its_parts = @parts()
   Rental {
     line_id: @id,
     firm_id,
@@ -175,7 +180,7 @@ fn StoredLine.rental(self, firm_id: Int, model: Size?) -> Rental {
     quantity: @quantity,
     confirmed: @confirmed,
     day_cents: @day_cents,
-    parts: @parts(),
+    parts: its_parts,
   }
 }
 
@@ -193,7 +198,7 @@ pub fn read_rentals(member: Member, edit tx: Tx, catalog: Catalog, models: Model
     """)
 
   var rentals = List<Rental>()
-  for each in stored {
+  for each in take stored {
     model = catalog.find(each.model_key)
     if model is not none or models is :all { rentals.push(each.line.rental(each.firm_id, model)) }
   }
