@@ -1,5 +1,6 @@
-// Runs generated steps on the server and on a plain model of NOTES.md's rules. The proofs start
-// from values that have been read, and this covers how those are saved, read and sent.
+// Runs generated steps on the server and on a plain model of the rules in NOTES.md and README.md.
+// The proofs start from values that have been read, and this covers how those are saved, read and
+// sent.
 import keys
 import server/scenarios { Reply }
 import ./scenes { Party, need, open_tour, with_server }
